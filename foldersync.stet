@@ -1,0 +1,1 @@
+// Plans a two-way sync of two folders, from their listings and a record of their last agreement.
