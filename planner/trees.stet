@@ -1,0 +1,113 @@
+// The three trees, and how a folder is read from them.
+
+// One of the two folders that are kept in sync.
+pub type Side = left | right
+
+// What can be listed: a side, or the record of the sides' last agreement.
+pub type Tree = left | right | agreed
+
+// The names that lead from a tree's root to an item. The root itself has none.
+pub type TreePath = List<Text>
+
+// Bytes that stand for an item's contents, such as a hash. Equal fingerprints have to mean equal
+// contents, whichever trees they come from.
+pub type Fingerprint = List<u8>
+
+// What a name in a folder stands for.
+pub type Item =
+  | file(Fingerprint)
+  // The fingerprint covers all that the folder holds, at any depth. Leave it out if it isn't known.
+  | folder(Fingerprint?)
+  // Something that the tool can't read or doesn't sync, with the reason. It's never touched.
+  | unreadable(Text)
+
+// A name in a folder, spelled exactly as the tree spells it.
+pub data Entry { name: Text, item: Item }
+
+// The tool's answer about one folder.
+pub type Listing =
+  // Everything that's directly in the folder, in any order.
+  | entries(List<Entry>)
+  // Why the folder couldn't be listed, or could only be listed in part.
+  | failed(Text)
+
+// The planner's only way to see the trees.
+pub port Trees {
+  // Lists one folder. It's only asked for a root, or for a folder that an earlier listing of the
+  // same tree named, and at most once for each.
+  list(tree: Tree, folder: [Text]) -> Listing
+}
+
+// What went wrong in each tree, if anything did.
+pub data Faults { left: Text? = none, right: Text? = none, agreed: Text? = none }
+
+// What the three trees have at one path.
+pub data Row { left: Item?, right: Item?, agreed: Item? }
+
+pub type Contents = rows(List<(Text, Row)>) | unlisted(Faults)
+
+pub table Side.other(self) -> Side {
+  :left  => :right
+  :right => :left
+}
+
+pub fn Row.on(self, side: Side) -> Item? {
+  if side is :left { @left } else { @right }
+}
+
+// Lists a folder in each tree that `row` says has it, and lines up what's inside, in order of name.
+// If any of those listings fails there are no rows, so a caller can't mistake that for emptiness.
+pub fn read_folder(path: [Text], row: Row) -> Contents {
+  left = read_items(:left, path, row.left)
+  right = read_items(:right, path, row.right)
+  agreed = read_items(:agreed, path, row.agreed)
+  if left is :items(on_left) and right is :items(on_right) and agreed is :items(in_record) {
+    return :rows(line_up(on_left, on_right, in_record))
+  }
+
+  :unlisted(Faults { left: left.problem(), right: right.problem(), agreed: agreed.problem() })
+}
+
+type Items = Map<Text, Item>
+type Reading = items(Items) | fault(Text)
+
+fn Reading.problem(self) -> Text? {
+  if self is :fault(why) { why } else { none }
+}
+
+fn read_items(tree: Tree, path: [Text], item: Item?) -> Reading {
+  if item is not some(:folder(_)) { return :items(Map()) }
+
+  match take Trees.list(tree, path) {
+    :entries(entries) => index_by_name(entries)
+    :failed(why) => :fault(why)
+  }
+}
+
+// A listing with a bad name or a repeated one can't be trusted, and so counts as failed.
+fn index_by_name(take entries: List<Entry>) -> Reading {
+  entries.sort_by(entry => entry.name[..])  // So the fault doesn't depend on the listing's order.
+  var items = Items()
+  for entry in entries {
+    if not is_plain_name(entry.name) { return :fault("it has the invalid name \"{entry.name}\"") }
+    if items.has(entry.name) { return :fault("it has the name \"{entry.name}\" twice") }
+    items[entry.name] = entry.item
+  }
+
+  :items(items)
+}
+
+// An action on any other name could reach outside its folder.
+fn is_plain_name(name: Str) -> Bool {
+  name != "" and name != "." and name != ".." and not name.has('/') and not name.has(0)
+}
+
+fn line_up(left: Items, right: Items, agreed: Items) -> List<(Text, Row)> {
+  var names = left.keys()
+  names.append(right.keys().filter(name => not left.has(name)))
+  names.append(agreed.keys().filter(name => not left.has(name) and not right.has(name)))
+  names.sort()
+  names.map(name => {
+    (name, Row { left: left.get(name), right: right.get(name), agreed: agreed.get(name) })
+  })
+}
