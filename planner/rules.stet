@@ -1,0 +1,83 @@
+// Decides what to do about one name, from what the three trees have there.
+
+import ./plans { Reason, Step }
+import ./trees { Faults, Fingerprint, Item, Row, Side }
+
+pub type Verdict =
+  | leave
+  | perform(Step)
+  // List the folder. Only if that works, take these steps and then plan what's inside.
+  | enter(List<Step>)
+  // Delete the folder if nothing in it has changed, and then copy any file that replaces it.
+  | remove_folder(on: Side, replacement: Fingerprint?)
+  | ask(Reason)
+
+// What's at a path, leaving aside what a folder holds.
+type Shape = nothing | file(Fingerprint) | folder
+
+pub fn decide(row: Row) -> Verdict {
+  if shape_of(row.left) is some(left)
+      and shape_of(row.right) is some(right)
+      and shape_of(row.agreed) is some(agreed) {
+    return compare(left, right, agreed)
+  }
+
+  :ask(:unreadable(Faults {
+    left: why_unreadable(row.left),
+    right: why_unreadable(row.right),
+    agreed: why_unreadable(row.agreed),
+  }))
+}
+
+fn shape_of(item: Item?) -> Shape? {
+  match item {
+    none => :nothing
+    some(:file(version)) => :file(version)
+    some(:folder(_)) => :folder
+    some(:unreadable(_)) => none
+  }
+}
+
+fn why_unreadable(item: Item?) -> Text? {
+  if item is some(:unreadable(why)) { why } else { none }
+}
+
+fn compare(left: Shape, right: Shape, agreed: Shape) -> Verdict {
+  if left == right { return settle(left, is_recorded: left == agreed) }
+  if left == agreed { return update(:left, left, right) }
+  if right == agreed { return update(:right, right, left) }
+
+  :ask(match (left, right) {
+    (:nothing, _) => :deleted_and_changed(deleted_on: :left)
+    (_, :nothing) => :deleted_and_changed(deleted_on: :right)
+    (_, :folder) => :file_and_folder(file_on: :left)
+    (:folder, _) => :file_and_folder(file_on: :right)
+    (:file(_), :file(_)) => :different_files
+  })
+}
+
+// The sides have the same shape, so at most the record is behind. It has to catch up: if it kept
+// a file that both sides deleted, a copy that's later restored on one side would be deleted again.
+fn settle(shape: Shape, is_recorded: Bool) -> Verdict {
+  match shape {
+    :folder => :enter(if is_recorded { [] } else { [:record_folder] })
+    _ if is_recorded => :leave
+    :file(version) => :perform(:record_file(version))
+    :nothing => :perform(:forget)
+  }
+}
+
+// `side` still has what was agreed, and the other side has changed that to `wanted`.
+fn update(side: Side, agreed: Shape, wanted: Shape) -> Verdict {
+  match (agreed, wanted) {
+    (:nothing, :file(version)) => :perform(:copy_file(to: side, version, replacing: none))
+    (:nothing, :folder) => :enter([:make_folder(on: side)])
+    (:file(before), :nothing) => :perform(:delete_file(on: side, version: before))
+    (:file(before), :file(version)) => :perform(:copy_file(to: side, version, replacing: before))
+    (:file(before), :folder) =>
+      :enter([:delete_file(on: side, version: before), :make_folder(on: side)])
+    (:folder, :nothing) => :remove_folder(on: side, replacement: none)
+    (:folder, :file(version)) => :remove_folder(on: side, replacement: version)
+    (:nothing, :nothing) | (:folder, :folder) => never
+  }
+}
