@@ -1,6 +1,6 @@
 // What the planner returns.
 
-import ./trees { Faults, Fingerprint, Side }
+import ./trees { Faults, Fingerprint, Side, TreePath }
 
 // One thing for the tool to do at a path. Each step also says what the record has there once the
 // step has worked. A side can change after it was listed, so check that it's still as the step
@@ -23,6 +23,8 @@ pub type Step =
   // Both sides deleted it. Forget it, with all that's recorded in it.
   | forget
 
+pub data Action { path: TreePath, step: Step }
+
 // Why a path needs a person.
 pub type Reason =
   // The sides have different files, and neither is the one that was agreed.
@@ -33,3 +35,10 @@ pub type Reason =
   | file_and_folder(file_on: Side)
   // A listing gave it as unreadable.
   | unreadable(Faults)
+
+// Something that keeps a folder from being deleted.
+pub type Obstacle =
+  // This is new, changed or unreadable.
+  | changed(TreePath)
+  // This folder couldn't be listed, so it may hold changes.
+  | unlisted(path: TreePath, faults: Faults)

@@ -1,0 +1,87 @@
+// Three trees in memory, for tests to plan on.
+
+import /planner/plans { Action }
+import /planner/trees { Entry, Item, Listing, Tree, TreePath, Trees }
+
+// Every item in a tree but its root.
+pub type Snapshot = Map<TreePath, Item>
+
+pub data FakeTrees {
+  left: Snapshot,
+  agreed: Snapshot,
+  right: Snapshot,
+  unlistable: Set<(Tree, TreePath)> = Set(),
+}
+
+pub FakeTrees is Trees {
+  fn list(self, tree: Tree, folder: [Text]) -> Listing {
+    if @unlistable.has((tree, copy folder)) { return :failed("denied") }
+
+    items = @of(tree)
+    if not folder.is_empty() and items.get(folder) is not some(:folder(_)) {
+      panic("asked to list something that isn't a folder")
+    }
+
+    :entries(items.filter_map((path, item) => {
+      if parent(path) == folder { Entry { name: path[path.size - 1], item } } else { none }
+    }))
+  }
+}
+
+pub fn FakeTrees.of(self, tree: Tree) -> Snapshot {
+  match tree {
+    :left => @left
+    :right => @right
+    :agreed => @agreed
+  }
+}
+
+pub fn FakeTrees.without_listing(self, tree: Tree, path: Str) -> FakeTrees {
+  var trees = self
+  trees.unlistable.add((tree, at(path)))
+  trees
+}
+
+// Each tree is written as in "a=1 d/ d/b=2 s?", which has two files with their contents, a folder
+// and something unreadable.
+pub fn fake(left: Str, agreed: Str, right: Str) -> FakeTrees {
+  FakeTrees { left: snapshot(left), agreed: snapshot(agreed), right: snapshot(right) }
+}
+
+fn snapshot(words: Str) -> Snapshot {
+  var items = Snapshot()
+  for word in words.words() {
+    if word.cut('=') is (path, some(contents)) {
+      items[at(path)] = :file(copy contents.bytes)
+    } else if word.strip_suffix("?") is some(path) {
+      items[at(path)] = :unreadable("socket")
+    } else {
+      items[at(word.trim_suffix("/"))] = :folder(none)
+    }
+  }
+
+  items
+}
+
+pub fn at(path: Str) -> TreePath {
+  if path.is_empty() { [] } else { path.split('/').map(name => "{name}") }
+}
+
+pub fn parent(path: [Text]) -> [Text] { path[..path.size - 1] }
+
+// Writes each action in a few words, for a test to compare.
+pub fn brief(actions: [Action]) -> List<Text> {
+  actions.map(action => {
+    path = action.path.join("/")
+    match action.step {
+      :copy_file(to, _, none) => "copy {path} to {to}"
+      :copy_file(to, _, some(_)) => "overwrite {path} on {to}"
+      :make_folder(on) => "make {path}/ on {on}"
+      :delete_file(on, _) => "delete {path} on {on}"
+      :delete_folder(on) => "delete {path}/ on {on}"
+      :record_file(_) => "record {path}"
+      :record_folder => "record {path}/"
+      :forget => "forget {path}"
+    }
+  })
+}
