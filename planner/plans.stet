@@ -2,6 +2,16 @@
 
 import ./trees { Faults, Fingerprint, Side, TreePath }
 
+pub data Plan {
+  // To be done in this order. It's safe to stop after any of them, and plan again.
+  actions: List<Action> = [],
+  // In order of path. No action touches a conflict's path, or anything inside it.
+  conflicts: List<Conflict> = [],
+}
+
+pub data Action { path: TreePath, step: Step }
+pub data Conflict { path: TreePath, reason: Reason }
+
 // One thing for the tool to do at a path. Each step also says what the record has there once the
 // step has worked. A side can change after it was listed, so check that it's still as the step
 // says.
@@ -23,8 +33,6 @@ pub type Step =
   // Both sides deleted it. Forget it, with all that's recorded in it.
   | forget
 
-pub data Action { path: TreePath, step: Step }
-
 // Why a path needs a person.
 pub type Reason =
   // The sides have different files, and neither is the one that was agreed.
@@ -33,6 +41,10 @@ pub type Reason =
   | deleted_and_changed(deleted_on: Side)
   // One side has a file and the other has a folder, and neither is what was agreed.
   | file_and_folder(file_on: Side)
+  // One side deleted this folder or replaced it with a file, but the other's can't be deleted.
+  | folder_kept(removed_on: Side, is_replaced: Bool, obstacles: List<Obstacle>)
+  // This folder couldn't be listed.
+  | unlisted(Faults)
   // A listing gave it as unreadable.
   | unreadable(Faults)
 

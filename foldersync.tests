@@ -1,0 +1,99 @@
+import ./planner/plans { Conflict, Reason }
+import ./planner/trees { Faults, Tree, Trees }
+import ./tests/fake { FakeTrees, at, brief, fake }
+
+fn expect_plan(trees: FakeTrees, actions: [Text], conflicts: [(Text, Reason)] = []) {
+  planned = with Trees = trees { plan() }
+  expect brief(planned.actions) == actions
+  expect planned.conflicts == conflicts.map(((path, reason)) => Conflict { path: at(path), reason })
+}
+
+test "trees that agree need nothing" {
+  all = each("", "a=1 d/ d/b=2 d/e/")
+  expect_plan(fake(all, all, all), [])
+}
+
+test "a first sync merges the sides, and deletes nothing" {
+  expect_plan(
+    fake("a=1 both=1 d/ d/x=1 odd=1", "", "b=1 both=1 d/ d/y=1 odd=2"),
+    [
+      "copy a to right", "copy b to left", "record both", "record d/", "copy d/x to right",
+      "copy d/y to left",
+    ],
+    [("odd", :different_files)],
+  )
+}
+
+test "in each folder the deletions come first, then the files, and then the subfolders" {
+  agreed = "c=1 y=1 z/ z/x=1"
+  expect_plan(fake("a/ a/e/ a/e/x=1 b/ c=2", agreed, "{agreed} d=1"), [
+    "delete y on right",
+    "delete z/x on right",
+    "delete z/ on right",
+    "overwrite c on right",
+    "copy d to left",
+    "make a/ on right",
+    "make a/e/ on right",
+    "copy a/e/x to right",
+    "make b/ on right",
+  ])
+}
+
+test "a file and a folder make way for each other" {
+  agreed = "d/ d/x=1 f=1"
+  expect_plan(fake("d=1 f/ f/y=1", agreed, agreed), [
+    "delete d/x on right",
+    "delete d/ on right",
+    "copy d to right",
+    "delete f on right",
+    "make f/ on right",
+    "copy f/y to right",
+  ])
+}
+
+test "a new file and a new folder of one name are both left alone" {
+  expect_plan(fake("n=1", "", "n/ n/x=1"), [], [("n", :file_and_folder(file_on: :left))])
+}
+
+test "a change inside a deleted or replaced folder keeps all of it" {
+  (left, is_replaced) = each(("", false), ("d=1", true))
+  agreed = "d/ d/a=1 d/e/ d/e/b=1"
+  expect_plan(
+    fake(left, agreed, "{agreed} d/e/b=2"),
+    [],
+    [("d", :folder_kept(removed_on: :left, is_replaced, obstacles: [:changed(at("d/e/b"))]))],
+  )
+}
+
+test "a folder that can't be listed is left alone, and the rest goes ahead" {
+  (tree, faults) = each(
+    (Tree.left, Faults { left: "denied" }),
+    (Tree.right, Faults { right: "denied" }),
+    (Tree.agreed, Faults { agreed: "denied" }),
+  )
+
+  trees = fake("a=2 d/ d/x=1 d/y=2", "a=1 d/ d/x=1 d/y=1", "a=1 d/ d/x=1 d/y=1")
+  expect_plan(
+    trees.without_listing(tree, "d"),
+    ["overwrite a on right"],
+    [("d", :unlisted(faults))],
+  )
+  expect_plan(trees.without_listing(tree, ""), [], [("", :unlisted(faults))])
+}
+
+test "a new folder that can't be listed isn't made, and doesn't cost the file that it replaced" {
+  agreed = each("", "d=1")
+  expect_plan(
+    fake("d/ d/x=1", agreed, agreed).without_listing(:left, "d"),
+    [],
+    [("d", :unlisted(Faults { left: "denied" }))],
+  )
+}
+
+test "conflicts are in order of path" {
+  expect_plan(
+    fake("a/ a/x=1 b?", "a/", "a/ a/x=2"),
+    [],
+    [("a/x", :different_files), ("b", :unreadable(Faults { left: "socket" }))],
+  )
+}
