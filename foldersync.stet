@@ -1,8 +1,17 @@
 // Plans a two-way sync of two folders, from their listings and a record of their last agreement.
 
+import ./planner/fingerprints
 import ./planner/plans { Plan }
+import ./planner/trees { Entry, Fingerprint }
 import ./planner/walk
 
 // Compares the two sides with the record of their last agreement, which is empty the first time.
 // It returns what to do, in order, and what needs a person.
 export fn plan() -> Plan { walk.plan_trees() }
+
+// A fingerprint for a file with these contents, which is their SHA-256. Any other hash will do.
+export fn file_fingerprint(contents: [u8]) -> Fingerprint { fingerprints.of_file(contents) }
+
+// A fingerprint for a folder with these entries, in any order. There's none if an entry is
+// unreadable or is a folder without one, since a change there could go unseen.
+export fn folder_fingerprint(entries: [Entry]) -> Fingerprint? { fingerprints.of_folder(entries) }

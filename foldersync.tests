@@ -97,3 +97,29 @@ test "conflicts are in order of path" {
     [("a/x", :different_files), ("b", :unreadable(Faults { left: "socket" }))],
   )
 }
+
+// Plans with fingerprints on the folders, and returns the folders that were listed in the record.
+fn folders_listed(trees: FakeTrees) -> List<Text> {
+  with Trees = FakeTrees { ..trees, has_fingerprints: true } {
+    _ = plan()
+    Trees.list.calls
+      .filter(call => call.args.tree is :agreed)
+      .map(call => call.args.folder.join("/"))
+  }
+}
+
+test "only the branches that lead to a change are listed" {
+  agreed = "a/ a/x=1 b/ b/c/ b/c/x=1 b/d/ b/d/x=1"
+  changed = "{agreed} b/d/x=2"
+  (left, right) = each((changed, "{agreed}"), ("{agreed}", changed), (changed, changed))
+  expect folders_listed(fake(left, agreed, right)) == ["", "b", "b/d"]
+}
+
+test "a folder that has no fingerprint is always listed" {
+  agreed = "a/ a/b/ a/b/socket? c/"
+  expect folders_listed(fake(agreed, agreed, agreed)) == ["", "a", "a/b"]
+}
+
+test "a folder is listed in full before it's deleted, whatever its fingerprint" {
+  expect folders_listed(fake("", "d/ d/e/", "d/ d/e/")) == ["", "d", "d/e"]
+}

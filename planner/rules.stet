@@ -16,6 +16,8 @@ pub type Verdict =
 type Shape = nothing | file(Fingerprint) | folder
 
 pub fn decide(row: Row) -> Verdict {
+  if is_unchanged_branch(row) { return :leave }
+
   if shape_of(row.left) is some(left)
       and shape_of(row.right) is some(right)
       and shape_of(row.agreed) is some(agreed) {
@@ -27,6 +29,11 @@ pub fn decide(row: Row) -> Verdict {
     right: why_unreadable(row.right),
     agreed: why_unreadable(row.agreed),
   }))
+}
+
+// It isn't enough for the sides to match each other, since the record may have to catch up.
+fn is_unchanged_branch(row: Row) -> Bool {
+  row.agreed is some(:folder(some(_))) and row.left == row.agreed and row.right == row.agreed
 }
 
 fn shape_of(item: Item?) -> Shape? {

@@ -17,6 +17,7 @@ pub type Fingerprint = List<u8>
 pub type Item =
   | file(Fingerprint)
   // The fingerprint covers all that the folder holds, at any depth. Leave it out if it isn't known.
+  // A folder that has the same one in all three trees isn't listed.
   | folder(Fingerprint?)
   // Something that the tool can't read or doesn't sync, with the reason. It's never touched.
   | unreadable(Text)

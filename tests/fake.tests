@@ -1,7 +1,8 @@
 // Three trees in memory, for tests to plan on.
 
+import /planner/fingerprints
 import /planner/plans { Action }
-import /planner/trees { Entry, Item, Listing, Tree, TreePath, Trees }
+import /planner/trees { Entry, Fingerprint, Item, Listing, Tree, TreePath, Trees }
 
 // Every item in a tree but its root.
 pub type Snapshot = Map<TreePath, Item>
@@ -11,6 +12,7 @@ pub data FakeTrees {
   agreed: Snapshot,
   right: Snapshot,
   unlistable: Set<(Tree, TreePath)> = Set(),
+  has_fingerprints: Bool = false,
 }
 
 pub FakeTrees is Trees {
@@ -22,10 +24,24 @@ pub FakeTrees is Trees {
       panic("asked to list something that isn't a folder")
     }
 
-    :entries(items.filter_map((path, item) => {
-      if parent(path) == folder { Entry { name: path[path.size - 1], item } } else { none }
-    }))
+    :entries(@entries(tree, folder))
   }
+}
+
+fn FakeTrees.entries(self, tree: Tree, folder: [Text]) -> List<Entry> {
+  @of(tree).filter_map((path, item) => {
+    if parent(path) != folder { return none }
+    is_folder = item is :folder(_)
+    Entry {
+      name: path[path.size - 1],
+      item: if is_folder { :folder(@fingerprint(tree, path)) } else { item },
+    }
+  })
+}
+
+fn FakeTrees.fingerprint(self, tree: Tree, folder: [Text]) -> Fingerprint? {
+  if not @has_fingerprints or @unlistable.has((tree, copy folder)) { return none }
+  fingerprints.of_folder(@entries(tree, folder))
 }
 
 pub fn FakeTrees.of(self, tree: Tree) -> Snapshot {
