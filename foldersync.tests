@@ -123,3 +123,52 @@ test "a folder that has no fingerprint is always listed" {
 test "a folder is listed in full before it's deleted, whatever its fingerprint" {
   expect folders_listed(fake("", "d/ d/e/", "d/ d/e/")) == ["", "d", "d/e"]
 }
+
+test "new names that differ only in case aren't copied" {
+  expect_plan(
+    fake("A=1", "", "a/ a/x=1"),
+    [],
+    [("A", :case_clash(:left, "a")), ("a", :case_clash(:right, "A"))],
+  )
+  expect_plan(
+    fake("d/ d/A=1 d/a=2 d/b=1", "", ""),
+    ["make d/ on right", "copy d/b to right"],
+    [("d/A", :case_clash(:left, "a")), ("d/a", :case_clash(:left, "A"))],
+  )
+}
+
+test "a new name isn't copied over an old one in another case" {
+  expect_plan(fake("A=2 a=1", "a=1", "a=1"), [], [("A", :case_clash(:left, "a"))])
+}
+
+test "a rename that only changes case deletes the old name first" {
+  agreed = "d/ d/x=1 f=1"
+  expect_plan(fake("D/ D/x=1 F=1", agreed, agreed), [
+    "delete d/x on right",
+    "delete d/ on right",
+    "delete f on right",
+    "copy F to right",
+    "make D/ on right",
+    "copy D/x to right",
+  ])
+}
+
+test "such a rename waits if the old name can't be deleted" {
+  expect_plan(
+    fake("D/ D/x=1 F=1", "d/ d/x=1 f=1", "d/ d/x=2 f=2"),
+    [],
+    [
+      ("D", :case_clash(:left, "d")),
+      ("F", :case_clash(:left, "f")),
+      ("d", :folder_kept(:left, false, [:changed(at("d/x"))])),
+      ("f", :deleted_and_changed(:left)),
+    ],
+  )
+}
+
+test "two spellings that both sides hold are synced as usual" {
+  expect_plan(fake("A=2 a=1", "A=1 a=1", "A=1 a=3"), [
+    "overwrite A on right",
+    "overwrite a on left",
+  ])
+}

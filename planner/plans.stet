@@ -43,6 +43,8 @@ pub type Reason =
   | file_and_folder(file_on: Side)
   // One side deleted this folder or replaced it with a file, but the other's can't be deleted.
   | folder_kept(removed_on: Side, is_replaced: Bool, obstacles: List<Obstacle>)
+  // It's new, but `rival` is in the same folder on some side, and differs only in letter case.
+  | case_clash(new_on: Side, rival: Text)
   // This folder couldn't be listed.
   | unlisted(Faults)
   // A listing gave it as unreadable.

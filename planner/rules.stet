@@ -1,6 +1,7 @@
 // Decides what to do about one name, from what the three trees have there.
 
 import ./plans { Reason, Step }
+import ./spelling { Spellings }
 import ./trees { Faults, Fingerprint, Item, Row, Side }
 
 pub type Verdict =
@@ -29,6 +30,25 @@ pub fn decide(row: Row) -> Verdict {
     right: why_unreadable(row.right),
     agreed: why_unreadable(row.agreed),
   }))
+}
+
+// Like `decide`, but a name isn't added to a side while another spelling of it is in use. A name
+// that both sides have already can go on being synced, since each has shown that it can hold it.
+pub fn decide_among(spellings: Spellings, name: Str, row: Row) -> Verdict {
+  if new_side(row) is some(side) and spellings.rival_of(name) is some(rival) {
+    return :ask(:case_clash(new_on: side, rival))
+  }
+
+  decide(row)
+}
+
+// The side that alone has a file or a folder here, if the record doesn't know the name.
+fn new_side(row: Row) -> Side? {
+  match (row.left, row.right, row.agreed) {
+    (some(:file(_) | :folder(_)), none, none) => :left
+    (none, some(:file(_) | :folder(_)), none) => :right
+    else => none
+  }
 }
 
 // It isn't enough for the sides to match each other, since the record may have to catch up.

@@ -2,7 +2,8 @@
 
 import ./plans { Action, Conflict, Plan, Step }
 import ./removal { plan_removal }
-import ./rules { decide }
+import ./rules { decide, decide_among }
+import ./spelling { Spellings }
 import ./trees { Fingerprint, Row, Side, TreePath, read_folder }
 
 // A folder that's yet to be listed, with the steps that come before anything inside it.
@@ -33,6 +34,7 @@ pub fn plan_trees() -> Plan {
 }
 
 // Plans a folder's deletions, and returns the rows whose names will still be in use after them.
+// These come first so that a name which is going doesn't clash with a new spelling of it.
 fn plan_deletions(
   edit plan: Plan,
   folder: [Text],
@@ -83,9 +85,12 @@ fn remove_folder(
 
 // Plans the rest of a folder's own names, and returns its subfolders that have to be listed.
 fn plan_updates(edit plan: Plan, folder: [Text], rows: [(Text, Row)]) -> List<Visit> {
+  var spellings = Spellings()
+  for (name, _) in rows { spellings.add(name) }
+
   var subfolders = List<Visit>()
   for (name, row) in rows {
-    match decide(row) {
+    match decide_among(spellings, name, row) {
       :leave => {}
       :remove_folder(..) => {}  // This was planned with the deletions.
       :perform(step) => plan.actions.push(Action { path: folder + [name], step })
