@@ -1,5 +1,7 @@
 // What the planner returns.
 
+part explain
+
 import ./trees { Faults, Fingerprint, Side, TreePath }
 
 pub data Plan {
