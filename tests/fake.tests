@@ -52,6 +52,10 @@ pub fn FakeTrees.of(self, tree: Tree) -> Snapshot {
   }
 }
 
+pub fn FakeTrees.paths(self) -> List<TreePath> {
+  Set.of(@left.keys() + @agreed.keys() + @right.keys()).keys().sorted()
+}
+
 pub fn FakeTrees.without_listing(self, tree: Tree, path: Str) -> FakeTrees {
   var trees = self
   trees.unlistable.add((tree, at(path)))
@@ -84,6 +88,14 @@ pub fn at(path: Str) -> TreePath {
 }
 
 pub fn parent(path: [Text]) -> [Text] { path[..path.size - 1] }
+
+// A path is within itself.
+pub fn is_within(path: [Text], folder: [Text]) -> Bool { path.first_items(folder.size) == folder }
+
+// Whether two paths are in one folder, and their names differ only in case.
+pub fn are_rivals(a: [Text], b: [Text]) -> Bool {
+  a != b and parent(a) == parent(b) and a[a.size - 1].equals_no_case_ascii(b[b.size - 1])
+}
 
 // Writes each action in a few words, for a test to compare.
 pub fn brief(actions: [Action]) -> List<Text> {

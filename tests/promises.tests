@@ -1,0 +1,127 @@
+// Tries each rule in NOTES.md, on generated histories and on every small world.
+
+import /foldersync { plan }
+import /planner/plans { Plan }
+import /planner/trees { Tree, Trees }
+import ./fake { FakeTrees, are_rivals, fake, is_within }
+import ./histories { History }
+import ./mirror { mirror_plan, mirror_trees }
+import ./tool { after }
+
+test "the rules hold after any history" (history: History) { expect_all_rules(history.trees()) }
+
+const nested: List<Text> = [
+  "", "a=1", "a=2", "a?", "a/", "a/ a/x=1", "a/ a/x=2", "a/ a/x?", "a/ a/x/", "a/ a/x/ a/x/y=1",
+  "a/ a/x/ a/x/y=2",
+]
+
+test "the rules hold for every mix of files and nested folders, whichever listing fails" {
+  trees = fake(each(nested), each(nested), each(nested))
+  expect_all_rules(trees)
+  for tree in Tree.all {
+    for path, item in trees.of(tree) {
+      if item is :folder(_) {
+        expect_all_rules(trees.without_listing(tree, path.join("/")))
+      }
+    }
+  }
+}
+
+fn beside_upper(lower: Str) -> List<Text> { ["{lower}", "{lower} A=1", "{lower} A/"] }
+
+const spelled: List<Text> =
+  ["", "a=1", "a=2", "a/ a/x=1", "a/ a/x=2"].flat_map(lower => beside_upper(lower))
+
+test "the rules hold for every mix of two spellings" {
+  expect_all_rules(fake(each(spelled), each(spelled), each(spelled)))
+}
+
+fn plan_for(trees: FakeTrees) -> Plan {
+  with Trees = trees { plan() }
+}
+
+fn expect_all_rules(trees: FakeTrees) {
+  planned = plan_for(trees)
+  synced = after(trees, planned.actions)
+  expect_unlisted_left_alone(trees, planned)
+  expect_changes_kept(trees, synced)
+  expect plan_for(mirror_trees(trees)) == mirror_plan(planned)
+  expect_no_new_clash(trees, planned)
+  expect_resumable(trees, planned, synced)
+  expect_settled(planned, synced)
+  expect plan_for(FakeTrees { ..trees, has_fingerprints: true }) == planned
+  expect_listed_once(trees)
+}
+
+fn expect_unlisted_left_alone(trees: FakeTrees, planned: Plan) {
+  for (tree, folder) in trees.unlistable {
+    for action in planned.actions.filter(action => is_within(action.path, folder)) {
+      // The record may drop a folder that neither side has any more, without looking inside.
+      expect tree is :agreed and action.path == folder and action.step is :forget | :record_file(_)
+    }
+  }
+}
+
+// A deletion is a change too, so what a side deleted mustn't come back.
+fn expect_changes_kept(trees: FakeTrees, synced: FakeTrees) {
+  for path in trees.paths() {
+    for (before, now) in [
+      (trees.left.get(path), synced.left.get(path)),
+      (trees.right.get(path), synced.right.get(path)),
+    ] {
+      if before != trees.agreed.get(path) or before is some(:unreadable(_)) { expect now == before }
+    }
+  }
+}
+
+// At no point does a side get a name that it didn't have, beside another spelling of it.
+fn expect_no_new_clash(trees: FakeTrees, planned: Plan) {
+  var now = trees
+  for action in planned.actions {
+    now = after(now, [action])
+    for tree in [Tree.left, Tree.right] {
+      if now.of(tree).has(action.path) and not trees.of(tree).has(action.path) {
+        expect not now.of(tree).any((other, _) => are_rivals(other, action.path))
+      }
+    }
+  }
+}
+
+fn expect_resumable(trees: FakeTrees, planned: Plan, synced: FakeTrees) {
+  var stopped = trees
+  for action in planned.actions {
+    stopped = after(stopped, [action])
+    rest = plan_for(stopped)
+    resumed = after(stopped, rest.actions)
+    expect_changes_kept(trees, resumed)
+
+    // Halfway through replacing a file with a folder, or the reverse, the name counts as new. So
+    // another spelling that it used to live beside now holds it back.
+    is_held =
+      rest.conflicts.any(held => held.path == action.path and held.reason is :case_clash(..))
+    if not is_held { expect resumed == synced }
+  }
+}
+
+fn expect_settled(planned: Plan, synced: FakeTrees) {
+  for path in synced.paths() {
+    if planned.conflicts.any(conflict => is_within(path, conflict.path)) { continue }
+    expect synced.left.get(path) == synced.right.get(path)
+    expect synced.left.get(path) == synced.agreed.get(path)
+  }
+
+  for conflict in planned.conflicts {
+    expect not planned.actions.any(action => is_within(action.path, conflict.path))
+  }
+
+  expect plan_for(synced) == Plan { actions: [], conflicts: planned.conflicts }
+}
+
+fn expect_listed_once(trees: FakeTrees) {
+  with Trees = trees {
+    earlier = Trees.list.calls.size
+    _ = plan()
+    asked = Trees.list.calls[earlier..].map(call => (call.args.tree, call.args.folder))
+    expect Set.of(asked).size == asked.size
+  }
+}
