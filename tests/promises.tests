@@ -1,4 +1,4 @@
-// Tries each rule in NOTES.md, on generated histories and on every small world.
+// Tries each rule in NOTES.md, and the model, on generated histories and on every small world.
 
 import /foldersync { plan }
 import /planner/plans { Plan }
@@ -6,6 +6,7 @@ import /planner/trees { Tree, Trees }
 import ./fake { FakeTrees, are_rivals, fake, is_within }
 import ./histories { History }
 import ./mirror { mirror_plan, mirror_trees }
+import ./model { expected_conflicts, expected_trees }
 import ./tool { after }
 
 test "the rules hold after any history" (history: History) { expect_all_rules(history.trees()) }
@@ -51,6 +52,8 @@ fn expect_all_rules(trees: FakeTrees) {
   expect_settled(planned, synced)
   expect plan_for(FakeTrees { ..trees, has_fingerprints: true }) == planned
   expect_listed_once(trees)
+  expect planned.conflicts.map(conflict => conflict.path) == expected_conflicts(trees)
+  expect synced == expected_trees(trees)
 }
 
 fn expect_unlisted_left_alone(trees: FakeTrees, planned: Plan) {
