@@ -1,0 +1,154 @@
+//! Lists real folders, and does a plan's actions on them.
+//!
+//! The record is a third folder with the same names, where each file holds just its fingerprint.
+
+use std::fs::{self, DirEntry, File};
+use std::io::{self, Write};
+use std::path::{Path, PathBuf};
+use stet_foldersync::{file_fingerprint, stet::BoxError, Action, Entry, Item, Listing, Side, Step, Tree, Trees};
+
+pub struct Folders {
+    left: PathBuf,
+    right: PathBuf,
+    record: PathBuf,
+}
+
+impl Trees for Folders {
+    fn list(&mut self, tree: Tree, folder: Vec<String>) -> Result<Listing, BoxError> {
+        // An error at any point fails the whole listing, since a missing name means "deleted".
+        let entries = fs::read_dir(self.locate(tree, &folder))
+            .and_then(|found| found.map(|entry| Ok(describe(tree, &entry?))).collect());
+        Ok(match entries {
+            Ok(entries) => Listing::Entries(entries),
+            Err(error) => Listing::Failed(error.to_string()),
+        })
+    }
+}
+
+fn describe(tree: Tree, entry: &DirEntry) -> Entry {
+    Entry {
+        name: entry.file_name().to_string_lossy().into_owned(),
+        item: examine(tree, entry).unwrap_or_else(|error| Item::Unreadable(error.to_string())),
+    }
+}
+
+fn examine(tree: Tree, entry: &DirEntry) -> io::Result<Item> {
+    if entry.file_name().to_str().is_none() {
+        Err(io::Error::other("its name isn't UTF-8"))
+    } else if entry.file_type()?.is_dir() {
+        // This tool keeps no index, so it has no fingerprints for folders, and none is skipped.
+        Ok(Item::Folder(None))
+    } else if tree == Tree::Agreed {
+        Ok(Item::File(read_plain_file(&entry.path())?))
+    } else {
+        Ok(Item::File(fingerprint(&read_plain_file(&entry.path())?)?))
+    }
+}
+
+impl Folders {
+    pub fn open(left: impl AsRef<Path>, right: impl AsRef<Path>, record: impl AsRef<Path>) -> io::Result<Self> {
+        let [left, right, record] = [resolve(left.as_ref())?, resolve(right.as_ref())?, resolve(record.as_ref())?];
+        let overlap = |a: &Path, b: &Path| a.starts_with(b) || b.starts_with(a);
+        if overlap(&left, &right) || overlap(&left, &record) || overlap(&right, &record) {
+            return Err(io::Error::other("none of the three folders may be inside another"));
+        }
+        Ok(Folders { left, right, record })
+    }
+
+    /// Changes a side, and then the record.
+    pub fn perform(&self, action: &Action) -> io::Result<()> {
+        let on = |side: &Side| self.locate(if *side == Side::Left { Tree::Left } else { Tree::Right }, &action.path);
+        let record = self.locate(Tree::Agreed, &action.path);
+        match &action.step {
+            Step::CopyFile { to, version, replacing } => {
+                let from = if *to == Side::Left { Side::Right } else { Side::Left };
+                copy(&on(&from), version, &on(to), replacing.as_deref())?;
+                sync_parent(&on(to))?;
+                forget(&record)?;
+                fs::write(record, version)
+            }
+            Step::MakeFolder { on: side } => {
+                fs::create_dir(on(side))?;
+                sync_parent(&on(side))?;
+                fs::create_dir(record)
+            }
+            Step::DeleteFile { on: side, version } => {
+                read_version(&on(side), version)?;
+                fs::remove_file(on(side))?;
+                forget(&record)
+            }
+            Step::DeleteFolder { on: side } => {
+                fs::remove_dir(on(side))?; // This fails if something has arrived since the listing.
+                forget(&record)
+            }
+            Step::RecordFile { version } => forget(&record).and_then(|()| fs::write(&record, version)),
+            Step::RecordFolder => forget(&record).and_then(|()| fs::create_dir(&record)),
+            Step::Forget => forget(&record),
+        }
+    }
+
+    fn locate(&self, tree: Tree, path: &[String]) -> PathBuf {
+        let root = match tree {
+            Tree::Left => &self.left,
+            Tree::Right => &self.right,
+            Tree::Agreed => &self.record,
+        };
+        root.join(path.iter().collect::<PathBuf>())
+    }
+}
+
+fn resolve(root: &Path) -> io::Result<PathBuf> {
+    root.canonicalize().map_err(|error| io::Error::other(format!("{}: {error}", root.display())))
+}
+
+/// Writes a draft beside the target first, so that the target never holds half a file.
+fn copy(source: &Path, version: &[u8], target: &Path, replacing: Option<&[u8]>) -> io::Result<()> {
+    let contents = read_version(source, version)?;
+    let draft = target.with_file_name(format!(".dirsync-{}", std::process::id()));
+    let mut file = File::create_new(&draft)?;
+    let mut finish = || {
+        file.set_permissions(fs::metadata(source)?.permissions())?;
+        file.write_all(&contents)?;
+        file.sync_all()?;
+        match replacing {
+            Some(old) => read_version(target, old).and_then(|_| fs::rename(&draft, target)),
+            None => fs::hard_link(&draft, target), // Unlike a rename, this never overwrites.
+        }
+    };
+    finish().and(ignore_missing(fs::remove_file(&draft)))
+}
+
+/// If a power cut kept the record but lost the new name, the next plan would delete the original.
+fn sync_parent(path: &Path) -> io::Result<()> {
+    File::open(path.parent().expect("an action's path is inside a root"))?.sync_all()
+}
+
+fn read_version(path: &Path, version: &[u8]) -> io::Result<Vec<u8>> {
+    let contents = read_plain_file(path)?;
+    if fingerprint(&contents)? != version {
+        return Err(io::Error::other("it has changed since it was listed"));
+    }
+    Ok(contents)
+}
+
+fn read_plain_file(path: &Path) -> io::Result<Vec<u8>> {
+    if !fs::symlink_metadata(path)?.is_file() {
+        return Err(io::Error::other("it isn't a plain file"));
+    }
+    fs::read(path)
+}
+
+fn fingerprint(contents: &[u8]) -> io::Result<Vec<u8>> {
+    file_fingerprint(contents).map_err(io::Error::other)
+}
+
+fn forget(record: &Path) -> io::Result<()> {
+    ignore_missing(if record.is_dir() { fs::remove_dir_all(record) } else { fs::remove_file(record) })
+}
+
+fn ignore_missing(result: io::Result<()>) -> io::Result<()> {
+    match result {
+        Err(error) if error.kind() == io::ErrorKind::NotFound => Ok(()),
+        other => other,
+    }
+}

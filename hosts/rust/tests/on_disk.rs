@@ -1,0 +1,135 @@
+//! Runs the tool on real folders.
+
+use std::os::unix::{ffi::OsStrExt, fs::symlink};
+use std::{ffi::OsStr, fs, path::PathBuf, process::Command};
+use stet_foldersync::{plan, Reason};
+
+/// A scratch folder that holds `left`, `right` and `record`.
+struct Scratch(PathBuf);
+
+impl Scratch {
+    /// Starts with these files on both sides, and agreed.
+    fn synced(test: &str, files: &[&str]) -> Self {
+        let scratch =
+            Scratch(PathBuf::from(env!("CARGO_TARGET_TMPDIR")).join(format!("{test}-{}", std::process::id())));
+        for root in ["left", "right", "record"] {
+            fs::create_dir_all(scratch.0.join(root)).unwrap();
+        }
+        for file in files {
+            scratch.write(&format!("left/{file}"), "agreed");
+        }
+        assert_eq!(scratch.sync().0, 0);
+        scratch
+    }
+
+    fn write(&self, path: &str, contents: &str) {
+        let path = self.0.join(path);
+        fs::create_dir_all(path.parent().unwrap()).unwrap();
+        fs::write(path, contents).unwrap();
+    }
+
+    fn read(&self, path: &str) -> String {
+        fs::read_to_string(self.0.join(path)).unwrap()
+    }
+
+    fn run(&self, args: &[&str]) -> (i32, String) {
+        let output = Command::new(env!("CARGO_BIN_EXE_dirsync")).args(args).current_dir(&self.0).output().unwrap();
+        (output.status.code().unwrap(), String::from_utf8([output.stdout, output.stderr].concat()).unwrap())
+    }
+
+    fn sync(&self) -> (i32, String) {
+        self.run(&["left", "right", "record", "--apply"])
+    }
+
+    fn folders(&self) -> dirsync::Folders {
+        dirsync::Folders::open(self.0.join("left"), self.0.join("right"), self.0.join("record")).unwrap()
+    }
+}
+
+impl Drop for Scratch {
+    fn drop(&mut self) {
+        fs::remove_dir_all(&self.0).unwrap();
+    }
+}
+
+#[test]
+fn changes_go_both_ways_and_then_nothing_is_left_to_do() {
+    let scratch = Scratch::synced("both_ways", &["edited", "old/deep/x", "becomes_folder", "both_deleted"]);
+    scratch.write("right/edited", "new");
+    fs::remove_dir_all(scratch.0.join("left/old")).unwrap();
+    for gone in ["left/becomes_folder", "left/both_deleted", "right/both_deleted"] {
+        fs::remove_file(scratch.0.join(gone)).unwrap();
+    }
+    scratch.write("left/becomes_folder/y", "inside");
+    scratch.write("left/same/z", "same");
+    scratch.write("right/same/z", "same");
+
+    let preview = scratch.run(&["left", "right", "record"]);
+    assert_eq!(scratch.read("left/edited"), "agreed");
+    assert_eq!(scratch.sync(), preview);
+    assert_eq!(scratch.read("left/edited"), "new");
+    assert_eq!(scratch.read("right/becomes_folder/y"), "inside");
+    assert!(!scratch.0.join("right/old").exists());
+    assert_eq!(scratch.sync(), (0, String::new()));
+}
+
+#[test]
+fn an_edit_inside_a_deleted_folder_waits_for_a_person() {
+    let scratch = Scratch::synced("kept", &["docs/a", "docs/b"]);
+    fs::remove_dir_all(scratch.0.join("left/docs")).unwrap();
+    scratch.write("right/docs/b", "edited");
+    let report = "conflict: the folder \"docs\" was deleted on the left, but is kept on the right: \
+                  \"docs/b\" is new, changed or unreadable\n";
+    assert_eq!(scratch.sync(), (1, report.into()));
+
+    // The person chooses to keep it, by taking it out of the record.
+    fs::remove_dir_all(scratch.0.join("record/docs")).unwrap();
+    assert_eq!(scratch.sync().0, 0);
+    assert_eq!([scratch.read("left/docs/a"), scratch.read("left/docs/b")], ["agreed", "edited"]);
+}
+
+#[test]
+fn a_side_that_has_gone_missing_deletes_nothing() {
+    let scratch = Scratch::synced("missing", &["a"]);
+    let mut folders = scratch.folders();
+    fs::remove_dir_all(scratch.0.join("left")).unwrap();
+    let planned = plan(&mut folders).unwrap();
+    assert_eq!(planned.actions, []);
+    assert!(matches!(&planned.conflicts[..], [only] if matches!(only.reason, Reason::Unlisted(_))));
+}
+
+#[test]
+fn links_and_names_that_arent_text_are_reported_and_left() {
+    let scratch = Scratch::synced("odd", &[]);
+    symlink("..", scratch.0.join("left/link")).unwrap();
+    fs::write(scratch.0.join("right").join(OsStr::from_bytes(b"x\xff")), "").unwrap();
+    let report = "conflict: \"link\" can't be synced on the left (it isn't a plain file)\n\
+                  conflict: \"x\u{fffd}\" can't be synced on the right (its name isn't UTF-8)\n";
+    assert_eq!(scratch.sync(), (1, report.into()));
+}
+
+#[test]
+fn a_file_written_after_the_plan_was_made_is_not_lost() {
+    for late in ["right/edited", "right/deleted", "right/new", "right/gone/late"] {
+        let scratch = Scratch::synced("late", &["edited", "deleted", "gone/x"]);
+        scratch.write("left/edited", "new");
+        scratch.write("left/new", "new");
+        fs::remove_file(scratch.0.join("left/deleted")).unwrap();
+        fs::remove_dir_all(scratch.0.join("left/gone")).unwrap();
+        let mut folders = scratch.folders();
+        let planned = plan(&mut folders).unwrap();
+
+        scratch.write(late, "late");
+        assert!(planned.actions.iter().try_for_each(|action| folders.perform(action)).is_err());
+        let (code, report) = scratch.sync();
+        assert_eq!((code, report.matches("conflict:").count()), (1, 1), "{report}");
+        assert_eq!(scratch.read(late), "late");
+    }
+}
+
+#[test]
+fn folders_that_overlap_are_refused() {
+    let scratch = Scratch::synced("overlap", &["inner/a"]);
+    let refusal = "dirsync: none of the three folders may be inside another\n";
+    assert_eq!(scratch.run(&["left", "right", "left/inner"]), (2, refusal.into()));
+}
