@@ -1,0 +1,103 @@
+//! Calls the library on made-up trees, some of them very large.
+
+use std::thread;
+use stet_foldersync::{
+    folder_fingerprint, plan, stet::BoxError, Entry, Item, Listing, Plan, Reason, Side, Step, Tree, Trees,
+};
+
+/// Answers each listing with a closure.
+struct MadeUp<F>(F);
+
+impl<F: FnMut(Tree, &[String]) -> Vec<Entry>> Trees for MadeUp<F> {
+    fn list(&mut self, tree: Tree, folder: Vec<String>) -> Result<Listing, BoxError> {
+        Ok(Listing::Entries(self.0(tree, &folder)))
+    }
+}
+
+fn plan_for(list: impl FnMut(Tree, &[String]) -> Vec<Entry>) -> Plan {
+    plan(&mut MadeUp(list)).unwrap()
+}
+
+fn files(count: usize) -> Vec<Entry> {
+    (0..count).map(|n| Entry { name: format!("file {n}"), item: Item::File(vec![1; 32]) }).collect()
+}
+
+fn folder(name: impl ToString, fingerprint: Option<Vec<u8>>) -> Entry {
+    Entry { name: name.to_string(), item: Item::Folder(fingerprint) }
+}
+
+#[test]
+fn an_error_from_the_callback_gives_no_plan() {
+    struct Canceled;
+    impl Trees for Canceled {
+        fn list(&mut self, _: Tree, _: Vec<String>) -> Result<Listing, BoxError> {
+            Err("canceled".into())
+        }
+    }
+    assert_eq!(plan(&mut Canceled).unwrap_err().cause.unwrap().to_string(), "canceled");
+}
+
+#[test]
+fn one_edit_among_a_million_files_takes_six_listings() {
+    let mut edited = files(1000);
+    edited[7].item = Item::File(vec![2; 32]);
+    let [before, after] = [folder_fingerprint(&files(1000)).unwrap(), folder_fingerprint(&edited).unwrap()];
+    let mut listings = 0;
+    let planned = plan_for(|tree, path| {
+        listings += 1;
+        match (tree, path) {
+            (_, []) => (0..1000)
+                .map(|n| folder(n, if (tree, n) == (Tree::Left, 500) { &after } else { &before }.clone()))
+                .collect(),
+            (Tree::Left, _) => edited.clone(),
+            _ => files(1000),
+        }
+    });
+    assert_eq!(listings, 6);
+    assert_eq!(planned.actions.len(), 1);
+    assert_eq!(planned.actions[0].to_string(), "overwrite \"500/file 7\" on the right");
+}
+
+#[test]
+fn a_million_new_files_in_one_folder_are_copied() {
+    let planned = plan_for(|tree, _| files(if tree == Tree::Left { 1_000_000 } else { 0 }));
+    assert_eq!((planned.actions.len(), planned.conflicts.len()), (1_000_000, 0));
+}
+
+#[test]
+fn a_deleted_folder_of_a_million_files_is_emptied_first() {
+    let planned = plan_for(|tree, path| match path.len() {
+        0 if tree == Tree::Left => vec![],
+        0 => vec![folder("top", None)],
+        1 => (0..1000).map(|n| folder(n, None)).collect(),
+        _ => files(1000),
+    });
+    assert_eq!(planned.actions.len(), 1_001_001);
+    assert_eq!(planned.actions[1_001_000].to_string(), "delete the folder \"top\" on the right");
+}
+
+#[test]
+fn every_spelling_of_one_name_is_a_clash() {
+    let spelling = |bits: u32| (0..16).map(|at| if bits >> at & 1 == 1 { 'é' } else { 'É' }).collect::<String>();
+    let count = |tree| if tree == Tree::Left { 1 << 16 } else { 0 };
+    let planned = plan_for(|tree, _| (0..count(tree)).map(|bits| folder(spelling(bits), None)).collect());
+    assert_eq!((planned.actions.len(), planned.conflicts.len()), (0, 1 << 16));
+    assert!(planned.conflicts.iter().all(|conflict| matches!(conflict.reason, Reason::CaseClash { .. })));
+}
+
+#[test]
+fn a_very_deep_tree_fits_on_a_small_stack() {
+    const DEPTH: usize = 2048; // The most that a path of 4,096 bytes can have.
+    for (trees_with_it, step) in [
+        (vec![Tree::Left], Step::MakeFolder { on: Side::Right }),
+        (vec![Tree::Left, Tree::Agreed], Step::DeleteFolder { on: Side::Left }),
+    ] {
+        let list = move |tree, path: &[String]| {
+            Vec::from_iter((trees_with_it.contains(&tree) && path.len() < DEPTH).then(|| folder("d", None)))
+        };
+        let small = thread::Builder::new().stack_size(256 << 10);
+        let planned = small.spawn(|| plan_for(list)).unwrap().join().unwrap();
+        assert_eq!(planned.actions.len(), DEPTH);
+        assert!(planned.actions.iter().all(|action| action.step == step));
+    }
+}
