@@ -1,5 +1,7 @@
 // The three trees, and how a folder is read from them.
 
+import ./world { World, is_possible, item_at, row_at }
+
 // One of the two folders that are kept in sync.
 pub type Side = left | right
 
@@ -59,10 +61,40 @@ pub fn Row.on(self, side: Side) -> Item? {
 // Lists a folder in each tree that `row` says has it, and lines up what's inside, in order of name.
 // If any of those listings fails there are no rows, so a caller can't mistake that for emptiness.
 pub fn read_folder(path: [Text], row: Row) -> Contents {
+  // The rows say what's really there, and leave nothing out.
+  claim every world: World {
+    if is_possible(world) and row == row_at(world, path) and result is :rows(rows) {
+      every (name, inner) in rows { inner == row_at(world, path + [name]) } and every name: Text {
+        row_at(world, path + [name]) == Row { left: none, right: none, agreed: none }
+          or any (listed, _) in rows { listed == name }
+      }
+    }
+  }
+
   left = read_items(:left, path, row.left)
   right = read_items(:right, path, row.right)
   agreed = read_items(:agreed, path, row.agreed)
   if left is :items(on_left) and right is :items(on_right) and agreed is :items(in_record) {
+    prove every world: World {
+      if is_possible(world) and row == row_at(world, path) {
+        every name: Text { on_left.get(name) == item_at(world, :left, path + [name]) }
+      }
+    }
+
+    prove every world: World {
+      if is_possible(world) and row == row_at(world, path) {
+        every name: Text { on_right.get(name) == item_at(world, :right, path + [name]) }
+      }
+    }
+
+    prove every world: World {
+      if is_possible(world) and row == row_at(world, path) {
+        every name: Text {
+          in_record.get(name) == item_at(world, :agreed, path + [name])
+        }
+      }
+    }
+
     return :rows(line_up(on_left, on_right, in_record))
   }
 
@@ -77,6 +109,12 @@ fn Reading.problem(self) -> Text? {
 }
 
 fn read_items(tree: Tree, path: [Text], item: Item?) -> Reading {
+  claim every world: World {
+    if is_possible(world) and item == item_at(world, tree, path) and result is :items(items) {
+      every name: Text { items.get(name) == item_at(world, tree, path + [name]) }
+    }
+  }
+
   if item is not some(:folder(_)) { return :items(Map()) }
 
   match take Trees.list(tree, path) {
@@ -87,6 +125,12 @@ fn read_items(tree: Tree, path: [Text], item: Item?) -> Reading {
 
 // A listing with a bad name or a repeated one can't be trusted, and so counts as failed.
 fn index_by_name(take entries: List<Entry>) -> Reading {
+  claim if result is :items(items) {
+    every entry in old entries { items.get(entry.name) == entry.item } and every name, _ in items {
+      any entry in old entries { entry.name == name }
+    }
+  }
+
   entries.sort_by(entry => entry.name[..])  // So the fault doesn't depend on the listing's order.
   var items = Items()
   for entry in entries {
@@ -104,6 +148,16 @@ fn is_plain_name(name: Str) -> Bool {
 }
 
 fn line_up(left: Items, right: Items, agreed: Items) -> List<(Text, Row)> {
+  claim every (name, row) in result {
+    row == Row { left: left.get(name), right: right.get(name), agreed: agreed.get(name) }
+  }
+
+  claim every name: Text {
+    if left.has(name) or right.has(name) or agreed.has(name) {
+      any (listed, _) in result { listed == name }
+    }
+  }
+
   var names = left.keys()
   names.append(right.keys().filter(name => not left.has(name)))
   names.append(agreed.keys().filter(name => not left.has(name) and not right.has(name)))
