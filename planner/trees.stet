@@ -1,6 +1,6 @@
 // The three trees, and how a folder is read from them.
 
-import ./world { World, is_possible, item_at, row_at }
+import ./world { World, are_all_rows, are_true_rows, is_possible, item_at, row_at }
 
 // One of the two folders that are kept in sync.
 pub type Side = left | right
@@ -61,13 +61,9 @@ pub fn Row.on(self, side: Side) -> Item? {
 // Lists a folder in each tree that `row` says has it, and lines up what's inside, in order of name.
 // If any of those listings fails there are no rows, so a caller can't mistake that for emptiness.
 pub fn read_folder(path: [Text], row: Row) -> Contents {
-  // The rows say what's really there, and leave nothing out.
   claim every world: World {
     if is_possible(world) and row == row_at(world, path) and result is :rows(rows) {
-      every (name, inner) in rows { inner == row_at(world, path + [name]) } and every name: Text {
-        row_at(world, path + [name]) == Row { left: none, right: none, agreed: none }
-          or any (listed, _) in rows { listed == name }
-      }
+      are_true_rows(world, path, rows) and are_all_rows(world, path, rows)
     }
   }
 

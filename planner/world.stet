@@ -45,3 +45,14 @@ pub spec fn row_at(world: World, path: [Text]) -> Row {
     agreed: item_at(world, :agreed, path),
   }
 }
+
+pub spec fn are_true_rows(world: World, folder: [Text], rows: [(Text, Row)]) -> Bool {
+  every (name, row) in rows { row == row_at(world, folder + [name]) }
+}
+
+pub spec fn are_all_rows(world: World, folder: [Text], rows: [(Text, Row)]) -> Bool {
+  every name: Text {
+    row_at(world, folder + [name]) == Row { left: none, right: none, agreed: none }
+      or any (listed, _) in rows { listed == name }
+  }
+}
