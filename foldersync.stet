@@ -2,12 +2,29 @@
 
 import ./planner/fingerprints
 import ./planner/plans { Plan }
+import ./planner/safety { harms_nothing, is_called_for }
 import ./planner/trees { Entry, Fingerprint }
 import ./planner/walk
+import ./planner/world { World, is_possible }
 
 // Compares the two sides with the record of their last agreement, which is empty the first time.
 // It returns what to do, in order, and what needs a person.
-export fn plan() -> Plan { walk.plan_trees() }
+export fn plan() -> Plan {
+  // Both hold whatever is in the folders that couldn't be listed, or that were skipped.
+  claim every world: World {
+    if is_possible(world) {
+      every action in result.actions { harms_nothing(world, action.path, action.step) }
+    }
+  }
+
+  claim every world: World {
+    if is_possible(world) {
+      every action in result.actions { is_called_for(world, action.path, action.step) }
+    }
+  }
+
+  walk.plan_trees()
+}
 
 // A fingerprint for a file with these contents, which is their SHA-256. Any other hash will do.
 export fn file_fingerprint(contents: [u8]) -> Fingerprint { fingerprints.of_file(contents) }

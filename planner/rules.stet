@@ -1,8 +1,12 @@
 // Decides what to do about one name, from what the three trees have there.
 
+part proofs/rules
+
 import ./plans { Reason, Step }
+import ./safety { across_from, is_all_as_agreed, is_as_agreed, is_safe, on_side }
 import ./spelling { Spellings }
 import ./trees { Faults, Fingerprint, Item, Row, Side }
+import ./world { World, is_well_formed, item_at, row_at }
 
 pub type Verdict =
   | leave

@@ -2,9 +2,11 @@
 
 import ./plans { Action, Conflict, Plan, Step }
 import ./removal { plan_removal }
-import ./rules { decide, decide_among }
+import ./rules { decide, decide_among, is_sound, verdict_is_sound }
+import ./safety { are_safe, is_safe }
 import ./spelling { Spellings }
 import ./trees { Fingerprint, Row, Side, TreePath, read_folder }
+import ./world { World, are_true_rows, is_possible, is_well_formed, row_at }
 
 // A folder that's yet to be listed, with the steps that come before anything inside it.
 type Visit { path: TreePath, row: Row, opening: List<Step> }
@@ -12,13 +14,25 @@ type Visit { path: TreePath, row: Row, opening: List<Step> }
 const roots = Row { left: :folder(none), right: :folder(none), agreed: :folder(none) }
 
 pub fn plan_trees() -> Plan {
+  claim every world: World {
+    if is_possible(world) { are_safe(world, result.actions) }
+  }
+
   // This is a list and not a recursion, since the caller's stack may be small and its trees deep.
   var pending: List<Visit> = [Visit { path: [], row: roots, opening: [] }]
   var plan = Plan {}
   while pending.pop() is some(visit) {
+    invariant every world: World {
+      if is_possible(world) { are_safe(world, plan.actions) }
+    }
+
+    invariant every world: World {
+      if is_possible(world) { are_sound(world, pending) }
+    }
+
     match take read_folder(visit.path, visit.row) {
       :rows(rows) => {
-        for step in visit.opening { plan.actions.push(Action { path: visit.path, step }) }
+        plan.actions.append(visit.opening.map(step => Action { path: visit.path, step }))
         staying = plan_deletions(edit plan, visit.path, rows)
         var subfolders = plan_updates(edit plan, visit.path, staying)
         subfolders.reverse()
@@ -40,8 +54,36 @@ fn plan_deletions(
   folder: [Text],
   take rows: List<(Text, Row)>,
 ) -> List<(Text, Row)> {
+  claim every world: World {
+    if is_possible(world)
+        and are_true_rows(world, folder, old rows)
+        and are_safe(world, old plan.actions) {
+      are_safe(world, plan.actions)
+    }
+  }
+
+  claim every kept in result { (old rows).has(kept) }
+
   var staying = List<(Text, Row)>()
   for (name, row) in take rows {
+    invariant every world: World {
+      if is_possible(world)
+          and are_true_rows(world, folder, old rows)
+          and are_safe(world, old plan.actions) {
+        are_safe(world, plan.actions)
+      }
+    }
+
+    invariant every kept in staying { (old rows).has(kept) }
+
+    prove every world: World {
+      if is_well_formed(world) and are_true_rows(world, folder, old rows) {
+        is_sound(world, folder + [name], decide(row))
+      }
+    } by {
+      verdict_is_sound(world, folder + [name], row)
+    }
+
     match decide(row) {
       :perform(step) if step is :delete_file(..) | :forget =>
         plan.actions.push(Action { path: folder + [name], step })
@@ -64,6 +106,15 @@ fn remove_folder(
   side: Side,
   replacement: Fingerprint?,
 ) -> Bool {
+  claim every world: World {
+    if is_possible(world)
+        and row == row_at(world, path)
+        and is_sound(world, path, :remove_folder(side, replacement))
+        and are_safe(world, old plan.actions) {
+      are_safe(world, plan.actions)
+    }
+  }
+
   match take plan_removal(side, path, row) {
     :cleared(actions) => {
       plan.actions.append(actions)
@@ -85,11 +136,35 @@ fn remove_folder(
 
 // Plans the rest of a folder's own names, and returns its subfolders that have to be listed.
 fn plan_updates(edit plan: Plan, folder: [Text], rows: [(Text, Row)]) -> List<Visit> {
+  claim every world: World {
+    if is_well_formed(world)
+        and are_true_rows(world, folder, rows)
+        and are_safe(world, old plan.actions) {
+      are_safe(world, plan.actions) and are_sound(world, result)
+    }
+  }
+
   var spellings = Spellings()
   for (name, _) in rows { spellings.add(name) }
 
   var subfolders = List<Visit>()
   for (name, row) in rows {
+    invariant every world: World {
+      if is_well_formed(world)
+          and are_true_rows(world, folder, rows)
+          and are_safe(world, old plan.actions) {
+        are_safe(world, plan.actions) and are_sound(world, subfolders)
+      }
+    }
+
+    prove every world: World {
+      if is_well_formed(world) and are_true_rows(world, folder, rows) {
+        is_sound(world, folder + [name], decide(row))
+      }
+    } by {
+      verdict_is_sound(world, folder + [name], row)
+    }
+
     match decide_among(spellings, name, row) {
       :leave => {}
       :remove_folder(..) => {}  // This was planned with the deletions.
@@ -100,4 +175,11 @@ fn plan_updates(edit plan: Plan, folder: [Text], rows: [(Text, Row)]) -> List<Vi
   }
 
   subfolders
+}
+
+spec fn are_sound(world: World, visits: [Visit]) -> Bool {
+  every visit in visits {
+    visit.row == row_at(world, visit.path)
+      and every step in visit.opening { is_safe(world, visit.path, step) }
+  }
 }
