@@ -1,5 +1,7 @@
 // Plans a two-way sync of two folders, from their listings and a record of their last agreement.
 
+must only panic explicitly
+
 import ./planner/fingerprints
 import ./planner/plans { Plan }
 import ./planner/safety { harms_nothing, is_called_for }

@@ -100,6 +100,8 @@ fn settle(shape: Shape, is_recorded: Bool) -> Verdict {
 
 // `side` still has what was agreed, and the other side has changed that to `wanted`.
 fn update(side: Side, agreed: Shape, wanted: Shape) -> Verdict {
+  require agreed != wanted
+
   match (agreed, wanted) {
     (:nothing, :file(version)) => :perform(:copy_file(to: side, version, replacing: none))
     (:nothing, :folder) => :enter([:make_folder(on: side)])
