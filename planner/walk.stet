@@ -66,16 +66,6 @@ fn plan_deletions(
 
   var staying = List<(Text, Row)>()
   for (name, row) in take rows {
-    invariant every world: World {
-      if is_possible(world)
-          and are_true_rows(world, folder, old rows)
-          and are_safe(world, old plan.actions) {
-        are_safe(world, plan.actions)
-      }
-    }
-
-    invariant every kept in staying { (old rows).has(kept) }
-
     prove every world: World {
       if is_well_formed(world) and are_true_rows(world, folder, old rows) {
         is_sound(world, folder + [name], decide(row))

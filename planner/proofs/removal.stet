@@ -68,7 +68,6 @@ proof fn inner_rows_are_due(
 
   prove every at in rest.size..after.size { is_due(world, side, after[at].0, after[at].1) } by {
     prove after[at].0 == folder + [rows[at - rest.size].0]
-    prove after[at].0[..folder.size] == folder
   }
 }
 
@@ -114,8 +113,6 @@ proof fn a_row_leads_to(
   claim any (path, _) in after { path.is_prefix_of(inner) }
 
   name = inner[folder.size]
-  prove inner[..folder.size + 1] == folder + [name]
-  prove on_side(world, side, folder + [name]) is not none
   has_row(world, folder, rows, name)
 }
 
