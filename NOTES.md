@@ -15,3 +15,15 @@ The spec is a short brief. These are the choices that its owner is likeliest to 
 4. A copy never lands on another file whose name differs only in letter case.
 5. The actions work in the order given, and I can stop after any of them and plan again.
 6. No difference is passed over: once the actions are done, the sides and the record agree everywhere but at the conflicts.
+
+## Other rules
+- In each folder the deletions come first, then the other files, and then each subfolder, all in byte order of name. A folder is emptied before it's deleted, and made before it's filled.
+- A file may replace a folder, or the reverse, if the other side is as agreed. If both sides changed, it's a conflict.
+- A deletion inside a folder doesn't keep the other side from deleting that folder. Anything new does, even an empty folder.
+- The same change on both sides is no conflict, and only updates the record.
+- A rename is a deletion and a copy.
+- Names clash by Unicode's canonical caseless match, so `ß` clashes with `SS`, and `é` with `e` and a combining accent.
+- A listing counts as failed if it repeats a name, or has one that's empty, is `.` or `..`, or holds `/` or NUL.
+- A folder that the record can't list is left alone too. The record may still drop it if neither side has a folder there any more.
+- An unreadable item is a conflict in every plan that lists its folder, even if both sides have it.
+- Explanations write a control character in a name as `\u{a}`.

@@ -1,3 +1,87 @@
 # foldersync
 
-Plans a two-way folder sync for a tool written in Rust. SPEC.md has the brief.
+Plans a two-way folder sync for a tool written in Rust. The tool lists one folder at a time, from the left side, the right side or its record of their last agreement. The library compares the three, and returns ordered actions and explained conflicts. It never touches a disk.
+
+## Try it
+Build the crate, and run the small tool in hosts/rust on two folders:
+
+```sh
+stet release --lib rust foldersync.stet -o dist/rust
+mkdir -p tmp/demo/left/docs tmp/demo/right tmp/demo/record
+echo plan > tmp/demo/left/docs/plan.txt
+echo mine > tmp/demo/left/README
+echo yours > tmp/demo/right/readme
+cargo run --quiet --manifest-path hosts/rust/Cargo.toml -- tmp/demo/left tmp/demo/right tmp/demo/record --apply
+```
+```text
+make the folder "docs" on the right
+copy "docs/plan.txt" to the right
+conflict: "README" is new on the left, but some disks can't tell its name from "readme"
+conflict: "readme" is new on the right, but some disks can't tell its name from "README"
+```
+
+Without `--apply` it only prints the plan. It exits with 1 if there are conflicts, and with 2 on an error. It's a demo for Unix: it reads each file whole on every run, and its record has to be on a disk that can hold every name that the sides do.
+
+## Call it
+Add `stet_foldersync = { path = "dist/rust" }` to your dependencies, and implement `Trees`:
+
+```rust
+use stet_foldersync::{file_fingerprint, plan, stet::BoxError, Entry, Item, Listing, Tree, Trees};
+
+struct Example;
+
+impl Trees for Example {
+    fn list(&mut self, tree: Tree, folder: Vec<String>) -> Result<Listing, BoxError> {
+        if !folder.is_empty() {
+            return Ok(Listing::Failed("permission denied".into()));
+        }
+        let contents = if tree == Tree::Left { "edited" } else { "agreed" };
+        Ok(Listing::Entries(vec![
+            Entry { name: "notes.txt".into(), item: Item::File(file_fingerprint(contents.as_bytes())?) },
+            Entry { name: "private".into(), item: Item::Folder(None) },
+        ]))
+    }
+}
+
+fn main() -> Result<(), BoxError> {
+    let plan = plan(&mut Example)?;
+    assert_eq!(plan.actions[0].to_string(), r#"overwrite "notes.txt" on the right"#);
+    assert_eq!(plan.conflicts[0].path, ["private"]);
+    Ok(())
+}
+```
+
+**Listing**
+- A name that you leave out counts as deleted. So return `Listing::Failed` if you can't list all of a folder, or if its disk isn't mounted. Give `Item::Unreadable` for a single entry that you can't read or don't sync. Returning `Err` ends the call with no plan.
+- A file's fingerprint is any bytes that are equal only for equal contents, in all three trees.
+- A folder whose fingerprint is the same in all three trees is skipped. Make it with `folder_fingerprint`, or give `None` to have the folder listed.
+- Give a name that your system can't use safely, such as `a\b` or `C:` on Windows, as `Item::Unreadable`, from whichever side it comes.
+
+**Doing the actions**
+- Do them in order, and stop at the first that fails. You can plan again from there.
+- Each `Step` says what it expects to find. Check that just before you act, since a side can change after it was listed, and never delete a folder recursively.
+- Each `Step` also says how the record changes. Make the side's change durable first, or after a power cut a lost copy would look like a deletion.
+
+**Conflicts.** Nothing at or inside a conflict's path is touched. A person settles one by making the two sides the same, or by renaming one of the items. To keep something that the other side deleted, take it out of the record, and it's copied back as new.
+
+## What's proved
+These are proved of `plan`, provided that each listing which succeeds is true. They hold whatever is in a folder that was skipped or couldn't be listed.
+
+- A file is only deleted or overwritten if it has the fingerprint that the record has. A folder is only deleted if nothing in it is new, changed or unreadable, at any depth.
+- Something is only deleted if the other side really has deleted or replaced it, and only copied if it's new or changed there. So a failed listing never leads to a deletion or a copy.
+- The record is only told that the sides agree where they do.
+
+Also proved: swapping the sides mirrors the decision about each single name, and no index or sum in the library's own code can fail.
+
+## What's only tested
+The tests run on generated histories and on every combination of some small trees, and compare the plans with a plain model.
+
+- Swapping the sides mirrors the whole plan, order and all.
+- Every difference ends up as an action or a conflict, and nothing is a conflict without cause.
+- A new name is never put beside one that differs only in letter case.
+- A new folder that can't be listed isn't made as an empty one.
+- The actions work in order, and stopping after any of them loses nothing.
+- Unchanged branches are skipped without changing the plan, and no folder is listed twice.
+- The wording, the fingerprints and the Rust tool.
+
+The Rust tests also plan a million files, which takes about 3 seconds and 1 GB if all are new and in one folder, and a tree 2,048 folders deep. There's no limit on depth, so don't follow links that could loop.
