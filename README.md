@@ -20,7 +20,7 @@ conflict: "README" is new on the left, but some disks can't tell its name from "
 conflict: "readme" is new on the right, but some disks can't tell its name from "README"
 ```
 
-Without `--apply` it only prints the plan. It exits with 1 if there are conflicts, and with 2 on an error. It's a demo for Unix: it reads each file whole on every run, and its record has to be on a disk that can hold every name that the sides do.
+Without `--apply` it only prints the plan. It exits with 1 if there are conflicts, and with 2 on an error. It's a demo for Unix: it reads each file whole on every run, and its record has to be on a disk that can hold every name that the sides do. It checks a file just before replacing or deleting it, but takes no lock, so a write in that instant can be lost.
 
 ## Call it
 Add `stet_foldersync = { path = "dist/rust" }` to your dependencies, and implement `Trees`:
@@ -68,10 +68,10 @@ fn main() -> Result<(), BoxError> {
 These are proved of `plan`, provided that each listing which succeeds is true. They hold whatever is in a folder that was skipped or couldn't be listed.
 
 - A file is only deleted or overwritten if it has the fingerprint that the record has. A folder is only deleted if nothing in it is new, changed or unreadable, at any depth.
-- Something is only deleted if the other side really has deleted or replaced it, and only copied if it's new or changed there. So a failed listing never leads to a deletion or a copy.
+- Something is only deleted if the other side really has deleted or replaced it, and only copied if it's new or changed there. So a failed listing is never taken for a deletion.
 - The record is only told that the sides agree where they do.
 
-Also proved: swapping the sides mirrors the decision about each single name, and no index or sum in the library's own code can fail.
+Also proved: swapping the sides mirrors the decision about a single name, given the same items and the same neighboring names. And no index or sum in the library's own code can fail.
 
 ## What's only tested
 The tests run on generated histories and on every combination of some small trees, and compare the plans with a plain model.
