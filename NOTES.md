@@ -10,7 +10,7 @@ The spec is a short brief. These are the choices that its owner is likeliest to 
 
 ## What must always hold
 1. A folder that couldn't be listed is never treated as empty.
-2. Nothing that I changed since the last agreement is overwritten or deleted, even deep inside a folder that the other side deleted.
+2. Nothing that I changed since the last agreement is overwritten or deleted, even deep inside a folder that the other side deleted. A deletion is a change too, so what I deleted isn't copied back.
 3. Swapping the two sides gives exactly the mirrored plan.
 4. A copy never lands on another file whose name differs only in letter case.
 5. The actions work in the order given, and I can stop after any of them and plan again.

@@ -4,7 +4,7 @@ must only panic explicitly
 
 import ./planner/fingerprints
 import ./planner/plans { Plan }
-import ./planner/safety { harms_nothing, is_called_for }
+import ./planner/safety { harms_nothing, is_called_for, undoes_no_deletion }
 import ./planner/trees { Entry, Fingerprint }
 import ./planner/walk
 import ./planner/world { World, is_possible }
@@ -12,10 +12,16 @@ import ./planner/world { World, is_possible }
 // Compares the two sides with the record of their last agreement, which is empty the first time.
 // It returns what to do, in order, and what needs a person.
 export fn plan() -> Plan {
-  // Both hold whatever is in the folders that couldn't be listed, or that were skipped.
+  // These hold whatever is in the folders that couldn't be listed, or that were skipped.
   claim every world: World {
     if is_possible(world) {
       every action in result.actions { harms_nothing(world, action.path, action.step) }
+    }
+  }
+
+  claim every world: World {
+    if is_possible(world) {
+      every action in result.actions { undoes_no_deletion(world, action.path, action.step) }
     }
   }
 

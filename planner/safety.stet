@@ -13,7 +13,17 @@ pub spec fn harms_nothing(world: World, path: [Text], step: Step) -> Bool {
   }
 }
 
-// The step carries over a change that the other side really made, or records what both have.
+// A deletion is a change too, so nothing is put where the side has deleted what was agreed.
+pub spec fn undoes_no_deletion(world: World, path: [Text], step: Step) -> Bool {
+  if step is :copy_file(side, _, _) | :make_folder(side) {
+    on_side(world, side, path) is not none or item_at(world, :agreed, path) is none
+  } else {
+    true
+  }
+}
+
+// The step carries over a change that the other side really made, or records what both have and
+// the record lacks. To record a folder again would wipe out all that's recorded in it.
 pub spec fn is_called_for(world: World, path: [Text], step: Step) -> Bool {
   agreed = item_at(world, :agreed, path)
   match step {
@@ -27,14 +37,20 @@ pub spec fn is_called_for(world: World, path: [Text], step: Step) -> Bool {
       is_folder(on_side(world, on, path)) and across_from(world, on, path) is none | some(:file(_))
     :record_file(version) => on_side(world, :left, path) == :file(version)
       and on_side(world, :right, path) == :file(version)
-    :record_folder =>
-      is_folder(on_side(world, :left, path)) and is_folder(on_side(world, :right, path))
-    :forget => on_side(world, :left, path) is none and on_side(world, :right, path) is none
+      and agreed != :file(version)
+    :record_folder => is_folder(on_side(world, :left, path))
+      and is_folder(on_side(world, :right, path))
+      and not is_folder(agreed)
+    :forget => on_side(world, :left, path) is none
+      and on_side(world, :right, path) is none
+      and agreed is not none
   }
 }
 
 pub spec fn is_safe(world: World, path: [Text], step: Step) -> Bool {
-  harms_nothing(world, path, step) and is_called_for(world, path, step)
+  harms_nothing(world, path, step)
+    and undoes_no_deletion(world, path, step)
+    and is_called_for(world, path, step)
 }
 
 pub spec fn are_safe(world: World, actions: [Action]) -> Bool {
