@@ -6,6 +6,7 @@ import ./fake { FakeTrees, are_rivals, is_within, parent }
 
 // The paths that need a person, in order.
 pub fn expected_conflicts(trees: FakeTrees) -> List<TreePath> {
+  if is_unlistable(trees, []) { return [[]] }
   trees.paths().filter(path => is_reached(trees, path) and needs_person(trees, path))
 }
 

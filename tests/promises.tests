@@ -11,6 +11,10 @@ import ./tool { after }
 
 test "the rules hold after any history" (history: History) { expect_all_rules(history.trees()) }
 
+test "the rules hold after any history, if a root can't be listed" (history: History) {
+  expect_all_rules(history.trees_with_failed_root())
+}
+
 const nested: List<Text> = [
   "", "a=1", "a=2", "a?", "a/", "a/ a/x=1", "a/ a/x=2", "a/ a/x?", "a/ a/x/", "a/ a/x/ a/x/y=1",
   "a/ a/x/ a/x/y=2",
@@ -20,6 +24,7 @@ test "the rules hold for every mix of files and nested folders, whichever listin
   trees = fake(each(nested), each(nested), each(nested))
   expect_all_rules(trees)
   for tree in Tree.all {
+    expect_all_rules(trees.without_listing(tree, ""))
     for path, item in trees.of(tree) {
       if item is :folder(_) {
         expect_all_rules(trees.without_listing(tree, path.join("/")))
@@ -35,6 +40,14 @@ const spelled: List<Text> =
 
 test "the rules hold for every mix of two spellings" {
   expect_all_rules(fake(each(spelled), each(spelled), each(spelled)))
+}
+
+const sharp: List<Text> = [
+  "", "ss=1", "ß=1", "SS/", "ss=1 ß=1", "ss/ ß=2", "ss=1 SS/", "ss=1 ß=1 SS/",
+]
+
+test "the rules hold for every mix of three spellings, of which one isn't ASCII" {
+  expect_all_rules(fake(each(sharp), each(sharp), each(sharp)))
 }
 
 fn plan_for(trees: FakeTrees) -> Plan {
