@@ -1,6 +1,7 @@
 import ./planner/plans { Conflict, Reason }
 import ./planner/trees { Faults, Tree, Trees }
 import ./tests/fake { FakeTrees, at, brief, fake }
+import ./tests/tool { after }
 
 fn expect_plan(trees: FakeTrees, actions: [Text], conflicts: [(Text, Reason)] = []) {
   planned = with Trees = trees { plan() }
@@ -171,4 +172,16 @@ test "two spellings that both sides hold are synced as usual" {
     "overwrite A on right",
     "overwrite a on left",
   ])
+}
+
+test "a stop halfway through a replacement leaves the name new, so another spelling holds it back" {
+  (left, agreed, steps): (Text, Text, List<Text>) = each(
+    ("A=1 a/", "A=1 a=1", ["delete a on right", "make a/ on right"]),
+    ("A=1 a=1", "A=1 a/", ["delete a/ on right", "copy a to right"]),
+  )
+
+  trees = fake(left, agreed, agreed)
+  expect_plan(trees, steps)
+  planned = with Trees = trees { plan() }
+  expect_plan(after(trees, planned.actions[..1]), [], [("a", :case_clash(:left, "A"))])
 }

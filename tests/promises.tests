@@ -103,19 +103,27 @@ fn expect_no_new_clash(trees: FakeTrees, planned: Plan) {
   }
 }
 
+// Planning again after a stop ends just as the whole plan would have, with one exception. Halfway
+// through replacing a file with a folder, or the reverse, the name counts as new. So another
+// spelling that it used to live beside now holds it back, and only it.
 fn expect_resumable(trees: FakeTrees, planned: Plan, synced: FakeTrees) {
   var stopped = trees
-  for action in planned.actions {
+  for done, action in planned.actions {
     stopped = after(stopped, [action])
     rest = plan_for(stopped)
     resumed = after(stopped, rest.actions)
     expect_changes_kept(trees, resumed)
 
-    // Halfway through replacing a file with a folder, or the reverse, the name counts as new. So
-    // another spelling that it used to live beside now holds it back.
-    is_held =
-      rest.conflicts.any(held => held.path == action.path and held.reason is :case_clash(..))
-    if not is_held { expect resumed == synced }
+    path = action.path
+    is_halfway = planned.actions.get(done + 1)?.path == path
+    if is_halfway and synced.paths().any(other => are_rivals(other, path)) {
+      remaining = planned.actions[done + 1..].filter(later => not is_within(later.path, path))
+      expect resumed == after(stopped, remaining)
+      expect rest.conflicts.any(held => held.path == path and held.reason is :case_clash(..))
+    } else {
+      expect resumed == synced
+      expect rest.conflicts.map(held => held.path) == planned.conflicts.map(held => held.path)
+    }
   }
 }
 
