@@ -15,13 +15,15 @@ pub struct Folders {
 
 impl Trees for Folders {
     fn list(&mut self, tree: Tree, folder: Vec<String>) -> Result<Listing, BoxError> {
-        // An error at any point fails the whole listing, since a missing name means "deleted".
-        let entries = fs::read_dir(self.locate(tree, &folder))
-            .and_then(|found| found.map(|entry| Ok(describe(tree, &entry?))).collect());
-        Ok(match entries {
-            Ok(entries) => Listing::Entries(entries),
-            Err(error) => Listing::Failed(error.to_string()),
-        })
+        Ok(listing(tree, fs::read_dir(self.locate(tree, &folder))))
+    }
+}
+
+/// An error at any point fails the whole listing, since a missing name means "deleted".
+fn listing(tree: Tree, opened: io::Result<impl Iterator<Item = io::Result<DirEntry>>>) -> Listing {
+    match opened.and_then(|found| found.map(|entry| Ok(describe(tree, &entry?))).collect()) {
+        Ok(entries) => Listing::Entries(entries),
+        Err(error) => Listing::Failed(error.to_string()),
     }
 }
 
@@ -150,5 +152,14 @@ fn ignore_missing(result: io::Result<()>) -> io::Result<()> {
     match result {
         Err(error) if error.kind() == io::ErrorKind::NotFound => Ok(()),
         other => other,
+    }
+}
+
+#[test]
+fn an_error_partway_through_a_folder_fails_its_listing() {
+    let found = || fs::read_dir(concat!(env!("CARGO_MANIFEST_DIR"), "/src")).unwrap();
+    for good in 0..=found().count() {
+        let broken = found().take(good).chain([Err(io::Error::other("bad sector"))]).chain(found().skip(good));
+        assert_eq!(listing(Tree::Left, Ok(broken)), Listing::Failed("bad sector".into()));
     }
 }

@@ -2,7 +2,14 @@
 
 use std::os::unix::{ffi::OsStrExt, fs::symlink};
 use std::{ffi::OsStr, fs, path::PathBuf, process::Command};
-use stet_foldersync::{plan, Reason};
+use stet_foldersync::{plan, stet::BoxError, Listing, Reason, Tree, Trees};
+
+/// Each tree, with its folder's name and the words that a report has for it.
+const TREES: [(Tree, &str, &str); 3] = [
+    (Tree::Left, "left", "on the left"),
+    (Tree::Right, "right", "on the right"),
+    (Tree::Agreed, "record", "in the record"),
+];
 
 /// A scratch folder that holds `left`, `right` and `record`.
 struct Scratch(PathBuf);
@@ -96,6 +103,84 @@ fn a_side_that_has_gone_missing_deletes_nothing() {
     let planned = plan(&mut folders).unwrap();
     assert_eq!(planned.actions, []);
     assert!(matches!(&planned.conflicts[..], [only] if matches!(only.reason, Reason::Unlisted(_))));
+}
+
+/// Permissions don't stop root, who may be running the tests, but a path that's too long does.
+#[test]
+fn a_folder_that_cant_be_opened_is_left_alone_and_the_rest_goes_ahead() {
+    let long = "d".repeat(250);
+    for (_, root, place) in TREES {
+        let scratch = Scratch::synced("too_long", &["edited", &format!("{long}/kept"), &format!("{long}/edited")]);
+        scratch.write("left/edited", "new");
+        scratch.write(&format!("left/{long}/edited"), "new");
+
+        // Move the tree down until its own path can be opened, but not its folder's.
+        let (mut deep, mut above) = (scratch.0.join(root), scratch.0.clone());
+        let error = loop {
+            if let Err(error) = fs::read_dir(deep.join(&long)) {
+                break error;
+            }
+            above.push("p".repeat(100));
+            fs::create_dir(&above).unwrap();
+            fs::rename(&deep, above.join(root)).unwrap();
+            deep = above.join(root);
+        };
+
+        let [left, right, record] = TREES.map(|(_, name, _)| if name == root { deep.to_str().unwrap() } else { name });
+        let report =
+            format!("overwrite \"edited\" on the right\nconflict: \"{long}\" couldn't be listed {place} ({error})\n");
+        assert_eq!(scratch.run(&[left, right, record, "--apply"]), (1, report));
+
+        // Once it can be listed, only the edit that had to wait is left to do.
+        fs::rename(&deep, scratch.0.join(root)).unwrap();
+        assert_eq!(scratch.sync(), (0, format!("overwrite \"{long}/edited\" on the right\n")));
+    }
+}
+
+/// Lists real folders, but one of them is moved away just before it's listed.
+struct Vanishing<'a> {
+    scratch: &'a Scratch,
+    tree: Tree,
+    root: &'a str,
+    folder: &'a str,
+    leaves_file: bool,
+}
+
+impl Trees for Vanishing<'_> {
+    fn list(&mut self, tree: Tree, folder: Vec<String>) -> Result<Listing, BoxError> {
+        if tree == self.tree && folder.join("/") == self.folder {
+            let path = format!("{}/{}", self.root, self.folder);
+            fs::rename(self.scratch.0.join(&path), self.scratch.0.join("away"))?;
+            if self.leaves_file {
+                self.scratch.write(&path, "");
+            }
+        }
+        self.scratch.folders().list(tree, folder)
+    }
+}
+
+#[test]
+fn a_folder_that_vanishes_during_the_walk_is_not_taken_for_empty() {
+    let [left, right, record] = TREES;
+    for ((tree, root, place), folder, conflict) in [
+        (left, "shared", "shared"),
+        (right, "shared", "shared"),
+        (record, "shared", "shared"),
+        (left, "new", "new"),
+        (right, "deleted/inner", "deleted"),
+        (record, "deleted/inner", "deleted"),
+    ] {
+        for leaves_file in [false, true] {
+            let scratch = Scratch::synced("vanishing", &["shared/x", "deleted/inner/x"]);
+            scratch.write("left/new/x", "new");
+            fs::remove_dir_all(scratch.0.join("left/deleted")).unwrap();
+
+            let planned = plan(&mut Vanishing { scratch: &scratch, tree, root, folder, leaves_file }).unwrap();
+            assert!(planned.actions.iter().all(|action| action.path[0] != conflict));
+            assert_eq!(Vec::from_iter(planned.conflicts.iter().map(|found| found.path.join("/"))), [conflict]);
+            assert!(planned.conflicts[0].to_string().contains(&format!("\"{folder}\" couldn't be listed {place} (")));
+        }
+    }
 }
 
 #[test]
