@@ -77,10 +77,12 @@ impl Folders {
             Step::DeleteFile { on: side, version } => {
                 read_version(&on(side), version)?;
                 fs::remove_file(on(side))?;
+                sync_parent(&on(side))?;
                 forget(&record)
             }
             Step::DeleteFolder { on: side } => {
                 fs::remove_dir(on(side))?; // This fails if something has arrived since the listing.
+                sync_parent(&on(side))?;
                 forget(&record)
             }
             Step::RecordFile { version } => forget(&record).and_then(|()| fs::write(&record, version)),
@@ -121,6 +123,7 @@ fn copy(source: &Path, version: &[u8], target: &Path, replacing: Option<&[u8]>) 
 }
 
 /// If a power cut kept the record but lost the new name, the next plan would delete the original.
+/// If it lost a deletion, the next plan would copy the deleted item back.
 fn sync_parent(path: &Path) -> io::Result<()> {
     File::open(path.parent().expect("an action's path is inside a root"))?.sync_all()
 }
