@@ -5,7 +5,7 @@ part proofs/removal
 import ./plans { Action, Obstacle }
 import ./safety { across_from, are_safe, is_all_as_agreed, is_as_agreed, is_called_for, on_side }
 import ./trees { Row, Side, TreePath, read_folder }
-import ./world { World, are_all_rows, are_true_rows, is_possible, is_well_formed, row_at }
+import ./world { World, are_all_rows, are_true_rows, has_row, is_possible, is_well_formed, row_at }
 
 pub type Removal = cleared(List<Action>) | blocked(List<Obstacle>)
 

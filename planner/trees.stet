@@ -1,6 +1,9 @@
 // The three trees, and how a folder is read from them.
 
-import ./world { World, are_all_rows, are_true_rows, is_possible, item_at, row_at }
+part proofs/trees
+
+import ./scene { Scene, are_faults_at, can_list, fault_at, fits_listings, is_named, names_in }
+import ./world { World, are_all_rows, are_true_rows, has_row, is_possible, item_at, row_at }
 
 // One of the two folders that are kept in sync.
 pub type Side = left | right
@@ -67,6 +70,15 @@ pub fn read_folder(path: [Text], row: Row) -> Contents {
     }
   }
 
+  claim every scene: Scene {
+    if fits_listings(scene) and row == row_at(scene.world, path) {
+      match result {
+        :rows(rows) => can_list(scene, path) and are_rows_of(scene.world, path, rows)
+        :unlisted(faults) => not can_list(scene, path) and are_faults_at(scene, path, faults)
+      }
+    }
+  }
+
   left = read_items(:left, path, row.left)
   right = read_items(:right, path, row.right)
   agreed = read_items(:agreed, path, row.agreed)
@@ -91,10 +103,35 @@ pub fn read_folder(path: [Text], row: Row) -> Contents {
       }
     }
 
-    return :rows(line_up(on_left, on_right, in_record))
+    rows = line_up(on_left, on_right, in_record)
+    prove every scene: Scene {
+      if fits_listings(scene) and row == row_at(scene.world, path) {
+        are_rows_of(scene.world, path, rows)
+      }
+    } by {
+      prove every name: Text {
+        on_left.get(name) == item_at(scene.world, :left, path + [name])
+      }
+
+      prove every name: Text {
+        on_right.get(name) == item_at(scene.world, :right, path + [name])
+      }
+
+      prove every name: Text {
+        in_record.get(name) == item_at(scene.world, :agreed, path + [name])
+      }
+
+      rows_have_the_names(scene.world, path, rows)
+    }
+
+    return :rows(rows)
   }
 
   :unlisted(Faults { left: left.problem(), right: right.problem(), agreed: agreed.problem() })
+}
+
+pub spec fn are_rows_of(world: World, folder: [Text], rows: [(Text, Row)]) -> Bool {
+  are_true_rows(world, folder, rows) and rows.map(((name, _)) => name) == names_in(world, folder)
 }
 
 type Items = Map<Text, Item>
@@ -111,6 +148,17 @@ fn read_items(tree: Tree, path: [Text], item: Item?) -> Reading {
     }
   }
 
+  claim every scene: Scene {
+    if fits_listings(scene) and item == item_at(scene.world, tree, path) {
+      result.problem() == fault_at(scene, tree, path)
+        and if result is :items(items) {
+          every name: Text { items.get(name) == item_at(scene.world, tree, path + [name]) }
+        } else {
+          true
+        }
+    }
+  }
+
   if item is not some(:folder(_)) { return :items(Map()) }
 
   match take Trees.list(tree, path) {
@@ -118,6 +166,9 @@ fn read_items(tree: Tree, path: [Text], item: Item?) -> Reading {
     :failed(why) => :fault(why)
   }
 }
+
+// Why these entries count as a failed listing, if they do. Only claims use this.
+pub fn flaw_in(entries: [Entry]) -> Text? { index_by_name(copy entries).problem() }
 
 // A listing with a bad name or a repeated one can't be trusted, and so counts as failed.
 fn index_by_name(take entries: List<Entry>) -> Reading {
@@ -127,9 +178,21 @@ fn index_by_name(take entries: List<Entry>) -> Reading {
     }
   }
 
+  claim (result is :items(_)) == are_valid(old entries)
+
   entries.sort_by(entry => entry.name[..])  // So the fault doesn't depend on the listing's order.
+  prove are_valid(entries) == are_valid(old entries) by {
+    permutation_distinct(entries, old entries, entry => entry.name)
+  }
+
   var items = Items()
-  for entry in entries {
+  for at, entry in entries {
+    invariant are_valid(entries[..at])
+    invariant every earlier in entries[..at] { items.get(earlier.name) == earlier.item }
+    invariant every name, _ in items {
+      any i in 0..at { entries[i].name == name }
+    }
+
     if not is_plain_name(entry.name) { return :fault("it has the invalid name \"{entry.name}\"") }
     if items.has(entry.name) { return :fault("it has the name \"{entry.name}\" twice") }
     items[entry.name] = entry.item
@@ -154,10 +217,24 @@ fn line_up(left: Items, right: Items, agreed: Items) -> List<(Text, Row)> {
     }
   }
 
+  claim every (_, row) in result { row != Row { left: none, right: none, agreed: none } }
+  claim every j in 0..result.size {
+    every i in 0..j { result[i].0 < result[j].0 }
+  }
+
   var names = left.keys()
   names.append(right.keys().filter(name => not left.has(name)))
   names.append(agreed.keys().filter(name => not left.has(name) and not right.has(name)))
+  prove every j in 0..names.size {
+    every i in 0..j { names[i] != names[j] }
+  }
+
   names.sort()
+  prove every j in 0..names.size {
+    every i in 0..j { names[i] != names[j] }
+  }
+
+  prove names.strictly_sorted((a, b) => a < b)
   names.map(name => {
     (name, Row { left: left.get(name), right: right.get(name), agreed: agreed.get(name) })
   })

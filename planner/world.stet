@@ -56,3 +56,9 @@ pub spec fn are_all_rows(world: World, folder: [Text], rows: [(Text, Row)]) -> B
       or any (listed, _) in rows { listed == name }
   }
 }
+
+pub proof fn has_row(world: World, folder: [Text], rows: [(Text, Row)], name: Text) {
+  require are_all_rows(world, folder, rows)
+  require row_at(world, folder + [name]) != Row { left: none, right: none, agreed: none }
+  claim any (listed, _) in rows { listed == name }
+}

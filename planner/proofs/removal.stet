@@ -115,9 +115,3 @@ proof fn a_row_leads_to(
   name = inner[folder.size]
   has_row(world, folder, rows, name)
 }
-
-proof fn has_row(world: World, folder: [Text], rows: [(Text, Row)], name: Text) {
-  require are_all_rows(world, folder, rows)
-  require row_at(world, folder + [name]) != Row { left: none, right: none, agreed: none }
-  claim any (listed, _) in rows { listed == name }
-}
