@@ -9,6 +9,9 @@ pub data Scene {
   faults: Map<(Tree, TreePath), Text>,
 }
 
+// A path. A proof's own lists have no size limit, so it needs this to keep to those that code has.
+pub data Place { path: TreePath }
+
 // Whether the listings so far could have come from this scene. It may have anything at all in a
 // folder that failed or wasn't asked for, and a folder that wasn't asked for may be unlistable.
 pub spec fn fits_listings(scene: Scene) -> Bool {
@@ -55,42 +58,33 @@ pub spec fn is_child(path: [Text], folder: [Text]) -> Bool {
   path.size == folder.size + 1 and folder.is_prefix_of(path)
 }
 
-// The names that any tree has in the folder, in order.
-pub spec fn names_in(world: World, folder: [Text]) -> [Text] {
+pub spec fn name_of(place: Place) -> Text { place.path.last() else "" }
+
+// What any tree has directly in the folder, in order of name.
+pub spec fn children(world: World, folder: Place) -> [Place] {
   opaque
 
-  claim result.strictly_sorted((a, b) => a < b)
-  claim every name in result { is_used(world, folder + [name]) }
-  claim every name in result { is_utf8(name) and name.size <= 1 << 48 }
-  claim every name in names_found(world, folder) { result.has(name) }
-  claim result.is_empty() or folder.size < height(world)
-
-  names_found(world, folder).sorted().deduped()
-}
-
-spec fn names_found(world: World, folder: [Text]) -> [Text] {
-  world.entry_list()
-    .filter(entry => is_child(entry.key.1, folder))
-    .map(entry => entry.key.1.last() else "")
-}
-
-pub proof fn is_named(world: World, folder: [Text], name: Text) {
-  require is_used(world, folder + [name])
-  claim names_in(world, folder).has(name)
-
-  prove any entry in world.entry_list() { entry.key.1 == folder + [name] }
-  prove every entry in world.entry_list() {
-    if entry.key.1 == folder + [name] { names_found(world, folder).has(name) }
-  } by {
-    prove is_child(entry.key.1, folder)
-    prove (entry.key.1.last() else "") == name
+  claim result.strictly_sorted((a, b) => name_of(a) < name_of(b))
+  claim every child in result {
+    is_child(child.path, folder.path) and is_used(world, child.path)
   }
+
+  claim every child in found_in(world, folder) { result.has(child) }
+
+  found_in(world, folder).sorted_by(place => name_of(place)).deduped()
 }
 
-// No path is longer than this, which is why a walk down the trees ends.
-pub spec fn height(world: World) -> Int {
-  claim result >= 0
-  claim every key, _ in world { key.1.size <= result }
+spec fn found_in(world: World, folder: Place) -> [Place] {
+  world.entry_list()
+    .map(entry => Place { path: entry.key.1 })
+    .filter(place => is_child(place.path, folder.path))
+}
 
-  world.entry_list().sum(entry => entry.key.1.size)
+pub proof fn is_among_children(world: World, folder: Place, place: Place) {
+  require is_child(place.path, folder.path), is_used(world, place.path)
+  claim children(world, folder).has(place)
+
+  prove any entry in world.entry_list() { entry.key.1 == place.path }
+  prove world.entry_list().map(entry => Place { path: entry.key.1 }).has(place)
+  prove found_in(world, folder).has(place)
 }

@@ -2,7 +2,10 @@
 
 part proofs/trees
 
-import ./scene { Scene, are_faults_at, can_list, fault_at, fits_listings, is_named, names_in }
+import ./scene {
+  Place, Scene, are_faults_at, can_list, children, fault_at, fits_listings, is_among_children,
+  name_of,
+}
 import ./world { World, are_all_rows, are_true_rows, has_row, is_possible, item_at, row_at }
 
 // One of the two folders that are kept in sync.
@@ -73,7 +76,7 @@ pub fn read_folder(path: [Text], row: Row) -> Contents {
   claim every scene: Scene {
     if fits_listings(scene) and row == row_at(scene.world, path) {
       match result {
-        :rows(rows) => can_list(scene, path) and are_rows_of(scene.world, path, rows)
+        :rows(rows) => can_list(scene, path) and are_rows_in(scene.world, Place { path }, rows)
         :unlisted(faults) => not can_list(scene, path) and are_faults_at(scene, path, faults)
       }
     }
@@ -106,7 +109,7 @@ pub fn read_folder(path: [Text], row: Row) -> Contents {
     rows = line_up(on_left, on_right, in_record)
     prove every scene: Scene {
       if fits_listings(scene) and row == row_at(scene.world, path) {
-        are_rows_of(scene.world, path, rows)
+        are_rows_in(scene.world, Place { path }, rows)
       }
     } by {
       prove every name: Text {
@@ -121,7 +124,7 @@ pub fn read_folder(path: [Text], row: Row) -> Contents {
         in_record.get(name) == item_at(scene.world, :agreed, path + [name])
       }
 
-      rows_have_the_names(scene.world, path, rows)
+      rows_have_the_names(scene.world, Place { path }, rows)
     }
 
     return :rows(rows)
@@ -130,8 +133,14 @@ pub fn read_folder(path: [Text], row: Row) -> Contents {
   :unlisted(Faults { left: left.problem(), right: right.problem(), agreed: agreed.problem() })
 }
 
-pub spec fn are_rows_of(world: World, folder: [Text], rows: [(Text, Row)]) -> Bool {
-  are_true_rows(world, folder, rows) and rows.map(((name, _)) => name) == names_in(world, folder)
+// The rows are for these places in the folder, in this order.
+pub spec fn are_rows_of(folder: Place, rows: [(Text, Row)], places: [Place]) -> Bool {
+  rows.size == places.size
+    and every at, place in places { place.path == folder.path + [rows[at].0] }
+}
+
+pub spec fn are_rows_in(world: World, folder: Place, rows: [(Text, Row)]) -> Bool {
+  are_true_rows(world, folder.path, rows) and are_rows_of(folder, rows, children(world, folder))
 }
 
 type Items = Map<Text, Item>

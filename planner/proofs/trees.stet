@@ -11,23 +11,29 @@ spec fn is_valid_name(name: [u8]) -> Bool {
   name != "" and name != "." and name != ".." and not name.has('/') and not name.has(0)
 }
 
-proof fn rows_have_the_names(world: World, folder: [Text], rows: [(Text, Row)]) {
-  require are_true_rows(world, folder, rows), are_all_rows(world, folder, rows)
+proof fn rows_have_the_names(world: World, folder: Place, rows: [(Text, Row)]) {
+  require are_true_rows(world, folder.path, rows), are_all_rows(world, folder.path, rows)
   require every (_, row) in rows { row != Row { left: none, right: none, agreed: none } }
   require every j in 0..rows.size {
     every i in 0..j { rows[i].0 < rows[j].0 }
   }
 
-  claim are_rows_of(world, folder, rows)
+  claim are_rows_of(folder, rows, children(world, folder))
 
+  inside = children(world, folder)
   names = rows.map(((name, _)) => name)
-  prove every name in names { names_in(world, folder).has(name) } by {
-    is_named(world, folder, name)
+  wanted = inside.map(child => name_of(child))
+  prove every (name, _) in rows { wanted.has(name) } by {
+    prove any entry in world.entry_list() { entry.key.1 == folder.path + [name] }
+    is_among_children(world, folder, Place { path: folder.path + [name] })
   }
 
-  prove every name in names_in(world, folder) { names.has(name) } by {
-    has_row(world, folder, rows, name)
+  prove every child in inside { names.has(name_of(child)) } by {
+    prove child.path == folder.path + [name_of(child)]
+    has_row(world, folder.path, rows, name_of(child))
   }
 
-  same_members_sorted(names, names_in(world, folder), (a, b) => a < b)
+  prove every name in names { wanted.has(name) }
+  prove every name in wanted { names.has(name) }
+  same_members_sorted(names, wanted, (a, b) => a < b)
 }
