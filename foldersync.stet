@@ -4,6 +4,8 @@ must only panic explicitly
 
 import ./planner/fingerprints
 import ./planner/plans { Plan }
+import ./planner/reference { is_plan_for }
+import ./planner/scene { Scene, fits_listings }
 import ./planner/safety { harms_nothing, is_called_for, undoes_no_deletion }
 import ./planner/trees { Entry, Fingerprint }
 import ./planner/walk
@@ -29,6 +31,11 @@ export fn plan() -> Plan {
     if is_possible(world) {
       every action in result.actions { is_called_for(world, action.path, action.step) }
     }
+  }
+
+  // The trees and their faults decide the plan, down to its order and its conflicts' reasons.
+  claim every scene: Scene {
+    if fits_listings(scene) { is_plan_for(scene, result) }
   }
 
   walk.plan_trees()

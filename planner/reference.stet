@@ -1,101 +1,212 @@
-// Says what the plan is for a scene, a path at a time. It's never run. The planner is proved to
-// give this plan, and the laws in laws/ are proved of it.
+// Says what the plan is for a scene, a place at a time. It's never run. The planner is proved to
+// give this plan, and the laws in laws/ are proved of it. It shares `decide` with the planner, so
+// the laws don't go by that.
 
-import ./plans { Action, Obstacle }
-import ./safety { is_as_agreed, on_side }
-import ./scene { Place, Scene, are_faults_at, can_list, children }
+part reference/search
+
+import ./plans { Action, Conflict, Obstacle, Plan, Reason }
+import ./rules { Verdict, decide }
+import ./safety { across_from, is_as_agreed, on_side }
+import ./scene { Place, Scene, are_faults_at, can_list, children, levels_below, name_of }
+import ./spelling { key_of }
 import ./trees { Side }
-import ./world { World, item_at }
+import ./world { World, item_at, row_at }
 
-// What's looked at before the side's item at this place is deleted, from the inside out.
-pub spec fn searched(scene: Scene, side: Side, place: Place) -> [Place] {
+pub const top = Place { path: [] }
+
+pub spec fn is_plan_for(scene: Scene, plan: Plan) -> Bool {
+  plan.actions == actions_among(scene, walked(scene, top))
+    and is_permutation(places_of(plan.conflicts), disputes_among(scene, walked(scene, top)))
+    and plan.conflicts.sorted((a, b) => a.path < b.path)
+    and are_explained(scene, plan.conflicts)
+}
+
+// This place and all that the walk reaches inside it, in the order that they're planned.
+pub spec fn walked(scene: Scene, place: Place) -> [Place] {
   opaque
 
-  searched_down(scene, side, place, levels_below(place))
+  walked_down(scene, place, levels_below(place))
 }
 
-spec fn searched_down(scene: Scene, side: Side, place: Place, levels: Int) -> [Place] {
+spec fn walked_down(scene: Scene, place: Place, levels: Int) -> [Place] {
   decreases levels
 
-  if levels <= 0 or not is_searchable(scene, side, place) { return [place] }
-  children(scene.world, place).flat_map(child => searched_down(scene, side, child, levels - 1))
-    + [place]
+  if levels <= 0 or not can_list(scene, place.path) { return [place] }
+  [place]
+    + deleted_in(scene, place)
+    + updated_in(scene, place)
+    + entered_in(scene, place).flat_map(child => walked_down(scene, child, levels - 1))
 }
 
-// No path can be longer than a list can, which is why a walk down the trees ends.
-pub spec fn levels_below(place: Place) -> Int {
-  claim result >= 0
-
-  Size.max_items() - place.path.size
-}
-
-pub proof fn searched_unfolds(scene: Scene, side: Side, place: Place) {
-  claim searched(scene, side, place)
-    == if is_searchable(scene, side, place) {
-      children(scene.world, place).flat_map(child => searched(scene, side, child)) + [place]
+pub proof fn walked_unfolds(scene: Scene, place: Place) {
+  claim walked(scene, place)
+    == if can_list(scene, place.path) {
+      [place]
+        + deleted_in(scene, place)
+        + updated_in(scene, place)
+        + entered_in(scene, place).flat_map(child => walked(scene, child))
     } else {
       [place]
     }
 
   inside = children(scene.world, place)
+  entered = entered_in(scene, place)
   prove every child in inside { levels_below(child) == levels_below(place) - 1 }
   prove inside.is_empty() or levels_below(place) > 0 by {
     if not inside.is_empty() { prove levels_below(inside[0]) >= 0 }
   }
 
   flat_map_same(
-    inside,
-    child => searched(scene, side, child),
-    inside,
-    child => searched_down(scene, side, child, levels_below(place) - 1),
+    entered,
+    child => walked(scene, child),
+    entered,
+    child => walked_down(scene, child, levels_below(place) - 1),
   )
-  unfold searched(scene, side, place)
+  unfold walked(scene, place)
 }
 
-pub spec fn is_searchable(scene: Scene, side: Side, place: Place) -> Bool {
-  on_side(scene.world, side, place.path) is some(:folder(_))
-    and item_at(scene.world, :agreed, place.path) is some(:folder(_))
-    and can_list(scene, place.path)
+pub spec fn deleted_in(scene: Scene, folder: Place) -> [Place] {
+  children(scene.world, folder).filter(child => is_deletion(scene, child))
 }
 
-pub spec fn is_obstacle(scene: Scene, side: Side, place: Place) -> Bool {
-  not is_as_agreed(scene.world, side, place.path)
-    or (on_side(scene.world, side, place.path) is some(:folder(_))
-      and not can_list(scene, place.path))
+// What's still there once the folder's deletions are done.
+pub spec fn staying_in(scene: Scene, folder: Place) -> [Place] {
+  children(scene.world, folder).filter(child => not is_going(scene, child))
 }
 
-pub spec fn obstacles_among(scene: Scene, side: Side, places: [Place]) -> [Place] {
-  places.filter(place => is_obstacle(scene, side, place))
+pub spec fn updated_in(scene: Scene, folder: Place) -> [Place] {
+  staying_in(scene, folder).filter(child => is_update(scene, child))
 }
 
-// The obstacles are those at these places, in this order.
-pub spec fn are_obstacles(
-  scene: Scene,
-  side: Side,
-  obstacles: [Obstacle],
-  places: [Place],
-) -> Bool {
-  obstacles.size == places.size
-    and every at, obstacle in obstacles { describes(scene, side, obstacle, places[at]) }
+pub spec fn entered_in(scene: Scene, folder: Place) -> [Place] {
+  staying_in(scene, folder).filter(child => is_entered(scene, child))
 }
 
-pub spec fn describes(scene: Scene, side: Side, obstacle: Obstacle, place: Place) -> Bool {
-  match obstacle {
-    :changed(path) => path == place.path and not is_as_agreed(scene.world, side, path)
-    :unlisted(path, faults) => path == place.path
-      and is_as_agreed(scene.world, side, path)
-      and are_faults_at(scene, path, faults)
+pub spec fn verdict_at(scene: Scene, place: Place) -> Verdict {
+  opaque
+
+  decide(row_at(scene.world, place.path))
+}
+
+pub spec fn is_deletion(scene: Scene, place: Place) -> Bool {
+  verdict_at(scene, place) is :perform(:delete_file(..) | :forget) | :remove_folder(..)
+}
+
+pub spec fn is_going(scene: Scene, place: Place) -> Bool {
+  match verdict_at(scene, place) {
+    :perform(:delete_file(..) | :forget) => true
+    :remove_folder(side, none) => not is_blocked(scene, side, place)
+    else => false
   }
 }
 
-pub spec fn deletions(world: World, side: Side, places: [Place]) -> [Action] {
-  places.flat_map(place => deletion(world, side, place))
+pub spec fn is_entered(scene: Scene, place: Place) -> Bool {
+  verdict_at(scene, place) is :enter(_) and not is_clash(scene, place)
 }
 
-pub spec fn deletion(world: World, side: Side, place: Place) -> [Action] {
-  match on_side(world, side, place.path) {
-    some(:file(version)) => [Action { path: place.path, step: :delete_file(on: side, version) }]
-    some(:folder(_)) => [Action { path: place.path, step: :delete_folder(on: side) }]
-    else => []
+pub spec fn is_update(scene: Scene, place: Place) -> Bool {
+  not is_deletion(scene, place) and not is_entered(scene, place)
+}
+
+pub spec fn is_blocked(scene: Scene, side: Side, place: Place) -> Bool {
+  not obstacles_among(scene, side, searched(scene, side, place)).is_empty()
+}
+
+pub spec fn is_clash(scene: Scene, place: Place) -> Bool {
+  (is_new_on(scene.world, :left, place) or is_new_on(scene.world, :right, place))
+    and rival_at(scene, place) is not none
+}
+
+pub spec fn is_new_on(world: World, side: Side, place: Place) -> Bool {
+  on_side(world, side, place.path) is some(:file(_) | :folder(_))
+    and across_from(world, side, place.path) is none
+    and item_at(world, :agreed, place.path) is none
+}
+
+// The first other spelling of its name that stays in its folder.
+pub spec fn rival_at(scene: Scene, place: Place) -> Text? {
+  opaque
+
+  spelled_as(staying_in(scene, parent_of(place)), key_of(name_of(place)))
+    .first_where(other => other != name_of(place))
+}
+
+pub spec fn spelled_as(places: [Place], key: Text?) -> [Text] {
+  places.filter(place => key_of(name_of(place)) == key).map(place => name_of(place))
+}
+
+pub spec fn parent_of(place: Place) -> Place {
+  Place { path: place.path[..max(place.path.size - 1, 0)] }
+}
+
+pub spec fn actions_among(scene: Scene, places: [Place]) -> [Action] {
+  places.flat_map(place => actions_at(scene, place))
+}
+
+// What's done about a place that the walk reaches. A folder's deletion has all that's inside it.
+pub spec fn actions_at(scene: Scene, place: Place) -> [Action] {
+  opaque
+
+  if is_disputed(scene, place) { return [] }
+  path = place.path
+  match verdict_at(scene, place) {
+    :leave | :ask(_) => []
+    :perform(step) => [Action { path, step }]
+    :enter(opening) => opening.map(step => Action { path, step })
+    :remove_folder(side, none) => deletions(scene.world, side, searched(scene, side, place))
+    :remove_folder(side, some(version)) => deletions(
+      scene.world,
+      side,
+      searched(scene, side, place),
+    ) + [Action { path, step: :copy_file(to: side, version, replacing: none) }]
+  }
+}
+
+pub spec fn disputes_among(scene: Scene, places: [Place]) -> [Place] {
+  places.filter(place => is_disputed(scene, place))
+}
+
+// Whether a place that the walk reaches needs a person.
+pub spec fn is_disputed(scene: Scene, place: Place) -> Bool {
+  is_clash(scene, place) or match verdict_at(scene, place) {
+    :leave | :perform(_) => false
+    :ask(_) => true
+    :enter(_) => not can_list(scene, place.path)
+    :remove_folder(side, _) => is_blocked(scene, side, place)
+  }
+}
+
+pub spec fn places_of(conflicts: [Conflict]) -> [Place] {
+  conflicts.map(conflict => Place { path: conflict.path })
+}
+
+pub spec fn are_explained(scene: Scene, conflicts: [Conflict]) -> Bool {
+  every conflict in conflicts {
+    is_reason_at(scene, Place { path: conflict.path }, conflict.reason)
+  }
+}
+
+pub spec fn is_reason_at(scene: Scene, place: Place, reason: Reason) -> Bool {
+  opaque
+
+  if is_clash(scene, place) {
+    return reason is :case_clash(side, rival)
+      and is_new_on(scene.world, side, place)
+      and rival_at(scene, place) == rival
+  }
+
+  match verdict_at(scene, place) {
+    :leave | :perform(_) => false
+    :ask(asked) => reason == asked
+    :enter(_) => reason is :unlisted(faults) and are_faults_at(scene, place.path, faults)
+    :remove_folder(side, replacement) => reason is :folder_kept(removed_on, is_replaced, obstacles)
+      and removed_on == side.other()
+      and is_replaced == (replacement is not none)
+      and are_obstacles(
+        scene,
+        side,
+        obstacles,
+        obstacles_among(scene, side, searched(scene, side, place)),
+      )
   }
 }

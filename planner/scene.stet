@@ -88,3 +88,10 @@ pub proof fn is_among_children(world: World, folder: Place, place: Place) {
   prove world.entry_list().map(entry => Place { path: entry.key.1 }).has(place)
   prove found_in(world, folder).has(place)
 }
+
+// No path can be longer than a list can, which is why a walk down the trees ends.
+pub spec fn levels_below(place: Place) -> Int {
+  claim result >= 0
+
+  Size.max_items() - place.path.size
+}

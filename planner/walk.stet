@@ -1,11 +1,19 @@
 // Walks the three trees a folder at a time, and collects the plan.
 
+part proofs/walk
+
 import ./plans { Action, Conflict, Plan, Step }
+import ./reference {
+  actions_among, actions_at, are_explained, deleted_in, disputes_among, entered_in, is_clash,
+  is_deletion, is_disputed, is_entered, is_going, is_plan_for, is_reason_at, is_update, parent_of,
+  places_of, rival_at, spelled_as, staying_in, top, updated_in, verdict_at, walked, walked_unfolds,
+}
 import ./removal { plan_removal }
-import ./rules { decide, decide_among, is_sound, verdict_is_sound }
+import ./rules { Verdict, decide, decide_among, is_sound, verdict_is_sound }
 import ./safety { are_safe, is_safe }
-import ./spelling { Spellings }
-import ./trees { Fingerprint, Row, Side, TreePath, read_folder }
+import ./scene { Place, Scene, are_faults_at, can_list, children, fits_listings, name_of }
+import ./spelling { Spellings, key_of }
+import ./trees { Faults, Fingerprint, Row, Side, TreePath, are_rows_in, are_rows_of, read_folder }
 import ./world { World, are_true_rows, is_possible, is_well_formed, row_at }
 
 // A folder that's yet to be listed, with the steps that come before anything inside it.
@@ -18,9 +26,21 @@ pub fn plan_trees() -> Plan {
     if is_possible(world) { are_safe(world, result.actions) }
   }
 
+  claim every scene: Scene {
+    if fits_listings(scene) { is_plan_for(scene, result) }
+  }
+
   // This is a list and not a recursion, since the caller's stack may be small and its trees deep.
   var pending: List<Visit> = [Visit { path: [], row: roots, opening: [] }]
   var plan = Plan {}
+  prove every scene: Scene {
+    if is_well_formed(scene.world) {
+      is_underway(scene, plan, pending) and are_due(scene, pending)
+    }
+  } by {
+    starts(scene, plan, pending)
+  }
+
   while pending.pop() is some(visit) {
     invariant every world: World {
       if is_possible(world) { are_safe(world, plan.actions) }
@@ -30,20 +50,51 @@ pub fn plan_trees() -> Plan {
       if is_possible(world) { are_sound(world, pending) }
     }
 
+    invariant every scene: Scene {
+      if fits_listings(scene) { is_underway(scene, plan, pending) }
+    }
+
+    invariant every scene: Scene {
+      if fits_listings(scene) { are_due(scene, pending) }
+    }
+
+    spec (before, rest, this) = (plan, pending, visit)
     match take read_folder(visit.path, visit.row) {
       :rows(rows) => {
         plan.actions.append(visit.opening.map(step => Action { path: visit.path, step }))
+        spec opened = plan
         staying = plan_deletions(edit plan, visit.path, rows)
+        spec deleted = plan
         var subfolders = plan_updates(edit plan, visit.path, staying)
+        prove every scene: Scene {
+          if fits_listings(scene) { is_underway(scene, plan, rest + subfolders.reversed()) }
+        } by {
+          walks_a_folder(scene, this, rest, subfolders, before, opened, deleted, plan)
+        }
+
         subfolders.reverse()
         pending.append(subfolders)
       }
-      :unlisted(faults) =>
+      :unlisted(faults) => {
+        spec found = faults
         plan.conflicts.push(Conflict { path: visit.path, reason: :unlisted(faults) })
+        prove every scene: Scene {
+          if fits_listings(scene) { is_underway(scene, plan, rest) }
+        } by {
+          passes_a_folder(scene, this, rest, before, plan, found)
+        }
+      }
     }
   }
 
+  spec unsorted = plan
   plan.conflicts.sort_with((a, b) => a.path < b.path)
+  prove every scene: Scene {
+    if fits_listings(scene) { is_plan_for(scene, plan) }
+  } by {
+    finishes(scene, unsorted, plan)
+  }
+
   plan
 }
 
@@ -64,8 +115,25 @@ fn plan_deletions(
 
   claim every kept in result { (old rows).has(kept) }
 
+  claim every scene: Scene {
+    if fits_listings(scene) and are_rows_in(scene.world, Place { path: folder }, old rows) {
+      has_planned(scene, old plan, plan, deleted_in(scene, Place { path: folder }))
+        and are_rows_at(scene, Place { path: folder }, result, staying_in(scene, Place {
+          path: folder,
+        }))
+    }
+  }
+
+  spec here = Place { path: folder }
   var staying = List<(Text, Row)>()
-  for (name, row) in take rows {
+  for at, (name, row) in take rows {
+    invariant every scene: Scene {
+      if fits_listings(scene) and are_rows_in(scene.world, here, old rows) {
+        has_deleted(scene, here, at, old plan, plan, staying)
+      }
+    }
+
+    spec (earlier_plan, earlier_staying, entry) = (plan, staying, (name, row))
     prove every world: World {
       if is_well_formed(world) and are_true_rows(world, folder, old rows) {
         is_sound(world, folder + [name], decide(row))
@@ -82,6 +150,33 @@ fn plan_deletions(
         if not is_gone { staying.push((name, row)) }
       }
       else => staying.push((name, row))
+    }
+
+    prove every scene: Scene {
+      if fits_listings(scene) and are_rows_in(scene.world, here, old rows) {
+        has_deleted(scene, here, at + 1, old plan, plan, staying)
+      }
+    } by {
+      place = children(scene.world, here)[at]
+      prove place.path == folder + [entry.0] and entry.1 == row_at(scene.world, place.path)
+      unfold verdict_at(scene, place)
+      if verdict_at(scene, place) is :perform(:delete_file(..) | :forget) {
+        prove not is_clash(scene, place)
+        unfold actions_at(scene, place)
+        plans_one(scene, earlier_plan, plan, place)
+      }
+
+      deletes_one_more(
+        scene,
+        here,
+        at,
+        entry,
+        old plan,
+        earlier_plan,
+        plan,
+        earlier_staying,
+        staying,
+      )
     }
   }
 
@@ -103,6 +198,20 @@ fn remove_folder(
         and are_safe(world, old plan.actions) {
       are_safe(world, plan.actions)
     }
+  }
+
+  claim every scene: Scene {
+    if fits_listings(scene)
+        and row == row_at(scene.world, path)
+        and decide(row) == :remove_folder(side, replacement) {
+      has_planned(scene, old plan, plan, [Place { path }])
+        and result == is_going(scene, Place { path })
+    }
+  } by {
+    unfold verdict_at(scene, Place { path })
+    prove not is_clash(scene, Place { path })
+    unfold actions_at(scene, Place { path })
+    plans_one(scene, old plan, plan, Place { path })
   }
 
   match take plan_removal(side, path, row) {
@@ -134,11 +243,31 @@ fn plan_updates(edit plan: Plan, folder: [Text], rows: [(Text, Row)]) -> List<Vi
     }
   }
 
+  claim every scene: Scene {
+    if are_rows_at(scene, Place { path: folder }, rows, staying_in(scene, Place { path: folder })) {
+      has_planned(scene, old plan, plan, updated_in(scene, Place { path: folder }))
+        and are_visits_to(scene, result, entered_in(scene, Place { path: folder }))
+    }
+  }
+
+  spec here = Place { path: folder }
   var spellings = Spellings()
-  for (name, _) in rows { spellings.add(name) }
+  for at, (name, _) in rows {
+    invariant every key: Text {
+      spellings.names_with(key) == names_spelled_as(rows[..at], key)
+    }
+
+    spellings.add(name)
+  }
 
   var subfolders = List<Visit>()
-  for (name, row) in rows {
+  for at, (name, row) in rows {
+    invariant every scene: Scene {
+      if are_rows_at(scene, here, rows, staying_in(scene, here)) {
+        has_updated(scene, here, at, old plan, plan, subfolders)
+      }
+    }
+
     invariant every world: World {
       if is_well_formed(world)
           and are_true_rows(world, folder, rows)
@@ -155,12 +284,37 @@ fn plan_updates(edit plan: Plan, folder: [Text], rows: [(Text, Row)]) -> List<Vi
       verdict_is_sound(world, folder + [name], row)
     }
 
-    match decide_among(spellings, name, row) {
+    spec (earlier_plan, earlier_subfolders) = (plan, subfolders)
+    verdict = decide_among(spellings, name, row)
+    match verdict {
       :leave => {}
       :remove_folder(..) => {}  // This was planned with the deletions.
       :perform(step) => plan.actions.push(Action { path: folder + [name], step })
       :enter(opening) => subfolders.push(Visit { path: folder + [name], row, opening })
       :ask(reason) => plan.conflicts.push(Conflict { path: folder + [name], reason })
+    }
+
+    prove every scene: Scene {
+      if are_rows_at(scene, here, rows, staying_in(scene, here)) {
+        has_updated(scene, here, at + 1, old plan, plan, subfolders)
+      }
+    } by {
+      place = staying_in(scene, here)[at]
+      finds_the_rival(scene, here, rows, at, spellings)
+      prove place.path == folder + [name] and row == row_at(scene.world, place.path)
+      unfold verdict_at(scene, place)
+      prove is_verdict_among(scene, place, verdict)
+      updates_one_more(
+        scene,
+        here,
+        at,
+        verdict,
+        old plan,
+        earlier_plan,
+        plan,
+        earlier_subfolders,
+        subfolders,
+      )
     }
   }
 
