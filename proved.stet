@@ -1,9 +1,47 @@
 // Laws that compare two calls. The planner doesn't use this file.
 
-import ./planner/plans { Obstacle, Reason, Step }
+part planner/laws/mirror
+
+import ./planner/plans { Action, Conflict, Obstacle, Plan, Reason, Step }
+import ./planner/reference {
+  actions_among, actions_at, are_obstacles, deleted_in, deletion, deletions, describes,
+  disputes_among, entered_in, is_blocked, is_clash, is_deletion, is_disputed, is_entered, is_going,
+  is_obstacle, is_plan_for, is_reason_at, is_searchable, is_update, obstacles_among, parent_of,
+  places_of, rival_at, searched, searched_unfolds, staying_in, top, updated_in, verdict_at, walked,
+  walked_unfolds,
+}
 import ./planner/rules { Verdict, decide, decide_among }
+import ./planner/scene {
+  Place, Scene, children, fault_at, is_among_children, levels_below, name_of,
+}
 import ./planner/spelling { Spellings }
-import ./planner/trees { Faults, Row }
+import ./planner/trees { Faults, Row, Side }
+import ./planner/world { row_at }
+
+// Swapping the sides gives exactly the mirrored plan. `plan` claims that it gives such a plan.
+pub proof fn swapping_sides_mirrors_the_plan(
+  scene: Scene,
+  plan: Plan,
+  swapped: Scene,
+  other: Plan,
+) {
+  require is_plan_for(scene, plan), is_plan_for(swapped, other), are_swapped(scene, swapped)
+  claim other == mirror_plan(plan)
+
+  walks_alike(scene, swapped, top)
+  all_actions_mirror(scene, swapped, walked(scene, top))
+  conflicts_mirror(scene, plan, swapped, other)
+}
+
+// The left side of each is the right side of the other, with the same folders that can't be listed.
+pub spec fn are_swapped(a: Scene, b: Scene) -> Bool {
+  every place: Place {
+    row_at(b.world, place.path) == mirror_row(row_at(a.world, place.path))
+      and b.faults.get((:left, place.path)) == a.faults.get((:right, place.path))
+      and b.faults.get((:right, place.path)) == a.faults.get((:left, place.path))
+      and b.faults.get((:agreed, place.path)) == a.faults.get((:agreed, place.path))
+  }
+}
 
 // Neither side is favored in what's decided about a name.
 pub proof fn swapping_sides_mirrors_the_verdict(spellings: Spellings, name: Str, row: Row) {
@@ -11,6 +49,18 @@ pub proof fn swapping_sides_mirrors_the_verdict(spellings: Spellings, name: Str,
   claim decide_among(spellings, name, mirror_row(row))
     == mirror_verdict(decide_among(spellings, name, row))
 }
+
+pub fn mirror_plan(plan: Plan) -> Plan {
+  Plan {
+    actions: plan.actions.map(action => mirror_action(action)),
+    conflicts: plan.conflicts.map(conflict => Conflict {
+      ..conflict,
+      reason: mirror_reason(conflict.reason),
+    }),
+  }
+}
+
+fn mirror_action(action: Action) -> Action { Action { ..action, step: mirror_step(action.step) } }
 
 fn mirror_row(row: Row) -> Row { Row { ..row, left: row.right, right: row.left } }
 
@@ -24,7 +74,7 @@ fn mirror_verdict(verdict: Verdict) -> Verdict {
   }
 }
 
-pub fn mirror_step(step: Step) -> Step {
+fn mirror_step(step: Step) -> Step {
   match step {
     :copy_file(to, version, replacing) => :copy_file(to.other(), version, replacing)
     :make_folder(on) => :make_folder(on.other())
@@ -34,7 +84,7 @@ pub fn mirror_step(step: Step) -> Step {
   }
 }
 
-pub fn mirror_reason(reason: Reason) -> Reason {
+fn mirror_reason(reason: Reason) -> Reason {
   match reason {
     :different_files => reason
     :deleted_and_changed(side) => :deleted_and_changed(side.other())

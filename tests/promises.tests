@@ -3,9 +3,10 @@
 import /foldersync { plan }
 import /planner/plans { Plan }
 import /planner/trees { Tree, Trees }
+import /proved { mirror_plan }
 import ./fake { FakeTrees, are_rivals, fake, is_within }
 import ./histories { History }
-import ./mirror { mirror_plan, mirror_trees }
+import ./mirror { mirror_trees }
 import ./model { expected_conflicts, expected_trees }
 import ./tool { after }
 
