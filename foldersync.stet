@@ -4,6 +4,8 @@ must only panic explicitly
 
 import ./planner/fingerprints
 import ./planner/plans { Plan }
+import ./planner/laws
+import ./planner/promises { leaves_conflicts_alone, leaves_unlisted_alone }
 import ./planner/reference { is_plan_for }
 import ./planner/scene { Scene, fits_listings }
 import ./planner/safety { harms_nothing, is_called_for, undoes_no_deletion }
@@ -36,6 +38,18 @@ export fn plan() -> Plan {
   // The trees and their faults decide the plan, down to its order and its conflicts' reasons.
   claim every scene: Scene {
     if fits_listings(scene) { is_plan_for(scene, result) }
+  }
+
+  claim every scene: Scene {
+    if fits_listings(scene) { leaves_unlisted_alone(scene, result) }
+  } by {
+    laws.unlisted_are_left_alone(scene, result)
+  }
+
+  claim every scene: Scene {
+    if fits_listings(scene) { leaves_conflicts_alone(result) }
+  } by {
+    laws.conflicts_are_left_alone(scene, result)
   }
 
   walk.plan_trees()

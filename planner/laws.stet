@@ -1,0 +1,60 @@
+// Why the reference's plan keeps each promise.
+
+part laws/reach
+
+import ./plans { Action, Conflict, Plan, Step }
+import ./promises { leaves_conflicts_alone, leaves_unlisted_alone }
+import ./reference {
+  actions_among, actions_at, deleted_in, deletion, deletions, disputes_among, entered_in,
+  is_blocked, is_clash, is_disputed, is_entered, is_obstacle, is_plan_for, is_searchable,
+  obstacles_among, parent_of, places_of, searched, searched_unfolds, top, updated_in, verdict_at,
+  walked, walked_unfolds,
+}
+import ./safety { across_from, is_as_agreed, on_side }
+import ./scene {
+  Place, Scene, can_list, children, is_among_children, is_child, is_used, levels_below,
+}
+import ./trees { Side, Tree }
+import ./world { is_well_formed, item_at }
+
+spec fn is_planned(scene: Scene, plan: Plan) -> Bool {
+  opaque
+
+  is_well_formed(scene.world) and is_plan_for(scene, plan)
+}
+
+pub proof fn unlisted_are_left_alone(scene: Scene, plan: Plan) {
+  require is_well_formed(scene.world), is_plan_for(scene, plan)
+  claim leaves_unlisted_alone(scene, plan)
+
+  prove is_planned(scene, plan)
+  prove every action in plan.actions {
+    every folder: Place {
+      if folder.path.is_prefix_of(action.path) and not can_list(scene, folder.path) {
+        action.path == folder.path and action.step is :forget | :record_file(_)
+      }
+    }
+  } by {
+    action_is_due(scene, plan, action)
+    above_is_handled(scene, folder, place_of(action))
+    handled_is_listed(scene, plan, folder)
+    unfold steps_at(scene, folder)
+  }
+}
+
+pub proof fn conflicts_are_left_alone(scene: Scene, plan: Plan) {
+  require is_well_formed(scene.world), is_plan_for(scene, plan)
+  claim leaves_conflicts_alone(plan)
+
+  prove is_planned(scene, plan)
+  prove every action in plan.actions {
+    every conflict in plan.conflicts { not conflict.path.is_prefix_of(action.path) }
+  } by {
+    action_is_due(scene, plan, action)
+    conflict_is_due(scene, plan, conflict)
+    if conflict.path.is_prefix_of(action.path) {
+      above_is_handled(scene, Place { path: conflict.path }, place_of(action))
+      unfold is_handled(scene, Place { path: conflict.path })
+    }
+  }
+}
