@@ -1,18 +1,22 @@
 // Why the reference's plan keeps each promise.
 
-part laws/reach
+part laws/causes, laws/reach
 
-import ./plans { Action, Conflict, Plan, Step }
-import ./promises { leaves_conflicts_alone, leaves_unlisted_alone }
+import ./plans { Action, Conflict, Obstacle, Plan, Step }
+import ./promises {
+  are_rivals, explains_conflicts, has_cause, is_in_the_way, leaves_conflicts_alone,
+  leaves_unlisted_alone,
+}
 import ./reference {
-  actions_among, actions_at, deleted_in, deletion, deletions, disputes_among, entered_in,
-  is_blocked, is_clash, is_disputed, is_entered, is_obstacle, is_plan_for, is_searchable,
-  obstacles_among, parent_of, places_of, searched, searched_unfolds, top, updated_in, verdict_at,
-  walked, walked_unfolds,
+  actions_among, are_obstacles, describes, is_reason_at, rival_at, spelled_as, staying_in,
+  actions_at, deleted_in, deletion, deletions, disputes_among, entered_in, is_blocked, is_clash,
+  is_disputed, is_entered, is_obstacle, is_plan_for, is_searchable, obstacles_among, places_of,
+  searched, searched_unfolds, top, updated_in, verdict_at, walked, walked_unfolds,
 }
 import ./safety { across_from, is_as_agreed, on_side }
 import ./scene {
-  Place, Scene, can_list, children, is_among_children, is_child, is_used, levels_below,
+  Place, key_at, name_of, parent_of, Scene, can_list, children, is_among_children, is_child,
+  is_used, levels_below,
 }
 import ./trees { Side, Tree }
 import ./world { is_well_formed, item_at }
@@ -56,5 +60,16 @@ pub proof fn conflicts_are_left_alone(scene: Scene, plan: Plan) {
       above_is_handled(scene, Place { path: conflict.path }, place_of(action))
       unfold is_handled(scene, Place { path: conflict.path })
     }
+  }
+}
+
+pub proof fn conflicts_are_explained(scene: Scene, plan: Plan) {
+  require is_plan_for(scene, plan), is_well_formed(scene.world)
+  claim explains_conflicts(scene, plan)
+
+  prove is_planned(scene, plan)
+  prove every conflict in plan.conflicts { has_cause(scene, conflict) } by {
+    conflict_is_due(scene, plan, conflict)
+    reason_is_true(scene, conflict)
   }
 }

@@ -1,8 +1,11 @@
 // What a whole plan promises, in terms of the trees. None of this is the planner's code, or the
 // reference's.
 
-import ./plans { Plan }
-import ./scene { Place, Scene, can_list }
+import ./plans { Conflict, Obstacle, Plan }
+import ./safety { across_from, is_as_agreed, on_side }
+import ./scene { Place, key_at, Scene, are_faults_at, can_list, is_used, name_of, parent_of }
+import ./trees { Item, Side }
+import ./world { item_at }
 
 // Nothing is done to a folder that some tree can't list, or to anything inside it. The record may
 // still drop one that neither side has any more.
@@ -21,4 +24,70 @@ pub spec fn leaves_conflicts_alone(plan: Plan) -> Bool {
   every action in plan.actions {
     every conflict in plan.conflicts { not conflict.path.is_prefix_of(action.path) }
   }
+}
+
+// Each conflict's reason is true, and is one that needs a person.
+pub spec fn explains_conflicts(scene: Scene, plan: Plan) -> Bool {
+  every conflict in plan.conflicts { has_cause(scene, conflict) }
+}
+
+pub spec fn has_cause(scene: Scene, conflict: Conflict) -> Bool {
+  (world, path) = (scene.world, conflict.path)
+  agreed = item_at(world, :agreed, path)
+  have_both_changed = not is_as_agreed(world, :left, path) and not is_as_agreed(world, :right, path)
+  match conflict.reason {
+    :different_files => have_both_changed
+      and on_side(world, :left, path) is some(:file(left))
+      and on_side(world, :right, path) is some(:file(right))
+      and left != right
+    :deleted_and_changed(side) => agreed is not none
+      and on_side(world, side, path) is none
+      and not is_as_agreed(world, side.other(), path)
+    :file_and_folder(side) => have_both_changed
+      and on_side(world, side, path) is some(:file(_))
+      and across_from(world, side, path) is some(:folder(_))
+    :folder_kept(side, is_replaced, obstacles) => agreed is some(:folder(_))
+      and across_from(world, side, path) is some(:folder(_))
+      and (if is_replaced {
+        on_side(world, side, path) is some(:file(_))
+      } else {
+        on_side(world, side, path) is none
+      })
+      and not obstacles.is_empty()
+      and every obstacle in obstacles { is_in_the_way(scene, side.other(), path, obstacle) }
+    :case_clash(side, rival) => agreed is none
+      and across_from(world, side, path) is none
+      and on_side(world, side, path) is not none
+      and any other: Place {
+        are_rivals(other, Place { path }) and name_of(other) == rival and is_used(world, other.path)
+      }
+    :unlisted(faults) => not can_list(scene, path) and are_faults_at(scene, path, faults)
+    :unreadable(faults) => (faults.left is not none
+        or faults.right is not none
+        or faults.agreed is not none)
+      and faults.left == why_unreadable(on_side(world, :left, path))
+      and faults.right == why_unreadable(on_side(world, :right, path))
+      and faults.agreed == why_unreadable(agreed)
+  }
+}
+
+pub spec fn is_in_the_way(scene: Scene, side: Side, folder: [Text], obstacle: Obstacle) -> Bool {
+  match obstacle {
+    :changed(path) => folder.is_prefix_of(path) and not is_as_agreed(scene.world, side, path)
+    :unlisted(path, faults) =>
+      folder.is_prefix_of(path) and not can_list(scene, path) and are_faults_at(scene, path, faults)
+  }
+}
+
+// They're in one folder, and their names are different spellings of one.
+pub spec fn are_rivals(a: Place, b: Place) -> Bool {
+  not a.path.is_empty()
+    and not b.path.is_empty()
+    and a != b
+    and parent_of(a) == parent_of(b)
+    and key_at(a) == key_at(b)
+}
+
+spec fn why_unreadable(item: Item?) -> Text? {
+  if item is some(:unreadable(why)) { why } else { none }
 }

@@ -7,8 +7,9 @@ part reference/search
 import ./plans { Action, Conflict, Obstacle, Plan, Reason }
 import ./rules { Verdict, decide }
 import ./safety { across_from, is_as_agreed, on_side }
-import ./scene { Place, Scene, are_faults_at, can_list, children, levels_below, name_of }
-import ./spelling { key_of }
+import ./scene {
+  Place, key_at, Scene, are_faults_at, can_list, children, levels_below, name_of, parent_of,
+}
 import ./trees { Side }
 import ./world { World, item_at, row_at }
 
@@ -127,16 +128,12 @@ pub spec fn is_new_on(world: World, side: Side, place: Place) -> Bool {
 pub spec fn rival_at(scene: Scene, place: Place) -> Text? {
   opaque
 
-  spelled_as(staying_in(scene, parent_of(place)), key_of(name_of(place)))
+  spelled_as(staying_in(scene, parent_of(place)), key_at(place))
     .first_where(other => other != name_of(place))
 }
 
 pub spec fn spelled_as(places: [Place], key: Text?) -> [Text] {
-  places.filter(place => key_of(name_of(place)) == key).map(place => name_of(place))
-}
-
-pub spec fn parent_of(place: Place) -> Place {
-  Place { path: place.path[..max(place.path.size - 1, 0)] }
+  places.filter(place => key_at(place) == key).map(place => name_of(place))
 }
 
 pub spec fn actions_among(scene: Scene, places: [Place]) -> [Action] {

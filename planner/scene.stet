@@ -1,5 +1,6 @@
 // Words for claims about the trees together with the listings that fail, which decide a plan.
 
+import ./spelling { key_of }
 import ./trees { Faults, Listing, Row, Tree, TreePath, Trees, flaw_in }
 import ./world { World, is_true_listing, is_well_formed, item_at, row_at }
 
@@ -58,7 +59,18 @@ pub spec fn is_child(path: [Text], folder: [Text]) -> Bool {
   path.size == folder.size + 1 and folder.is_prefix_of(path)
 }
 
+pub spec fn parent_of(place: Place) -> Place {
+  Place { path: place.path[..max(place.path.size - 1, 0)] }
+}
+
 pub spec fn name_of(place: Place) -> Text { place.path.last() else "" }
+
+// What the place's name has in common with its other spellings.
+pub spec fn key_at(place: Place) -> Text? {
+  opaque
+
+  key_of(name_of(place))
+}
 
 // What any tree has directly in the folder, in order of name.
 pub spec fn children(world: World, folder: Place) -> [Place] {

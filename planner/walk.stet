@@ -5,13 +5,15 @@ part proofs/walk
 import ./plans { Action, Conflict, Plan, Step }
 import ./reference {
   actions_among, actions_at, are_explained, deleted_in, disputes_among, entered_in, is_clash,
-  is_deletion, is_disputed, is_entered, is_going, is_plan_for, is_reason_at, is_update, parent_of,
-  places_of, rival_at, spelled_as, staying_in, top, updated_in, verdict_at, walked, walked_unfolds,
+  is_deletion, is_disputed, is_entered, is_going, is_plan_for, is_reason_at, is_update, places_of,
+  rival_at, spelled_as, staying_in, top, updated_in, verdict_at, walked, walked_unfolds,
 }
 import ./removal { plan_removal }
 import ./rules { Verdict, decide, decide_among, is_sound, verdict_is_sound }
 import ./safety { are_safe, is_safe }
-import ./scene { Place, Scene, are_faults_at, can_list, children, fits_listings, name_of }
+import ./scene {
+  Place, parent_of, Scene, are_faults_at, can_list, children, fits_listings, name_of,
+}
 import ./spelling { Spellings, key_of }
 import ./trees { Faults, Fingerprint, Row, Side, TreePath, are_rows_in, are_rows_of, read_folder }
 import ./world { World, are_true_rows, is_possible, is_well_formed, row_at }

@@ -1,0 +1,85 @@
+// Why each conflict has a cause.
+
+part of laws
+
+proof fn searched_are_inside(scene: Scene, side: Side, folder: Place) {
+  decreases levels_below(folder)
+  claim every place in searched(scene, side, folder) { folder.path.is_prefix_of(place.path) }
+
+  prove every child in children(scene.world, folder) {
+    every place in searched(scene, side, child) { folder.path.is_prefix_of(place.path) }
+  } by {
+    searched_are_inside(scene, side, child)
+  }
+
+  prove every place in children(scene.world, folder)
+      .flat_map(child => searched(scene, side, child)) {
+    folder.path.is_prefix_of(place.path)
+  }
+
+  searched_unfolds(scene, side, folder)
+}
+
+proof fn obstacles_are_true(scene: Scene, side: Side, folder: Place, obstacles: [Obstacle]) {
+  spec places = obstacles_among(scene, side, searched(scene, side, folder))
+
+  require are_obstacles(scene, side, obstacles, places)
+
+  claim every obstacle in obstacles { is_in_the_way(scene, side, folder.path, obstacle) }
+
+  searched_are_inside(scene, side, folder)
+  prove every at in 0..obstacles.size {
+    is_in_the_way(scene, side, folder.path, obstacles[at])
+  } by {
+    prove is_obstacle(scene, side, places[at]) and folder.path.is_prefix_of(places[at].path)
+    prove describes(scene, side, obstacles[at], places[at])
+  }
+}
+
+proof fn spelled_as_is(places: [Place], key: Text?, name: Text) {
+  decreases places.size
+  claim spelled_as(places, key).has(name)
+    == any place in places { key_at(place) == key and name_of(place) == name }
+
+  if places.last() is some(last) {
+    spelled_as_is(places[..places.size - 1], key, name)
+    prove places == places[..places.size - 1] + [last]
+  }
+}
+
+proof fn rival_is_there(scene: Scene, place: Place, rival: Text) {
+  require rival_at(scene, place) == rival, not place.path.is_empty()
+  claim any other: Place {
+    are_rivals(other, place) and name_of(other) == rival and is_used(scene.world, other.path)
+  }
+
+  staying = staying_in(scene, parent_of(place))
+  unfold rival_at(scene, place)
+  prove spelled_as(staying, key_at(place)).has(rival) and rival != name_of(place)
+  spelled_as_is(staying, key_at(place), rival)
+
+  prove every other in staying {
+    not other.path.is_empty()
+      and parent_of(other) == parent_of(place)
+      and is_used(scene.world, other.path)
+  }
+}
+
+proof fn reason_is_true(scene: Scene, conflict: Conflict) {
+  spec place = Place { path: conflict.path }
+
+  require is_well_formed(scene.world),
+    is_disputed(scene, place),
+    is_reason_at(scene, place, conflict.reason)
+
+  claim has_cause(scene, conflict)
+
+  unfold is_reason_at(scene, place, conflict.reason)
+  unfold verdict_at(scene, place)
+  if is_clash(scene, place) {
+    if conflict.reason is :case_clash(_, rival) { rival_is_there(scene, place, rival) }
+  } else if verdict_at(scene, place) is :remove_folder(side, _)
+      and conflict.reason is :folder_kept(_, _, obstacles) {
+    obstacles_are_true(scene, side, place, obstacles)
+  }
+}
