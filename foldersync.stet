@@ -5,7 +5,9 @@ must only panic explicitly
 import ./planner/fingerprints
 import ./planner/plans { Plan }
 import ./planner/laws
-import ./planner/promises { explains_conflicts, leaves_conflicts_alone, leaves_unlisted_alone }
+import ./planner/promises {
+  reports_unlisted, explains_conflicts, leaves_conflicts_alone, leaves_unlisted_alone,
+}
 import ./planner/reference { is_plan_for }
 import ./planner/scene { Scene, fits_listings }
 import ./planner/safety { harms_nothing, is_called_for, undoes_no_deletion }
@@ -56,6 +58,12 @@ export fn plan() -> Plan {
     if fits_listings(scene) { explains_conflicts(scene, result) }
   } by {
     laws.conflicts_are_explained(scene, result)
+  }
+
+  claim every scene: Scene {
+    if fits_listings(scene) { reports_unlisted(scene, result) }
+  } by {
+    laws.unlisted_are_reported(scene, result)
   }
 
   walk.plan_trees()

@@ -1,11 +1,11 @@
 // Why the reference's plan keeps each promise.
 
-part laws/causes, laws/reach
+part laws/causes, laws/coverage, laws/reach
 
 import ./plans { Action, Conflict, Obstacle, Plan, Step }
 import ./promises {
-  are_rivals, explains_conflicts, has_cause, is_in_the_way, leaves_conflicts_alone,
-  leaves_unlisted_alone,
+  has_one_fingerprint, is_held, is_hidden, is_skipped, reports_unlisted, are_rivals,
+  explains_conflicts, has_cause, is_in_the_way, leaves_conflicts_alone, leaves_unlisted_alone,
 }
 import ./reference {
   actions_among, are_obstacles, describes, is_reason_at, rival_at, spelled_as, staying_in,
@@ -71,5 +71,25 @@ pub proof fn conflicts_are_explained(scene: Scene, plan: Plan) {
   prove every conflict in plan.conflicts { has_cause(scene, conflict) } by {
     conflict_is_due(scene, plan, conflict)
     reason_is_true(scene, conflict)
+  }
+}
+
+pub proof fn unlisted_are_reported(scene: Scene, plan: Plan) {
+  require is_plan_for(scene, plan), is_well_formed(scene.world)
+  claim reports_unlisted(scene, plan)
+
+  prove is_planned(scene, plan)
+  prove every place: Place {
+    if is_hidden(scene, :left, place) or is_hidden(scene, :right, place) {
+      is_held(plan, place) or is_skipped(scene.world, place)
+    }
+  } by {
+    nothing_is_passed_over(scene, plan, place)
+    if is_handled(scene, place) {
+      handled_is_listed(scene, plan, place)
+      handled_is_decided(scene, place)
+      unfold verdict_at(scene, place)
+      if has_one_fingerprint(scene.world, place) { prove is_skipped(scene.world, place) }
+    }
   }
 }

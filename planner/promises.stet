@@ -5,7 +5,7 @@ import ./plans { Conflict, Obstacle, Plan }
 import ./safety { across_from, is_as_agreed, on_side }
 import ./scene { Place, key_at, Scene, are_faults_at, can_list, is_used, name_of, parent_of }
 import ./trees { Item, Side }
-import ./world { item_at }
+import ./world { World, item_at }
 
 // Nothing is done to a folder that some tree can't list, or to anything inside it. The record may
 // still drop one that neither side has any more.
@@ -90,4 +90,40 @@ pub spec fn are_rivals(a: Place, b: Place) -> Bool {
 
 spec fn why_unreadable(item: Item?) -> Text? {
   if item is some(:unreadable(why)) { why } else { none }
+}
+
+// A person hears of every folder on a side that can't be listed, and of every unreadable item.
+pub spec fn reports_unlisted(scene: Scene, plan: Plan) -> Bool {
+  every place: Place {
+    if is_hidden(scene, :left, place) or is_hidden(scene, :right, place) {
+      is_held(plan, place) or is_skipped(scene.world, place)
+    }
+  }
+}
+
+pub spec fn is_hidden(scene: Scene, side: Side, place: Place) -> Bool {
+  match on_side(scene.world, side, place.path) {
+    some(:folder(_)) => not can_list(scene, place.path)
+    some(:unreadable(_)) => true
+    else => false
+  }
+}
+
+// It's at a conflict's path, or inside one.
+pub spec fn is_held(plan: Plan, place: Place) -> Bool {
+  any conflict in plan.conflicts { conflict.path.is_prefix_of(place.path) }
+}
+
+// It's in or at a folder that has the same fingerprint in all three trees.
+pub spec fn is_skipped(world: World, place: Place) -> Bool {
+  any folder: Place {
+    folder.path.is_prefix_of(place.path) and has_one_fingerprint(world, folder)
+  }
+}
+
+pub spec fn has_one_fingerprint(world: World, folder: Place) -> Bool {
+  agreed = item_at(world, :agreed, folder.path)
+  agreed is some(:folder(some(_)))
+    and on_side(world, :left, folder.path) == agreed
+    and on_side(world, :right, folder.path) == agreed
 }

@@ -1,0 +1,136 @@
+// Why the plan passes nothing over.
+
+part of laws
+
+proof fn walk_goes_on(scene: Scene, folder: Place, place: Place) {
+  require not place.path.is_empty(),
+    is_used(scene.world, place.path),
+    walked(scene, folder).has(parent_of(place))
+  require is_entered(scene, parent_of(place)), can_list(scene, parent_of(place).path)
+  decreases levels_below(folder)
+  claim walked(scene, folder).has(place)
+
+  walked_unfolds(scene, folder)
+  if folder == parent_of(place) {
+    is_among_children(scene.world, folder, place)
+    walked_unfolds(scene, place)
+    if is_entered(scene, place) {
+      prove entered_in(scene, folder).has(place) and walked(scene, place).has(place)
+    } else {
+      prove deleted_in(scene, folder).has(place) or updated_in(scene, folder).has(place)
+    }
+  } else {
+    prove any child in entered_in(scene, folder) { walked(scene, child).has(parent_of(place)) }
+    prove every child in entered_in(scene, folder) {
+      if walked(scene, child).has(parent_of(place)) { walked(scene, child).has(place) }
+    } by {
+      walk_goes_on(scene, child, place)
+    }
+  }
+}
+
+proof fn met_are_walked(scene: Scene, place: Place) {
+  require is_met(scene, place), is_well_formed(scene.world)
+  decreases place.path.size
+  claim walked(scene, top).has(place)
+
+  if place.path.is_empty() {
+    prove place == top
+    walked_unfolds(scene, top)
+  } else {
+    entered_is_met(scene, parent_of(place))
+    met_are_walked(scene, parent_of(place))
+    walk_goes_on(scene, top, place)
+  }
+}
+
+proof fn dispute_is_reported(scene: Scene, plan: Plan, place: Place) {
+  require is_planned(scene, plan), is_met(scene, place), is_disputed(scene, place)
+  claim is_held(plan, place)
+
+  unfold is_planned(scene, plan)
+  met_are_walked(scene, place)
+  prove disputes_among(scene, walked(scene, top)).has(place)
+  prove places_of(plan.conflicts).has(place)
+  prove any conflict in plan.conflicts { conflict.path == place.path }
+}
+
+proof fn handled_is_decided(scene: Scene, place: Place) {
+  require is_well_formed(scene.world), is_handled(scene, place)
+  claim verdict_at(scene, place) is not :ask(_), not is_clash(scene, place)
+
+  unfold is_handled(scene, place)
+  if not place.path.is_empty() and verdict_at(scene, parent_of(place)) is :remove_folder(side, _) {
+    removal_goes_on(scene, side, place)
+  }
+}
+
+// Neither side has anything here, and nor will the record once a folder above it has been dropped.
+spec fn is_dropped(scene: Scene, place: Place) -> Bool {
+  on_side(scene.world, :left, place.path) is none
+    and on_side(scene.world, :right, place.path) is none
+    and (item_at(scene.world, :agreed, place.path) is none
+      or any folder: Place { drops(scene, folder, place) })
+}
+
+spec fn drops(scene: Scene, folder: Place, place: Place) -> Bool {
+  is_above(folder, place)
+    and is_handled(scene, folder)
+    and verdict_at(scene, folder) is :perform(_) | :remove_folder(..)
+}
+
+spec fn is_above(folder: Place, place: Place) -> Bool {
+  folder.path.is_prefix_of(place.path) and folder.path.size < place.path.size
+}
+
+proof fn nothing_is_passed_over(scene: Scene, plan: Plan, place: Place) {
+  require is_planned(scene, plan), is_well_formed(scene.world)
+  decreases place.path.size
+  claim is_held(plan, place)
+    or is_skipped(scene.world, place)
+    or is_handled(scene, place)
+    or is_dropped(scene, place)
+
+  unfold is_handled(scene, place)
+  if is_met(scene, place) {
+    if is_disputed(scene, place) { dispute_is_reported(scene, plan, place) }
+    return
+  }
+
+  folder = parent_of(place)
+  nothing_is_passed_over(scene, plan, folder)
+  only_folders_hold(scene, place)
+  if is_held(plan, folder) {
+    prove is_held(plan, place)
+  } else if is_skipped(scene.world, folder) {
+    prove is_skipped(scene.world, place)
+  } else if is_handled(scene, folder) {
+    child_is_not_passed_over(scene, place)
+  } else {
+    prove every above: Place {
+      if drops(scene, above, folder) { drops(scene, above, place) }
+    }
+
+    prove is_dropped(scene, place)
+  }
+}
+
+proof fn child_is_not_passed_over(scene: Scene, place: Place) {
+  require is_well_formed(scene.world), not is_met(scene, place), is_handled(scene, parent_of(place))
+  claim is_skipped(scene.world, place) or is_handled(scene, place) or is_dropped(scene, place)
+
+  folder = parent_of(place)
+  only_folders_hold(scene, place)
+  handled_is_decided(scene, folder)
+  unfold is_handled(scene, place)
+  if verdict_at(scene, folder) is :remove_folder(side, _) {
+    removal_goes_on(scene, side, place)
+    prove drops(scene, folder, place)
+  } else if has_one_fingerprint(scene.world, folder) {
+    prove is_skipped(scene.world, place)
+  } else {
+    unfold verdict_at(scene, folder)
+    if verdict_at(scene, folder) is :perform(_) { prove drops(scene, folder, place) }
+    prove is_dropped(scene, place)
+  }
+}
