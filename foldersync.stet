@@ -6,7 +6,8 @@ import ./planner/fingerprints
 import ./planner/plans { Plan }
 import ./planner/laws
 import ./planner/promises {
-  reports_unlisted, explains_conflicts, leaves_conflicts_alone, leaves_unlisted_alone,
+  repeats_nothing, reports_unlisted, explains_conflicts, leaves_conflicts_alone,
+  leaves_unlisted_alone,
 }
 import ./planner/reference { is_plan_for }
 import ./planner/scene { Scene, fits_listings }
@@ -64,6 +65,12 @@ export fn plan() -> Plan {
     if fits_listings(scene) { reports_unlisted(scene, result) }
   } by {
     laws.unlisted_are_reported(scene, result)
+  }
+
+  claim every scene: Scene {
+    if fits_listings(scene) { repeats_nothing(result) }
+  } by {
+    laws.nothing_is_repeated(scene, result)
   }
 
   walk.plan_trees()

@@ -1,17 +1,19 @@
 // Why the reference's plan keeps each promise.
 
-part laws/causes, laws/coverage, laws/reach
+part laws/causes, laws/coverage, laws/order, laws/reach
 
 import ./plans { Action, Conflict, Obstacle, Plan, Step }
 import ./promises {
-  has_one_fingerprint, is_held, is_hidden, is_skipped, reports_unlisted, are_rivals,
-  explains_conflicts, has_cause, is_in_the_way, leaves_conflicts_alone, leaves_unlisted_alone,
+  repeats_nothing, has_one_fingerprint, is_held, is_hidden, is_skipped, reports_unlisted,
+  are_rivals, explains_conflicts, has_cause, is_in_the_way, leaves_conflicts_alone,
+  leaves_unlisted_alone,
 }
 import ./reference {
-  actions_among, are_obstacles, describes, is_reason_at, rival_at, spelled_as, staying_in,
-  actions_at, deleted_in, deletion, deletions, disputes_among, entered_in, is_blocked, is_clash,
-  is_disputed, is_entered, is_obstacle, is_plan_for, is_searchable, obstacles_among, places_of,
-  searched, searched_unfolds, top, updated_in, verdict_at, walked, walked_unfolds,
+  actions_among, is_deletion, is_going, is_update, are_obstacles, describes, is_reason_at, rival_at,
+  spelled_as, staying_in, actions_at, deleted_in, deletion, deletions, disputes_among, entered_in,
+  is_blocked, is_clash, is_disputed, is_entered, is_obstacle, is_plan_for, is_searchable,
+  obstacles_among, places_of, searched, searched_unfolds, top, updated_in, verdict_at, walked,
+  walked_unfolds,
 }
 import ./safety { across_from, is_as_agreed, on_side }
 import ./scene {
@@ -92,4 +94,25 @@ pub proof fn unlisted_are_reported(scene: Scene, plan: Plan) {
       if has_one_fingerprint(scene.world, place) { prove is_skipped(scene.world, place) }
     }
   }
+}
+
+pub proof fn nothing_is_repeated(scene: Scene, plan: Plan) {
+  require is_plan_for(scene, plan), is_well_formed(scene.world)
+  claim repeats_nothing(plan)
+
+  disputes = disputes_among(scene, walked(scene, top))
+  prove is_planned(scene, plan)
+  actions_are_in_order(scene, plan)
+  prove every action in plan.actions { not may_precede(scene, action, action) }
+  prove plan.actions.all_distinct(action => action)
+  top_is_entered(scene)
+  walk_is_in_order(scene, top)
+  filter_keeps_order(
+    walked(scene, top),
+    place => is_disputed(scene, place),
+    (x, y) => is_walked_before(scene, x, y),
+  )
+  prove disputes.all_distinct(place => place.path)
+  permutation_distinct(places_of(plan.conflicts), disputes, place => place.path)
+  prove plan.conflicts.all_distinct(conflict => conflict.path)
 }

@@ -127,3 +127,10 @@ pub spec fn has_one_fingerprint(world: World, folder: Place) -> Bool {
     and on_side(world, :left, folder.path) == agreed
     and on_side(world, :right, folder.path) == agreed
 }
+
+// No action comes twice, and the conflicts are in order of path, with at most one for each.
+pub spec fn repeats_nothing(plan: Plan) -> Bool {
+  plan.actions.all_distinct(action => action)
+    and plan.conflicts.all_distinct(conflict => conflict.path)
+    and plan.conflicts.sorted((a, b) => a.path < b.path)
+}
