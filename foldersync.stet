@@ -6,7 +6,7 @@ import ./planner/fingerprints
 import ./planner/plans { Plan }
 import ./planner/laws
 import ./planner/promises {
-  repeats_nothing, reports_unlisted, explains_conflicts, leaves_conflicts_alone,
+  settles_the_rest, repeats_nothing, reports_unlisted, explains_conflicts, leaves_conflicts_alone,
   leaves_unlisted_alone,
 }
 import ./planner/reference { is_plan_for }
@@ -71,6 +71,12 @@ export fn plan() -> Plan {
     if fits_listings(scene) { repeats_nothing(result) }
   } by {
     laws.nothing_is_repeated(scene, result)
+  }
+
+  claim every scene: Scene {
+    if fits_listings(scene) { settles_the_rest(scene.world, result) }
+  } by {
+    laws.the_rest_is_settled(scene, result)
   }
 
   walk.plan_trees()

@@ -1,12 +1,13 @@
 // Why the reference's plan keeps each promise.
 
-part laws/causes, laws/coverage, laws/order, laws/reach
+part laws/causes, laws/coverage, laws/order, laws/outcome, laws/reach
 
+import ./effects { changes, item_after, left_by, side_of, without_fingerprint }
 import ./plans { Action, Conflict, Obstacle, Plan, Step }
 import ./promises {
-  repeats_nothing, has_one_fingerprint, is_held, is_hidden, is_skipped, reports_unlisted,
-  are_rivals, explains_conflicts, has_cause, is_in_the_way, leaves_conflicts_alone,
-  leaves_unlisted_alone,
+  is_settled, settles_the_rest, repeats_nothing, has_one_fingerprint, is_held, is_hidden,
+  is_skipped, reports_unlisted, are_rivals, explains_conflicts, has_cause, is_in_the_way,
+  leaves_conflicts_alone, leaves_unlisted_alone,
 }
 import ./reference {
   actions_among, is_deletion, is_going, is_update, are_obstacles, describes, is_reason_at, rival_at,
@@ -20,7 +21,7 @@ import ./scene {
   Place, key_at, name_of, parent_of, Scene, can_list, children, is_among_children, is_child,
   is_used, levels_below,
 }
-import ./trees { Side, Tree }
+import ./trees { Item, Side, Tree }
 import ./world { is_well_formed, item_at }
 
 spec fn is_planned(scene: Scene, plan: Plan) -> Bool {
@@ -115,4 +116,21 @@ pub proof fn nothing_is_repeated(scene: Scene, plan: Plan) {
   prove disputes.all_distinct(place => place.path)
   permutation_distinct(places_of(plan.conflicts), disputes, place => place.path)
   prove plan.conflicts.all_distinct(conflict => conflict.path)
+}
+
+pub proof fn the_rest_is_settled(scene: Scene, plan: Plan) {
+  require is_plan_for(scene, plan), is_well_formed(scene.world)
+  claim settles_the_rest(scene.world, plan)
+
+  prove is_planned(scene, plan)
+  prove every place: Place {
+    is_held(plan, place) or is_skipped(scene.world, place) or is_settled(scene.world, plan, place)
+  } by {
+    nothing_is_passed_over(scene, plan, place)
+    if is_handled(scene, place) {
+      handled_is_settled(scene, plan, place)
+    } else if is_dropped(scene, place) {
+      dropped_is_settled(scene, plan, place)
+    }
+  }
 }

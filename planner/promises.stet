@@ -1,6 +1,7 @@
 // What a whole plan promises, in terms of the trees. None of this is the planner's code, or the
 // reference's.
 
+import ./effects { item_after }
 import ./plans { Conflict, Obstacle, Plan }
 import ./safety { across_from, is_as_agreed, on_side }
 import ./scene { Place, key_at, Scene, are_faults_at, can_list, is_used, name_of, parent_of }
@@ -133,4 +134,17 @@ pub spec fn repeats_nothing(plan: Plan) -> Bool {
   plan.actions.all_distinct(action => action)
     and plan.conflicts.all_distinct(conflict => conflict.path)
     and plan.conflicts.sorted((a, b) => a.path < b.path)
+}
+
+// Once the actions are done, the three trees agree everywhere but at conflicts and skipped folders.
+pub spec fn settles_the_rest(world: World, plan: Plan) -> Bool {
+  every place: Place {
+    is_held(plan, place) or is_skipped(world, place) or is_settled(world, plan, place)
+  }
+}
+
+pub spec fn is_settled(world: World, plan: Plan, place: Place) -> Bool {
+  agreed = item_after(world, plan.actions, :agreed, place)
+  item_after(world, plan.actions, :left, place) == agreed
+    and item_after(world, plan.actions, :right, place) == agreed
 }

@@ -134,3 +134,66 @@ proof fn child_is_not_passed_over(scene: Scene, place: Place) {
     prove is_dropped(scene, place)
   }
 }
+
+proof fn met_is_planned(scene: Scene, plan: Plan, place: Place) {
+  require is_planned(scene, plan), is_met(scene, place)
+  claim every action in actions_at(scene, place) { plan.actions.has(action) }
+
+  unfold is_planned(scene, plan)
+  met_are_walked(scene, place)
+  prove every action in actions_at(scene, place) {
+    actions_among(scene, walked(scene, top)).has(action)
+  }
+}
+
+proof fn removal_is_planned(scene: Scene, plan: Plan, side: Side, folder: Place) {
+  require is_planned(scene, plan), is_well_formed(scene.world), is_handled(scene, folder)
+  require verdict_at(scene, folder) is :remove_folder(on, _) and on == side
+  decreases folder.path.size
+  claim every place in searched(scene, side, folder) {
+    every action in deletion(scene.world, side, place) { plan.actions.has(action) }
+  }
+
+  unfold is_handled(scene, folder)
+  if not folder.path.is_empty()
+      and verdict_at(scene, parent_of(folder)) is :remove_folder(above, _) {
+    removed_is_clear(scene, above, parent_of(folder))
+    inside_is_clear(scene, above, folder)
+    removal_is_planned(scene, plan, above, parent_of(folder))
+  } else {
+    met_is_planned(scene, plan, folder)
+    unfold actions_at(scene, folder)
+    prove every action in deletions(scene.world, side, searched(scene, side, folder)) {
+      plan.actions.has(action)
+    }
+  }
+}
+
+proof fn due_is_planned(scene: Scene, plan: Plan, action: Action) {
+  require is_planned(scene, plan), is_well_formed(scene.world), is_due(scene, action)
+  claim plan.actions.has(action)
+
+  place = place_of(action)
+  unfold is_handled(scene, place)
+  unfold steps_at(scene, place)
+  if not place.path.is_empty() and verdict_at(scene, parent_of(place)) is :remove_folder(side, _) {
+    removed_is_clear(scene, side, parent_of(place))
+    inside_is_clear(scene, side, place)
+    removal_is_planned(scene, plan, side, parent_of(place))
+    searched_unfolds(scene, side, place)
+    prove searched(scene, side, place).has(place)
+    prove deletion(scene.world, side, place).has(action)
+  } else {
+    met_is_planned(scene, plan, place)
+    unfold actions_at(scene, place)
+    if verdict_at(scene, place) is :remove_folder(side, _) and deletes(action.step) {
+      removal_is_planned(scene, plan, side, place)
+      searched_unfolds(scene, side, place)
+      unfold verdict_at(scene, place)
+      prove searched(scene, side, place).has(place)
+      prove deletion(scene.world, side, place).has(action)
+    } else {
+      prove actions_at(scene, place).has(action)
+    }
+  }
+}
