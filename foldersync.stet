@@ -6,8 +6,8 @@ import ./planner/fingerprints
 import ./planner/plans { Plan }
 import ./planner/laws
 import ./planner/promises {
-  settles_the_rest, repeats_nothing, reports_unlisted, explains_conflicts, leaves_conflicts_alone,
-  leaves_unlisted_alone,
+  works_in_order, settles_the_rest, repeats_nothing, reports_unlisted, explains_conflicts,
+  leaves_conflicts_alone, leaves_unlisted_alone,
 }
 import ./planner/reference { is_plan_for }
 import ./planner/scene { Scene, fits_listings }
@@ -77,6 +77,12 @@ export fn plan() -> Plan {
     if fits_listings(scene) { settles_the_rest(scene.world, result) }
   } by {
     laws.the_rest_is_settled(scene, result)
+  }
+
+  claim every scene: Scene {
+    if fits_listings(scene) { works_in_order(scene.world, result) }
+  } by {
+    laws.actions_work_in_order(scene, result)
   }
 
   walk.plan_trees()

@@ -1,12 +1,13 @@
 // Why the reference's plan keeps each promise.
 
-part laws/causes, laws/coverage, laws/order, laws/outcome, laws/reach
+part laws/causes, laws/coverage, laws/order, laws/outcome, laws/reach, laws/turns
 
 import ./effects { changes, item_after, left_by, side_of, without_fingerprint }
 import ./plans { Action, Conflict, Obstacle, Plan, Step }
 import ./promises {
-  is_settled, settles_the_rest, repeats_nothing, has_one_fingerprint, is_held, is_hidden,
-  is_skipped, reports_unlisted, are_rivals, explains_conflicts, has_cause, is_in_the_way,
+  can_do, finds_its_item, has_folder_for, is_emptied, tree_of, works_in_order, is_settled,
+  settles_the_rest, repeats_nothing, has_one_fingerprint, is_held, is_hidden, is_skipped,
+  reports_unlisted, are_rivals, explains_conflicts, has_cause, is_in_the_way,
   leaves_conflicts_alone, leaves_unlisted_alone,
 }
 import ./reference {
@@ -132,5 +133,18 @@ pub proof fn the_rest_is_settled(scene: Scene, plan: Plan) {
     } else if is_dropped(scene, place) {
       dropped_is_settled(scene, plan, place)
     }
+  }
+}
+
+pub proof fn actions_work_in_order(scene: Scene, plan: Plan) {
+  require is_plan_for(scene, plan), is_well_formed(scene.world)
+  claim works_in_order(scene.world, plan)
+
+  prove is_planned(scene, plan)
+  prove every at in 0..plan.actions.size {
+    can_do(scene.world, plan.actions[..at], plan.actions[at])
+  } by {
+    has_its_turn(scene, plan, at)
+    can_be_done(scene, plan.actions[..at], plan.actions[at])
   }
 }

@@ -1,11 +1,13 @@
 // What a whole plan promises, in terms of the trees. None of this is the planner's code, or the
 // reference's.
 
-import ./effects { item_after }
-import ./plans { Conflict, Obstacle, Plan }
+import ./effects { item_after, side_of }
+import ./plans { Action, Conflict, Obstacle, Plan }
 import ./safety { across_from, is_as_agreed, on_side }
-import ./scene { Place, key_at, Scene, are_faults_at, can_list, is_used, name_of, parent_of }
-import ./trees { Item, Side }
+import ./scene {
+  Place, key_at, Scene, are_faults_at, can_list, is_child, is_used, name_of, parent_of,
+}
+import ./trees { Item, Side, Tree }
 import ./world { World, item_at }
 
 // Nothing is done to a folder that some tree can't list, or to anything inside it. The record may
@@ -147,4 +149,54 @@ pub spec fn is_settled(world: World, plan: Plan, place: Place) -> Bool {
   agreed = item_after(world, plan.actions, :agreed, place)
   item_after(world, plan.actions, :left, place) == agreed
     and item_after(world, plan.actions, :right, place) == agreed
+}
+
+// Each action finds what it expects, once those before it are done.
+pub spec fn works_in_order(world: World, plan: Plan) -> Bool {
+  every at, action in plan.actions { can_do(world, plan.actions[..at], action) }
+}
+
+pub spec fn can_do(world: World, done: [Action], action: Action) -> Bool {
+  place = Place { path: action.path }
+  not place.path.is_empty()
+    and has_folder_for(world, done, action)
+    and finds_its_item(world, done, action)
+    and if action.step is :delete_folder(on) { is_emptied(world, done, on, place) } else { true }
+}
+
+// The folder that it's in is there, in the record and on any side that the step changes.
+pub spec fn has_folder_for(world: World, done: [Action], action: Action) -> Bool {
+  folder = parent_of(Place { path: action.path })
+  item_after(world, done, :agreed, folder) is some(:folder(_))
+    and if side_of(action.step) is some(side) {
+      item_after(world, done, tree_of(side), folder) is some(:folder(_))
+    } else {
+      true
+    }
+}
+
+pub spec fn finds_its_item(world: World, done: [Action], action: Action) -> Bool {
+  side = side_of(action.step) else :left
+  here = item_after(world, done, tree_of(side), Place { path: action.path })
+  there = item_after(world, done, tree_of(side.other()), Place { path: action.path })
+  match action.step {
+    :copy_file(_, version, none) => here is none and there == :file(version)
+    :copy_file(_, version, some(before)) => here == :file(before) and there == :file(version)
+    :make_folder(_) => here is none and there is some(:folder(_))
+    :delete_file(_, version) => here == :file(version)
+    :delete_folder(_) => here is some(:folder(_))
+    :record_file(version) => here == :file(version) and there == :file(version)
+    :record_folder => here is some(:folder(_)) and there is some(:folder(_))
+    :forget => here is none and there is none
+  }
+}
+
+pub spec fn is_emptied(world: World, done: [Action], side: Side, folder: Place) -> Bool {
+  every inner: Place {
+    if is_child(inner.path, folder.path) { item_after(world, done, tree_of(side), inner) is none }
+  }
+}
+
+pub spec fn tree_of(side: Side) -> Tree {
+  if side is :left { :left } else { :right }
 }
