@@ -6,8 +6,8 @@ import ./planner/fingerprints
 import ./planner/plans { Plan }
 import ./planner/laws
 import ./planner/promises {
-  works_in_order, settles_the_rest, repeats_nothing, reports_unlisted, explains_conflicts,
-  leaves_conflicts_alone, leaves_unlisted_alone,
+  adds_no_clash, keeps_changes, works_in_order, settles_the_rest, repeats_nothing, reports_unlisted,
+  explains_conflicts, leaves_conflicts_alone, leaves_unlisted_alone,
 }
 import ./planner/reference { is_plan_for }
 import ./planner/scene { Scene, fits_listings }
@@ -83,6 +83,18 @@ export fn plan() -> Plan {
     if fits_listings(scene) { works_in_order(scene.world, result) }
   } by {
     laws.actions_work_in_order(scene, result)
+  }
+
+  claim every scene: Scene {
+    if fits_listings(scene) { adds_no_clash(scene.world, result) }
+  } by {
+    laws.no_clash_is_added(scene, result)
+  }
+
+  claim every scene: Scene {
+    if fits_listings(scene) { keeps_changes(scene.world, result) }
+  } by {
+    laws.changes_are_kept(scene, result)
   }
 
   walk.plan_trees()

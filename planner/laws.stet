@@ -1,21 +1,21 @@
 // Why the reference's plan keeps each promise.
 
-part laws/causes, laws/coverage, laws/order, laws/outcome, laws/reach, laws/turns
+part laws/causes, laws/clashes, laws/coverage, laws/order, laws/outcome, laws/reach, laws/turns
 
 import ./effects { changes, item_after, left_by, side_of, without_fingerprint }
 import ./plans { Action, Conflict, Obstacle, Plan, Step }
 import ./promises {
-  can_do, finds_its_item, has_folder_for, is_emptied, tree_of, works_in_order, is_settled,
-  settles_the_rest, repeats_nothing, has_one_fingerprint, is_held, is_hidden, is_skipped,
-  reports_unlisted, are_rivals, explains_conflicts, has_cause, is_in_the_way,
-  leaves_conflicts_alone, leaves_unlisted_alone,
+  adds_no_clash, has_no_rival, is_kept, keeps_changes, can_do, finds_its_item, has_folder_for,
+  is_emptied, tree_of, works_in_order, is_settled, settles_the_rest, repeats_nothing,
+  has_one_fingerprint, is_held, is_hidden, is_skipped, reports_unlisted, are_rivals,
+  explains_conflicts, has_cause, is_in_the_way, leaves_conflicts_alone, leaves_unlisted_alone,
 }
 import ./reference {
-  actions_among, is_deletion, is_going, is_update, are_obstacles, describes, is_reason_at, rival_at,
-  spelled_as, staying_in, actions_at, deleted_in, deletion, deletions, disputes_among, entered_in,
-  is_blocked, is_clash, is_disputed, is_entered, is_obstacle, is_plan_for, is_searchable,
-  obstacles_among, places_of, searched, searched_unfolds, top, updated_in, verdict_at, walked,
-  walked_unfolds,
+  actions_among, is_new_on, is_deletion, is_going, is_update, are_obstacles, describes,
+  is_reason_at, rival_at, spelled_as, staying_in, actions_at, deleted_in, deletion, deletions,
+  disputes_among, entered_in, is_blocked, is_clash, is_disputed, is_entered, is_obstacle,
+  is_plan_for, is_searchable, obstacles_among, places_of, searched, searched_unfolds, top,
+  updated_in, verdict_at, walked, walked_unfolds,
 }
 import ./safety { across_from, is_as_agreed, on_side }
 import ./scene {
@@ -146,5 +146,43 @@ pub proof fn actions_work_in_order(scene: Scene, plan: Plan) {
   } by {
     has_its_turn(scene, plan, at)
     can_be_done(scene, plan.actions[..at], plan.actions[at])
+  }
+}
+
+pub proof fn no_clash_is_added(scene: Scene, plan: Plan) {
+  require is_plan_for(scene, plan), is_well_formed(scene.world)
+  claim adds_no_clash(scene.world, plan)
+
+  prove is_planned(scene, plan)
+  prove every at, action in plan.actions {
+    if action.step is :copy_file(side, _, _) | :make_folder(side)
+        and on_side(scene.world, side, action.path) is none {
+      has_no_rival(scene.world, plan.actions[..at], side, Place { path: action.path })
+    }
+  } by {
+    has_its_turn(scene, plan, at)
+    if side_of(action.step) is some(on) { rivals_are_gone(scene, plan.actions[..at], action, on) }
+  }
+}
+
+pub proof fn changes_are_kept(scene: Scene, plan: Plan) {
+  require is_plan_for(scene, plan), is_well_formed(scene.world)
+  claim keeps_changes(scene.world, plan)
+
+  prove is_planned(scene, plan)
+
+  plan_is_a_run(scene, plan)
+  prove every count in 0..=plan.actions.size {
+    every side: Side {
+      every place: Place { is_kept(scene.world, plan.actions[..count], side, place) }
+    }
+  } by {
+    if count < plan.actions.size {
+      run_splits(scene, plan.actions, count)
+    } else {
+      prove plan.actions[..count] == plan.actions
+    }
+
+    change_is_kept(scene, plan.actions[..count], side, place)
   }
 }

@@ -1,7 +1,7 @@
 // What a whole plan promises, in terms of the trees. None of this is the planner's code, or the
 // reference's.
 
-import ./effects { item_after, side_of }
+import ./effects { item_after, side_of, without_fingerprint }
 import ./plans { Action, Conflict, Obstacle, Plan }
 import ./safety { across_from, is_as_agreed, on_side }
 import ./scene {
@@ -199,4 +199,36 @@ pub spec fn is_emptied(world: World, done: [Action], side: Side, folder: Place) 
 
 pub spec fn tree_of(side: Side) -> Tree {
   if side is :left { :left } else { :right }
+}
+
+// A side is only given a name that it lacked if it has no other spelling of it at that moment.
+pub spec fn adds_no_clash(world: World, plan: Plan) -> Bool {
+  every at, action in plan.actions {
+    if action.step is :copy_file(side, _, _) | :make_folder(side)
+        and on_side(world, side, action.path) is none {
+      has_no_rival(world, plan.actions[..at], side, Place { path: action.path })
+    }
+  }
+}
+
+pub spec fn has_no_rival(world: World, done: [Action], side: Side, place: Place) -> Bool {
+  every other: Place {
+    if are_rivals(other, place) { item_after(world, done, tree_of(side), other) is none }
+  }
+}
+
+// Wherever the tool stops, all that a side has changed, made or deleted is still as it left it.
+pub spec fn keeps_changes(world: World, plan: Plan) -> Bool {
+  every count in 0..=plan.actions.size {
+    every side: Side {
+      every place: Place { is_kept(world, plan.actions[..count], side, place) }
+    }
+  }
+}
+
+pub spec fn is_kept(world: World, done: [Action], side: Side, place: Place) -> Bool {
+  own = without_fingerprint(on_side(world, side, place.path))
+  is_unchanged = own == without_fingerprint(item_at(world, :agreed, place.path))
+    and own is not some(:unreadable(_))
+  is_unchanged or item_after(world, done, tree_of(side), place) == own
 }

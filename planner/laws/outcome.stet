@@ -235,3 +235,12 @@ proof fn dropped_is_settled(scene: Scene, plan: Plan, place: Place) {
   item_after_is(scene, plan.actions, :right, place)
   item_after_is(scene, plan.actions, :agreed, place)
 }
+
+proof fn change_is_kept(scene: Scene, done: [Action], side: Side, place: Place) {
+  require is_run(scene, done)
+  claim is_kept(scene.world, done, side, place)
+
+  item_after_is(scene, done, tree_of(side), place)
+  unfold steps_at(scene, place)
+  unfold verdict_at(scene, place)
+}
