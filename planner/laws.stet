@@ -35,7 +35,6 @@ pub proof fn unlisted_are_left_alone(scene: Scene, plan: Plan) {
   require is_well_formed(scene.world), is_plan_for(scene, plan)
   claim leaves_unlisted_alone(scene, plan)
 
-  prove is_planned(scene, plan)
   prove every action in plan.actions {
     every folder: Place {
       if folder.path.is_prefix_of(action.path) and not can_list(scene, folder.path) {
@@ -46,7 +45,6 @@ pub proof fn unlisted_are_left_alone(scene: Scene, plan: Plan) {
     action_is_due(scene, plan, action)
     above_is_handled(scene, folder, place_of(action))
     handled_is_listed(scene, plan, folder)
-    unfold steps_at(scene, folder)
   }
 }
 
@@ -54,7 +52,6 @@ pub proof fn conflicts_are_left_alone(scene: Scene, plan: Plan) {
   require is_well_formed(scene.world), is_plan_for(scene, plan)
   claim leaves_conflicts_alone(plan)
 
-  prove is_planned(scene, plan)
   prove every action in plan.actions {
     every conflict in plan.conflicts { not conflict.path.is_prefix_of(action.path) }
   } by {
@@ -62,7 +59,6 @@ pub proof fn conflicts_are_left_alone(scene: Scene, plan: Plan) {
     conflict_is_due(scene, plan, conflict)
     if conflict.path.is_prefix_of(action.path) {
       above_is_handled(scene, Place { path: conflict.path }, place_of(action))
-      unfold is_handled(scene, Place { path: conflict.path })
     }
   }
 }
@@ -71,9 +67,7 @@ pub proof fn conflicts_are_explained(scene: Scene, plan: Plan) {
   require is_plan_for(scene, plan), is_well_formed(scene.world)
   claim explains_conflicts(scene, plan)
 
-  prove is_planned(scene, plan)
   prove every conflict in plan.conflicts { has_cause(scene, conflict) } by {
-    conflict_is_due(scene, plan, conflict)
     reason_is_true(scene, conflict)
   }
 }
@@ -82,7 +76,6 @@ pub proof fn unlisted_are_reported(scene: Scene, plan: Plan) {
   require is_plan_for(scene, plan), is_well_formed(scene.world)
   claim reports_unlisted(scene, plan)
 
-  prove is_planned(scene, plan)
   prove every place: Place {
     if is_hidden(scene, :left, place) or is_hidden(scene, :right, place) {
       is_held(plan, place) or is_skipped(scene.world, place)
@@ -93,7 +86,6 @@ pub proof fn unlisted_are_reported(scene: Scene, plan: Plan) {
       handled_is_listed(scene, plan, place)
       handled_is_decided(scene, place)
       unfold verdict_at(scene, place)
-      if has_one_fingerprint(scene.world, place) { prove is_skipped(scene.world, place) }
     }
   }
 }
@@ -103,11 +95,8 @@ pub proof fn nothing_is_repeated(scene: Scene, plan: Plan) {
   claim repeats_nothing(plan)
 
   disputes = disputes_among(scene, walked(scene, top))
-  prove is_planned(scene, plan)
   actions_are_in_order(scene, plan)
   prove every action in plan.actions { not may_precede(scene, action, action) }
-  prove plan.actions.all_distinct(action => action)
-  top_is_entered(scene)
   walk_is_in_order(scene, top)
   filter_keeps_order(
     walked(scene, top),
@@ -115,15 +104,12 @@ pub proof fn nothing_is_repeated(scene: Scene, plan: Plan) {
     (x, y) => is_walked_before(scene, x, y),
   )
   prove disputes.all_distinct(place => place.path)
-  permutation_distinct(places_of(plan.conflicts), disputes, place => place.path)
-  prove plan.conflicts.all_distinct(conflict => conflict.path)
 }
 
 pub proof fn the_rest_is_settled(scene: Scene, plan: Plan) {
   require is_plan_for(scene, plan), is_well_formed(scene.world)
   claim settles_the_rest(scene.world, plan)
 
-  prove is_planned(scene, plan)
   prove every place: Place {
     is_held(plan, place) or is_skipped(scene.world, place) or is_settled(scene.world, plan, place)
   } by {
@@ -140,7 +126,6 @@ pub proof fn actions_work_in_order(scene: Scene, plan: Plan) {
   require is_plan_for(scene, plan), is_well_formed(scene.world)
   claim works_in_order(scene.world, plan)
 
-  prove is_planned(scene, plan)
   prove every at in 0..plan.actions.size {
     can_do(scene.world, plan.actions[..at], plan.actions[at])
   } by {
@@ -153,7 +138,6 @@ pub proof fn no_clash_is_added(scene: Scene, plan: Plan) {
   require is_plan_for(scene, plan), is_well_formed(scene.world)
   claim adds_no_clash(scene.world, plan)
 
-  prove is_planned(scene, plan)
   prove every at, action in plan.actions {
     if action.step is :copy_file(side, _, _) | :make_folder(side)
         and on_side(scene.world, side, action.path) is none {
@@ -169,20 +153,12 @@ pub proof fn changes_are_kept(scene: Scene, plan: Plan) {
   require is_plan_for(scene, plan), is_well_formed(scene.world)
   claim keeps_changes(scene.world, plan)
 
-  prove is_planned(scene, plan)
-
   plan_is_a_run(scene, plan)
   prove every count in 0..=plan.actions.size {
     every side: Side {
       every place: Place { is_kept(scene.world, plan.actions[..count], side, place) }
     }
   } by {
-    if count < plan.actions.size {
-      run_splits(scene, plan.actions, count)
-    } else {
-      prove plan.actions[..count] == plan.actions
-    }
-
     change_is_kept(scene, plan.actions[..count], side, place)
   }
 }

@@ -53,9 +53,6 @@ pub proof fn walked_unfolds(scene: Scene, place: Place) {
   inside = children(scene.world, place)
   entered = entered_in(scene, place)
   prove every child in inside { levels_below(child) == levels_below(place) - 1 }
-  prove inside.is_empty() or levels_below(place) > 0 by {
-    if not inside.is_empty() { prove levels_below(inside[0]) >= 0 }
-  }
 
   flat_map_same(
     entered,
@@ -63,7 +60,6 @@ pub proof fn walked_unfolds(scene: Scene, place: Place) {
     entered,
     child => walked_down(scene, child, levels_below(place) - 1),
   )
-  unfold walked(scene, place)
 }
 
 pub spec fn deleted_in(scene: Scene, folder: Place) -> [Place] {

@@ -95,10 +95,6 @@ spec fn found_in(world: World, folder: Place) -> [Place] {
 pub proof fn is_among_children(world: World, folder: Place, place: Place) {
   require is_child(place.path, folder.path), is_used(world, place.path)
   claim children(world, folder).has(place)
-
-  prove any entry in world.entry_list() { entry.key.1 == place.path }
-  prove world.entry_list().map(entry => Place { path: entry.key.1 }).has(place)
-  prove found_in(world, folder).has(place)
 }
 
 // No path can be longer than a list can, which is why a walk down the trees ends.

@@ -164,7 +164,6 @@ fn plan_deletions(
       unfold verdict_at(scene, place)
       if verdict_at(scene, place) is :perform(:delete_file(..) | :forget) {
         prove not is_clash(scene, place)
-        unfold actions_at(scene, place)
         plans_one(scene, earlier_plan, plan, place)
       }
 

@@ -12,11 +12,6 @@ proof fn searched_are_inside(scene: Scene, side: Side, folder: Place) {
     searched_are_inside(scene, side, child)
   }
 
-  prove every place in children(scene.world, folder)
-      .flat_map(child => searched(scene, side, child)) {
-    folder.path.is_prefix_of(place.path)
-  }
-
   searched_unfolds(scene, side, folder)
 }
 
@@ -28,12 +23,6 @@ proof fn obstacles_are_true(scene: Scene, side: Side, folder: Place, obstacles: 
   claim every obstacle in obstacles { is_in_the_way(scene, side, folder.path, obstacle) }
 
   searched_are_inside(scene, side, folder)
-  prove every at in 0..obstacles.size {
-    is_in_the_way(scene, side, folder.path, obstacles[at])
-  } by {
-    prove is_obstacle(scene, side, places[at]) and folder.path.is_prefix_of(places[at].path)
-    prove describes(scene, side, obstacles[at], places[at])
-  }
 }
 
 proof fn spelled_as_is(places: [Place], key: Text?, name: Text) {
@@ -41,10 +30,7 @@ proof fn spelled_as_is(places: [Place], key: Text?, name: Text) {
   claim spelled_as(places, key).has(name)
     == any place in places { key_at(place) == key and name_of(place) == name }
 
-  if places.last() is some(last) {
-    spelled_as_is(places[..places.size - 1], key, name)
-    prove places == places[..places.size - 1] + [last]
-  }
+  if places.last() is some(last) { spelled_as_is(places[..places.size - 1], key, name) }
 }
 
 proof fn rival_is_there(scene: Scene, place: Place, rival: Text) {
@@ -54,15 +40,8 @@ proof fn rival_is_there(scene: Scene, place: Place, rival: Text) {
   }
 
   staying = staying_in(scene, parent_of(place))
-  unfold rival_at(scene, place)
   prove spelled_as(staying, key_at(place)).has(rival) and rival != name_of(place)
   spelled_as_is(staying, key_at(place), rival)
-
-  prove every other in staying {
-    not other.path.is_empty()
-      and parent_of(other) == parent_of(place)
-      and is_used(scene.world, other.path)
-  }
 }
 
 proof fn reason_is_true(scene: Scene, conflict: Conflict) {
@@ -74,7 +53,6 @@ proof fn reason_is_true(scene: Scene, conflict: Conflict) {
 
   claim has_cause(scene, conflict)
 
-  unfold is_reason_at(scene, place, conflict.reason)
   unfold verdict_at(scene, place)
   if is_clash(scene, place) {
     if conflict.reason is :case_clash(_, rival) { rival_is_there(scene, place, rival) }

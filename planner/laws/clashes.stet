@@ -8,9 +8,6 @@ proof fn added_is_new(scene: Scene, action: Action, side: Side) {
     on_side(scene.world, side, action.path) is none
   claim is_new_on(scene.world, side.other(), place_of(action)),
     not is_deletion(scene, place_of(action))
-
-  unfold steps_at(scene, place_of(action))
-  unfold verdict_at(scene, place_of(action))
 }
 
 proof fn rival_is_going(scene: Scene, place: Place, other: Place) {
@@ -18,23 +15,14 @@ proof fn rival_is_going(scene: Scene, place: Place, other: Place) {
   claim is_going(scene, other)
 
   staying = staying_in(scene, parent_of(place))
-  unfold rival_at(scene, place)
   is_among_children(scene.world, parent_of(place), other)
-  prove other.path == parent_of(other).path + [name_of(other)]
-    and place.path == parent_of(place).path + [name_of(place)]
-  prove name_of(other) != name_of(place)
-  prove not spelled_as(staying, key_at(place)).has(name_of(other))
   spelled_as_is(staying, key_at(place), name_of(other))
-  prove not staying.has(other)
 }
 
 proof fn going_leaves_nothing(scene: Scene, place: Place, tree: Tree) {
   require is_going(scene, place)
   claim own_item(scene, steps_at(scene, place).last(), tree, place) is none
   claim is_deletion(scene, place), not is_disputed(scene, place)
-
-  unfold steps_at(scene, place)
-  unfold verdict_at(scene, place)
 }
 
 proof fn rival_is_gone(scene: Scene, done: [Action], action: Action, side: Side, other: Place) {
@@ -49,20 +37,14 @@ proof fn rival_is_gone(scene: Scene, done: [Action], action: Action, side: Side,
   handled_is_decided(scene, place)
   item_after_is(scene, done, tree_of(side), other)
   unfold is_handled(scene, other)
-  if not is_used(scene.world, other.path) {
-    unhandled_is_untouched(scene, done, other)
-    return
-  }
+  if not is_used(scene.world, other.path) { return }
 
   rival_is_going(scene, place, other)
   going_leaves_nothing(scene, other, tree_of(side))
-  unfold is_handled(scene, place)
   if verdict_at(scene, parent_of(place)) is :remove_folder(on, _) {
     removal_goes_on(scene, on, place)
   }
 
-  prove verdict_at(scene, parent_of(place)) is :enter(_)
-  prove is_handled(scene, other) and are_apart(place, other) and are_siblings(place, other)
   is_finished(scene, done, action, other)
 }
 

@@ -34,10 +34,7 @@ proof fn met_are_walked(scene: Scene, place: Place) {
   decreases place.path.size
   claim walked(scene, top).has(place)
 
-  if place.path.is_empty() {
-    prove place == top
-    walked_unfolds(scene, top)
-  } else {
+  if place.path.is_empty() {} else {
     entered_is_met(scene, parent_of(place))
     met_are_walked(scene, parent_of(place))
     walk_goes_on(scene, top, place)
@@ -50,16 +47,12 @@ proof fn dispute_is_reported(scene: Scene, plan: Plan, place: Place) {
 
   unfold is_planned(scene, plan)
   met_are_walked(scene, place)
-  prove disputes_among(scene, walked(scene, top)).has(place)
-  prove places_of(plan.conflicts).has(place)
-  prove any conflict in plan.conflicts { conflict.path == place.path }
 }
 
 proof fn handled_is_decided(scene: Scene, place: Place) {
   require is_well_formed(scene.world), is_handled(scene, place)
   claim verdict_at(scene, place) is not :ask(_), not is_clash(scene, place)
 
-  unfold is_handled(scene, place)
   if not place.path.is_empty() and verdict_at(scene, parent_of(place)) is :remove_folder(side, _) {
     removal_goes_on(scene, side, place)
   }
@@ -91,7 +84,6 @@ proof fn nothing_is_passed_over(scene: Scene, plan: Plan, place: Place) {
     or is_handled(scene, place)
     or is_dropped(scene, place)
 
-  unfold is_handled(scene, place)
   if is_met(scene, place) {
     if is_disputed(scene, place) { dispute_is_reported(scene, plan, place) }
     return
@@ -99,19 +91,10 @@ proof fn nothing_is_passed_over(scene: Scene, plan: Plan, place: Place) {
 
   folder = parent_of(place)
   nothing_is_passed_over(scene, plan, folder)
-  only_folders_hold(scene, place)
-  if is_held(plan, folder) {
-    prove is_held(plan, place)
-  } else if is_skipped(scene.world, folder) {
-    prove is_skipped(scene.world, place)
-  } else if is_handled(scene, folder) {
+  if is_held(plan, folder) {} else if is_skipped(scene.world, folder) {} else if is_handled(
+    scene, folder,
+  ) {
     child_is_not_passed_over(scene, place)
-  } else {
-    prove every above: Place {
-      if drops(scene, above, folder) { drops(scene, above, place) }
-    }
-
-    prove is_dropped(scene, place)
   }
 }
 
@@ -120,30 +103,17 @@ proof fn child_is_not_passed_over(scene: Scene, place: Place) {
   claim is_skipped(scene.world, place) or is_handled(scene, place) or is_dropped(scene, place)
 
   folder = parent_of(place)
-  only_folders_hold(scene, place)
   handled_is_decided(scene, folder)
-  unfold is_handled(scene, place)
   if verdict_at(scene, folder) is :remove_folder(side, _) {
     removal_goes_on(scene, side, place)
-    prove drops(scene, folder, place)
-  } else if has_one_fingerprint(scene.world, folder) {
-    prove is_skipped(scene.world, place)
-  } else {
-    unfold verdict_at(scene, folder)
-    if verdict_at(scene, folder) is :perform(_) { prove drops(scene, folder, place) }
-    prove is_dropped(scene, place)
-  }
+  } else if has_one_fingerprint(scene.world, folder) {}
 }
 
 proof fn met_is_planned(scene: Scene, plan: Plan, place: Place) {
   require is_planned(scene, plan), is_met(scene, place)
   claim every action in actions_at(scene, place) { plan.actions.has(action) }
 
-  unfold is_planned(scene, plan)
   met_are_walked(scene, place)
-  prove every action in actions_at(scene, place) {
-    actions_among(scene, walked(scene, top)).has(action)
-  }
 }
 
 proof fn removal_is_planned(scene: Scene, plan: Plan, side: Side, folder: Place) {

@@ -27,14 +27,10 @@ proof fn have_same_children(a: Scene, b: Scene, folder: Place) {
   claim children(b.world, folder) == children(a.world, folder)
 
   prove every child in children(a.world, folder) { children(b.world, folder).has(child) } by {
-    is_swapped_at(a, b, child)
     is_among_children(b.world, folder, child)
   }
 
-  prove every child in children(b.world, folder) { children(a.world, folder).has(child) } by {
-    is_swapped_at(a, b, child)
-    is_among_children(a.world, folder, child)
-  }
+  prove every child in children(b.world, folder) { children(a.world, folder).has(child) }
 
   same_members_sorted(
     children(b.world, folder),
@@ -55,15 +51,7 @@ proof fn search_alike(a: Scene, b: Scene, side: Side, place: Place) {
     search_alike(a, b, side, child)
   }
 
-  flat_map_same(
-    inside,
-    child => searched(b, side.other(), child),
-    inside,
-    child => searched(a, side, child),
-  )
-  prove is_searchable(b, side.other(), place) == is_searchable(a, side, place)
   searched_unfolds(a, side, place)
-  searched_unfolds(b, side.other(), place)
 }
 
 proof fn have_same_obstacles(a: Scene, b: Scene, side: Side, place: Place) {
@@ -72,11 +60,6 @@ proof fn have_same_obstacles(a: Scene, b: Scene, side: Side, place: Place) {
     == obstacles_among(a, side, searched(a, side, place))
 
   search_alike(a, b, side, place)
-  prove every inner in searched(a, side, place) {
-    is_obstacle(b, side.other(), inner) == is_obstacle(a, side, inner)
-  } by {
-    is_swapped_at(a, b, inner)
-  }
 
   filter_same(
     searched(a, side, place),
@@ -107,17 +90,13 @@ proof fn stay_alike(a: Scene, b: Scene, folder: Place) {
   }
 
   filter_same(inside, child => not is_going(b, child), child => not is_going(a, child))
-  filter_same(inside, child => is_deletion(b, child), child => is_deletion(a, child))
 }
 
 proof fn clash_alike(a: Scene, b: Scene, place: Place) {
   require are_swapped(a, b)
   claim rival_at(b, place) == rival_at(a, place), is_clash(b, place) == is_clash(a, place)
 
-  is_swapped_at(a, b, place)
   stay_alike(a, b, parent_of(place))
-  unfold rival_at(a, place)
-  unfold rival_at(b, place)
 }
 
 proof fn are_decided_alike(a: Scene, b: Scene, place: Place) {
@@ -125,10 +104,8 @@ proof fn are_decided_alike(a: Scene, b: Scene, place: Place) {
   claim is_entered(b, place) == is_entered(a, place), is_update(b, place) == is_update(a, place)
   claim is_disputed(b, place) == is_disputed(a, place)
 
-  is_swapped_at(a, b, place)
   verdicts_mirror(a, b, place)
   clash_alike(a, b, place)
-  go_alike(a, b, place)
   if verdict_at(a, place) is :remove_folder(side, _) { have_same_obstacles(a, b, side, place) }
 }
 
@@ -148,7 +125,6 @@ proof fn walks_alike(a: Scene, b: Scene, place: Place) {
   }
 
   filter_same(staying, child => is_entered(b, child), child => is_entered(a, child))
-  filter_same(staying, child => is_update(b, child), child => is_update(a, child))
   prove every child in entered { walked(b, child) == walked(a, child) } by {
     walks_alike(a, b, child)
   }
@@ -166,7 +142,6 @@ proof fn deletions_mirror(a: Scene, b: Scene, side: Side, places: [Place]) {
   if places.last() is some(last) {
     deletions_mirror(a, b, side, places[..places.size - 1])
     is_swapped_at(a, b, last)
-    prove deletion(b.world, side.other(), last) == mirror_all(deletion(a.world, side, last))
   }
 }
 
@@ -210,8 +185,6 @@ proof fn obstacles_mirror(
 
   prove every at in 0..places.size { in_b[at] == mirror_obstacle(in_a[at]) } by {
     is_swapped_at(a, b, places[at])
-    prove describes(a, side, in_a[at], places[at])
-      and describes(b, side.other(), in_b[at], places[at])
   }
 }
 
@@ -222,8 +195,6 @@ proof fn reasons_mirror(a: Scene, b: Scene, place: Place, in_a: Reason, in_b: Re
   is_swapped_at(a, b, place)
   verdicts_mirror(a, b, place)
   clash_alike(a, b, place)
-  unfold is_reason_at(a, place, in_a)
-  unfold is_reason_at(b, place, in_b)
   if not is_clash(a, place)
       and verdict_at(a, place) is :remove_folder(side, _)
       and in_a is :folder_kept(_, _, first)
@@ -242,22 +213,14 @@ proof fn conflicts_mirror(a: Scene, plan: Plan, b: Scene, other: Plan) {
   }
 
   walks_alike(a, b, top)
-  prove every place in walked(a, top) { is_disputed(b, place) == is_disputed(a, place) } by {
-    are_decided_alike(a, b, place)
-  }
+  prove every place in walked(a, top) { is_disputed(b, place) == is_disputed(a, place) }
 
-  filter_same(walked(a, top), place => is_disputed(b, place), place => is_disputed(a, place))
   prove is_permutation(places_of(other.conflicts), places_of(plan.conflicts))
   permutation_sorted(
     places_of(other.conflicts),
     places_of(plan.conflicts),
     (x, y) => x.path < y.path,
   )
-  prove every at in 0..plan.conflicts.size {
-    other.conflicts[at].path == plan.conflicts[at].path
-  } by {
-    prove places_of(other.conflicts)[at] == places_of(plan.conflicts)[at]
-  }
 
   prove every at in 0..plan.conflicts.size {
     other.conflicts[at].reason == mirror_reason(plan.conflicts[at].reason)

@@ -67,9 +67,6 @@ proof fn branches_are_apart(folder: Place, a: Place, b: Place, in_a: Place, in_b
   require is_child(a.path, folder.path), is_child(b.path, folder.path), a != b
   require a.path.is_prefix_of(in_a.path), b.path.is_prefix_of(in_b.path)
   claim are_apart(in_a, in_b), not are_siblings(in_a, in_b) or (in_a == a and in_b == b)
-
-  prove a.path == folder.path + [name_of(a)] and b.path == folder.path + [name_of(b)]
-  prove in_a.path[folder.path.size] != in_b.path[folder.path.size]
 }
 
 proof fn walked_are_inside(scene: Scene, folder: Place) {
@@ -109,8 +106,6 @@ proof fn names_are_distinct(scene: Scene, folder: Place) {
     child => not is_going(scene, child),
     (a, b) => a != b,
   )
-  filter_keeps_order(staying_in(scene, folder), child => is_update(scene, child), (a, b) => a != b)
-  filter_keeps_order(staying_in(scene, folder), child => is_entered(scene, child), (a, b) => a != b)
 }
 
 proof fn own_names_are_in_order(scene: Scene, folder: Place) {
@@ -151,7 +146,6 @@ proof fn comes_before_branch(
 
   walked_are_inside(scene, branch)
   prove is_child(branch.path, folder.path) and is_entered(scene, branch)
-  branches_are_apart(folder, name, branch, earlier, later)
 }
 
 proof fn walk_is_in_order(scene: Scene, folder: Place) {
@@ -221,7 +215,6 @@ proof fn search_is_in_order(scene: Scene, side: Side, folder: Place) {
 
   inside = children(scene.world, folder)
   deeper = inside.flat_map(child => searched(scene, side, child))
-  names_are_distinct(scene, folder)
   prove every child in inside {
     is_in_order(searched(scene, side, child), (a, b) => not a.path.is_prefix_of(b.path))
   } by {
@@ -235,8 +228,6 @@ proof fn search_is_in_order(scene: Scene, side: Side, folder: Place) {
       }
     }
   } by {
-    searched_are_inside(scene, side, inside[i])
-    searched_are_inside(scene, side, inside[j])
     branches_are_apart(folder, inside[i], inside[j], a, b)
   }
 
@@ -252,7 +243,6 @@ proof fn search_is_in_order(scene: Scene, side: Side, folder: Place) {
   }
 
   prove every place in deeper { is_above(folder, place) }
-  join_keeps_order(deeper, [folder], (a, b) => not a.path.is_prefix_of(b.path))
   searched_unfolds(scene, side, folder)
 }
 
@@ -334,7 +324,6 @@ proof fn removed_is_deletion(scene: Scene, folder: Place, place: Place) {
   claim is_deletion(scene, place)
 
   if folder != place {
-    unfold is_handled(scene, place)
     removed_is_deletion(scene, folder, parent_of(place))
     if verdict_at(scene, parent_of(place)) is :remove_folder(side, _) {
       removal_goes_on(scene, side, place)
@@ -347,20 +336,9 @@ proof fn place_is_in_order(scene: Scene, place: Place) {
   claim is_in_order(actions_at(scene, place), (a, b) => may_precede(scene, a, b))
   claim every action in actions_at(scene, place) { belongs_to(scene, place, action) }
 
-  unfold actions_at(scene, place)
   if is_disputed(scene, place) { return }
   if verdict_at(scene, place) is :remove_folder(side, replacement) {
-    unfold is_handled(scene, place)
     removal_is_in_order(scene, side, place)
-    if replacement is some(version) {
-      join_keeps_order(
-        deletions(scene.world, side, searched(scene, side, place)),
-        [Action { path: place.path, step: :copy_file(to: side, version, replacing: none) }],
-        (a, b) => may_precede(scene, a, b),
-      )
-    }
-  } else {
-    unfold verdict_at(scene, place)
   }
 }
 
@@ -369,22 +347,6 @@ proof fn places_order_actions(scene: Scene, first: Place, second: Place, a: Acti
     belongs_to(scene, first, a),
     belongs_to(scene, second, b)
   claim may_precede(scene, a, b)
-
-  if first.path.is_prefix_of(second.path) {
-    prove place_of(a) == first and is_above(first, place_of(b))
-  } else {
-    prove are_apart(place_of(a), place_of(b))
-    if are_siblings(place_of(a), place_of(b)) and not is_deletion(scene, place_of(a)) {
-      prove place_of(a) == first
-      prove is_above(second, place_of(b)) == false by {
-        if is_above(second, place_of(b)) {
-          prove second.path.is_prefix_of(parent_of(place_of(b)).path)
-        }
-      }
-
-      prove place_of(b) == second
-    }
-  }
 }
 
 proof fn actions_are_in_order(scene: Scene, plan: Plan) {
@@ -392,9 +354,7 @@ proof fn actions_are_in_order(scene: Scene, plan: Plan) {
   claim is_in_order(plan.actions, (a, b) => may_precede(scene, a, b))
 
   places = walked(scene, top)
-  unfold is_planned(scene, plan)
   all_walked_are_met(scene)
-  top_is_entered(scene)
   walk_is_in_order(scene, top)
   prove every place in places {
     is_in_order(actions_at(scene, place), (a, b) => may_precede(scene, a, b))

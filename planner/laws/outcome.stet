@@ -15,20 +15,10 @@ proof fn plan_is_a_run(scene: Scene, plan: Plan) {
   require is_planned(scene, plan)
   claim is_run(scene, plan.actions)
 
-  unfold is_planned(scene, plan)
   actions_are_in_order(scene, plan)
   prove every action in plan.actions { is_due(scene, action) } by {
     action_is_due(scene, plan, action)
   }
-}
-
-proof fn run_splits(scene: Scene, done: [Action], at: Int) {
-  require is_run(scene, done), 0 <= at < done.size
-  claim is_run(scene, done[..at]), is_due(scene, done[at]), is_well_formed(scene.world)
-  claim every earlier in done[..at] { may_precede(scene, earlier, done[at]) }
-  claim every later in done[at + 1..] { may_precede(scene, done[at], later) }
-
-  unfold is_run(scene, done)
 }
 
 // A place has at most two steps, and then they delete and make something on the same side.
@@ -38,9 +28,6 @@ proof fn steps_are_few(scene: Scene, place: Place) {
   claim steps.size <= 2
   claim steps.size < 2
     or (deletes(steps[0]) and not deletes(steps[1]) and side_of(steps[0]) == side_of(steps[1]))
-
-  unfold steps_at(scene, place)
-  unfold verdict_at(scene, place)
 }
 
 // The last of the place's own steps that has been done.
@@ -86,20 +73,6 @@ proof fn latest_step_is(scene: Scene, earlier: [Action], action: Action, place: 
   claim if action.path == place.path and latest_step(scene, earlier, place) is some(step) {
     side_of(step) == side_of(action.step)
   }
-
-  steps_are_few(scene, place)
-}
-
-// A folder only has opening steps if the record has nothing inside it.
-proof fn opening_loses_nothing(scene: Scene, action: Action, place: Place) {
-  require is_well_formed(scene.world), is_due(scene, action), is_above(place_of(action), place)
-  require verdict_at(scene, place_of(action)) is :enter(_)
-  claim item_at(scene.world, :agreed, place.path) is none
-
-  unfold steps_at(scene, place_of(action))
-  unfold verdict_at(scene, place_of(action))
-  prove item_at(scene.world, :agreed, action.path) is not some(:folder(_))
-  prove place.path[..action.path.size] == action.path
 }
 
 proof fn item_after_is(scene: Scene, done: [Action], tree: Tree, place: Place) {
@@ -107,13 +80,10 @@ proof fn item_after_is(scene: Scene, done: [Action], tree: Tree, place: Place) {
   decreases done.size
   claim item_after(scene.world, done, tree, place) == expected_item(scene, done, tree, place)
 
-  unfold item_after(scene.world, done, tree, place)
   if done.last() is some(action) {
     earlier = done[..done.size - 1]
-    run_splits(scene, done, done.size - 1)
     item_after_is(scene, earlier, tree, place)
     one_more_is_expected(scene, earlier, action, tree, place)
-    prove done == earlier + [action]
   }
 }
 
@@ -137,15 +107,6 @@ proof fn one_more_is_expected(
     }
 
   latest_step_is(scene, earlier, action, place)
-  prove is_wiped(scene, earlier + [action], place)
-    == (is_wiped(scene, earlier, place) or wipes(scene, action, place))
-  if action.path == place.path {
-    prove not is_wiped(scene, earlier, place)
-  } else if is_above(place_of(action), place) and not wipes(scene, action, place) {
-    opening_loses_nothing(scene, action, place)
-    prove every other in earlier { other.path != place.path }
-    prove latest_step(scene, earlier, place) is none
-  }
 }
 
 // The record keeps the folders above a place that's handled, unless one of them is being removed.
@@ -153,8 +114,6 @@ proof fn wiped_is_removed(scene: Scene, done: [Action], place: Place) {
   require is_run(scene, done), is_handled(scene, place), is_wiped(scene, done, place)
   claim verdict_at(scene, place) is :perform(:delete_file(..)) | :remove_folder(_, none)
 
-  unfold is_run(scene, done)
-  unfold is_handled(scene, place)
   prove every action in done {
     if wipes(scene, action, place) { is_deletion(scene, parent_of(place)) }
   } by {
@@ -171,7 +130,6 @@ proof fn all_steps_are_done(scene: Scene, plan: Plan, place: Place) {
   require is_planned(scene, plan), is_well_formed(scene.world), is_handled(scene, place)
   claim latest_step(scene, plan.actions, place) == steps_at(scene, place).last()
 
-  steps_are_few(scene, place)
   prove every step in steps_at(scene, place) {
     plan.actions.has(Action { path: place.path, step })
   } by {
@@ -217,18 +175,13 @@ proof fn dropped_is_settled(scene: Scene, plan: Plan, place: Place) {
   claim is_settled(scene.world, plan, place)
 
   plan_is_a_run(scene, plan)
-  prove every action in plan.actions { action.path != place.path } by {
-    action_is_due(scene, plan, action)
-  }
+  prove every action in plan.actions { action.path != place.path }
 
-  prove latest_step(scene, plan.actions, place) is none
   prove every folder: Place {
     if drops(scene, folder, place) { is_wiped(scene, plan.actions, place) }
   } by {
-    unfold steps_at(scene, folder)
     action = Action { path: folder.path, step: steps_at(scene, folder)[0] }
     due_is_planned(scene, plan, action)
-    prove wipes(scene, action, place)
   }
 
   item_after_is(scene, plan.actions, :left, place)

@@ -54,23 +54,13 @@ proof fn only_folders_hold(scene: Scene, place: Place) {
   }
 }
 
-proof fn top_is_entered(scene: Scene) {
-  require is_well_formed(scene.world)
-  claim verdict_at(scene, top) is :enter(opening) and opening.is_empty(), not is_clash(scene, top)
-
-  unfold verdict_at(scene, top)
-}
-
 proof fn above_is_handled(scene: Scene, folder: Place, place: Place) {
   require is_handled(scene, place), folder.path.is_prefix_of(place.path)
   decreases place.path.size
   claim is_handled(scene, folder)
   claim folder == place or verdict_at(scene, folder) is :enter(_) | :remove_folder(..)
 
-  if folder != place {
-    unfold is_handled(scene, place)
-    above_is_handled(scene, folder, parent_of(place))
-  }
+  if folder != place { above_is_handled(scene, folder, parent_of(place)) }
 }
 
 proof fn walked_are_met(scene: Scene, folder: Place) {
@@ -113,7 +103,6 @@ proof fn entered_is_met(scene: Scene, place: Place) {
     verdict_at(scene, place) is :enter(_)
   claim is_met(scene, place), not is_disputed(scene, place)
 
-  unfold is_handled(scene, place)
   if not place.path.is_empty() and verdict_at(scene, parent_of(place)) is :remove_folder(side, _) {
     removal_goes_on(scene, side, place)
   }
@@ -156,8 +145,6 @@ proof fn removed_is_clear(scene: Scene, side: Side, place: Place) {
   if not place.path.is_empty() and verdict_at(scene, parent_of(place)) is :remove_folder(above, _) {
     removed_is_clear(scene, above, parent_of(place))
     inside_is_clear(scene, above, place)
-  } else {
-    prove not is_blocked(scene, side, place)
   }
 }
 
@@ -166,10 +153,6 @@ proof fn removal_is_searchable(scene: Scene, side: Side, place: Place) {
     is_clear(scene, side, place)
   claim is_searchable(scene, side, place),
     across_from(scene.world, side, place.path) is not some(:folder(_))
-
-  searched_unfolds(scene, side, place)
-  prove searched(scene, side, place).has(place)
-  unfold verdict_at(scene, place)
 }
 
 proof fn inside_is_clear(scene: Scene, side: Side, place: Place) {
@@ -194,9 +177,6 @@ proof fn inside_is_clear(scene: Scene, side: Side, place: Place) {
   }
 
   prove is_clear(scene, side, place)
-  prove searched(scene, side, place).has(place)
-  prove not is_obstacle(scene, side, place)
-  prove across_from(scene.world, side, place.path) is none
   unfold verdict_at(scene, place)
 }
 
@@ -236,14 +216,9 @@ proof fn actions_are_due(scene: Scene, place: Place) {
   require is_well_formed(scene.world), is_met(scene, place)
   claim every action in actions_at(scene, place) { is_due(scene, action) }
 
-  unfold actions_at(scene, place)
-  unfold is_handled(scene, place)
   unfold steps_at(scene, place)
   if not is_disputed(scene, place) and verdict_at(scene, place) is :remove_folder(side, _) {
     searched_are_due(scene, side, place)
-    prove every action in deletions(scene.world, side, searched(scene, side, place)) {
-      is_due(scene, action)
-    }
   }
 }
 
@@ -251,7 +226,6 @@ proof fn all_walked_are_met(scene: Scene) {
   require is_well_formed(scene.world)
   claim every place in walked(scene, top) { is_met(scene, place) }
 
-  top_is_entered(scene)
   walked_are_met(scene, top)
 }
 
@@ -259,15 +233,12 @@ proof fn action_is_due(scene: Scene, plan: Plan, action: Action) {
   require is_planned(scene, plan), plan.actions.has(action)
   claim is_due(scene, action)
 
-  unfold is_planned(scene, plan)
   all_walked_are_met(scene)
   prove every place in walked(scene, top) {
     every due in actions_at(scene, place) { is_due(scene, due) }
   } by {
     actions_are_due(scene, place)
   }
-
-  prove every due in actions_among(scene, walked(scene, top)) { is_due(scene, due) }
 }
 
 proof fn conflict_is_due(scene: Scene, plan: Plan, conflict: Conflict) {
@@ -277,10 +248,8 @@ proof fn conflict_is_due(scene: Scene, plan: Plan, conflict: Conflict) {
 
   claim is_met(scene, place), is_disputed(scene, place)
 
-  unfold is_planned(scene, plan)
   all_walked_are_met(scene)
   prove places_of(plan.conflicts).has(place)
-  prove disputes_among(scene, walked(scene, top)).has(place)
 }
 
 // Only a folder that just the record has is handled without being listed.
@@ -289,8 +258,6 @@ proof fn handled_is_listed(scene: Scene, plan: Plan, place: Place) {
   claim can_list(scene, place.path)
     or verdict_at(scene, place) is :leave | :perform(:forget | :record_file(_))
 
-  unfold is_planned(scene, plan)
-  unfold is_handled(scene, place)
   if verdict_at(scene, place) is :enter(_) {
     entered_is_met(scene, place)
   } else if verdict_at(scene, place) is :remove_folder(side, _) {

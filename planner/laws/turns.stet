@@ -27,7 +27,6 @@ proof fn has_its_turn(scene: Scene, plan: Plan, at: Int) {
   claim is_turn(scene, plan.actions[..at], plan.actions[at])
 
   plan_is_a_run(scene, plan)
-  run_splits(scene, plan.actions, at)
   prove every other: Action {
     if is_due(scene, other) {
       plan.actions[..at].has(other)
@@ -36,12 +35,7 @@ proof fn has_its_turn(scene: Scene, plan: Plan, at: Int) {
     }
   } by {
     due_is_planned(scene, plan, other)
-    prove plan.actions[..at].has(other)
-      or other == plan.actions[at]
-      or plan.actions[at + 1..].has(other)
   }
-
-  unfold is_caught_up(scene, plan.actions[..at], plan.actions[at])
 }
 
 proof fn is_done_by_now(scene: Scene, done: [Action], action: Action, other: Action) {
@@ -50,8 +44,6 @@ proof fn is_done_by_now(scene: Scene, done: [Action], action: Action, other: Act
     other != action,
     not may_precede(scene, action, other)
   claim done.has(other)
-
-  unfold is_caught_up(scene, done, action)
 }
 
 // A place whose steps can't come after this action has had them all.
@@ -64,26 +56,11 @@ proof fn is_finished(scene: Scene, done: [Action], action: Action, place: Place)
   claim latest_step(scene, done, place) == steps_at(scene, place).last()
 
   steps_are_few(scene, place)
-  prove every step in steps_at(scene, place) { done.has(Action { path: place.path, step }) } by {
-    is_done_by_now(scene, done, action, Action { path: place.path, step })
-  }
-}
-
-proof fn root_has_no_action(scene: Scene, action: Action) {
-  require is_well_formed(scene.world), is_due(scene, action)
-  claim not action.path.is_empty()
-
-  top_is_entered(scene)
-  unfold steps_at(scene, top)
-  prove place_of(action) != top
 }
 
 proof fn opening_makes_the_folder(scene: Scene, folder: Place, tree: Tree) {
   require verdict_at(scene, folder) is :enter(_)
   claim own_item(scene, steps_at(scene, folder).last(), tree, folder) is some(:folder(_))
-
-  unfold steps_at(scene, folder)
-  unfold verdict_at(scene, folder)
 }
 
 proof fn folder_is_there(scene: Scene, done: [Action], action: Action) {
@@ -100,10 +77,8 @@ proof fn folder_is_there(scene: Scene, done: [Action], action: Action) {
   if verdict_at(scene, folder) is :remove_folder(side, _) {
     removal_goes_on(scene, side, place)
     unfold steps_at(scene, place)
-    prove side_of(action.step) == side
     prove every earlier in done { earlier.path != folder.path }
     prove latest_step(scene, done, folder) is none
-    unfold verdict_at(scene, folder)
   } else {
     is_finished(scene, done, action, folder)
     opening_makes_the_folder(scene, folder, :agreed)
@@ -157,16 +132,12 @@ proof fn inner_is_gone(scene: Scene, done: [Action], action: Action, side: Side,
 proof fn unhandled_is_untouched(scene: Scene, done: [Action], place: Place) {
   require is_run(scene, done), not is_handled(scene, place)
   claim latest_step(scene, done, place) is none
-
-  unfold is_run(scene, done)
-  prove every action in done { action.path != place.path }
 }
 
 proof fn can_be_done(scene: Scene, done: [Action], action: Action) {
   require is_turn(scene, done, action)
   claim can_do(scene.world, done, action)
 
-  root_has_no_action(scene, action)
   folder_is_there(scene, done, action)
   item_is_there(scene, done, action)
   if action.step is :delete_folder(side) {
@@ -177,7 +148,5 @@ proof fn can_be_done(scene: Scene, done: [Action], action: Action) {
     } by {
       inner_is_gone(scene, done, action, side, inner)
     }
-
-    prove is_emptied(scene.world, done, side, place_of(action))
   }
 }

@@ -64,10 +64,6 @@ proof fn search_goes_inside(
 
   added = after[rest.size..]
   inside = children(scene.world, here)
-  prove added.size == inside.size
-  prove every at in 0..added.size {
-    added[at].0 == inside[at].path and added[at].1 == row_at(scene.world, inside[at].path)
-  }
 
   flat_map_same(
     added,
@@ -76,8 +72,6 @@ proof fn search_goes_inside(
     child => searched(scene, side, child),
   )
   prove after == rest + added
-  prove to_search(scene, side, after)
-    == to_search(scene, side, rest) + to_search(scene, side, added)
   searched_unfolds(scene, side, here)
 }
 
@@ -102,11 +96,4 @@ proof fn finds_one_more(
   }
 
   claim has_found(scene, side, [here] + done, actions, obstacles)
-
-  prove actions.reversed()
-    == actions[earlier_actions.size..].reversed() + earlier_actions.reversed()
-  prove deletions(scene.world, side, [here] + done)
-    == deletion(scene.world, side, here) + deletions(scene.world, side, done)
-  prove obstacles_among(scene, side, [here] + done)
-    == obstacles_among(scene, side, [here]) + obstacles_among(scene, side, done)
 }

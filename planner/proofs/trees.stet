@@ -24,16 +24,12 @@ proof fn rows_have_the_names(world: World, folder: Place, rows: [(Text, Row)]) {
   names = rows.map(((name, _)) => name)
   wanted = inside.map(child => name_of(child))
   prove every (name, _) in rows { wanted.has(name) } by {
-    prove any entry in world.entry_list() { entry.key.1 == folder.path + [name] }
     is_among_children(world, folder, Place { path: folder.path + [name] })
   }
 
   prove every child in inside { names.has(name_of(child)) } by {
-    prove child.path == folder.path + [name_of(child)]
     has_row(world, folder.path, rows, name_of(child))
   }
 
-  prove every name in names { wanted.has(name) }
-  prove every name in wanted { names.has(name) }
   same_members_sorted(names, wanted, (a, b) => a < b)
 }

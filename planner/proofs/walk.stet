@@ -100,7 +100,6 @@ proof fn deletes_one_more(
 
   claim has_deleted(scene, folder, at + 1, first, plan, staying)
 
-  prove inside[..at + 1] == inside[..at] + [inside[at]]
   if is_deletion(scene, inside[at]) {
     plans_join(
       scene,
@@ -144,10 +143,7 @@ proof fn finds_the_rival(
       == rival_at(scene, staying_in(scene, folder)[at])
   }
 
-  place = staying_in(scene, folder)[at]
-  prove name_of(place) == rows[at].0 and parent_of(place) == folder
   spells_alike(folder, rows, staying_in(scene, folder), key_of(rows[at].0))
-  unfold rival_at(scene, place)
 }
 
 spec fn is_verdict_among(scene: Scene, place: Place, verdict: Verdict) -> Bool {
@@ -250,19 +246,14 @@ proof fn goes_on(
   require ahead(scene, earlier) == places + ahead(scene, pending)
   claim is_underway(scene, plan, pending)
 
-  unfold is_underway(scene, before, earlier)
-  unfold has_planned(scene, before, plan, places)
   prove actions_among(scene, places + ahead(scene, pending))
     == actions_among(scene, places) + actions_among(scene, ahead(scene, pending))
-  prove disputes_among(scene, places + ahead(scene, pending))
-    == disputes_among(scene, places) + disputes_among(scene, ahead(scene, pending))
 }
 
 proof fn ahead_joins(scene: Scene, below: [Visit], above: [Visit]) {
   claim ahead(scene, below + above) == ahead(scene, above) + ahead(scene, below)
 
   prove (below + above).reversed() == above.reversed() + below.reversed()
-  prove visited((below + above).reversed()) == visited(above.reversed()) + visited(below.reversed())
 }
 
 proof fn passes_a_folder(
@@ -280,11 +271,7 @@ proof fn passes_a_folder(
   claim is_underway(scene, plan, rest)
 
   place = Place { path: visit.path }
-  unfold actions_at(scene, place)
-  plans_one(scene, before, plan, place)
   walked_unfolds(scene, place)
-  ahead_joins(scene, rest, [visit])
-  prove ahead(scene, [visit]) == walked(scene, place)
   goes_on(scene, before, plan, rest + [visit], rest, [place])
 }
 
@@ -312,8 +299,6 @@ proof fn walks_a_folder(
 
   claim is_underway(scene, plan, rest + subfolders.reversed())
 
-  unfold actions_at(scene, place)
-  plans_one(scene, before, opened, place)
   plans_join(scene, before, opened, deleted, [place], deleted_in(scene, place))
   plans_join(
     scene,
@@ -326,7 +311,6 @@ proof fn walks_a_folder(
   walked_unfolds(scene, place)
   ahead_joins(scene, rest, [visit])
   ahead_joins(scene, rest, subfolders.reversed())
-  prove ahead(scene, [visit]) == walked(scene, place)
   prove subfolders.reversed().reversed() == subfolders
   goes_on(
     scene,
@@ -354,6 +338,5 @@ proof fn finishes(scene: Scene, unsorted: Plan, plan: Plan) {
     plan.conflicts.sorted((a, b) => a.path < b.path)
   claim is_plan_for(scene, plan)
 
-  unfold is_underway(scene, unsorted, [])
   permutation_map(plan.conflicts, unsorted.conflicts, conflict => Place { path: conflict.path })
 }

@@ -26,10 +26,7 @@ pub proof fn searched_unfolds(scene: Scene, side: Side, place: Place) {
     }
 
   inside = children(scene.world, place)
-  prove every child in inside { levels_below(child) == levels_below(place) - 1 }
-  prove inside.is_empty() or levels_below(place) > 0 by {
-    if not inside.is_empty() { prove levels_below(inside[0]) >= 0 }
-  }
+  prove inside.is_empty() or levels_below(place) > 0
 
   flat_map_same(
     inside,
@@ -37,7 +34,6 @@ pub proof fn searched_unfolds(scene: Scene, side: Side, place: Place) {
     inside,
     child => searched_down(scene, side, child, levels_below(place) - 1),
   )
-  unfold searched(scene, side, place)
 }
 
 pub spec fn is_searchable(scene: Scene, side: Side, place: Place) -> Bool {
