@@ -4,15 +4,14 @@ part planner/laws/mirror
 
 import ./planner/plans { Action, Conflict, Obstacle, Plan, Reason, Step }
 import ./planner/reference {
-  actions_among, actions_at, are_obstacles, deleted_in, deletion, deletions, describes,
-  disputes_among, entered_in, is_blocked, is_clash, is_deletion, is_disputed, is_entered, is_going,
-  is_obstacle, is_plan_for, is_reason_at, is_searchable, is_update, obstacles_among, places_of,
-  rival_at, searched, searched_unfolds, staying_in, top, updated_in, verdict_at, walked,
-  walked_unfolds,
+  actions_among, actions_at, are_obstacles, deleted_in, deletions, entered_in, is_clash,
+  is_deletion, is_disputed, is_entered, is_going, is_obstacle, is_plan_for, is_reason_at, is_update,
+  obstacles_among, places_of, rival_at, searched, searched_unfolds, staying_in, top, verdict_at,
+  walked, walked_unfolds,
 }
 import ./planner/rules { Verdict, decide, decide_among }
 import ./planner/scene {
-  Place, parent_of, Scene, children, fault_at, is_among_children, levels_below, name_of,
+  Place, Scene, children, fault_at, is_among_children, levels_below, name_of, parent_of,
 }
 import ./planner/spelling { Spellings }
 import ./planner/trees { Faults, Row, Side }

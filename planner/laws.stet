@@ -5,22 +5,21 @@ part laws/causes, laws/clashes, laws/coverage, laws/order, laws/outcome, laws/re
 import ./effects { changes, item_after, left_by, side_of, without_fingerprint }
 import ./plans { Action, Conflict, Obstacle, Plan, Step }
 import ./promises {
-  adds_no_clash, has_no_rival, is_kept, keeps_changes, can_do, finds_its_item, has_folder_for,
-  is_emptied, tree_of, works_in_order, is_settled, settles_the_rest, repeats_nothing,
-  has_one_fingerprint, is_held, is_hidden, is_skipped, reports_unlisted, are_rivals,
-  explains_conflicts, has_cause, is_in_the_way, leaves_conflicts_alone, leaves_unlisted_alone,
+  adds_no_clash, are_rivals, can_do, explains_conflicts, finds_its_item, has_cause, has_folder_for,
+  has_no_rival, has_one_fingerprint, is_held, is_hidden, is_in_the_way, is_kept, is_settled,
+  is_skipped, keeps_changes, leaves_conflicts_alone, leaves_unlisted_alone, repeats_nothing,
+  reports_unlisted, settles_the_rest, tree_of, works_in_order,
 }
 import ./reference {
-  actions_among, is_new_on, is_deletion, is_going, is_update, are_obstacles, describes,
-  is_reason_at, rival_at, spelled_as, staying_in, actions_at, deleted_in, deletion, deletions,
-  disputes_among, entered_in, is_blocked, is_clash, is_disputed, is_entered, is_obstacle,
-  is_plan_for, is_searchable, obstacles_among, places_of, searched, searched_unfolds, top,
-  updated_in, verdict_at, walked, walked_unfolds,
+  actions_at, are_obstacles, deleted_in, deletion, deletions, disputes_among, entered_in, is_clash,
+  is_deletion, is_disputed, is_entered, is_going, is_new_on, is_obstacle, is_plan_for, is_reason_at,
+  is_searchable, is_update, obstacles_among, places_of, rival_at, searched, searched_unfolds,
+  spelled_as, staying_in, top, updated_in, verdict_at, walked, walked_unfolds,
 }
-import ./safety { across_from, is_as_agreed, on_side }
+import ./safety { across_from, on_side }
 import ./scene {
-  Place, key_at, name_of, parent_of, Scene, can_list, children, is_among_children, is_child,
-  is_used, levels_below,
+  Place, Scene, can_list, children, is_among_children, is_child, is_used, key_at, levels_below,
+  name_of, parent_of,
 }
 import ./trees { Item, Side, Tree }
 import ./world { is_well_formed, item_at }
@@ -57,6 +56,8 @@ pub proof fn conflicts_are_left_alone(scene: Scene, plan: Plan) {
   } by {
     action_is_due(scene, plan, action)
     conflict_is_due(scene, plan, conflict)
+
+    // Every folder above an action is handled, and what's handled isn't disputed.
     if conflict.path.is_prefix_of(action.path) {
       above_is_handled(scene, Place { path: conflict.path }, place_of(action))
     }

@@ -1,11 +1,11 @@
-// What a whole plan promises, in terms of the trees. None of this is the planner's code, or the
-// reference's.
+// What a whole plan promises, in terms of the trees. None of this is the reference's, and
+// all that it shares with the planner is which names are spellings of one.
 
 import ./effects { item_after, side_of, without_fingerprint }
 import ./plans { Action, Conflict, Obstacle, Plan }
 import ./safety { across_from, is_as_agreed, on_side }
 import ./scene {
-  Place, key_at, Scene, are_faults_at, can_list, is_child, is_used, name_of, parent_of,
+  Place, Scene, are_faults_at, can_list, is_child, is_used, key_at, name_of, parent_of,
 }
 import ./trees { Item, Side, Tree }
 import ./world { World, item_at }

@@ -1,6 +1,6 @@
 // Says what the plan is for a scene, a place at a time. It's never run. The planner is proved to
-// give this plan, and the laws in laws/ are proved of it. It shares `decide` with the planner, so
-// the laws don't go by that.
+// give this plan, and laws.stet proves that this plan keeps what promises.stet says. It shares
+// `decide` with the planner, so it's the promises that check that.
 
 part reference/search
 
@@ -8,7 +8,7 @@ import ./plans { Action, Conflict, Obstacle, Plan, Reason }
 import ./rules { Verdict, decide }
 import ./safety { across_from, is_as_agreed, on_side }
 import ./scene {
-  Place, key_at, Scene, are_faults_at, can_list, children, levels_below, name_of, parent_of,
+  Place, Scene, are_faults_at, can_list, children, key_at, levels_below, name_of, parent_of,
 }
 import ./trees { Side }
 import ./world { World, item_at, row_at }

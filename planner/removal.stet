@@ -7,8 +7,8 @@ import ./reference {
   are_obstacles, deletion, deletions, describes, is_obstacle, is_searchable, obstacles_among,
   searched, searched_unfolds,
 }
-import ./scene { Place, Scene, children, fits_listings }
 import ./safety { across_from, are_safe, is_all_as_agreed, is_as_agreed, is_called_for, on_side }
+import ./scene { Place, Scene, children, fits_listings }
 import ./trees { Row, Side, TreePath, are_rows_in, read_folder }
 import ./world { World, are_all_rows, are_true_rows, has_row, is_possible, is_well_formed, row_at }
 

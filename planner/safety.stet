@@ -1,7 +1,7 @@
 // What makes an action safe, said in terms of the whole trees. None of this is the planner's code.
 
 import ./plans { Action, Step }
-import ./trees { Item, Side, Tree, TreePath }
+import ./trees { Item, Side, TreePath }
 import ./world { World, item_at }
 
 // Whatever the step deletes or overwrites is just as it was agreed, down to the last file in it.

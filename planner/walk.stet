@@ -11,9 +11,7 @@ import ./reference {
 import ./removal { plan_removal }
 import ./rules { Verdict, decide, decide_among, is_sound, verdict_is_sound }
 import ./safety { are_safe, is_safe }
-import ./scene {
-  Place, parent_of, Scene, are_faults_at, can_list, children, fits_listings, name_of,
-}
+import ./scene { Place, Scene, are_faults_at, can_list, children, fits_listings, name_of }
 import ./spelling { Spellings, key_of }
 import ./trees { Faults, Fingerprint, Row, Side, TreePath, are_rows_in, are_rows_of, read_folder }
 import ./world { World, are_true_rows, is_possible, is_well_formed, row_at }
@@ -107,6 +105,8 @@ fn plan_deletions(
   folder: [Text],
   take rows: List<(Text, Row)>,
 ) -> List<(Text, Row)> {
+  spec here = Place { path: folder }
+
   claim every world: World {
     if is_possible(world)
         and are_true_rows(world, folder, old rows)
@@ -118,15 +118,12 @@ fn plan_deletions(
   claim every kept in result { (old rows).has(kept) }
 
   claim every scene: Scene {
-    if fits_listings(scene) and are_rows_in(scene.world, Place { path: folder }, old rows) {
-      has_planned(scene, old plan, plan, deleted_in(scene, Place { path: folder }))
-        and are_rows_at(scene, Place { path: folder }, result, staying_in(scene, Place {
-          path: folder,
-        }))
+    if fits_listings(scene) and are_rows_in(scene.world, here, old rows) {
+      has_planned(scene, old plan, plan, deleted_in(scene, here))
+        and are_rows_at(scene, here, result, staying_in(scene, here))
     }
   }
 
-  spec here = Place { path: folder }
   var staying = List<(Text, Row)>()
   for at, (name, row) in take rows {
     invariant every scene: Scene {
@@ -135,7 +132,7 @@ fn plan_deletions(
       }
     }
 
-    spec (earlier_plan, earlier_staying, entry) = (plan, staying, (name, row))
+    spec (earlier, stayed, entry) = (plan, staying, (name, row))
     prove every world: World {
       if is_well_formed(world) and are_true_rows(world, folder, old rows) {
         is_sound(world, folder + [name], decide(row))
@@ -164,20 +161,10 @@ fn plan_deletions(
       unfold verdict_at(scene, place)
       if verdict_at(scene, place) is :perform(:delete_file(..) | :forget) {
         prove not is_clash(scene, place)
-        plans_one(scene, earlier_plan, plan, place)
+        plans_one(scene, earlier, plan, place)
       }
 
-      deletes_one_more(
-        scene,
-        here,
-        at,
-        entry,
-        old plan,
-        earlier_plan,
-        plan,
-        earlier_staying,
-        staying,
-      )
+      deletes_one_more(scene, here, at, entry, old plan, earlier, plan, stayed, staying)
     }
   }
 
@@ -192,6 +179,8 @@ fn remove_folder(
   side: Side,
   replacement: Fingerprint?,
 ) -> Bool {
+  spec here = Place { path }
+
   claim every world: World {
     if is_possible(world)
         and row == row_at(world, path)
@@ -205,14 +194,13 @@ fn remove_folder(
     if fits_listings(scene)
         and row == row_at(scene.world, path)
         and decide(row) == :remove_folder(side, replacement) {
-      has_planned(scene, old plan, plan, [Place { path }])
-        and result == is_going(scene, Place { path })
+      has_planned(scene, old plan, plan, [here]) and result == is_going(scene, here)
     }
   } by {
-    unfold verdict_at(scene, Place { path })
-    prove not is_clash(scene, Place { path })
-    unfold actions_at(scene, Place { path })
-    plans_one(scene, old plan, plan, Place { path })
+    unfold verdict_at(scene, here)
+    prove not is_clash(scene, here)
+    unfold actions_at(scene, here)
+    plans_one(scene, old plan, plan, here)
   }
 
   match take plan_removal(side, path, row) {
@@ -236,6 +224,8 @@ fn remove_folder(
 
 // Plans the rest of a folder's own names, and returns its subfolders that have to be listed.
 fn plan_updates(edit plan: Plan, folder: [Text], rows: [(Text, Row)]) -> List<Visit> {
+  spec here = Place { path: folder }
+
   claim every world: World {
     if is_well_formed(world)
         and are_true_rows(world, folder, rows)
@@ -245,13 +235,12 @@ fn plan_updates(edit plan: Plan, folder: [Text], rows: [(Text, Row)]) -> List<Vi
   }
 
   claim every scene: Scene {
-    if are_rows_at(scene, Place { path: folder }, rows, staying_in(scene, Place { path: folder })) {
-      has_planned(scene, old plan, plan, updated_in(scene, Place { path: folder }))
-        and are_visits_to(scene, result, entered_in(scene, Place { path: folder }))
+    if are_rows_at(scene, here, rows, staying_in(scene, here)) {
+      has_planned(scene, old plan, plan, updated_in(scene, here))
+        and are_visits_to(scene, result, entered_in(scene, here))
     }
   }
 
-  spec here = Place { path: folder }
   var spellings = Spellings()
   for at, (name, _) in rows {
     invariant every key: Text {
@@ -285,7 +274,7 @@ fn plan_updates(edit plan: Plan, folder: [Text], rows: [(Text, Row)]) -> List<Vi
       verdict_is_sound(world, folder + [name], row)
     }
 
-    spec (earlier_plan, earlier_subfolders) = (plan, subfolders)
+    spec (earlier, queued) = (plan, subfolders)
     verdict = decide_among(spellings, name, row)
     match verdict {
       :leave => {}
@@ -305,17 +294,7 @@ fn plan_updates(edit plan: Plan, folder: [Text], rows: [(Text, Row)]) -> List<Vi
       prove place.path == folder + [name] and row == row_at(scene.world, place.path)
       unfold verdict_at(scene, place)
       prove is_verdict_among(scene, place, verdict)
-      updates_one_more(
-        scene,
-        here,
-        at,
-        verdict,
-        old plan,
-        earlier_plan,
-        plan,
-        earlier_subfolders,
-        subfolders,
-      )
+      updates_one_more(scene, here, at, verdict, old plan, earlier, plan, queued, subfolders)
     }
   }
 
