@@ -67,21 +67,34 @@ fn main() -> Result<(), BoxError> {
 ## What's proved
 These are proved of `plan`, provided that each listing which succeeds is true. They hold whatever is in a folder that was skipped or couldn't be listed.
 
-- A file is only deleted or overwritten if it has the fingerprint that the record has. A folder is only deleted if nothing in it is new, changed or unreadable, at any depth.
-- Something is only deleted if the other side really has deleted or replaced it, and only copied if it's new or changed there. So a failed listing is never taken for a deletion.
-- The record is only told that the sides agree where they do.
+- **A failed listing is never taken for an empty folder.** No action is at or inside a folder that any tree can't list, except that the record may drop one which neither side has any more. If a side has that folder, or an unreadable item, it's at or inside a conflict, unless it was skipped. A listing with a bad or repeated name counts as failed, and no other list of entries does.
+- **No change is lost.** A file is only deleted or overwritten if it has the fingerprint that the record has. A folder is only deleted if nothing in it is new, changed or unreadable, at any depth. What a side deleted isn't copied back to it. That holds wherever the tool stops.
+- **No action is needless.** Something is only deleted if the other side has deleted or replaced it, and only copied if it's new or changed there. The record is only told what both sides have and it lacks. No action comes twice.
+- **Swapping the sides gives exactly the mirrored plan,** with the same order and the mirrored reasons.
+- **A side is never given a new name while it has another spelling of it** in that folder.
+- **The actions work in order.** Each finds what its `Step` expects, so a folder is made before it's filled, and emptied before it's deleted.
+- **No difference is passed over.** Once the actions are done, the three trees agree everywhere but in conflicts and skipped folders.
+- **Each conflict has the cause that it gives,** and no action is at or inside its path. They're in order of path, with at most one for each.
 
-Also proved: swapping the sides mirrors the decision about a single name, given the same items and the same neighboring names. And no index or sum in the library's own code can fail.
+No index or sum in the library's own code can fail.
+
+The claims are on `plan` in foldersync.stet, and the mirror is in proved.stet. Their words are defined in planner/safety.stet and planner/promises.stet. Most are proved in two steps: the planner gives just the plan that planner/reference.stet describes, and that plan keeps each promise.
+
+**Where the proofs stop**
+- They believe fingerprints. A wrong one on a file can cost that file, and a stale one on a folder can hide a change.
+- They're about trees that hold still while they're listed, and a tool that does just what each `Step` says.
+- They take the planner's word for which names are spellings of one another.
+- They're about calls that return. It isn't proved that a call ends, or how much time or memory it takes.
 
 ## What's only tested
-The tests run on generated histories and on every combination of some small trees, and compare the plans with a plain model.
+The tests run on generated histories and on every combination of some small trees. They try the rules above again, and compare the plans with a plain model.
 
-- Swapping the sides mirrors the whole plan, order and all.
-- Every difference ends up as an action or a conflict, and nothing is a conflict without cause.
-- A new name is never put beside one that differs only in letter case.
-- A new folder that can't be listed isn't made as an empty one.
-- The actions work in order, and stopping after any of them loses nothing.
+- Which names clash, by letter case or by how an accent is encoded.
+- Planning again after a stop ends as the whole plan would have. The one exception is a stop halfway through replacing a file with a folder, or the reverse, beside another spelling of its name. That leaves a case clash, and loses nothing.
 - Unchanged branches are skipped without changing the plan, and no folder is listed twice.
-- The wording, the fingerprints and the Rust tool.
+- The proofs' conditions are met by the generated trees, so the proofs aren't about nothing.
+- The wording, the fingerprints and the Rust tool. Its listings are made to fail in each tree, by a path that's too long and by a folder that vanishes. An error partway through a folder is faked.
+
+Nothing tests the Rust tool under a power cut, a refused permission or a disk that ignores letter case.
 
 The Rust tests also plan a million files, which takes about 3 seconds and 1 GB if all are new and in one folder, and a tree 2,048 folders deep. There's no limit on depth, so don't follow links that could loop.
