@@ -1,0 +1,61 @@
+//! Real folders for the tests to run the tool on.
+
+#![allow(dead_code)] // Each file of tests uses only some of this.
+
+use std::{fs, path::PathBuf, process::Command};
+use stet_foldersync::Tree;
+
+/// Each tree, with its folder's name and the words that a report has for it.
+pub const TREES: [(Tree, &str, &str); 3] = [
+    (Tree::Left, "left", "on the left"),
+    (Tree::Right, "right", "on the right"),
+    (Tree::Agreed, "record", "in the record"),
+];
+
+/// A scratch folder that holds `left`, `right` and `record`.
+pub struct Scratch(pub PathBuf);
+
+impl Scratch {
+    /// Starts with these files on both sides, and agreed.
+    pub fn synced(test: &str, files: &[&str]) -> Self {
+        let scratch =
+            Scratch(PathBuf::from(env!("CARGO_TARGET_TMPDIR")).join(format!("{test}-{}", std::process::id())));
+        for root in ["left", "right", "record"] {
+            fs::create_dir_all(scratch.0.join(root)).unwrap();
+        }
+        for file in files {
+            scratch.write(&format!("left/{file}"), "agreed");
+        }
+        assert_eq!(scratch.sync().0, 0);
+        scratch
+    }
+
+    pub fn write(&self, path: &str, contents: &str) {
+        let path = self.0.join(path);
+        fs::create_dir_all(path.parent().unwrap()).unwrap();
+        fs::write(path, contents).unwrap();
+    }
+
+    pub fn read(&self, path: &str) -> String {
+        fs::read_to_string(self.0.join(path)).unwrap()
+    }
+
+    pub fn run(&self, args: &[&str]) -> (i32, String) {
+        let output = Command::new(env!("CARGO_BIN_EXE_dirsync")).args(args).current_dir(&self.0).output().unwrap();
+        (output.status.code().unwrap(), String::from_utf8([output.stdout, output.stderr].concat()).unwrap())
+    }
+
+    pub fn sync(&self) -> (i32, String) {
+        self.run(&["left", "right", "record", "--apply"])
+    }
+
+    pub fn folders(&self) -> dirsync::Folders {
+        dirsync::Folders::open(self.0.join("left"), self.0.join("right"), self.0.join("record")).unwrap()
+    }
+}
+
+impl Drop for Scratch {
+    fn drop(&mut self) {
+        fs::remove_dir_all(&self.0).unwrap();
+    }
+}
