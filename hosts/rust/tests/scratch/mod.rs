@@ -2,7 +2,7 @@
 
 #![allow(dead_code)] // Each file of tests uses only some of this.
 
-use std::{fs, path::PathBuf, process::Command};
+use std::{collections::BTreeMap, fs, path::PathBuf, process::Command};
 use stet_foldersync::Tree;
 
 /// Each tree, with its folder's name and the words that a report has for it.
@@ -38,6 +38,22 @@ impl Scratch {
 
     pub fn read(&self, path: &str) -> String {
         fs::read_to_string(self.0.join(path)).unwrap()
+    }
+
+    /// All that's in a folder, at any depth, with the contents of each file.
+    pub fn snapshot(&self, root: &str) -> BTreeMap<PathBuf, Option<Vec<u8>>> {
+        let root = self.0.join(root);
+        let (mut found, mut pending) = (BTreeMap::new(), vec![root.clone()]);
+        while let Some(folder) = pending.pop() {
+            for path in fs::read_dir(folder).unwrap().map(|entry| entry.unwrap().path()) {
+                let contents = path.is_file().then(|| fs::read(&path).unwrap());
+                found.insert(path.strip_prefix(&root).unwrap().into(), contents);
+                if path.is_dir() {
+                    pending.push(path);
+                }
+            }
+        }
+        found
     }
 
     pub fn run(&self, args: &[&str]) -> (i32, String) {
