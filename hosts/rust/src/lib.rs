@@ -7,6 +7,9 @@ use std::io::{self, Write};
 use std::path::{Path, PathBuf};
 use stet_foldersync::{file_fingerprint, stet::BoxError, Action, Entry, Item, Listing, Side, Step, Tree, Trees};
 
+/// An empty file at the top of every record. Whatever else is in a record may be deleted unchecked.
+const MARKER: &str = ".dirsync-record";
+
 pub struct Folders {
     left: PathBuf,
     right: PathBuf,
@@ -21,10 +24,12 @@ impl Trees for Folders {
 
 /// An error at any point fails the whole listing, since a missing name means "deleted".
 fn listing(tree: Tree, opened: io::Result<impl Iterator<Item = io::Result<DirEntry>>>) -> Listing {
-    match opened.and_then(|found| found.map(|entry| Ok(describe(tree, &entry?))).collect()) {
-        Ok(entries) => Listing::Entries(entries),
-        Err(error) => Listing::Failed(error.to_string()),
-    }
+    let mut found: Vec<DirEntry> = match opened.and_then(Iterator::collect) {
+        Ok(found) => found,
+        Err(error) => return Listing::Failed(error.to_string()),
+    };
+    found.retain(|entry| tree != Tree::Agreed || entry.file_name() != MARKER);
+    Listing::Entries(found.iter().map(|entry| describe(tree, entry)).collect())
 }
 
 fn describe(tree: Tree, entry: &DirEntry) -> Entry {
@@ -37,6 +42,8 @@ fn describe(tree: Tree, entry: &DirEntry) -> Entry {
 fn examine(tree: Tree, entry: &DirEntry) -> io::Result<Item> {
     if entry.file_name().to_str().is_none() {
         Err(io::Error::other("its name isn't UTF-8"))
+    } else if entry.file_name() == MARKER {
+        Err(io::Error::other("this tool keeps that name for itself"))
     } else if entry.file_type()?.is_dir() {
         // This tool keeps no index, so it has no fingerprints for folders, and none is skipped.
         Ok(Item::Folder(None))
@@ -54,6 +61,14 @@ impl Folders {
         if overlap(&left, &right) || overlap(&left, &record) || overlap(&right, &record) {
             return Err(io::Error::other("none of the three folders may be inside another"));
         }
+        if !record.join(MARKER).is_file() && fs::read_dir(&record)?.next().is_some() {
+            return Err(io::Error::other(format!(
+                "the third folder has to be empty or a record, and it has no {MARKER}"
+            )));
+        }
+        if left.join(MARKER).is_file() || right.join(MARKER).is_file() {
+            return Err(io::Error::other("a record can only be the third folder"));
+        }
         Ok(Folders { left, right, record })
     }
 
@@ -61,6 +76,7 @@ impl Folders {
     pub fn perform(&self, action: &Action) -> io::Result<()> {
         let on = |side: &Side| self.locate(if *side == Side::Left { Tree::Left } else { Tree::Right }, &action.path);
         let record = self.locate(Tree::Agreed, &action.path);
+        self.mark_record()?;
         match &action.step {
             Step::CopyFile { to, version, replacing } => {
                 let from = if *to == Side::Left { Side::Right } else { Side::Left };
@@ -89,6 +105,15 @@ impl Folders {
             Step::RecordFolder => forget(&record).and_then(|()| fs::create_dir(&record)),
             Step::Forget => forget(&record),
         }
+    }
+
+    fn mark_record(&self) -> io::Result<()> {
+        let marker = self.locate(Tree::Agreed, &[MARKER.into()]);
+        if !marker.is_file() {
+            File::create(&marker)?;
+            sync_parent(&marker)?;
+        }
+        Ok(())
     }
 
     fn locate(&self, tree: Tree, path: &[String]) -> PathBuf {
