@@ -38,3 +38,14 @@ fn whichever_folders_are_given_only_a_record_is_treated_as_one() {
         assert_eq!(scratch.snapshot(""), before, "{left} {right} {record}");
     }
 }
+
+#[test]
+fn a_disk_that_isnt_mounted_doesnt_empty_the_other_side() {
+    let scratch = Scratch::synced("unmounted", &["a", "d/x"]);
+    fs::rename(scratch.0.join("right"), scratch.0.join("disk")).unwrap();
+    fs::create_dir(scratch.0.join("right")).unwrap();
+    let report = "conflict: the root couldn't be listed on the right \
+                  (it's empty, so its disk may not be mounted; if you emptied it, put any file in it)\n";
+    assert_eq!(scratch.sync(), (1, report.into()));
+    assert_eq!([scratch.read("left/a"), scratch.read("left/d/x")], ["agreed", "agreed"]);
+}
