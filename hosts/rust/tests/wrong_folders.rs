@@ -4,6 +4,7 @@ mod scratch;
 
 use scratch::Scratch;
 use std::fs;
+use stet_foldersync::plan;
 
 #[test]
 fn a_folder_of_documents_given_as_the_record_is_not_wiped() {
@@ -48,4 +49,53 @@ fn a_disk_that_isnt_mounted_doesnt_empty_the_other_side() {
                   (it's empty, so its disk may not be mounted; if you emptied it, put any file in it)\n";
     assert_eq!(scratch.sync(), (1, report.into()));
     assert_eq!([scratch.read("left/a"), scratch.read("left/d/x")], ["agreed", "agreed"]);
+}
+
+/// Both sides have changes to send, in five actions.
+fn changed(test: &str) -> Scratch {
+    let scratch = Scratch::synced(test, &["a", "b", "c", "d/x"]);
+    fs::remove_file(scratch.0.join("left/a")).unwrap();
+    for path in ["left/b", "left/new", "right/newer", "right/d/x"] {
+        scratch.write(path, path);
+    }
+    scratch
+}
+
+#[test]
+fn whenever_disks_are_unmounted_the_sync_just_waits_for_them() {
+    let expected = changed("mounted");
+    assert_eq!(expected.sync().0, 0);
+
+    for roots in [&["left"][..], &["right"], &["left", "right"]] {
+        for done in 0..=5 {
+            let scratch = changed("unmounting");
+            let mut folders = scratch.folders();
+            let actions = plan(&mut folders).unwrap().actions;
+            actions[..done].iter().try_for_each(|action| folders.perform(action)).unwrap();
+
+            let disk = |root| scratch.0.join(format!("{root}-disk"));
+            for root in roots {
+                fs::rename(scratch.0.join(root), disk(root)).unwrap();
+                fs::create_dir(scratch.0.join(root)).unwrap();
+            }
+            let before = scratch.snapshot("");
+            assert!(actions[done..].iter().all(|action| folders.perform(action).is_err()), "{roots:?} {done}");
+            assert_eq!(scratch.sync().0, 1, "{roots:?} {done}");
+            assert_eq!(scratch.snapshot(""), before, "{roots:?} {done}");
+
+            for root in roots {
+                fs::rename(disk(root), scratch.0.join(root)).unwrap();
+            }
+            assert_eq!(scratch.sync().0, 0);
+            assert_eq!(scratch.snapshot(""), expected.snapshot(""), "{roots:?} {done}");
+        }
+    }
+}
+
+#[test]
+fn a_side_that_was_emptied_on_purpose_syncs_once_it_has_a_file() {
+    let scratch = Scratch::synced("emptied", &["a"]);
+    fs::remove_file(scratch.0.join("left/a")).unwrap();
+    scratch.write("left/any", "");
+    assert_eq!(scratch.sync(), (0, "delete \"a\" on the right\ncopy \"any\" to the right\n".into()));
 }
