@@ -23,6 +23,7 @@ conflict: "readme" is new on the right, but some disks can't tell its name from 
 Without `--apply` it only prints the plan. It exits with 1 if there are conflicts, and with 2 on an error. It's a demo for Unix: it reads each file whole on every run, and its record has to be on a disk that can hold every name that the sides do. It checks a file just before replacing or deleting it, but takes no lock, so a write in that instant can be lost.
 
 - The record's folder has to start empty. The tool puts `.dirsync-record` in it, and refuses any other folder in that place. If a record of yours lacks that file, make an empty one.
+- A side that's empty, when the record isn't, is taken for a disk that isn't mounted, and nothing is done. If you did empty it, put any file in it.
 
 ## Call it
 Add `stet_foldersync = { path = "dist/rust" }` to your dependencies, and implement `Trees`:

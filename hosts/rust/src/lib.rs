@@ -2,8 +2,10 @@
 //!
 //! The record is a third folder with the same names, where each file holds just its fingerprint.
 
+use std::fmt::Display;
 use std::fs::{self, DirEntry, File};
 use std::io::{self, Write};
+use std::os::unix::fs::MetadataExt;
 use std::path::{Path, PathBuf};
 use stet_foldersync::{file_fingerprint, stet::BoxError, Action, Entry, Item, Listing, Side, Step, Tree, Trees};
 
@@ -11,14 +13,43 @@ use stet_foldersync::{file_fingerprint, stet::BoxError, Action, Entry, Item, Lis
 const MARKER: &str = ".dirsync-record";
 
 pub struct Folders {
-    left: PathBuf,
-    right: PathBuf,
-    record: PathBuf,
+    left: Root,
+    right: Root,
+    record: Root,
+}
+
+/// The top of a tree. It's held open, to tell whether its path still leads to the same folder.
+struct Root {
+    path: PathBuf,
+    opened: File,
+}
+
+impl Root {
+    fn open(path: PathBuf) -> io::Result<Self> {
+        Ok(Root { opened: File::open(&path).map_err(|error| about(&path, error))?, path })
+    }
+
+    fn locate(&self, names: &[String]) -> io::Result<PathBuf> {
+        let (then, now) = (self.opened.metadata()?, fs::metadata(&self.path)?);
+        if (then.dev(), then.ino()) != (now.dev(), now.ino()) {
+            return Err(about(&self.path, "it has been unmounted or replaced"));
+        }
+        Ok(self.path.join(names.iter().collect::<PathBuf>()))
+    }
 }
 
 impl Trees for Folders {
     fn list(&mut self, tree: Tree, folder: Vec<String>) -> Result<Listing, BoxError> {
-        Ok(listing(tree, fs::read_dir(self.locate(tree, &folder))))
+        let found = listing(tree, self.locate(tree, &folder).and_then(fs::read_dir));
+
+        // A disk that isn't mounted leaves an empty folder, which would look like a deletion of everything.
+        let nothing = Listing::Entries(vec![]);
+        let is_bare_side = tree != Tree::Agreed && folder.is_empty() && found == nothing;
+        if is_bare_side && self.list(Tree::Agreed, folder)? != nothing {
+            let why = "it's empty, so its disk may not be mounted; if you emptied it, put any file in it";
+            return Ok(Listing::Failed(why.into()));
+        }
+        Ok(found)
     }
 }
 
@@ -69,36 +100,37 @@ impl Folders {
         if left.join(MARKER).is_file() || right.join(MARKER).is_file() {
             return Err(io::Error::other("a record can only be the third folder"));
         }
-        Ok(Folders { left, right, record })
+        Ok(Folders { left: Root::open(left)?, right: Root::open(right)?, record: Root::open(record)? })
     }
 
     /// Changes a side, and then the record.
     pub fn perform(&self, action: &Action) -> io::Result<()> {
-        let on = |side: &Side| self.locate(if *side == Side::Left { Tree::Left } else { Tree::Right }, &action.path);
-        let record = self.locate(Tree::Agreed, &action.path);
+        let (left, right) = (self.left.locate(&action.path)?, self.right.locate(&action.path)?);
+        let on = |side: &Side| if *side == Side::Left { &left } else { &right };
+        let record = self.record.locate(&action.path)?;
         self.mark_record()?;
         match &action.step {
             Step::CopyFile { to, version, replacing } => {
                 let from = if *to == Side::Left { Side::Right } else { Side::Left };
-                copy(&on(&from), version, &on(to), replacing.as_deref())?;
-                sync_parent(&on(to))?;
+                copy(on(&from), version, on(to), replacing.as_deref())?;
+                sync_parent(on(to))?;
                 forget(&record)?;
                 fs::write(record, version)
             }
             Step::MakeFolder { on: side } => {
                 fs::create_dir(on(side))?;
-                sync_parent(&on(side))?;
+                sync_parent(on(side))?;
                 fs::create_dir(record)
             }
             Step::DeleteFile { on: side, version } => {
-                read_version(&on(side), version)?;
+                read_version(on(side), version)?;
                 fs::remove_file(on(side))?;
-                sync_parent(&on(side))?;
+                sync_parent(on(side))?;
                 forget(&record)
             }
             Step::DeleteFolder { on: side } => {
                 fs::remove_dir(on(side))?; // This fails if something has arrived since the listing.
-                sync_parent(&on(side))?;
+                sync_parent(on(side))?;
                 forget(&record)
             }
             Step::RecordFile { version } => forget(&record).and_then(|()| fs::write(&record, version)),
@@ -108,7 +140,7 @@ impl Folders {
     }
 
     fn mark_record(&self) -> io::Result<()> {
-        let marker = self.locate(Tree::Agreed, &[MARKER.into()]);
+        let marker = self.record.locate(&[MARKER.into()])?;
         if !marker.is_file() {
             File::create(&marker)?;
             sync_parent(&marker)?;
@@ -116,18 +148,22 @@ impl Folders {
         Ok(())
     }
 
-    fn locate(&self, tree: Tree, path: &[String]) -> PathBuf {
+    fn locate(&self, tree: Tree, path: &[String]) -> io::Result<PathBuf> {
         let root = match tree {
             Tree::Left => &self.left,
             Tree::Right => &self.right,
             Tree::Agreed => &self.record,
         };
-        root.join(path.iter().collect::<PathBuf>())
+        root.locate(path)
     }
 }
 
 fn resolve(root: &Path) -> io::Result<PathBuf> {
-    root.canonicalize().map_err(|error| io::Error::other(format!("{}: {error}", root.display())))
+    root.canonicalize().map_err(|error| about(root, error))
+}
+
+fn about(path: &Path, problem: impl Display) -> io::Error {
+    io::Error::other(format!("{}: {problem}", path.display()))
 }
 
 /// Writes a draft beside the target first, so that the target never holds half a file.

@@ -30,7 +30,7 @@ fn changes_go_both_ways_and_then_nothing_is_left_to_do() {
 
 #[test]
 fn an_edit_inside_a_deleted_folder_waits_for_a_person() {
-    let scratch = Scratch::synced("kept", &["docs/a", "docs/b"]);
+    let scratch = Scratch::synced("kept", &["docs/a", "docs/b", "other"]);
     fs::remove_dir_all(scratch.0.join("left/docs")).unwrap();
     scratch.write("right/docs/b", "edited");
     let report = "conflict: the folder \"docs\" was deleted on the left, but is kept on the right: \
