@@ -166,3 +166,16 @@ fn folders_that_overlap_are_refused() {
     let refusal = "dirsync: none of the three folders may be inside another\n";
     assert_eq!(scratch.run(&["left", "right", "left/inner"]), (2, refusal.into()));
 }
+
+#[test]
+fn a_folder_that_was_moved_out_and_linked_to_is_not_emptied() {
+    let scratch = Scratch::synced("moved_out", &["docs/a", "other"]);
+    fs::remove_dir_all(scratch.0.join("left/docs")).unwrap();
+    let mut folders = scratch.folders();
+    let planned = plan(&mut folders).unwrap();
+
+    fs::rename(scratch.0.join("right/docs"), scratch.0.join("archive")).unwrap();
+    symlink("../archive", scratch.0.join("right/docs")).unwrap();
+    assert!(planned.actions.iter().try_for_each(|action| folders.perform(action)).is_err());
+    assert_eq!(scratch.read("archive/a"), "agreed");
+}
