@@ -179,3 +179,35 @@ fn a_folder_that_was_moved_out_and_linked_to_is_not_emptied() {
     assert!(planned.actions.iter().try_for_each(|action| folders.perform(action)).is_err());
     assert_eq!(scratch.read("archive/a"), "agreed");
 }
+
+#[test]
+fn no_listing_or_step_goes_through_a_link_in_any_tree() {
+    for (tree, root, _) in TREES {
+        for linked in ["a", "a/b"] {
+            // This needs every kind of step.
+            let scratch = Scratch::synced("linked", &["a/b/edited", "a/b/gone/x", "a/b/both_deleted"]);
+            for path in ["left/a/b/edited", "left/a/b/new/x", "left/a/b/same/x", "right/a/b/same/x"] {
+                scratch.write(path, "new");
+            }
+            fs::remove_dir_all(scratch.0.join("left/a/b/gone")).unwrap();
+            for path in ["left/a/b/both_deleted", "right/a/b/both_deleted"] {
+                fs::remove_file(scratch.0.join(path)).unwrap();
+            }
+
+            let mut folders = scratch.folders();
+            let (inside, outside) = (scratch.0.join(root).join(linked), scratch.0.join("outside"));
+            for action in plan(&mut folders).unwrap().actions {
+                fs::rename(&inside, &outside).unwrap();
+                symlink(&outside, &inside).unwrap();
+                let before = scratch.snapshot("");
+                assert!(folders.perform(&action).is_err(), "{root}/{linked}: {action}");
+                assert_eq!(scratch.snapshot(""), before);
+                assert!(matches!(folders.list(tree, vec!["a".into(), "b".into()]), Ok(Listing::Failed(_))));
+
+                fs::remove_file(&inside).unwrap();
+                fs::rename(&outside, &inside).unwrap();
+                folders.perform(&action).unwrap();
+            }
+        }
+    }
+}
