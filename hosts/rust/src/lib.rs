@@ -29,12 +29,20 @@ impl Root {
         Ok(Root { opened: File::open(&path).map_err(|error| about(&path, error))?, path })
     }
 
+    /// Every path comes from here, so that none leads out of the tree that was listed.
     fn locate(&self, names: &[String]) -> io::Result<PathBuf> {
         let (then, now) = (self.opened.metadata()?, fs::metadata(&self.path)?);
         if (then.dev(), then.ino()) != (now.dev(), now.ino()) {
             return Err(about(&self.path, "it has been unmounted or replaced"));
         }
-        Ok(self.path.join(names.iter().collect::<PathBuf>()))
+        let mut path = self.path.clone();
+        for name in names {
+            path.push(name);
+            if path.is_symlink() {
+                return Err(io::Error::other("a link has been put on its path"));
+            }
+        }
+        Ok(path)
     }
 }
 
