@@ -1,0 +1,59 @@
+//! Watches the tool's system calls, by standing in for the C library's functions in this program.
+
+#![cfg(target_os = "linux")]
+
+mod scratch;
+
+use scratch::Scratch;
+use std::ffi::{c_char, c_int, c_void, CStr};
+use std::{cell::RefCell, fs, mem, path::PathBuf};
+use stet_foldersync::plan;
+
+type Watcher = Box<dyn FnMut(&CStr, PathBuf)>;
+
+thread_local!(static WATCHER: RefCell<Option<Watcher>> = const { RefCell::new(None) });
+
+/// Tells `watcher` the name and the file of each call that `work` makes, just before it's made.
+fn watching<T>(watcher: impl FnMut(&CStr, PathBuf) + 'static, work: impl FnOnce() -> T) -> T {
+    WATCHER.set(Some(Box::new(watcher)));
+    let result = work();
+    WATCHER.set(None);
+    result
+}
+
+#[no_mangle]
+extern "C" fn close(file: c_int) -> c_int {
+    pass_on(c"close", file)
+}
+
+fn pass_on(name: &CStr, file: c_int) -> c_int {
+    extern "C" {
+        fn dlsym(library: isize, name: *const c_char) -> *const c_void;
+    }
+    const RTLD_NEXT: isize = -1;
+
+    // The watcher is taken out meanwhile, so that it isn't told of its own calls.
+    if let Ok(Some(mut watcher)) = WATCHER.try_with(RefCell::take) {
+        watcher(name, fs::read_link(format!("/proc/self/fd/{file}")).unwrap());
+        WATCHER.set(Some(watcher));
+    }
+    // Safety: the C library has each function that's stood in for here, with this signature.
+    let real: extern "C" fn(c_int) -> c_int = unsafe { mem::transmute(dlsym(RTLD_NEXT, name.as_ptr())) };
+    real(file)
+}
+
+#[test]
+fn a_file_saved_while_it_is_being_checked_is_not_deleted() {
+    let scratch = Scratch::synced("saved", &["a", "other"]);
+    fs::remove_file(scratch.0.join("left/a")).unwrap();
+    let mut folders = scratch.folders();
+    let planned = plan(&mut folders).unwrap();
+
+    let save = |_: &CStr, path: PathBuf| {
+        if path.ends_with("right/a") {
+            fs::write(path, "saved late").unwrap();
+        }
+    };
+    assert!(watching(save, || folders.perform(&planned.actions[0])).is_err());
+    assert_eq!(scratch.read("right/a"), "saved late");
+}
