@@ -6,7 +6,7 @@ mod scratch;
 
 use scratch::Scratch;
 use std::ffi::{c_char, c_int, c_void, CStr};
-use std::{cell::RefCell, fs, mem, path::PathBuf};
+use std::{cell::RefCell, fs, mem, path::Path, path::PathBuf, time::SystemTime};
 use stet_foldersync::plan;
 
 type Watcher = Box<dyn FnMut(&CStr, PathBuf)>;
@@ -56,4 +56,42 @@ fn a_file_saved_while_it_is_being_checked_is_not_deleted() {
     };
     assert!(watching(save, || folders.perform(&planned.actions[0])).is_err());
     assert_eq!(scratch.read("right/a"), "saved late");
+}
+
+#[test]
+fn no_way_of_saving_during_the_check_is_lost_to_a_deletion_or_an_overwrite() {
+    // What's saved is as long as what was agreed, and may even have the same date.
+    fn write_dated(path: &Path, contents: &str) {
+        fs::write(path, contents).unwrap();
+        fs::File::open(path).unwrap().set_modified(SystemTime::UNIX_EPOCH).unwrap();
+    }
+    let in_place: fn(&Path) = |path| fs::write(path, "edited").unwrap();
+    let by_renaming: fn(&Path) = |path| {
+        write_dated(&path.with_extension("new"), "edited");
+        fs::rename(path.with_extension("new"), path).unwrap();
+    };
+
+    for save in [in_place, by_renaming] {
+        for (changed, saved) in [("left/a", "right/a"), ("right/a", "left/a")] {
+            for is_deleted in [false, true] {
+                let scratch = Scratch::synced("saving", &["a", "other"]);
+                write_dated(&scratch.0.join(saved), "agreed");
+                scratch.write(changed, "new");
+                if is_deleted {
+                    fs::remove_file(scratch.0.join(changed)).unwrap();
+                }
+                let mut folders = scratch.folders();
+                let planned = plan(&mut folders).unwrap();
+
+                let watcher = move |_: &CStr, path: PathBuf| {
+                    if path.ends_with(saved) {
+                        save(&path);
+                    }
+                };
+                let action = &planned.actions[0];
+                assert!(watching(watcher, || folders.perform(action)).is_err(), "{action}");
+                assert_eq!(scratch.read(saved), "edited");
+            }
+        }
+    }
 }
