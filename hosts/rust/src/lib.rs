@@ -198,8 +198,12 @@ fn sync_parent(path: &Path) -> io::Result<()> {
 }
 
 fn read_version(path: &Path, version: &[u8]) -> io::Result<Vec<u8>> {
+    // Reading and hashing a large file takes seconds, and it may be saved again meanwhile.
+    let stamp =
+        || fs::symlink_metadata(path).map(|it| (it.ino(), it.len(), it.modified().ok(), it.ctime(), it.ctime_nsec()));
+    let before = stamp()?;
     let contents = read_plain_file(path)?;
-    if fingerprint(&contents)? != version {
+    if fingerprint(&contents)? != version || stamp()? != before {
         return Err(io::Error::other("it has changed since it was listed"));
     }
     Ok(contents)
