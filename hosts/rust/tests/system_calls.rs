@@ -6,7 +6,7 @@ mod scratch;
 
 use scratch::Scratch;
 use std::ffi::{c_char, c_int, c_void, CStr};
-use std::{cell::RefCell, fs, mem, path::Path, path::PathBuf, time::SystemTime};
+use std::{cell::RefCell, fs, mem, path::Path, path::PathBuf, sync::mpsc, time::SystemTime};
 use stet_foldersync::plan;
 
 type Watcher = Box<dyn FnMut(&CStr, PathBuf)>;
@@ -24,6 +24,11 @@ fn watching<T>(watcher: impl FnMut(&CStr, PathBuf) + 'static, work: impl FnOnce(
 #[no_mangle]
 extern "C" fn close(file: c_int) -> c_int {
     pass_on(c"close", file)
+}
+
+#[no_mangle]
+extern "C" fn fsync(file: c_int) -> c_int {
+    pass_on(c"fsync", file)
 }
 
 fn pass_on(name: &CStr, file: c_int) -> c_int {
@@ -94,4 +99,18 @@ fn no_way_of_saving_during_the_check_is_lost_to_a_deletion_or_an_overwrite() {
             }
         }
     }
+}
+
+#[test]
+fn a_copy_that_was_made_by_hand_is_on_the_disk_once_it_is_recorded() {
+    let scratch = Scratch::synced("by_hand", &[]);
+    scratch.write("left/a", "same");
+    scratch.write("right/a", "same");
+    let mut folders = scratch.folders();
+    let planned = plan(&mut folders).unwrap();
+
+    let (sender, calls) = mpsc::channel();
+    let watcher = move |name: &CStr, path| sender.send((name == c"fsync", path)).unwrap();
+    watching(watcher, || folders.perform(&planned.actions[0])).unwrap();
+    assert!(calls.iter().any(|(is_sync, path)| is_sync && path.ends_with("right/a")));
 }
