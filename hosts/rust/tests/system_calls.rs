@@ -6,7 +6,7 @@ mod scratch;
 
 use scratch::Scratch;
 use std::ffi::{c_char, c_int, c_void, CStr};
-use std::{cell::RefCell, fs, mem, path::Path, path::PathBuf, sync::mpsc, time::SystemTime};
+use std::{cell::RefCell, fs, mem, path::Path, path::PathBuf, rc::Rc, sync::mpsc, time::SystemTime};
 use stet_foldersync::plan;
 
 type Watcher = Box<dyn FnMut(&CStr, PathBuf)>;
@@ -113,4 +113,43 @@ fn a_copy_that_was_made_by_hand_is_on_the_disk_once_it_is_recorded() {
     let watcher = move |name: &CStr, path| sender.send((name == c"fsync", path)).unwrap();
     watching(watcher, || folders.perform(&planned.actions[0])).unwrap();
     assert!(calls.iter().any(|(is_sync, path)| is_sync && path.ends_with("right/a")));
+}
+
+/// A power cut keeps only what was synced: a file's contents by syncing it, and its name by syncing its folder.
+#[test]
+fn at_every_step_both_sides_are_durable_before_the_record_changes_and_then_the_record_is() {
+    let agreed = ["edited", "gone/deep/x", "both_deleted", "becomes_file/x", "becomes_folder"];
+    let scratch = Rc::new(Scratch::synced("durable", &agreed));
+    for path in ["left/gone", "right/becomes_file"] {
+        fs::remove_dir_all(scratch.0.join(path)).unwrap();
+    }
+    for path in ["left/both_deleted", "right/both_deleted", "left/becomes_folder"] {
+        fs::remove_file(scratch.0.join(path)).unwrap();
+    }
+    for path in ["right/edited", "right/becomes_file", "left/becomes_folder/x", "left/same/x", "right/same/x"] {
+        scratch.write(path, "new");
+    }
+
+    let mut folders = scratch.folders();
+    for action in plan(&mut folders).unwrap().actions {
+        let old_record = scratch.snapshot("record");
+        let (watched, (sender, syncs)) = (scratch.clone(), mpsc::channel());
+        let watcher = move |name: &CStr, path| {
+            if name == c"fsync" {
+                sender.send((path, ["left", "right", "record"].map(|root| watched.snapshot(root)))).unwrap();
+            }
+        };
+        watching(watcher, || folders.perform(&action)).unwrap();
+
+        let syncs = Vec::from_iter(syncs);
+        let [left, right, new_record] = ["left", "right", "record"].map(|root| scratch.snapshot(root));
+        for (root, record) in [("left", &old_record), ("right", &old_record), ("record", &new_record)] {
+            let item = scratch.0.canonicalize().unwrap().join(root).join(action.path.join("/"));
+            let folder = item.ancestors().skip(1).find(|above| above.is_dir()).unwrap();
+            for needed in [&item, folder].into_iter().filter(|path| path.exists()) {
+                let wanted = (needed.to_owned(), [left.clone(), right.clone(), record.clone()]);
+                assert!(syncs.contains(&wanted), "{action}: {needed:?} wasn't synced at the right time");
+            }
+        }
+    }
 }
