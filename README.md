@@ -63,7 +63,7 @@ fn main() -> Result<(), BoxError> {
 **Doing the actions**
 - Do them in order, and stop at the first that fails. You can plan again from there.
 - Each `Step` says what it expects to find. Check that just before you act, since a side can change after it was listed, and never delete a folder recursively.
-- Each `Step` also says how the record changes. Make the side's change durable first, or after a power cut a lost copy would look like a deletion.
+- Each `Step` also says how the record changes. First make what both sides have at that path durable, even if you didn't write it, or after a power cut a lost copy would look like a deletion. Then make the record durable too.
 
 **Conflicts.** Nothing at or inside a conflict's path is touched. A person settles one by making the two sides the same, or by renaming one of the items. To keep something that the other side deleted, take it out of the record, and it's copied back as new.
 

@@ -114,44 +114,23 @@ impl Folders {
     /// Changes a side, and then the record.
     pub fn perform(&self, action: &Action) -> io::Result<()> {
         let (left, right) = (self.left.locate(&action.path)?, self.right.locate(&action.path)?);
-        let on = |side: &Side| if *side == Side::Left { &left } else { &right };
         let record = self.record.locate(&action.path)?;
         self.mark_record()?;
-        match &action.step {
-            Step::CopyFile { to, version, replacing } => {
-                let from = if *to == Side::Left { Side::Right } else { Side::Left };
-                copy(on(&from), version, on(to), replacing.as_deref())?;
-                sync_parent(on(to))?;
-                forget(&record)?;
-                fs::write(record, version)
-            }
-            Step::MakeFolder { on: side } => {
-                fs::create_dir(on(side))?;
-                sync_parent(on(side))?;
-                fs::create_dir(record)
-            }
-            Step::DeleteFile { on: side, version } => {
-                read_version(on(side), version)?;
-                fs::remove_file(on(side))?;
-                sync_parent(on(side))?;
-                forget(&record)
-            }
-            Step::DeleteFolder { on: side } => {
-                fs::remove_dir(on(side))?; // This fails if something has arrived since the listing.
-                sync_parent(on(side))?;
-                forget(&record)
-            }
-            Step::RecordFile { version } => forget(&record).and_then(|()| fs::write(&record, version)),
-            Step::RecordFolder => forget(&record).and_then(|()| fs::create_dir(&record)),
-            Step::Forget => forget(&record),
-        }
+        change_side(&action.step, &left, &right)?;
+
+        // If a power cut kept the record but lost what either side has here, whoever wrote it,
+        // the next plan would take that loss for a change, and carry it to the other side.
+        make_durable(&left)?;
+        make_durable(&right)?;
+        change_record(&action.step, &record)?;
+        make_durable(&record)
     }
 
     fn mark_record(&self) -> io::Result<()> {
         let marker = self.record.locate(&[MARKER.into()])?;
         if !marker.is_file() {
             File::create(&marker)?;
-            sync_parent(&marker)?;
+            make_durable(&marker)?;
         }
         Ok(())
     }
@@ -174,6 +153,29 @@ fn about(path: &Path, problem: impl Display) -> io::Error {
     io::Error::other(format!("{}: {problem}", path.display()))
 }
 
+fn change_side(step: &Step, left: &Path, right: &Path) -> io::Result<()> {
+    let on = |side: &Side| if *side == Side::Left { left } else { right };
+    let across_from = |side: &Side| if *side == Side::Left { right } else { left };
+    match step {
+        Step::CopyFile { to, version, replacing } => copy(across_from(to), version, on(to), replacing.as_deref()),
+        Step::MakeFolder { on: side } => fs::create_dir(on(side)),
+        Step::DeleteFile { on: side, version } => {
+            read_version(on(side), version).and_then(|_| fs::remove_file(on(side)))
+        }
+        Step::DeleteFolder { on: side } => fs::remove_dir(on(side)), // This fails if something has arrived in it.
+        Step::RecordFile { .. } | Step::RecordFolder | Step::Forget => Ok(()),
+    }
+}
+
+fn change_record(step: &Step, record: &Path) -> io::Result<()> {
+    ignore_missing(if record.is_dir() { fs::remove_dir_all(record) } else { fs::remove_file(record) })?;
+    match step {
+        Step::CopyFile { version, .. } | Step::RecordFile { version } => fs::write(record, version),
+        Step::MakeFolder { .. } | Step::RecordFolder => fs::create_dir(record),
+        Step::DeleteFile { .. } | Step::DeleteFolder { .. } | Step::Forget => Ok(()),
+    }
+}
+
 /// Writes a draft beside the target first, so that the target never holds half a file.
 fn copy(source: &Path, version: &[u8], target: &Path, replacing: Option<&[u8]>) -> io::Result<()> {
     let contents = read_version(source, version)?;
@@ -191,10 +193,14 @@ fn copy(source: &Path, version: &[u8], target: &Path, replacing: Option<&[u8]>) 
     finish().and(ignore_missing(fs::remove_file(&draft)))
 }
 
-/// If a power cut kept the record but lost the new name, the next plan would delete the original.
-/// If it lost a deletion, the next plan would copy the deleted item back.
-fn sync_parent(path: &Path) -> io::Result<()> {
-    File::open(path.parent().expect("an action's path is inside a root"))?.sync_all()
+/// Syncs any item that's at the path, and the folder that says whether there is one.
+fn make_durable(path: &Path) -> io::Result<()> {
+    let item = (path.is_file() || path.is_dir()).then_some(path);
+    let folder = path.ancestors().skip(1).find(|above| above.is_dir());
+    item.into_iter().chain(folder).try_for_each(|path| match File::open(path)?.sync_all() {
+        Err(error) if error.kind() == io::ErrorKind::InvalidInput => Ok(()), // A read-only disk may have no fsync.
+        other => other,
+    })
 }
 
 fn read_version(path: &Path, version: &[u8]) -> io::Result<Vec<u8>> {
@@ -218,10 +224,6 @@ fn read_plain_file(path: &Path) -> io::Result<Vec<u8>> {
 
 fn fingerprint(contents: &[u8]) -> io::Result<Vec<u8>> {
     file_fingerprint(contents).map_err(io::Error::other)
-}
-
-fn forget(record: &Path) -> io::Result<()> {
-    ignore_missing(if record.is_dir() { fs::remove_dir_all(record) } else { fs::remove_file(record) })
 }
 
 fn ignore_missing(result: io::Result<()>) -> io::Result<()> {
