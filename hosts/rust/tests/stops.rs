@@ -3,7 +3,7 @@
 mod scratch;
 
 use scratch::Scratch;
-use std::process::Command;
+use std::{fs, process::Command};
 
 /// Syncs from a shell, after these commands. It returns no exit code if the tool was killed.
 fn sync_after(scratch: &Scratch, setup: &str) -> Option<i32> {
@@ -24,4 +24,44 @@ fn half_a_copy_from_a_run_that_was_killed_is_not_synced() {
     assert_eq!(Vec::from_iter(scratch.snapshot("left").keys()), Vec::from_iter(before.keys()));
     assert_eq!(code, 1);
     assert!(report.starts_with("copy \"big\" to the right\nconflict: \".dirsync-"), "{report}");
+}
+
+fn changed(test: &str) -> Scratch {
+    let scratch = Scratch::synced(test, &["d/edited"]);
+    for (path, size) in [("left/new", 700), ("right/d/edited", 3000), ("left/e/new", 10_000)] {
+        scratch.write(path, &"x".repeat(size));
+    }
+    scratch
+}
+
+#[test]
+fn wherever_a_kill_or_a_full_disk_stops_a_write_the_next_run_ends_the_same() {
+    let expected = changed("unstopped");
+    assert_eq!(expected.sync().0, 0);
+
+    for (signal, code, leftovers) in [("-", None, 1), ("''", Some(2), 0)] {
+        for blocks in 0..10 {
+            let scratch = changed("stopped");
+            assert_eq!(sync_after(&scratch, &format!("trap {signal} XFSZ; ulimit -f {blocks}")), code);
+            let (_, report) = scratch.sync();
+
+            // All that's extra is what was reported, and the person can just delete that.
+            let mut extra = scratch.snapshot("");
+            let wanted = expected.snapshot("");
+            extra.retain(|path, _| !wanted.contains_key(path));
+            assert_eq!((extra.len(), report.matches("conflict:").count()), (leftovers, leftovers), "{report}");
+            extra.keys().for_each(|path| fs::remove_file(scratch.0.join(path)).unwrap());
+            assert_eq!(scratch.snapshot(""), wanted);
+            assert_eq!(scratch.sync(), (0, String::new()));
+        }
+    }
+}
+
+/// In a container, each run may get the same process id.
+#[test]
+fn a_draft_from_a_run_with_the_same_process_id_is_not_in_the_way() {
+    let scratch = Scratch::synced("same_id", &[]);
+    scratch.write("left/a", "new");
+    assert_eq!(sync_after(&scratch, "touch right/.dirsync-$$ right/.dirsync-$$-0"), Some(1));
+    assert_eq!(scratch.read("right/a"), "new");
 }
