@@ -9,6 +9,9 @@ use std::os::unix::fs::MetadataExt;
 use std::path::{Path, PathBuf};
 use stet_foldersync::{file_fingerprint, stet::BoxError, Action, Entry, Item, Listing, Side, Step, Tree, Trees};
 
+/// Names that begin with this are the tool's own, and are never synced.
+const RESERVED: &str = ".dirsync-";
+
 /// An empty file at the top of every record. Whatever else is in a record may be deleted unchecked.
 const MARKER: &str = ".dirsync-record";
 
@@ -81,8 +84,8 @@ fn describe(tree: Tree, entry: &DirEntry) -> Entry {
 fn examine(tree: Tree, entry: &DirEntry) -> io::Result<Item> {
     if entry.file_name().to_str().is_none() {
         Err(io::Error::other("its name isn't UTF-8"))
-    } else if entry.file_name() == MARKER {
-        Err(io::Error::other("this tool keeps that name for itself"))
+    } else if tree != Tree::Agreed && entry.file_name().to_string_lossy().starts_with(RESERVED) {
+        Err(io::Error::other("this tool keeps such names for itself; if a stopped run left it, delete it"))
     } else if entry.file_type()?.is_dir() {
         // This tool keeps no index, so it has no fingerprints for folders, and none is skipped.
         Ok(Item::Folder(None))
@@ -179,7 +182,8 @@ fn change_record(step: &Step, record: &Path) -> io::Result<()> {
 /// Writes a draft beside the target first, so that the target never holds half a file.
 fn copy(source: &Path, version: &[u8], target: &Path, replacing: Option<&[u8]>) -> io::Result<()> {
     let contents = read_version(source, version)?;
-    let draft = target.with_file_name(format!(".dirsync-{}", std::process::id()));
+    let mut drafts = (0..).map(|n| target.with_file_name(format!("{RESERVED}{}-{n}", std::process::id())));
+    let draft = drafts.find(|draft| draft.symlink_metadata().is_err()).expect("the names don't run out");
     let mut file = File::create_new(&draft)?;
     let mut finish = || {
         file.set_permissions(fs::metadata(source)?.permissions())?;
