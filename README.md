@@ -25,6 +25,7 @@ Without `--apply` it only prints the plan. It exits with 1 if there are conflict
 - The record's folder has to start empty. The tool puts `.dirsync-record` in it, and refuses any other folder in that place. If a record of yours lacks that file, make an empty one.
 - A side that's empty, when the record isn't, is taken for a disk that isn't mounted, and nothing is done. If you did empty it, put any file in it.
 - Names that begin with `.dirsync-` are reported, and never synced. A run that's killed can leave half a copy under such a name, which you can delete.
+- A copy belongs to whoever runs the tool. It has its source's permissions, without setuid or setgid, and gives others no more than the file that it replaces did. A change of permissions alone isn't synced.
 
 ## Call it
 Add `stet_foldersync = { path = "dist/rust" }` to your dependencies, and implement `Trees`:

@@ -3,9 +3,9 @@
 //! The record is a third folder with the same names, where each file holds just its fingerprint.
 
 use std::fmt::Display;
-use std::fs::{self, DirEntry, File};
+use std::fs::{self, DirBuilder, DirEntry, File, Permissions};
 use std::io::{self, Write};
-use std::os::unix::fs::MetadataExt;
+use std::os::unix::fs::{DirBuilderExt, MetadataExt, OpenOptionsExt, PermissionsExt};
 use std::path::{Path, PathBuf};
 use stet_foldersync::{file_fingerprint, stet::BoxError, Action, Entry, Item, Listing, Side, Step, Tree, Trees};
 
@@ -14,6 +14,9 @@ const RESERVED: &str = ".dirsync-";
 
 /// An empty file at the top of every record. Whatever else is in a record may be deleted unchecked.
 const MARKER: &str = ".dirsync-record";
+
+/// The permission bits that are about an item's owner.
+const OWNER: u32 = 0o700;
 
 pub struct Folders {
     left: Root,
@@ -161,7 +164,7 @@ fn change_side(step: &Step, left: &Path, right: &Path) -> io::Result<()> {
     let across_from = |side: &Side| if *side == Side::Left { right } else { left };
     match step {
         Step::CopyFile { to, version, replacing } => copy(across_from(to), version, on(to), replacing.as_deref()),
-        Step::MakeFolder { on: side } => fs::create_dir(on(side)),
+        Step::MakeFolder { on: side } => DirBuilder::new().mode(OWNER | access_to(across_from(side))?).create(on(side)),
         Step::DeleteFile { on: side, version } => {
             read_version(on(side), version).and_then(|_| fs::remove_file(on(side)))
         }
@@ -184,9 +187,11 @@ fn copy(source: &Path, version: &[u8], target: &Path, replacing: Option<&[u8]>) 
     let contents = read_version(source, version)?;
     let mut drafts = (0..).map(|n| target.with_file_name(format!("{RESERVED}{}-{n}", std::process::id())));
     let draft = drafts.find(|draft| draft.symlink_metadata().is_err()).expect("the names don't run out");
-    let mut file = File::create_new(&draft)?;
-    let mut finish = || {
-        file.set_permissions(fs::metadata(source)?.permissions())?;
+    let allowed = if replacing.is_some() { OWNER | access_to(target)? } else { !0 };
+    let permissions = Permissions::from_mode(access_to(source)? & allowed);
+    let mut file = File::options().write(true).create_new(true).mode(OWNER).open(&draft)?;
+    let finish = || {
+        file.set_permissions(permissions)?;
         file.write_all(&contents)?;
         file.sync_all()?;
         match replacing {
@@ -195,6 +200,11 @@ fn copy(source: &Path, version: &[u8], target: &Path, replacing: Option<&[u8]>) 
         }
     };
     finish().and(ignore_missing(fs::remove_file(&draft)))
+}
+
+/// Who may read, write and run it. Setuid and setgid are left out, since a copy may have another owner.
+fn access_to(path: &Path) -> io::Result<u32> {
+    Ok(fs::metadata(path)?.mode() & 0o777)
 }
 
 /// Syncs any item that's at the path, and the folder that says whether there is one.
