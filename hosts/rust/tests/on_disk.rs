@@ -211,3 +211,14 @@ fn no_listing_or_step_goes_through_a_link_in_any_tree() {
         }
     }
 }
+
+#[test]
+fn two_names_in_latin_1_dont_hold_up_the_rest() {
+    let scratch = Scratch::synced("latin_1", &[]);
+    for name in [&b"caf\xe8"[..], b"caf\xe9", b"plain"] {
+        fs::write(scratch.0.join("left").join(OsStr::from_bytes(name)), "").unwrap();
+    }
+    let report = "copy \"plain\" to the right\n\
+                  conflict: \"caf\u{fffd}\" can't be synced on the left (its name isn't UTF-8)\n";
+    assert_eq!(scratch.sync(), (1, report.into()));
+}
