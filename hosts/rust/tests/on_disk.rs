@@ -4,7 +4,7 @@ mod scratch;
 
 use scratch::{Scratch, TREES};
 use std::os::unix::{ffi::OsStrExt, fs::symlink};
-use std::{ffi::OsStr, fs};
+use std::{ffi::OsStr, fs, path::Path};
 use stet_foldersync::{plan, stet::BoxError, Listing, Reason, Tree, Trees};
 
 #[test]
@@ -221,4 +221,24 @@ fn two_names_in_latin_1_dont_hold_up_the_rest() {
     let report = "copy \"plain\" to the right\n\
                   conflict: \"caf\u{fffd}\" can't be synced on the left (its name isn't UTF-8)\n";
     assert_eq!(scratch.sync(), (1, report.into()));
+}
+
+#[test]
+fn any_mix_of_names_that_print_alike_is_reported_and_left_while_the_rest_syncs() {
+    let names = [&b"x\xfe"[..], b"x\xff", "x\u{fffd}".as_bytes()].map(OsStr::from_bytes);
+    let paths = ["left", "right"].map(|root| names.map(|name| Path::new(root).join(name))).concat();
+    for mix in 0..1 << paths.len() {
+        let chosen = Vec::from_iter((0..paths.len()).filter(|at| mix >> at & 1 == 1).map(|at| &paths[at]));
+        if chosen.iter().all(|path| path.to_str().is_some()) {
+            continue;
+        }
+        let scratch = Scratch::synced("alike", &["plain"]);
+        chosen.iter().for_each(|path| fs::write(scratch.0.join(path), "odd").unwrap());
+        scratch.write("left/plain", "new");
+
+        let (code, report) = scratch.sync();
+        let start = "overwrite \"plain\" on the right\nconflict: \"x\u{fffd}\" can't be synced ";
+        assert!(code == 1 && report.starts_with(start) && report.lines().count() == 2, "{chosen:?}: {report}");
+        assert!(paths.iter().all(|path| scratch.0.join(path).exists() == chosen.contains(&path)));
+    }
 }
