@@ -60,7 +60,7 @@ fn main() -> Result<(), BoxError> {
 - A name that you leave out counts as deleted. So return `Listing::Failed` if you can't list all of a folder, or if its disk isn't mounted. Give `Item::Unreadable` for a single entry that you can't read or don't sync. Returning `Err` ends the call with no plan.
 - A file's fingerprint is any bytes that are equal only for equal contents, in all three trees.
 - A folder whose fingerprint is the same in all three trees is skipped. Make it with `folder_fingerprint`, or give `None` to have the folder listed.
-- Give a name that your system can't use safely, such as `a\b` or `C:` on Windows, as `Item::Unreadable`, from whichever side it comes.
+- Give a name that your system can't use safely, such as `a\b` or `C:` on Windows, as `Item::Unreadable`, from whichever side it comes. Do the same with a name that isn't UTF-8, and if several turn into the same text, give just one entry for them.
 
 **Doing the actions**
 - Do them in order, and stop at the first that fails. You can plan again from there.

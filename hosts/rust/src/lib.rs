@@ -2,6 +2,7 @@
 //!
 //! The record is a third folder with the same names, where each file holds just its fingerprint.
 
+use std::collections::BTreeSet;
 use std::fmt::Display;
 use std::fs::{self, DirBuilder, DirEntry, File, Permissions};
 use std::io::{self, Write};
@@ -74,20 +75,24 @@ fn listing(tree: Tree, opened: io::Result<impl Iterator<Item = io::Result<DirEnt
         Err(error) => return Listing::Failed(error.to_string()),
     };
     found.retain(|entry| tree != Tree::Agreed || entry.file_name() != MARKER);
-    Listing::Entries(found.iter().map(|entry| describe(tree, entry)).collect())
+
+    // Several names can turn into the same text if any isn't UTF-8. One entry stands for them all,
+    // since a name that came twice would fail the listing.
+    let name_of = |entry: &DirEntry| entry.file_name().to_string_lossy().into_owned();
+    let garbled = BTreeSet::from_iter(found.iter().filter(|entry| entry.file_name().to_str().is_none()).map(name_of));
+    found.retain(|entry| !garbled.contains(&name_of(entry)));
+
+    let items = found.iter().map(|entry| (name_of(entry), examine(tree, entry)));
+    let refused = garbled.into_iter().map(|name| (name, Err(io::Error::other("its name isn't UTF-8"))));
+    Listing::Entries(items.chain(refused).map(|(name, item)| describe(name, item)).collect())
 }
 
-fn describe(tree: Tree, entry: &DirEntry) -> Entry {
-    Entry {
-        name: entry.file_name().to_string_lossy().into_owned(),
-        item: examine(tree, entry).unwrap_or_else(|error| Item::Unreadable(error.to_string())),
-    }
+fn describe(name: String, item: io::Result<Item>) -> Entry {
+    Entry { name, item: item.unwrap_or_else(|error| Item::Unreadable(error.to_string())) }
 }
 
 fn examine(tree: Tree, entry: &DirEntry) -> io::Result<Item> {
-    if entry.file_name().to_str().is_none() {
-        Err(io::Error::other("its name isn't UTF-8"))
-    } else if tree != Tree::Agreed && entry.file_name().to_string_lossy().starts_with(RESERVED) {
+    if tree != Tree::Agreed && entry.file_name().to_string_lossy().starts_with(RESERVED) {
         Err(io::Error::other("this tool keeps such names for itself; if a stopped run left it, delete it"))
     } else if entry.file_type()?.is_dir() {
         // This tool keeps no index, so it has no fingerprints for folders, and none is skipped.
