@@ -65,3 +65,15 @@ fn a_draft_from_a_run_with_the_same_process_id_is_not_in_the_way() {
     assert_eq!(sync_after(&scratch, "touch right/.dirsync-$$ right/.dirsync-$$-0"), Some(1));
     assert_eq!(scratch.read("right/a"), "new");
 }
+
+#[test]
+#[cfg(target_os = "linux")]
+fn a_report_that_cant_be_written_is_an_error_like_any_other() {
+    for setup in ["exec >/dev/full", "exec >/dev/full 2>&1"] {
+        for new in ["left/action", "left/.dirsync-conflict"] {
+            let scratch = Scratch::synced("no_report", &[]);
+            scratch.write(new, "new");
+            assert_eq!(sync_after(&scratch, setup), Some(2), "{setup}: {new}");
+        }
+    }
+}
