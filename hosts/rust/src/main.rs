@@ -1,11 +1,12 @@
 //! A small sync tool. It does all the disk access, and leaves every decision to the library.
 
 use dirsync::Folders;
+use std::io::{self, Write};
 use std::{env, error::Error, process::ExitCode};
 
 fn main() -> ExitCode {
     run().unwrap_or_else(|error| {
-        eprintln!("dirsync: {error}");
+        let _ = writeln!(io::stderr(), "dirsync: {error}"); // If this fails, the code still tells.
         ExitCode::from(2)
     })
 }
@@ -24,10 +25,10 @@ fn run() -> Result<ExitCode, Box<dyn Error>> {
         if should_apply {
             folders.perform(action).map_err(|error| format!("couldn't {action}: {error}"))?;
         }
-        println!("{action}");
+        writeln!(io::stdout(), "{action}")?;
     }
     for conflict in &plan.conflicts {
-        println!("conflict: {conflict}");
+        writeln!(io::stdout(), "conflict: {conflict}")?;
     }
     Ok(ExitCode::from(u8::from(!plan.conflicts.is_empty())))
 }
