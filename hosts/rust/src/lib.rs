@@ -33,7 +33,8 @@ struct Root {
 
 impl Root {
     fn open(path: PathBuf) -> io::Result<Self> {
-        Ok(Root { opened: File::open(&path).map_err(|error| about(&path, error))?, path })
+        // With the dot only a folder opens. A named pipe would otherwise wait for a writer.
+        Ok(Root { opened: File::open(path.join(".")).map_err(|error| about(&path, error))?, path })
     }
 
     /// Every path comes from here, so that none leads out of the tree that was listed.

@@ -3,7 +3,7 @@
 mod scratch;
 
 use scratch::Scratch;
-use std::fs;
+use std::{fs, process::Command};
 use stet_foldersync::plan;
 
 #[test]
@@ -37,6 +37,16 @@ fn whichever_folders_are_given_only_a_record_is_treated_as_one() {
             assert_eq!(scratch.run(&[left, right, record, "--apply"]).0, 2, "{left} {right} {record}");
         }
         assert_eq!(scratch.snapshot(""), before, "{left} {right} {record}");
+    }
+}
+
+#[test]
+fn a_file_or_a_pipe_is_refused_as_a_side() {
+    let scratch = Scratch::synced("not_a_folder", &["a"]);
+    scratch.write("file", "");
+    assert!(Command::new("mkfifo").arg(scratch.0.join("pipe")).status().unwrap().success());
+    for side in ["file", "pipe"] {
+        assert_eq!(scratch.run(&["left", side, "record", "--apply"]).0, 2);
     }
 }
 
