@@ -6,6 +6,7 @@ The spec is a short brief. These are the choices that its owner is likeliest to 
 - **Should part of a deleted folder go, if something else in it has changed?** Here none of it does. The whole folder waits for a person.
 - **Is a rename that changes only letter case a clash?** Not here, if the other side left the old name alone: the old name is deleted, and then the new one is made.
 - **Should two sides that both tell letter case apart be free to copy `a` beside `A`?** Here that's always a conflict, since the library can't see what a disk does. Once a person has put both names on both sides, they sync as usual.
+- **Should the Turkish `ı` clash with `I`?** Here it doesn't, so `ışık` is copied beside `IŞIK`. It's the one letter that Unicode's match keeps apart from its capital. On a disk that joins them, only the tool's check that nothing is in the way stops the copy. Joining them here would also make `kır` clash with `kir`.
 - **Should a stop halfway through replacing a file with a folder, or the reverse, ever need a person?** Here it does if another spelling of the name is in that folder. The old item is gone and forgotten, so the next plan sees a new name, and reports a case clash. Nothing is lost. To avoid that, a tool would have to do both steps as one.
 - **Should a root that lists as empty be believed?** Here it is, and everything unchanged on the other side is deleted. The tool has to report an unmounted disk as a failed listing.
 
@@ -13,7 +14,7 @@ The spec is a short brief. These are the choices that its owner is likeliest to 
 1. A folder that couldn't be listed is never treated as empty.
 2. Nothing that I changed since the last agreement is overwritten or deleted, even deep inside a folder that the other side deleted. A deletion is a change too, so what I deleted isn't copied back.
 3. Swapping the two sides gives exactly the mirrored plan.
-4. A copy never lands on another file whose name differs only in letter case.
+4. A copy never lands on another file whose name differs only in letter case, but for `ı` in the open questions.
 5. The actions work in the order given, and I can stop after any of them and plan again. That ends as the whole plan would have, but for the one stop in the open questions, which leaves a case clash.
 6. No difference is passed over: once the actions are done, the sides and the record agree everywhere but at the conflicts.
 

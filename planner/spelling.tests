@@ -21,3 +21,17 @@ test "names clash if they differ only in case, or in how an accent is encoded" {
 test "other names don't clash" {
   expect rival("resume", ["resume", "résumé", "resume ", "resume2"]) is none
 }
+
+// Whether the dotless i should clash with I is an open question in NOTES.md.
+test "every letter clashes with its capital and its small form, but for the dotless i" {
+  var missed = List<Text>()
+  for code in 0..=0x1ffff {  // No later plane has letters with case.
+    char = Char.of(u32(code)) else continue
+    name = "{char}"
+    for other in [unicode.upper(name), unicode.lower(name)] {
+      if other != name and rival(name, [name, other]) is none { missed.push(name) }
+    }
+  }
+
+  expect missed == ["\u{131}"]
+}
