@@ -59,7 +59,7 @@ fn main() -> Result<(), BoxError> {
 **Listing**
 - A name that you leave out counts as deleted. So return `Listing::Failed` if you can't list all of a folder, or if its disk isn't mounted. Give `Item::Unreadable` for a single entry that you can't read or don't sync. Returning `Err` ends the call with no plan.
 - A file's fingerprint is any bytes that are equal only for equal contents, in all three trees.
-- A folder whose fingerprint is the same in all three trees is skipped. Make it with `folder_fingerprint`, or give `None` to have the folder listed.
+- A folder whose fingerprint is the same in all three trees is skipped. Make it with `folder_fingerprint`, or give `None` to have the folder listed. If you store these, drop or remake them for every folder above an action's path, in the record as well as on the side.
 - Give a name that your system can't use safely, such as `a\b` or `C:` on Windows, as `Item::Unreadable`, from whichever side it comes. Do the same with a name that isn't UTF-8, and if several turn into the same text, give just one entry for them.
 
 **Doing the actions**
@@ -67,7 +67,7 @@ fn main() -> Result<(), BoxError> {
 - Each `Step` says what it expects to find. Check that just before you act, since a side can change after it was listed, and never delete a folder recursively.
 - Each `Step` also says how the record changes. First make what both sides have at that path durable, even if you didn't write it, or after a power cut a lost copy would look like a deletion. Then make the record durable too.
 
-**Conflicts.** Nothing at or inside a conflict's path is touched. A person settles one by making the two sides the same, or by renaming one of the items. To keep something that the other side deleted, take it out of the record, and it's copied back as new.
+**Conflicts.** Nothing at or inside a conflict's path is touched. A person settles one by making the two sides the same, or by renaming one of the items. To keep something that the other side deleted, take it out of the record, and it's copied back as new. An item that's unreadable in the record has to be mended or taken out there.
 
 ## What's proved
 These are proved of `plan`, provided that each listing which succeeds is true. They hold whatever is in a folder that was skipped or couldn't be listed.
@@ -86,7 +86,7 @@ No index or sum in the library's own code can fail.
 The claims are on `plan` in foldersync.stet, and the mirror is in proved.stet. Their words are defined in planner/safety.stet and planner/promises.stet. Most are proved in two steps: the planner gives just the plan that planner/reference.stet describes, and that plan keeps each promise.
 
 **Where the proofs stop**
-- They believe fingerprints. A wrong one on a file can cost that file, and a stale one on a folder can hide a change.
+- They believe fingerprints. A wrong one on a file can cost that file, and a stale one on a folder can hide a change, which a later plan may then undo.
 - They're about trees that hold still while they're listed, and a tool that does just what each `Step` says.
 - They take the planner's word for which names are spellings of one another.
 - They're about calls that return. It isn't proved that a call ends, or how much time or memory it takes.

@@ -16,7 +16,7 @@ pub data Conflict { path: TreePath, reason: Reason }
 
 // One thing for the tool to do at a path. Each step also says what the record has there once the
 // step has worked. A side can change after it was listed, so check that it's still as the step
-// says.
+// says. A step also outdates the fingerprint of every folder above its path, in the record too.
 pub type Step =
   // Copy the other side's file, which is `version`, and record it. It overwrites the file
   // `replacing`, or else there must be nothing in its way.
