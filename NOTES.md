@@ -9,6 +9,8 @@ The spec is a short brief. These are the choices that its owner is likeliest to 
 - **Should the Turkish `ı` clash with `I`?** Here it doesn't, so `ışık` is copied beside `IŞIK`. It's the one letter that Unicode's match keeps apart from its capital. On a disk that joins them, only the tool's check that nothing is in the way stops the copy. Joining them here would also make `kır` clash with `kir`.
 - **Should a stop halfway through replacing a file with a folder, or the reverse, ever need a person?** Here it does if another spelling of the name is in that folder. The old item is gone and forgotten, so the next plan sees a new name, and reports a case clash. Nothing is lost. To avoid that, a tool would have to do both steps as one.
 - **Should a root that lists as empty be believed?** Here it is, and everything unchanged on the other side is deleted. The tool has to report an unmounted disk as a failed listing.
+- **Should the Rust tool make sure that each side is the one that it synced before?** Here it only notices a side that's wholly empty, or is swapped during a run. It takes these for deletions, and carries them over: an unmounted disk inside a side, a mount point with a stray file in it, and a record that's used with another pair of folders. Ruling those out needs a marker on each side and mounted disk, or a question before large deletions.
+- **Should the Rust tool go on after an action fails?** Here it stops, so one that always fails holds up all that come after it, and the conflicts aren't printed.
 
 ## What must always hold
 1. A folder that couldn't be listed is never treated as empty.
