@@ -71,3 +71,93 @@ fn a_record_given_another_side_doesnt_empty_the_first() {
     scratch.write("right/song", "");
     assert!(refusal(&scratch, &[]).contains(" 201 files on the left,"));
 }
+
+/// The ways in which a side can come to lack its files.
+#[derive(Clone, Copy, Debug)]
+enum Loss {
+    EachFile,
+    WholeFolder,
+    FolderBecomesFile,
+    FilesBecomeFolders,
+    FolderRenamed,
+}
+
+/// Each file is in a folder of its own, so that no folder has many, and as many folders may go as files.
+fn files_lost_on(side: &str, count: usize) -> Vec<String> {
+    (0..count).map(|n| format!("lost on {side}/{n}/file")).collect()
+}
+
+fn lose(scratch: &Scratch, side: &str, count: usize, loss: Loss) {
+    let root = scratch.0.join(side);
+    let folder = root.join(format!("lost on {side}"));
+    let mut files = files_lost_on(side, count).into_iter().map(|file| root.join(file));
+    match loss {
+        Loss::EachFile => files.try_for_each(fs::remove_file),
+        Loss::WholeFolder => fs::remove_dir_all(&folder),
+        Loss::FolderBecomesFile => fs::remove_dir_all(&folder).and_then(|_| fs::write(&folder, "new")),
+        Loss::FilesBecomeFolders => {
+            files.try_for_each(|file| fs::remove_file(&file).and_then(|_| fs::create_dir(file)))
+        }
+        Loss::FolderRenamed => fs::rename(&folder, folder.with_extension("renamed")),
+    }
+    .unwrap();
+}
+
+#[test]
+fn however_files_go_missing_a_run_does_all_if_each_side_is_within_the_limit_and_else_nothing() {
+    use Loss::*;
+    for loss in [EachFile, WholeFolder, FolderBecomesFile, FilesBecomeFolders, FolderRenamed] {
+        for (options, limit) in [(&[][..], 25), (&["--allow-deletes", "2"], 2)] {
+            for (on_left, on_right) in [(limit, limit), (limit + 1, 1), (1, limit + 1), (limit + 2, limit + 1)] {
+                // Files that are overwritten, or that both sides deleted, would be over the limit if they counted.
+                let [edited, gone] = ["edited/", "gone "].map(|prefix| numbered(prefix, 3));
+                let lost = [files_lost_on("right", on_left), files_lost_on("left", on_right)].concat();
+                let scratch = synced("any_loss", &[&lost[..], &edited, &gone].concat());
+                lose(&scratch, "right", on_left, loss);
+                lose(&scratch, "left", on_right, loss);
+                edited.iter().for_each(|file| scratch.write(&format!("left/{file}"), "new"));
+                for side in ["left", "right"] {
+                    gone.iter().for_each(|file| fs::remove_file(scratch.0.join(side).join(file)).unwrap());
+                }
+
+                let (_, preview) = scratch.run(&["left", "right", "record"]);
+                let most = on_left.max(on_right);
+                let outcome = if most <= limit {
+                    sync_with(&scratch, options)
+                } else {
+                    let report = refusal(&scratch, options);
+                    for (count, side) in [(on_left, "left"), (on_right, "right")] {
+                        assert_eq!(
+                            report.contains(&format!(" {count} files on the {side}")),
+                            count > limit,
+                            "{report}"
+                        );
+                    }
+                    assert!(report.ends_with(&format!(" --allow-deletes {most}\n")), "{report}");
+                    sync_with(&scratch, &["--allow-deletes", &most.to_string()])
+                };
+                assert_eq!(outcome, (0, preview), "{loss:?} {on_left} {on_right}");
+                assert_eq!(scratch.snapshot("left"), scratch.snapshot("right"));
+            }
+        }
+    }
+}
+
+#[test]
+fn twenty_five_deletions_on_each_side_go_ahead_and_one_more_holds_up_even_an_edit() {
+    for has_one_more in [false, true] {
+        let others = vec!["edited".into(), "one more".into()];
+        let scratch = synced("at_the_limit", &[numbered("folder/", 25), numbered("loose ", 25), others].concat());
+        fs::remove_dir_all(scratch.0.join("left/folder")).unwrap();
+        scratch.write("left/edited", "new");
+        numbered("right/loose ", 25).iter().for_each(|file| fs::remove_file(scratch.0.join(file)).unwrap());
+        if has_one_more {
+            fs::remove_file(scratch.0.join("left/one more")).unwrap();
+            assert!(refusal(&scratch, &[]).contains(" 26 files on the right,"));
+        } else {
+            assert_eq!(scratch.sync().0, 0);
+            assert_eq!([scratch.snapshot("left").len(), scratch.snapshot("right").len()], [2, 2]);
+            assert_eq!(scratch.read("right/edited"), "new");
+        }
+    }
+}
