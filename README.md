@@ -20,13 +20,17 @@ conflict: "README" is new on the left, but some disks can't tell its name from "
 conflict: "readme" is new on the right, but some disks can't tell its name from "README"
 ```
 
-Without `--apply` it only prints the plan. It exits with 1 if there are conflicts, and with 2 on an error. It's a demo for Unix, with these limits:
+Without `--apply` it only prints the plan. It exits with 1 if there are conflicts, and with 2 on an error.
+
+If the plan deletes more than 25 files on a side, `--apply` does nothing at all, and its error gives the side and the count. A wrong folder or an unmounted disk looks just like that. If you meant it, `--apply --allow-deletes N` puts N in place of 25. Each side is counted by itself, and folders and overwritten files don't count. **A smaller mistake still goes through.**
+
+It's a demo for Unix, with these limits:
 
 - It reads each file whole on every run, and is slow on trees that are hundreds of folders deep.
 - The sides' disks need hard links, which FAT and exFAT lack. The record's disk has to hold every name that the sides do.
 - It checks a file just before replacing or deleting it, but takes no lock, so a write in that instant can be lost.
 - The record's folder has to start empty. The tool puts `.dirsync-record` in it, and refuses any other folder in that place. If a record of yours lacks that file, make an empty one. Keep a record for each pair of folders, since with another pair it would cause deletions.
-- A side that's empty, when the record isn't, is taken for a disk that isn't mounted, and nothing is done. If you did empty it, put any file in it. An unmounted disk inside a side isn't noticed, so its files count as deleted.
+- A side that's empty, when the record isn't, is taken for a disk that isn't mounted, and nothing is done, whatever `--allow-deletes` says. If you did empty it, put any file in it. An unmounted disk inside a side isn't noticed, so its files count as deleted.
 - Names that begin with `.dirsync-` are reported, and never synced. A run that's killed can leave half a copy under such a name, which you can delete.
 - A copy belongs to whoever runs the tool. It has its source's permissions, without setuid or setgid, and gives others no more than the file that it replaces did. A change of permissions alone isn't synced.
 
@@ -102,7 +106,7 @@ The tests run on generated histories and on every combination of some small tree
 - Unchanged branches are skipped without changing the plan, and no folder is listed twice.
 - The proofs' conditions are met by the generated trees, so the proofs aren't about nothing.
 - The wording, the fingerprints and the Rust tool. Its listings are made to fail in each tree, by a path that's too long and by a folder that vanishes. An error partway through a folder is faked.
-- The Rust tool's care for files: wrong folders, a side that's swapped for an empty one, links and saves during a run, a kill or a failed write partway through a copy, permissions, and the order of its flushes.
+- The Rust tool's care for files: wrong folders, the limit on deletions, a side that's swapped for an empty one, links and saves during a run, a kill or a failed write partway through a copy, permissions, and the order of its flushes.
 
 Nothing tests the Rust tool under a real power cut or unmount, a refused permission or a disk that ignores letter case.
 

@@ -1,8 +1,14 @@
-//! A small sync tool. It does all the disk access, and leaves every decision to the library.
+//! A small sync tool. It does all the disk access, and leaves the planning to the library.
 
 use dirsync::Folders;
 use std::io::{self, Write};
-use std::{env, error::Error, process::ExitCode};
+use std::{env, error::Error, ffi::OsStr, process::ExitCode};
+use stet_foldersync::{Action, Side, Step};
+
+const USAGE: &str = "usage: dirsync LEFT RIGHT RECORD [--apply [--allow-deletes N]]";
+
+/// How many files a run may delete on each side, unless it's given another number.
+const DELETION_LIMIT: usize = 25;
 
 fn main() -> ExitCode {
     run().unwrap_or_else(|error| {
@@ -13,13 +19,19 @@ fn main() -> ExitCode {
 
 fn run() -> Result<ExitCode, Box<dyn Error>> {
     let args: Vec<_> = env::args_os().skip(1).collect();
-    let (mut folders, should_apply) = match &args[..] {
-        [left, right, record] => (Folders::open(left, right, record)?, false),
-        [left, right, record, flag] if flag == "--apply" => (Folders::open(left, right, record)?, true),
-        _ => return Err("usage: dirsync LEFT RIGHT RECORD [--apply]".into()),
+    let [left, right, record, options @ ..] = &args[..] else { return Err(USAGE.into()) };
+    let (should_apply, limit) = match options {
+        [] => (false, DELETION_LIMIT),
+        [apply] if apply == "--apply" => (true, DELETION_LIMIT),
+        [apply, allow, n] if apply == "--apply" && allow == "--allow-deletes" => (true, whole_number(n).ok_or(USAGE)?),
+        _ => return Err(USAGE.into()),
     };
 
+    let mut folders = Folders::open(left, right, record)?;
     let plan = stet_foldersync::plan(&mut folders)?;
+    if should_apply {
+        check_deletions(&plan.actions, limit)?;
+    }
     for action in &plan.actions {
         // Later actions rely on earlier ones, so the first failure ends the run.
         if should_apply {
@@ -31,4 +43,31 @@ fn run() -> Result<ExitCode, Box<dyn Error>> {
         writeln!(io::stdout(), "conflict: {conflict}")?;
     }
     Ok(ExitCode::from(u8::from(!plan.conflicts.is_empty())))
+}
+
+/// A number that's too large to hold is more than any plan's deletions, and so is the largest that fits.
+fn whole_number(word: &OsStr) -> Option<usize> {
+    let digits = word.to_str().filter(|text| !text.is_empty() && text.bytes().all(|byte| byte.is_ascii_digit()))?;
+    Some(digits.parse().unwrap_or(usize::MAX))
+}
+
+/// No listing can tell a wrong folder or an unmounted disk from real deletions, so many need a person's word.
+fn check_deletions(actions: &[Action], limit: usize) -> Result<(), String> {
+    let (mut excesses, mut needed) = (vec![], limit);
+    for (side, name) in [(Side::Left, "left"), (Side::Right, "right")] {
+        let count = actions.iter().filter(|it| matches!(&it.step, Step::DeleteFile { on, .. } if *on == side)).count();
+        if count > limit {
+            excesses.push(format!("{count} {} on the {name}", if count == 1 { "file" } else { "files" }));
+            needed = needed.max(count);
+        }
+    }
+    if excesses.is_empty() {
+        return Ok(());
+    }
+    Err(format!(
+        "nothing was done, since the plan deletes {}, and a side's limit is {limit}; \
+         check that the folders are the ones you meant and their disks are mounted, \
+         and then go ahead with --apply --allow-deletes {needed}",
+        excesses.join(" and ")
+    ))
 }

@@ -161,3 +161,50 @@ fn twenty_five_deletions_on_each_side_go_ahead_and_one_more_holds_up_even_an_edi
         }
     }
 }
+
+fn with_one_deletion(test: &str) -> Scratch {
+    let scratch = Scratch::synced(test, &["a", "other"]);
+    fs::remove_file(scratch.0.join("left/a")).unwrap();
+    scratch
+}
+
+#[test]
+fn the_limit_can_be_any_whole_number() {
+    let scratch = with_one_deletion("any_number");
+    assert!(refusal(&scratch, &["--allow-deletes", "0"]).contains(" 1 file on the right,"));
+    assert_eq!(sync_with(&scratch, &["--allow-deletes", &"9".repeat(40)]), (0, "delete \"a\" on the right\n".into()));
+    assert_eq!(sync_with(&scratch, &["--allow-deletes", "0"]), (0, String::new()));
+}
+
+#[test]
+fn any_other_use_of_the_option_is_a_usage_error() {
+    let scratch = with_one_deletion("usage");
+    let before = scratch.snapshot("");
+    let bad_numbers = ["-1", "+1", "1.5", "1e3", "many", ""].map(|n| format!("--apply --allow-deletes {n}"));
+    let bad_forms = [
+        "--allow-deletes",
+        "--allow-deletes 1",
+        "--allow-deletes 1 --apply",
+        "--apply --allow-deletes",
+        "--apply --allow-deletes=1",
+        "--apply --allow-deletes 1 --allow-deletes 1",
+    ];
+    for options in bad_numbers.iter().map(String::as_str).chain(bad_forms) {
+        let args = Vec::from_iter(["left", "right", "record"].into_iter().chain(options.split(' ')));
+        let usage = "dirsync: usage: dirsync LEFT RIGHT RECORD [--apply [--allow-deletes N]]\n";
+        assert_eq!(scratch.run(&args), (2, usage.into()), "{options}");
+    }
+    assert_eq!(scratch.snapshot(""), before);
+}
+
+#[test]
+fn a_wholly_empty_side_waits_whatever_the_limit() {
+    let scratch = synced("bare", &numbered("", 26));
+    unmount(&scratch, "left");
+    let before = scratch.snapshot("");
+    for options in [&[][..], &["--allow-deletes", "0"], &["--allow-deletes", "1000"]] {
+        let (code, report) = sync_with(&scratch, options);
+        assert!(code == 1 && report.starts_with("conflict: the root couldn't be listed on the left"), "{report}");
+        assert_eq!(scratch.snapshot(""), before);
+    }
+}
