@@ -3,22 +3,14 @@
 mod scratch;
 
 use scratch::Scratch;
-use std::{fs, process::Command};
-
-/// Syncs from a shell, after these commands. It returns no exit code if the tool was killed.
-fn sync_after(scratch: &Scratch, setup: &str) -> Option<i32> {
-    let script = format!("ulimit -c 0; {setup}; exec \"$0\" left right record --apply");
-    let mut shell = Command::new("sh");
-    shell.args(["-c", &script, env!("CARGO_BIN_EXE_dirsync")]).current_dir(&scratch.0);
-    shell.output().unwrap().status.code()
-}
+use std::fs;
 
 #[test]
 fn half_a_copy_from_a_run_that_was_killed_is_not_synced() {
     let scratch = Scratch::synced("killed", &[]);
     scratch.write("left/big", &"x".repeat(10_000));
     let before = scratch.snapshot("left");
-    assert_eq!(sync_after(&scratch, "ulimit -f 1"), None); // It's killed for writing more than a block.
+    assert_eq!(scratch.sync_after("ulimit -f 1").0, None); // It's killed for writing more than a block.
 
     let (code, report) = scratch.sync();
     assert_eq!(Vec::from_iter(scratch.snapshot("left").keys()), Vec::from_iter(before.keys()));
@@ -42,7 +34,7 @@ fn wherever_a_kill_or_a_full_disk_stops_a_write_the_next_run_ends_the_same() {
     for (signal, code, leftovers) in [("-", None, 1), ("''", Some(2), 0)] {
         for blocks in 0..10 {
             let scratch = changed("stopped");
-            assert_eq!(sync_after(&scratch, &format!("trap {signal} XFSZ; ulimit -f {blocks}")), code);
+            assert_eq!(scratch.sync_after(&format!("trap {signal} XFSZ; ulimit -f {blocks}")).0, code);
             let (_, report) = scratch.sync();
 
             // All that's extra is what was reported, and the person can just delete that.
@@ -62,7 +54,7 @@ fn wherever_a_kill_or_a_full_disk_stops_a_write_the_next_run_ends_the_same() {
 fn a_draft_from_a_run_with_the_same_process_id_is_not_in_the_way() {
     let scratch = Scratch::synced("same_id", &[]);
     scratch.write("left/a", "new");
-    assert_eq!(sync_after(&scratch, "touch right/.dirsync-$$ right/.dirsync-$$-0"), Some(1));
+    assert_eq!(scratch.sync_after("touch right/.dirsync-$$ right/.dirsync-$$-0").0, Some(1));
     assert_eq!(scratch.read("right/a"), "new");
 }
 
@@ -73,7 +65,7 @@ fn a_report_that_cant_be_written_is_an_error_like_any_other() {
         for new in ["left/action", "left/.dirsync-conflict"] {
             let scratch = Scratch::synced("no_report", &[]);
             scratch.write(new, "new");
-            assert_eq!(sync_after(&scratch, setup), Some(2), "{setup}: {new}");
+            assert_eq!(scratch.sync_after(setup).0, Some(2), "{setup}: {new}");
         }
     }
 }
