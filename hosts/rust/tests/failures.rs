@@ -5,6 +5,8 @@
 mod scratch;
 
 use scratch::Scratch;
+use std::{fs, path::Path, process::Command, sync::Once};
+use stet_foldersync::{plan, Action, Side, Step};
 
 #[test]
 fn a_file_that_is_too_large_for_the_disk_doesnt_hold_up_the_rest() {
@@ -20,4 +22,140 @@ fn a_file_that_is_too_large_for_the_disk_doesnt_hold_up_the_rest() {
     assert_eq!(scratch.sync_after("trap '' XFSZ; ulimit -f 1"), (Some(2), printed, errors.into()));
     assert_eq!([scratch.read("right/b.txt"), scratch.read("left/c.txt")], ["left/b.txt", "right/c.txt"]);
     assert_eq!(scratch.run(&["left", "right", "record"]), (1, format!("copy \"a.iso\" to the right\n{conflict}")));
+}
+
+const REFUSED: &str = "Operation not permitted (os error 1)";
+
+/// The shell's command to have the tool fail at these paths.
+fn stick(paths: &[&str]) -> String {
+    const LIBRARY: &str = concat!(env!("CARGO_TARGET_TMPDIR"), "/stuck.so");
+    static BUILD: Once = Once::new();
+    BUILD.call_once(|| {
+        let args = ["-shared", "-fPIC", "tests/stuck.c", "-ldl", "-o", LIBRARY];
+        assert!(Command::new("cc").args(args).status().unwrap().success());
+    });
+    format!("export LD_PRELOAD='{LIBRARY}' STUCK=':{}:'", paths.join(":"))
+}
+
+/// Syncs with one path stuck, which has to cause this one failure and this output.
+fn expect_run(scratch: &Scratch, stuck: &str, failed: &str, printed: &[&str]) {
+    let errors = format!("dirsync: couldn't {failed}: {REFUSED}\n");
+    assert_eq!(scratch.sync_after(&stick(&[stuck])), (Some(2), printed.join("\n") + "\n", errors));
+}
+
+#[test]
+fn what_goes_in_a_folder_that_cant_be_made_waits() {
+    let scratch = Scratch::synced("not_made", &[]);
+    for path in ["left/new/x", "left/new/sub/y", "left/newer/z"] {
+        scratch.write(path, "new");
+    }
+    let printed = [
+        r#"waiting: copy "new/x" to the right"#,
+        r#"waiting: make the folder "new/sub" on the right"#,
+        r#"waiting: copy "new/sub/y" to the right"#,
+        r#"make the folder "newer" on the right"#,
+        r#"copy "newer/z" to the right"#,
+    ];
+    expect_run(&scratch, "right/new", r#"make the folder "new" on the right"#, &printed);
+    assert_eq!(scratch.read("right/newer/z"), "new");
+}
+
+#[test]
+fn a_folder_that_cant_be_emptied_waits_and_so_does_the_file_that_replaces_it() {
+    let scratch = Scratch::synced("not_emptied", &["old/a", "old/b", "old/c"]);
+    fs::remove_dir_all(scratch.0.join("left/old")).unwrap();
+    scratch.write("left/old", "new");
+    let printed = [
+        r#"delete "old/a" on the right"#,
+        r#"delete "old/c" on the right"#,
+        r#"waiting: delete the folder "old" on the right"#,
+        r#"waiting: copy "old" to the right"#,
+    ];
+    expect_run(&scratch, "right/old/b", r#"delete "old/b" on the right"#, &printed);
+    assert_eq!(Vec::from_iter(scratch.snapshot("right").into_keys()), ["old", "old/b"].map(Path::new));
+}
+
+#[test]
+fn a_new_spelling_waits_for_the_old_one_to_go() {
+    let scratch = Scratch::synced("respelled_file", &["readme"]);
+    fs::rename(scratch.0.join("left/readme"), scratch.0.join("left/README")).unwrap();
+    scratch.write("left/z", "new");
+    let printed = [r#"waiting: copy "README" to the right"#, r#"copy "z" to the right"#];
+    expect_run(&scratch, "right/readme", r#"delete "readme" on the right"#, &printed);
+}
+
+#[test]
+fn a_folders_new_spelling_waits_for_all_in_the_old_one_to_go() {
+    let scratch = Scratch::synced("respelled_folder", &["docs/a"]);
+    fs::rename(scratch.0.join("left/docs"), scratch.0.join("left/DOCS")).unwrap();
+    scratch.write("left/z", "new");
+    let printed = [
+        r#"waiting: delete the folder "docs" on the right"#,
+        r#"copy "z" to the right"#,
+        r#"waiting: make the folder "DOCS" on the right"#,
+        r#"waiting: copy "DOCS/a" to the right"#,
+    ];
+    expect_run(&scratch, "right/docs/a", r#"delete "docs/a" on the right"#, &printed);
+}
+
+/// This needs every kind of step, and has one conflict.
+fn changed(test: &str) -> Scratch {
+    let scratch = Scratch::synced(test, &["both_deleted", "disputed", "docs/a", "edited", "file", "old/x"]);
+    fs::rename(scratch.0.join("left/docs"), scratch.0.join("left/DOCS")).unwrap();
+    fs::remove_dir_all(scratch.0.join("right/old")).unwrap();
+    for path in ["left/both_deleted", "right/both_deleted", "left/file"] {
+        fs::remove_file(scratch.0.join(path)).unwrap();
+    }
+    for path in ["left/disputed", "right/disputed", "right/edited", "left/file/x", "right/old"] {
+        scratch.write(path, path);
+    }
+    for path in ["left/same/x", "right/same/x"] {
+        scratch.write(path, "same");
+    }
+    scratch
+}
+
+/// The path that an action changes first.
+fn target(action: &Action) -> String {
+    let root = match &action.step {
+        Step::CopyFile { to: on, .. } | Step::MakeFolder { on } => Some(on),
+        Step::DeleteFile { on, .. } | Step::DeleteFolder { on } => Some(on),
+        Step::RecordFile { .. } | Step::RecordFolder | Step::Forget => None,
+    };
+    let root = root.map_or("record", |side| if *side == Side::Left { "left" } else { "right" });
+    format!("{root}/{}", action.path.join("/"))
+}
+
+#[test]
+fn whichever_paths_are_stuck_just_what_relies_on_them_waits_and_a_later_run_ends_the_same() {
+    let expected = changed("never_stuck");
+    let planned = plan(&mut expected.folders()).unwrap();
+    assert_eq!(expected.sync().0, 1);
+
+    let targets = Vec::from_iter(planned.actions.iter().map(target));
+    let pairs = (0..targets.len()).flat_map(|a| (0..=a).map(move |b| vec![a, b]));
+    for chosen in pairs.chain([Vec::from_iter(0..targets.len())]) {
+        let stuck = Vec::from_iter(chosen.iter().map(|at| targets[*at].as_str()));
+        let (mut printed, mut errors, mut undone) = (String::new(), String::new(), Vec::<&Action>::new());
+        for action in &planned.actions {
+            let is_linked =
+                |other: &&Action| other.path.iter().zip(&action.path).all(|(a, b)| a.eq_ignore_ascii_case(b));
+            if undone.iter().any(is_linked) {
+                printed += &format!("waiting: {action}\n");
+                undone.push(action);
+            } else if stuck.contains(&target(action).as_str()) {
+                errors += &format!("dirsync: couldn't {action}: {REFUSED}\n");
+                undone.push(action);
+            } else {
+                printed += &format!("{action}\n");
+            }
+        }
+
+        let scratch = changed("stuck");
+        let conflict = format!("conflict: {}\n", planned.conflicts[0]);
+        assert_eq!(scratch.sync_after(&stick(&stuck)), (Some(2), printed + &conflict, errors), "{stuck:?}");
+        let rest = String::from_iter(undone.iter().map(|action| format!("{action}\n")));
+        assert_eq!(scratch.sync(), (1, rest + &conflict), "{stuck:?}");
+        assert_eq!(scratch.snapshot(""), expected.snapshot(""), "{stuck:?}");
+    }
 }
