@@ -2,6 +2,7 @@
 
 must only panic explicitly
 
+import ./planner/backlog
 import ./planner/fingerprints
 import ./planner/laws
 import ./planner/plans { Plan }

@@ -33,7 +33,7 @@ pub fn key_of(name: Str) -> Text? { key(name) }
 
 // This is Unicode's canonical caseless match. It also joins the two ways to encode an accented
 // letter, as a Mac's disks do.
-fn key(name: Str) -> Text {
+pub fn key(name: Str) -> Text {
   if name.is_ascii() { return name.lower_ascii() }
   unicode.nfd(unicode.fold_full(unicode.nfd(name)))
 }

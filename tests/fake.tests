@@ -97,6 +97,12 @@ pub fn are_rivals(a: [Text], b: [Text]) -> Bool {
   a != b and parent(a) == parent(b) and plain(a[a.size - 1]) == plain(b[b.size - 1])
 }
 
+// Whether one path is within the other, if all the spellings of a name count as one.
+pub fn are_linked(a: [Text], b: [Text]) -> Bool {
+  (x, y) = (a.map(name => plain(name)), b.map(name => plain(name)))
+  is_within(x, y) or is_within(y, x)
+}
+
 // This knows just the letters that the tests use, so that it owes nothing to the planner's way.
 fn plain(name: Str) -> Text {
   name.lower_ascii().replace("ß", "ss").replace("\u{c9}", "\u{e9}").replace("e\u{301}", "\u{e9}")

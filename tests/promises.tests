@@ -1,7 +1,8 @@
 // Tries each rule in NOTES.md, and the model, on generated histories and on every small world.
 
 import /foldersync { plan }
-import /planner/plans { Plan }
+import /planner/backlog { Backlog }
+import /planner/plans { Action, Plan }
 import /planner/trees { Tree, Trees }
 import /proved { mirror_plan }
 import ./fake { FakeTrees, are_rivals, fake, is_within }
@@ -49,6 +50,24 @@ const sharp: List<Text> = [
 
 test "the rules hold for every mix of three spellings, of which one isn't ASCII" {
   expect_all_rules(fake(each(sharp), each(sharp), each(sharp)))
+}
+
+test "the rules hold after any history, whichever actions fail" (history: History, failing: u64) {
+  trees = history.trees()
+  expect_failures_survived(trees, plan_for(trees), failing)
+}
+
+const respelled: List<Text> = [
+  "", "a=1", "A=1", "a/ a/x=1", "a/ a/X=1", "A/ A/x=1", "a/ a/x/ a/x/y=1", "a=1 A=1", "a/ A=1",
+  "a/ a/x=1 A/",
+]
+
+test "the rules hold for every mix of spellings at two levels, whichever actions fail" {
+  trees = fake(each(respelled), each(respelled), each(respelled))
+  planned = plan_for(trees)
+  for failing in 0..1 << planned.actions.size {
+    expect_failures_survived(trees, planned, u64(failing))
+  }
 }
 
 fn plan_for(trees: FakeTrees) -> Plan {
@@ -126,6 +145,43 @@ fn expect_resumable(trees: FakeTrees, planned: Plan, synced: FakeTrees) {
       expect rest.conflicts.map(held => held.path) == planned.conflicts.map(held => held.path)
     }
   }
+}
+
+// Each bit of `failing` says whether an action fails if it's tried. `after` checks that each of the
+// others finds what it expects.
+fn expect_failures_survived(trees: FakeTrees, planned: Plan, failing: u64) {
+  var backlog = Backlog(), done = List<Action>(), undone = List<Action>()
+  for at, action in planned.actions {
+    if not backlog.admit(action) {
+      undone.push(action)
+    } else if (failing >> (at % 64)) & 1 == 1 {
+      backlog.note_failure(action)
+      undone.push(action)
+    } else {
+      done.push(action)
+    }
+  }
+
+  troubled = after(trees, done)
+  expect_changes_kept(trees, troubled)
+  expect_no_new_clash(trees, Plan { actions: done })
+
+  // The next plan does just what's left, but for the same exception as after a stop.
+  synced = after(trees, planned.actions)
+  clashes = done.map(action => action.path).filter(path => {
+    undone.any(action => action.path == path)
+      and synced.paths().any(other => are_rivals(other, path))
+  })
+
+  rest = plan_for(troubled)
+  resumed = after(troubled, rest.actions)
+  remaining = undone.filter(action => not clashes.any(path => is_within(action.path, path)))
+  expect resumed == after(troubled, remaining)
+  expect resumed == synced or not clashes.is_empty()
+
+  // A clash stands for any conflicts that were inside it.
+  others = planned.conflicts.filter(held => not clashes.any(path => is_within(held.path, path)))
+  expect rest.conflicts.map(held => held.path) == (others.map(held => held.path) + clashes).sorted()
 }
 
 fn expect_settled(planned: Plan, synced: FakeTrees) {

@@ -1,8 +1,9 @@
 //! Calls the library on made-up trees, some of them very large.
 
-use std::thread;
+use std::{thread, time::Instant};
 use stet_foldersync::{
-    folder_fingerprint, plan, stet::BoxError, Entry, Item, Listing, Plan, Reason, Side, Step, Tree, Trees,
+    folder_fingerprint, plan, stet::BoxError, Action, Backlog, Entry, Item, Listing, Plan, Reason, Side, Step, Tree,
+    Trees,
 };
 
 /// Answers each listing with a closure.
@@ -100,4 +101,30 @@ fn a_very_deep_tree_fits_on_a_small_stack() {
         assert_eq!(planned.actions.len(), DEPTH);
         assert!(planned.actions.iter().all(|action| action.step == step));
     }
+}
+
+/// Fails every action that's tried, and returns how many were.
+fn fail_all(paths: impl Iterator<Item = Vec<String>>) -> usize {
+    let (mut backlog, mut tried, start) = (Backlog::new().unwrap(), 0, Instant::now());
+    for action in paths.map(|path| Action { path, step: Step::Forget }) {
+        if backlog.admit(&action).unwrap() {
+            backlog.note_failure(&action).unwrap();
+            tried += 1;
+        }
+    }
+    assert!(start.elapsed().as_secs() < 20, "{:?}", start.elapsed()); // It takes under one.
+    tried
+}
+
+#[test]
+fn a_hundred_thousand_actions_that_fail_or_wait_take_seconds() {
+    let files = || (0..100_000).map(|n| vec!["Été".to_string(), format!("Fête {n}")]);
+    assert_eq!(fail_all(files()), 100_000);
+    assert_eq!(fail_all([vec!["été".into()]].into_iter().chain(files())), 1);
+}
+
+#[test]
+fn failures_in_a_very_deep_tree_take_seconds_too() {
+    let beside_each_folder = (0..2048).rev().map(|depth| [vec!["d".to_string(); depth], vec!["file".into()]].concat());
+    assert_eq!(fail_all(beside_each_folder), 2048);
 }

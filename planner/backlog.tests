@@ -1,0 +1,49 @@
+import /tests/fake { are_linked, at }
+
+fn action(path: Str) -> Action { Action { path: at(path), step: :forget } }
+
+// The paths that wait, of those that come after a failure.
+fn waiting_after(failed: Str, later: Str) -> Text {
+  var backlog = Backlog(), waiting = List<Str>()
+  backlog.note_failure(action(failed))
+  for path in later.words() {
+    if not backlog.admit(action(path)) { waiting.push(path) }
+  }
+
+  waiting.join(" ")
+}
+
+test "an action waits for a failure at its path, above it or inside it" {
+  path = each("d/e", "d/e/x", "d/e/x/y", "d")
+  expect waiting_after("d/e", path) == path
+}
+
+test "a name beside it, one that begins alike and the same name elsewhere go ahead" {
+  expect waiting_after("d/e", "d/f d/ee dd/e de e e/d x/d/e") == ""
+}
+
+test "spellings that clash count as one name, at every level" {
+  path = each("STRASSE", "strasse/E\u{301}", "Straße/\u{c9}/x")
+  expect waiting_after("straße/\u{e9}", path) == path
+  expect waiting_after("straße/\u{e9}", "strasse/e") == ""
+}
+
+test "an action that waits holds up others too" {
+  expect waiting_after("docs/a", "DOCS/b docs z DOCS/b") == "docs DOCS/b"
+}
+
+type Name = Int where 0 <= it < 5
+type Depth = Int where 0 <= it <= 3
+
+const names: List<Text> = ["ss", "SS", "ß", "s", "t"]
+
+test "any paths, in any order, wait as a plain list says" (steps: List<([Name; 3], Depth, Bool)>) {
+  var backlog = Backlog(), undone = List<Action>()
+  for (picks, depth, would_fail) in steps {
+    next = Action { path: picks[..depth].map(pick => names[pick]), step: :forget }
+    must_wait = undone.any(earlier => are_linked(earlier.path, next.path))
+    expect backlog.admit(next) == not must_wait
+    if would_fail and not must_wait { backlog.note_failure(next) }
+    if would_fail or must_wait { undone.push(next) }
+  }
+}
