@@ -9,7 +9,6 @@ The spec is a short brief. These are the choices that its owner is likeliest to 
 - **Should the Turkish `ı` clash with `I`?** Here it doesn't, so `ışık` is copied beside `IŞIK`. It's the one letter that Unicode's match keeps apart from its capital. On a disk that joins them, only the tool's check that nothing is in the way stops the copy. Joining them here would also make `kır` clash with `kir`.
 - **Should a stop halfway through replacing a file with a folder, or the reverse, ever need a person?** Here it does if another spelling of the name is in that folder. The old item is gone and forgotten, so the next plan sees a new name, and reports a case clash. Nothing is lost. To avoid that, a tool would have to do both steps as one.
 - **Should a root that lists as empty be believed?** Here it is, and everything unchanged on the other side is deleted. The tool has to report an unmounted disk as a failed listing.
-- **Should the Rust tool go on after an action fails?** Here it stops, so one that always fails holds up all that come after it, and the conflicts aren't printed.
 
 ## What must always hold
 1. A folder that couldn't be listed is never treated as empty.
@@ -18,7 +17,8 @@ The spec is a short brief. These are the choices that its owner is likeliest to 
 4. A copy never lands on another file whose name differs only in letter case, but for `ı` in the open questions.
 5. The actions work in the order given, and I can stop after any of them and plan again. That ends as the whole plan would have, but for the one stop in the open questions, which leaves a case clash.
 6. No difference is passed over: once the actions are done, the sides and the record agree everywhere but at the conflicts.
-7. A run of the Rust tool that's refused for its deletions changes neither side, nor the record.
+7. Whichever actions fail, each one that's still tried finds what its step expects, loses no change of mine, and never puts a new name beside another spelling of it. Once the trouble is gone, planning again ends as after a stop.
+8. A run of the Rust tool that's refused for its deletions changes neither side, nor the record.
 
 ## Other rules
 - In each folder the deletions come first, then the other files, and then each subfolder, all in byte order of name. A folder is emptied before it's deleted, and made before it's filled.
@@ -33,3 +33,4 @@ The spec is a short brief. These are the choices that its owner is likeliest to 
 - Explanations write a control character in a name as `\u{a}`.
 - The Rust tool's limit counts every file that the plan deletes, even one that was renamed, or replaced by a folder. A refused run prints no conflicts either.
 - `--allow-deletes` comes after `--apply`, and its number is digits alone, of any size.
+- An action waits whichever side the one that holds it up was on, even if that one only updates the record.

@@ -20,7 +20,7 @@ conflict: "README" is new on the left, but some disks can't tell its name from "
 conflict: "readme" is new on the right, but some disks can't tell its name from "README"
 ```
 
-Without `--apply` it only prints the plan. It exits with 1 if there are conflicts, and with 2 on an error.
+Without `--apply` it only prints the plan. It exits with 1 if there are conflicts, and with 2 on an error. If an action fails, it reports that and goes on. It prints each action that has to wait after `waiting: `, and then the conflicts, and exits with 2. Output that can't be written ends the run.
 
 If the plan deletes more than 25 files on a side, `--apply` does nothing at all, and its error gives the side and the count. A wrong folder or an unmounted disk looks just like that. If you meant it, `--apply --allow-deletes N` puts N in place of 25. Each side is counted by itself, and folders and overwritten files don't count. **A smaller mistake still goes through.**
 
@@ -70,9 +70,25 @@ fn main() -> Result<(), BoxError> {
 - Give a name that your system can't use safely, such as `a\b` or `C:` on Windows, as `Item::Unreadable`, from whichever side it comes. Do the same with a name that isn't UTF-8, and if several turn into the same text, give just one entry for them.
 
 **Doing the actions**
-- Do them in order, and stop at the first that fails. You can plan again from there.
+- Do them in order. If one fails, go on as shown below, or just stop. Either is safe, and you can plan again from there.
 - Each `Step` says what it expects to find. Check that just before you act, since a side can change after it was listed, and never delete a folder recursively.
 - Each `Step` also says how the record changes. First make what both sides have at that path durable, even if you didn't write it, or after a power cut a lost copy would look like a deletion. Then make the record durable too.
+
+**Going on after a failure.** Make a `Backlog` for each plan, and ask it about every action in turn. An action waits if an earlier one that failed or waited has the same path, or a path above or inside its own. Spellings that clash count as one name, at every level. With your own `perform`:
+
+```rust
+let mut backlog = stet_foldersync::Backlog::new()?;
+for action in &plan.actions {
+    if !backlog.admit(action)? {
+        println!("waiting: {action}");
+    } else if let Err(error) = perform(action) {
+        backlog.note_failure(action)?;
+        eprintln!("couldn't {action}: {error}");
+    }
+}
+```
+
+Call `note_failure` for any action that you didn't finish, even one that you chose to skip.
 
 **Conflicts.** Nothing at or inside a conflict's path is touched. A person settles one by making the two sides the same, or by renaming one of the items. To keep something that the other side deleted, take it out of the record, and it's copied back as new. An item that's unreadable in the record has to be mended or taken out there.
 
@@ -102,7 +118,8 @@ The claims are on `plan` in foldersync.stet, and the mirror is in proved.stet. T
 The tests run on generated histories and on every combination of some small trees. They try the rules above again, and compare the plans with a plain model.
 
 - Which names clash, by letter case or by how an accent is encoded.
-- Planning again after a stop ends as the whole plan would have. The one exception is a stop halfway through replacing a file with a folder, or the reverse, beside another spelling of its name. That leaves a case clash, and loses nothing.
+- Which actions a `Backlog` has wait, and that the rest are safe to do.
+- Planning again after a stop, or after any failures, ends as the whole plan would have. The one exception is a stop halfway through replacing a file with a folder, or the reverse, beside another spelling of its name. That leaves a case clash, and loses nothing.
 - Unchanged branches are skipped without changing the plan, and no folder is listed twice.
 - The proofs' conditions are met by the generated trees, so the proofs aren't about nothing.
 - The wording, the fingerprints and the Rust tool. Its listings are made to fail in each tree, by a path that's too long and by a folder that vanishes. An error partway through a folder is faked.

@@ -5,7 +5,8 @@ part explain
 import ./trees { Faults, Fingerprint, Side, TreePath }
 
 pub data Plan {
-  // To be done in this order. It's safe to stop after any of them, and plan again.
+  // To be done in this order. It's safe to stop after any of them, and plan again. To go on
+  // after one fails, use a `Backlog`.
   actions: List<Action> = [],
   // In order of path. No action touches a conflict's path, or anything inside it.
   conflicts: List<Conflict> = [],

@@ -3,7 +3,7 @@
 use dirsync::Folders;
 use std::io::{self, Write};
 use std::{env, error::Error, ffi::OsStr, process::ExitCode};
-use stet_foldersync::{Action, Side, Step};
+use stet_foldersync::{Action, Backlog, Side, Step};
 
 const USAGE: &str = "usage: dirsync LEFT RIGHT RECORD [--apply [--allow-deletes N]]";
 
@@ -29,20 +29,34 @@ fn run() -> Result<ExitCode, Box<dyn Error>> {
 
     let mut folders = Folders::open(left, right, record)?;
     let plan = stet_foldersync::plan(&mut folders)?;
-    if should_apply {
+    let has_failures = if should_apply {
         check_deletions(&plan.actions, limit)?;
-    }
-    for action in &plan.actions {
-        // Later actions rely on earlier ones, so the first failure ends the run.
-        if should_apply {
-            folders.perform(action).map_err(|error| format!("couldn't {action}: {error}"))?;
-        }
-        writeln!(io::stdout(), "{action}")?;
-    }
+        apply(&folders, &plan.actions)?
+    } else {
+        plan.actions.iter().try_for_each(|action| writeln!(io::stdout(), "{action}"))?;
+        false
+    };
     for conflict in &plan.conflicts {
         writeln!(io::stdout(), "conflict: {conflict}")?;
     }
-    Ok(ExitCode::from(u8::from(!plan.conflicts.is_empty())))
+    Ok(ExitCode::from(if has_failures { 2 } else { u8::from(!plan.conflicts.is_empty()) }))
+}
+
+/// Tries each action that doesn't have to wait, and returns whether any failed.
+fn apply(folders: &Folders, actions: &[Action]) -> Result<bool, Box<dyn Error>> {
+    let (mut backlog, mut has_failures) = (Backlog::new()?, false);
+    for action in actions {
+        if !backlog.admit(action)? {
+            writeln!(io::stdout(), "waiting: {action}")?;
+        } else if let Err(error) = folders.perform(action) {
+            backlog.note_failure(action)?;
+            has_failures = true;
+            writeln!(io::stderr(), "dirsync: couldn't {action}: {error}")?;
+        } else {
+            writeln!(io::stdout(), "{action}")?;
+        }
+    }
+    Ok(has_failures)
 }
 
 /// A number that's too large to hold is more than any plan's deletions, and so is the largest that fits.

@@ -159,3 +159,36 @@ fn whichever_paths_are_stuck_just_what_relies_on_them_waits_and_a_later_run_ends
         assert_eq!(scratch.snapshot(""), expected.snapshot(""), "{stuck:?}");
     }
 }
+
+#[test]
+fn a_line_that_cant_be_written_still_ends_the_run() {
+    // The first line is the failure's, on standard error, and the second is a waiting action's.
+    for output in ["2>/dev/full", ">/dev/full"] {
+        let scratch = Scratch::synced("unwritten", &[]);
+        scratch.write("left/a/x", "new");
+        scratch.write("left/b/x", "new");
+        assert_eq!(scratch.sync_after(&format!("{}; exec {output}", stick(&["right/a"]))).0, Some(2));
+        assert!(scratch.snapshot("right").is_empty(), "{output}");
+    }
+}
+
+/// The side changes first, so these actions fail when they're half done.
+#[test]
+fn an_action_that_cant_be_recorded_loses_nothing_and_only_a_replacement_then_needs_a_person() {
+    let expected = changed("all_recorded");
+    let planned = plan(&mut expected.folders()).unwrap();
+    assert_eq!(expected.sync().0, 1);
+
+    // The record's folders are deleted by other calls, which can't be made to fail here.
+    for action in planned.actions.iter().filter(|action| !["docs", "old"].contains(&&*action.path.join("/"))) {
+        let (scratch, path) = (changed("unrecorded"), action.path.join("/"));
+        assert_eq!(scratch.sync_after(&stick(&[&format!("record/{path}")])).0, Some(2), "{action}");
+        let (_, report) = scratch.sync();
+        if path == "file" {
+            assert!(report.contains("\"file\" was deleted on the right, but changed on the left"), "{report}");
+            fs::remove_file(scratch.0.join("record/file")).unwrap();
+            assert_eq!(scratch.sync().0, 1);
+        }
+        assert_eq!(scratch.snapshot(""), expected.snapshot(""), "{action}");
+    }
+}
