@@ -1,52 +1,93 @@
 // Tells a tool which of a plan's actions it may still do, once some have failed.
 
+part proofs/backlog
+
 import ./plans { Action }
-import ./spelling { key }
+import ./promises { are_alike_to, are_linked, is_held_up }
+import ./spelling { key, key_of }
 
 // The actions that have failed or waited so far. Start a new one for each plan.
 pub type Backlog {
-  // Their paths as a tree, so that a lookup costs the same however many there are. This leads from
-  // a node and a name's key to the node inside it. Nodes are numbered as they're added.
-  inside: Map<(Node, Text), Node> = Map(),
+  // Their paths as a tree, so that a lookup costs the same however many there are.
+  inside: Branches = Map(),
   // The nodes at which one of the paths ends.
   ends: Set<Node> = Set(),
+  pub readonly undone: ProofOnly<List<Action>> = proof_only([]),
 }
+  claim is_tree(@inside), has_all(@inside, @ends, @undone), has_only(@inside, @ends, @undone)
 
+// Leads from a node and a name's key to the node inside it. Nodes are numbered as they're added.
+type Branches = Map<(Node, Text), Node>
 type Node = Int
 
 const root: Node = 0
 
-export fn Backlog.new() -> Backlog { Backlog {} }
+export fn Backlog.new() -> Backlog {
+  claim result.undone.is_empty()
+
+  Backlog {}
+}
 
 // Whether to try this action now. Ask once about each action, in the plan's order. It has to wait
 // if one that failed or waited has the same path, or a path above or inside its own, in any
 // spelling. It then joins the backlog.
 export fn Backlog.admit(edit self, action: Action) -> Bool {
-  must_wait = @holds_up(action.path)
-  if must_wait { @add(action.path) }
+  claim result == not is_held_up(old @undone, action)
+  claim @undone == if result { old @undone } else { old @undone + [action] }
+
+  must_wait = @holds_up(action)
+  if must_wait { @add(action) }
   not must_wait
 }
 
 // Call this if an action was tried and failed, even partway, before you ask about the next.
-export fn Backlog.note_failure(edit self, action: Action) { @add(action.path) }
+export fn Backlog.note_failure(edit self, action: Action) {
+  claim @undone == old @undone + [action]
 
-fn Backlog.holds_up(self, path: [Text]) -> Bool {
+  @add(action)
+}
+
+fn Backlog.holds_up(self, action: Action) -> Bool {
+  claim result == is_held_up(@undone, action)
+
   var node = root
-  for name in path {
-    if @ends.has(node) { return true }
-    node = @inside.get((node, key(name))) else return false
+  for depth, name in action.path {
+    invariant node_at(@inside, action.path, depth) == node
+    invariant meets_no_end(@inside, @ends, action.path, depth)
+
+    if @ends.has(node) {
+      proof end_is_above(self, action, depth)
+      return true
+    }
+
+    node = @inside.get((node, key(name))) else {
+      proof branch_is_free(self, action, depth + 1)
+      return false
+    }
   }
+
+  proof end_is_inside(self, action)
 
   // Every node is on the way to an end, but for the root of an empty tree.
   not @ends.is_empty()
 }
 
-fn Backlog.add(edit self, path: [Text]) {
+fn Backlog.add(edit self, action: Action) {
+  claim @undone == old @undone + [action]
+
   var node = root
-  for name in path {
+  for depth, name in action.path {
+    invariant is_tree(@inside) and node_at(@inside, action.path, depth) == node
+    invariant grew_along(old @inside, @inside, action.path, depth)
+
+    spec before = @inside
+    proof node_is_numbered(@inside, action.path, depth)
     unused = @inside.size + 1
     node = @inside.get_or_insert((node, key(name)), unused)
+    proof nodes_stay(before, @inside, action.path, depth)
   }
 
   @ends.add(node)
+  @undone = proof_only(@undone + [action])
+  proof one_more_is_held(old self, @inside, @ends, action)
 }

@@ -1,4 +1,4 @@
-import /tests/fake { are_linked, at }
+import /tests/fake { are_nested, at }
 
 fn action(path: Str) -> Action { Action { path: at(path), step: :forget } }
 
@@ -41,7 +41,7 @@ test "any paths, in any order, wait as a plain list says" (steps: List<([Name; 3
   var backlog = Backlog(), undone = List<Action>()
   for (picks, depth, would_fail) in steps {
     next = Action { path: picks[..depth].map(pick => names[pick]), step: :forget }
-    must_wait = undone.any(earlier => are_linked(earlier.path, next.path))
+    must_wait = undone.any(earlier => are_nested(earlier.path, next.path))
     expect backlog.admit(next) == not must_wait
     if would_fail and not must_wait { backlog.note_failure(next) }
     if would_fail or must_wait { undone.push(next) }

@@ -7,6 +7,7 @@ import ./safety { across_from, is_as_agreed, on_side }
 import ./scene {
   Place, Scene, are_faults_at, can_list, is_child, is_used, key_at, name_of, parent_of,
 }
+import ./spelling { key_of }
 import ./trees { Item, Side, Tree }
 import ./world { World, item_at }
 
@@ -231,4 +232,20 @@ pub spec fn is_kept(world: World, done: [Action], side: Side, place: Place) -> B
   is_unchanged = own == without_fingerprint(item_at(world, :agreed, place.path))
     and own is not some(:unreadable(_))
   is_unchanged or item_after(world, done, tree_of(side), place) == own
+}
+
+// The action has to wait, if these earlier ones have failed or waited.
+pub spec fn is_held_up(undone: [Action], action: Action) -> Bool {
+  any other in undone { are_linked(other.path, action.path) }
+}
+
+// The paths are the same, or one is inside the other, if all the spellings of a name count as one.
+pub spec fn are_linked(a: [Text], b: [Text]) -> Bool {
+  opaque
+
+  are_alike_to(a, b, min(a.size, b.size))
+}
+
+pub spec fn are_alike_to(a: [Text], b: [Text], depth: Int) -> Bool {
+  every at in 0..depth { key_of(a.get(at) else "") == key_of(b.get(at) else "") }
 }

@@ -98,7 +98,7 @@ pub fn are_rivals(a: [Text], b: [Text]) -> Bool {
 }
 
 // Whether one path is within the other, if all the spellings of a name count as one.
-pub fn are_linked(a: [Text], b: [Text]) -> Bool {
+pub fn are_nested(a: [Text], b: [Text]) -> Bool {
   (x, y) = (a.map(name => plain(name)), b.map(name => plain(name)))
   is_within(x, y) or is_within(y, x)
 }
