@@ -101,16 +101,17 @@ These are proved of `plan`, provided that each listing which succeeds is true. T
 - **Swapping the sides gives exactly the mirrored plan,** with the same order and the mirrored reasons.
 - **A side is never given a new name while it has another spelling of it** in that folder.
 - **The actions work in order.** Each finds what its `Step` expects, so a folder is made before it's filled, and emptied before it's deleted.
+- **It's safe to go on after failures.** Whichever actions fail or wait, each that a `Backlog` admits still finds what its `Step` expects, loses no change, and puts no new name beside another spelling. A `Backlog` has just those actions wait that the rule above names.
 - **No difference is passed over.** Once the actions are done, the three trees agree everywhere but in conflicts and skipped folders.
 - **Each conflict has the cause that it gives,** and no action is at or inside its path. They're in order of path, with at most one for each.
 
 No index or sum in the library's own code can fail.
 
-The claims are on `plan` in foldersync.stet, and the mirror is in proved.stet. Their words are defined in planner/safety.stet and planner/promises.stet. Most are proved in two steps: the planner gives just the plan that planner/reference.stet describes, and that plan keeps each promise.
+The claims are on `plan` in foldersync.stet, the mirror is in proved.stet, and those on `Backlog` are in planner/backlog.stet. Their words are defined in planner/safety.stet and planner/promises.stet. Most are proved in two steps: the planner gives just the plan that planner/reference.stet describes, and that plan keeps each promise.
 
 **Where the proofs stop**
 - They believe fingerprints. A wrong one on a file can cost that file, and a stale one on a folder can hide a change, which a later plan may then undo.
-- They're about trees that hold still while they're listed, and a tool that does just what each `Step` says.
+- They're about trees that hold still while they're listed, and a tool that does just what each `Step` says. They take an action that failed to have changed nothing.
 - They take the planner's word for which names are spellings of one another.
 - They're about calls that return. It isn't proved that a call ends, or how much time or memory it takes.
 
@@ -118,13 +119,13 @@ The claims are on `plan` in foldersync.stet, and the mirror is in proved.stet. T
 The tests run on generated histories and on every combination of some small trees. They try the rules above again, and compare the plans with a plain model.
 
 - Which names clash, by letter case or by how an accent is encoded.
-- Which actions a `Backlog` has wait, and that the rest are safe to do.
 - Planning again after a stop, or after any failures, ends as the whole plan would have. The one exception is a stop halfway through replacing a file with a folder, or the reverse, beside another spelling of its name. That leaves a case clash, and loses nothing.
 - Unchanged branches are skipped without changing the plan, and no folder is listed twice.
 - The proofs' conditions are met by the generated trees, so the proofs aren't about nothing.
 - The wording, the fingerprints and the Rust tool. Its listings are made to fail in each tree, by a path that's too long and by a folder that vanishes. An error partway through a folder is faked.
 - The Rust tool's care for files: wrong folders, the limit on deletions, a side that's swapped for an empty one, links and saves during a run, a kill or a failed write partway through a copy, permissions, and the order of its flushes.
+- That the Rust tool goes on as its `Backlog` says. Each kind of step is made to fail, by errors put into its system calls, and most kinds also between the side and the record.
 
 Nothing tests the Rust tool under a real power cut or unmount, a refused permission or a disk that ignores letter case.
 
-The Rust tests also plan a million files, which takes about 3 seconds and 1 GB if all are new and in one folder, and a tree 2,048 folders deep. There's no limit on depth, so don't follow links that could loop.
+The Rust tests also plan a million files, which takes about 3 seconds and 1 GB if all are new and in one folder, and a tree 2,048 folders deep. They put 100,000 failing actions through a `Backlog`, in about a second. There's no limit on depth, so don't follow links that could loop.

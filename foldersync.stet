@@ -8,7 +8,7 @@ import ./planner/laws
 import ./planner/plans { Plan }
 import ./planner/promises {
   adds_no_clash, explains_conflicts, keeps_changes, leaves_conflicts_alone, leaves_unlisted_alone,
-  repeats_nothing, reports_unlisted, settles_the_rest, works_in_order,
+  repeats_nothing, reports_unlisted, settles_the_rest, survives_failures, works_in_order,
 }
 import ./planner/reference { is_plan_for }
 import ./planner/safety { harms_nothing, is_called_for, undoes_no_deletion }
@@ -106,6 +106,13 @@ export fn plan() -> Plan {
     if fits_listings(scene) { keeps_changes(scene.world, result) }
   } by {
     laws.changes_are_kept(scene, result)
+  }
+
+  // It's as safe to go on after any failures, with the actions that a `Backlog` admits.
+  claim every scene: Scene {
+    if fits_listings(scene) { survives_failures(scene.world, result) }
+  } by {
+    laws.failures_are_survived(scene, result)
   }
 
   walk.plan_trees()

@@ -12,6 +12,7 @@ pub type Backlog {
   inside: Branches = Map(),
   // The nodes at which one of the paths ends.
   ends: Set<Node> = Set(),
+  // The actions themselves, which only claims can see.
   pub readonly undone: ProofOnly<List<Action>> = proof_only([]),
 }
   claim is_tree(@inside), has_all(@inside, @ends, @undone), has_only(@inside, @ends, @undone)

@@ -1,14 +1,22 @@
 // Why the reference's plan keeps each promise.
 
-part laws/causes, laws/clashes, laws/coverage, laws/order, laws/outcome, laws/reach, laws/turns
+part laws/causes
+part laws/clashes
+part laws/coverage
+part laws/failures
+part laws/order
+part laws/outcome
+part laws/reach
+part laws/turns
 
 import ./effects { changes, item_after, left_by, side_of, without_fingerprint }
 import ./plans { Action, Conflict, Obstacle, Plan, Step }
 import ./promises {
-  adds_no_clash, are_rivals, can_do, explains_conflicts, finds_its_item, has_cause, has_folder_for,
-  has_no_rival, has_one_fingerprint, is_held, is_hidden, is_in_the_way, is_kept, is_settled,
-  is_skipped, keeps_changes, leaves_conflicts_alone, leaves_unlisted_alone, repeats_nothing,
-  reports_unlisted, settles_the_rest, tree_of, works_in_order,
+  adds_no_clash, are_linked, are_rivals, can_do, can_go_on, explains_conflicts, finds_its_item,
+  goes_on_safely, has_cause, has_folder_for, has_no_rival, has_one_fingerprint, is_held, is_held_up,
+  is_hidden, is_in_the_way, is_kept, is_settled, is_skipped, keeps_changes, keeps_changes_without,
+  leaves_conflicts_alone, leaves_unlisted_alone, repeats_nothing, reports_unlisted,
+  settles_the_rest, survives_failures, tree_of, without, works_in_order,
 }
 import ./reference {
   actions_at, are_obstacles, deleted_in, deletion, deletions, disputes_among, entered_in, is_clash,
@@ -161,5 +169,17 @@ pub proof fn changes_are_kept(scene: Scene, plan: Plan) {
     }
   } by {
     change_is_kept(scene, plan.actions[..count], side, place)
+  }
+}
+
+pub proof fn failures_are_survived(scene: Scene, plan: Plan) {
+  require is_plan_for(scene, plan), is_well_formed(scene.world)
+  claim survives_failures(scene.world, plan)
+
+  prove every undone: List<Action> {
+    goes_on_safely(scene.world, plan, undone) and keeps_changes_without(scene.world, plan, undone)
+  } by {
+    the_rest_goes_on(scene, plan, undone)
+    the_rest_keeps_changes(scene, plan, undone)
   }
 }

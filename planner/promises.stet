@@ -234,6 +234,44 @@ pub spec fn is_kept(world: World, done: [Action], side: Side, place: Place) -> B
   is_unchanged or item_after(world, done, tree_of(side), place) == own
 }
 
+// Whichever actions fail or wait, each one that they don't hold up finds what it expects and adds
+// no clash, and no change is lost at any point.
+pub spec fn survives_failures(world: World, plan: Plan) -> Bool {
+  every undone: List<Action> {
+    goes_on_safely(world, plan, undone) and keeps_changes_without(world, plan, undone)
+  }
+}
+
+pub spec fn goes_on_safely(world: World, plan: Plan, undone: [Action]) -> Bool {
+  every at, action in plan.actions {
+    is_held_up(undone, action) or can_go_on(world, without(plan.actions[..at], undone), action)
+  }
+}
+
+pub spec fn can_go_on(world: World, done: [Action], action: Action) -> Bool {
+  if not can_do(world, done, action) { return false }
+  if action.step is :copy_file(side, _, _) | :make_folder(side)
+      and on_side(world, side, action.path) is none {
+    return has_no_rival(world, done, side, Place { path: action.path })
+  }
+
+  true
+}
+
+pub spec fn keeps_changes_without(world: World, plan: Plan, undone: [Action]) -> Bool {
+  every count in 0..=plan.actions.size {
+    every side: Side {
+      every place: Place {
+        is_kept(world, without(plan.actions[..count], undone), side, place)
+      }
+    }
+  }
+}
+
+pub spec fn without(actions: [Action], undone: [Action]) -> [Action] {
+  actions.filter(action => not undone.has(action))
+}
+
 // The action has to wait, if these earlier ones have failed or waited.
 pub spec fn is_held_up(undone: [Action], action: Action) -> Bool {
   any other in undone { are_linked(other.path, action.path) }

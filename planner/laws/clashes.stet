@@ -45,6 +45,7 @@ proof fn rival_is_gone(scene: Scene, done: [Action], action: Action, side: Side,
     removal_goes_on(scene, on, place)
   }
 
+  rivals_are_linked(other, place)
   is_finished(scene, done, action, other)
 }
 

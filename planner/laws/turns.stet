@@ -2,7 +2,8 @@
 
 part of laws
 
-// What's done is all that has to come before this action, and nothing that has to come after it.
+// What's done includes all that's linked to this action and has to come before it, and nothing that
+// has to come after it.
 spec fn is_turn(scene: Scene, done: [Action], action: Action) -> Bool {
   is_well_formed(scene.world)
     and is_run(scene, done)
@@ -16,6 +17,7 @@ spec fn is_caught_up(scene: Scene, done: [Action], action: Action) -> Bool {
 
   every other: Action {
     not is_due(scene, other)
+      or not are_linked(other.path, action.path)
       or done.has(other)
       or other == action
       or may_precede(scene, action, other)
@@ -41,6 +43,7 @@ proof fn has_its_turn(scene: Scene, plan: Plan, at: Int) {
 proof fn is_done_by_now(scene: Scene, done: [Action], action: Action, other: Action) {
   require is_caught_up(scene, done, action),
     is_due(scene, other),
+    are_linked(other.path, action.path),
     other != action,
     not may_precede(scene, action, other)
   claim done.has(other)
@@ -49,6 +52,7 @@ proof fn is_done_by_now(scene: Scene, done: [Action], action: Action, other: Act
 // A place whose steps can't come after this action has had them all.
 proof fn is_finished(scene: Scene, done: [Action], action: Action, place: Place) {
   require is_caught_up(scene, done, action), is_handled(scene, place), place.path != action.path
+  require are_linked(place.path, action.path)
   require every step in steps_at(scene, place) {
     not may_precede(scene, action, Action { path: place.path, step })
   }
@@ -80,6 +84,7 @@ proof fn folder_is_there(scene: Scene, done: [Action], action: Action) {
     prove every earlier in done { earlier.path != folder.path }
     prove latest_step(scene, done, folder) is none
   } else {
+    nested_are_linked(folder, place)
     is_finished(scene, done, action, folder)
     opening_makes_the_folder(scene, folder, :agreed)
     opening_makes_the_folder(scene, folder, tree)
@@ -94,6 +99,7 @@ proof fn item_is_there(scene: Scene, done: [Action], action: Action) {
   steps = steps_at(scene, place)
   steps_are_few(scene, place)
   if action.step != steps[0] {
+    nested_are_linked(place, place)
     is_done_by_now(scene, done, action, Action { path: action.path, step: steps[0] })
   }
 
@@ -122,6 +128,7 @@ proof fn inner_is_gone(scene: Scene, done: [Action], action: Action, side: Side,
   item_after_is(scene, done, tree_of(side), inner)
   unfold is_handled(scene, inner)
   if is_handled(scene, inner) {
+    nested_are_linked(folder, inner)
     is_finished(scene, done, action, inner)
     unfold steps_at(scene, inner)
   } else {
