@@ -7,12 +7,6 @@ proof fn the_rest_is_a_run(scene: Scene, plan: Plan, count: Int, undone: [Action
   claim is_run(scene, without(plan.actions[..count], undone))
 
   plan_is_a_run(scene, plan)
-  prove is_run(scene, plan.actions[..count])
-  filter_keeps_order(
-    plan.actions[..count],
-    action => not undone.has(action),
-    (a, b) => may_precede(scene, a, b),
-  )
 }
 
 proof fn keeps_its_turn(scene: Scene, plan: Plan, at: Int, undone: [Action]) {
@@ -79,7 +73,4 @@ proof fn nested_are_linked(outer: Place, inner: Place) {
 proof fn rivals_are_linked(a: Place, b: Place) {
   require are_rivals(a, b)
   claim are_linked(a.path, b.path)
-
-  unfold key_at(a)
-  unfold key_at(b)
 }

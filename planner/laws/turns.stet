@@ -84,6 +84,7 @@ proof fn folder_is_there(scene: Scene, done: [Action], action: Action) {
     prove every earlier in done { earlier.path != folder.path }
     prove latest_step(scene, done, folder) is none
   } else {
+    // The folder's own steps are linked to this action, so no failure has left them out.
     nested_are_linked(folder, place)
     is_finished(scene, done, action, folder)
     opening_makes_the_folder(scene, folder, :agreed)

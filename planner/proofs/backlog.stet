@@ -94,11 +94,6 @@ proof fn end_is_above(backlog: Backlog, action: Action, depth: Int) {
   require node_at(backlog.inside, action.path, depth) is some(node) and backlog.ends.has(node)
   claim is_held_up(backlog.undone, action)
 
-  prove any other in backlog.undone {
-    node_at(backlog.inside, other.path, other.path.size)
-      == node_at(backlog.inside, action.path, depth)
-  }
-
   prove every other in backlog.undone {
     if node_at(backlog.inside, other.path, other.path.size)
         == node_at(backlog.inside, action.path, depth) {
@@ -117,6 +112,8 @@ proof fn branch_is_free(backlog: Backlog, action: Action, depth: Int) {
   prove every other in backlog.undone { not are_linked(other.path, action.path) } by {
     if are_linked(other.path, action.path) {
       nodes_stay(backlog.inside, backlog.inside, other.path, other.path.size)
+
+      // So this path would have met the other's end, or else found its branch.
       spellings_share_a_node(backlog.inside, other.path, action.path, min(depth, other.path.size))
     }
   }
