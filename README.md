@@ -31,6 +31,7 @@ It's a demo for Unix, with these limits:
 - It checks a file just before replacing or deleting it, but takes no lock, so a write in that instant can be lost.
 - The record's folder has to start empty. The tool puts `.dirsync-record` in it, and refuses any other folder in that place. If a record of yours lacks that file, make an empty one. Keep a record for each pair of folders, since with another pair it would cause deletions.
 - A side that's empty, when the record isn't, is taken for a disk that isn't mounted, and nothing is done, whatever `--allow-deletes` says. If you did empty it, put any file in it. An unmounted disk inside a side isn't noticed, so its files count as deleted.
+- If a file is replacing a folder, or the reverse, and the old item is deleted but the record can't then be changed, the next run reports a conflict there. Take that name out of the record.
 - Names that begin with `.dirsync-` are reported, and never synced. A run that's killed can leave half a copy under such a name, which you can delete.
 - A copy belongs to whoever runs the tool. It has its source's permissions, without setuid or setgid, and gives others no more than the file that it replaces did. A change of permissions alone isn't synced.
 
@@ -119,7 +120,7 @@ The claims are on `plan` in foldersync.stet, the mirror is in proved.stet, and t
 The tests run on generated histories and on every combination of some small trees. They try the rules above again, and compare the plans with a plain model.
 
 - Which names clash, by letter case or by how an accent is encoded.
-- Planning again after a stop, or after any failures, ends as the whole plan would have. The one exception is a stop halfway through replacing a file with a folder, or the reverse, beside another spelling of its name. That leaves a case clash, and loses nothing.
+- Planning again after a stop, or after any failures, ends as the whole plan would have. The one exception is a stop halfway through replacing a file with a folder, or the reverse, beside another spelling of its name. That leaves a case clash, and loses nothing. The Rust tool has two more in its limits above: a replacement that it can't record, and a side that's left empty.
 - Unchanged branches are skipped without changing the plan, and no folder is listed twice.
 - The proofs' conditions are met by the generated trees, so the proofs aren't about nothing.
 - The wording, the fingerprints and the Rust tool. Its listings are made to fail in each tree, by a path that's too long and by a folder that vanishes. An error partway through a folder is faked.

@@ -22,7 +22,7 @@ test "other names don't clash" {
   expect rival("resume", ["resume", "résumé", "resume ", "resume2"]) is none
 }
 
-// Whether the dotless i should clash with I is an open question in NOTES.md.
+// Unicode's match keeps the dotless i apart from its capital, and NOTES.md makes that a rule.
 test "every letter clashes with its capital and its small form, but for the dotless i" {
   var missed = List<Text>()
   for code in 0..=0x1ffff {  // No later plane has letters with case.

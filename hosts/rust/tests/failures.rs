@@ -192,3 +192,18 @@ fn an_action_that_cant_be_recorded_loses_nothing_and_only_a_replacement_then_nee
         assert_eq!(scratch.snapshot(""), expected.snapshot(""), "{action}");
     }
 }
+
+#[test]
+fn a_side_that_failures_left_empty_waits_like_any_other() {
+    let scratch = Scratch::synced("left_empty", &["a", "b"]);
+    for path in ["left/a", "right/b"] {
+        fs::remove_file(scratch.0.join(path)).unwrap();
+    }
+    scratch.write("left/c", "new");
+    assert_eq!(scratch.sync_after(&stick(&["left/b", "right/c"])).1, "delete \"a\" on the right\n");
+    assert!(scratch.sync().1.starts_with("conflict: the root couldn't be listed on the right (it's empty"));
+
+    scratch.write("right/any", "");
+    assert_eq!(scratch.sync().0, 0);
+    assert_eq!(Vec::from_iter(scratch.snapshot("right").into_keys()), ["any", "c"].map(Path::new));
+}
