@@ -27,7 +27,7 @@ pub Conflict is Shown {
       :file_and_folder(side) => "{path} is a file on the {side}, but a folder on the {side.other()}"
       :folder_kept(side, is_replaced, obstacles) => {
         fate = if is_replaced { "replaced by a file" } else { "deleted" }
-        reasons = obstacles.map(obstacle => explain_obstacle(obstacle)).join("; ")
+        reasons = explain_obstacles(obstacles)
         "the folder {path} was {fate} on the {side}, but is kept on the {side.other()}: {reasons}"
       }
       :case_clash(side, rival) =>
@@ -36,6 +36,15 @@ pub Conflict is Shown {
       :unreadable(faults) => "{path} can't be synced {explain_faults(faults)}"
     }
   }
+}
+
+const most_obstacles_shown = 5
+
+fn explain_obstacles(obstacles: [Obstacle]) -> Text {
+  shown = obstacles.first_items(most_obstacles_shown)
+  var parts = shown.map(obstacle => explain_obstacle(obstacle))
+  if obstacles.size > shown.size { parts.push("and {obstacles.size - shown.size} more") }
+  parts.join("; ")
 }
 
 fn explain_obstacle(obstacle: Obstacle) -> Text {

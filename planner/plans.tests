@@ -36,6 +36,14 @@ test "a folder that's kept says what keeps it" {
       + `"d/a/x" is new, changed or unreadable; "d/a/y" couldn't be listed on the right (denied)`
 }
 
+test "a folder that's kept names only its first five obstacles" {
+  (count, ending) = each((5, ""), (6, "; and 1 more"), (7, "; and 2 more"))
+  obstacles = List.filled_by(count, n => Obstacle.changed(["{n}"]))
+  named = [0, 1, 2, 3, 4].map(n => "\"{n}\" is new, changed or unreadable").join("; ")
+  expect conflict(:folder_kept(:left, false, obstacles))
+    == "the folder \"d/a\" was deleted on the left, but is kept on the right: {named}{ending}"
+}
+
 test "control characters in a name or a reason are escaped" {
   expect "{Conflict { path: ["é\n\u{1b}[2J"], reason: :unlisted(Faults { left: "a\rb" }) }}"
     == `"é\u{a}\u{1b}[2J" couldn't be listed on the left (a\u{d}b)`
