@@ -3,6 +3,7 @@
 must only panic explicitly
 
 import ./planner/backlog
+import ./planner/choices { Question }
 import ./planner/fingerprints
 import ./planner/laws
 import ./planner/plans { Plan }
@@ -117,6 +118,9 @@ export fn plan() -> Plan {
 
   walk.plan_trees()
 }
+
+// The conflicts that `plan` would give, each with a code if a person's choice can settle it.
+export fn ask() -> List<Question> { choices.questions() }
 
 // A fingerprint for a file with these contents, which is their SHA-256. Any other hash will do.
 export fn file_fingerprint(contents: [u8]) -> Fingerprint { fingerprints.of_file(contents) }

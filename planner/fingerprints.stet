@@ -23,7 +23,7 @@ pub fn of_folder(entries: [Entry]) -> Fingerprint? {
 }
 
 // The size comes first, so that different fields can't run together into the same bytes.
-fn add_field(edit hash: Sha256, field: [u8]) {
+pub fn add_field(edit hash: Sha256, field: [u8]) {
   hash.add(u64(field.size).be_bytes())
   hash.add(field)
 }

@@ -43,7 +43,7 @@ pub type Listing =
 // The planner's only way to see the trees.
 pub port Trees {
   // Lists one folder. It's only asked for a root, or for a folder that an earlier listing of the
-  // same tree named, and at most once for each.
+  // same tree named, and at most once for each in one call of the library.
   list(tree: Tree, folder: [Text]) -> Listing
 }
 
