@@ -5,7 +5,7 @@ use std::io::{self, Write};
 use std::{env, error::Error, ffi::OsStr, process::ExitCode};
 use stet_foldersync::{Action, Backlog, Side, Step};
 
-const USAGE: &str = "usage: dirsync LEFT RIGHT RECORD [--apply [--allow-deletes N]]";
+const USAGE: &str = "usage: dirsync LEFT RIGHT RECORD [--ask | --apply [--allow-deletes N]]";
 
 /// How many files a run may delete on each side, unless it's given another number.
 const DELETION_LIMIT: usize = 25;
@@ -22,6 +22,7 @@ fn run() -> Result<ExitCode, Box<dyn Error>> {
     let [left, right, record, options @ ..] = &args[..] else { return Err(USAGE.into()) };
     let (should_apply, limit) = match options {
         [] => (false, DELETION_LIMIT),
+        [option] if option == "--ask" => return ask(&mut Folders::open(left, right, record)?),
         [apply] if apply == "--apply" => (true, DELETION_LIMIT),
         [apply, allow, n] if apply == "--apply" && allow == "--allow-deletes" => (true, whole_number(n).ok_or(USAGE)?),
         _ => return Err(USAGE.into()),
@@ -40,6 +41,16 @@ fn run() -> Result<ExitCode, Box<dyn Error>> {
         writeln!(io::stdout(), "conflict: {conflict}")?;
     }
     Ok(ExitCode::from(if has_failures { 2 } else { u8::from(!plan.conflicts.is_empty()) }))
+}
+
+fn ask(folders: &mut Folders) -> Result<ExitCode, Box<dyn Error>> {
+    let questions = stet_foldersync::ask(folders)?;
+    for question in &questions {
+        if let Some(code) = &question.code {
+            writeln!(io::stdout(), "? {code} {}", question.conflict)?;
+        }
+    }
+    Ok(ExitCode::from(u8::from(!questions.is_empty())))
 }
 
 /// Tries each action that doesn't have to wait, and returns whether any failed.

@@ -2,8 +2,8 @@
 
 use std::{thread, time::Instant};
 use stet_foldersync::{
-    folder_fingerprint, plan, stet::BoxError, Action, Backlog, Entry, Item, Listing, Plan, Reason, Side, Step, Tree,
-    Trees,
+    ask, folder_fingerprint, plan, stet::BoxError, Action, Backlog, Entry, Item, Listing, Plan, Reason, Side, Step,
+    Tree, Trees,
 };
 
 /// Answers each listing with a closure.
@@ -36,6 +36,7 @@ fn an_error_from_the_callback_gives_no_plan() {
         }
     }
     assert_eq!(plan(&mut Canceled).unwrap_err().cause.unwrap().to_string(), "canceled");
+    assert_eq!(ask(&mut Canceled).unwrap_err().cause.unwrap().to_string(), "canceled");
 }
 
 #[test]

@@ -61,6 +61,17 @@ impl Scratch {
         (output.status.code().unwrap(), String::from_utf8([output.stdout, output.stderr].concat()).unwrap())
     }
 
+    pub fn run_with(&self, options: &[&str]) -> (i32, String) {
+        self.run(&[&["left", "right", "record"], options].concat())
+    }
+
+    /// The code of the one conflict that has any.
+    pub fn code(&self) -> String {
+        let (_, questions) = self.run_with(&["--ask"]);
+        assert_eq!(questions.lines().count(), 1, "{questions}");
+        questions.split(' ').nth(1).unwrap().into()
+    }
+
     pub fn sync(&self) -> (i32, String) {
         self.run(&["left", "right", "record", "--apply"])
     }
