@@ -32,6 +32,18 @@ test "an action that waits holds up others too" {
   expect waiting_after("docs/a", "DOCS/b docs z DOCS/b") == "docs DOCS/b"
 }
 
+test "a rename is at both of its paths, whether it fails or waits" {
+  rename = Action { path: at("d/a"), step: :rename(:left, at("d/b"), none) }
+  (path, must_wait) = each(("d/a", true), ("d/B", true), ("d/b/x", true), ("d/c", false))
+  var failed = Backlog(), waited = Backlog()
+  failed.note_failure(rename)
+  expect failed.admit(action(path)) == not must_wait
+
+  waited.note_failure(action(path))
+  expect waited.admit(rename) == not must_wait
+  expect waited.admit(action(each("d/a/y", "d/b/y"))) == not must_wait
+}
+
 type Name = Int where 0 <= it < 5
 type Depth = Int where 0 <= it <= 3
 

@@ -1,4 +1,5 @@
 // Words for claims about the trees once a tool has done some actions, as `Step` describes them.
+// They're for plans without choices, so they leave out what a rename puts at its new path.
 
 import ./plans { Action, Step }
 import ./scene { Place }
@@ -32,6 +33,7 @@ pub spec fn side_of(step: Step) -> Side? {
   match step {
     :copy_file(side, _, _) | :make_folder(side) | :delete_file(side, _) | :delete_folder(side) =>
       side
+    :rename(side, _, _) => side
     :record_file(_) | :record_folder | :forget => none
   }
 }
@@ -40,7 +42,7 @@ pub spec fn left_by(step: Step) -> Item? {
   match step {
     :copy_file(_, version, _) | :record_file(version) => :file(version)
     :make_folder(_) | :record_folder => :folder(none)
-    :delete_file(..) | :delete_folder(_) | :forget => none
+    :delete_file(..) | :delete_folder(_) | :forget | :rename(..) => none
   }
 }
 

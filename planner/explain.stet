@@ -13,6 +13,7 @@ pub Action is Shown {
       :delete_folder(on) => "delete the folder {path} on the {on}"
       :record_file(_) | :record_folder => "record that both sides have {path}"
       :forget => "record that both sides deleted {path}"
+      :rename(on, to, _) => "rename {path} to {quoted(to)} on the {on}"
     }
   }
 }

@@ -35,6 +35,10 @@ pub type Step =
   | record_folder
   // Both sides deleted it. Forget it, with all that's recorded in it.
   | forget
+  // Only choices give this. Rename the file, which is `version`, or the folder if there's no
+  // version, and then forget its old path with all that's recorded in it. Don't record the new
+  // path, which is in the same folder. It must never overwrite anything.
+  | rename(on: Side, to: TreePath, version: Fingerprint?)
 
 // Why a path needs a person.
 pub type Reason =

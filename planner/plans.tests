@@ -9,6 +9,7 @@ test "each action is put into words" {
   expect action(:delete_folder(:left)) == `delete the folder "d/a" on the left`
   expect action(each(:record_file([1]), :record_folder)) == `record that both sides have "d/a"`
   expect action(:forget) == `record that both sides deleted "d/a"`
+  expect action(:rename(:right, ["d", "b"], none)) == `rename "d/a" to "d/b" on the right`
 }
 
 test "each conflict is explained" {

@@ -189,6 +189,7 @@ pub spec fn finds_its_item(world: World, done: [Action], action: Action) -> Bool
     :record_file(version) => here == :file(version) and there == :file(version)
     :record_folder => here is some(:folder(_)) and there is some(:folder(_))
     :forget => here is none and there is none
+    :rename(..) => false  // Only a choice gives it.
   }
 }
 
@@ -274,7 +275,16 @@ pub spec fn without(actions: [Action], undone: [Action]) -> [Action] {
 
 // The action has to wait, if these earlier ones have failed or waited.
 pub spec fn is_held_up(undone: [Action], action: Action) -> Bool {
-  any other in undone { are_linked(other.path, action.path) }
+  is_in_reach(undone, Place { path: action.path })
+    or (action.step is :rename(_, to, _) and is_in_reach(undone, Place { path: to }))
+}
+
+// One of the actions is at a path that's linked to this one. A rename is at both of its paths.
+pub spec fn is_in_reach(actions: [Action], place: Place) -> Bool {
+  any action in actions {
+    are_linked(action.path, place.path)
+      or (action.step is :rename(_, to, _) and are_linked(to, place.path))
+  }
 }
 
 // The paths are the same, or one is inside the other, if all the spellings of a name count as one.

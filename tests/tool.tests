@@ -27,6 +27,9 @@ fn perform(edit trees: FakeTrees, action: Action) {
     :record_file(version) => record_both(edit trees, path, :file(version))
     :record_folder => record_both(edit trees, path, :folder(none))
     :forget => record_both(edit trees, path, none)
+    :rename(on, to, version) => {
+      rename(edit trees, on, path, to, if version is some(it) { :file(it) } else { :folder(none) })
+    }
   }
 }
 
@@ -46,6 +49,16 @@ fn delete(edit trees: FakeTrees, on: Side, path: [Text], item: Item) {
   expect items.get(path) == item
   expect not items.any((inner, _) => parent(inner) == path)
   put(edit items, path, none)
+  put(edit trees.agreed, path, none)
+}
+
+fn rename(edit trees: FakeTrees, on: Side, path: [Text], to: [Text], item: Item) {
+  edit items = if on is :left { trees.left } else { trees.right }
+  expect items.get(path) == item and not items.has(to) and parent(to) == parent(path)
+  items = Map.of_pairs(items.map((inner, found) => {
+    (if is_within(inner, path) { to + inner[path.size..] } else { inner }, found)
+  }))
+
   put(edit trees.agreed, path, none)
 }
 

@@ -1,6 +1,10 @@
-// Why the backlog's tree answers as a search of its actions would.
+// Why the backlog's tree answers as a search of its paths would.
 
 part of backlog
+
+spec fn links_to(places: [Place], place: Place) -> Bool {
+  any other in places { are_linked(other.path, place.path) }
+}
 
 // Where the path's first `depth` names lead, if the tree goes that far.
 spec fn node_at(inside: Branches, path: [Text], depth: Int) -> Node? {
@@ -18,18 +22,18 @@ spec fn is_tree(inside: Branches) -> Bool {
   }
 }
 
-spec fn has_all(inside: Branches, ends: Set<Node>, undone: [Action]) -> Bool {
-  every action in undone {
-    node_at(inside, action.path, action.path.size) is some(node) and ends.has(node)
+spec fn has_all(inside: Branches, ends: Set<Node>, places: [Place]) -> Bool {
+  every place in places {
+    node_at(inside, place.path, place.path.size) is some(node) and ends.has(node)
   }
 }
 
-spec fn has_only(inside: Branches, ends: Set<Node>, undone: [Action]) -> Bool {
+spec fn has_only(inside: Branches, ends: Set<Node>, places: [Place]) -> Bool {
   (every end in ends {
-    any action in undone { node_at(inside, action.path, action.path.size) == end }
+    any place in places { node_at(inside, place.path, place.path.size) == end }
   })
     and every node in 1..=inside.size {
-      any action in undone { passes(inside, action.path, action.path.size, node) }
+      any place in places { passes(inside, place.path, place.path.size, node) }
     }
 }
 
@@ -89,65 +93,65 @@ proof fn only_spellings_do(inside: Branches, a: [Text], in_a: Int, b: [Text], in
   if in_a > 0 and in_b > 0 { only_spellings_do(inside, a, in_a - 1, b, in_b - 1) }
 }
 
-proof fn end_is_above(backlog: Backlog, action: Action, depth: Int) {
-  require 0 <= depth <= action.path.size
-  require node_at(backlog.inside, action.path, depth) is some(node) and backlog.ends.has(node)
-  claim is_held_up(backlog.undone, action)
+proof fn end_is_above(tree: PathTree, place: Place, depth: Int) {
+  require 0 <= depth <= place.path.size
+  require node_at(tree.inside, place.path, depth) is some(node) and tree.ends.has(node)
+  claim links_to(tree.places, place)
 
-  prove every other in backlog.undone {
-    if node_at(backlog.inside, other.path, other.path.size)
-        == node_at(backlog.inside, action.path, depth) {
-      are_linked(other.path, action.path)
+  prove every other in tree.places {
+    if node_at(tree.inside, other.path, other.path.size)
+        == node_at(tree.inside, place.path, depth) {
+      are_linked(other.path, place.path)
     }
   } by {
-    only_spellings_do(backlog.inside, other.path, other.path.size, action.path, depth)
+    only_spellings_do(tree.inside, other.path, other.path.size, place.path, depth)
   }
 }
 
-proof fn branch_is_free(backlog: Backlog, action: Action, depth: Int) {
-  require 0 <= depth <= action.path.size, node_at(backlog.inside, action.path, depth) is none
-  require meets_no_end(backlog.inside, backlog.ends, action.path, depth)
-  claim not is_held_up(backlog.undone, action)
+proof fn branch_is_free(tree: PathTree, place: Place, depth: Int) {
+  require 0 <= depth <= place.path.size, node_at(tree.inside, place.path, depth) is none
+  require meets_no_end(tree.inside, tree.ends, place.path, depth)
+  claim not links_to(tree.places, place)
 
-  prove every other in backlog.undone { not are_linked(other.path, action.path) } by {
-    if are_linked(other.path, action.path) {
-      nodes_stay(backlog.inside, backlog.inside, other.path, other.path.size)
+  prove every other in tree.places { not are_linked(other.path, place.path) } by {
+    if are_linked(other.path, place.path) {
+      nodes_stay(tree.inside, tree.inside, other.path, other.path.size)
 
       // So this path would have met the other's end, or else found its branch.
-      spellings_share_a_node(backlog.inside, other.path, action.path, min(depth, other.path.size))
+      spellings_share_a_node(tree.inside, other.path, place.path, min(depth, other.path.size))
     }
   }
 }
 
-proof fn end_is_inside(backlog: Backlog, action: Action) {
-  spec size = action.path.size
+proof fn end_is_inside(tree: PathTree, place: Place) {
+  spec size = place.path.size
 
-  require node_at(backlog.inside, action.path, size) is not none
+  require node_at(tree.inside, place.path, size) is not none
 
-  claim is_held_up(backlog.undone, action) == not backlog.ends.is_empty()
+  claim links_to(tree.places, place) == not tree.ends.is_empty()
 
-  node_is_numbered(backlog.inside, action.path, size)
-  prove every other in backlog.undone {
+  node_is_numbered(tree.inside, place.path, size)
+  prove every other in tree.places {
     every depth in 0..=other.path.size {
-      if node_at(backlog.inside, other.path, depth) == node_at(backlog.inside, action.path, size) {
-        are_linked(other.path, action.path)
+      if node_at(tree.inside, other.path, depth) == node_at(tree.inside, place.path, size) {
+        are_linked(other.path, place.path)
       }
     }
   } by {
-    only_spellings_do(backlog.inside, other.path, depth, action.path, size)
+    only_spellings_do(tree.inside, other.path, depth, place.path, size)
   }
 }
 
-proof fn one_more_is_held(before: Backlog, inside: Branches, ends: Set<Node>, action: Action) {
-  spec undone = before.undone + [action]
+proof fn one_more_is_held(before: PathTree, inside: Branches, ends: Set<Node>, place: Place) {
+  spec places = before.places + [place]
 
-  require grew_along(before.inside, inside, action.path, action.path.size)
-  require node_at(inside, action.path, action.path.size) is some(end)
+  require grew_along(before.inside, inside, place.path, place.path.size)
+  require node_at(inside, place.path, place.path.size) is some(end)
     and every node: Node { ends.has(node) == (before.ends.has(node) or node == end) }
 
-  claim has_all(inside, ends, undone), has_only(inside, ends, undone)
+  claim has_all(inside, ends, places), has_only(inside, ends, places)
 
-  prove every other in before.undone {
+  prove every other in before.places {
     every depth in 0..=other.path.size {
       node_at(inside, other.path, depth) == node_at(before.inside, other.path, depth)
     }

@@ -175,6 +175,13 @@ fn change_side(step: &Step, left: &Path, right: &Path) -> io::Result<()> {
             read_version(on(side), version).and_then(|_| fs::remove_file(on(side)))
         }
         Step::DeleteFolder { on: side } => fs::remove_dir(on(side)), // This fails if something has arrived in it.
+        Step::Rename { on: side, to, version } => {
+            let target = on(side).with_file_name(to.last().expect("a root isn't renamed"));
+            match version {
+                Some(version) => rename_file(on(side), version, &target),
+                None => rename_folder(on(side), &target),
+            }
+        }
         Step::RecordFile { .. } | Step::RecordFolder | Step::Forget => Ok(()),
     }
 }
@@ -184,7 +191,7 @@ fn change_record(step: &Step, record: &Path) -> io::Result<()> {
     match step {
         Step::CopyFile { version, .. } | Step::RecordFile { version } => fs::write(record, version),
         Step::MakeFolder { .. } | Step::RecordFolder => fs::create_dir(record),
-        Step::DeleteFile { .. } | Step::DeleteFolder { .. } | Step::Forget => Ok(()),
+        Step::DeleteFile { .. } | Step::DeleteFolder { .. } | Step::Forget | Step::Rename { .. } => Ok(()),
     }
 }
 
@@ -206,6 +213,26 @@ fn copy(source: &Path, version: &[u8], target: &Path, replacing: Option<&[u8]>) 
         }
     };
     finish().and(ignore_missing(fs::remove_file(&draft)))
+}
+
+/// A plain rename would overwrite a file that has arrived at the target, and a link can't.
+fn rename_file(source: &Path, version: &[u8], target: &Path) -> io::Result<()> {
+    fs::hard_link(source, target)?;
+    let moved = make_durable(target).and_then(|_| read_version(source, version)).and_then(|_| fs::remove_file(source));
+    if moved.is_err() && source.exists() {
+        fs::remove_file(target)?;
+    }
+    moved
+}
+
+/// A rename can replace an empty folder and nothing else, so this takes the name with one of its own.
+fn rename_folder(source: &Path, target: &Path) -> io::Result<()> {
+    DirBuilder::new().mode(OWNER).create(target)?;
+    let moved = fs::rename(source, target);
+    if moved.is_err() {
+        fs::remove_dir(target)?;
+    }
+    moved
 }
 
 /// Who may read, write and run it. Setuid and setgid are left out, since a copy may have another owner.

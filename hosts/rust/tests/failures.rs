@@ -119,7 +119,7 @@ fn changed(test: &str) -> Scratch {
 fn target(action: &Action) -> String {
     let root = match &action.step {
         Step::CopyFile { to: on, .. } | Step::MakeFolder { on } => Some(on),
-        Step::DeleteFile { on, .. } | Step::DeleteFolder { on } => Some(on),
+        Step::DeleteFile { on, .. } | Step::DeleteFolder { on } | Step::Rename { on, .. } => Some(on),
         Step::RecordFile { .. } | Step::RecordFolder | Step::Forget => None,
     };
     let root = root.map_or("record", |side| if *side == Side::Left { "left" } else { "right" });
