@@ -3,7 +3,7 @@
 must only panic explicitly
 
 import ./planner/backlog
-import ./planner/choices { Question }
+import ./planner/choices { Choice, Question, Settlement }
 import ./planner/fingerprints
 import ./planner/laws
 import ./planner/plans { Plan }
@@ -121,6 +121,12 @@ export fn plan() -> Plan {
 
 // The conflicts that `plan` would give, each with a code if a person's choice can settle it.
 export fn ask() -> List<Question> { choices.questions() }
+
+// Plans as `plan` does, and then settles each conflict whose code is chosen. No code may come
+// twice.
+export fn plan_with_choices(chosen: [Choice]) -> Settlement fails choices.RepeatedCode {
+  choices.settle(chosen)
+}
 
 // A fingerprint for a file with these contents, which is their SHA-256. Any other hash will do.
 export fn file_fingerprint(contents: [u8]) -> Fingerprint { fingerprints.of_file(contents) }

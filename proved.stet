@@ -80,6 +80,7 @@ fn mirror_step(step: Step) -> Step {
     :delete_file(on, version) => :delete_file(on.other(), version)
     :delete_folder(on) => :delete_folder(on.other())
     :record_file(_) | :record_folder | :forget => step
+    :restore_folder(on) => :restore_folder(on.other())
     :rename(on, to, version) => :rename(on.other(), to, version)
   }
 }

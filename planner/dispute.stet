@@ -5,14 +5,18 @@ import sha256 { Sha256 }
 import ./fingerprints { add_field }
 import ./plans { Conflict, Reason }
 import ./survey { Survey }
-import ./trees { Fingerprint, Item, Row, TreePath }
+import ./trees { Fingerprint, Item, Row, Side, TreePath }
 
 // All that each side has at a conflict's path, at any depth. Each list is in the order that a
 // folder is emptied, so the item at the path itself comes last.
-pub data Dispute { path: TreePath, left: List<Holding>, right: List<Holding> }
+pub data Dispute { path: TreePath, is_recorded: Bool, left: List<Holding>, right: List<Holding> }
 
 // A file, or a folder if it has no version.
 pub data Holding { path: TreePath, version: Fingerprint? }
+
+pub fn Dispute.on(self, side: Side) -> [Holding] {
+  if side is :left { @left } else { @right }
+}
 
 // There's none for the other kinds of conflict, or if any tree hides something there. It doesn't go
 // by folders' fingerprints, so a stale one can't hide a change from the code.
@@ -20,7 +24,13 @@ pub fn look_into(edit survey: Survey, conflict: Conflict) -> Dispute? {
   if not can_be_settled(conflict.reason) { return none }
 
   top = survey.row_at(conflict.path)
-  var dispute = Dispute { path: conflict.path, left: [], right: [] }
+  var dispute = Dispute {
+    path: conflict.path,
+    is_recorded: top.agreed is not none,
+    left: [],
+    right: [],
+  }
+
   var pending: List<(TreePath, Row)> = [(conflict.path, top)]
   while pending.pop() is some((path, row)) {
     if [row.left, row.right, row.agreed].any(item => item is some(:unreadable(_))) { return none }

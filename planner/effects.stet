@@ -33,7 +33,7 @@ pub spec fn side_of(step: Step) -> Side? {
   match step {
     :copy_file(side, _, _) | :make_folder(side) | :delete_file(side, _) | :delete_folder(side) =>
       side
-    :rename(side, _, _) => side
+    :restore_folder(side) | :rename(side, _, _) => side
     :record_file(_) | :record_folder | :forget => none
   }
 }
@@ -41,7 +41,7 @@ pub spec fn side_of(step: Step) -> Side? {
 pub spec fn left_by(step: Step) -> Item? {
   match step {
     :copy_file(_, version, _) | :record_file(version) => :file(version)
-    :make_folder(_) | :record_folder => :folder(none)
+    :make_folder(_) | :record_folder | :restore_folder(_) => :folder(none)
     :delete_file(..) | :delete_folder(_) | :forget | :rename(..) => none
   }
 }

@@ -1,4 +1,4 @@
-// Puts actions and conflicts into words for a person.
+// Puts actions, conflicts and ignored choices into words for a person.
 
 part of plans
 
@@ -8,7 +8,7 @@ pub Action is Shown {
     match @step {
       :copy_file(to, _, none) => "copy {path} to the {to}"
       :copy_file(to, _, some(_)) => "overwrite {path} on the {to}"
-      :make_folder(on) => "make the folder {path} on the {on}"
+      :make_folder(on) | :restore_folder(on) => "make the folder {path} on the {on}"
       :delete_file(on, _) => "delete {path} on the {on}"
       :delete_folder(on) => "delete the folder {path} on the {on}"
       :record_file(_) | :record_folder => "record that both sides have {path}"
@@ -35,6 +35,14 @@ pub Conflict is Shown {
         "{path} is new on the {side}, but some disks can't tell its name from {quoted([rival])}"
       :unlisted(faults) => explain_unlisted(@path, faults)
       :unreadable(faults) => "{path} can't be synced {explain_faults(faults)}"
+    }
+  }
+}
+
+pub Ignored is Shown {
+  fn text(self) -> Text {
+    match self {
+      :stale(code) => "stale: {printable(code)}"
     }
   }
 }

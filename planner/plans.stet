@@ -18,6 +18,9 @@ pub data Conflict { path: TreePath, reason: Reason }
 // One thing for the tool to do at a path. Each step also says what the record has there once the
 // step has worked. A side can change after it was listed, so check that it's still as the step
 // says. A step also outdates the fingerprint of every folder above its path, in the record too.
+//
+// A choice's step may find anything in the record, and replaces all that's there. If it deletes
+// inside a folder, the record may have nothing or a file above it, and then stays as it is.
 pub type Step =
   // Copy the other side's file, which is `version`, and record it. It overwrites the file
   // `replacing`, or else there must be nothing in its way.
@@ -35,6 +38,10 @@ pub type Step =
   | record_folder
   // Both sides deleted it. Forget it, with all that's recorded in it.
   | forget
+  // Only choices give this. It's like `make_folder`, but the record has to change first: forget all
+  // that's recorded here, and make that durable. Otherwise, after a stop, the folder would look as
+  // if its recorded files had been deleted from it, and the other side would lose them.
+  | restore_folder(on: Side)
   // Only choices give this. Rename the file, which is `version`, or the folder if there's no
   // version, and then forget its old path with all that's recorded in it. Don't record the new
   // path, which is in the same folder. It must never overwrite anything.
@@ -63,3 +70,8 @@ pub type Obstacle =
   | changed(TreePath)
   // This folder couldn't be listed, so it may hold changes.
   | unlisted(path: TreePath, faults: Faults)
+
+// Why a person's choice does nothing.
+pub type Ignored =
+  // No present conflict has this code.
+  | stale(code: Text)

@@ -4,7 +4,8 @@ fn conflict(reason: Reason) -> Text { "{Conflict { path: ["d", "a"], reason }}" 
 test "each action is put into words" {
   expect action(:copy_file(:left, [1], none)) == `copy "d/a" to the left`
   expect action(:copy_file(:right, [1], some([2]))) == `overwrite "d/a" on the right`
-  expect action(:make_folder(:left)) == `make the folder "d/a" on the left`
+  expect action(each(:make_folder(:left), :restore_folder(:left)))
+    == `make the folder "d/a" on the left`
   expect action(:delete_file(:right, [1])) == `delete "d/a" on the right`
   expect action(:delete_folder(:left)) == `delete the folder "d/a" on the left`
   expect action(each(:record_file([1]), :record_folder)) == `record that both sides have "d/a"`

@@ -189,7 +189,7 @@ pub spec fn finds_its_item(world: World, done: [Action], action: Action) -> Bool
     :record_file(version) => here == :file(version) and there == :file(version)
     :record_folder => here is some(:folder(_)) and there is some(:folder(_))
     :forget => here is none and there is none
-    :rename(..) => false  // Only a choice gives it.
+    :restore_folder(_) | :rename(..) => false  // Only a choice gives these.
   }
 }
 

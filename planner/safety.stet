@@ -9,7 +9,7 @@ pub spec fn harms_nothing(world: World, path: [Text], step: Step) -> Bool {
   match step {
     :copy_file(side, _, _) | :make_folder(side) | :delete_file(side, _) | :delete_folder(side) =>
       is_all_as_agreed(world, side, path)
-    :rename(..) => false
+    :restore_folder(_) | :rename(..) => false
     :record_file(_) | :record_folder | :forget => true
   }
 }
@@ -45,7 +45,7 @@ pub spec fn is_called_for(world: World, path: [Text], step: Step) -> Bool {
     :forget => on_side(world, :left, path) is none
       and on_side(world, :right, path) is none
       and agreed is not none
-    :rename(..) => false  // Only a choice calls for it.
+    :restore_folder(_) | :rename(..) => false  // Only a choice calls for these.
   }
 }
 

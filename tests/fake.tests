@@ -121,6 +121,7 @@ pub fn brief(actions: [Action]) -> List<Text> {
       :record_file(_) => "record {path}"
       :record_folder => "record {path}/"
       :forget => "forget {path}"
+      :restore_folder(on) => "restore {path}/ on {on}"
       :rename(on, to, _) => "rename {path} to {to.join("/")} on {on}"
     }
   })

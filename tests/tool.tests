@@ -18,7 +18,7 @@ fn perform(edit trees: FakeTrees, action: Action) {
       if replacing is some(before) { delete(edit trees, to, path, :file(before)) }
       create(edit trees, to, path, :file(version))
     }
-    :make_folder(on) => {
+    :make_folder(on) | :restore_folder(on) => {
       expect side(trees, on.other()).get(path) == :folder(none)
       create(edit trees, on, path, :folder(none))
     }
@@ -49,7 +49,9 @@ fn delete(edit trees: FakeTrees, on: Side, path: [Text], item: Item) {
   expect items.get(path) == item
   expect not items.any((inner, _) => parent(inner) == path)
   put(edit items, path, none)
-  put(edit trees.agreed, path, none)
+
+  // A choice can delete inside a folder that the record doesn't have.
+  if trees.agreed.has(path) { put(edit trees.agreed, path, none) }
 }
 
 fn rename(edit trees: FakeTrees, on: Side, path: [Text], to: [Text], item: Item) {

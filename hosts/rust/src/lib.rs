@@ -123,11 +123,15 @@ impl Folders {
         Ok(Folders { left: Root::open(left)?, right: Root::open(right)?, record: Root::open(record)? })
     }
 
-    /// Changes a side, and then the record.
+    /// Changes a side, and then the record. A folder that's restored is forgotten before either.
     pub fn perform(&self, action: &Action) -> io::Result<()> {
         let (left, right) = (self.left.locate(&action.path)?, self.right.locate(&action.path)?);
         let record = self.record.locate(&action.path)?;
         self.mark_record()?;
+        if let Step::RestoreFolder { .. } = action.step {
+            change_record(&Step::Forget, &record)?;
+            make_durable(&record)?;
+        }
         change_side(&action.step, &left, &right)?;
 
         // If a power cut kept the record but lost what either side has here, whoever wrote it,
@@ -170,7 +174,9 @@ fn change_side(step: &Step, left: &Path, right: &Path) -> io::Result<()> {
     let across_from = |side: &Side| if *side == Side::Left { right } else { left };
     match step {
         Step::CopyFile { to, version, replacing } => copy(across_from(to), version, on(to), replacing.as_deref()),
-        Step::MakeFolder { on: side } => DirBuilder::new().mode(OWNER | access_to(across_from(side))?).create(on(side)),
+        Step::MakeFolder { on: side } | Step::RestoreFolder { on: side } => {
+            DirBuilder::new().mode(OWNER | access_to(across_from(side))?).create(on(side))
+        }
         Step::DeleteFile { on: side, version } => {
             read_version(on(side), version).and_then(|_| fs::remove_file(on(side)))
         }
@@ -190,7 +196,7 @@ fn change_record(step: &Step, record: &Path) -> io::Result<()> {
     ignore_missing(if record.is_dir() { fs::remove_dir_all(record) } else { fs::remove_file(record) })?;
     match step {
         Step::CopyFile { version, .. } | Step::RecordFile { version } => fs::write(record, version),
-        Step::MakeFolder { .. } | Step::RecordFolder => fs::create_dir(record),
+        Step::MakeFolder { .. } | Step::RestoreFolder { .. } | Step::RecordFolder => fs::create_dir(record),
         Step::DeleteFile { .. } | Step::DeleteFolder { .. } | Step::Forget | Step::Rename { .. } => Ok(()),
     }
 }
@@ -273,9 +279,10 @@ fn fingerprint(contents: &[u8]) -> io::Result<Vec<u8>> {
     file_fingerprint(contents).map_err(io::Error::other)
 }
 
+/// Nothing is at a path either if there's a file where one of its folders would be.
 fn ignore_missing(result: io::Result<()>) -> io::Result<()> {
     match result {
-        Err(error) if error.kind() == io::ErrorKind::NotFound => Ok(()),
+        Err(error) if matches!(error.kind(), io::ErrorKind::NotFound | io::ErrorKind::NotADirectory) => Ok(()),
         other => other,
     }
 }

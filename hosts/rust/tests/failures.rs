@@ -118,7 +118,7 @@ fn changed(test: &str) -> Scratch {
 /// The path that an action changes first.
 fn target(action: &Action) -> String {
     let root = match &action.step {
-        Step::CopyFile { to: on, .. } | Step::MakeFolder { on } => Some(on),
+        Step::CopyFile { to: on, .. } | Step::MakeFolder { on } | Step::RestoreFolder { on } => Some(on),
         Step::DeleteFile { on, .. } | Step::DeleteFolder { on } | Step::Rename { on, .. } => Some(on),
         Step::RecordFile { .. } | Step::RecordFolder | Step::Forget => None,
     };

@@ -1,0 +1,109 @@
+// The plans that choices give, case by case.
+
+import /foldersync { plan, plan_with_choices }
+import /planner/choices { Choice, Keep, RepeatedCode, Settlement }
+import /planner/plans { Plan }
+import /planner/trees { Trees }
+import ./asking { code_at }
+import ./fake { FakeTrees, brief, fake }
+import ./mirror { mirror_trees }
+import ./tool { after }
+
+fn choice(trees: FakeTrees, path: Str, keep: Keep) -> Choice {
+  Choice { code: code_at(trees, path) else panic("{path} has no code"), keep }
+}
+
+pub fn settlement_for(trees: FakeTrees, choices: [Choice]) -> Settlement {
+  with Trees = trees { plan_with_choices(choices) }
+}
+
+pub fn plan_for(trees: FakeTrees) -> Plan {
+  with Trees = trees { plan() }
+}
+
+// The choice settles the only conflict with these actions, and leaves nothing to do.
+fn expect_settled(trees: FakeTrees, path: Str, keep: Keep, actions: [Text]) {
+  settled = settlement_for(trees, [choice(trees, path, keep)])
+  expect brief(settled.plan.actions) == actions
+  expect settled.plan.conflicts.is_empty() and settled.ignored.is_empty()
+  expect plan_for(after(trees, settled.plan.actions)) == Plan {}
+}
+
+test "a file overwrites a file, after the ordinary actions" {
+  trees = fake("notes=2 z=1", "notes=1", "notes=3")
+  expect_settled(trees, "notes", :left, ["copy z to right", "overwrite notes on right"])
+  expect_settled(trees, "notes", :right, ["copy z to right", "overwrite notes on left"])
+}
+
+const kept_folder = fake("", "p/ p/a=1 p/b=1", "p/ p/a=1 p/b=2 p/c=1")
+
+test "a kept folder is deleted, or else brought back" {
+  expect_settled(kept_folder, "p", :left, [
+    "delete p/a on right",
+    "delete p/b on right",
+    "delete p/c on right",
+    "delete p/ on right",
+  ])
+  expect_settled(kept_folder, "p", :right, [
+    "restore p/ on left", "copy p/a to left", "copy p/b to left", "copy p/c to left",
+  ])
+}
+
+const file_and_folder = fake("v1.0=1", "", "v1.0/ v1.0/a=1")
+
+test "a file or a folder is deleted to make way for the other" {
+  expect_settled(file_and_folder, "v1.0", :left, [
+    "delete v1.0/a on right",
+    "delete v1.0/ on right",
+    "copy v1.0 to right",
+  ])
+  expect_settled(file_and_folder, "v1.0", :right, [
+    "delete v1.0 on left",
+    "make v1.0/ on left",
+    "copy v1.0/a to left",
+  ])
+}
+
+test "folders are emptied and filled in the order that an ordinary plan has" {
+  folder = "p/ p/a/ p/a/b/ p/a/b/x=1 p/a/c=1 p/a.b/ p/b=1 p/c/ p/d=1"
+  (chosen, agreed) = each((Keep.left, folder), (Keep.right, "p=1"))
+  ordinary = plan_for(fake("p=1", agreed, folder)).actions
+  expect_settled(fake("p=1", "", folder), "p", chosen, brief(ordinary))
+}
+
+test "a choice is stale once either side has changed there, or if the sides are swapped" {
+  chosen = choice(kept_folder, "p", :left)
+  agreed = "p/ p/a=1 p/b=1"
+  trees = each(
+    fake("", agreed, "p/ p/a=1 p/b=2 p/c=2"),
+    fake("", agreed, "p/ p/a=1 p/b=2 p/c=1 p/d=1"),
+    fake("", agreed, "p/ p/a=1 p/b=2 p/c=1 p/link?"),
+    fake("p=1", agreed, "p/ p/a=1 p/b=2 p/c=1"),
+    kept_folder.without_listing(:agreed, "p"),
+    mirror_trees(kept_folder),
+  )
+
+  expect settlement_for(trees, [chosen])
+    == Settlement { plan: plan_for(trees), ignored: [:stale(chosen.code)] }
+}
+
+test "choices are planned in order of path, and reported in the order given" {
+  trees = fake("a/ a/x=1 a.b=1 b=1 c=1", "a/", "a/ a/x=2 a.b=2 b=2 c=2")
+  settled = settlement_for(trees, [
+    Choice { code: "z", keep: :left },
+    choice(trees, "c", :right),
+    choice(trees, "a.b", :left),
+    Choice { code: "y", keep: :left },
+    choice(trees, "a/x", :left),
+  ])
+
+  expect brief(settled.plan.actions)
+    == ["overwrite a/x on right", "overwrite a.b on right", "overwrite c on left"]
+  expect settled.plan.conflicts.map(conflict => conflict.path) == [["b"]]
+  expect settled.ignored == [:stale("z"), :stale("y")]
+}
+
+test "a code that's chosen twice gives no plan" {
+  choices = [choice(kept_folder, "p", :left), choice(kept_folder, "p", each(Keep.all))]
+  expect settlement_for(kept_folder, choices) fails RepeatedCode { .. }
+}
