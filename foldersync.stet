@@ -3,7 +3,7 @@
 must only panic explicitly
 
 import ./planner/backlog
-import ./planner/choices { Choice, Question, Settlement }
+import ./planner/choices { Choice, Question, RepeatedCode, Settlement }
 import ./planner/fingerprints
 import ./planner/laws
 import ./planner/plans { Plan }
@@ -124,8 +124,8 @@ export fn ask() -> List<Question> { choices.questions() }
 
 // Plans as `plan` does, and then settles each conflict whose code is chosen. No code may come
 // twice.
-export fn plan_with_choices(chosen: [Choice]) -> Settlement fails choices.RepeatedCode {
-  choices.settle(chosen)
+export fn plan_with_choices(chosen: [Choice]) -> Settlement fails RepeatedCode {
+  choices.settle_all(chosen)
 }
 
 // A fingerprint for a file with these contents, which is their SHA-256. Any other hash will do.

@@ -1,10 +1,11 @@
 // Asks a person about conflicts, and adds their choices to a plan.
 
-import ./dispute { look_into }
-import ./plans { Conflict, Ignored, Plan }
-import ./settle { keep_one }
-import ./survey { Survey }
-import ./trees { Side }
+import ./dispute { Dispute, look_into }
+import ./names { FolderNames, vacated_by }
+import ./plans { Clash, Conflict, Ignored, Plan }
+import ./settle { settle }
+import ./survey { Survey, split_last }
+import ./trees { Side, TreePath }
 
 // A conflict, with a code if a choice can settle it. The code is letters and digits, and depends on
 // just the path and all that each side has there.
@@ -40,22 +41,36 @@ pub fn questions() -> List<Question> {
   })
 }
 
-pub fn settle(choices: [Choice]) -> Settlement {
+pub fn settle_all(choices: [Choice]) -> Settlement {
   var unmet = by_code(choices), survey = Survey()
   Plan { actions, conflicts } = survey.plan()
-  var plan = Plan { actions }
+  vacated = vacated_by(actions)
+  var plan = Plan { actions }, folders = Map<TreePath, FolderNames>(), clashes = Map<Text, Clash>()
   for conflict in take conflicts {
-    if not unmet.is_empty()
-        and look_into(edit survey, conflict) is some(dispute)
-        and unmet.swap_remove(dispute.code()) is some(keep) {
-      plan.actions.append(keep_one(dispute, keep.side))
-    } else {
+    (dispute, choice) = take_choice(edit unmet, edit survey, conflict) else {
       plan.conflicts.push(conflict)
+      continue
+    }
+
+    (folder, _) = split_last(dispute.path)
+    edit names = folders.get_or_insert_by(copy folder, () => {
+      FolderNames(folder, survey.rows_in(folder), vacated)
+    })
+
+    match take settle(edit names, dispute, choice.keep.side) {
+      :settled(added) => plan.actions.append(added)
+      :refused(clash) => {
+        clashes[choice.code] = clash
+        plan.conflicts.push(conflict)
+      }
     }
   }
 
-  ignored =
-    choices.filter(choice => unmet.has(choice.code)).map(choice => Ignored.stale(choice.code))
+  ignored = choices.filter_map(choice => {
+    if unmet.has(choice.code) { return Ignored.stale(choice.code) }
+    Ignored.refused(choice.code, try clashes.get(choice.code))
+  })
+
   Settlement { plan, ignored }
 }
 
@@ -67,4 +82,17 @@ fn by_code(choices: [Choice]) -> Map<Text, Keep> {
   }
 
   keeps
+}
+
+// Takes out the choice that has this conflict's present code, if there is one.
+fn take_choice(
+  edit unmet: Map<Text, Keep>,
+  edit survey: Survey,
+  conflict: Conflict,
+) -> (Dispute, Choice)? {
+  if unmet.is_empty() { return none }
+  dispute = try look_into(edit survey, conflict)
+  code = dispute.code()
+  keep = try unmet.swap_remove(code)
+  (dispute, Choice { code, keep })
 }

@@ -43,6 +43,9 @@ pub Ignored is Shown {
   fn text(self) -> Text {
     match self {
       :stale(code) => "stale: {printable(code)}"
+      :refused(code, clash) =>
+        "refused: {code} {quoted(clash.path)} would be new on the {clash.on}, "
+          + "but some disks can't tell its name from {quoted([clash.rival])}"
     }
   }
 }

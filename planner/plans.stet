@@ -75,3 +75,8 @@ pub type Obstacle =
 pub type Ignored =
   // No present conflict has this code.
   | stale(code: Text)
+  // It would give a side a new name, beside another spelling of it.
+  | refused(code: Text, clash: Clash)
+
+// `path` would be new on this side, and `rival` would be in the same folder on some side.
+pub data Clash { path: TreePath, on: Side, rival: Text }

@@ -46,6 +46,12 @@ test "a folder that's kept names only its first five obstacles" {
     == "the folder \"d/a\" was deleted on the left, but is kept on the right: {named}{ending}"
 }
 
+test "a choice that does nothing says why" {
+  expect "{Ignored.stale("c0\n")}" == `stale: c0\u{a}`
+  expect "{Ignored.refused("c0", Clash { path: ["d", "a"], on: :left, rival: "A" })}"
+    == `refused: c0 "d/a" would be new on the left, but some disks can't tell its name from "A"`
+}
+
 test "control characters in a name or a reason are escaped" {
   expect "{Conflict { path: ["é\n\u{1b}[2J"], reason: :unlisted(Faults { left: "a\rb" }) }}"
     == `"é\u{a}\u{1b}[2J" couldn't be listed on the left (a\u{d}b)`

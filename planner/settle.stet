@@ -1,12 +1,49 @@
 // Plans the actions that settle one conflict.
 
 import ./dispute { Dispute, Holding }
-import ./plans { Action }
+import ./names { FolderNames }
+import ./plans { Action, Clash }
+import ./spelling { Spellings }
 import ./survey { split_last }
-import ./trees { Side }
+import ./trees { Side, TreePath }
+
+pub type Outcome = settled(List<Action>) | refused(Clash)
+
+// `names` are those beside the conflict. They change only if it's settled.
+pub fn settle(edit names: FolderNames, dispute: Dispute, kept: Side) -> Outcome {
+  actions = keep_one(dispute, kept)
+  if first_clash(names, dispute, actions) is some(clash) { return :refused(clash) }
+
+  if dispute.on(kept).is_empty() { names.vacate(split_last(dispute.path).1) }
+  :settled(actions)
+}
+
+// The first name that the actions would give a side, beside another spelling of it.
+fn first_clash(names: FolderNames, dispute: Dispute, actions: [Action]) -> Clash? {
+  // The sides never both have a folder here, so all that's in one that's made comes from an action.
+  var made = Map<TreePath, Spellings>()
+  for action in actions {
+    if action.step is :copy_file(to, _, _) | :make_folder(to) | :restore_folder(to) {
+      (folder, name) = split_last(action.path)
+      rival = if action.path != dispute.path {
+        edit spellings = made.get_or_insert(copy folder, Spellings())
+        spellings.add(name)
+        spellings.rival_of(name)
+      } else if dispute.on(to).is_empty() {
+        names.rival_of(name)
+      } else {
+        none  // The side has the name already, so it has shown that it can hold it.
+      }
+
+      if rival is some(other) { return Clash { path: action.path, on: to, rival: other } }
+    }
+  }
+
+  none
+}
 
 // Makes the other side exactly like `kept` there.
-pub fn keep_one(dispute: Dispute, kept: Side) -> List<Action> {
+fn keep_one(dispute: Dispute, kept: Side) -> List<Action> {
   (wanted, unwanted, to) = (dispute.on(kept), dispute.on(kept.other()), kept.other())
   if wanted is [Holding { version: some(version), .. }]
       and unwanted is [Holding { version: some(replacing), .. }] {

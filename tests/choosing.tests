@@ -2,10 +2,10 @@
 
 import /foldersync { plan, plan_with_choices }
 import /planner/choices { Choice, Keep, RepeatedCode, Settlement }
-import /planner/plans { Plan }
+import /planner/plans { Clash, Plan }
 import /planner/trees { Trees }
 import ./asking { code_at }
-import ./fake { FakeTrees, brief, fake }
+import ./fake { FakeTrees, at, brief, fake }
 import ./mirror { mirror_trees }
 import ./tool { after }
 
@@ -106,4 +106,57 @@ test "choices are planned in order of path, and reported in the order given" {
 test "a code that's chosen twice gives no plan" {
   choices = [choice(kept_folder, "p", :left), choice(kept_folder, "p", each(Keep.all))]
   expect settlement_for(kept_folder, choices) fails RepeatedCode { .. }
+}
+
+fn expect_refused(trees: FakeTrees, path: Str, keep: Keep, clash: Clash) {
+  chosen = choice(trees, path, keep)
+  expect settlement_for(trees, [chosen])
+    == Settlement { plan: plan_for(trees), ignored: [:refused(chosen.code, clash)] }
+}
+
+test "a name isn't brought back beside its new spelling, but it can go" {
+  trees = fake("README=1", "readme=1", "readme=2")
+  expect code_at(trees, "README") is none
+  expect_refused(trees, "readme", :right, Clash { path: ["readme"], on: :left, rival: "README" })
+
+  planned = settlement_for(trees, [choice(trees, "readme", :left)]).plan
+  expect brief(planned.actions) == ["delete readme on right"]
+  expect planned.conflicts == plan_for(trees).conflicts[..1]
+  expect brief(plan_for(after(trees, planned.actions)).actions) == ["copy README to right"]
+}
+
+test "a folder with two spellings in it can only be deleted" {
+  trees = fake("v1.0=1", "", "v1.0/ v1.0/A=1 v1.0/a=1")
+  expect_refused(trees, "v1.0", :right, Clash { path: at("v1.0/a"), on: :left, rival: "A" })
+  expect_settled(trees, "v1.0", :left, [
+    "delete v1.0/A on right",
+    "delete v1.0/a on right",
+    "delete v1.0/ on right",
+    "copy v1.0 to right",
+  ])
+}
+
+test "a spelling that an ordinary action deletes isn't in the way, but one that it replaces is" {
+  expect_settled(fake("A=1", "A=1 a=1", "a=2"), "a", :right, ["delete A on left", "copy a to left"])
+  expect_refused(fake("A=1", "A=1 a=1", "A/ a=2"), "a", :right, Clash {
+    path: ["a"],
+    on: :left,
+    rival: "A",
+  })
+}
+
+test "a spelling that an earlier choice deletes isn't in the way, but one that a later one does is" {
+  trees = fake("", "A=1 a=1", "A=2 a=2")
+  early = settlement_for(trees, [choice(trees, "a", :right), choice(trees, "A", :left)])
+  expect brief(early.plan.actions) == ["delete A on right", "copy a to left"]
+
+  late = settlement_for(trees, [choice(trees, "a", :left), choice(trees, "A", :right)])
+  expect brief(late.plan.actions) == ["delete a on right"]
+  expect late.ignored is [:refused(_, Clash { rival: "a", .. })]
+}
+
+test "a name that both sides have isn't new, whatever is beside it" {
+  expect_settled(fake("A=1 a=1", "A=1", "A=1 a/"), "a", :left, [
+    "delete a/ on right", "copy a to right",
+  ])
 }
