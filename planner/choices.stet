@@ -14,10 +14,13 @@ pub data Question { conflict: Conflict, code: Text? }
 // A person's answer to the question with this code.
 pub data Choice { code: Text, keep: Keep }
 
-// The other side becomes exactly like this one there, even if this one has nothing.
-pub table Keep | side: Side {
-  left         | :left
-  right        | :right
+// The other side becomes exactly like this one there, even if this one has nothing. To keep both,
+// the other side's item is first given a name with " (conflict)" in it, and is copied back too.
+pub table Keep | side: Side | is_both: Bool {
+  left         | :left      | false
+  right        | :right     | false
+  both_left    | :left      | true
+  both_right   | :right     | true
 }
 
 pub data Settlement {
@@ -57,7 +60,7 @@ pub fn settle_all(choices: [Choice]) -> Settlement {
       FolderNames(folder, survey.rows_in(folder), vacated)
     })
 
-    match take settle(edit names, dispute, choice.keep.side) {
+    match take settle(edit names, dispute, choice.keep.side, choice.keep.is_both) {
       :settled(added) => plan.actions.append(added)
       :refused(clash) => {
         clashes[choice.code] = clash

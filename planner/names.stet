@@ -5,8 +5,12 @@ import ./spelling { key }
 import ./trees { Row, TreePath }
 
 pub type FolderNames {
-  // This has the key of every name that any tree has, with the spellings that a side still has.
+  // This has the key of every name that any tree or earlier choice has, with the spellings that a
+  // side still has.
   present: Map<Text, Set<Text>> = Map(),
+  // The number that a search for a free name last came to, by the keys of the stem and the ending.
+  // Without it, each of many spellings of one name would try all the numbers again.
+  reached: Map<(Text, Text), Int> = Map(),
 }
 
 // The paths that neither side has once these ordinary actions are done.
@@ -46,4 +50,27 @@ pub fn FolderNames.rival_of(self, name: Str) -> Text? {
 // Neither side has this name any more.
 pub fn FolderNames.vacate(edit self, name: Str) {
   if edit @present.get(key(name)) is some(spellings) { _ = spellings.swap_remove(name) }
+}
+
+// Both sides now have this name.
+pub fn FolderNames.add(edit self, name: Str) { @present.get_or_insert(key(name), Set()).add(name) }
+
+// The first name that's free for an item which has to make way.
+pub fn FolderNames.spare_name(edit self, name: Str, is_file: Bool) -> Text {
+  (stem, ending) = match name.cut_last('.') {
+    (before, some(after)) if is_file and not before.is_empty() => (before, ".{after}")
+    else => (name, "")
+  }
+
+  edit number = @reached.get_or_insert((key(stem), key(ending)), 1)
+  loop {
+    spare = if number == 1 {
+      "{stem} (conflict){ending}"
+    } else {
+      "{stem} (conflict {number}){ending}"
+    }
+
+    if not @present.has(key(spare)) { return spare }
+    number += 1
+  }
 }

@@ -10,11 +10,24 @@ import ./trees { Side, TreePath }
 pub type Outcome = settled(List<Action>) | refused(Clash)
 
 // `names` are those beside the conflict. They change only if it's settled.
-pub fn settle(edit names: FolderNames, dispute: Dispute, kept: Side) -> Outcome {
-  actions = keep_one(dispute, kept)
+pub fn settle(edit names: FolderNames, dispute: Dispute, kept: Side, keeps_both: Bool) -> Outcome {
+  (_, name) = split_last(dispute.path)
+  spare: Text? = if keeps_both and dispute.on(kept.other()).last() is some(other) {
+    names.spare_name(name, is_file: other.version is not none)
+  } else {
+    none
+  }
+
+  actions = if spare is some(new_name) {
+    keep_both(dispute, kept, new_name)
+  } else {
+    keep_one(dispute, kept)
+  }
+
   if first_clash(names, dispute, actions) is some(clash) { return :refused(clash) }
 
-  if dispute.on(kept).is_empty() { names.vacate(split_last(dispute.path).1) }
+  if dispute.on(kept).is_empty() { names.vacate(name) }
+  if spare is some(new_name) { names.add(new_name) }
   :settled(actions)
 }
 
@@ -51,6 +64,21 @@ fn keep_one(dispute: Dispute, kept: Side) -> List<Action> {
   }
 
   unwanted.map(holding => deletion(holding, to)) + copies(dispute, wanted, to)
+}
+
+// Moves the other side's item out of the way, and then gives each side the one that it lacks.
+fn keep_both(dispute: Dispute, kept: Side, new_name: Text) -> List<Action> {
+  (wanted, displaced, on) = (dispute.on(kept), dispute.on(kept.other()), kept.other())
+  item = displaced.last() else panic("there's something to rename")
+  to = split_last(dispute.path).0 + [new_name]
+  moved = displaced.map(holding => {
+    inner = holding.path.slice(to.size, holding.path.size) else panic("it's at or inside the path")
+    Holding { ..holding, path: to + inner }
+  })
+
+  [Action { path: dispute.path, step: :rename(on, to, item.version) }]
+    + copies(dispute, wanted, on)
+    + copies(dispute, moved, kept)
 }
 
 fn deletion(holding: Holding, on: Side) -> Action {

@@ -3,7 +3,7 @@
 import /foldersync { plan, plan_with_choices }
 import /planner/choices { Choice, Keep, RepeatedCode, Settlement }
 import /planner/plans { Clash, Plan }
-import /planner/trees { Trees }
+import /planner/trees { Item, Tree, Trees }
 import ./asking { code_at }
 import ./fake { FakeTrees, at, brief, fake }
 import ./mirror { mirror_trees }
@@ -44,7 +44,7 @@ test "a kept folder is deleted, or else brought back" {
     "delete p/c on right",
     "delete p/ on right",
   ])
-  expect_settled(kept_folder, "p", :right, [
+  expect_settled(kept_folder, "p", each(:right, :both_right), [
     "restore p/ on left", "copy p/a to left", "copy p/b to left", "copy p/c to left",
   ])
 }
@@ -117,7 +117,11 @@ fn expect_refused(trees: FakeTrees, path: Str, keep: Keep, clash: Clash) {
 test "a name isn't brought back beside its new spelling, but it can go" {
   trees = fake("README=1", "readme=1", "readme=2")
   expect code_at(trees, "README") is none
-  expect_refused(trees, "readme", :right, Clash { path: ["readme"], on: :left, rival: "README" })
+  expect_refused(trees, "readme", each(:right, :both_right), Clash {
+    path: ["readme"],
+    on: :left,
+    rival: "README",
+  })
 
   planned = settlement_for(trees, [choice(trees, "readme", :left)]).plan
   expect brief(planned.actions) == ["delete readme on right"]
@@ -127,7 +131,9 @@ test "a name isn't brought back beside its new spelling, but it can go" {
 
 test "a folder with two spellings in it can only be deleted" {
   trees = fake("v1.0=1", "", "v1.0/ v1.0/A=1 v1.0/a=1")
-  expect_refused(trees, "v1.0", :right, Clash { path: at("v1.0/a"), on: :left, rival: "A" })
+  (keep, path) =
+    each((Keep.right, "v1.0/a"), (Keep.both_right, "v1.0/a"), (Keep.both_left, "v1.0 (conflict)/a"))
+  expect_refused(trees, "v1.0", keep, Clash { path: at(path), on: :left, rival: "A" })
   expect_settled(trees, "v1.0", :left, [
     "delete v1.0/A on right",
     "delete v1.0/a on right",
@@ -159,4 +165,76 @@ test "a name that both sides have isn't new, whatever is beside it" {
   expect_settled(fake("A=1 a=1", "A=1", "A=1 a/"), "a", :left, [
     "delete a/ on right", "copy a to right",
   ])
+}
+
+test "keeping both renames the other side's item, and copies each across" {
+  expect_settled(
+    fake("d/ d/notes.txt=2", "d/ d/notes.txt=1", "d/ d/notes.txt=3"),
+    "d/notes.txt",
+    :both_left,
+    [
+      "rename d/notes.txt to d/notes (conflict).txt on right",
+      "copy d/notes.txt to right",
+      "copy d/notes (conflict).txt to left",
+    ],
+  )
+  expect_settled(kept_folder, "p", :both_left, [
+    "rename p to p (conflict) on right",
+    "make p (conflict)/ on left",
+    "copy p (conflict)/a to left",
+    "copy p (conflict)/b to left",
+    "copy p (conflict)/c to left",
+  ])
+  expect_settled(file_and_folder, "v1.0", :both_left, [
+    "rename v1.0 to v1.0 (conflict) on right",
+    "copy v1.0 to right",
+    "make v1.0 (conflict)/ on left",
+    "copy v1.0 (conflict)/a to left",
+  ])
+  expect_settled(file_and_folder, "v1.0", :both_right, [
+    "rename v1.0 to v1 (conflict).0 on left",
+    "make v1.0/ on left",
+    "copy v1.0/a to left",
+    "copy v1 (conflict).0 to right",
+  ])
+}
+
+// The new names that keeping both gives, at each of these paths.
+fn new_names(trees: FakeTrees, paths: [Str]) -> List<Text> {
+  choices = paths.map(path => choice(trees, path, :both_left))
+  settlement_for(trees, choices).plan.actions.filter_map(action => {
+    if action.step is :rename(_, to, _) { to.join("/") } else { none }
+  })
+}
+
+test "the mark goes before a file's last dot, unless that begins the name" {
+  (name, renamed) = each(
+    ("a", "a (conflict)"),
+    (".env", ".env (conflict)"),
+    (".env.old", ".env (conflict).old"),
+    ("a.tar.gz", "a.tar (conflict).gz"),
+    ("é.", "é (conflict)."),
+  )
+
+  expect new_names(fake("{name}=1", "", "{name}=2"), [name]) == [renamed]
+}
+
+test "a new name is the first that no tree has in any spelling" {
+  var trees = fake("notes.txt=1", "", "notes.txt=2")
+  edit items = match each(Tree.all) {
+    :left => trees.left
+    :right => trees.right
+    :agreed => trees.agreed
+  }
+
+  item: Item = each(:file([1]), :folder(none), :unreadable("socket"))
+  items[["NOTES (conflict).txt"]] = item
+  items[["notes (conflict 3).txt"]] = item
+  expect new_names(trees, ["notes.txt"]) == ["notes (conflict 2).txt"]
+}
+
+test "an earlier choice takes a name, unless it's refused or in another folder" {
+  expect new_names(fake("A=1 a=1 d/ d/a=1", "", "A=2 a=2 d/ d/a=2"), ["A", "a", "d/a"])
+    == ["A (conflict)", "a (conflict 2)", "d/a (conflict)"]
+  expect new_names(fake("A=1 a=1", "", "A/ A/X=1 A/x=1 a=2"), ["A", "a"]) == ["a (conflict)"]
 }
