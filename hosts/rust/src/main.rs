@@ -1,11 +1,13 @@
 //! A small sync tool. It does all the disk access, and leaves the planning to the library.
 
+mod choices;
+
 use dirsync::Folders;
 use std::io::{self, Write};
 use std::{env, error::Error, ffi::OsStr, process::ExitCode};
-use stet_foldersync::{Action, Backlog, Side, Step};
+use stet_foldersync::{Action, Backlog, Settlement, Side, Step};
 
-const USAGE: &str = "usage: dirsync LEFT RIGHT RECORD [--ask | --apply [--allow-deletes N]]";
+const USAGE: &str = "usage: dirsync LEFT RIGHT RECORD [--ask | [--choices FILE] [--apply [--allow-deletes N]]]";
 
 /// How many files a run may delete on each side, unless it's given another number.
 const DELETION_LIMIT: usize = 25;
@@ -20,16 +22,23 @@ fn main() -> ExitCode {
 fn run() -> Result<ExitCode, Box<dyn Error>> {
     let args: Vec<_> = env::args_os().skip(1).collect();
     let [left, right, record, options @ ..] = &args[..] else { return Err(USAGE.into()) };
+    let (file, options) = match options {
+        [option] if option == "--ask" => return ask(&mut Folders::open(left, right, record)?),
+        [option, file, rest @ ..] if option == "--choices" => (Some(file), rest),
+        _ => (None, options),
+    };
     let (should_apply, limit) = match options {
         [] => (false, DELETION_LIMIT),
-        [option] if option == "--ask" => return ask(&mut Folders::open(left, right, record)?),
         [apply] if apply == "--apply" => (true, DELETION_LIMIT),
         [apply, allow, n] if apply == "--apply" && allow == "--allow-deletes" => (true, whole_number(n).ok_or(USAGE)?),
         _ => return Err(USAGE.into()),
     };
 
     let mut folders = Folders::open(left, right, record)?;
-    let plan = stet_foldersync::plan(&mut folders)?;
+    let Settlement { plan, ignored } = match file {
+        Some(file) => stet_foldersync::plan_with_choices(&choices::read(file.as_ref())?, &mut folders)?,
+        None => Settlement { plan: stet_foldersync::plan(&mut folders)?, ignored: vec![] },
+    };
     let has_failures = if should_apply {
         check_deletions(&plan.actions, limit)?;
         apply(&folders, &plan.actions)?
@@ -37,6 +46,7 @@ fn run() -> Result<ExitCode, Box<dyn Error>> {
         plan.actions.iter().try_for_each(|action| writeln!(io::stdout(), "{action}"))?;
         false
     };
+    ignored.iter().try_for_each(|choice| writeln!(io::stdout(), "{choice}"))?;
     for conflict in &plan.conflicts {
         writeln!(io::stdout(), "conflict: {conflict}")?;
     }

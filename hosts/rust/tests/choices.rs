@@ -47,8 +47,191 @@ fn asking_exits_by_the_conflicts_even_if_none_has_a_code() {
 #[test]
 fn the_options_have_one_order() {
     let scratch = with_edited_notes("choice_usage");
-    for options in ["--ask --apply", "--apply --ask", "--ask --ask"] {
+    for options in [
+        "--ask --apply",
+        "--apply --ask",
+        "--ask --ask",
+        "--choices",
+        "--choices f --ask",
+        "--ask --choices f",
+        "--apply --choices f",
+        "--choices f --choices f",
+        "--choices f --allow-deletes 1",
+    ] {
         let (code, report) = scratch.run_with(&Vec::from_iter(options.split(' ')));
         assert!(code == 2 && report.starts_with("dirsync: usage: "), "{options}: {report}");
+    }
+}
+
+const PREVIEW: [&str; 2] = ["--choices", "choices"];
+const APPLY: [&str; 3] = ["--choices", "choices", "--apply"];
+
+/// The choice gives these actions, and they leave the sides alike with nothing more to do.
+fn expect_settled(scratch: &Scratch, choice: &str, actions: &[&str]) {
+    let (code, printed) = (scratch.choose(choice), actions.join("\n") + "\n");
+    let before = scratch.snapshot("");
+    assert_eq!(scratch.run_with(&PREVIEW), (0, printed.clone()));
+    assert_eq!(scratch.snapshot(""), before);
+
+    assert_eq!(scratch.run_with(&APPLY), (0, printed));
+    assert_eq!(scratch.snapshot("left"), scratch.snapshot("right"));
+    assert_eq!(scratch.run_with(&[]), (0, String::new()));
+    assert_eq!(scratch.run_with(&APPLY), (0, format!("stale: {code}\n")));
+}
+
+#[test]
+fn a_chosen_file_overwrites_the_other_after_the_ordinary_actions() {
+    let scratch = with_edited_notes("overwrite");
+    scratch.write("left/z", "new");
+    expect_settled(&scratch, "left", &[r#"copy "z" to the right"#, r#"overwrite "notes.txt" on the right"#]);
+    assert_eq!(scratch.read("right/notes.txt"), "mine");
+}
+
+#[test]
+fn a_code_outlasts_a_sync_of_other_files() {
+    let scratch = with_edited_notes("outlasts");
+    scratch.write("left/z", "new");
+    scratch.choose("right");
+    assert_eq!(scratch.sync().0, 1);
+    assert_eq!(scratch.run_with(&APPLY), (0, "overwrite \"notes.txt\" on the left\n".into()));
+}
+
+#[test]
+fn both_files_are_kept() {
+    let scratch = with_edited_notes("both");
+    let actions = [
+        r#"rename "notes.txt" to "notes (conflict).txt" on the right"#,
+        r#"copy "notes.txt" to the right"#,
+        r#"copy "notes (conflict).txt" to the left"#,
+    ];
+    expect_settled(&scratch, "both-left", &actions);
+    assert_eq!([scratch.read("left/notes.txt"), scratch.read("left/notes (conflict).txt")], ["mine", "yours"]);
+}
+
+#[test]
+fn a_kept_folder_is_brought_back() {
+    let actions = [
+        r#"make the folder "p" on the left"#,
+        r#"copy "p/a" to the left"#,
+        r#"copy "p/b" to the left"#,
+        r#"copy "p/c" to the left"#,
+    ];
+    for choice in ["right", "both-right"] {
+        expect_settled(&with_kept_folder("brought_back"), choice, &actions);
+    }
+}
+
+#[test]
+fn a_folder_makes_way_for_a_file_whether_the_record_has_nothing_or_another_file() {
+    for agreed in [&["k"][..], &["k", "v1.0"]] {
+        let scratch = Scratch::synced("makes_way", agreed);
+        let _ = fs::remove_file(scratch.0.join("right/v1.0"));
+        scratch.write("left/v1.0", "file");
+        scratch.write("right/v1.0/a", "inside");
+        let actions = [
+            r#"delete "v1.0/a" on the right"#,
+            r#"delete the folder "v1.0" on the right"#,
+            r#"copy "v1.0" to the right"#,
+        ];
+        expect_settled(&scratch, "left", &actions);
+    }
+}
+
+#[test]
+fn a_choice_is_stale_after_a_change_there_or_with_the_sides_swapped() {
+    for (changed, sides) in
+        [("right/p/c", ["left", "right"]), ("right/p/d", ["left", "right"]), ("other", ["right", "left"])]
+    {
+        let scratch = with_kept_folder("stale");
+        let code = scratch.choose("left");
+        scratch.write(changed, "later");
+        let before = scratch.snapshot("");
+        let (_, conflict) = scratch.run(&[sides[0], sides[1], "record"]);
+        let report = scratch.run(&[&sides[..], &["record"], &APPLY].concat());
+        assert_eq!(report, (1, format!("stale: {code}\n{conflict}")));
+        assert_eq!(scratch.snapshot(""), before);
+    }
+}
+
+#[test]
+fn ignored_choices_come_between_the_actions_and_the_conflicts_in_the_files_order() {
+    let scratch = Scratch::synced("refused", &["k", "readme"]);
+    fs::rename(scratch.0.join("left/readme"), scratch.0.join("left/README")).unwrap();
+    scratch.write("right/readme", "edited");
+    let (code, (_, conflicts)) = (scratch.code(), scratch.run_with(&[]));
+    scratch.write("left/z", "new");
+    scratch.write("choices", &format!("left z9\nright {code}\nleft a1\n"));
+
+    let reason = r#""readme" would be new on the left, but some disks can't tell its name from "README""#;
+    let printed = format!("copy \"z\" to the right\nstale: z9\nrefused: {code} {reason}\nstale: a1\n{conflicts}");
+    assert_eq!(scratch.run_with(&APPLY), (1, printed));
+}
+
+#[test]
+fn files_that_a_choice_deletes_count_toward_the_limit_and_a_rename_deletes_none() {
+    for (choice, options) in [("left", &["--allow-deletes", "26"][..]), ("both-left", &[])] {
+        let agreed = Vec::from_iter((0..19).map(|n| format!("p/old{n}")).chain(["k".into()]));
+        let scratch = Scratch::synced("limit", &Vec::from_iter(agreed.iter().map(String::as_str)));
+        fs::remove_dir_all(scratch.0.join("left/p")).unwrap();
+        (0..7).for_each(|n| scratch.write(&format!("right/p/new{n}"), "new"));
+        assert!(scratch.run_with(&[]).1.ends_with("\"p/new4\" is new, changed or unreadable; and 2 more\n"));
+
+        scratch.choose("left");
+        let before = scratch.snapshot("");
+        let (code, report) = scratch.run_with(&APPLY);
+        assert!(code == 2 && report.contains(" 26 files on the right,"), "{report}");
+        assert_eq!(scratch.snapshot(""), before);
+
+        scratch.choose(choice);
+        assert_eq!(scratch.run_with(&[&APPLY, options].concat()).0, 0);
+        assert_eq!(scratch.run_with(&[]), (0, String::new()));
+    }
+}
+
+/// Sixty files differ. This returns the questions, with `right` on the first, `?` on the last and `left` between.
+fn with_sixty_conflicts(test: &str) -> (Scratch, Vec<String>) {
+    let scratch = Scratch::synced(test, &["k"]);
+    for n in 10..70 {
+        scratch.write(&format!("left/f{n}"), "mine");
+        scratch.write(&format!("right/f{n}"), "yours");
+    }
+    let choices = ["right"].into_iter().chain(["left"; 58]).chain(["?"]);
+    let (_, questions) = scratch.run_with(&["--ask"]);
+    (scratch, questions.lines().zip(choices).map(|(line, choice)| line.replacen('?', choice, 1)).collect())
+}
+
+#[test]
+fn many_choices_are_planned_in_order_of_path_however_the_file_was_saved() {
+    let (scratch, mut lines) = with_sixty_conflicts("sixty");
+    let overwrites =
+        (10..69).map(|n| format!("overwrite \"f{n}\" on the {}\n", if n == 10 { "left" } else { "right" }));
+    let printed =
+        String::from_iter(overwrites) + "conflict: \"f69\" is new or changed on both sides, and they differ\n";
+    scratch.write("choices", &lines.join("\n"));
+    assert_eq!(scratch.run_with(&PREVIEW), (1, printed.clone()));
+
+    lines.push(lines[1].replacen("left", "?", 1));
+    lines.rotate_left(30);
+    let text = format!("\u{feff}{} ", lines.join("\r\n \r\n\t"));
+    fs::write(scratch.0.join("choices"), [text.as_bytes(), b"caf\xe9"].concat()).unwrap();
+    assert_eq!(scratch.run_with(&APPLY), (1, printed));
+}
+
+#[test]
+fn a_bad_line_or_a_missing_file_is_an_error_and_nothing_is_done() {
+    let (scratch, lines) = with_sixty_conflicts("bad_line");
+    scratch.write("left/z", "new");
+    let before = ["left", "right", "record"].map(|root| scratch.snapshot(root));
+    assert_eq!(scratch.run_with(&APPLY), (2, "dirsync: choices: No such file or directory (os error 2)\n".into()));
+
+    for (line, problem) in [
+        (&*lines[2].replacen("left", "lfet", 1), "\"lfet\" isn't left, right, both-left, both-right or ?"),
+        (&lines[1], "an earlier line has a choice for this code"),
+        ("left", "the choice has no code after it"),
+        ("left \"f12\" is new or changed", "the choice has no code after it"),
+    ] {
+        scratch.write("choices", &format!("\n{}\n{line}\n{}", lines[1], lines[3]));
+        assert_eq!(scratch.run_with(&APPLY), (2, format!("dirsync: choices: line 3: {problem}\n")));
+        assert_eq!(["left", "right", "record"].map(|root| scratch.snapshot(root)), before);
     }
 }

@@ -72,6 +72,13 @@ impl Scratch {
         questions.split(' ').nth(1).unwrap().into()
     }
 
+    /// Saves this choice for the one conflict that has a code, in the file `choices`, and returns the code.
+    pub fn choose(&self, choice: &str) -> String {
+        let code = self.code();
+        self.write("choices", &format!("{choice} {code}\n"));
+        code
+    }
+
     pub fn sync(&self) -> (i32, String) {
         self.run(&["left", "right", "record", "--apply"])
     }
