@@ -1,12 +1,13 @@
 // The plans that choices give, case by case.
 
-import /foldersync { plan, plan_with_choices }
+import /foldersync { plan_with_choices }
 import /planner/choices { Choice, Keep, RepeatedCode, Settlement }
 import /planner/plans { Clash, Plan }
 import /planner/trees { Item, Tree, Trees }
 import ./asking { code_at }
 import ./fake { FakeTrees, at, brief, fake }
 import ./mirror { mirror_trees }
+import ./promises { plan_for }
 import ./tool { after }
 
 fn choice(trees: FakeTrees, path: Str, keep: Keep) -> Choice {
@@ -15,10 +16,6 @@ fn choice(trees: FakeTrees, path: Str, keep: Keep) -> Choice {
 
 pub fn settlement_for(trees: FakeTrees, choices: [Choice]) -> Settlement {
   with Trees = trees { plan_with_choices(choices) }
-}
-
-pub fn plan_for(trees: FakeTrees) -> Plan {
-  with Trees = trees { plan() }
 }
 
 // The choice settles the only conflict with these actions, and leaves nothing to do.

@@ -70,7 +70,7 @@ test "the rules hold for every mix of spellings at two levels, whichever actions
   }
 }
 
-fn plan_for(trees: FakeTrees) -> Plan {
+pub fn plan_for(trees: FakeTrees) -> Plan {
   with Trees = trees { plan() }
 }
 
@@ -111,13 +111,14 @@ fn expect_changes_kept(trees: FakeTrees, synced: FakeTrees) {
 }
 
 // At no point does a side get a name that it didn't have, beside another spelling of it.
-fn expect_no_new_clash(trees: FakeTrees, planned: Plan) {
+pub fn expect_no_new_clash(trees: FakeTrees, planned: Plan) {
   var now = trees
   for action in planned.actions {
     now = after(now, [action])
+    path = if action.step is :rename(_, to, _) { to } else { action.path }
     for tree in [Tree.left, Tree.right] {
-      if now.of(tree).has(action.path) and not trees.of(tree).has(action.path) {
-        expect not now.of(tree).any((other, _) => are_rivals(other, action.path))
+      if now.of(tree).has(path) and not trees.of(tree).has(path) {
+        expect not now.of(tree).any((other, _) => are_rivals(other, path))
       }
     }
   }
