@@ -64,7 +64,7 @@ test "the rules for choices hold for every mix of files and nested folders" {
   }
 }
 
-const spelled: List<Text> = ["", "a=1", "a=2", "A=1", "a=1 A=1", "a=2 A=2", "a=3 A/", "a/ A=3"]
+pub const spelled: List<Text> = ["", "a=1", "a=2", "A=1", "a=1 A=1", "a=2 A=2", "a=3 A/", "a/ A=3"]
 
 test "the rules for choices hold for every mix of two spellings" {
   trees = fake(each(spelled), each(spelled), each(spelled))

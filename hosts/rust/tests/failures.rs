@@ -207,3 +207,60 @@ fn a_side_that_failures_left_empty_waits_like_any_other() {
     assert_eq!(scratch.sync().0, 0);
     assert_eq!(Vec::from_iter(scratch.snapshot("right").into_keys()), ["any", "c"].map(Path::new));
 }
+
+#[test]
+fn both_copies_wait_for_a_rename_that_fails_at_either_of_its_names() {
+    for stuck in ["right/notes.txt", "right/notes (conflict).txt"] {
+        let scratch = Scratch::synced("not_renamed", &["notes.txt"]);
+        scratch.write("left/notes.txt", "mine");
+        scratch.write("right/notes.txt", "yours");
+        scratch.choose("both-left");
+        let before = scratch.snapshot("");
+
+        let printed = "waiting: copy \"notes.txt\" to the right\nwaiting: copy \"notes (conflict).txt\" to the left\n";
+        let errors =
+            format!("dirsync: couldn't rename \"notes.txt\" to \"notes (conflict).txt\" on the right: {REFUSED}\n");
+        assert_eq!(scratch.run_after(&stick(&[stuck]), "--choices choices --apply"), (Some(2), printed.into(), errors));
+        assert_eq!(scratch.snapshot(""), before);
+    }
+}
+
+/// The left deleted the folder `p` or replaced it with a file, and the right changed what's in it.
+fn with_kept_folder(is_replaced: bool) -> Scratch {
+    let scratch = Scratch::synced("kept_folder", &["k", "p/a", "p/b"]);
+    fs::remove_dir_all(scratch.0.join("left/p")).unwrap();
+    if is_replaced {
+        scratch.write("left/p", "file");
+    }
+    scratch.write("right/p/b", "edited");
+    scratch.write("right/p/c", "new");
+    scratch
+}
+
+#[test]
+fn whichever_path_is_stuck_a_later_sync_leaves_what_was_chosen() {
+    let runs =
+        [false, true].map(|is_replaced| ["left", "right", "both-left", "both-right"].map(|it| (is_replaced, it)));
+    let paths = ["p", "p/a", "p/c", "p (conflict)", "p (conflict)/a"];
+    let stuck_paths = ["left", "right", "record"].map(|root| paths.map(|path| format!("{root}/{path}"))).concat();
+    for (is_replaced, choice) in runs.concat() {
+        let mut failures = 0;
+        for (stuck, again) in
+            stuck_paths.iter().flat_map(|it| [(it, &["--apply"][..]), (it, &["--choices", "choices", "--apply"])])
+        {
+            let scratch = with_kept_folder(is_replaced);
+            scratch.choose(choice);
+            failures += usize::from(scratch.run_after(&stick(&[stuck]), "--choices choices --apply").0 == Some(2));
+            assert_ne!(scratch.run_with(again).0, 2);
+
+            let has = |path: &str, contents: &str| {
+                let found = |name| fs::read_to_string(scratch.0.join(path.replace('*', name)));
+                ["p", "p (conflict)"].into_iter().any(|name| found(name).is_ok_and(|it| it == contents))
+            };
+            let has_folder = has("right/*/a", "agreed") && has("right/*/b", "edited") && has("right/*/c", "new");
+            assert!(has_folder || choice == "left", "{choice}, {stuck}");
+            assert!(has("left/*", "file") || !is_replaced || choice == "right", "{choice}, {stuck}");
+        }
+        assert!(failures > 0, "{choice}");
+    }
+}

@@ -7,7 +7,7 @@ mod scratch;
 use scratch::Scratch;
 use std::ffi::{c_char, c_int, c_void, CStr};
 use std::{cell::RefCell, fs, mem, path::Path, path::PathBuf, rc::Rc, sync::mpsc, time::SystemTime};
-use stet_foldersync::plan;
+use stet_foldersync::{plan, plan_with_choices, Choice, Keep};
 
 type Watcher = Box<dyn FnMut(&CStr, PathBuf)>;
 
@@ -152,4 +152,47 @@ fn at_every_step_both_sides_are_durable_before_the_record_changes_and_then_the_r
             }
         }
     }
+}
+
+/// Does a choice's first action, and returns each folder that it synced, with which of these paths were there.
+fn folder_syncs(scratch: Scratch, keep: Keep, paths: [&'static str; 3]) -> Vec<(String, [bool; 3])> {
+    let mut folders = scratch.folders();
+    let planned = plan_with_choices(&[Choice { code: scratch.code(), keep }], &mut folders).unwrap().plan;
+    let (top, (sender, syncs)) = (scratch.0.canonicalize().unwrap(), mpsc::channel());
+    let watcher = move |name: &CStr, path: PathBuf| {
+        if name == c"fsync" && path.parent() == Some(&top) {
+            let root = path.file_name().unwrap().to_str().unwrap().to_owned();
+            sender.send((root, paths.map(|path| top.join(path).exists()))).unwrap();
+        }
+    };
+    watching(watcher, || folders.perform(&planned.actions[0])).unwrap();
+    Vec::from_iter(syncs)
+}
+
+#[test]
+fn a_folder_is_forgotten_for_good_before_it_is_restored() {
+    let scratch = Scratch::synced("restored", &["k", "p/a"]);
+    fs::remove_dir_all(scratch.0.join("left/p")).unwrap();
+    scratch.write("right/p/c", "new");
+    let expected = [
+        ("record".into(), [false, false, false]),
+        ("left".into(), [true, false, false]),
+        ("right".into(), [true, false, false]),
+        ("record".into(), [true, true, false]),
+    ];
+    assert_eq!(folder_syncs(scratch, Keep::Right, ["left/p", "record/p", "record/p/a"]), expected);
+}
+
+#[test]
+fn a_files_new_name_is_durable_before_its_old_one_goes_and_that_before_the_record_changes() {
+    let scratch = Scratch::synced("renamed", &["a"]);
+    scratch.write("left/a", "mine");
+    scratch.write("right/a", "yours");
+    let expected = [
+        ("right".into(), [true, true, true]),
+        ("left".into(), [true, false, true]),
+        ("right".into(), [true, false, true]),
+        ("record".into(), [true, false, false]),
+    ];
+    assert_eq!(folder_syncs(scratch, Keep::BothLeft, ["right/a (conflict)", "right/a", "record/a"]), expected);
 }

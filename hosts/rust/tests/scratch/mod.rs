@@ -83,10 +83,14 @@ impl Scratch {
         self.run(&["left", "right", "record", "--apply"])
     }
 
-    /// Syncs from a shell, after these commands. It returns the exit code, unless the tool was killed,
-    /// and then its output and its errors.
     pub fn sync_after(&self, setup: &str) -> (Option<i32>, String, String) {
-        let script = format!("ulimit -c 0; {setup}; exec \"$0\" left right record --apply");
+        self.run_after(setup, "--apply")
+    }
+
+    /// Runs from a shell, after these commands. It returns the exit code, unless the tool was killed,
+    /// and then its output and its errors.
+    pub fn run_after(&self, setup: &str, options: &str) -> (Option<i32>, String, String) {
+        let script = format!("ulimit -c 0; {setup}; exec \"$0\" left right record {options}");
         let mut shell = Command::new("sh");
         let output = shell.args(["-c", &script, env!("CARGO_BIN_EXE_dirsync")]).current_dir(&self.0).output().unwrap();
         (output.status.code(), String::from_utf8(output.stdout).unwrap(), String::from_utf8(output.stderr).unwrap())

@@ -1,0 +1,93 @@
+// Stops a run with choices anywhere, or fails any of its actions, and then syncs again.
+
+import /planner/backlog { Backlog }
+import /planner/choices { Choice, Keep }
+import /planner/plans { Action, Plan }
+import ./choice_model { Pick, expected_settlement }
+import ./choice_promises { choices_for, has_all_kept, nested, picks_for, spelled }
+import ./choosing { settlement_for }
+import ./fake { FakeTrees, fake, is_within }
+import ./histories { History }
+import ./promises { expect_no_new_clash }
+import ./tool { after }
+
+// How far an action gets. A tool changes the side, clears the record there, and then writes to it.
+type Fate = done | untouched | side_changed | record_cleared
+
+test "what was chosen outlasts any failures, after any history" (
+  history: History,
+  answers: [Keep?; 4],
+  fates: [Fate; 7],
+) {
+  trees = history.trees()
+  try_fates(run_of(trees, answers), at => fates[at % fates.size])
+}
+
+test "what was chosen outlasts a stop or a failure at any point, in every mix of folders" {
+  trees = fake(each(nested), each(nested), each(nested))
+  for keep in Keep.all { try_each_point(run_of(trees, [keep])) }
+}
+
+test "what was chosen outlasts a stop or a failure at any point, in every mix of spellings" {
+  trees = fake(each(spelled), each(spelled), each(spelled))
+  for first in Keep.all {
+    for second in [Keep.left, Keep.both_right] { try_each_point(run_of(trees, [first, second])) }
+  }
+}
+
+// The picks are those that aren't refused.
+data Run { trees: FakeTrees, choices: List<Choice>, picks: List<Pick>, actions: List<Action> }
+
+fn run_of(trees: FakeTrees, answers: [Keep?]) -> Run {
+  picks = picks_for(trees, answers)
+  choices = choices_for(trees, picks)
+  (_, refused) = expected_settlement(trees, picks)
+  Run {
+    trees,
+    choices,
+    picks: picks.filter(pick => not refused.has(pick.path)),
+    actions: settlement_for(trees, choices).plan.actions,
+  }
+}
+
+fn try_each_point(run: Run) {
+  if run.picks.is_empty() { return }
+  for point in 0..run.actions.size {
+    for fate in [Fate.untouched, Fate.side_changed, Fate.record_cleared] {
+      for later in [Fate.untouched, Fate.done] {
+        try_fates(run, at => if at < point { :done } else if at == point { fate } else { later })
+      }
+    }
+  }
+}
+
+// `after` checks that each action that's tried finds what it expects.
+fn try_fates(run: Run, fate_of: fn(Int) -> Fate) {
+  var backlog = Backlog(), now = run.trees, done = List<Action>()
+  for at, action in run.actions {
+    if not backlog.admit(action) { continue }
+    fate = fate_of(at)
+    now = after_part(now, action, fate)
+    if fate is :done { done.push(action) } else { backlog.note_failure(action) }
+  }
+
+  expect_no_new_clash(run.trees, Plan { actions: done })
+  for choices in [run.choices, []] {
+    resumed = after(now, settlement_for(now, choices).plan.actions)
+    for pick in run.picks { expect has_all_kept(run.trees, pick, resumed) }
+  }
+}
+
+fn after_part(trees: FakeTrees, action: Action, fate: Fate) -> FakeTrees {
+  var cleared = trees.agreed
+  cleared.retain((path, _) => not is_within(path, action.path))
+  whole = after(trees, [action])
+  match fate {
+    :done => whole
+    :untouched => trees
+    // This step clears the record before it changes the side.
+    :side_changed if action.step is :restore_folder(_) => FakeTrees { ..trees, agreed: cleared }
+    :side_changed => FakeTrees { ..whole, agreed: trees.agreed }
+    :record_cleared => FakeTrees { ..whole, agreed: cleared }
+  }
+}
