@@ -2,8 +2,8 @@
 
 use std::{thread, time::Instant};
 use stet_foldersync::{
-    ask, folder_fingerprint, plan, stet::BoxError, Action, Backlog, Entry, Item, Listing, Plan, Reason, Side, Step,
-    Tree, Trees,
+    ask, folder_fingerprint, plan, plan_with_choices, stet::BoxError, Action, Backlog, Choice, Entry, Item, Keep,
+    Listing, Plan, Reason, Side, Step, Tree, Trees,
 };
 
 /// Answers each listing with a closure.
@@ -128,4 +128,49 @@ fn a_hundred_thousand_actions_that_fail_or_wait_take_seconds() {
 fn failures_in_a_very_deep_tree_take_seconds_too() {
     let beside_each_folder = (0..2048).rev().map(|depth| [vec!["d".to_string(); depth], vec!["file".into()]].concat());
     assert_eq!(fail_all(beside_each_folder), 2048);
+}
+
+/// Asks, and plans again with this choice for every conflict, which has to settle them all.
+fn choose_all(keep: Keep, list: impl FnMut(Tree, &[String]) -> Vec<Entry>) -> Vec<Action> {
+    let (mut trees, start) = (MadeUp(list), Instant::now());
+    let codes = ask(&mut trees).unwrap().into_iter().map(|question| question.code.unwrap());
+    let choices = Vec::from_iter(codes.map(|code| Choice { code, keep: keep.clone() }));
+    let settled = plan_with_choices(&choices, &mut trees).unwrap();
+    assert!(start.elapsed().as_secs() < 60, "{:?}", start.elapsed()); // It takes a few.
+    assert!(settled.plan.conflicts.is_empty() && settled.ignored.is_empty());
+    settled.plan.actions
+}
+
+/// Files that the record lacks, and that differ between the sides.
+fn disputed(tree: Tree, names: impl Iterator<Item = String>) -> Vec<Entry> {
+    let item = Item::File(vec![u8::from(tree == Tree::Left); 32]);
+    names.filter(|_| tree != Tree::Agreed).map(|name| Entry { name, item: item.clone() }).collect()
+}
+
+#[test]
+fn asking_about_a_hundred_thousand_conflicts_and_settling_them_takes_seconds() {
+    for (keep, actions) in [(Keep::Left, 100_000), (Keep::BothRight, 300_000)] {
+        let list = |tree, _: &[String]| disputed(tree, (0..100_000).map(|n| format!("Fête {n}.txt")));
+        assert_eq!(choose_all(keep, list).len(), actions);
+    }
+}
+
+#[test]
+fn every_spelling_of_one_name_gets_its_own_new_name() {
+    let spelling = |bits: u32| (0..16).map(|at| if bits >> at & 1 == 1 { 'a' } else { 'A' }).collect::<String>();
+    let actions = choose_all(Keep::BothLeft, |tree, _| disputed(tree, (0..1 << 16).map(spelling)));
+    assert_eq!(actions.last().unwrap().path, ["aaaaaaaaaaaaaaaa (conflict 65536)"]);
+}
+
+#[test]
+fn a_very_deep_folder_is_settled_on_a_small_stack() {
+    let list = |tree, path: &[String]| match tree {
+        Tree::Left => disputed(tree, ["d".into()].into_iter()),
+        Tree::Right => Vec::from_iter((path.len() < 2048).then(|| folder("d", None))),
+        Tree::Agreed => vec![],
+    };
+    for (keep, actions) in [(Keep::Left, 2049), (Keep::BothLeft, 2050)] {
+        let small = thread::Builder::new().stack_size(256 << 10);
+        assert_eq!(small.spawn(move || choose_all(keep, list)).unwrap().join().unwrap().len(), actions);
+    }
 }
