@@ -49,6 +49,15 @@ pub spec fn is_called_for(world: World, path: [Text], step: Step) -> Bool {
   }
 }
 
+// The step deletes or overwrites something on this side.
+pub spec fn destroys_on(side: Side, step: Step) -> Bool {
+  match step {
+    :copy_file(on, _, some(_)) | :delete_file(on, _) | :delete_folder(on) => on == side
+    :copy_file(_, _, none) | :make_folder(_) | :restore_folder(_) | :rename(..) => false
+    :record_file(_) | :record_folder | :forget => false
+  }
+}
+
 pub spec fn is_safe(world: World, path: [Text], step: Step) -> Bool {
   harms_nothing(world, path, step)
     and undoes_no_deletion(world, path, step)

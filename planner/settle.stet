@@ -3,6 +3,7 @@
 import ./dispute { Dispute, Holding }
 import ./names { FolderNames }
 import ./plans { Action, Clash }
+import ./safety { destroys_on }
 import ./spelling { Spellings }
 import ./survey { split_last }
 import ./trees { Side, TreePath }
@@ -11,6 +12,14 @@ pub type Outcome = settled(List<Action>) | refused(Clash)
 
 // `names` are those beside the conflict. They change only if it's settled.
 pub fn settle(edit names: FolderNames, dispute: Dispute, kept: Side, keeps_both: Bool) -> Outcome {
+  // Nothing is deleted or overwritten on the chosen side, or on either side if both are kept.
+  claim if result is :settled(planned) {
+    every action in planned {
+      not destroys_on(kept, action.step)
+        and not (keeps_both and destroys_on(kept.other(), action.step))
+    }
+  }
+
   (_, name) = split_last(dispute.path)
   spare: Text? = if keeps_both and dispute.on(kept.other()).last() is some(other) {
     names.spare_name(name, is_file: other.version is not none)
