@@ -1,6 +1,6 @@
 # foldersync
 
-Plans a two-way folder sync for a tool written in Rust. The tool lists one folder at a time, from the left side, the right side or its record of their last agreement. The library compares the three, and returns ordered actions and explained conflicts. It never touches a disk.
+Plans a two-way folder sync for a tool written in Rust. The tool lists one folder at a time, from the left side, the right side or its record of their last agreement. The library compares the three, and returns ordered actions and explained conflicts. It also plans how to settle a conflict, once a person has chosen. It never touches a disk.
 
 ## Try it
 Build the crate, and run the small tool in hosts/rust on two folders:
@@ -24,15 +24,32 @@ Without `--apply` it only prints the plan. It exits with 1 if there are conflict
 
 If the plan deletes more than 25 files on a side, `--apply` does nothing at all, and its error gives the side and the count. A wrong folder or an unmounted disk looks just like that. If you meant it, `--apply --allow-deletes N` puts N in place of 25. Each side is counted by itself, and folders and overwritten files don't count. **A smaller mistake still goes through.**
 
+**Settling conflicts.** `--ask` changes nothing, and prints `? CODE EXPLANATION` for each conflict that a choice can settle. Save that, put a choice in place of any `?`, and run with `--choices FILE`, before any `--apply`:
+
+```sh
+dirsync left right record --ask > choices.txt
+dirsync left right record --choices choices.txt --apply
+```
+
+| Choice | What happens at the conflict's path |
+|-|-|
+| `left`, `right` | The other side becomes exactly like this one, even if this one has nothing. |
+| `both-left`, `both-right` | The other side's item is renamed, as to `notes (conflict).txt`, and each side gets both items. If the other side has nothing, it's a plain `left` or `right`. |
+
+The mark goes before a file's last dot, unless that begins the name, and else at the end. If any spelling of that name is taken, it's ` (conflict 2)`, and so on.
+
+Blank lines, `?` lines and text after a code are ignored. An unknown choice, a missing code or a code that's chosen twice is an error, and nothing is done. A choice does nothing, and prints `stale: CODE`, if either side has changed there since you asked. It prints `refused: CODE REASON` if it would give a side a new name beside another spelling. The exit code goes by the conflicts that remain. Files that choices delete count toward the limit, and a rename deletes none.
+
 It's a demo for Unix, with these limits:
 
 - It reads each file whole on every run, and is slow on trees that are hundreds of folders deep.
 - The sides' disks need hard links, which FAT and exFAT lack. The record's disk has to hold every name that the sides do.
-- It checks a file just before replacing or deleting it, but takes no lock, so a write in that instant can be lost.
+- It checks a file just before replacing or deleting it, but takes no lock, so a write in that instant can be lost. A choice's code is checked when the plan is made, and not again for each action.
 - The record's folder has to start empty. The tool puts `.dirsync-record` in it, and refuses any other folder in that place. If a record of yours lacks that file, make an empty one. Keep a record for each pair of folders, since with another pair it would cause deletions.
 - A side that's empty, when the record isn't, is taken for a disk that isn't mounted, and nothing is done, whatever `--allow-deletes` says. If you did empty it, put any file in it. An unmounted disk inside a side isn't noticed, so its files count as deleted.
 - If a file is replacing a folder, or the reverse, and the old item is deleted but the record can't then be changed, the next run reports a conflict there. Take that name out of the record.
 - Names that begin with `.dirsync-` are reported, and never synced. A run that's killed can leave half a copy under such a name, which you can delete.
+- It renames a file by making a hard link and removing the old name, and a folder by first making an empty one. A run that's killed in between leaves that extra item, which is then synced. The rename fails if the system won't let you link the file, as with another user's, or if the new name is too long.
 - A copy belongs to whoever runs the tool. It has its source's permissions, without setuid or setgid, and gives others no more than the file that it replaces did. A change of permissions alone isn't synced.
 
 ## Call it
@@ -74,8 +91,9 @@ fn main() -> Result<(), BoxError> {
 - Do them in order. If one fails, go on as shown below, or just stop. Either is safe, and you can plan again from there.
 - Each `Step` says what it expects to find. Check that just before you act, since a side can change after it was listed, and never delete a folder recursively.
 - Each `Step` also says how the record changes. First make what both sides have at that path durable, even if you didn't write it, or after a power cut a lost copy would look like a deletion. Then make the record durable too.
+- `Step::RestoreFolder` is the exception: forget the folder durably **before** you make it, or a stop in between would look like a deletion of its files.
 
-**Going on after a failure.** Make a `Backlog` for each plan, and ask it about every action in turn. An action waits if an earlier one that failed or waited has the same path, or a path above or inside its own. Spellings that clash count as one name, at every level. With your own `perform`:
+**Going on after a failure.** Make a `Backlog` for each plan, and ask it about every action in turn. An action waits if an earlier one that failed or waited has the same path, or a path above or inside its own. Spellings that clash count as one name, at every level, and a rename is at both of its paths. With your own `perform`:
 
 ```rust
 let mut backlog = stet_foldersync::Backlog::new()?;
@@ -91,10 +109,23 @@ for action in &plan.actions {
 
 Call `note_failure` for any action that you didn't finish, even one that you chose to skip.
 
-**Conflicts.** Nothing at or inside a conflict's path is touched. A person settles one by making the two sides the same, or by renaming one of the items. To keep something that the other side deleted, take it out of the record, and it's copied back as new. An item that's unreadable in the record has to be mended or taken out there.
+**Conflicts.** Nothing at or inside a conflict's path is touched. A person settles one by a choice, by making the two sides the same, or by renaming one of the items. To keep something that the other side deleted, take it out of the record, and it's copied back as new. An item that's unreadable in the record has to be mended or taken out there.
+
+**Choices.** `ask` returns the conflicts. Four kinds get a code: different files, deleted and changed, file and folder, and a kept folder. There's none if anything at or inside the path is unreadable or can't be listed, in any tree. A code depends on just the path and all that each side has there. With your own `ask_the_person`, which returns an `Option<Keep>`:
+
+```rust
+let mut choices = vec![];
+for question in stet_foldersync::ask(&mut trees)? {
+    let Some(code) = question.code else { continue };
+    choices.extend(ask_the_person(&question.conflict).map(|keep| Choice { code, keep }));
+}
+let Settlement { plan, ignored } = stet_foldersync::plan_with_choices(&choices, &mut trees)?;
+```
+
+The plan has the ordinary actions, and then each choice's, in order of path. It leaves out the conflicts that it settles. `ignored` has the stale and the refused choices, and a code that comes twice is an error. Only choices give `Step::Rename` and `Step::RestoreFolder`. Both calls list all that's inside such conflicts, and keep every listing in memory until they return.
 
 ## What's proved
-These are proved of `plan`, provided that each listing which succeeds is true. They hold whatever is in a folder that was skipped or couldn't be listed.
+These are proved of `plan`, which takes no choices, provided that each listing which succeeds is true. They hold whatever is in a folder that was skipped or couldn't be listed.
 
 - **A failed listing is never taken for an empty folder.** No action is at or inside a folder that any tree can't list, except that the record may drop one which neither side has any more. If a side has that folder, or an unreadable item, it's at or inside a conflict, unless it was skipped. A listing with a bad or repeated name counts as failed, and no other list of entries does.
 - **No change is lost.** A file is only deleted or overwritten if it has the fingerprint that the record has. A folder is only deleted if nothing in it is new, changed or unreadable, at any depth. What a side deleted isn't copied back to it. That holds wherever the tool stops.
@@ -106,9 +137,11 @@ These are proved of `plan`, provided that each listing which succeeds is true. T
 - **No difference is passed over.** Once the actions are done, the three trees agree everywhere but in conflicts and skipped folders.
 - **Each conflict has the cause that it gives,** and no action is at or inside its path. They're in order of path, with at most one for each.
 
+Two things are proved for choices. A `Backlog` has just the right actions wait, renames included. And a choice's own actions delete or overwrite nothing on the chosen side, and nothing on either side if it keeps both. Matching a choice to its conflict and its side is only tested, as is the rest below.
+
 No index or sum in the library's own code can fail.
 
-The claims are on `plan` in foldersync.stet, the mirror is in proved.stet, and those on `Backlog` are in planner/backlog.stet. Their words are defined in planner/safety.stet and planner/promises.stet. Most are proved in two steps: the planner gives just the plan that planner/reference.stet describes, and that plan keeps each promise.
+The claims are on `plan` in foldersync.stet, the mirror is in proved.stet, those on `Backlog` are in planner/backlog.stet, and the one on a choice is in planner/settle.stet. Their words are defined in planner/safety.stet and planner/promises.stet. Most are proved in two steps: the planner gives just the plan that planner/reference.stet describes, and that plan keeps each promise.
 
 **Where the proofs stop**
 - They believe fingerprints. A wrong one on a file can cost that file, and a stale one on a folder can hide a change, which a later plan may then undo.
@@ -127,6 +160,16 @@ The tests run on generated histories and on every combination of some small tree
 - The Rust tool's care for files: wrong folders, the limit on deletions, a side that's swapped for an empty one, links and saves during a run, a kill or a failed write partway through a copy, permissions, and the order of its flushes.
 - That the Rust tool goes on as its `Backlog` says. Each kind of step is made to fail, by errors put into its system calls, and most kinds also between the side and the record.
 
+**For plans with choices,** the rules under "What's proved" are only tested, but for the two things that are named there. These are tested against a plain model too:
+
+- Which conflicts get a code, and that a change on either side there changes it. The format of a code is pinned.
+- The ordinary actions come first, unchanged. The actions work in order, and the three trees then agree at each settled conflict.
+- A change is only deleted or overwritten if it was chosen against, with a code that's still right. Keeping both loses nothing.
+- Wherever a run stops, and whichever actions fail, even between a side and the record, the next sync leaves all that was chosen, with the choices or without. It may ask again.
+- Swapping the sides, and choosing the same items, gives the mirrored actions and conflicts.
+- Which choices are stale or refused, the new names, and that no side is given a new name beside another spelling.
+- The Rust tool's file of choices, that its renames overwrite nothing, and the order of its flushes for a restored folder and a renamed file.
+
 Nothing tests the Rust tool under a real power cut or unmount, a refused permission or a disk that ignores letter case.
 
-The Rust tests also plan a million files, which takes about 3 seconds and 1 GB if all are new and in one folder, and a tree 2,048 folders deep. They put 100,000 failing actions through a `Backlog`, in about a second. There's no limit on depth, so don't follow links that could loop.
+The Rust tests also plan a million files, which takes about 3 seconds and 1 GB if all are new and in one folder, and a tree 2,048 folders deep. They put 100,000 failing actions through a `Backlog`, in about a second. Asking about 100,000 conflicts and planning their choices takes about 2 seconds. There's no limit on depth, so don't follow links that could loop.

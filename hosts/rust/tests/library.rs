@@ -134,7 +134,7 @@ fn failures_in_a_very_deep_tree_take_seconds_too() {
 fn choose_all(keep: Keep, list: impl FnMut(Tree, &[String]) -> Vec<Entry>) -> Vec<Action> {
     let (mut trees, start) = (MadeUp(list), Instant::now());
     let codes = ask(&mut trees).unwrap().into_iter().map(|question| question.code.unwrap());
-    let choices = Vec::from_iter(codes.map(|code| Choice { code, keep: keep.clone() }));
+    let choices = Vec::from_iter(codes.map(|code| Choice { code, keep }));
     let settled = plan_with_choices(&choices, &mut trees).unwrap();
     assert!(start.elapsed().as_secs() < 60, "{:?}", start.elapsed()); // It takes a few.
     assert!(settled.plan.conflicts.is_empty() && settled.ignored.is_empty());
