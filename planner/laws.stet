@@ -94,7 +94,6 @@ pub proof fn unlisted_are_reported(scene: Scene, plan: Plan) {
     if is_handled(scene, place) {
       handled_is_listed(scene, plan, place)
       handled_is_decided(scene, place)
-      unfold verdict_at(scene, place)
     }
   }
 }
@@ -105,6 +104,8 @@ pub proof fn nothing_is_repeated(scene: Scene, plan: Plan) {
 
   disputes = disputes_among(scene, walked(scene, top))
   actions_are_in_order(scene, plan)
+
+  // The order is strict, so no action can come twice.
   prove every action in plan.actions { not may_precede(scene, action, action) }
   walk_is_in_order(scene, top)
   filter_keeps_order(

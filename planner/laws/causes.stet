@@ -40,7 +40,6 @@ proof fn rival_is_there(scene: Scene, place: Place, rival: Text) {
   }
 
   staying = staying_in(scene, parent_of(place))
-  prove spelled_as(staying, key_at(place)).has(rival) and rival != name_of(place)
   spelled_as_is(staying, key_at(place), rival)
 }
 

@@ -124,7 +124,6 @@ proof fn removal_is_planned(scene: Scene, plan: Plan, side: Side, folder: Place)
     every action in deletion(scene.world, side, place) { plan.actions.has(action) }
   }
 
-  unfold is_handled(scene, folder)
   if not folder.path.is_empty()
       and verdict_at(scene, parent_of(folder)) is :remove_folder(above, _) {
     removed_is_clear(scene, above, parent_of(folder))
@@ -132,7 +131,6 @@ proof fn removal_is_planned(scene: Scene, plan: Plan, side: Side, folder: Place)
     removal_is_planned(scene, plan, above, parent_of(folder))
   } else {
     met_is_planned(scene, plan, folder)
-    unfold actions_at(scene, folder)
     prove every action in deletions(scene.world, side, searched(scene, side, folder)) {
       plan.actions.has(action)
     }

@@ -268,7 +268,5 @@ proof fn handled_is_listed(scene: Scene, plan: Plan, place: Place) {
         and verdict_at(scene, parent_of(place)) is :remove_folder(side, _) {
       removal_goes_on(scene, side, place)
     }
-
-    unfold verdict_at(scene, place)
   }
 }

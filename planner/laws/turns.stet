@@ -58,8 +58,6 @@ proof fn is_finished(scene: Scene, done: [Action], action: Action, place: Place)
   }
 
   claim latest_step(scene, done, place) == steps_at(scene, place).last()
-
-  steps_are_few(scene, place)
 }
 
 proof fn opening_makes_the_folder(scene: Scene, folder: Place, tree: Tree) {
@@ -74,13 +72,11 @@ proof fn folder_is_there(scene: Scene, done: [Action], action: Action) {
   place = place_of(action)
   folder = parent_of(place)
   tree = tree_of(side_of(action.step) else :left)
-  unfold is_handled(scene, place)
   prove every earlier in done { not wipes(scene, earlier, folder) }
   item_after_is(scene, done, :agreed, folder)
   item_after_is(scene, done, tree, folder)
   if verdict_at(scene, folder) is :remove_folder(side, _) {
     removal_goes_on(scene, side, place)
-    unfold steps_at(scene, place)
     prove every earlier in done { earlier.path != folder.path }
     prove latest_step(scene, done, folder) is none
   } else {
