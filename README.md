@@ -137,7 +137,7 @@ These are proved of `plan`, which takes no choices, provided that each listing w
 - **No difference is passed over.** Once the actions are done, the three trees agree everywhere but in conflicts and skipped folders.
 - **Each conflict has the cause that it gives,** and no action is at or inside its path. They're in order of path, with at most one for each.
 
-Two things are proved for choices. A `Backlog` has just the right actions wait, renames included. And a choice's own actions delete or overwrite nothing on the chosen side, and nothing on either side if it keeps both. Matching a choice to its conflict and its side is only tested, as is the rest below.
+Two things are proved for choices. A `Backlog` has just the right actions wait, renames included. And a choice's own actions delete or overwrite nothing on the chosen side, and nothing on either side if it keeps both. Which conflict a choice is for, and which side and how many items it keeps, is only tested, as is the rest below.
 
 No index or sum in the library's own code can fail.
 
