@@ -1,7 +1,7 @@
 # Notes
 
 ## Open questions
-- **Is a name "new" to a side that has it now, and only loses it for a moment?** Here it isn't, as with an ordinary replacement. So if both sides have `a`, a choice at `a` isn't refused for an `A` beside it, even one that deletes or renames `a` before it copies the other.
+- **May an ignored item be deleted along with its folder?** Here it never is, since no action may have its path. So if the left deletes `p`, and the right's `p` holds an ignored `.DS_Store`, all of `p` is kept as a conflict, and the choice `left` is refused. I have to delete the item or the folder myself, or settle it in a run without the pattern.
 
 ## What must always hold
 1. A folder that couldn't be listed is never treated as empty.
@@ -9,11 +9,13 @@
 3. Swapping the two sides gives exactly the mirrored plan. With choices of the same items, it gives the mirrored actions and conflicts.
 4. A copy never lands on another file whose name differs only in letter case, but for the dotless `ı` below.
 5. The actions work in the order given, and I can stop after any of them and plan again. Without choices, that ends as the whole plan would have, but for the two stops halfway through a replacement below, and a side that's left empty.
-6. No difference is passed over: once the actions are done, the sides and the record agree everywhere but at the conflicts.
+6. No difference is passed over: once the actions are done, the sides and the record agree everywhere but at the conflicts and at what's ignored.
 7. Whichever actions fail, each one that's still tried finds what its step expects, loses no change of mine, and never puts a new name beside another spelling of it. Once the trouble is gone, planning again ends as after a stop.
 8. A run of the Rust tool that's refused for its deletions changes neither side, nor the record.
 9. Wherever a run stops, and whichever actions fail, even between a side and the record, syncing again never deletes or overwrites any part of what I chose to keep, with my choices or without. It may ask me again.
 10. A rename never overwrites anything.
+11. An ignored item is never copied, and ignoring it never makes it look deleted. No action or conflict is at or inside its path, and it's never listed.
+12. The order of the patterns, and any repeats, make no difference. With none, nothing is ignored.
 
 ## Other rules
 - In each folder the deletions come first, then the other files, and then each subfolder, all in byte order of name. A folder is emptied before it's deleted, and made before it's filled.
@@ -38,7 +40,15 @@
 - An action waits whichever side the one that holds it up was on, even if that one only updates the record.
 - A kept folder's explanation gives its first five obstacles, and then `; and N more`. The library returns them all.
 - A choice's clashes and free names are judged as if the ordinary actions and the earlier choices were done. A refused choice takes no name. An unreadable item counts as a spelling.
+- A name that a side already has isn't new to it. So if both sides have `a`, a choice at `a` isn't refused for an `A` beside it, even one that deletes or renames `a` before it copies the other.
 - The kind of the item that's renamed decides where ` (conflict)` goes. If the new name is too long for the disk, the rename fails and both copies wait.
 - The library gives no plan if a code is chosen twice.
 - In a file of choices, any line that begins with `?` is ignored, and so are spaces around words. A code has to be letters and digits, or it counts as missing.
 - A run that's refused for its deletions prints no stale or refused choices.
+- An ignored item keeps its folder from being deleted or replaced, even if it's as agreed. The explanation never names or counts such items, and only says that there's one if nothing else keeps the folder.
+- An ignored item that either side has still counts as a spelling, so a new `a.TMP` beside an ignored `a.tmp` is a clash, whose explanation names both. One that only the record has doesn't count, except that a rename avoids its name.
+- The record drops an ignored item along with a folder above it: if neither side has the item any more, or if a choice restores or renames that folder. After such a choice, a run without the pattern copies the item as new.
+- A code leaves out what's ignored. So it outlasts any change to an ignored item, but goes stale if other patterns ignore more or less of what the sides have there.
+- A folder that a choice renames takes its ignored items with it. Keeping both is refused if the first free name would be ignored.
+- A listing with a bad or repeated name fails even if that name is ignored.
+- To the Rust tool, a side that holds only ignored items isn't empty. The word after `--ignore` is always the pattern, even `--apply`, and it's a bad one if it isn't UTF-8.
