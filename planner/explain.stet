@@ -83,7 +83,7 @@ fn quoted(path: [Text]) -> Text {
 }
 
 // A file's name could otherwise forge a line of the report, or take over the terminal.
-fn printable(text: Str) -> Text {
+pub fn printable(text: Str) -> Text {
   var safe = ""
   for char in text.chars {
     if char.is_unsafe_to_print() {
