@@ -6,6 +6,7 @@ import ./planner/backlog
 import ./planner/choices { Choice, Question, RepeatedCode, Settlement }
 import ./planner/fingerprints
 import ./planner/laws
+import ./planner/patterns { Patterns, no_patterns }
 import ./planner/plans { Plan }
 import ./planner/promises {
   adds_no_clash, explains_conflicts, keeps_changes, leaves_conflicts_alone, leaves_unlisted_alone,
@@ -116,8 +117,11 @@ export fn plan() -> Plan {
     laws.failures_are_survived(scene, result)
   }
 
-  walk.plan_trees()
+  walk.plan_trees(no_patterns)
 }
+
+// Like `plan`, but it leaves alone each item whose name matches a pattern, with all that's inside.
+export fn plan_ignoring(patterns: Patterns) -> Plan { walk.plan_trees(patterns) }
 
 // The conflicts that `plan` would give, each with a code if a person's choice can settle it.
 export fn ask() -> List<Question> { choices.questions() }

@@ -2,6 +2,7 @@
 
 part planner/laws/mirror
 
+import ./planner/patterns { Patterns }
 import ./planner/plans { Action, Conflict, Obstacle, Plan, Reason, Step }
 import ./planner/reference {
   actions_among, actions_at, are_obstacles, deleted_in, deletions, entered_in, is_clash,
@@ -43,10 +44,15 @@ pub spec fn are_swapped(a: Scene, b: Scene) -> Bool {
 }
 
 // Neither side is favored in what's decided about a name.
-pub proof fn swapping_sides_mirrors_the_verdict(spellings: Spellings, name: Str, row: Row) {
+pub proof fn swapping_sides_mirrors_the_verdict(
+  patterns: Patterns,
+  spellings: Spellings,
+  name: Str,
+  row: Row,
+) {
   claim decide(mirror_row(row)) == mirror_verdict(decide(row))
-  claim decide_among(spellings, name, mirror_row(row))
-    == mirror_verdict(decide_among(spellings, name, row))
+  claim decide_among(patterns, spellings, name, mirror_row(row))
+    == mirror_verdict(decide_among(patterns, spellings, name, row))
 }
 
 pub fn mirror_plan(plan: Plan) -> Plan {
@@ -65,7 +71,7 @@ fn mirror_row(row: Row) -> Row { Row { ..row, left: row.right, right: row.left }
 
 fn mirror_verdict(verdict: Verdict) -> Verdict {
   match verdict {
-    :leave => :leave
+    :leave | :ignore => verdict
     :perform(step) => :perform(mirror_step(step))
     :enter(opening) => :enter(opening.map(step => mirror_step(step)))
     :remove_folder(side, replacement) => :remove_folder(side.other(), replacement)
@@ -100,7 +106,7 @@ fn mirror_reason(reason: Reason) -> Reason {
 
 fn mirror_obstacle(obstacle: Obstacle) -> Obstacle {
   match obstacle {
-    :changed(_) => obstacle
+    :changed(_) | :ignored(_) => obstacle
     :unlisted(path, faults) => :unlisted(path, mirror_faults(faults))
   }
 }

@@ -52,17 +52,26 @@ pub Ignored is Shown {
 
 const most_obstacles_shown = 5
 
+// What's ignored is only mentioned if there's no other reason to give.
 fn explain_obstacles(obstacles: [Obstacle]) -> Text {
-  shown = obstacles.first_items(most_obstacles_shown)
-  var parts = shown.map(obstacle => explain_obstacle(obstacle))
-  if obstacles.size > shown.size { parts.push("and {obstacles.size - shown.size} more") }
+  count = obstacles.count(obstacle => obstacle is not :ignored(_))
+  if count == 0 { return "it holds something that's ignored" }
+
+  var parts = List<Text>()
+  for obstacle in obstacles {
+    if parts.size == most_obstacles_shown { break }
+    if explain_obstacle(obstacle) is some(part) { parts.push(part) }
+  }
+
+  if count > parts.size { parts.push("and {count - parts.size} more") }
   parts.join("; ")
 }
 
-fn explain_obstacle(obstacle: Obstacle) -> Text {
+fn explain_obstacle(obstacle: Obstacle) -> Text? {
   match obstacle {
     :changed(path) => "{quoted(path)} is new, changed or unreadable"
     :unlisted(path, faults) => explain_unlisted(path, faults)
+    :ignored(_) => none
   }
 }
 

@@ -70,6 +70,8 @@ pub type Obstacle =
   | changed(TreePath)
   // This folder couldn't be listed, so it may hold changes.
   | unlisted(path: TreePath, faults: Faults)
+  // This is ignored, so no action may delete it.
+  | ignored(TreePath)
 
 // Why a person's choice does nothing.
 pub type Ignored =

@@ -46,6 +46,17 @@ test "a folder that's kept names only its first five obstacles" {
     == "the folder \"d/a\" was deleted on the left, but is kept on the right: {named}{ending}"
 }
 
+test "a folder that's kept mentions what's ignored only if nothing else keeps it" {
+  (hidden, changed) = (Obstacle.ignored(["i"]), Obstacle.changed(["x"]))
+  (obstacles, reason): (List<Obstacle>, Text) = each(
+    ([hidden, hidden], "it holds something that's ignored"),
+    (List.filled(6, hidden) + [changed, hidden], `"x" is new, changed or unreadable`),
+  )
+
+  expect conflict(:folder_kept(:left, false, obstacles))
+    == "the folder \"d/a\" was deleted on the left, but is kept on the right: {reason}"
+}
+
 test "a choice that does nothing says why" {
   expect "{Ignored.stale("c0\n")}" == `stale: c0\u{a}`
   expect "{Ignored.refused("c0", Clash { path: ["d", "a"], on: :left, rival: "A" })}"

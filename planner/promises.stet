@@ -80,6 +80,7 @@ pub spec fn is_in_the_way(scene: Scene, side: Side, folder: [Text], obstacle: Ob
     :changed(path) => folder.is_prefix_of(path) and not is_as_agreed(scene.world, side, path)
     :unlisted(path, faults) =>
       folder.is_prefix_of(path) and not can_list(scene, path) and are_faults_at(scene, path, faults)
+    :ignored(_) => false
   }
 }
 

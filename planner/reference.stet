@@ -143,7 +143,7 @@ pub spec fn actions_at(scene: Scene, place: Place) -> [Action] {
   if is_disputed(scene, place) { return [] }
   path = place.path
   match verdict_at(scene, place) {
-    :leave | :ask(_) => []
+    :leave | :ignore | :ask(_) => []
     :perform(step) => [Action { path, step }]
     :enter(opening) => opening.map(step => Action { path, step })
     :remove_folder(side, none) => deletions(scene.world, side, searched(scene, side, place))
@@ -162,7 +162,7 @@ pub spec fn disputes_among(scene: Scene, places: [Place]) -> [Place] {
 // Whether a place that the walk reaches needs a person.
 pub spec fn is_disputed(scene: Scene, place: Place) -> Bool {
   is_clash(scene, place) or match verdict_at(scene, place) {
-    :leave | :perform(_) => false
+    :leave | :ignore | :perform(_) => false
     :ask(_) => true
     :enter(_) => not can_list(scene, place.path)
     :remove_folder(side, _) => is_blocked(scene, side, place)
@@ -189,7 +189,7 @@ pub spec fn is_reason_at(scene: Scene, place: Place, reason: Reason) -> Bool {
   }
 
   match verdict_at(scene, place) {
-    :leave | :perform(_) => false
+    :leave | :ignore | :perform(_) => false
     :ask(asked) => reason == asked
     :enter(_) => reason is :unlisted(faults) and are_faults_at(scene, place.path, faults)
     :remove_folder(side, replacement) => reason is :folder_kept(removed_on, is_replaced, obstacles)

@@ -2,6 +2,7 @@
 
 part proofs/removal, proofs/search
 
+import ./patterns { Patterns }
 import ./plans { Action, Obstacle }
 import ./reference {
   are_obstacles, deletion, deletions, describes, is_obstacle, is_searchable, obstacles_among,
@@ -25,7 +26,7 @@ pub spec fn is_removal(scene: Scene, side: Side, places: [Place], removal: Remov
 
 // Looks at everything in `side`'s folder at `root`, which the other side no longer has. It doesn't
 // go by folders' fingerprints, so a stale one can't cost a file.
-pub fn plan_removal(side: Side, root: [Text], root_row: Row) -> Removal {
+pub fn plan_removal(patterns: Patterns, side: Side, root: [Text], root_row: Row) -> Removal {
   spec top = Place { path: root }
 
   claim every world: World {
@@ -81,6 +82,7 @@ pub fn plan_removal(side: Side, root: [Text], root_row: Row) -> Removal {
     spec (rest, earlier_actions, earlier_obstacles) = (pending, actions, obstacles)
     match (row.on(side), row.agreed) {
       (none, _) => {}  // Both sides deleted it, and it's forgotten along with its folder.
+      _ if path.last() is some(name) and patterns.matches(name) => obstacles.push(:ignored(path))
       (some(:file(version)), some(:file(agreed))) if version == agreed =>
         actions.push(Action { path, step: :delete_file(on: side, version) })
       (some(:folder(_)), some(:folder(_))) => match read_folder(path, row) {

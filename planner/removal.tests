@@ -1,3 +1,4 @@
+import ./patterns { no_patterns }
 import ./trees { Faults, Trees }
 import /tests/fake { FakeTrees, at, brief, fake }
 
@@ -6,7 +7,11 @@ const agreed = "d/ d/a=1 d/e/ d/e/b=1 d/e/c=1 d/f=1"
 // The left side has deleted d.
 fn removal(trees: FakeTrees) -> Removal {
   with Trees = trees {
-    plan_removal(:right, ["d"], Row { left: none, right: :folder(none), agreed: :folder(none) })
+    plan_removal(no_patterns, :right, ["d"], Row {
+      left: none,
+      right: :folder(none),
+      agreed: :folder(none),
+    })
   }
 }
 

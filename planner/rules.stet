@@ -2,6 +2,7 @@
 
 part proofs/rules
 
+import ./patterns { Patterns }
 import ./plans { Reason, Step }
 import ./safety { across_from, is_all_as_agreed, is_as_agreed, is_safe, on_side }
 import ./spelling { Spellings }
@@ -10,6 +11,8 @@ import ./world { World, is_well_formed, item_at, row_at }
 
 pub type Verdict =
   | leave
+  // A pattern matches the name, so it's left however the trees differ there.
+  | ignore
   | perform(Step)
   // List the folder. Only if that works, take these steps and then plan what's inside.
   | enter(List<Step>)
@@ -36,9 +39,14 @@ pub fn decide(row: Row) -> Verdict {
   }))
 }
 
-// Like `decide`, but a name isn't added to a side while another spelling of it is in use. A name
+pub fn decide_unless_ignored(patterns: Patterns, name: Str, row: Row) -> Verdict {
+  if patterns.matches(name) { :ignore } else { decide(row) }
+}
+
+// Like that, but a name isn't added to a side while another spelling of it is in use. A name
 // that both sides have already can go on being synced, since each has shown that it can hold it.
-pub fn decide_among(spellings: Spellings, name: Str, row: Row) -> Verdict {
+pub fn decide_among(patterns: Patterns, spellings: Spellings, name: Str, row: Row) -> Verdict {
+  if patterns.matches(name) { return :ignore }
   if new_side(row) is some(side) and spellings.rival_of(name) is some(rival) {
     return :ask(:case_clash(new_on: side, rival))
   }

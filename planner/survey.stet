@@ -1,5 +1,6 @@
 // Keeps what the walk was told, so that its conflicts can be looked into afterward.
 
+import ./patterns { no_patterns }
 import ./plans { Plan }
 import ./trees { Contents, Item, Listing, Row, Tree, TreePath, Trees, read_folder }
 import ./walk { plan_trees }
@@ -21,7 +22,7 @@ Survey is Trees {
 pub fn Survey.new() -> Survey { Survey {} }
 
 pub fn Survey.plan(edit self) -> Plan {
-  with Trees = edit self { plan_trees() }
+  with Trees = edit self { plan_trees(no_patterns) }
 }
 
 pub fn Survey.read_folder(edit self, path: [Text], row: Row) -> Contents {

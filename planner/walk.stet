@@ -2,6 +2,7 @@
 
 part proofs/walk
 
+import ./patterns { Patterns }
 import ./plans { Action, Conflict, Plan, Step }
 import ./reference {
   actions_among, actions_at, are_explained, deleted_in, disputes_among, entered_in, is_clash,
@@ -9,7 +10,7 @@ import ./reference {
   rival_at, spelled_as, staying_in, top, updated_in, verdict_at, walked, walked_unfolds,
 }
 import ./removal { plan_removal }
-import ./rules { Verdict, decide, decide_among, is_sound, verdict_is_sound }
+import ./rules { Verdict, decide, decide_among, decide_unless_ignored, is_sound, verdict_is_sound }
 import ./safety { are_safe, is_safe }
 import ./scene { Place, Scene, are_faults_at, can_list, children, fits_listings, name_of }
 import ./spelling { Spellings, key_of }
@@ -21,7 +22,7 @@ type Visit { path: TreePath, row: Row, opening: List<Step> }
 
 const roots = Row { left: :folder(none), right: :folder(none), agreed: :folder(none) }
 
-pub fn plan_trees() -> Plan {
+pub fn plan_trees(patterns: Patterns) -> Plan {
   claim every world: World {
     if is_possible(world) { are_safe(world, result.actions) }
   }
@@ -63,9 +64,9 @@ pub fn plan_trees() -> Plan {
       :rows(rows) => {
         plan.actions.append(visit.opening.map(step => Action { path: visit.path, step }))
         spec opened = plan
-        staying = plan_deletions(edit plan, visit.path, rows)
+        staying = plan_deletions(edit plan, patterns, visit.path, rows)
         spec deleted = plan
-        var subfolders = plan_updates(edit plan, visit.path, staying)
+        var subfolders = plan_updates(edit plan, patterns, visit.path, staying)
         prove every scene: Scene {
           if fits_listings(scene) { is_underway(scene, plan, rest + subfolders.reversed()) }
         } by {
@@ -102,6 +103,7 @@ pub fn plan_trees() -> Plan {
 // These come first so that a name which is going doesn't clash with a new spelling of it.
 fn plan_deletions(
   edit plan: Plan,
+  patterns: Patterns,
   folder: [Text],
   take rows: List<(Text, Row)>,
 ) -> List<(Text, Row)> {
@@ -141,11 +143,12 @@ fn plan_deletions(
       verdict_is_sound(world, folder + [name], row)
     }
 
-    match decide(row) {
+    match decide_unless_ignored(patterns, name, row) {
+      :ignore if row.left is none and row.right is none => {}  // No copy could land on it.
       :perform(step) if step is :delete_file(..) | :forget =>
         plan.actions.push(Action { path: folder + [name], step })
       :remove_folder(side, replacement) => {
-        is_gone = remove_folder(edit plan, folder + [name], row, side, replacement)
+        is_gone = remove_folder(edit plan, patterns, folder + [name], row, side, replacement)
         if not is_gone { staying.push((name, row)) }
       }
       else => staying.push((name, row))
@@ -174,6 +177,7 @@ fn plan_deletions(
 // Returns true if nothing will be left at the path.
 fn remove_folder(
   edit plan: Plan,
+  patterns: Patterns,
   path: [Text],
   row: Row,
   side: Side,
@@ -203,7 +207,7 @@ fn remove_folder(
     plans_one(scene, old plan, plan, here)
   }
 
-  match take plan_removal(side, path, row) {
+  match take plan_removal(patterns, side, path, row) {
     :cleared(actions) => {
       plan.actions.append(actions)
       version = replacement else return true
@@ -223,7 +227,12 @@ fn remove_folder(
 }
 
 // Plans the rest of a folder's own names, and returns its subfolders that have to be listed.
-fn plan_updates(edit plan: Plan, folder: [Text], rows: [(Text, Row)]) -> List<Visit> {
+fn plan_updates(
+  edit plan: Plan,
+  patterns: Patterns,
+  folder: [Text],
+  rows: [(Text, Row)],
+) -> List<Visit> {
   spec here = Place { path: folder }
 
   claim every world: World {
@@ -275,9 +284,9 @@ fn plan_updates(edit plan: Plan, folder: [Text], rows: [(Text, Row)]) -> List<Vi
     }
 
     spec (earlier, queued) = (plan, subfolders)
-    verdict = decide_among(spellings, name, row)
+    verdict = decide_among(patterns, spellings, name, row)
     match verdict {
-      :leave => {}
+      :leave | :ignore => {}
       :remove_folder(..) => {}  // This was planned with the deletions.
       :perform(step) => plan.actions.push(Action { path: folder + [name], step })
       :enter(opening) => subfolders.push(Visit { path: folder + [name], row, opening })

@@ -13,10 +13,13 @@ pub data FakeTrees {
   right: Snapshot,
   unlistable: Set<(Tree, TreePath)> = Set(),
   has_fingerprints: Bool = false,
+  // The names to ignore. They have no stars, so that the models need no matcher.
+  ignored: List<Text> = [],
 }
 
 pub FakeTrees is Trees {
   fn list(self, tree: Tree, folder: [Text]) -> Listing {
+    if @is_ignored(folder) { panic("asked to list something that's ignored") }
     if @unlistable.has((tree, copy folder)) { return :failed("denied") }
 
     items = @of(tree)
@@ -61,6 +64,13 @@ pub fn FakeTrees.without_listing(self, tree: Tree, path: Str) -> FakeTrees {
   trees.unlistable.add((tree, at(path)))
   trees
 }
+
+pub fn FakeTrees.ignoring(self, names: Str) -> FakeTrees {
+  FakeTrees { ..self, ignored: names.words().map(name => "{name}") }
+}
+
+// Whether the path is at or inside something that's ignored.
+pub fn FakeTrees.is_ignored(self, path: [Text]) -> Bool { path.any(name => @ignored.has(name)) }
 
 // Each tree is written as in "a=1 d/ d/b=2 s?", which has two files with their contents, a folder
 // and something unreadable.

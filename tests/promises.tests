@@ -1,7 +1,8 @@
 // Tries each rule in NOTES.md, and the model, on generated histories and on every small world.
 
-import /foldersync { plan }
+import /foldersync { plan, plan_ignoring }
 import /planner/backlog { Backlog }
+import /planner/patterns { Patterns }
 import /planner/plans { Action, Plan }
 import /planner/trees { Tree, Trees }
 import /proved { mirror_plan }
@@ -71,7 +72,11 @@ test "the rules hold for every mix of spellings at two levels, whichever actions
 }
 
 pub fn plan_for(trees: FakeTrees) -> Plan {
-  with Trees = trees { plan() }
+  with Trees = trees { plan_without(trees.ignored) }
+}
+
+fn plan_without(names: [Text]) -> Plan {
+  if names.is_empty() { plan() } else { plan_ignoring(Patterns(names)) }
 }
 
 fn expect_all_rules(trees: FakeTrees) {
@@ -202,7 +207,7 @@ fn expect_settled(planned: Plan, synced: FakeTrees) {
 fn expect_listed_once(trees: FakeTrees) {
   with Trees = trees {
     earlier = Trees.list.calls.size
-    _ = plan()
+    _ = plan_without(trees.ignored)
     asked = Trees.list.calls[earlier..].map(call => (call.args.tree, call.args.folder))
     expect Set.of(asked).size == asked.size
   }

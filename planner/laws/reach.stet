@@ -31,7 +31,7 @@ spec fn steps_at(scene: Scene, place: Place) -> [Step] {
   opaque
 
   match verdict_at(scene, place) {
-    :leave | :ask(_) => []
+    :leave | :ignore | :ask(_) => []
     :perform(step) => [step]
     :enter(opening) => opening
     :remove_folder(side, none) => [:delete_folder(on: side)]

@@ -6,7 +6,7 @@ part of rules
 // side.
 pub spec fn is_sound(world: World, path: [Text], verdict: Verdict) -> Bool {
   match verdict {
-    :leave | :ask(_) => true
+    :leave | :ignore | :ask(_) => true
     :perform(step) => is_safe(world, path, step)
     :enter(opening) => every step in opening { is_safe(world, path, step) }
     :remove_folder(side, replacement) => on_side(world, side, path) is some(:folder(_))

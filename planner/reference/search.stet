@@ -69,6 +69,7 @@ pub spec fn describes(scene: Scene, side: Side, obstacle: Obstacle, place: Place
     :unlisted(path, faults) => path == place.path
       and is_as_agreed(scene.world, side, path)
       and are_faults_at(scene, path, faults)
+    :ignored(_) => false
   }
 }
 
