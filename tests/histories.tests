@@ -54,6 +54,11 @@ pub fn History.trees_with_failed_root(self) -> FakeTrees {
   @trees().without_listing(@unlistable_root, "")
 }
 
+// The two names may be the same.
+pub fn History.trees_ignoring(self, names: [Name; 2]) -> FakeTrees {
+  FakeTrees { ..@trees(), ignored: names.map(name => "{@alphabet.names[Int(name)]}") }
+}
+
 fn apply(edit items: Snapshot, alphabet: Alphabet, change: Edit) {
   path = path_of(alphabet, change.spot)
   for depth in 1..path.size {

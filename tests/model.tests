@@ -16,7 +16,9 @@ pub fn expected_trees(trees: FakeTrees) -> FakeTrees {
   var synced = trees
   for path in trees.paths() {
     if conflicts.any(conflict => is_within(path, conflict)) { continue }
-    if is_reached(trees, path) and winner(trees, path) is some(item) {
+    if path.find_where(name => trees.ignored.has(name)) is some(depth) {
+      if not is_reached(trees, path[..depth + 1]) { _ = synced.agreed.swap_remove(path) }
+    } else if is_reached(trees, path) and winner(trees, path) is some(item) {
       synced.left[path] = item
       synced.right[path] = item
       synced.agreed[path] = item
@@ -49,6 +51,7 @@ fn is_reached(trees: FakeTrees, path: [Text]) -> Bool {
 }
 
 fn needs_person(trees: FakeTrees, path: [Text]) -> Bool {
+  if trees.is_ignored(path) { return false }
   is_disputed(trees, path)
     or is_case_clash(trees, path)
     or (winner(trees, path) is some(:folder(_)) and is_unlistable(trees, path))
@@ -65,6 +68,7 @@ fn is_disputed(trees: FakeTrees, path: [Text]) -> Bool {
   losing.any((inner, item) => {
     is_at_risk = item != trees.agreed.get(inner)
       or item is :unreadable(_)
+      or trees.is_ignored(inner)
       or (item is :folder(_) and is_unlistable(trees, inner))
     is_within(inner, path) and is_at_risk and agreed is some(:folder(_))
   })
@@ -72,9 +76,12 @@ fn is_disputed(trees: FakeTrees, path: [Text]) -> Bool {
 
 fn is_case_clash(trees: FakeTrees, path: [Text]) -> Bool {
   is_new = not trees.agreed.has(path) and trees.left.has(path) != trees.right.has(path)
-  is_new and trees.paths().any(other => {
-    are_rivals(other, path) and (winner(trees, other) is not none or is_disputed(trees, other))
-  })
+  is_new and trees.paths().any(other => are_rivals(other, path) and stays(trees, other))
+}
+
+fn stays(trees: FakeTrees, path: [Text]) -> Bool {
+  if trees.is_ignored(path) { return trees.left.has(path) or trees.right.has(path) }
+  winner(trees, path) is not none or is_disputed(trees, path)
 }
 
 fn is_unlistable(trees: FakeTrees, path: [Text]) -> Bool {

@@ -7,7 +7,7 @@ import /planner/plans { Action, Plan }
 import /planner/trees { Tree, Trees }
 import /proved { mirror_plan }
 import ./fake { FakeTrees, are_rivals, fake, is_within }
-import ./histories { History }
+import ./histories { History, Name }
 import ./mirror { mirror_trees }
 import ./model { expected_conflicts, expected_trees }
 import ./tool { after }
@@ -71,6 +71,26 @@ test "the rules hold for every mix of spellings at two levels, whichever actions
   }
 }
 
+test "the rules hold after any history, with any names ignored" (
+  history: History,
+  names: [Name; 2],
+  failing: u64,
+) {
+  trees = history.trees_ignoring(names)
+  expect_rules_for_ignoring(trees)
+  expect_failures_survived(trees, plan_for(trees), failing)
+}
+
+test "the rules hold for every mix of files and nested folders, whichever name is ignored" {
+  trees = fake(each(nested), each(nested), each(nested))
+  for name in ["a", "x", "y", "unused"] { expect_rules_for_ignoring(trees.ignoring(name)) }
+}
+
+test "the rules hold for every mix of two spellings, of which one is ignored" {
+  trees = fake(each(spelled), each(spelled), each(spelled))
+  for name in ["a", "A"] { expect_rules_for_ignoring(trees.ignoring(name)) }
+}
+
 pub fn plan_for(trees: FakeTrees) -> Plan {
   with Trees = trees { plan_without(trees.ignored) }
 }
@@ -92,6 +112,24 @@ fn expect_all_rules(trees: FakeTrees) {
   expect_listed_once(trees)
   expect planned.conflicts.map(conflict => conflict.path) == expected_conflicts(trees)
   expect synced == expected_trees(trees)
+}
+
+fn expect_rules_for_ignoring(trees: FakeTrees) {
+  expect_all_rules(trees)
+  planned = plan_for(trees)
+  expect planned.actions.all(action => not trees.is_ignored(action.path))
+  expect planned.conflicts.all(conflict => not trees.is_ignored(conflict.path))
+
+  reordered = trees.ignored.reversed() + trees.ignored
+  expect plan_for(FakeTrees { ..trees, ignored: reordered }) == planned
+  expect plan_for(trees.ignoring(""))
+    == with Trees = trees.ignoring("") { plan_ignoring(Patterns([])) }
+
+  // A later run without the patterns finds an ignored item as it was, in all three trees.
+  synced = after(trees, planned.actions)
+  for path in (trees.left.keys() + trees.right.keys()).filter(path => trees.is_ignored(path)) {
+    for tree in Tree.all { expect synced.of(tree).get(path) == trees.of(tree).get(path) }
+  }
 }
 
 fn expect_unlisted_left_alone(trees: FakeTrees, planned: Plan) {
@@ -142,7 +180,7 @@ fn expect_resumable(trees: FakeTrees, planned: Plan, synced: FakeTrees) {
 
     path = action.path
     is_halfway = planned.actions.get(done + 1)?.path == path
-    if is_halfway and synced.paths().any(other => are_rivals(other, path)) {
+    if is_halfway and has_rival(synced, path) {
       remaining = planned.actions[done + 1..].filter(later => not is_within(later.path, path))
       expect resumed == after(stopped, remaining)
       expect rest.conflicts.any(held => held.path == path and held.reason is :case_clash(..))
@@ -151,6 +189,14 @@ fn expect_resumable(trees: FakeTrees, planned: Plan, synced: FakeTrees) {
       expect rest.conflicts.map(held => held.path) == planned.conflicts.map(held => held.path)
     }
   }
+}
+
+// An ignored name that only the record has is in nobody's way.
+fn has_rival(trees: FakeTrees, path: [Text]) -> Bool {
+  trees.paths().any(other => {
+    is_on_a_side = trees.left.has(other) or trees.right.has(other)
+    are_rivals(other, path) and (is_on_a_side or not trees.is_ignored(other))
+  })
 }
 
 // Each bit of `failing` says whether an action fails if it's tried. `after` checks that each of the
@@ -175,8 +221,7 @@ fn expect_failures_survived(trees: FakeTrees, planned: Plan, failing: u64) {
   // The next plan does just what's left, but for the same exception as after a stop.
   synced = after(trees, planned.actions)
   clashes = done.map(action => action.path).filter(path => {
-    undone.any(action => action.path == path)
-      and synced.paths().any(other => are_rivals(other, path))
+    undone.any(action => action.path == path) and has_rival(synced, path)
   })
 
   rest = plan_for(troubled)
@@ -191,7 +236,7 @@ fn expect_failures_survived(trees: FakeTrees, planned: Plan, failing: u64) {
 }
 
 fn expect_settled(planned: Plan, synced: FakeTrees) {
-  for path in synced.paths() {
+  for path in synced.paths().filter(path => not synced.is_ignored(path)) {
     if planned.conflicts.any(conflict => is_within(path, conflict.path)) { continue }
     expect synced.left.get(path) == synced.right.get(path)
     expect synced.left.get(path) == synced.agreed.get(path)
