@@ -124,7 +124,10 @@ export fn plan() -> Plan {
 export fn plan_ignoring(patterns: Patterns) -> Plan { walk.plan_trees(patterns) }
 
 // The conflicts that `plan` would give, each with a code if a person's choice can settle it.
-export fn ask() -> List<Question> { choices.questions() }
+export fn ask() -> List<Question> { choices.questions(no_patterns) }
+
+// Like `ask`, for the conflicts that `plan_ignoring` would give.
+export fn ask_ignoring(patterns: Patterns) -> List<Question> { choices.questions(patterns) }
 
 // Plans as `plan` does, and then settles each conflict whose code is chosen. No code may come
 // twice.

@@ -2,13 +2,14 @@
 
 import ./dispute { Dispute, look_into }
 import ./names { FolderNames, vacated_by }
+import ./patterns { Patterns, no_patterns }
 import ./plans { Clash, Conflict, Ignored, Plan }
 import ./settle { settle }
 import ./survey { Survey, split_last }
 import ./trees { Side, TreePath }
 
 // A conflict, with a code if a choice can settle it. The code is letters and digits, and depends on
-// just the path and all that each side has there.
+// just the path and all that each side has there, apart from what's ignored.
 pub data Question { conflict: Conflict, code: Text? }
 
 // A person's answer to the question with this code.
@@ -37,15 +38,15 @@ pub RepeatedCode is Shown {
   fn text(self) -> Text { "the code {@code} is chosen twice" }
 }
 
-pub fn questions() -> List<Question> {
-  var survey = Survey()
+pub fn questions(patterns: Patterns) -> List<Question> {
+  var survey = Survey(patterns)
   survey.plan().conflicts.map(conflict => {
     Question { conflict, code: look_into(edit survey, conflict)?.code() }
   })
 }
 
 pub fn settle_all(choices: [Choice]) -> Settlement {
-  var unmet = by_code(choices), survey = Survey()
+  var unmet = by_code(choices), survey = Survey(no_patterns)
   Plan { actions, conflicts } = survey.plan()
   vacated = vacated_by(actions)
   var plan = Plan { actions }, folders = Map<TreePath, FolderNames>(), clashes = Map<Text, Clash>()

@@ -4,11 +4,11 @@ import codec
 import sha256 { Sha256 }
 import ./fingerprints { add_field }
 import ./plans { Conflict, Reason }
-import ./survey { Survey }
+import ./survey { Survey, split_last }
 import ./trees { Fingerprint, Item, Row, Side, TreePath }
 
-// All that each side has at a conflict's path, at any depth. Each list is in the order that a
-// folder is emptied, so the item at the path itself comes last.
+// All that each side has at a conflict's path, at any depth, but for what's ignored. Each list is
+// in the order that a folder is emptied, so the item at the path itself comes last.
 pub data Dispute { path: TreePath, is_recorded: Bool, left: List<Holding>, right: List<Holding> }
 
 // A file, or a folder if it has no version.
@@ -33,6 +33,7 @@ pub fn look_into(edit survey: Survey, conflict: Conflict) -> Dispute? {
 
   var pending: List<(TreePath, Row)> = [(conflict.path, top)]
   while pending.pop() is some((path, row)) {
+    if survey.patterns.matches(split_last(path).1) { continue }
     if [row.left, row.right, row.agreed].any(item => item is some(:unreadable(_))) { return none }
     add_holding(edit dispute.left, path, row.left)
     add_holding(edit dispute.right, path, row.right)

@@ -1,6 +1,6 @@
 // Keeps what the walk was told, so that its conflicts can be looked into afterward.
 
-import ./patterns { no_patterns }
+import ./patterns { Patterns }
 import ./plans { Plan }
 import ./trees { Contents, Item, Listing, Row, Tree, TreePath, Trees, read_folder }
 import ./walk { plan_trees }
@@ -8,6 +8,7 @@ import ./walk { plan_trees }
 // It stands between the planner and the tool, so that no folder is listed twice. A conflict, its
 // code and the actions that settle it then all come from one view of the trees.
 pub type Survey {
+  pub readonly patterns: Patterns,
   listings: Map<(Tree, TreePath), Listing> = Map(),
   // Many conflicts can share a folder, so each of those folders is lined up just once.
   lined_up: Map<TreePath, Map<Text, Row>> = Map(),
@@ -19,10 +20,11 @@ Survey is Trees {
   }
 }
 
-pub fn Survey.new() -> Survey { Survey {} }
+pub fn Survey.new(patterns: Patterns) -> Survey { Survey { patterns } }
 
 pub fn Survey.plan(edit self) -> Plan {
-  with Trees = edit self { plan_trees(no_patterns) }
+  patterns = @patterns
+  with Trees = edit self { plan_trees(patterns) }
 }
 
 pub fn Survey.read_folder(edit self, path: [Text], row: Row) -> Contents {

@@ -1,12 +1,15 @@
 // Which conflicts get a code, and what a code depends on.
 
-import /foldersync { ask, plan }
+import /foldersync { ask, ask_ignoring, plan }
 import /planner/choices { Question }
+import /planner/patterns { Patterns }
 import /planner/trees { Tree, Trees }
 import ./fake { FakeTrees, at, fake }
 
 pub fn questions_for(trees: FakeTrees) -> List<Question> {
-  with Trees = trees { ask() }
+  with Trees = trees {
+    if trees.ignored.is_empty() { ask() } else { ask_ignoring(Patterns(trees.ignored)) }
+  }
 }
 
 pub fn code_at(trees: FakeTrees, path: Str) -> Text? {
@@ -84,4 +87,18 @@ test "asking lists no folder twice" {
     asked = Trees.list.calls.map(call => (call.args.tree, call.args.folder))
     expect Set.of(asked).size == asked.size
   }
+}
+
+test "an ignored item isn't asked about, and the other codes stay the same" {
+  trees = fake("notes.txt=1 .DS_Store=1", "", "notes.txt=2 .DS_Store=2")
+  asked = questions_for(trees)
+  expect asked.map(it => it.conflict.path[0]) == [".DS_Store", "notes.txt"]
+  expect questions_for(trees.ignoring(".DS_Store")) == asked[1..]
+}
+
+test "a code leaves out what's ignored, so it's no good in a run that would delete that" {
+  trees = fake("p=1", each("", "p/ p/i?"), "p/ p/a=1 {each("p/i=1", "p/i?", "p/i/ p/i/s?")}")
+  code = code_at(trees.ignoring("i"), "p")
+  expect code == code_at(fake("p=1", "", "p/ p/a=1"), "p")
+  expect code != code_at(trees, "p")
 }
