@@ -132,7 +132,13 @@ export fn ask_ignoring(patterns: Patterns) -> List<Question> { choices.questions
 // Plans as `plan` does, and then settles each conflict whose code is chosen. No code may come
 // twice.
 export fn plan_with_choices(chosen: [Choice]) -> Settlement fails RepeatedCode {
-  choices.settle_all(chosen)
+  choices.settle_all(chosen, no_patterns)
+}
+
+// Like `plan_with_choices`, for the codes that `ask_ignoring` gave.
+export fn plan_with_choices_ignoring(chosen: [Choice], patterns: Patterns) -> Settlement
+    fails RepeatedCode {
+  choices.settle_all(chosen, patterns)
 }
 
 // A fingerprint for a file with these contents, which is their SHA-256. Any other hash will do.

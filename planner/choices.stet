@@ -2,7 +2,7 @@
 
 import ./dispute { Dispute, look_into }
 import ./names { FolderNames, vacated_by }
-import ./patterns { Patterns, no_patterns }
+import ./patterns { Patterns }
 import ./plans { Clash, Conflict, Ignored, Plan }
 import ./settle { settle }
 import ./survey { Survey, split_last }
@@ -45,11 +45,12 @@ pub fn questions(patterns: Patterns) -> List<Question> {
   })
 }
 
-pub fn settle_all(choices: [Choice]) -> Settlement {
-  var unmet = by_code(choices), survey = Survey(no_patterns)
+pub fn settle_all(choices: [Choice], patterns: Patterns) -> Settlement {
+  var unmet = by_code(choices), survey = Survey(patterns)
   Plan { actions, conflicts } = survey.plan()
   vacated = vacated_by(actions)
-  var plan = Plan { actions }, folders = Map<TreePath, FolderNames>(), clashes = Map<Text, Clash>()
+  var plan = Plan { actions }, folders = Map<TreePath, FolderNames>()
+  var refusals = Map<Text, Ignored>()
   for conflict in take conflicts {
     (dispute, choice) = take_choice(edit unmet, edit survey, conflict) else {
       plan.conflicts.push(conflict)
@@ -61,10 +62,14 @@ pub fn settle_all(choices: [Choice]) -> Settlement {
       FolderNames(folder, survey.rows_in(folder), vacated)
     })
 
-    match take settle(edit names, dispute, choice.keep.side, choice.keep.is_both) {
+    match take settle(edit names, patterns, dispute, choice.keep.side, choice.keep.is_both) {
       :settled(added) => plan.actions.append(added)
       :refused(clash) => {
-        clashes[choice.code] = clash
+        refusals[choice.code] = :refused(choice.code, clash)
+        plan.conflicts.push(conflict)
+      }
+      :blocked(snag) => {
+        refusals[choice.code] = :blocked(choice.code, snag)
         plan.conflicts.push(conflict)
       }
     }
@@ -72,7 +77,7 @@ pub fn settle_all(choices: [Choice]) -> Settlement {
 
   ignored = choices.filter_map(choice => {
     if unmet.has(choice.code) { return Ignored.stale(choice.code) }
-    Ignored.refused(choice.code, try clashes.get(choice.code))
+    try refusals.get(choice.code)
   })
 
   Settlement { plan, ignored }

@@ -9,7 +9,14 @@ import ./trees { Fingerprint, Item, Row, Side, TreePath }
 
 // All that each side has at a conflict's path, at any depth, but for what's ignored. Each list is
 // in the order that a folder is emptied, so the item at the path itself comes last.
-pub data Dispute { path: TreePath, is_recorded: Bool, left: List<Holding>, right: List<Holding> }
+pub data Dispute {
+  path: TreePath,
+  is_recorded: Bool,
+  left: List<Holding>,
+  right: List<Holding>,
+  // The ignored items in whichever side's folder is there. The sides never both have one.
+  ignored: List<TreePath> = [],
+}
 
 // A file, or a folder if it has no version.
 pub data Holding { path: TreePath, version: Fingerprint? }
@@ -33,7 +40,11 @@ pub fn look_into(edit survey: Survey, conflict: Conflict) -> Dispute? {
 
   var pending: List<(TreePath, Row)> = [(conflict.path, top)]
   while pending.pop() is some((path, row)) {
-    if survey.patterns.matches(split_last(path).1) { continue }
+    if survey.patterns.matches(split_last(path).1) {
+      if row.is_on_a_side() { dispute.ignored.push(path) }
+      continue
+    }
+
     if [row.left, row.right, row.agreed].any(item => item is some(:unreadable(_))) { return none }
     add_holding(edit dispute.left, path, row.left)
     add_holding(edit dispute.right, path, row.right)

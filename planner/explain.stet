@@ -46,6 +46,11 @@ pub Ignored is Shown {
       :refused(code, clash) =>
         "refused: {code} {quoted(clash.path)} would be new on the {clash.on}, "
           + "but some disks can't tell its name from {quoted([clash.rival])}"
+      :blocked(code, :holds_ignored(folder, on)) =>
+        "refused: {code} the folder {quoted(folder)} can't be deleted on the {on}, "
+          + "since it holds something that's ignored"
+      :blocked(code, :ignored_name(path)) =>
+        "refused: {code} the new name {quoted(path)} would be ignored"
     }
   }
 }

@@ -31,8 +31,7 @@ pub fn FolderNames.new(folder: [Text], rows: [(Text, Row)], vacated: Set<TreePat
   var names = FolderNames {}
   for (name, row) in rows {
     edit spellings = names.present.get_or_insert(key(name), Set())
-    is_on_a_side = row.left is not none or row.right is not none
-    if is_on_a_side and not vacated.has(folder + [name]) { spellings.add(name) }
+    if row.is_on_a_side() and not vacated.has(folder + [name]) { spellings.add(name) }
   }
 
   names

@@ -79,6 +79,14 @@ pub type Ignored =
   | stale(code: Text)
   // It would give a side a new name, beside another spelling of it.
   | refused(code: Text, clash: Clash)
+  // It's refused, since it would need an action at an ignored path.
+  | blocked(code: Text, snag: Snag)
+
+pub type Snag =
+  // It would delete this folder, which holds something that's ignored.
+  | holds_ignored(folder: TreePath, on: Side)
+  // It would rename an item to this path, which a pattern matches.
+  | ignored_name(TreePath)
 
 // `path` would be new on this side, and `rival` would be in the same folder on some side.
 pub data Clash { path: TreePath, on: Side, rival: Text }

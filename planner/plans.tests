@@ -61,6 +61,11 @@ test "a choice that does nothing says why" {
   expect "{Ignored.stale("c0\n")}" == `stale: c0\u{a}`
   expect "{Ignored.refused("c0", Clash { path: ["d", "a"], on: :left, rival: "A" })}"
     == `refused: c0 "d/a" would be new on the left, but some disks can't tell its name from "A"`
+  expect "{Ignored.blocked("c0", :holds_ignored(["d"], :left))}"
+    == `refused: c0 the folder "d" can't be deleted on the left, `
+      + "since it holds something that's ignored"
+  expect "{Ignored.blocked("c0", :ignored_name(["d", "a (conflict)"]))}"
+    == `refused: c0 the new name "d/a (conflict)" would be ignored`
 }
 
 test "control characters in a name or a reason are escaped" {

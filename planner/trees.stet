@@ -64,6 +64,8 @@ pub fn Row.on(self, side: Side) -> Item? {
   if side is :left { @left } else { @right }
 }
 
+pub fn Row.is_on_a_side(self) -> Bool { @left is not none or @right is not none }
+
 // Lists a folder in each tree that `row` says has it, and lines up what's inside, in order of name.
 // If any of those listings fails there are no rows, so a caller can't mistake that for emptiness.
 pub fn read_folder(path: [Text], row: Row) -> Contents {

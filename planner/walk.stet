@@ -144,7 +144,7 @@ fn plan_deletions(
     }
 
     match decide_unless_ignored(patterns, name, row) {
-      :ignore if row.left is none and row.right is none => {}  // No copy could land on it.
+      :ignore if not row.is_on_a_side() => {}  // No copy could land on it.
       :perform(step) if step is :delete_file(..) | :forget =>
         plan.actions.push(Action { path: folder + [name], step })
       :remove_folder(side, replacement) => {

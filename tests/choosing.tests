@@ -1,8 +1,9 @@
 // The plans that choices give, case by case.
 
-import /foldersync { plan_with_choices }
+import /foldersync { plan_with_choices, plan_with_choices_ignoring }
 import /planner/choices { Choice, Keep, RepeatedCode, Settlement }
-import /planner/plans { Clash, Plan }
+import /planner/patterns { Patterns }
+import /planner/plans { Clash, Plan, Snag }
 import /planner/trees { Item, Tree, Trees }
 import ./asking { code_at }
 import ./fake { FakeTrees, at, brief, fake }
@@ -15,7 +16,12 @@ fn choice(trees: FakeTrees, path: Str, keep: Keep) -> Choice {
 }
 
 pub fn settlement_for(trees: FakeTrees, choices: [Choice]) -> Settlement {
-  with Trees = trees { plan_with_choices(choices) }
+  with Trees = trees { settle_without(trees.ignored, choices) }
+}
+
+pub fn settle_without(names: [Text], choices: [Choice]) -> Settlement {
+  if names.is_empty() { return plan_with_choices(choices) }
+  plan_with_choices_ignoring(choices, Patterns(names))
 }
 
 // The choice settles the only conflict with these actions, and leaves nothing to do.
@@ -234,4 +240,68 @@ test "an earlier choice takes a name, unless it's refused or in another folder" 
   expect new_names(fake("A=1 a=1 d/ d/a=1", "", "A=2 a=2 d/ d/a=2"), ["A", "a", "d/a"])
     == ["A (conflict)", "a (conflict 2)", "d/a (conflict)"]
   expect new_names(fake("A=1 a=1", "", "A/ A/X=1 A/x=1 a=2"), ["A", "a"]) == ["a (conflict)"]
+}
+
+test "a choice for an item that's now ignored is stale" {
+  trees = fake("notes.txt=1 .DS_Store=1", "", "notes.txt=2 .DS_Store=2")
+  choices = [choice(trees, ".DS_Store", :left), choice(trees, "notes.txt", :left)]
+  settled = settlement_for(trees.ignoring(".DS_Store"), choices)
+  expect brief(settled.plan.actions) == ["overwrite notes.txt on right"]
+  expect settled.plan.conflicts.is_empty() and settled.ignored == [:stale(choices[0].code)]
+}
+
+fn expect_blocked(trees: FakeTrees, path: Str, keep: Keep, snag: Snag) {
+  chosen = choice(trees, path, keep)
+  expect settlement_for(trees, [chosen])
+    == Settlement { plan: plan_for(trees), ignored: [:blocked(chosen.code, snag)] }
+}
+
+test "a choice doesn't delete a folder that holds something ignored" {
+  expect_blocked(kept_folder.ignoring(each("a", "c")), "p", :left, :holds_ignored(["p"], :right))
+  expect_blocked(file_and_folder.ignoring("a"), "v1.0", :left, :holds_ignored(["v1.0"], :right))
+}
+
+test "a folder is brought back or renamed without making what's ignored look deleted" {
+  (keep, opening, home): (Keep, List<Text>, Text) = each(
+    (:right, ["restore p/ on left"], "p"),
+    (
+      :both_left,
+      ["rename p to p (conflict) on right", "make p (conflict)/ on left"],
+      "p (conflict)",
+    ),
+  )
+
+  trees = kept_folder.ignoring("a c")
+  expect_settled(trees, "p", keep, opening + ["copy {home}/b to left"])
+
+  synced = after(kept_folder, settlement_for(trees, [choice(trees, "p", keep)]).plan.actions)
+  expect brief(plan_for(synced).actions) == ["copy {home}/a to left", "copy {home}/c to left"]
+}
+
+test "an item isn't renamed to a name that would be ignored" {
+  trees = fake("a=1", "", "a=2")
+  expect_blocked(
+    FakeTrees { ..trees, ignored: ["*conflict*"] },
+    "a",
+    each(:both_left, :both_right),
+    :ignored_name(["a (conflict)"]),
+  )
+}
+
+test "a new name avoids the spellings of an ignored one" {
+  var trees = FakeTrees { ..fake("a=1", "", "a=2"), ignored: ["A (conflict)"] }
+  trees.right[["A (conflict)"]] = :file([3])
+  expect new_names(trees, ["a"]) == ["a (conflict 2)"]
+}
+
+test "a choice puts no new name beside an ignored spelling" {
+  expect_refused(fake("A=1", "a=1", "a=2").ignoring("A"), "a", :right, Clash {
+    path: ["a"],
+    on: :left,
+    rival: "A",
+  })
+
+  (keep, path) = each((Keep.right, "p/a"), (Keep.both_left, "p (conflict)/a"))
+  trees = fake("p=1", "", "p/ p/A=1 p/a=1").ignoring("A")
+  expect_refused(trees, "p", keep, Clash { path: at(path), on: :left, rival: "A" })
 }

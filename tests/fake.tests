@@ -13,7 +13,7 @@ pub data FakeTrees {
   right: Snapshot,
   unlistable: Set<(Tree, TreePath)> = Set(),
   has_fingerprints: Bool = false,
-  // The names to ignore. They have no stars, so that the models need no matcher.
+  // The patterns to plan with. The models have no matcher, so give them none with a star.
   ignored: List<Text> = [],
 }
 
