@@ -35,6 +35,11 @@ test "what was chosen outlasts a stop or a failure at any point, in every mix of
   }
 }
 
+test "what was chosen outlasts a stop or a failure at any point, with a name ignored" {
+  trees = fake(each(nested), each(nested), each(nested)).ignoring(each("x", "y"))
+  for keep in Keep.all { try_each_point(run_of(trees, [keep])) }
+}
+
 // The picks are those that aren't refused.
 data Run { trees: FakeTrees, choices: List<Choice>, picks: List<Pick>, actions: List<Action> }
 

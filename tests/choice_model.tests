@@ -11,9 +11,12 @@ pub data Pick { path: TreePath, keep: Keep }
 pub fn expected_questions(trees: FakeTrees) -> List<TreePath> {
   expected_conflicts(trees).filter(path => {
     is_new = not trees.agreed.has(path) and trees.left.has(path) != trees.right.has(path)
-    is_unlistable = trees.unlistable.any(((_, folder)) => is_within(folder, path))
+    is_unlistable = trees.unlistable.any(((_, folder)) => {
+      is_within(folder, path) and not trees.is_ignored(folder)
+    })
+
     is_unreadable = Tree.all.any(tree => {
-      trees.of(tree).any((inner, item) => is_within(inner, path) and item is :unreadable(_))
+      unignored(trees, branch(trees.of(tree), path)).any((_, item) => item is :unreadable(_))
     })
 
     not is_new and not is_unlistable and not is_unreadable
@@ -25,7 +28,7 @@ pub fn expected_settlement(trees: FakeTrees, picks: [Pick]) -> (FakeTrees, List<
   var now = expected_trees(trees), used = trees.paths(), refused = List<TreePath>()
   for pick in picks {
     next = settled(now, pick, used)
-    if adds_a_clash(now, next) {
+    if adds_a_clash(now, next) or count_ignored(next) != count_ignored(now) {
       refused.push(pick.path)
     } else {
       now = next
@@ -44,18 +47,32 @@ pub table sides_of(keep: Keep) -> (Tree, Tree) {
 
 fn settled(trees: FakeTrees, pick: Pick, used: [TreePath]) -> FakeTrees {
   (chosen, other) = sides_of(pick.keep)
-  var kept = branch(trees.of(chosen), pick.path)
+  kept = branch(trees.of(chosen), pick.path)
+  var moved = Snapshot()
   if pick.keep is :both_left | :both_right and trees.of(other).get(pick.path) is some(item) {
     to = first_free(pick.path, item is :file(_), used)
-    for path, inner in branch(trees.of(other), pick.path) { kept[to + path[to.size..]] = inner }
+    for path, inner in branch(trees.of(other), pick.path) { moved[to + path[to.size..]] = inner }
   }
 
-  FakeTrees {
-    ..trees,
-    left: grafted(trees.left, pick.path, kept),
-    agreed: grafted(trees.agreed, pick.path, kept),
-    right: grafted(trees.right, pick.path, kept),
-  }
+  // What's ignored stays on the side that had it.
+  [left, agreed, right] = [Tree.left, Tree.agreed, Tree.right].map(tree => {
+    grafted(trees.of(tree), pick.path, [
+      if tree == chosen { kept } else { unignored(trees, kept) },
+      if tree == other { moved } else { unignored(trees, moved) },
+    ])
+  }) else panic("there are three")
+
+  FakeTrees { ..trees, left, agreed, right }
+}
+
+fn unignored(trees: FakeTrees, items: Snapshot) -> Snapshot {
+  var found = items
+  found.retain((path, _) => not trees.is_ignored(path))
+  found
+}
+
+fn count_ignored(trees: FakeTrees) -> Int {
+  (trees.left.keys() + trees.right.keys()).count(path => trees.is_ignored(path))
 }
 
 pub fn branch(items: Snapshot, root: [Text]) -> Snapshot {
@@ -64,10 +81,13 @@ pub fn branch(items: Snapshot, root: [Text]) -> Snapshot {
   found
 }
 
-fn grafted(items: Snapshot, root: [Text], kept: Snapshot) -> Snapshot {
+fn grafted(items: Snapshot, root: [Text], branches: [Snapshot]) -> Snapshot {
   var changed = items
   changed.retain((path, _) => not is_within(path, root))
-  for path, item in kept { changed[copy path] = item }
+  for added in branches {
+    for path, item in added { changed[copy path] = item }
+  }
+
   changed
 }
 
@@ -88,7 +108,9 @@ fn adds_a_clash(before: FakeTrees, after: FakeTrees) -> Bool {
   on_sides = after.left.keys() + after.right.keys()
   [Tree.left, Tree.right].any(side => {
     after.of(side).any((path, _) => {
-      not before.of(side).has(path) and on_sides.any(other => are_rivals(other, path))
+      not before.of(side).has(path)
+        and not after.is_ignored(path)
+        and on_sides.any(other => are_rivals(other, path))
     })
   })
 }

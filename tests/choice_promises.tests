@@ -1,15 +1,14 @@
 // Tries the rules for choices, and their model, on generated histories and on every small world.
 
-import /foldersync { plan_with_choices }
 import /planner/choices { Choice, Keep }
-import /planner/plans { Ignored }
+import /planner/plans { Action, Ignored }
 import /planner/trees { Tree, Trees }
 import /proved { mirror_plan }
 import ./asking { questions_for }
 import ./choice_model { Pick, branch, expected_questions, expected_settlement, sides_of }
-import ./choosing { settlement_for }
+import ./choosing { settle_without, settlement_for }
 import ./fake { FakeTrees, fake, is_within }
-import ./histories { History }
+import ./histories { History, Name }
 import ./mirror { mirror_trees }
 import ./promises { expect_no_new_clash, plan_for }
 import ./tool { after }
@@ -76,6 +75,28 @@ test "the rules for choices hold for every mix of two spellings" {
   }
 }
 
+test "the rules for choices hold after any history, with any names ignored" (
+  history: History,
+  names: [Name; 2],
+  answers: [Keep?; 4],
+) {
+  trees = history.trees_ignoring(names)
+  expect_all_rules(trees, picks_for(trees, answers))
+}
+
+test "the rules for choices hold for every mix of nested folders, whichever name is ignored" {
+  all = fake(each(nested), each(nested), each(nested))
+  for name in ["x", "y", "z", "a (conflict)"] {
+    trees = FakeTrees { ..all, ignored: [name] }
+    for keep in Keep.all { expect_all_rules(trees, picks_for(trees, [keep])) }
+  }
+}
+
+test "the rules for choices hold for every mix of two spellings, of which one is ignored" {
+  trees = fake(each(spelled), each(spelled), each(spelled)).ignoring(each("a", "A"))
+  for keep in Keep.all { expect_all_rules(trees, picks_for(trees, [keep])) }
+}
+
 fn expect_all_rules(trees: FakeTrees, picks: [Pick]) {
   expect_codes(trees)
   choices = choices_for(trees, picks)
@@ -84,6 +105,7 @@ fn expect_all_rules(trees: FakeTrees, picks: [Pick]) {
   expect chosen.plan.actions.first_items(ordinary.actions.size) == ordinary.actions
   expect_only_chosen_losses(trees, picks, synced)
   expect_no_new_clash(trees, chosen.plan)
+  expect_ignored_left_alone(trees, chosen.plan.actions, synced)
   expect settlement_for(FakeTrees { ..trees, has_fingerprints: true }, choices) == chosen
   expect_listed_once(trees, choices)
 
@@ -97,7 +119,7 @@ fn expect_all_rules(trees: FakeTrees, picks: [Pick]) {
   unmet = choices_for(trees, picks.filter(pick => refused.has(pick.path)))
   expect chosen.ignored.size == unmet.size
   for at, ignored in chosen.ignored {
-    expect ignored is :refused(code, _) and code == unmet[at].code
+    expect ignored is :refused(code, _) | :blocked(code, _) and code == unmet[at].code
   }
 
   expect chosen.plan.conflicts == ordinary.conflicts.filter(
@@ -110,6 +132,19 @@ fn expect_codes(trees: FakeTrees) {
   expect asked.map(question => question.conflict) == plan_for(trees).conflicts
   expect asked.filter(it => it.code is not none).map(it => it.conflict.path)
     == expected_questions(trees)
+}
+
+// If an ignored item looks deleted to a run without the patterns, it did before too.
+fn expect_ignored_left_alone(trees: FakeTrees, actions: [Action], synced: FakeTrees) {
+  if trees.ignored.is_empty() { return }
+  expect actions.all(action => not trees.is_ignored(action.path))
+
+  untouched = plan_for(trees.ignoring("")).actions
+  for later in plan_for(synced.ignoring("")).actions {
+    if trees.is_ignored(later.path) and later.step is :delete_file(..) | :delete_folder(_) {
+      expect untouched.has(later) and not actions.any(action => is_within(later.path, action.path))
+    }
+  }
 }
 
 // A change stays where it was unless I chose the other side. If I kept both, it may have moved.
@@ -144,7 +179,7 @@ pub fn has_all_kept(before: FakeTrees, pick: Pick, now: FakeTrees) -> Bool {
 fn expect_listed_once(trees: FakeTrees, choices: [Choice]) {
   with Trees = trees {
     earlier = Trees.list.calls.size
-    _ = plan_with_choices(choices)
+    _ = settle_without(trees.ignored, choices)
     asked = Trees.list.calls[earlier..].map(call => (call.args.tree, call.args.folder))
     expect Set.of(asked).size == asked.size
   }
