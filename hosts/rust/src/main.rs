@@ -3,11 +3,13 @@
 mod choices;
 
 use dirsync::Folders;
+use std::ffi::{OsStr, OsString};
 use std::io::{self, Write};
-use std::{env, error::Error, ffi::OsStr, process::ExitCode};
-use stet_foldersync::{Action, Backlog, Settlement, Side, Step};
+use std::{env, error::Error, process::ExitCode};
+use stet_foldersync::{Action, Backlog, Patterns, Settlement, Side, Step};
 
-const USAGE: &str = "usage: dirsync LEFT RIGHT RECORD [--ask | [--choices FILE] [--apply [--allow-deletes N]]]";
+const USAGE: &str =
+    "usage: dirsync LEFT RIGHT RECORD [--ignore PATTERN]... [--ask | [--choices FILE] [--apply [--allow-deletes N]]]";
 
 /// How many files a run may delete on each side, unless it's given another number.
 const DELETION_LIMIT: usize = 25;
@@ -22,8 +24,9 @@ fn main() -> ExitCode {
 fn run() -> Result<ExitCode, Box<dyn Error>> {
     let args: Vec<_> = env::args_os().skip(1).collect();
     let [left, right, record, options @ ..] = &args[..] else { return Err(USAGE.into()) };
+    let (words, options) = split_patterns(options);
     let (file, options) = match options {
-        [option] if option == "--ask" => return ask(&mut Folders::open(left, right, record)?),
+        [option] if option == "--ask" => return ask(&patterns(&words)?, &mut Folders::open(left, right, record)?),
         [option, file, rest @ ..] if option == "--choices" => (Some(file), rest),
         _ => (None, options),
     };
@@ -34,10 +37,13 @@ fn run() -> Result<ExitCode, Box<dyn Error>> {
         _ => return Err(USAGE.into()),
     };
 
+    let patterns = patterns(&words)?;
     let mut folders = Folders::open(left, right, record)?;
     let Settlement { plan, ignored } = match file {
-        Some(file) => stet_foldersync::plan_with_choices(&choices::read(file.as_ref())?, &mut folders)?,
-        None => Settlement { plan: stet_foldersync::plan(&mut folders)?, ignored: vec![] },
+        Some(file) => {
+            stet_foldersync::plan_with_choices_ignoring(&choices::read(file.as_ref())?, &patterns, &mut folders)?
+        }
+        None => Settlement { plan: stet_foldersync::plan_ignoring(&patterns, &mut folders)?, ignored: vec![] },
     };
     let has_failures = if should_apply {
         check_deletions(&plan.actions, limit)?;
@@ -53,8 +59,26 @@ fn run() -> Result<ExitCode, Box<dyn Error>> {
     Ok(ExitCode::from(if has_failures { 2 } else { u8::from(!plan.conflicts.is_empty()) }))
 }
 
-fn ask(folders: &mut Folders) -> Result<ExitCode, Box<dyn Error>> {
-    let questions = stet_foldersync::ask(folders)?;
+/// The word after each `--ignore` that the options begin with, and then the other options.
+fn split_patterns(mut options: &[OsString]) -> (Vec<&OsStr>, &[OsString]) {
+    let mut words = vec![];
+    while let [option, word, rest @ ..] = options {
+        if option != "--ignore" {
+            break;
+        }
+        words.push(word.as_os_str());
+        options = rest;
+    }
+    (words, options)
+}
+
+fn patterns(words: &[&OsStr]) -> Result<Patterns, Box<dyn Error>> {
+    let text = |word: &&OsStr| word.to_str().map(String::from).ok_or(format!("the pattern {word:?} isn't UTF-8"));
+    Ok(Patterns::new(&words.iter().map(text).collect::<Result<Vec<_>, _>>()?)?)
+}
+
+fn ask(patterns: &Patterns, folders: &mut Folders) -> Result<ExitCode, Box<dyn Error>> {
+    let questions = stet_foldersync::ask_ignoring(patterns, folders)?;
     for question in &questions {
         if let Some(code) = &question.code {
             writeln!(io::stdout(), "? {code} {}", question.conflict)?;

@@ -191,8 +191,8 @@ fn any_other_use_of_the_option_is_a_usage_error() {
     ];
     for options in bad_numbers.iter().map(String::as_str).chain(bad_forms) {
         let args = Vec::from_iter(["left", "right", "record"].into_iter().chain(options.split(' ')));
-        let usage =
-            "dirsync: usage: dirsync LEFT RIGHT RECORD [--ask | [--choices FILE] [--apply [--allow-deletes N]]]\n";
+        let usage = "dirsync: usage: dirsync LEFT RIGHT RECORD [--ignore PATTERN]... \
+                     [--ask | [--choices FILE] [--apply [--allow-deletes N]]]\n";
         assert_eq!(scratch.run(&args), (2, usage.into()), "{options}");
     }
     assert_eq!(scratch.snapshot(""), before);

@@ -1,0 +1,121 @@
+//! Runs the tool with `--ignore` on real folders.
+
+mod scratch;
+
+use scratch::Scratch;
+use std::{fs, os::unix::fs::symlink};
+
+const QUIET: (i32, String) = (0, String::new());
+
+fn run(scratch: &Scratch, options: &str) -> (i32, String) {
+    scratch.run_with(&Vec::from_iter(options.split(' ')))
+}
+
+/// Each file gets its own contents.
+fn with_new_files(test: &str, agreed: &[&str], new: &[&str]) -> Scratch {
+    let scratch = Scratch::synced(test, &[&["k"], agreed].concat());
+    new.iter().for_each(|path| scratch.write(path, path));
+    scratch
+}
+
+#[test]
+fn an_ignored_file_is_no_conflict_until_the_pattern_is_left_out() {
+    let new = ["left/docs/a", "left/docs/.DS_Store", "right/docs/.DS_Store"];
+    let scratch = with_new_files("ignored_conflict", &["docs/k"], &new);
+    let copied = (0, "copy \"docs/a\" to the right\n".to_string());
+    assert_eq!(run(&scratch, "--ignore .DS_Store"), copied);
+    assert_eq!(run(&scratch, "--ignore .DS_Store --apply"), copied);
+    assert_eq!(run(&scratch, "--ignore .DS_Store --apply"), QUIET);
+
+    let report = "conflict: \"docs/.DS_Store\" is new or changed on both sides, and they differ\n";
+    assert_eq!(scratch.run_with(&[]), (1, report.into()));
+}
+
+#[test]
+fn build_output_isnt_copied() {
+    let new = ["left/app/main.c", "left/app/main.o", "left/app/node_modules/x/y", "left/app/obj/b.o"];
+    let scratch = with_new_files("build_output", &[], &new);
+    let plan = "make the folder \"app\" on the right\n\
+                copy \"app/main.c\" to the right\n\
+                make the folder \"app/obj\" on the right\n";
+    assert_eq!(run(&scratch, "--ignore node_modules --ignore *.o --ignore node_modules"), (0, plan.into()));
+    assert_eq!(run(&scratch, "--ignore *.o --ignore node_modules --apply"), (0, plan.into()));
+    assert_eq!(run(&scratch, "--ignore *.o --ignore node_modules"), QUIET);
+    assert_eq!(scratch.snapshot("right/app").len(), 2);
+}
+
+#[test]
+fn what_was_synced_before_stays_in_the_record() {
+    let scratch = with_new_files("logs", &["a.log", "b.log"], &["right/b.log"]);
+    fs::remove_file(scratch.0.join("left/a.log")).unwrap();
+    let before = scratch.snapshot("");
+    assert_eq!(run(&scratch, "--ignore *.log --apply"), QUIET);
+    assert_eq!(run(&scratch, "--ignore * --apply --allow-deletes 0"), QUIET);
+    assert_eq!(scratch.snapshot(""), before);
+    assert_eq!(scratch.run_with(&[]), (0, "delete \"a.log\" on the right\noverwrite \"b.log\" on the left\n".into()));
+}
+
+#[test]
+fn an_ignored_link_is_no_conflict() {
+    let scratch = with_new_files("ignored_link", &[], &[]);
+    symlink("k", scratch.0.join("left/latest")).unwrap();
+    assert_eq!(scratch.run_with(&[]).0, 1);
+    assert_eq!(run(&scratch, "--ignore latest"), QUIET);
+    assert_eq!(run(&scratch, "--ignore latest --ask"), QUIET);
+}
+
+#[test]
+fn an_ignored_item_isnt_asked_about_and_its_choice_is_stale() {
+    let new = ["left/notes.txt", "right/notes.txt", "left/.DS_Store", "right/.DS_Store"];
+    let scratch = with_new_files("ignored_choice", &[], &new);
+    let (_, asked) = run(&scratch, "--ask");
+    let [store, notes] = Vec::from_iter(asked.lines())[..] else { panic!("{asked}") };
+    scratch.write("choices", &asked.replace("? ", "left "));
+    assert_eq!(run(&scratch, "--ignore .DS_Store --ask"), (1, format!("{notes}\n")));
+
+    let report = format!("overwrite \"notes.txt\" on the right\nstale: {}\n", store.split(' ').nth(1).unwrap());
+    assert_eq!(run(&scratch, "--ignore .DS_Store --choices choices"), (0, report));
+}
+
+#[test]
+fn a_deleted_folder_waits_until_its_ignored_item_is_gone() {
+    let scratch = with_new_files("ignored_inside", &["p/a"], &["right/p/.DS_Store"]);
+    fs::remove_dir_all(scratch.0.join("left/p")).unwrap();
+    let (_, asked) = run(&scratch, "--ignore .DS_Store --ask");
+    scratch.write("choices", &asked.replace("? ", "left "));
+
+    let (before, code) = (scratch.snapshot(""), asked.split(' ').nth(1).unwrap());
+    let why = "it holds something that's ignored";
+    let report = format!(
+        "refused: {code} the folder \"p\" can't be deleted on the right, since {why}\n\
+         conflict: the folder \"p\" was deleted on the left, but is kept on the right: {why}\n"
+    );
+    assert_eq!(run(&scratch, "--ignore .DS_Store --choices choices --apply"), (1, report));
+    assert_eq!(scratch.snapshot(""), before);
+
+    fs::remove_file(scratch.0.join("right/p/.DS_Store")).unwrap();
+    let deleted = "delete \"p/a\" on the right\ndelete the folder \"p\" on the right\n";
+    assert_eq!(run(&scratch, "--ignore .DS_Store --apply"), (0, deleted.into()));
+}
+
+#[test]
+fn nothing_is_done_for_a_bad_pattern_or_a_misplaced_one() {
+    let scratch = with_new_files("bad_pattern", &[], &["left/z"]);
+    let before = scratch.snapshot("");
+    for (options, error) in [
+        ("--ignore '' --apply", "the pattern \"\" "),
+        ("--ignore build/out --apply", "the pattern \"build/out\" "),
+        ("--ignore x --ignore / --ask", "the pattern \"/\" "),
+        ("--ignore \"$(printf '\\377')\" --apply", "the pattern \"\\xFF\" "),
+        ("--apply --ignore x", "usage: "),
+        ("--ask --ignore x", "usage: "),
+        ("--choices f --ignore x", "usage: "),
+        ("--ignore", "usage: "),
+        ("--ignore x --ignore", "usage: "),
+    ] {
+        let (code, output, errors) = scratch.run_after(":", options);
+        assert_eq!((code, output.as_str()), (Some(2), ""), "{options}");
+        assert!(errors.starts_with(&format!("dirsync: {error}")), "{options}: {errors}");
+    }
+    assert_eq!(scratch.snapshot(""), before);
+}
