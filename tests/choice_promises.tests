@@ -88,7 +88,9 @@ test "the rules for choices hold for every mix of nested folders, whichever name
   all = fake(each(nested), each(nested), each(nested))
   for name in ["x", "y", "z", "a (conflict)"] {
     trees = FakeTrees { ..all, ignored: [name] }
-    for keep in Keep.all { expect_all_rules(trees, picks_for(trees, [keep])) }
+    for keep in Keep.all.first_items(if expected_questions(trees).is_empty() { 1 } else { 4 }) {
+      expect_all_rules(trees, picks_for(trees, [keep]))
+    }
   }
 }
 

@@ -2,8 +2,9 @@
 
 use std::{thread, time::Instant};
 use stet_foldersync::{
-    ask, folder_fingerprint, plan, plan_with_choices, stet::BoxError, Action, Backlog, Choice, Entry, Item, Keep,
-    Listing, Plan, Reason, Side, Step, Tree, Trees,
+    ask, ask_ignoring, folder_fingerprint, plan, plan_ignoring, plan_with_choices, plan_with_choices_ignoring,
+    stet::BoxError, Action, Backlog, Choice, Entry, Item, Keep, Listing, Patterns, Plan, Reason, Side, Step, Tree,
+    Trees,
 };
 
 /// Answers each listing with a closure.
@@ -173,4 +174,28 @@ fn a_very_deep_folder_is_settled_on_a_small_stack() {
         let small = thread::Builder::new().stack_size(256 << 10);
         assert_eq!(small.spawn(move || choose_all(keep, list)).unwrap().join().unwrap().len(), actions);
     }
+}
+
+/// Twenty patterns, which between them match the names that end in 0.
+fn every_tenth_file() -> Patterns {
+    Patterns::new(&Vec::from_iter((1..20).map(|n| format!("*.x{n}*")).chain(["file *0".into()]))).unwrap()
+}
+
+#[test]
+fn a_million_names_are_matched_against_twenty_patterns() {
+    let list = |tree, _: &[String]| files(if tree == Tree::Left { 1_000_000 } else { 0 });
+    let planned = plan_ignoring(&every_tenth_file(), &mut MadeUp(list)).unwrap();
+    assert_eq!((planned.actions.len(), planned.conflicts.len()), (900_000, 0));
+}
+
+#[test]
+fn a_large_folder_is_brought_back_without_its_ignored_files() {
+    let patterns = every_tenth_file();
+    let mut trees = MadeUp(|tree, path: &[String]| match path {
+        [] => Vec::from_iter((tree != Tree::Left).then(|| folder("top", None))),
+        _ => files(100_000),
+    });
+    let code = ask_ignoring(&patterns, &mut trees).unwrap().remove(0).code.unwrap();
+    let settled = plan_with_choices_ignoring(&[Choice { code, keep: Keep::Right }], &patterns, &mut trees).unwrap();
+    assert_eq!((settled.plan.actions.len(), settled.plan.conflicts.len()), (90_001, 0));
 }
