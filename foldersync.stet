@@ -14,7 +14,7 @@ import ./planner/promises {
 }
 import ./planner/reference { is_plan_for }
 import ./planner/safety { harms_nothing, is_called_for, undoes_no_deletion }
-import ./planner/scene { Scene, fits_listings }
+import ./planner/scene { Scene, fits_call }
 import ./planner/trees { Entry, Fingerprint }
 import ./planner/walk
 import ./planner/world { World, is_possible }
@@ -44,75 +44,75 @@ export fn plan() -> Plan {
   // The trees and their faults decide the plan, down to its order and its conflicts' reasons.
   // proved.stet goes on from this to show that swapping the sides mirrors it.
   claim every scene: Scene {
-    if fits_listings(scene) { is_plan_for(scene, result) }
+    if fits_call(scene, no_patterns) { is_plan_for(scene, result) }
   }
 
   // A folder that can't be listed is never taken for empty: nothing is done to it or inside it.
   claim every scene: Scene {
-    if fits_listings(scene) { leaves_unlisted_alone(scene, result) }
+    if fits_call(scene, no_patterns) { leaves_unlisted_alone(scene, result) }
   } by {
     laws.unlisted_are_left_alone(scene, result)
   }
 
   // No action touches a conflict.
   claim every scene: Scene {
-    if fits_listings(scene) { leaves_conflicts_alone(result) }
+    if fits_call(scene, no_patterns) { leaves_conflicts_alone(result) }
   } by {
     laws.conflicts_are_left_alone(scene, result)
   }
 
   // Nothing is a conflict without the cause that it gives.
   claim every scene: Scene {
-    if fits_listings(scene) { explains_conflicts(scene, result) }
+    if fits_call(scene, no_patterns) { explains_conflicts(scene, result) }
   } by {
     laws.conflicts_are_explained(scene, result)
   }
 
   // What can't be listed or read on a side is within a conflict, unless it was skipped.
   claim every scene: Scene {
-    if fits_listings(scene) { reports_unlisted(scene, result) }
+    if fits_call(scene, no_patterns) { reports_unlisted(scene, result) }
   } by {
     laws.unlisted_are_reported(scene, result)
   }
 
   // Nothing comes twice, and the conflicts are in order of path.
   claim every scene: Scene {
-    if fits_listings(scene) { repeats_nothing(result) }
+    if fits_call(scene, no_patterns) { repeats_nothing(result) }
   } by {
     laws.nothing_is_repeated(scene, result)
   }
 
   // No difference is passed over, unless a folder's fingerprints hide it.
   claim every scene: Scene {
-    if fits_listings(scene) { settles_the_rest(scene.world, result) }
+    if fits_call(scene, no_patterns) { settles_the_rest(scene, result) }
   } by {
     laws.the_rest_is_settled(scene, result)
   }
 
   // The actions work in the order given.
   claim every scene: Scene {
-    if fits_listings(scene) { works_in_order(scene.world, result) }
+    if fits_call(scene, no_patterns) { works_in_order(scene.world, result) }
   } by {
     laws.actions_work_in_order(scene, result)
   }
 
   // A new name never meets another spelling. Which names those are is only tested.
   claim every scene: Scene {
-    if fits_listings(scene) { adds_no_clash(scene.world, result) }
+    if fits_call(scene, no_patterns) { adds_no_clash(scene.world, result) }
   } by {
     laws.no_clash_is_added(scene, result)
   }
 
   // No change is lost or undone, wherever the tool stops.
   claim every scene: Scene {
-    if fits_listings(scene) { keeps_changes(scene.world, result) }
+    if fits_call(scene, no_patterns) { keeps_changes(scene.world, result) }
   } by {
     laws.changes_are_kept(scene, result)
   }
 
   // It's as safe to go on after any failures, with the actions that a `Backlog` admits.
   claim every scene: Scene {
-    if fits_listings(scene) { survives_failures(scene.world, result) }
+    if fits_call(scene, no_patterns) { survives_failures(scene.world, result) }
   } by {
     laws.failures_are_survived(scene, result)
   }

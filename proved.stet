@@ -12,7 +12,7 @@ import ./planner/reference {
 }
 import ./planner/rules { Verdict, decide, decide_among }
 import ./planner/scene {
-  Place, Scene, children, fault_at, is_among_children, levels_below, name_of, parent_of,
+  Place, Scene, children, fault_at, is_among_children, is_ignored, levels_below, name_of, parent_of,
 }
 import ./planner/spelling { Spellings }
 import ./planner/trees { Faults, Row, Side }
@@ -33,13 +33,15 @@ pub proof fn swapping_sides_mirrors_the_plan(
   conflicts_mirror(scene, plan, swapped, other)
 }
 
-// The left side of each is the right side of the other, with the same folders that can't be listed.
+// The left side of each is the right side of the other, with the same folders that can't be listed
+// and the same names ignored.
 pub spec fn are_swapped(a: Scene, b: Scene) -> Bool {
   every place: Place {
     row_at(b.world, place.path) == mirror_row(row_at(a.world, place.path))
       and b.faults.get((:left, place.path)) == a.faults.get((:right, place.path))
       and b.faults.get((:right, place.path)) == a.faults.get((:left, place.path))
       and b.faults.get((:agreed, place.path)) == a.faults.get((:agreed, place.path))
+      and is_ignored(b, place) == is_ignored(a, place)
   }
 }
 

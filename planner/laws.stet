@@ -14,9 +14,9 @@ import ./plans { Action, Conflict, Obstacle, Plan, Step }
 import ./promises {
   adds_no_clash, are_linked, are_rivals, can_do, can_go_on, explains_conflicts, finds_its_item,
   goes_on_safely, has_cause, has_folder_for, has_no_rival, has_one_fingerprint, is_held, is_held_up,
-  is_hidden, is_in_the_way, is_kept, is_settled, is_skipped, keeps_changes, keeps_changes_without,
-  leaves_conflicts_alone, leaves_unlisted_alone, repeats_nothing, reports_unlisted,
-  settles_the_rest, survives_failures, tree_of, without, works_in_order,
+  is_hidden, is_in_the_way, is_kept, is_left_out, is_settled, is_skipped, keeps_changes,
+  keeps_changes_without, leaves_conflicts_alone, leaves_unlisted_alone, repeats_nothing,
+  reports_unlisted, settles_the_rest, survives_failures, tree_of, without, works_in_order,
 }
 import ./reference {
   actions_at, are_obstacles, deleted_in, deletion, deletions, disputes_among, entered_in, is_clash,
@@ -26,8 +26,8 @@ import ./reference {
 }
 import ./safety { across_from, on_side }
 import ./scene {
-  Place, Scene, can_list, children, is_among_children, is_child, is_used, key_at, levels_below,
-  name_of, parent_of,
+  Place, Scene, can_list, children, is_among_children, is_child, is_ignored, is_used, key_at,
+  levels_below, name_of, parent_of,
 }
 import ./trees { Item, Side, Tree }
 import ./world { is_well_formed, item_at }
@@ -87,7 +87,7 @@ pub proof fn unlisted_are_reported(scene: Scene, plan: Plan) {
 
   prove every place: Place {
     if is_hidden(scene, :left, place) or is_hidden(scene, :right, place) {
-      is_held(plan, place) or is_skipped(scene.world, place)
+      is_held(plan, place) or is_skipped(scene.world, place) or is_left_out(scene, place)
     }
   } by {
     nothing_is_passed_over(scene, plan, place)
@@ -118,13 +118,18 @@ pub proof fn nothing_is_repeated(scene: Scene, plan: Plan) {
 
 pub proof fn the_rest_is_settled(scene: Scene, plan: Plan) {
   require is_plan_for(scene, plan), is_well_formed(scene.world)
-  claim settles_the_rest(scene.world, plan)
+  claim settles_the_rest(scene, plan)
 
   prove every place: Place {
-    is_held(plan, place) or is_skipped(scene.world, place) or is_settled(scene.world, plan, place)
+    is_held(plan, place)
+      or is_skipped(scene.world, place)
+      or is_left_out(scene, place)
+      or is_settled(scene.world, plan, place)
   } by {
     nothing_is_passed_over(scene, plan, place)
-    if is_handled(scene, place) {
+    if verdict_at(scene, place) is :ignore {
+      unfold verdict_at(scene, place)
+    } else if is_handled(scene, place) {
       handled_is_settled(scene, plan, place)
     } else if is_dropped(scene, place) {
       dropped_is_settled(scene, plan, place)

@@ -30,6 +30,9 @@ export fn Patterns.new(patterns: [Text]) -> Patterns fails BadPattern {
 
 // Whether any of the patterns matches the whole name.
 pub fn Patterns.matches(self, name: Str) -> Bool {
+  claim never panics
+  claim terminates
+
   @wildcards.any(wildcard => glob.matches_wildcard(wildcard, name))
 }
 

@@ -1,11 +1,12 @@
 // What a whole plan promises, in terms of the trees. None of this is the reference's, and
-// all that it shares with the planner is which names are spellings of one.
+// all that it shares with the planner is which names are spellings of one, and which match a
+// pattern.
 
 import ./effects { item_after, side_of, without_fingerprint }
 import ./plans { Action, Conflict, Obstacle, Plan }
 import ./safety { across_from, is_as_agreed, on_side }
 import ./scene {
-  Place, Scene, are_faults_at, can_list, is_child, is_used, key_at, name_of, parent_of,
+  Place, Scene, are_faults_at, can_list, is_child, is_ignored, is_used, key_at, name_of, parent_of,
 }
 import ./spelling { key_of }
 import ./trees { Item, Side, Tree }
@@ -80,7 +81,9 @@ pub spec fn is_in_the_way(scene: Scene, side: Side, folder: [Text], obstacle: Ob
     :changed(path) => folder.is_prefix_of(path) and not is_as_agreed(scene.world, side, path)
     :unlisted(path, faults) =>
       folder.is_prefix_of(path) and not can_list(scene, path) and are_faults_at(scene, path, faults)
-    :ignored(_) => false
+    :ignored(path) => folder.is_prefix_of(path)
+      and is_ignored(scene, Place { path })
+      and on_side(scene.world, side, path) is not none
   }
 }
 
@@ -97,11 +100,12 @@ spec fn why_unreadable(item: Item?) -> Text? {
   if item is some(:unreadable(why)) { why } else { none }
 }
 
-// A person hears of every folder on a side that can't be listed, and of every unreadable item.
+// A person hears of every folder on a side that can't be listed, and of every unreadable item,
+// unless it's skipped or ignored.
 pub spec fn reports_unlisted(scene: Scene, plan: Plan) -> Bool {
   every place: Place {
     if is_hidden(scene, :left, place) or is_hidden(scene, :right, place) {
-      is_held(plan, place) or is_skipped(scene.world, place)
+      is_held(plan, place) or is_skipped(scene.world, place) or is_left_out(scene, place)
     }
   }
 }
@@ -126,6 +130,13 @@ pub spec fn is_skipped(world: World, place: Place) -> Bool {
   }
 }
 
+// It's at or inside something that's ignored.
+pub spec fn is_left_out(scene: Scene, place: Place) -> Bool {
+  any item: Place {
+    item.path.is_prefix_of(place.path) and is_ignored(scene, item)
+  }
+}
+
 pub spec fn has_one_fingerprint(world: World, folder: Place) -> Bool {
   agreed = item_at(world, :agreed, folder.path)
   agreed is some(:folder(some(_)))
@@ -140,10 +151,14 @@ pub spec fn repeats_nothing(plan: Plan) -> Bool {
     and plan.conflicts.sorted((a, b) => a.path < b.path)
 }
 
-// Once the actions are done, the three trees agree everywhere but at conflicts and skipped folders.
-pub spec fn settles_the_rest(world: World, plan: Plan) -> Bool {
+// Once the actions are done, the three trees agree everywhere but at conflicts, skipped folders
+// and what's ignored.
+pub spec fn settles_the_rest(scene: Scene, plan: Plan) -> Bool {
   every place: Place {
-    is_held(plan, place) or is_skipped(world, place) or is_settled(world, plan, place)
+    is_held(plan, place)
+      or is_skipped(scene.world, place)
+      or is_left_out(scene, place)
+      or is_settled(scene.world, plan, place)
   }
 }
 

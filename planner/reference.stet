@@ -8,7 +8,8 @@ import ./plans { Action, Conflict, Obstacle, Plan, Reason }
 import ./rules { Verdict, decide }
 import ./safety { across_from, is_as_agreed, on_side }
 import ./scene {
-  Place, Scene, are_faults_at, can_list, children, key_at, levels_below, name_of, parent_of,
+  Place, Scene, are_faults_at, can_list, children, is_ignored, key_at, levels_below, name_of,
+  parent_of,
 }
 import ./trees { Side }
 import ./world { World, item_at, row_at }
@@ -82,7 +83,7 @@ pub spec fn entered_in(scene: Scene, folder: Place) -> [Place] {
 pub spec fn verdict_at(scene: Scene, place: Place) -> Verdict {
   opaque
 
-  decide(row_at(scene.world, place.path))
+  if is_ignored(scene, place) { :ignore } else { decide(row_at(scene.world, place.path)) }
 }
 
 pub spec fn is_deletion(scene: Scene, place: Place) -> Bool {
@@ -93,6 +94,8 @@ pub spec fn is_going(scene: Scene, place: Place) -> Bool {
   match verdict_at(scene, place) {
     :perform(:delete_file(..) | :forget) => true
     :remove_folder(side, none) => not is_blocked(scene, side, place)
+    :ignore => on_side(scene.world, :left, place.path) is none
+      and on_side(scene.world, :right, place.path) is none
     else => false
   }
 }
@@ -112,6 +115,7 @@ pub spec fn is_blocked(scene: Scene, side: Side, place: Place) -> Bool {
 pub spec fn is_clash(scene: Scene, place: Place) -> Bool {
   (is_new_on(scene.world, :left, place) or is_new_on(scene.world, :right, place))
     and rival_at(scene, place) is not none
+    and verdict_at(scene, place) is not :ignore
 }
 
 pub spec fn is_new_on(world: World, side: Side, place: Place) -> Bool {

@@ -9,7 +9,7 @@ import ./reference {
   searched, searched_unfolds,
 }
 import ./safety { across_from, are_safe, is_all_as_agreed, is_as_agreed, is_called_for, on_side }
-import ./scene { Place, Scene, children, fits_listings }
+import ./scene { Place, Scene, children, fits_call, is_ignored }
 import ./trees { Row, Side, TreePath, are_rows_in, read_folder }
 import ./world { World, are_all_rows, are_true_rows, has_row, is_possible, is_well_formed, row_at }
 
@@ -36,7 +36,7 @@ pub fn plan_removal(patterns: Patterns, side: Side, root: [Text], root_row: Row)
   }
 
   claim every scene: Scene {
-    if fits_listings(scene) and root_row == row_at(scene.world, root) {
+    if fits_call(scene, patterns) and root_row == row_at(scene.world, root) {
       is_removal(scene, side, searched(scene, side, top), result)
     }
   }
@@ -67,13 +67,13 @@ pub fn plan_removal(patterns: Patterns, side: Side, root: [Text], root_row: Row)
     }
 
     invariant every scene: Scene {
-      if fits_listings(scene) and root_row == row_at(scene.world, root) {
+      if fits_call(scene, patterns) and root_row == row_at(scene.world, root) {
         is_left_to_search(scene, side, top, pending, done)
       }
     }
 
     invariant every scene: Scene {
-      if fits_listings(scene) and root_row == row_at(scene.world, root) {
+      if fits_call(scene, patterns) and root_row == row_at(scene.world, root) {
         has_found(scene, side, done, actions, obstacles)
       }
     }
@@ -103,7 +103,7 @@ pub fn plan_removal(patterns: Patterns, side: Side, root: [Text], root_row: Row)
           }
 
           prove every scene: Scene {
-            if fits_listings(scene) and root_row == row_at(scene.world, root) {
+            if fits_call(scene, patterns) and root_row == row_at(scene.world, root) {
               is_left_to_search(scene, side, top, pending, [here] + done)
             }
           } by {
@@ -118,7 +118,7 @@ pub fn plan_removal(patterns: Patterns, side: Side, root: [Text], root_row: Row)
     }
 
     prove every scene: Scene {
-      if fits_listings(scene) and root_row == row_at(scene.world, root) {
+      if fits_call(scene, patterns) and root_row == row_at(scene.world, root) {
         is_left_to_search(scene, side, top, pending, [here] + done)
       }
     } by {
@@ -128,7 +128,7 @@ pub fn plan_removal(patterns: Patterns, side: Side, root: [Text], root_row: Row)
     }
 
     prove every scene: Scene {
-      if fits_listings(scene) and root_row == row_at(scene.world, root) {
+      if fits_call(scene, patterns) and root_row == row_at(scene.world, root) {
         has_found(scene, side, [here] + done, actions, obstacles)
       }
     } by {

@@ -1,5 +1,7 @@
-// Words for claims about the trees together with the listings that fail, which decide a plan.
+// Words for claims about the trees together with the listings that fail and the patterns,
+// which decide a plan.
 
+import ./patterns { Patterns }
 import ./spelling { key_of }
 import ./trees { Faults, Listing, Row, Tree, TreePath, Trees, flaw_in }
 import ./world { World, is_true_listing, is_well_formed, item_at, row_at }
@@ -8,6 +10,7 @@ pub data Scene {
   world: World,
   // The folders that can't be listed, and why.
   faults: Map<(Tree, TreePath), Text>,
+  patterns: Patterns,
 }
 
 // A path. A proof's own lists have no size limit, so it needs this to keep to those that code has.
@@ -18,6 +21,11 @@ pub data Place { path: TreePath }
 pub spec fn fits_listings(scene: Scene) -> Bool {
   is_well_formed(scene.world)
     and every Trees.list(tree, folder) returned listing { gives(scene, tree, folder, listing) }
+}
+
+// Like that, for a call that was given these patterns.
+pub spec fn fits_call(scene: Scene, patterns: Patterns) -> Bool {
+  fits_listings(scene) and scene.patterns == patterns
 }
 
 pub spec fn gives(scene: Scene, tree: Tree, folder: [Text], listing: Listing) -> Bool {
@@ -48,6 +56,13 @@ pub spec fn are_faults_at(scene: Scene, path: [Text], faults: Faults) -> Bool {
   faults.left == fault_at(scene, :left, path)
     and faults.right == fault_at(scene, :right, path)
     and faults.agreed == fault_at(scene, :agreed, path)
+}
+
+// A pattern matches the place's own name. The root has none.
+pub spec fn is_ignored(scene: Scene, place: Place) -> Bool {
+  opaque
+
+  place.path.last() is some(name) and scene.patterns.matches(name)
 }
 
 // Whether any of the three trees has something at the path.

@@ -12,7 +12,7 @@ import ./reference {
 import ./removal { plan_removal }
 import ./rules { Verdict, decide, decide_among, decide_unless_ignored, is_sound, verdict_is_sound }
 import ./safety { are_safe, is_safe }
-import ./scene { Place, Scene, are_faults_at, can_list, children, fits_listings, name_of }
+import ./scene { Place, Scene, are_faults_at, can_list, children, fits_call, is_ignored, name_of }
 import ./spelling { Spellings, key_of }
 import ./trees { Faults, Fingerprint, Row, Side, TreePath, are_rows_in, are_rows_of, read_folder }
 import ./world { World, are_true_rows, is_possible, is_well_formed, row_at }
@@ -28,7 +28,7 @@ pub fn plan_trees(patterns: Patterns) -> Plan {
   }
 
   claim every scene: Scene {
-    if fits_listings(scene) { is_plan_for(scene, result) }
+    if fits_call(scene, patterns) { is_plan_for(scene, result) }
   }
 
   // This is a list and not a recursion, since the caller's stack may be small and its trees deep.
@@ -52,11 +52,11 @@ pub fn plan_trees(patterns: Patterns) -> Plan {
     }
 
     invariant every scene: Scene {
-      if fits_listings(scene) { is_underway(scene, plan, pending) }
+      if fits_call(scene, patterns) { is_underway(scene, plan, pending) }
     }
 
     invariant every scene: Scene {
-      if fits_listings(scene) { are_due(scene, pending) }
+      if fits_call(scene, patterns) { are_due(scene, pending) }
     }
 
     spec (before, rest, this) = (plan, pending, visit)
@@ -68,7 +68,7 @@ pub fn plan_trees(patterns: Patterns) -> Plan {
         spec deleted = plan
         var subfolders = plan_updates(edit plan, patterns, visit.path, staying)
         prove every scene: Scene {
-          if fits_listings(scene) { is_underway(scene, plan, rest + subfolders.reversed()) }
+          if fits_call(scene, patterns) { is_underway(scene, plan, rest + subfolders.reversed()) }
         } by {
           walks_a_folder(scene, this, rest, subfolders, before, opened, deleted, plan)
         }
@@ -80,7 +80,7 @@ pub fn plan_trees(patterns: Patterns) -> Plan {
         spec found = faults
         plan.conflicts.push(Conflict { path: visit.path, reason: :unlisted(faults) })
         prove every scene: Scene {
-          if fits_listings(scene) { is_underway(scene, plan, rest) }
+          if fits_call(scene, patterns) { is_underway(scene, plan, rest) }
         } by {
           passes_a_folder(scene, this, rest, before, plan, found)
         }
@@ -91,7 +91,7 @@ pub fn plan_trees(patterns: Patterns) -> Plan {
   spec unsorted = plan
   plan.conflicts.sort_with((a, b) => a.path < b.path)
   prove every scene: Scene {
-    if fits_listings(scene) { is_plan_for(scene, plan) }
+    if fits_call(scene, patterns) { is_plan_for(scene, plan) }
   } by {
     finishes(scene, unsorted, plan)
   }
@@ -120,7 +120,7 @@ fn plan_deletions(
   claim every kept in result { (old rows).has(kept) }
 
   claim every scene: Scene {
-    if fits_listings(scene) and are_rows_in(scene.world, here, old rows) {
+    if fits_call(scene, patterns) and are_rows_in(scene.world, here, old rows) {
       has_planned(scene, old plan, plan, deleted_in(scene, here))
         and are_rows_at(scene, here, result, staying_in(scene, here))
     }
@@ -129,7 +129,7 @@ fn plan_deletions(
   var staying = List<(Text, Row)>()
   for at, (name, row) in take rows {
     invariant every scene: Scene {
-      if fits_listings(scene) and are_rows_in(scene.world, here, old rows) {
+      if fits_call(scene, patterns) and are_rows_in(scene.world, here, old rows) {
         has_deleted(scene, here, at, old plan, plan, staying)
       }
     }
@@ -155,7 +155,7 @@ fn plan_deletions(
     }
 
     prove every scene: Scene {
-      if fits_listings(scene) and are_rows_in(scene.world, here, old rows) {
+      if fits_call(scene, patterns) and are_rows_in(scene.world, here, old rows) {
         has_deleted(scene, here, at + 1, old plan, plan, staying)
       }
     } by {
@@ -195,8 +195,9 @@ fn remove_folder(
   }
 
   claim every scene: Scene {
-    if fits_listings(scene)
+    if fits_call(scene, patterns)
         and row == row_at(scene.world, path)
+        and not is_ignored(scene, here)
         and decide(row) == :remove_folder(side, replacement) {
       has_planned(scene, old plan, plan, [here]) and result == is_going(scene, here)
     }
@@ -244,7 +245,7 @@ fn plan_updates(
   }
 
   claim every scene: Scene {
-    if are_rows_at(scene, here, rows, staying_in(scene, here)) {
+    if scene.patterns == patterns and are_rows_at(scene, here, rows, staying_in(scene, here)) {
       has_planned(scene, old plan, plan, updated_in(scene, here))
         and are_visits_to(scene, result, entered_in(scene, here))
     }
@@ -262,7 +263,7 @@ fn plan_updates(
   var subfolders = List<Visit>()
   for at, (name, row) in rows {
     invariant every scene: Scene {
-      if are_rows_at(scene, here, rows, staying_in(scene, here)) {
+      if scene.patterns == patterns and are_rows_at(scene, here, rows, staying_in(scene, here)) {
         has_updated(scene, here, at, old plan, plan, subfolders)
       }
     }
@@ -294,7 +295,7 @@ fn plan_updates(
     }
 
     prove every scene: Scene {
-      if are_rows_at(scene, here, rows, staying_in(scene, here)) {
+      if scene.patterns == patterns and are_rows_at(scene, here, rows, staying_in(scene, here)) {
         has_updated(scene, here, at + 1, old plan, plan, subfolders)
       }
     } by {

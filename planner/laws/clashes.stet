@@ -20,9 +20,10 @@ proof fn rival_is_going(scene: Scene, place: Place, other: Place) {
 }
 
 proof fn going_leaves_nothing(scene: Scene, place: Place, tree: Tree) {
-  require is_going(scene, place)
+  require is_going(scene, place), tree is not :agreed
   claim own_item(scene, steps_at(scene, place).last(), tree, place) is none
-  claim is_deletion(scene, place), not is_disputed(scene, place)
+  claim is_deletion(scene, place) or verdict_at(scene, place) is :ignore,
+    not is_disputed(scene, place)
 }
 
 proof fn rival_is_gone(scene: Scene, done: [Action], action: Action, side: Side, other: Place) {

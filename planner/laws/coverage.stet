@@ -7,6 +7,7 @@ proof fn walk_goes_on(scene: Scene, folder: Place, place: Place) {
     is_used(scene.world, place.path),
     walked(scene, folder).has(parent_of(place))
   require is_entered(scene, parent_of(place)), can_list(scene, parent_of(place).path)
+  require verdict_at(scene, place) is not :ignore
   decreases levels_below(folder)
   claim walked(scene, folder).has(place)
 
@@ -30,7 +31,7 @@ proof fn walk_goes_on(scene: Scene, folder: Place, place: Place) {
 }
 
 proof fn met_are_walked(scene: Scene, place: Place) {
-  require is_met(scene, place), is_well_formed(scene.world)
+  require is_met(scene, place), is_well_formed(scene.world), verdict_at(scene, place) is not :ignore
   decreases place.path.size
   claim walked(scene, top).has(place)
 
@@ -81,6 +82,7 @@ proof fn nothing_is_passed_over(scene: Scene, plan: Plan, place: Place) {
   decreases place.path.size
   claim is_held(plan, place)
     or is_skipped(scene.world, place)
+    or is_left_out(scene, place)
     or is_handled(scene, place)
     or is_dropped(scene, place)
 
@@ -100,7 +102,10 @@ proof fn nothing_is_passed_over(scene: Scene, plan: Plan, place: Place) {
 
 proof fn child_is_not_passed_over(scene: Scene, place: Place) {
   require is_well_formed(scene.world), not is_met(scene, place), is_handled(scene, parent_of(place))
-  claim is_skipped(scene.world, place) or is_handled(scene, place) or is_dropped(scene, place)
+  claim is_skipped(scene.world, place)
+    or is_left_out(scene, place)
+    or is_handled(scene, place)
+    or is_dropped(scene, place)
 
   folder = parent_of(place)
   handled_is_decided(scene, folder)
@@ -113,7 +118,7 @@ proof fn met_is_planned(scene: Scene, plan: Plan, place: Place) {
   require is_planned(scene, plan), is_met(scene, place)
   claim every action in actions_at(scene, place) { plan.actions.has(action) }
 
-  met_are_walked(scene, place)
+  if verdict_at(scene, place) is not :ignore { met_are_walked(scene, place) }
 }
 
 proof fn removal_is_planned(scene: Scene, plan: Plan, side: Side, folder: Place) {

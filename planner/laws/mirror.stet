@@ -11,6 +11,7 @@ proof fn is_swapped_at(a: Scene, b: Scene, place: Place) {
   claim fault_at(b, :left, place.path) == fault_at(a, :right, place.path)
   claim fault_at(b, :right, place.path) == fault_at(a, :left, place.path)
   claim fault_at(b, :agreed, place.path) == fault_at(a, :agreed, place.path)
+  claim is_ignored(b, place) == is_ignored(a, place)
 }
 
 proof fn verdicts_mirror(a: Scene, b: Scene, place: Place) {

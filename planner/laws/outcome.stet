@@ -141,7 +141,7 @@ proof fn all_steps_are_done(scene: Scene, plan: Plan, place: Place) {
 proof fn steps_settle(scene: Scene, place: Place) {
   spec latest = steps_at(scene, place).last()
 
-  require verdict_at(scene, place) is not :ask(_)
+  require verdict_at(scene, place) is not :ask(_) | :ignore
 
   claim own_item(scene, latest, :left, place) == own_item(scene, latest, :agreed, place)
   claim own_item(scene, latest, :right, place) == own_item(scene, latest, :agreed, place)
@@ -155,6 +155,7 @@ proof fn steps_settle(scene: Scene, place: Place) {
 
 proof fn handled_is_settled(scene: Scene, plan: Plan, place: Place) {
   require is_planned(scene, plan), is_well_formed(scene.world), is_handled(scene, place)
+  require verdict_at(scene, place) is not :ignore
   claim is_settled(scene.world, plan, place)
 
   plan_is_a_run(scene, plan)

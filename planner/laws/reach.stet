@@ -256,7 +256,7 @@ proof fn conflict_is_due(scene: Scene, plan: Plan, conflict: Conflict) {
 proof fn handled_is_listed(scene: Scene, plan: Plan, place: Place) {
   require is_planned(scene, plan), is_handled(scene, place)
   claim can_list(scene, place.path)
-    or verdict_at(scene, place) is :leave | :perform(:forget | :record_file(_))
+    or verdict_at(scene, place) is :leave | :ignore | :perform(:forget | :record_file(_))
 
   if verdict_at(scene, place) is :enter(_) {
     entered_is_met(scene, place)

@@ -40,12 +40,14 @@ pub spec fn is_searchable(scene: Scene, side: Side, place: Place) -> Bool {
   on_side(scene.world, side, place.path) is some(:folder(_))
     and item_at(scene.world, :agreed, place.path) is some(:folder(_))
     and can_list(scene, place.path)
+    and not is_ignored(scene, place)
 }
 
 pub spec fn is_obstacle(scene: Scene, side: Side, place: Place) -> Bool {
   not is_as_agreed(scene.world, side, place.path)
     or (on_side(scene.world, side, place.path) is some(:folder(_))
       and not can_list(scene, place.path))
+    or (on_side(scene.world, side, place.path) is not none and is_ignored(scene, place))
 }
 
 pub spec fn obstacles_among(scene: Scene, side: Side, places: [Place]) -> [Place] {
@@ -64,6 +66,7 @@ pub spec fn are_obstacles(
 }
 
 pub spec fn describes(scene: Scene, side: Side, obstacle: Obstacle, place: Place) -> Bool {
+  if is_ignored(scene, place) { return obstacle is :ignored(path) and path == place.path }
   match obstacle {
     :changed(path) => path == place.path and not is_as_agreed(scene.world, side, path)
     :unlisted(path, faults) => path == place.path
