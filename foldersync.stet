@@ -9,15 +9,26 @@ import ./planner/laws
 import ./planner/patterns { Patterns, no_patterns }
 import ./planner/plans { Plan }
 import ./planner/promises {
-  adds_no_clash, explains_conflicts, keeps_changes, leaves_conflicts_alone, leaves_unlisted_alone,
-  repeats_nothing, reports_unlisted, settles_the_rest, survives_failures, works_in_order,
+  adds_no_clash, explains_conflicts, keeps_changes, keeps_ignored, keeps_promises,
+  leaves_conflicts_alone, leaves_ignored_alone, leaves_unlisted_alone, repeats_nothing,
+  reports_unlisted, settles_the_rest, survives_failures, works_in_order,
 }
 import ./planner/reference { is_plan_for }
-import ./planner/safety { harms_nothing, is_called_for, undoes_no_deletion }
+import ./planner/safety { are_safe, harms_nothing, is_called_for, undoes_no_deletion }
 import ./planner/scene { Scene, fits_call }
-import ./planner/trees { Entry, Fingerprint }
+import ./planner/trees { Entry, Fingerprint, Trees }
 import ./planner/walk
 import ./planner/world { World, is_possible }
+
+// Only these list folders. That the last two list no ignored one is only tested.
+claim never uses Trees.list except [
+  plan,
+  ask,
+  plan_with_choices,
+  plan_ignoring,
+  ask_ignoring,
+  plan_with_choices_ignoring,
+]
 
 // Compares the two sides with the record of their last agreement, which is empty the first time.
 // It returns what to do, in order, and what needs a person.
@@ -121,7 +132,41 @@ export fn plan() -> Plan {
 }
 
 // Like `plan`, but it leaves alone each item whose name matches a pattern, with all that's inside.
-export fn plan_ignoring(patterns: Patterns) -> Plan { walk.plan_trees(patterns) }
+export fn plan_ignoring(patterns: Patterns) -> Plan {
+  // These three say all that's claimed of `plan`.
+  claim every world: World {
+    if is_possible(world) { are_safe(world, result.actions) }
+  }
+
+  claim every scene: Scene {
+    if fits_call(scene, patterns) { is_plan_for(scene, result) }
+  }
+
+  claim every scene: Scene {
+    if fits_call(scene, patterns) { keeps_promises(scene, result) }
+  } by {
+    laws.promises_are_kept(scene, result)
+  }
+
+  // No action or conflict is at or inside an ignored item.
+  claim every scene: Scene {
+    if fits_call(scene, patterns) { leaves_ignored_alone(scene, result) }
+  } by {
+    laws.ignored_are_left_alone(scene, result)
+  }
+
+  // An ignored item is never copied, and never comes to look deleted.
+  claim every scene: Scene {
+    if fits_call(scene, patterns) { keeps_ignored(scene, result) }
+  } by {
+    laws.ignored_are_kept(scene, result)
+  }
+
+  // Nothing at or inside an ignored folder is listed.
+  claim before Trees.list(_, folder) { patterns.allows(folder) }
+
+  walk.plan_trees(patterns)
+}
 
 // The conflicts that `plan` would give, each with a code if a person's choice can settle it.
 export fn ask() -> List<Question> { choices.questions(no_patterns) }

@@ -2,7 +2,7 @@
 
 part planner/laws/mirror
 
-import ./planner/patterns { Patterns }
+import ./planner/patterns { Patterns, no_patterns }
 import ./planner/plans { Action, Conflict, Obstacle, Plan, Reason, Step }
 import ./planner/reference {
   actions_among, actions_at, are_obstacles, deleted_in, deletions, entered_in, is_clash,
@@ -43,6 +43,12 @@ pub spec fn are_swapped(a: Scene, b: Scene) -> Bool {
       and b.faults.get((:agreed, place.path)) == a.faults.get((:agreed, place.path))
       and is_ignored(b, place) == is_ignored(a, place)
   }
+}
+
+// So the promises' exceptions for what's ignored take nothing from the claims on `plan`.
+pub proof fn no_patterns_ignore_nothing(scene: Scene, place: Place) {
+  require scene.patterns == no_patterns
+  claim not is_ignored(scene, place)
 }
 
 // Neither side is favored in what's decided about a name.

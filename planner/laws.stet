@@ -4,6 +4,7 @@ part laws/causes
 part laws/clashes
 part laws/coverage
 part laws/failures
+part laws/ignoring
 part laws/order
 part laws/outcome
 part laws/reach
@@ -13,10 +14,11 @@ import ./effects { changes, item_after, left_by, side_of, without_fingerprint }
 import ./plans { Action, Conflict, Obstacle, Plan, Step }
 import ./promises {
   adds_no_clash, are_linked, are_rivals, can_do, can_go_on, explains_conflicts, finds_its_item,
-  goes_on_safely, has_cause, has_folder_for, has_no_rival, has_one_fingerprint, is_held, is_held_up,
-  is_hidden, is_in_the_way, is_kept, is_left_out, is_settled, is_skipped, keeps_changes,
-  keeps_changes_without, leaves_conflicts_alone, leaves_unlisted_alone, repeats_nothing,
-  reports_unlisted, settles_the_rest, survives_failures, tree_of, without, works_in_order,
+  goes_on_safely, has_cause, has_folder_for, has_no_rival, has_one_fingerprint, is_as_it_was,
+  is_held, is_held_up, is_hidden, is_in_the_way, is_kept, is_left_out, is_settled, is_skipped,
+  keeps_changes, keeps_changes_without, keeps_ignored, keeps_promises, leaves_conflicts_alone,
+  leaves_ignored_alone, leaves_unlisted_alone, repeats_nothing, reports_unlisted, settles_the_rest,
+  survives_failures, tree_of, without, works_in_order,
 }
 import ./reference {
   actions_at, are_obstacles, deleted_in, deletion, deletions, disputes_among, entered_in, is_clash,
@@ -36,6 +38,22 @@ spec fn is_planned(scene: Scene, plan: Plan) -> Bool {
   opaque
 
   is_well_formed(scene.world) and is_plan_for(scene, plan)
+}
+
+pub proof fn promises_are_kept(scene: Scene, plan: Plan) {
+  require is_well_formed(scene.world), is_plan_for(scene, plan)
+  claim keeps_promises(scene, plan)
+
+  unlisted_are_left_alone(scene, plan)
+  conflicts_are_left_alone(scene, plan)
+  conflicts_are_explained(scene, plan)
+  unlisted_are_reported(scene, plan)
+  nothing_is_repeated(scene, plan)
+  the_rest_is_settled(scene, plan)
+  actions_work_in_order(scene, plan)
+  no_clash_is_added(scene, plan)
+  changes_are_kept(scene, plan)
+  failures_are_survived(scene, plan)
 }
 
 pub proof fn unlisted_are_left_alone(scene: Scene, plan: Plan) {
@@ -187,5 +205,38 @@ pub proof fn failures_are_survived(scene: Scene, plan: Plan) {
   } by {
     the_rest_goes_on(scene, plan, undone)
     the_rest_keeps_changes(scene, plan, undone)
+  }
+}
+
+pub proof fn ignored_are_left_alone(scene: Scene, plan: Plan) {
+  require is_plan_for(scene, plan), is_well_formed(scene.world)
+  claim leaves_ignored_alone(scene, plan)
+
+  prove every action in plan.actions { not is_left_out(scene, Place { path: action.path }) } by {
+    action_is_due(scene, plan, action)
+    due_is_not_left_out(scene, action)
+  }
+
+  prove every conflict in plan.conflicts {
+    not is_left_out(scene, Place { path: conflict.path })
+  } by {
+    conflict_is_due(scene, plan, conflict)
+    disputed_is_not_left_out(scene, Place { path: conflict.path })
+  }
+}
+
+pub proof fn ignored_are_kept(scene: Scene, plan: Plan) {
+  require is_plan_for(scene, plan), is_well_formed(scene.world)
+  claim keeps_ignored(scene, plan)
+
+  prove every undone: List<Action> {
+    every place: Place {
+      if is_left_out(scene, place) {
+        is_as_it_was(scene.world, without(plan.actions, undone), place)
+      }
+    }
+  } by {
+    the_rest_is_a_run(scene, plan, plan.actions.size, undone)
+    left_out_is_kept(scene, without(plan.actions, undone), place)
   }
 }

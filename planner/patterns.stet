@@ -36,5 +36,10 @@ pub fn Patterns.matches(self, name: Str) -> Bool {
   @wildcards.any(wildcard => glob.matches_wildcard(wildcard, name))
 }
 
+// No name on the path is ignored.
+pub spec fn Patterns.allows(self, path: [Text]) -> Bool {
+  every name in path { not @matches(name) }
+}
+
 // glob would give these two characters a meaning.
 fn to_wildcard(pattern: Str) -> Text { pattern.replace(`\`, `\\`).replace("?", `\?`) }

@@ -12,6 +12,20 @@ import ./spelling { key_of }
 import ./trees { Item, Side, Tree }
 import ./world { World, item_at }
 
+// All the promises that `plan` claims one by one.
+pub spec fn keeps_promises(scene: Scene, plan: Plan) -> Bool {
+  leaves_unlisted_alone(scene, plan)
+    and leaves_conflicts_alone(plan)
+    and explains_conflicts(scene, plan)
+    and reports_unlisted(scene, plan)
+    and repeats_nothing(plan)
+    and settles_the_rest(scene, plan)
+    and works_in_order(scene.world, plan)
+    and adds_no_clash(scene.world, plan)
+    and keeps_changes(scene.world, plan)
+    and survives_failures(scene.world, plan)
+}
+
 // Nothing is done to a folder that some tree can't list, or to anything inside it. The record may
 // still drop one that neither side has any more.
 pub spec fn leaves_unlisted_alone(scene: Scene, plan: Plan) -> Bool {
@@ -29,6 +43,35 @@ pub spec fn leaves_conflicts_alone(plan: Plan) -> Bool {
   every action in plan.actions {
     every conflict in plan.conflicts { not conflict.path.is_prefix_of(action.path) }
   }
+}
+
+// No action or conflict is at or inside something that's ignored.
+pub spec fn leaves_ignored_alone(scene: Scene, plan: Plan) -> Bool {
+  (every action in plan.actions { not is_left_out(scene, Place { path: action.path }) })
+    and every conflict in plan.conflicts { not is_left_out(scene, Place { path: conflict.path }) }
+}
+
+// Whichever actions are done, nothing that's ignored is copied or deleted. While either side has
+// it, the record's entry stays as it is too, so a later plan can't see a change that nobody made.
+pub spec fn keeps_ignored(scene: Scene, plan: Plan) -> Bool {
+  every undone: List<Action> {
+    every place: Place {
+      if is_left_out(scene, place) {
+        is_as_it_was(scene.world, without(plan.actions, undone), place)
+      }
+    }
+  }
+}
+
+pub spec fn is_as_it_was(world: World, done: [Action], place: Place) -> Bool {
+  is_gone = on_side(world, :left, place.path) is none and on_side(world, :right, place.path) is none
+  is_untouched(world, done, :left, place)
+    and is_untouched(world, done, :right, place)
+    and (is_gone or is_untouched(world, done, :agreed, place))
+}
+
+spec fn is_untouched(world: World, done: [Action], tree: Tree, place: Place) -> Bool {
+  item_after(world, done, tree, place) == without_fingerprint(item_at(world, tree, place.path))
 }
 
 // Each conflict's reason is true, and is one that needs a person.

@@ -10,7 +10,7 @@ import ./reference {
 }
 import ./safety { across_from, are_safe, is_all_as_agreed, is_as_agreed, is_called_for, on_side }
 import ./scene { Place, Scene, children, fits_call, is_ignored }
-import ./trees { Row, Side, TreePath, are_rows_in, read_folder }
+import ./trees { Row, Side, TreePath, Trees, are_rows_in, read_folder }
 import ./world { World, are_all_rows, are_true_rows, has_row, is_possible, is_well_formed, row_at }
 
 pub type Removal = cleared(List<Action>) | blocked(List<Obstacle>)
@@ -29,6 +29,9 @@ pub spec fn is_removal(scene: Scene, side: Side, places: [Place], removal: Remov
 pub fn plan_removal(patterns: Patterns, side: Side, root: [Text], root_row: Row) -> Removal {
   spec top = Place { path: root }
 
+  proved require patterns.allows(root)
+  claim before Trees.list(_, listed) { patterns.allows(listed) }
+
   claim every world: World {
     if is_removing(world, side, root, root_row) and result is :cleared(actions) {
       is_all_as_agreed(world, side, root) and are_safe(world, actions)
@@ -46,6 +49,7 @@ pub fn plan_removal(patterns: Patterns, side: Side, root: [Text], root_row: Row)
   var pending: List<(TreePath, Row)> = [(root, root_row)]
   while pending.pop() is some((path, row)) {
     invariant every (path, _) in pending { root.is_prefix_of(path) }
+    invariant every (path, _) in pending { patterns.allows(path[..max(path.size - 1, 0)]) }
     invariant every action in actions {
       root.is_prefix_of(action.path) and deletes_on(side, action)
     }

@@ -14,7 +14,9 @@ import ./rules { Verdict, decide, decide_among, decide_unless_ignored, is_sound,
 import ./safety { are_safe, is_safe }
 import ./scene { Place, Scene, are_faults_at, can_list, children, fits_call, is_ignored, name_of }
 import ./spelling { Spellings, key_of }
-import ./trees { Faults, Fingerprint, Row, Side, TreePath, are_rows_in, are_rows_of, read_folder }
+import ./trees {
+  Faults, Fingerprint, Row, Side, TreePath, Trees, are_rows_in, are_rows_of, read_folder,
+}
 import ./world { World, are_true_rows, is_possible, is_well_formed, row_at }
 
 // A folder that's yet to be listed, with the steps that come before anything inside it.
@@ -23,6 +25,8 @@ type Visit { path: TreePath, row: Row, opening: List<Step> }
 const roots = Row { left: :folder(none), right: :folder(none), agreed: :folder(none) }
 
 pub fn plan_trees(patterns: Patterns) -> Plan {
+  claim before Trees.list(_, listed) { patterns.allows(listed) }
+
   claim every world: World {
     if is_possible(world) { are_safe(world, result.actions) }
   }
@@ -43,6 +47,7 @@ pub fn plan_trees(patterns: Patterns) -> Plan {
   }
 
   while pending.pop() is some(visit) {
+    invariant every visit in pending { patterns.allows(visit.path) }
     invariant every world: World {
       if is_possible(world) { are_safe(world, plan.actions) }
     }
@@ -108,6 +113,9 @@ fn plan_deletions(
   take rows: List<(Text, Row)>,
 ) -> List<(Text, Row)> {
   spec here = Place { path: folder }
+
+  proved require patterns.allows(folder)
+  claim before Trees.list(_, listed) { patterns.allows(listed) }
 
   claim every world: World {
     if is_possible(world)
@@ -185,6 +193,9 @@ fn remove_folder(
 ) -> Bool {
   spec here = Place { path }
 
+  proved require patterns.allows(path)
+  claim before Trees.list(_, listed) { patterns.allows(listed) }
+
   claim every world: World {
     if is_possible(world)
         and row == row_at(world, path)
@@ -236,6 +247,9 @@ fn plan_updates(
 ) -> List<Visit> {
   spec here = Place { path: folder }
 
+  proved require patterns.allows(folder)
+  claim every visit in result { patterns.allows(visit.path) }
+
   claim every world: World {
     if is_well_formed(world)
         and are_true_rows(world, folder, rows)
@@ -262,6 +276,7 @@ fn plan_updates(
 
   var subfolders = List<Visit>()
   for at, (name, row) in rows {
+    invariant every visit in subfolders { patterns.allows(visit.path) }
     invariant every scene: Scene {
       if scene.patterns == patterns and are_rows_at(scene, here, rows, staying_in(scene, here)) {
         has_updated(scene, here, at, old plan, plan, subfolders)
