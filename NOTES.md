@@ -5,14 +5,14 @@
 
 ## What must always hold
 1. A folder that couldn't be listed is never treated as empty.
-2. Nothing that I changed since the last agreement is overwritten or deleted, even deep inside a folder that the other side deleted. A deletion is a change too, so what I deleted isn't copied back. The only exception is a change that I chose against, while both sides there are just as when I was asked. Keeping both loses nothing.
+2. Nothing that I changed since the last agreement is overwritten or deleted, even deep inside a folder that the other side deleted. A deletion is a change too, so what I deleted isn't copied back. The only exception is a change that I chose against, while both sides there are just as when I was asked, apart from what's ignored. Keeping both loses nothing.
 3. Swapping the two sides gives exactly the mirrored plan. With choices of the same items, it gives the mirrored actions and conflicts.
 4. A copy never lands on another file whose name differs only in letter case, but for the dotless `ı` below.
 5. The actions work in the order given, and I can stop after any of them and plan again. Without choices, that ends as the whole plan would have, but for the two stops halfway through a replacement below, and a side that's left empty.
 6. No difference is passed over: once the actions are done, the sides and the record agree everywhere but at the conflicts and at what's ignored.
 7. Whichever actions fail, each one that's still tried finds what its step expects, loses no change of mine, and never puts a new name beside another spelling of it. Once the trouble is gone, planning again ends as after a stop.
 8. A run of the Rust tool that's refused for its deletions changes neither side, nor the record.
-9. Wherever a run stops, and whichever actions fail, even between a side and the record, syncing again never deletes or overwrites any part of what I chose to keep, with my choices or without. It may ask me again.
+9. Wherever a run stops, and whichever actions fail, even between a side and the record, syncing again with the same patterns never deletes or overwrites any part of what I chose to keep, with my choices or without. It may ask me again.
 10. A rename never overwrites anything.
 11. An ignored item is never copied, and ignoring it never makes it look deleted. No action or conflict is at or inside its path, and it's never listed.
 12. The order of the patterns, and any repeats, make no difference. With none, nothing is ignored.

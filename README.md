@@ -40,9 +40,23 @@ The mark goes before a file's last dot, unless that begins the name, and else at
 
 Blank lines, `?` lines and text after a code are ignored. An unknown choice, a missing code or a code that's chosen twice is an error, and nothing is done. A choice does nothing, and prints `stale: CODE`, if either side has changed there since you asked. It prints `refused: CODE REASON` if it would give a side a new name beside another spelling. The exit code goes by the conflicts that remain. Files that choices delete count toward the limit, and a rename deletes none.
 
+**Ignoring names.** Give `--ignore PATTERN` any number of times, straight after the three folders:
+
+```sh
+dirsync left right record --ignore .DS_Store --ignore '*.o' --ignore node_modules --apply
+```
+
+A pattern is matched against an item's whole name, at any depth. `*` stands for any run of characters, even none, and every other character for exactly itself, so letter case counts. A file, folder or link that matches is left alone in silence, with all that's inside it. It stays in the record, and patterns aren't remembered, so a run without the pattern syncs it as usual. A pattern that's empty or holds `/` is an error, and nothing is done. Use the same patterns for `--choices` as for `--ask`.
+
+An ignored item can still hold up another:
+
+- **It's never deleted, so it keeps its folder.** If the other side deleted or replaced that folder, it's a conflict, and a choice that would delete it is refused. Delete the item yourself, or settle the folder in a run without the pattern.
+- It counts as a spelling, so a new `a.TMP` isn't copied while a side has an ignored `a.tmp`.
+- Keeping both is refused if the ` (conflict)` name would be ignored.
+
 It's a demo for Unix, with these limits:
 
-- It reads each file whole on every run, and is slow on trees that are hundreds of folders deep.
+- It reads each file whole on every run, even an ignored one, though none in an ignored folder. It's slow on trees that are hundreds of folders deep.
 - The sides' disks need hard links, which FAT and exFAT lack. The record's disk has to hold every name that the sides do.
 - It checks a file just before replacing or deleting it, but takes no lock, so a write in that instant can be lost. A choice's code is checked when the plan is made, and not again for each action.
 - The record's folder has to start empty. The tool puts `.dirsync-record` in it, and refuses any other folder in that place. If a record of yours lacks that file, make an empty one. Keep a record for each pair of folders, since with another pair it would cause deletions.
@@ -111,7 +125,7 @@ Call `note_failure` for any action that you didn't finish, even one that you cho
 
 **Conflicts.** Nothing at or inside a conflict's path is touched. A person settles one by a choice, by making the two sides the same, or by renaming one of the items. To keep something that the other side deleted, take it out of the record, and it's copied back as new. An item that's unreadable in the record has to be mended or taken out there.
 
-**Choices.** `ask` returns the conflicts. Four kinds get a code: different files, deleted and changed, file and folder, and a kept folder. There's none if anything at or inside the path is unreadable or can't be listed, in any tree. A code depends on just the path and all that each side has there. With your own `ask_the_person`, which returns an `Option<Keep>`:
+**Choices.** `ask` returns the conflicts. Four kinds get a code: different files, deleted and changed, file and folder, and a kept folder. There's none if anything at or inside the path is unreadable or can't be listed, in any tree. A code depends on just the path and all that each side has there. What's ignored counts for neither. With your own `ask_the_person`, which returns an `Option<Keep>`:
 
 ```rust
 let mut choices = vec![];
@@ -124,35 +138,48 @@ let Settlement { plan, ignored } = stet_foldersync::plan_with_choices(&choices, 
 
 The plan has the ordinary actions, and then each choice's, in order of path. It leaves out the conflicts that it settles. `ignored` has the stale and the refused choices, and a code that comes twice is an error. Only choices give `Step::Rename` and `Step::RestoreFolder`. Both calls list all that's inside such conflicts, and keep every listing in memory until they return.
 
-## What's proved
-These are proved of `plan`, which takes no choices, provided that each listing which succeeds is true. They hold whatever is in a folder that was skipped or couldn't be listed.
+**Patterns.** Each of the three calls has a form that takes `Patterns`, with the rules under "Ignoring names" above. `Patterns::new` fails with `BadPattern` if one is empty or holds `/`.
 
-- **A failed listing is never taken for an empty folder.** No action is at or inside a folder that any tree can't list, except that the record may drop one which neither side has any more. If a side has that folder, or an unreadable item, it's at or inside a conflict, unless it was skipped. A listing with a bad or repeated name counts as failed, and no other list of entries does.
+```rust
+let patterns = stet_foldersync::Patterns::new(&[".DS_Store".into(), "*.o".into()])?;
+let plan = stet_foldersync::plan_ignoring(&patterns, &mut trees)?;
+let questions = stet_foldersync::ask_ignoring(&patterns, &mut trees)?;
+let settlement = stet_foldersync::plan_with_choices_ignoring(&choices, &patterns, &mut trees)?;
+```
+
+Keep the ignored names in your listings, since the library has to know what's in the way. Only patterns give `Obstacle::Ignored`, for an item that keeps its folder, and `Ignored::Blocked`, for a choice that would delete an ignored item or rename something to an ignored name.
+
+## What's proved
+These are proved of `plan` and `plan_ignoring`, which take no choices, provided that each listing which succeeds is true. They hold whatever is in a folder that was skipped or couldn't be listed.
+
+- **A failed listing is never taken for an empty folder.** No action is at or inside a folder that any tree can't list, except that the record may drop one which neither side has any more. If a side has that folder, or an unreadable item, it's at or inside a conflict, unless it was skipped or ignored. A listing with a bad or repeated name counts as failed, and no other list of entries does.
 - **No change is lost.** A file is only deleted or overwritten if it has the fingerprint that the record has. A folder is only deleted if nothing in it is new, changed or unreadable, at any depth. What a side deleted isn't copied back to it. That holds wherever the tool stops.
 - **No action is needless.** Something is only deleted if the other side has deleted or replaced it, and only copied if it's new or changed there. The record is only told what both sides have and it lacks. No action comes twice.
 - **Swapping the sides gives exactly the mirrored plan,** with the same order and the mirrored reasons.
 - **A side is never given a new name while it has another spelling of it** in that folder.
 - **The actions work in order.** Each finds what its `Step` expects, so a folder is made before it's filled, and emptied before it's deleted.
 - **It's safe to go on after failures.** Whichever actions fail or wait, each that a `Backlog` admits still finds what its `Step` expects, loses no change, and puts no new name beside another spelling. A `Backlog` has just those actions wait that the rule above names.
-- **No difference is passed over.** Once the actions are done, the three trees agree everywhere but in conflicts and skipped folders.
+- **No difference is passed over.** Once the actions are done, the three trees agree everywhere but in conflicts, skipped folders and what's ignored.
 - **Each conflict has the cause that it gives,** and no action is at or inside its path. They're in order of path, with at most one for each.
+- **What's ignored is left alone.** No action or conflict is at or inside its path, and it's never listed. Whichever actions are done, it's neither copied nor deleted, and the record stays as it was there if either side has the item. With no patterns, nothing is ignored. A pattern is refused just if it's empty or holds `/`.
 
 Two things are proved for choices. A `Backlog` has just the right actions wait, renames included. And a choice's own actions delete or overwrite nothing on the chosen side, and nothing on either side if it keeps both. Which conflict a choice is for, and which side and how many items it keeps, is only tested, as is the rest below.
 
 No index or sum in the library's own code can fail.
 
-The claims are on `plan` in foldersync.stet, the mirror is in proved.stet, those on `Backlog` are in planner/backlog.stet, and the one on a choice is in planner/settle.stet. Their words are defined in planner/safety.stet and planner/promises.stet. Most are proved in two steps: the planner gives just the plan that planner/reference.stet describes, and that plan keeps each promise.
+The claims are on `plan` and `plan_ignoring` in foldersync.stet, those on patterns are in planner/patterns.stet, the mirror is in proved.stet, those on `Backlog` are in planner/backlog.stet, and the one on a choice is in planner/settle.stet. Their words are defined in planner/safety.stet and planner/promises.stet. Most are proved in two steps: the planner gives just the plan that planner/reference.stet describes, and that plan keeps each promise.
 
 **Where the proofs stop**
 - They believe fingerprints. A wrong one on a file can cost that file, and a stale one on a folder can hide a change, which a later plan may then undo.
 - They're about trees that hold still while they're listed, and a tool that does just what each `Step` says. They take an action that failed to have changed nothing.
-- They take the planner's word for which names are spellings of one another.
+- They take the planner's word for which names are spellings of one another, and which match a pattern.
 - They're about calls that return. It isn't proved that a call ends, or how much time or memory it takes.
 
 ## What's only tested
 The tests run on generated histories and on every combination of some small trees. They try the rules above again, and compare the plans with a plain model.
 
 - Which names clash, by letter case or by how an accent is encoded.
+- Which names a pattern matches, and that the patterns' order and repeats make no difference.
 - Planning again after a stop, or after any failures, ends as the whole plan would have. The one exception is a stop halfway through replacing a file with a folder, or the reverse, beside another spelling of its name. That leaves a case clash, and loses nothing. The Rust tool has two more in its limits above: a replacement that it can't record, and a side that's left empty.
 - Unchanged branches are skipped without changing the plan, and no folder is listed twice.
 - The proofs' conditions are met by the generated trees, so the proofs aren't about nothing.
@@ -165,11 +192,12 @@ The tests run on generated histories and on every combination of some small tree
 - Which conflicts get a code, and that a change on either side there changes it. The format of a code is pinned.
 - The ordinary actions come first, unchanged. The actions work in order, and the three trees then agree at each settled conflict.
 - A change is only deleted or overwritten if it was chosen against, with a code that's still right. Keeping both loses nothing.
-- Wherever a run stops, and whichever actions fail, even between a side and the record, the next sync leaves all that was chosen, with the choices or without. It may ask again.
+- Wherever a run stops, and whichever actions fail, even between a side and the record, the next sync leaves all that was chosen, with the choices or without, if it has the same patterns. It may ask again.
 - Swapping the sides, and choosing the same items, gives the mirrored actions and conflicts.
 - Which choices are stale or refused, the new names, and that no side is given a new name beside another spelling.
+- Asking and choosing list no ignored folder. A choice copies or deletes no ignored item, and doesn't make one look deleted.
 - The Rust tool's file of choices, that its renames overwrite nothing, and the order of its flushes for a restored folder and a renamed file.
 
 Nothing tests the Rust tool under a real power cut or unmount, a refused permission or a disk that ignores letter case.
 
-The Rust tests also plan a million files, which takes about 3 seconds and 1 GB if all are new and in one folder, and a tree 2,048 folders deep. They put 100,000 failing actions through a `Backlog`, in about a second. Asking about 100,000 conflicts and planning their choices takes about 2 seconds. There's no limit on depth, so don't follow links that could loop.
+The Rust tests also plan a million files, which takes about 3 seconds and 1 GB if all are new and in one folder, and a tree 2,048 folders deep. Twenty patterns add about 3 seconds to the million. They put 100,000 failing actions through a `Backlog`, in about a second. Asking about 100,000 conflicts and planning their choices takes about 2 seconds. There's no limit on depth, so don't follow links that could loop.
