@@ -146,6 +146,7 @@ pub proof fn the_rest_is_settled(scene: Scene, plan: Plan) {
   } by {
     nothing_is_passed_over(scene, plan, place)
     if verdict_at(scene, place) is :ignore {
+      // Only an ignored name gets this verdict, and the promise leaves those out.
       unfold verdict_at(scene, place)
     } else if is_handled(scene, place) {
       handled_is_settled(scene, plan, place)
@@ -221,7 +222,6 @@ pub proof fn ignored_are_left_alone(scene: Scene, plan: Plan) {
     not is_left_out(scene, Place { path: conflict.path })
   } by {
     conflict_is_due(scene, plan, conflict)
-    disputed_is_not_left_out(scene, Place { path: conflict.path })
   }
 }
 

@@ -12,26 +12,14 @@ proof fn left_out_is_ignored(scene: Scene, place: Place) {
     if is_above(item, place) { not is_ignored(scene, item) }
   } by {
     above_is_handled(scene, item, parent_of(place))
-    unfold verdict_at(scene, item)
   }
-
-  unfold verdict_at(scene, place)
 }
 
 proof fn due_is_not_left_out(scene: Scene, action: Action) {
   require is_due(scene, action)
   claim not is_left_out(scene, place_of(action))
 
-  unfold is_handled(scene, place_of(action))
-  unfold steps_at(scene, place_of(action))
   left_out_is_ignored(scene, place_of(action))
-}
-
-proof fn disputed_is_not_left_out(scene: Scene, place: Place) {
-  require is_met(scene, place), is_disputed(scene, place)
-  claim not is_left_out(scene, place)
-
-  left_out_is_ignored(scene, place)
 }
 
 // A folder is only removed if all that the side has in it is due to be deleted.
@@ -44,29 +32,16 @@ proof fn removal_takes_all(scene: Scene, folder: Place, place: Place) {
   claim is_handled(scene, place), verdict_at(scene, place) is :perform(_) | :remove_folder(..)
 
   if folder != place {
-    only_folders_hold(scene, place)
     removal_takes_all(scene, folder, parent_of(place))
-    performed_holds_nothing(scene, parent_of(place), place)
     if verdict_at(scene, parent_of(place)) is :remove_folder(side, _) {
       removal_goes_on(scene, side, place)
     }
-
-    unfold is_handled(scene, place)
   }
 }
 
 spec fn is_on_a_side(scene: Scene, place: Place) -> Bool {
   on_side(scene.world, :left, place.path) is not none
     or on_side(scene.world, :right, place.path) is not none
-}
-
-proof fn performed_holds_nothing(scene: Scene, folder: Place, place: Place) {
-  require is_well_formed(scene.world), is_above(folder, place), is_on_a_side(scene, place)
-  claim verdict_at(scene, folder) is not :perform(_)
-
-  prove place.path[..folder.path.size] == folder.path
-
-  unfold verdict_at(scene, folder)
 }
 
 proof fn wiped_is_not_left_out(scene: Scene, action: Action, place: Place) {
@@ -76,19 +51,13 @@ proof fn wiped_is_not_left_out(scene: Scene, action: Action, place: Place) {
     is_on_a_side(scene, place)
   claim not is_left_out(scene, place)
 
-  performed_holds_nothing(scene, place_of(action), place)
-  unfold steps_at(scene, place_of(action))
   removal_takes_all(scene, place_of(action), place)
-  unfold is_handled(scene, place)
   left_out_is_ignored(scene, place)
 }
 
 proof fn left_out_is_kept(scene: Scene, done: [Action], place: Place) {
   require is_run(scene, done), is_left_out(scene, place)
   claim is_as_it_was(scene.world, done, place)
-
-  unfold is_run(scene, done)
-  prove every action in done { action.path != place.path } by { due_is_not_left_out(scene, action) }
 
   prove every action in done {
     not (wipes(scene, action, place) and is_on_a_side(scene, place))
@@ -98,7 +67,6 @@ proof fn left_out_is_kept(scene: Scene, done: [Action], place: Place) {
     }
   }
 
-  prove latest_step(scene, done, place) is none
   item_after_is(scene, done, :left, place)
   item_after_is(scene, done, :right, place)
   item_after_is(scene, done, :agreed, place)
