@@ -93,13 +93,12 @@ pub fn plan_trees(patterns: Patterns) -> Plan {
     }
   }
 
-  // Without this step, the last one takes a long search.
-  prove every scene: Scene {
-    if fits_call(scene, patterns) { is_underway(scene, plan, []) }
-  }
-
   spec unsorted = plan
   plan.conflicts.sort_with((a, b) => a.path < b.path)
+
+  // Without these two steps, the last one takes a long search.
+  prove is_permutation(plan.conflicts, unsorted.conflicts)
+  prove plan.conflicts.sorted((a, b) => a.path < b.path)
   prove every scene: Scene {
     if fits_call(scene, patterns) { is_plan_for(scene, plan) }
   } by {
