@@ -152,28 +152,30 @@ Keep the ignored names in your listings, since the library has to know what's in
 ## What's proved
 These are proved of `plan` and `plan_ignoring`, which take no choices, provided that each listing which succeeds is true. They hold whatever is in a folder that was skipped or couldn't be listed.
 
-- **A failed listing is never taken for an empty folder.** No action is at or inside a folder that any tree can't list, except that the record may drop one which neither side has any more. If a side has that folder, or an unreadable item, it's at or inside a conflict, unless it was skipped or ignored. A listing with a bad or repeated name counts as failed, and no other list of entries does.
-- **No change is lost.** A file is only deleted or overwritten if it has the fingerprint that the record has. A folder is only deleted if nothing in it is new, changed or unreadable, at any depth. What a side deleted isn't copied back to it. That holds wherever the tool stops.
+- **A failed listing is never taken for an empty folder.** No action is at or inside a folder that any tree can't list, except that the record may drop one which neither side has any more. If a side has a folder that can't be listed, or an unreadable item, a conflict covers it, unless it was skipped or ignored. A list of entries counts as failed if, and only if, it has a bad or repeated name.
+- **No change is lost.** A file is only deleted or overwritten if it has the fingerprint that the record has. A folder is only deleted if nothing in it is new, changed or unreadable, at any depth. What a side deleted isn't copied back to it. That holds whichever action the tool stops after.
 - **No action is needless.** Something is only deleted if the other side has deleted or replaced it, and only copied if it's new or changed there. The record is only told what both sides have and it lacks. No action comes twice.
 - **Swapping the sides gives exactly the mirrored plan,** with the same order and the mirrored reasons.
 - **A side is never given a new name while it has another spelling of it** in that folder.
 - **The actions work in order.** Each finds what its `Step` expects, so a folder is made before it's filled, and emptied before it's deleted.
-- **It's safe to go on after failures.** Whichever actions fail or wait, each that a `Backlog` admits still finds what its `Step` expects, loses no change, and puts no new name beside another spelling. A `Backlog` has just those actions wait that the rule above names.
+- **It's safe to go on after failures.** Whichever actions fail or wait, each that a `Backlog` admits still finds what its `Step` expects, loses no change, and puts no new name beside another spelling. A `Backlog` follows the rule under "Going on after a failure" exactly.
 - **No difference is passed over.** Once the actions are done, the three trees agree everywhere but in conflicts, skipped folders and what's ignored.
 - **Each conflict has the cause that it gives,** and no action is at or inside its path. They're in order of path, with at most one for each.
-- **What's ignored is left alone.** No action or conflict is at or inside its path, and it's never listed. Whichever actions are done, it's neither copied nor deleted, and the record stays as it was there if either side has the item. With no patterns, nothing is ignored. A pattern is refused just if it's empty or holds `/`.
+- **What's ignored is left alone.** No action or conflict is at or inside its path, and it's never listed. Whichever actions are done, it's neither copied nor deleted, and the record stays as it was there if either side has the item. `plan` ignores nothing. A pattern is refused if, and only if, it's empty or holds `/`.
 
-Two things are proved for choices. A `Backlog` has just the right actions wait, renames included. And a choice's own actions delete or overwrite nothing on the chosen side, and nothing on either side if it keeps both. Which conflict a choice is for, and which side and how many items it keeps, is only tested, as is the rest below.
+Just two things are proved of plans with choices:
 
-No index or sum in the library's own code can fail.
+- A `Backlog` follows the same rule, renames included.
+- The actions that keep one side delete or overwrite nothing on that side, and those that keep both delete or overwrite nothing at all. That your choice gets those actions, for the conflict and the side that you meant, is only tested.
 
 The claims are on `plan` and `plan_ignoring` in foldersync.stet, those on patterns are in planner/patterns.stet, the mirror is in proved.stet, those on `Backlog` are in planner/backlog.stet, and the one on a choice is in planner/settle.stet. Their words are defined in planner/safety.stet and planner/promises.stet. Most are proved in two steps: the planner gives just the plan that planner/reference.stet describes, and that plan keeps each promise.
 
 **Where the proofs stop**
 - They believe fingerprints. A wrong one on a file can cost that file, and a stale one on a folder can hide a change, which a later plan may then undo.
-- They're about trees that hold still while they're listed, and a tool that does just what each `Step` says. They take an action that failed to have changed nothing.
-- They take the planner's word for which names are spellings of one another, and which match a pattern.
-- They're about calls that return. It isn't proved that a call ends, or how much time or memory it takes.
+- They assume that all three trees hold still while they're listed. **So never let two syncs of the same folders overlap,** or one can take the other's new file for a deleted one, and delete it. The Rust tool doesn't prevent that.
+- They assume that the tool does just what each `Step` says, either in full or not at all. A failure or a stop partway through an action, as between a side and the record, is only tested.
+- Which names are spellings of one another, and which names your patterns match, is only tested. That includes an empty list of patterns matching nothing.
+- They're about calls that return. It isn't proved that a call ends, or how much time or memory it takes. No index in the library's own code can be out of range, but asking and choosing have a few internal checks that would panic. That those always pass is only tested.
 
 ## What's only tested
 The tests run on generated histories and on every combination of some small trees. They try the rules above again, and compare the plans with a plain model.
