@@ -4,8 +4,8 @@
 
 mod scratch;
 
-use scratch::Scratch;
-use std::{fs, path::Path, process::Command, sync::Once};
+use scratch::{library, Scratch};
+use std::{fs, path::Path};
 use stet_foldersync::{plan, Action, Side, Step};
 
 #[test]
@@ -28,13 +28,7 @@ const REFUSED: &str = "Operation not permitted (os error 1)";
 
 /// The shell's command to have the tool fail at these paths.
 fn stick(paths: &[&str]) -> String {
-    const LIBRARY: &str = concat!(env!("CARGO_TARGET_TMPDIR"), "/stuck.so");
-    static BUILD: Once = Once::new();
-    BUILD.call_once(|| {
-        let args = ["-shared", "-fPIC", "tests/stuck.c", "-ldl", "-o", LIBRARY];
-        assert!(Command::new("cc").args(args).status().unwrap().success());
-    });
-    format!("export LD_PRELOAD='{LIBRARY}' STUCK=':{}:'", paths.join(":"))
+    format!("export LD_PRELOAD='{}' STUCK=':{}:'", library("stuck"), paths.join(":"))
 }
 
 /// Syncs with one path stuck, which has to cause this one failure and this output.

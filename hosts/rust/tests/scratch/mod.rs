@@ -2,8 +2,11 @@
 
 #![allow(dead_code)] // Each file of tests uses only some of this.
 
-use std::{collections::BTreeMap, fs, path::PathBuf, process::Command};
+use std::{collections::BTreeMap, fs, path::PathBuf, process::Command, sync::Mutex};
 use stet_foldersync::Tree;
+
+/// All that's in a folder, at any depth, with the contents of each file.
+pub type Snapshot = BTreeMap<PathBuf, Option<Vec<u8>>>;
 
 /// Each tree, with its folder's name and the words that a report has for it.
 pub const TREES: [(Tree, &str, &str); 3] = [
@@ -40,8 +43,7 @@ impl Scratch {
         fs::read_to_string(self.0.join(path)).unwrap()
     }
 
-    /// All that's in a folder, at any depth, with the contents of each file.
-    pub fn snapshot(&self, root: &str) -> BTreeMap<PathBuf, Option<Vec<u8>>> {
+    pub fn snapshot(&self, root: &str) -> Snapshot {
         let root = self.0.join(root);
         let (mut found, mut pending) = (BTreeMap::new(), vec![root.clone()]);
         while let Some(folder) = pending.pop() {
@@ -54,6 +56,16 @@ impl Scratch {
             }
         }
         found
+    }
+
+    /// Makes the folder just as it was in the snapshot.
+    pub fn restore(&self, root: &str, snapshot: &Snapshot) {
+        let root = self.0.join(root);
+        fs::remove_dir_all(&root).and_then(|_| fs::create_dir(&root)).unwrap();
+        for (path, contents) in snapshot {
+            let path = root.join(path);
+            contents.as_ref().map_or_else(|| fs::create_dir(&path), |contents| fs::write(&path, contents)).unwrap();
+        }
     }
 
     pub fn run(&self, args: &[&str]) -> (i32, String) {
@@ -96,6 +108,22 @@ impl Scratch {
         (output.status.code(), String::from_utf8(output.stdout).unwrap(), String::from_utf8(output.stderr).unwrap())
     }
 
+    /// Runs once for each call that a fault of this kind can strike, each time from the folders as they are now.
+    /// It returns all that each run left, with its errors, and then puts the folders back.
+    pub fn run_with_each_fault(&self, kind: &str, options: &str) -> Vec<(Snapshot, String)> {
+        let (before, mut outcomes) = (self.snapshot(""), vec![]);
+        loop {
+            let (_, _, errors) = self.run_after(&fault(&format!("{kind} {}", outcomes.len() + 1)), options);
+            let after = self.snapshot("");
+            self.restore("", &before);
+            let Some(errors) = errors.strip_prefix("[fault]\n") else {
+                assert!(errors.is_empty() && !outcomes.is_empty(), "{errors}");
+                return outcomes;
+            };
+            outcomes.push((after, errors.into()));
+        }
+    }
+
     pub fn folders(&self) -> dirsync::Folders {
         dirsync::Folders::open(self.0.join("left"), self.0.join("right"), self.0.join("record")).unwrap()
     }
@@ -105,4 +133,22 @@ impl Drop for Scratch {
     fn drop(&mut self) {
         fs::remove_dir_all(&self.0).unwrap();
     }
+}
+
+/// Builds a C file in this folder as a library to load into the tool, and returns its path.
+pub fn library(name: &str) -> String {
+    static BUILT: Mutex<Vec<String>> = Mutex::new(vec![]);
+    let path = format!("{}/{name}-{}.so", env!("CARGO_TARGET_TMPDIR"), env!("CARGO_CRATE_NAME"));
+    let mut built = BUILT.lock().unwrap();
+    if !built.contains(&path) {
+        let args = ["-shared", "-fPIC", &format!("tests/{name}.c"), "-ldl", "-o", &path];
+        assert!(Command::new("cc").args(args).status().unwrap().success());
+        built.push(path.clone());
+    }
+    path
+}
+
+/// The shell's command to have the tool meet this fault, as faults.c describes it.
+pub fn fault(fault: &str) -> String {
+    format!("export LD_PRELOAD='{}' FAULT='{fault}'", library("faults"))
 }
