@@ -5,7 +5,8 @@
 mod scratch;
 
 use scratch::{fault, Scratch, Snapshot};
-use std::{fs, path::Path};
+use std::{collections::BTreeSet, fs, path::Path};
+use stet_foldersync::{plan_with_choices, Choice, Keep};
 
 fn contents<'a>(trees: &'a Snapshot, path: &str) -> Option<&'a [u8]> {
     trees.get(Path::new(path))?.as_deref()
@@ -72,4 +73,125 @@ fn nothing_is_deleted_while_the_record_cant_be_changed() {
     }
     assert_eq!(scratch.sync(), (0, String::new()));
     assert_eq!(scratch.snapshot("left").len(), 4);
+}
+
+/// The left, what was agreed and the right, and a choice if they conflict. Between them they take every step that
+/// changes a side, with a file, a folder and nothing in the record.
+const SITUATIONS: [([&str; 3], Option<&str>); 16] = [
+    (["a=1", "", ""], None),
+    (["a=2", "a=1", "a=1"], None),
+    (["a=1", "a=1", ""], None),
+    (["", "a/ a/x=1 a/y/", "a/ a/x=1 a/y/"], None),
+    (["a=1", "a=1", "a/ a/x=1"], None),
+    (["a=1", "a/ a/x=1", "a/ a/x=1"], None),
+    (["a=2", "a=1", "a=3"], Some("right")),
+    (["a=2", "a=1", "a=3"], Some("both-left")),
+    (["a=2", "a=1", ""], Some("left")),
+    (["a=2", "a=1", ""], Some("right")),
+    (["a=2", "a/ a/x=1", ""], Some("left")),
+    (["a/", "a=1", "a=2"], Some("both-right")),
+    (["", "a/ a/x=1 a/y=1", "a/ a/x=2"], Some("left")),
+    (["", "a/ a/x=1", "a/ a/x=2"], Some("right")),
+    (["", "a/ a/x=1", "a/ a/x=2"], Some("both-left")),
+    (["a=1", "a/ a/x=1", "a/ a/x=2"], Some("right")),
+];
+
+/// Reads words such as "a=1 d/", which is a file with its contents and a folder. It adds `k`, so no side is empty.
+fn tree(words: &str) -> Snapshot {
+    let item = |word: &str| match word.split_once('=') {
+        Some((path, contents)) => (path.into(), Some(contents.into())),
+        None => (word.trim_end_matches('/').into(), None),
+    };
+    words.split_whitespace().chain(["k=1"]).map(item).collect()
+}
+
+fn situation(test: &str, [left, agreed, right]: [&str; 3]) -> Scratch {
+    let scratch = Scratch::synced(test, &[]);
+    scratch.restore("left", &tree(agreed));
+    assert_eq!(scratch.sync().0, 0);
+    scratch.restore("left", &tree(left));
+    scratch.restore("right", &tree(right));
+    scratch.write("choices", "");
+    scratch
+}
+
+/// Each way in which a run can leave the folders, with its errors. A draft's name differs from run to run, so
+/// drafts are deleted, as the next run would ask.
+fn outcomes(scratch: &Scratch, options: &str) -> BTreeSet<(Snapshot, String)> {
+    let mut found = ["kill", "fail", "break", "lie"].map(|kind| scratch.run_with_each_fault(kind, options)).concat();
+    for (trees, _) in &mut found {
+        trees.retain(|path, _| path.starts_with("record") || !path.to_str().unwrap().contains("/.dirsync-"));
+    }
+    found.into_iter().collect()
+}
+
+/// Whether either side differs between the two at this path.
+fn differs_at(before: &Snapshot, after: &Snapshot, path: &Path) -> bool {
+    ["left", "right"].map(|side| Path::new(side).join(path)).iter().any(|path| before.get(path) != after.get(path))
+}
+
+#[test]
+fn however_a_run_ends_the_next_keeps_whatever_is_then_put_on_either_side() {
+    for (trees, choice) in SITUATIONS {
+        let scratch = situation("any_change", trees);
+        choice.map(|choice| scratch.choose(choice));
+        let before = scratch.snapshot("");
+        let ends = BTreeSet::from_iter(outcomes(&scratch, "--choices choices --apply").into_iter().map(|it| it.0));
+        let later = BTreeSet::from_iter(trees.into_iter().chain(["a=9", "a/", "a/ a/x=9"]).map(tree));
+        for (end, side) in ends.iter().flat_map(|end| [(end, "left"), (end, "right")]) {
+            for mine in &later {
+                scratch.restore("", end);
+                let found = scratch.snapshot(side);
+                scratch.restore(side, mine);
+                let (_, report) = scratch.run_with(&["--choices", "choices", "--apply"]);
+
+                let now = scratch.snapshot(side);
+                for (path, item) in mine.iter().filter(|(path, item)| found.get(*path) != Some(item)) {
+                    // Where the run hadn't got to, going back to what was agreed gives way to the other side's own
+                    // change, as it would with no run. And the choice holds again once all is as when I was asked.
+                    let is_untouched = choice.is_some() && !differs_at(&before, end, path);
+                    let gives_way = is_untouched && tree(trees[1]).get(path) == Some(item);
+                    let is_as_asked = choice.is_some() && !report.contains("stale: ");
+                    let is_kept = now.get(path) == Some(item);
+                    assert!(is_kept || gives_way || is_as_asked, "{trees:?} {choice:?}: {side} {path:?}: {report}");
+                }
+            }
+        }
+    }
+}
+
+#[test]
+fn however_a_run_ends_its_errors_are_true_of_what_it_did() {
+    for (trees, choice) in SITUATIONS {
+        let scratch = situation("true_errors", trees);
+        choice.map(|choice| scratch.choose(choice));
+        let before = scratch.snapshot("");
+        let mut folders = scratch.folders();
+        let choices = Vec::from_iter(choice.map(|choice| Choice { code: scratch.code(), keep: keep(choice) }));
+        let mut steps = vec![];
+        for action in plan_with_choices(&choices, &mut folders).unwrap().plan.actions {
+            let earlier = scratch.snapshot("");
+            folders.perform(&action).unwrap();
+            steps.push((action, earlier, scratch.snapshot("")));
+        }
+        scratch.restore("", &before);
+
+        for (end, errors) in outcomes(&scratch, "--choices choices --apply") {
+            for (action, undone, done) in &steps {
+                for (words, trees) in [("couldn't", undone), ("did", done)] {
+                    let is_said = errors.contains(&format!("dirsync: {words} {action}"));
+                    assert!(!is_said || !differs_at(trees, &end, action.path.join("/").as_ref()), "{errors}");
+                }
+            }
+        }
+    }
+}
+
+fn keep(choice: &str) -> Keep {
+    match choice {
+        "left" => Keep::Left,
+        "right" => Keep::Right,
+        "both-left" => Keep::BothLeft,
+        _ => Keep::BothRight,
+    }
 }
