@@ -195,3 +195,32 @@ fn keep(choice: &str) -> Keep {
         _ => Keep::BothRight,
     }
 }
+
+const CHOOSING: &str = "--ignore .DS_Store --choices choices --apply";
+
+/// Saves this choice for the one conflict that there is while `.DS_Store` is ignored.
+fn choose_ignoring(scratch: &Scratch, choice: &str) {
+    let (_, asked) = scratch.run_with(&["--ignore", ".DS_Store", "--ask"]);
+    assert_eq!(asked.lines().count(), 1, "{asked}");
+    scratch.write("choices", &asked.replacen('?', choice, 1));
+}
+
+#[test]
+fn a_chosen_folder_outlasts_a_kill_and_a_sync_without_the_pattern_that_kept_it() {
+    let folder = "p/ p/a=1 p/.DS_Store=1";
+    for choice in ["right", "both-right"] {
+        let scratch = situation("chosen_folder", ["p=file", folder, folder]);
+        choose_ignoring(&scratch, choice);
+        for (stopped, _) in scratch.run_with_each_fault("kill", CHOOSING) {
+            scratch.restore("", &stopped);
+            if scratch.snapshot("left") == tree("p=file") {
+                continue;
+            }
+            let (_, report) = scratch.sync();
+            let now = scratch.snapshot("");
+            assert!(["right/p/a", "right/p/.DS_Store"].iter().all(|it| contents(&now, it).is_some()), "{report}");
+            let has_file = ["left/p", "left/p (conflict)"].iter().any(|it| contents(&now, it) == Some(b"file"));
+            assert!(has_file || choice == "right", "{report}");
+        }
+    }
+}
