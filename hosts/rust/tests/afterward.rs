@@ -224,3 +224,45 @@ fn a_chosen_folder_outlasts_a_kill_and_a_sync_without_the_pattern_that_kept_it()
         }
     }
 }
+
+/// Whether the side has all that it had at `a`, under one of these names.
+fn still_has(before: &Snapshot, now: &Snapshot, side: &str, names: &[&str]) -> bool {
+    let branch = |trees: &Snapshot, name: &str| {
+        let top = Path::new(side).join(name);
+        Snapshot::from_iter(
+            trees.iter().filter_map(|(path, it)| Some((path.strip_prefix(&top).ok()?.into(), it.clone()))),
+        )
+    };
+    names.iter().any(|name| branch(now, name) == branch(before, "a"))
+}
+
+#[test]
+fn once_a_choice_has_changed_a_side_no_sync_with_any_patterns_takes_what_was_chosen() {
+    let agreed = "a/ a/x=1 a/.DS_Store=1";
+    let edited = "a/ a/x=2 a/.DS_Store=1";
+    for trees in [["", agreed, agreed], ["a=1", agreed, agreed], ["a=1", agreed, edited], ["a=1", "a/", "a/ a/x=1"]] {
+        for choice in ["left", "right", "both-left", "both-right"] {
+            let scratch = situation("any_patterns", trees);
+            choose_ignoring(&scratch, choice);
+            if scratch.run_with(&["--ignore", ".DS_Store", "--choices", "choices"]).1.starts_with("refused: ") {
+                continue;
+            }
+            let (chosen, other) = if choice.ends_with("left") { ("left", "right") } else { ("right", "left") };
+            let before = scratch.snapshot("");
+            let mut ends = BTreeSet::from_iter(outcomes(&scratch, CHOOSING).into_iter().map(|it| it.0));
+            ends.retain(|end| ["a", "a/x", "a (conflict)"].iter().any(|path| differs_at(&before, end, path.as_ref())));
+            assert!(!ends.is_empty(), "{trees:?} {choice}");
+
+            for patterns in [&[][..], &["--ignore", ".DS_Store"], &["--ignore", "x"], &["--ignore", "*conflict*"]] {
+                for (end, choices) in ends.iter().flat_map(|end| [(end, &[][..]), (end, &["--choices", "choices"])]) {
+                    scratch.restore("", end);
+                    let (_, report) = scratch.run_with(&[patterns, choices, &["--apply"]].concat());
+                    let now = scratch.snapshot("");
+                    let has_other = still_has(&before, &now, other, &["a", "a (conflict)", "a (conflict 2)"]);
+                    let has_all = still_has(&before, &now, chosen, &["a"]) && (has_other || choice == chosen);
+                    assert!(has_all, "{trees:?} {choice}, then {patterns:?} {choices:?}: {report}");
+                }
+            }
+        }
+    }
+}
