@@ -10,12 +10,14 @@
 4. A copy never lands on another file whose name differs only in letter case, but for the dotless `ı` below.
 5. The actions work in the order given, and I can stop after any of them and plan again. Without choices, that ends as the whole plan would have, but for the two stops halfway through a replacement below, and a side that's left empty.
 6. No difference is passed over: once the actions are done, the sides and the record agree everywhere but at the conflicts and at what's ignored.
-7. Whichever actions fail, each one that's still tried finds what its step expects, loses no change of mine, and never puts a new name beside another spelling of it. Once the trouble is gone, planning again ends as after a stop.
+7. Whichever actions fail, each one that's still tried finds what its step expects, loses no change of mine, and never puts a new name beside another spelling of it. Once the trouble is gone, planning again ends as after a stop, but for a conflict where the record is left in doubt.
 8. A run of the Rust tool that's refused for its deletions changes neither side, nor the record.
-9. Wherever a run stops, and whichever actions fail, even between a side and the record, syncing again with the same patterns never deletes or overwrites any part of what I chose to keep, with my choices or without. It may ask me again.
+9. Wherever a run stops, and whichever actions fail, even between a side and the record, syncing again never deletes or overwrites any part of what I chose to keep, with my choices or without. It may ask me again. Once that choice has changed either side, this holds whatever the next run's patterns are. Until then, it needs the same patterns.
 10. A rename never overwrites anything.
 11. An ignored item is never copied, and ignoring it never makes it look deleted. No action or conflict is at or inside its path, and it's never listed.
 12. The order of the patterns, and any repeats, make no difference. With none, nothing is ignored.
+13. Wherever a run stops, and whatever fails, the next sync never deletes or overwrites a change that I made afterwards, unless I choose against it. Putting back what was agreed counts as a change wherever the run has changed a side.
+14. The Rust tool never says that it couldn't do what it did to a side.
 
 ## Other rules
 - In each folder the deletions come first, then the other files, and then each subfolder, all in byte order of name. A folder is emptied before it's deleted, and made before it's filled.

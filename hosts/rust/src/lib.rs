@@ -2,9 +2,11 @@
 //!
 //! The record is a third folder with the same names, where each file holds just its fingerprint.
 
+mod doubt;
+
 use std::collections::BTreeSet;
 use std::fmt::Display;
-use std::fs::{self, DirBuilder, DirEntry, File, Permissions};
+use std::fs::{self, DirBuilder, DirEntry, File, Metadata, Permissions};
 use std::io::{self, Write};
 use std::os::unix::fs::{DirBuilderExt, MetadataExt, OpenOptionsExt, PermissionsExt};
 use std::path::{Path, PathBuf};
@@ -76,6 +78,8 @@ fn listing(tree: Tree, opened: io::Result<impl Iterator<Item = io::Result<DirEnt
         Err(error) => return Listing::Failed(error.to_string()),
     };
     found.retain(|entry| tree != Tree::Agreed || entry.file_name() != MARKER);
+    let marks = found.extract_if(.., |entry| tree == Tree::Agreed && doubt::is_mark(&entry.file_name()));
+    let marks = BTreeSet::from_iter(marks.map(|entry| entry.path()));
 
     // Several names can turn into the same text if any isn't UTF-8. One entry stands for them all,
     // since a name that came twice would fail the listing.
@@ -83,7 +87,7 @@ fn listing(tree: Tree, opened: io::Result<impl Iterator<Item = io::Result<DirEnt
     let garbled = BTreeSet::from_iter(found.iter().filter(|entry| entry.file_name().to_str().is_none()).map(name_of));
     found.retain(|entry| !garbled.contains(&name_of(entry)));
 
-    let items = found.iter().map(|entry| (name_of(entry), examine(tree, entry)));
+    let items = found.iter().map(|entry| (name_of(entry), examine(tree, entry, &marks)));
     let refused = garbled.into_iter().map(|name| (name, Err(io::Error::other("its name isn't UTF-8"))));
     Listing::Entries(items.chain(refused).map(|(name, item)| describe(name, item)).collect())
 }
@@ -92,9 +96,12 @@ fn describe(name: String, item: io::Result<Item>) -> Entry {
     Entry { name, item: item.unwrap_or_else(|error| Item::Unreadable(error.to_string())) }
 }
 
-fn examine(tree: Tree, entry: &DirEntry) -> io::Result<Item> {
+/// `marks` are those in the entry's folder.
+fn examine(tree: Tree, entry: &DirEntry, marks: &BTreeSet<PathBuf>) -> io::Result<Item> {
     if tree != Tree::Agreed && entry.file_name().to_string_lossy().starts_with(RESERVED) {
         Err(io::Error::other("this tool keeps such names for itself; if a stopped run left it, delete it"))
+    } else if !marks.is_empty() && marks.contains(&doubt::mark_for(&entry.path())?) {
+        Ok(Item::File(vec![])) // No file has this fingerprint.
     } else if entry.file_type()?.is_dir() {
         // This tool keeps no index, so it has no fingerprints for folders, and none is skipped.
         Ok(Item::Folder(None))
@@ -123,23 +130,33 @@ impl Folders {
         Ok(Folders { left: Root::open(left)?, right: Root::open(right)?, record: Root::open(record)? })
     }
 
-    /// Changes a side, and then the record. A folder that's restored is forgotten before either.
+    /// Changes a side, and then the record. An error names the action, and says how far it got.
     pub fn perform(&self, action: &Action) -> io::Result<()> {
+        let mut progress = Progress::Untouched;
+        self.attempt(action, &mut progress).map_err(|error| {
+            let words = match progress {
+                Progress::Untouched => format!("couldn't {action}"),
+                Progress::Unknown => format!("tried to {action}, and may have done so"),
+                Progress::Changed => format!("did {action}, but failed to record it"),
+            };
+            io::Error::new(error.kind(), format!("{words}: {error}"))
+        })
+    }
+
+    fn attempt(&self, action: &Action, progress: &mut Progress) -> io::Result<()> {
         let (left, right) = (self.left.locate(&action.path)?, self.right.locate(&action.path)?);
         let record = self.record.locate(&action.path)?;
         self.mark_record()?;
         if let Step::RestoreFolder { .. } = action.step {
             change_record(&Step::Forget, &record)?;
-            make_durable(&record)?;
         }
-        change_side(&action.step, &left, &right)?;
+        change_side(&action.step, &left, &right, Change { record: &record, progress })?;
 
         // If a power cut kept the record but lost what either side has here, whoever wrote it,
         // the next plan would take that loss for a change, and carry it to the other side.
         make_durable(&left)?;
         make_durable(&right)?;
-        change_record(&action.step, &record)?;
-        make_durable(&record)
+        change_record(&action.step, &record)
     }
 
     fn mark_record(&self) -> io::Result<()> {
@@ -169,41 +186,117 @@ fn about(path: &Path, problem: impl Display) -> io::Error {
     io::Error::other(format!("{}: {problem}", path.display()))
 }
 
-fn change_side(step: &Step, left: &Path, right: &Path) -> io::Result<()> {
+/// What an action has done to its side so far.
+enum Progress {
+    Untouched,
+    Unknown,
+    Changed,
+}
+
+/// An action's one change to a side, which is only made while the record is in doubt at its path.
+struct Change<'a> {
+    record: &'a Path,
+    progress: &'a mut Progress,
+}
+
+impl Change<'_> {
+    /// Does `work`, which touches just these paths, if each is still as it was seen.
+    /// Do anything slow before this, since a run that's killed in here can leave a conflict.
+    fn make(self, paths: &[Seen], work: impl FnOnce() -> io::Result<()>) -> io::Result<()> {
+        let was_in_doubt = doubt::is_raised(self.record)?;
+        let result = doubt::raise(self.record).and_then(|_| paths.iter().try_for_each(Seen::check)).and_then(|_| {
+            // A call can fail after it has done its work, as on a network disk.
+            let result = work();
+            *self.progress = match result {
+                Ok(()) => Progress::Changed,
+                Err(_) if paths.iter().all(Seen::is_in_place) => Progress::Untouched,
+                Err(_) => Progress::Unknown,
+            };
+            result
+        });
+        if matches!(self.progress, Progress::Untouched) && !was_in_doubt {
+            let _ = doubt::clear(self.record); // The first error says more, and a mark that stays loses nothing.
+        }
+        result
+    }
+}
+
+/// What a side had at a path, if anything, at one moment.
+struct Seen<'a> {
+    path: &'a Path,
+    item: Option<Metadata>,
+}
+
+impl<'a> Seen<'a> {
+    fn at(path: &'a Path) -> io::Result<Self> {
+        Ok(Seen { path, item: metadata_of(path)? })
+    }
+
+    /// Fails if anything has been saved there since, or its permissions have changed.
+    fn check(&self) -> io::Result<()> {
+        let stamp = |it: &Metadata| (it.ino(), it.len(), it.modified().ok(), it.ctime(), it.ctime_nsec());
+        if metadata_of(self.path)?.as_ref().map(stamp) != self.item.as_ref().map(stamp) {
+            return Err(has_changed());
+        }
+        Ok(())
+    }
+
+    /// Whether the path is known to lead to the same item, or still to nothing.
+    fn is_in_place(&self) -> bool {
+        metadata_of(self.path).is_ok_and(|now| now.map(|it| it.ino()) == self.item.as_ref().map(|it| it.ino()))
+    }
+}
+
+fn change_side(step: &Step, left: &Path, right: &Path, change: Change) -> io::Result<()> {
     let on = |side: &Side| if *side == Side::Left { left } else { right };
     let across_from = |side: &Side| if *side == Side::Left { right } else { left };
     match step {
-        Step::CopyFile { to, version, replacing } => copy(across_from(to), version, on(to), replacing.as_deref()),
+        Step::CopyFile { to, version, replacing } => {
+            copy(across_from(to), version, on(to), replacing.as_deref(), change)
+        }
         Step::MakeFolder { on: side } | Step::RestoreFolder { on: side } => {
-            DirBuilder::new().mode(OWNER | access_to(across_from(side))?).create(on(side))
+            let mode = OWNER | access_to(across_from(side))?;
+            change.make(&[Seen::at(on(side))?], || DirBuilder::new().mode(mode).create(on(side)))
         }
         Step::DeleteFile { on: side, version } => {
-            read_version(on(side), version).and_then(|_| fs::remove_file(on(side)))
+            let seen = Seen::at(on(side))?;
+            read_version(on(side), version)?;
+            change.make(&[seen], || fs::remove_file(on(side)))
         }
-        Step::DeleteFolder { on: side } => fs::remove_dir(on(side)), // This fails if something has arrived in it.
+        // This fails if something has arrived in it.
+        Step::DeleteFolder { on: side } => change.make(&[Seen::at(on(side))?], || fs::remove_dir(on(side))),
         Step::Rename { on: side, to, version } => {
             let target = on(side).with_file_name(to.last().expect("a root isn't renamed"));
-            match version {
+            change.make(&[Seen::at(on(side))?, Seen::at(&target)?], || match version {
                 Some(version) => rename_file(on(side), version, &target),
                 None => rename_folder(on(side), &target),
-            }
+            })
         }
         Step::RecordFile { .. } | Step::RecordFolder | Step::Forget => Ok(()),
     }
 }
 
+/// Makes the record's item durably what the step says, and then ends any doubt about it.
 fn change_record(step: &Step, record: &Path) -> io::Result<()> {
-    ignore_missing(if record.is_dir() { fs::remove_dir_all(record) } else { fs::remove_file(record) })?;
-    match step {
-        Step::CopyFile { version, .. } | Step::RecordFile { version } => fs::write(record, version),
-        Step::MakeFolder { .. } | Step::RestoreFolder { .. } | Step::RecordFolder => fs::create_dir(record),
-        Step::DeleteFile { .. } | Step::DeleteFolder { .. } | Step::Forget | Step::Rename { .. } => Ok(()),
+    if record.is_dir() {
+        doubt::raise(record)?; // A mark inside it may be deleted before the item that it's for.
+        ignore_missing(fs::remove_dir_all(record))?;
+    } else {
+        ignore_missing(fs::remove_file(record))?;
     }
+    match step {
+        Step::CopyFile { version, .. } | Step::RecordFile { version } => fs::write(record, version)?,
+        Step::MakeFolder { .. } | Step::RestoreFolder { .. } | Step::RecordFolder => fs::create_dir(record)?,
+        Step::DeleteFile { .. } | Step::DeleteFolder { .. } | Step::Forget | Step::Rename { .. } => {}
+    }
+    make_durable(record)?;
+    doubt::clear(record)
 }
 
 /// Writes a draft beside the target first, so that the target never holds half a file.
-fn copy(source: &Path, version: &[u8], target: &Path, replacing: Option<&[u8]>) -> io::Result<()> {
+fn copy(source: &Path, version: &[u8], target: &Path, replacing: Option<&[u8]>, change: Change) -> io::Result<()> {
     let contents = read_version(source, version)?;
+    let seen = Seen::at(target)?;
     let mut drafts = (0..).map(|n| target.with_file_name(format!("{RESERVED}{}-{n}", std::process::id())));
     let draft = drafts.find(|draft| draft.symlink_metadata().is_err()).expect("the names don't run out");
     let allowed = if replacing.is_some() { OWNER | access_to(target)? } else { !0 };
@@ -214,11 +307,14 @@ fn copy(source: &Path, version: &[u8], target: &Path, replacing: Option<&[u8]>) 
         file.write_all(&contents)?;
         file.sync_all()?;
         match replacing {
-            Some(old) => read_version(target, old).and_then(|_| fs::rename(&draft, target)),
-            None => fs::hard_link(&draft, target), // Unlike a rename, this never overwrites.
+            Some(old) => {
+                read_version(target, old)?;
+                change.make(&[seen], || fs::rename(&draft, target))
+            }
+            None => change.make(&[seen], || fs::hard_link(&draft, target)), // Unlike a rename, this never overwrites.
         }
     };
-    finish().and(ignore_missing(fs::remove_file(&draft)))
+    finish().and(ignore_missing(fs::remove_file(&draft)).map(drop))
 }
 
 /// A plain rename would overwrite a file that has arrived at the target, and a link can't.
@@ -235,7 +331,7 @@ fn rename_file(source: &Path, version: &[u8], target: &Path) -> io::Result<()> {
 fn rename_folder(source: &Path, target: &Path) -> io::Result<()> {
     DirBuilder::new().mode(OWNER).create(target)?;
     let moved = fs::rename(source, target);
-    if moved.is_err() {
+    if moved.is_err() && source.exists() {
         fs::remove_dir(target)?;
     }
     moved
@@ -258,14 +354,17 @@ fn make_durable(path: &Path) -> io::Result<()> {
 
 fn read_version(path: &Path, version: &[u8]) -> io::Result<Vec<u8>> {
     // Reading and hashing a large file takes seconds, and it may be saved again meanwhile.
-    let stamp =
-        || fs::symlink_metadata(path).map(|it| (it.ino(), it.len(), it.modified().ok(), it.ctime(), it.ctime_nsec()));
-    let before = stamp()?;
+    let seen = Seen::at(path)?;
     let contents = read_plain_file(path)?;
-    if fingerprint(&contents)? != version || stamp()? != before {
-        return Err(io::Error::other("it has changed since it was listed"));
+    if fingerprint(&contents)? != version {
+        return Err(has_changed());
     }
+    seen.check()?;
     Ok(contents)
+}
+
+fn has_changed() -> io::Error {
+    io::Error::other("it has changed since it was listed")
 }
 
 fn read_plain_file(path: &Path) -> io::Result<Vec<u8>> {
@@ -279,11 +378,15 @@ fn fingerprint(contents: &[u8]) -> io::Result<Vec<u8>> {
     file_fingerprint(contents).map_err(io::Error::other)
 }
 
+fn metadata_of(path: &Path) -> io::Result<Option<Metadata>> {
+    ignore_missing(fs::symlink_metadata(path))
+}
+
 /// Nothing is at a path either if there's a file where one of its folders would be.
-fn ignore_missing(result: io::Result<()>) -> io::Result<()> {
+fn ignore_missing<T>(result: io::Result<T>) -> io::Result<Option<T>> {
     match result {
-        Err(error) if matches!(error.kind(), io::ErrorKind::NotFound | io::ErrorKind::NotADirectory) => Ok(()),
-        other => other,
+        Err(error) if matches!(error.kind(), io::ErrorKind::NotFound | io::ErrorKind::NotADirectory) => Ok(None),
+        other => other.map(Some),
     }
 }
 

@@ -96,7 +96,7 @@ fn apply(folders: &Folders, actions: &[Action]) -> Result<bool, Box<dyn Error>> 
         } else if let Err(error) = folders.perform(action) {
             backlog.note_failure(action)?;
             has_failures = true;
-            writeln!(io::stderr(), "dirsync: couldn't {action}: {error}")?;
+            writeln!(io::stderr(), "dirsync: {error}")?;
         } else {
             writeln!(io::stdout(), "{action}")?;
         }

@@ -240,7 +240,13 @@ fn still_has(before: &Snapshot, now: &Snapshot, side: &str, names: &[&str]) -> b
 fn once_a_choice_has_changed_a_side_no_sync_with_any_patterns_takes_what_was_chosen() {
     let agreed = "a/ a/x=1 a/.DS_Store=1";
     let edited = "a/ a/x=2 a/.DS_Store=1";
-    for trees in [["", agreed, agreed], ["a=1", agreed, agreed], ["a=1", agreed, edited], ["a=1", "a/", "a/ a/x=1"]] {
+    for trees in [
+        ["", agreed, agreed],
+        ["a=1", agreed, agreed],
+        ["a=1", agreed, edited],
+        ["a=1", "a/", "a/ a/x=1"],
+        ["a=2", "a=1", "a/"],
+    ] {
         for choice in ["left", "right", "both-left", "both-right"] {
             let scratch = situation("any_patterns", trees);
             choose_ignoring(&scratch, choice);

@@ -176,7 +176,9 @@ fn an_action_that_cant_be_recorded_loses_nothing_and_only_a_replacement_then_nee
     // The record's folders are deleted by other calls, which can't be made to fail here.
     for action in planned.actions.iter().filter(|action| !["docs", "old"].contains(&&*action.path.join("/"))) {
         let (scratch, path) = (changed("unrecorded"), action.path.join("/"));
-        assert_eq!(scratch.sync_after(&stick(&[&format!("record/{path}")])).0, Some(2), "{action}");
+        let (code, _, errors) = scratch.sync_after(&stick(&[&format!("record/{path}")]));
+        assert_eq!(code, Some(2), "{action}");
+        assert_eq!(errors.contains("dirsync: did "), !target(action).starts_with("record/"), "{errors}");
         let (_, report) = scratch.sync();
         if path == "file" {
             assert!(report.contains("\"file\" was deleted on the right, but changed on the left"), "{report}");

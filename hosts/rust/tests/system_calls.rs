@@ -132,7 +132,8 @@ fn at_every_step_both_sides_are_durable_before_the_record_changes_and_then_the_r
 
     let mut folders = scratch.folders();
     for action in plan(&mut folders).unwrap().actions {
-        let old_record = scratch.snapshot("record");
+        let [old_left, old_right, mut old_record] = ["left", "right", "record"].map(|root| scratch.snapshot(root));
+        let path = PathBuf::from_iter(&action.path);
         let (watched, (sender, syncs)) = (scratch.clone(), mpsc::channel());
         let watcher = move |name: &CStr, path| {
             if name == c"fsync" {
@@ -142,7 +143,22 @@ fn at_every_step_both_sides_are_durable_before_the_record_changes_and_then_the_r
         watching(watcher, || folders.perform(&action)).unwrap();
 
         let syncs = Vec::from_iter(syncs);
-        let [left, right, new_record] = ["left", "right", "record"].map(|root| scratch.snapshot(root));
+        let [left, right, mut new_record] = ["left", "right", "record"].map(|root| scratch.snapshot(root));
+
+        // What's recorded is durably in doubt from before a side changes until the record has caught up.
+        if old_record.contains_key(&path) && [&left, &right] != [&old_left, &old_right] {
+            let is_mark = |path: &Path| path.to_str().unwrap().contains(".dirsync-doubt-");
+            let (mark, _) = syncs.iter().find(|(path, _)| is_mark(path)).expect("a mark was synced");
+            let name = mark.strip_prefix(scratch.0.canonicalize().unwrap().join("record")).unwrap();
+            assert!(!new_record.contains_key(name), "{action}");
+            old_record.insert(name.into(), Some(vec![]));
+            new_record.insert(name.into(), Some(vec![]));
+            let is_in_time = syncs.iter().any(|(synced, [left, right, record])| {
+                let are_unchanged = [left.get(&path), right.get(&path)] == [old_left.get(&path), old_right.get(&path)];
+                synced == mark.parent().unwrap() && are_unchanged && *record == old_record
+            });
+            assert!(is_in_time, "{action}: its mark wasn't synced at the right time");
+        }
         for (root, record) in [("left", &old_record), ("right", &old_record), ("record", &new_record)] {
             let item = scratch.0.canonicalize().unwrap().join(root).join(action.path.join("/"));
             let folder = item.ancestors().skip(1).find(|above| above.is_dir()).unwrap();
@@ -175,6 +191,7 @@ fn a_folder_is_forgotten_for_good_before_it_is_restored() {
     fs::remove_dir_all(scratch.0.join("left/p")).unwrap();
     scratch.write("right/p/c", "new");
     let expected = [
+        ("record".into(), [false, true, true]), // This puts it in doubt.
         ("record".into(), [false, false, false]),
         ("left".into(), [true, false, false]),
         ("right".into(), [true, false, false]),
@@ -189,6 +206,7 @@ fn a_files_new_name_is_durable_before_its_old_one_goes_and_that_before_the_recor
     scratch.write("left/a", "mine");
     scratch.write("right/a", "yours");
     let expected = [
+        ("record".into(), [false, true, true]), // This puts it in doubt.
         ("right".into(), [true, true, true]),
         ("left".into(), [true, false, true]),
         ("right".into(), [true, false, true]),
