@@ -11,12 +11,13 @@ import ./planner/reference {
   walked, walked_unfolds,
 }
 import ./planner/rules { Verdict, decide, decide_among }
+import ./planner/safety { destroys_on, is_safe }
 import ./planner/scene {
   Place, Scene, children, fault_at, is_among_children, is_ignored, levels_below, name_of, parent_of,
 }
 import ./planner/spelling { Spellings }
 import ./planner/trees { Faults, Row, Side }
-import ./planner/world { row_at }
+import ./planner/world { World, is_well_formed, row_at }
 
 // Swapping the sides gives exactly the mirrored plan. `plan` claims that it gives such a plan.
 pub proof fn swapping_sides_mirrors_the_plan(
@@ -49,6 +50,18 @@ pub spec fn are_swapped(a: Scene, b: Scene) -> Bool {
 pub proof fn no_patterns_ignore_nothing(scene: Scene, place: Place) {
   require scene.patterns == no_patterns
   claim not is_ignored(scene, place)
+}
+
+// A tool puts a path in doubt by recording a file there that neither side has. Whatever a person
+// then has at that path or inside it stays. `plan_ignoring` claims that its actions are safe.
+pub proof fn nothing_in_doubt_is_destroyed(world: World, doubted: Place, action: Action) {
+  require is_well_formed(world), is_safe(world, action.path, action.step)
+  require is_in_doubt(row_at(world, doubted.path)), doubted.path.is_prefix_of(action.path)
+  claim not destroys_on(:left, action.step) and not destroys_on(:right, action.step)
+}
+
+spec fn is_in_doubt(row: Row) -> Bool {
+  row.agreed is some(:file(_)) and row.left != row.agreed and row.right != row.agreed
 }
 
 // Neither side is favored in what's decided about a name.

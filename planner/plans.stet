@@ -19,6 +19,11 @@ pub data Conflict { path: TreePath, reason: Reason }
 // step has worked. A side can change after it was listed, so check that it's still as the step
 // says. A step also outdates the fingerprint of every folder above its path, in the record too.
 //
+// A tool can be stopped between a side and the record. So before it changes a side, it has to put
+// anything that's recorded at the path in doubt, durably: until the step is recorded, it lists that
+// as a file whose fingerprint no file has. Otherwise, if a person put the old item back, it would
+// look unchanged, and be deleted or overwritten.
+//
 // A choice's step may find anything in the record, and replaces all that's there. If it deletes
 // inside a folder, the record may have nothing or a file above it, and then stays as it is.
 pub type Step =

@@ -3,7 +3,8 @@
 import /planner/backlog { Backlog }
 import /planner/choices { Choice, Keep }
 import /planner/plans { Action, Plan }
-import ./choice_model { Pick, expected_settlement }
+import /planner/trees { Tree }
+import ./choice_model { Pick, branch, expected_settlement }
 import ./choice_promises { choices_for, has_all_kept, nested, picks_for, spelled }
 import ./choosing { settlement_for }
 import ./fake { FakeTrees, fake, is_within }
@@ -11,8 +12,9 @@ import ./histories { History }
 import ./promises { expect_no_new_clash }
 import ./tool { after }
 
-// How far an action gets. A tool changes the side, clears the record there, and then writes to it.
-type Fate = done | untouched | side_changed | record_cleared
+// How far an action gets. A tool puts the record in doubt there, changes the side, clears the
+// record, and then writes to it.
+type Fate = done | untouched | in_doubt | side_changed | record_cleared
 
 test "what was chosen outlasts any failures, after any history" (
   history: History,
@@ -58,7 +60,7 @@ fn run_of(trees: FakeTrees, answers: [Keep?]) -> Run {
 fn try_each_point(run: Run) {
   if run.picks.is_empty() { return }
   for point in 0..run.actions.size {
-    for fate in [Fate.untouched, Fate.side_changed, Fate.record_cleared] {
+    for fate in [Fate.untouched, Fate.in_doubt, Fate.side_changed, Fate.record_cleared] {
       for later in [Fate.untouched, Fate.done] {
         try_fates(run, at => if at < point { :done } else if at == point { fate } else { later })
       }
@@ -77,22 +79,39 @@ fn try_fates(run: Run, fate_of: fn(Int) -> Fate) {
   }
 
   expect_no_new_clash(run.trees, Plan { actions: done })
+  expect_kept(run, run.picks, now)
+
+  // A choice that has changed a side holds without the patterns too, or with others.
+  begun = run.picks.filter(pick => {
+    [Tree.left, Tree.right].any(side => {
+      branch(now.of(side), pick.path) != branch(run.trees.of(side), pick.path)
+    })
+  })
+
+  if run.trees.ignored.is_empty() or begun.is_empty() { return }
+  for names in ["", "z"] { expect_kept(run, begun, now.ignoring(names)) }
+}
+
+fn expect_kept(run: Run, picks: [Pick], now: FakeTrees) {
   for choices in [run.choices, []] {
     resumed = after(now, settlement_for(now, choices).plan.actions)
-    for pick in run.picks { expect has_all_kept(run.trees, pick, resumed) }
+    for pick in picks { expect has_all_kept(run.trees, pick, resumed) }
   }
 }
 
 fn after_part(trees: FakeTrees, action: Action, fate: Fate) -> FakeTrees {
   var cleared = trees.agreed
   cleared.retain((path, _) => not is_within(path, action.path))
+  var doubted = cleared
+  if trees.agreed.has(action.path) { doubted[copy action.path] = :file([]) }
   whole = after(trees, [action])
   match fate {
     :done => whole
     :untouched => trees
+    :in_doubt => FakeTrees { ..trees, agreed: doubted }
     // This step clears the record before it changes the side.
     :side_changed if action.step is :restore_folder(_) => FakeTrees { ..trees, agreed: cleared }
-    :side_changed => FakeTrees { ..whole, agreed: trees.agreed }
+    :side_changed => FakeTrees { ..whole, agreed: doubted }
     :record_cleared => FakeTrees { ..whole, agreed: cleared }
   }
 }
