@@ -24,6 +24,8 @@
 - A file may replace a folder, or the reverse, if the other side is as agreed. If both sides changed, it's a conflict.
 - A stop halfway through such a replacement leaves the name new, since the old item is gone and forgotten. If another spelling of it is in that folder, the next plan reports a case clash. Nothing is lost.
 - If the old item of a replacement is deleted and then the record can't be changed, or the Rust tool is killed, the next plan takes that deletion for mine, and reports a conflict. Nothing is lost.
+- The Rust tool marks an item that's in doubt by an empty `.dirsync-doubt-` file beside it in the record. A conflict there is worded as if both sides had changed. A mark that a kill leaves beside nothing has no effect.
+- An action of the Rust tool that changed its side but wasn't recorded counts as failed: it's told only as an error, and what relies on it waits.
 - A side that the Rust tool itself left empty waits like any empty side, while the record still has something.
 - If anything in a deleted folder has changed, none of it is deleted. The whole folder waits for a person.
 - A deletion inside a folder doesn't keep the other side from deleting that folder. Anything new does, even an empty folder.

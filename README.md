@@ -22,6 +22,12 @@ conflict: "readme" is new on the right, but some disks can't tell its name from 
 
 Without `--apply` it only prints the plan. It exits with 1 if there are conflicts, and with 2 on an error. If an action fails, it reports that and goes on. It prints each action that has to wait after `waiting: `, and then the conflicts, and exits with 2. Output that can't be written ends the run.
 
+**After a stop or a failure,** whatever you put back or save is safe from the next sync. An error that begins `couldn't` means that the side is as it was. One that begins `did` means that the side changed but the record didn't, and `tried to` that the tool can't tell. While the record can't be changed, nothing that's in it is deleted or overwritten. The limits are:
+
+- **Where the tool can't tell how far an action got, it keeps the file.** So that path can be a conflict, even if you've changed nothing since, and so can a deleted folder that it's in. Settle it like any other. If both sides are the same there, it clears up by itself.
+- For the same reason, if you delete what the run had just copied or made, it can be copied back.
+- Where the run hadn't yet changed a side, going back to the agreed version is no change, just as if there had been no run. If the other side has a change of its own there, that's still carried over.
+
 If the plan deletes more than 25 files on a side, `--apply` does nothing at all, and its error gives the side and the count. A wrong folder or an unmounted disk looks just like that. If you meant it, `--apply --allow-deletes N` puts N in place of 25. Each side is counted by itself, and folders and overwritten files don't count. **A smaller mistake still goes through.**
 
 **Settling conflicts.** `--ask` changes nothing, and prints `? CODE EXPLANATION` for each conflict that a choice can settle. Save that, put a choice in place of any `?`, and run with `--choices FILE`, before any `--apply`:
@@ -46,7 +52,7 @@ Blank lines, `?` lines and text after a code are ignored. An unknown choice, a m
 dirsync left right record --ignore .DS_Store --ignore '*.o' --ignore node_modules --apply
 ```
 
-A pattern is matched against an item's whole name, at any depth. `*` stands for any run of characters, even none, and every other character for exactly itself, so letter case counts. A file, folder or link that matches is left alone in silence, with all that's inside it. It stays in the record, and patterns aren't remembered, so a run without the pattern syncs it as usual. A pattern that's empty or holds `/` is an error, and nothing is done. Use the same patterns for `--choices` as for `--ask`.
+A pattern is matched against an item's whole name, at any depth. `*` stands for any run of characters, even none, and every other character for exactly itself, so letter case counts. A file, folder or link that matches is left alone in silence, with all that's inside it. It stays in the record, and patterns aren't remembered, so a run without the pattern syncs it as usual. A pattern that's empty or holds `/` is an error, and nothing is done. Use the same patterns for `--choices` as for `--ask`. If that run is stopped, keep to them, since a choice that hasn't changed a side yet isn't remembered.
 
 An ignored item can still hold up another:
 
@@ -104,6 +110,7 @@ fn main() -> Result<(), BoxError> {
 **Doing the actions**
 - Do them in order. If one fails, go on as shown below, or just stop. Either is safe, and you can plan again from there.
 - Each `Step` says what it expects to find. Check that just before you act, since a side can change after it was listed, and never delete a folder recursively.
+- **Before you change a side, put what's recorded at that path in doubt, durably.** Until the step is recorded, list it as an `Item::File` with a fingerprint that no file has, such as an empty one, even if it's a folder. Otherwise a stop or a failure leaves the old item recorded, and **if a person puts that item back, the next plan deletes or overwrites it.** It can also delete a folder that they chose to keep. If you can't put it in doubt, don't do the step. If the step fails, take your doubt back only if you can see that the side is as it was. hosts/rust/src/doubt.rs shows one way.
 - Each `Step` also says how the record changes. First make what both sides have at that path durable, even if you didn't write it, or after a power cut a lost copy would look like a deletion. Then make the record durable too.
 - `Step::RestoreFolder` is the exception: forget the folder durably **before** you make it, or a stop in between would look like a deletion of its files.
 
@@ -154,6 +161,7 @@ These are proved of `plan` and `plan_ignoring`, which take no choices, provided 
 
 - **A failed listing is never taken for an empty folder.** No action is at or inside a folder that any tree can't list, except that the record may drop one which neither side has any more. If a side has a folder that can't be listed, or an unreadable item, a conflict covers it, unless it was skipped or ignored. A list of entries counts as failed if, and only if, it has a bad or repeated name.
 - **No change is lost.** A file is only deleted or overwritten if it has the fingerprint that the record has. A folder is only deleted if nothing in it is new, changed or unreadable, at any depth. What a side deleted isn't copied back to it. That holds whichever action the tool stops after.
+- **What's in doubt is kept.** If the record has a file that neither side has at that path, nothing at or inside the path is deleted or overwritten. That the Rust tool puts the record in doubt in time is only tested.
 - **No action is needless.** Something is only deleted if the other side has deleted or replaced it, and only copied if it's new or changed there. The record is only told what both sides have and it lacks. No action comes twice.
 - **Swapping the sides gives exactly the mirrored plan,** with the same order and the mirrored reasons.
 - **A side is never given a new name while it has another spelling of it** in that folder.
@@ -168,7 +176,7 @@ Just two things are proved of plans with choices:
 - A `Backlog` follows the same rule, renames included.
 - The actions that keep one side delete or overwrite nothing on that side, and those that keep both delete or overwrite nothing at all. That your choice gets those actions, for the conflict and the side that you meant, is only tested.
 
-The claims are on `plan` and `plan_ignoring` in foldersync.stet, those on patterns are in planner/patterns.stet, the mirror is in proved.stet, those on `Backlog` are in planner/backlog.stet, and the one on a choice is in planner/settle.stet. Their words are defined in planner/safety.stet and planner/promises.stet. Most are proved in two steps: the planner gives just the plan that planner/reference.stet describes, and that plan keeps each promise.
+The claims are on `plan` and `plan_ignoring` in foldersync.stet, those on patterns are in planner/patterns.stet, the mirror and the one on doubt are in proved.stet, those on `Backlog` are in planner/backlog.stet, and the one on a choice is in planner/settle.stet. Their words are defined in planner/safety.stet and planner/promises.stet. Most are proved in two steps: the planner gives just the plan that planner/reference.stet describes, and that plan keeps each promise.
 
 **Where the proofs stop**
 - They believe fingerprints. A wrong one on a file can cost that file, and a stale one on a folder can hide a change, which a later plan may then undo.
@@ -187,6 +195,7 @@ The tests run on generated histories and on every combination of some small tree
 - The proofs' conditions are met by the generated trees, so the proofs aren't about nothing.
 - The wording, the fingerprints and the Rust tool. Its listings are made to fail in each tree, by a path that's too long and by a folder that vanishes. An error partway through a folder is faked.
 - The Rust tool's care for files: wrong folders, the limit on deletions, a side that's swapped for an empty one, links and saves during a run, a kill or a failed write partway through a copy, permissions, and the order of its flushes.
+- That the Rust tool loses no change that's made after a stop or a failure, and that its errors are true. For each step that changes a side, it's killed and failed at each call that writes, and other trees are then put on each side.
 - That the Rust tool goes on as its `Backlog` says. Each kind of step is made to fail, by errors put into its system calls, and most kinds also between the side and the record.
 
 **For plans with choices,** the rules under "What's proved" are only tested, but for the two things that are named there. These are tested against a plain model too:
@@ -194,7 +203,7 @@ The tests run on generated histories and on every combination of some small tree
 - Which conflicts get a code, and that a change on either side there changes it. The format of a code is pinned.
 - The ordinary actions come first, unchanged. The actions work in order, and the three trees then agree at each settled conflict.
 - A change is only deleted or overwritten if it was chosen against, with a code that's still right. Keeping both loses nothing.
-- Wherever a run stops, and whichever actions fail, even between a side and the record, the next sync leaves all that was chosen, with the choices or without, if it has the same patterns. It may ask again.
+- Wherever a run stops, and whichever actions fail, even between a side and the record, the next sync leaves all that was chosen, with the choices or without. Once a choice has changed either side, that holds for it whatever the next sync's patterns are. It may ask again.
 - Swapping the sides, and choosing the same items, gives the mirrored actions and conflicts.
 - Which choices are stale or refused, the new names, and that no side is given a new name beside another spelling.
 - Asking and choosing list no ignored folder. A choice copies or deletes no ignored item, and doesn't make one look deleted.
