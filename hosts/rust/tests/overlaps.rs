@@ -68,3 +68,55 @@ fn a_second_run_with_the_same_record_does_nothing_and_other_runs_go_ahead() {
         assert_eq!([scratch.read("left/thesis.txt"), scratch.read("right/thesis.txt")], ["new", "new"]);
     }
 }
+
+/// A first sync, or one that deletes, overwrites and copies.
+fn changed(test: &str, is_first: bool) -> Scratch {
+    let scratch = Scratch::synced(test, if is_first { &[] } else { &["k", "edited", "gone/x"] });
+    if !is_first {
+        fs::remove_dir_all(scratch.0.join("right/gone")).unwrap();
+    }
+    for path in ["left/edited", "right/new/x", "choices"] {
+        scratch.write(path, "\n");
+    }
+    scratch
+}
+
+#[test]
+fn from_a_runs_first_listing_to_its_last_write_no_other_changes_its_record() {
+    for is_first in [false, true] {
+        let (expected, scratch) = (changed("alone", is_first), changed("overlapped", is_first));
+        assert_eq!(expected.sync().0, 0);
+        let before = scratch.snapshot("");
+
+        // A run's first call only checks that its third folder is a record.
+        for call in 2.. {
+            scratch.restore("", &before);
+            let Some(first) = Paused::start(&scratch, &call.to_string(), &["--apply"]) else {
+                assert!(call > 20);
+                break;
+            };
+            expect_refused(&scratch, &["left", "right", "record", "--apply"]);
+            expect_refused(&scratch, &["right", "left", "left/../record/", "--choices", "choices", "--apply"]);
+            for options in [&[][..], &["--ask"], &["--choices", "choices"]] {
+                assert_ne!(scratch.run_with(options).0, 2, "{call}: {options:?}");
+            }
+            assert_eq!(first.finish(), Some(0), "{call}");
+            assert_eq!(scratch.snapshot(""), expected.snapshot(""), "{call}");
+        }
+    }
+}
+
+#[test]
+fn a_run_that_only_looks_holds_up_no_other_and_isnt_refused_for_one() {
+    for (is_first, options) in [false, true].into_iter().flat_map(|it| [(it, &[][..]), (it, &["--ask"])]) {
+        for call in 1.. {
+            let scratch = changed("looking", is_first);
+            let Some(looking) = Paused::start(&scratch, &call.to_string(), options) else {
+                assert!(call > 3);
+                break;
+            };
+            assert_eq!(scratch.sync().0, 0, "{call}: {options:?}");
+            assert!(matches!(looking.finish(), Some(0 | 1)), "{call}: {options:?}");
+        }
+    }
+}
