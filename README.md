@@ -22,6 +22,8 @@ conflict: "readme" is new on the right, but some disks can't tell its name from 
 
 Without `--apply` it only prints the plan. It exits with 1 if there are conflicts, and with 2 on an error. If an action fails, it reports that and goes on. It prints each action that has to wait after `waiting: `, and then the conflicts, and exits with 2. Output that can't be written ends the run.
 
+While one `--apply` is going, another with the same record does nothing, says that a sync is `already running`, and exits with 2. The lock ends with the run, even if that's killed. Runs without `--apply`, and runs with other records, are neither refused nor hold anything up.
+
 **After a stop or a failure,** whatever you put back or save is safe from the next sync. An error that begins `couldn't` means that the side is as it was. One that begins `did` means that the side changed but the record didn't, and `tried to` that the tool can't tell. While the record can't be changed, nothing that's in it is deleted or overwritten. The limits are:
 
 - **Where the tool can't tell how far an action got, it keeps the file.** So that path can be a conflict, even if you've changed nothing since, and so can a deleted folder that it's in. Settle it like any other. If both sides are the same there, it clears up by itself.
@@ -64,7 +66,8 @@ It's a demo for Unix, with these limits:
 
 - It reads each file whole on every run, even an ignored one, though none in an ignored folder. It's slow on trees that are hundreds of folders deep.
 - The sides' disks need hard links, which FAT and exFAT lack. The record's disk has to hold every name that the sides do.
-- It checks a file just before replacing or deleting it, but takes no lock, so a write in that instant can be lost. A choice's code is checked when the plan is made, and not again for each action.
+- It checks a file just before replacing or deleting it, but doesn't lock the file, so a write in that instant can be lost. A choice's code is checked when the plan is made, and not again for each action.
+- It locks the record's folder with `flock`, and `--apply` is an error on a disk that can't do that. On a network disk the lock may only hold among one machine's runs.
 - The record's folder has to start empty. The tool puts `.dirsync-record` in it, and refuses any other folder in that place. If a record of yours lacks that file, make an empty one. Keep a record for each pair of folders, since with another pair it would cause deletions.
 - A side that's empty, when the record isn't, is taken for a disk that isn't mounted, and nothing is done, whatever `--allow-deletes` says. If you did empty it, put any file in it. An unmounted disk inside a side isn't noticed, so its files count as deleted.
 - If a file is replacing a folder, or the reverse, and the old item is deleted but the record can't then be changed, the next run reports a conflict there. Take that name out of the record.
@@ -180,7 +183,7 @@ The claims are on `plan` and `plan_ignoring` in foldersync.stet, those on patter
 
 **Where the proofs stop**
 - They believe fingerprints. A wrong one on a file can cost that file, and a stale one on a folder can hide a change, which a later plan may then undo.
-- They assume that all three trees hold still while they're listed. **So never let two syncs of the same folders overlap,** or one can take the other's new file for a deleted one, and delete it. The Rust tool doesn't prevent that.
+- They assume that all three trees hold still while they're listed. **So never let two syncs of the same folders overlap,** or one can take the other's new file for a deleted one, and delete it. Hold a lock from before you plan until the last action is recorded, as the Rust tool does for runs that share a record.
 - They assume that the tool does just what each `Step` says, either in full or not at all. A failure or a stop partway through an action, as between a side and the record, is only tested.
 - Which names are spellings of one another, and which names your patterns match, is only tested. That includes an empty list of patterns matching nothing.
 - They're about calls that return. It isn't proved that a call ends, or how much time or memory it takes. No index in the library's own code can be out of range, but asking and choosing have a few internal checks that would panic. That those always pass is only tested.
@@ -196,6 +199,7 @@ The tests run on generated histories and on every combination of some small tree
 - The wording, the fingerprints and the Rust tool. Its listings are made to fail in each tree, by a path that's too long and by a folder that vanishes. An error partway through a folder is faked.
 - The Rust tool's care for files: wrong folders, the limit on deletions, a side that's swapped for an empty one, links and saves during a run, a kill or a failed write partway through a copy, permissions, and the order of its flushes.
 - That the Rust tool loses no change that's made after a stop or a failure, and that its errors are true. For each step that changes a side, it's killed and failed at each call that writes, and other trees are then put on each side.
+- That two runs of the Rust tool never change a record at once. One is paused at each listing and each write while others start.
 - That the Rust tool goes on as its `Backlog` says. Each kind of step is made to fail, by errors put into its system calls, and most kinds also between the side and the record.
 
 **For plans with choices,** the rules under "What's proved" are only tested, but for the two things that are named there. These are tested against a plain model too:

@@ -6,7 +6,7 @@ mod doubt;
 
 use std::collections::BTreeSet;
 use std::fmt::Display;
-use std::fs::{self, DirBuilder, DirEntry, File, Metadata, Permissions};
+use std::fs::{self, DirBuilder, DirEntry, File, Metadata, Permissions, TryLockError};
 use std::io::{self, Write};
 use std::os::unix::fs::{DirBuilderExt, MetadataExt, OpenOptionsExt, PermissionsExt};
 use std::path::{Path, PathBuf};
@@ -119,7 +119,10 @@ impl Folders {
         if overlap(&left, &right) || overlap(&left, &record) || overlap(&right, &record) {
             return Err(io::Error::other("none of the three folders may be inside another"));
         }
-        if !record.join(MARKER).is_file() && fs::read_dir(&record)?.next().is_some() {
+
+        // Another run may be starting this record. It makes the marker first, so look for that last.
+        let is_empty = fs::read_dir(&record).map(|mut entries| entries.next().is_none());
+        if !record.join(MARKER).is_file() && !is_empty? {
             return Err(io::Error::other(format!(
                 "the third folder has to be empty or a record, and it has no {MARKER}"
             )));
@@ -128,6 +131,15 @@ impl Folders {
             return Err(io::Error::other("a record can only be the third folder"));
         }
         Ok(Folders { left: Root::open(left)?, right: Root::open(right)?, record: Root::open(record)? })
+    }
+
+    /// Keeps other runs from locking this record until `self` is dropped, or the process ends in any way.
+    /// Call it before planning what you'll perform, since another run's work would outdate the plan.
+    pub fn lock(&self) -> io::Result<()> {
+        self.record.opened.try_lock().map_err(|error| match error {
+            TryLockError::WouldBlock => about(&self.record.path, "a sync with this record is already running"),
+            TryLockError::Error(error) => about(&self.record.path, format!("it couldn't be locked: {error}")),
+        })
     }
 
     /// Changes a side, and then the record. An error names the action, and says how far it got.

@@ -39,6 +39,9 @@ fn run() -> Result<ExitCode, Box<dyn Error>> {
 
     let patterns = patterns(&words)?;
     let mut folders = Folders::open(left, right, record)?;
+    if should_apply {
+        folders.lock()?;
+    }
     let Settlement { plan, ignored } = match file {
         Some(file) => {
             stet_foldersync::plan_with_choices_ignoring(&choices::read(file.as_ref())?, &patterns, &mut folders)?
