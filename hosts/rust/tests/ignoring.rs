@@ -119,3 +119,31 @@ fn nothing_is_done_for_a_bad_pattern_or_a_misplaced_one() {
     }
     assert_eq!(scratch.snapshot(""), before);
 }
+
+const BARE: &str = "(it's empty but for anything that's ignored, so its disk may not be mounted; \
+                    if you emptied it, put in a file that isn't ignored)\n";
+
+#[test]
+fn a_mount_point_that_holds_just_an_ignored_file_doesnt_empty_the_other_side() {
+    let scratch = Scratch::synced("ignored_mount", &["a", "b"]);
+    scratch.restore("right", &[(".DS_Store".into(), Some(vec![]))].into());
+    let before = scratch.snapshot("");
+    for options in ["--ignore .DS_Store --apply", "--ignore .DS_Store --apply --allow-deletes 100"] {
+        assert_eq!(run(&scratch, options), (1, format!("conflict: the root couldn't be listed on the right {BARE}")));
+        assert_eq!(scratch.snapshot(""), before);
+    }
+
+    scratch.write("right/n", "new");
+    let report = "delete \"a\" on the left\ndelete \"b\" on the left\ncopy \"n\" to the left\n";
+    assert_eq!(run(&scratch, "--ignore .DS_Store --apply"), (0, report.into()));
+}
+
+#[test]
+fn such_a_side_is_filled_if_the_record_has_nothing_but_what_is_ignored() {
+    for agreed in [&[][..], &[".DS_Store"]] {
+        let scratch = Scratch::synced("ignored_first", agreed);
+        scratch.write("left/a", "new");
+        scratch.write("right/.DS_Store", "mine");
+        assert_eq!(run(&scratch, "--ignore .DS_Store --apply"), (0, "copy \"a\" to the right\n".into()));
+    }
+}
