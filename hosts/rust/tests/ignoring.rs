@@ -3,7 +3,8 @@
 mod scratch;
 
 use scratch::Scratch;
-use std::{fs, os::unix::fs::symlink};
+use std::os::unix::{ffi::OsStrExt, fs::symlink};
+use std::{ffi::OsStr, fs, io, path::Path};
 
 const QUIET: (i32, String) = (0, String::new());
 
@@ -146,4 +147,40 @@ fn such_a_side_is_filled_if_the_record_has_nothing_but_what_is_ignored() {
         scratch.write("right/.DS_Store", "mine");
         assert_eq!(run(&scratch, "--ignore .DS_Store --apply"), (0, "copy \"a\" to the right\n".into()));
     }
+}
+
+#[test]
+fn whatever_ignored_items_an_empty_side_gains_every_kind_of_run_still_waits() {
+    let litter: [fn(&Path) -> io::Result<()>; 4] = [
+        |side| fs::write(side.join(".DS_Store"), "litter"),
+        |side| fs::create_dir(side.join("lost+found")).and_then(|_| fs::write(side.join("lost+found/a"), "")),
+        |side| symlink("nowhere", side.join("link.tmp")),
+        |side| fs::write(side.join(OsStr::from_bytes(b"\xff.tmp")), ""),
+    ];
+    for agreed in [&["a"][..], &["d/x"], &[".DS_Store", "a"]] {
+        for (side, mix) in ["left", "right"].into_iter().flat_map(|side| (0..16).map(move |mix| (side, mix))) {
+            let scratch = Scratch::synced("littered", agreed);
+            scratch.write("choices", "");
+            scratch.restore(side, &[].into());
+            (0..4).filter(|at| mix >> at & 1 == 1).for_each(|at| litter[at](&scratch.0.join(side)).unwrap());
+
+            let (before, report) =
+                (scratch.snapshot(""), format!("conflict: the root couldn't be listed on the {side} {BARE}"));
+            for options in ["", " --ask", " --apply", " --choices choices --apply --allow-deletes 9"] {
+                let printed = if options == " --ask" { "" } else { &report };
+                let found = run(&scratch, &format!("--ignore .DS_Store --ignore lost* --ignore *.tmp{options}"));
+                assert_eq!(found, (1, printed.into()), "{agreed:?} {side} {mix}{options}");
+                assert_eq!(scratch.snapshot(""), before);
+            }
+        }
+    }
+}
+
+#[test]
+fn a_wholly_empty_side_waits_even_if_all_in_the_record_is_ignored() {
+    let scratch = Scratch::synced("all_ignored", &[".DS_Store"]);
+    scratch.write("left/a", "new");
+    scratch.restore("right", &[].into());
+    assert_eq!(run(&scratch, "--ignore .DS_Store --apply").0, 1);
+    assert!(scratch.snapshot("right").is_empty());
 }
