@@ -57,4 +57,5 @@
 - A code leaves out what's ignored. So it outlasts any change to an ignored item, but goes stale if other patterns ignore more or less of what the sides have there.
 - A folder that a choice renames takes its ignored items with it. Keeping both is refused if the first free name would be ignored.
 - A listing with a bad or repeated name fails even if that name is ignored.
-- To the Rust tool, a side that holds only ignored items isn't empty. The word after `--ignore` is always the pattern, even `--apply`, and it's a bad one if it isn't UTF-8.
+- A side with nothing at all in it waits even if all that the record has is ignored.
+- The word after `--ignore` is always the pattern, even `--apply`, and it's a bad one if it isn't UTF-8.

@@ -69,7 +69,7 @@ It's a demo for Unix, with these limits:
 - It checks a file just before replacing or deleting it, but doesn't lock the file, so a write in that instant can be lost. A choice's code is checked when the plan is made, and not again for each action.
 - It locks the record's folder with `flock`, and `--apply` is an error on a disk that can't do that. On a network disk the lock may only hold among one machine's runs.
 - The record's folder has to start empty. The tool puts `.dirsync-record` in it, and refuses any other folder in that place. If a record of yours lacks that file, make an empty one. Keep a record for each pair of folders, since with another pair it would cause deletions.
-- A side that's empty, when the record isn't, is taken for a disk that isn't mounted, and nothing is done, whatever `--allow-deletes` says. If you did empty it, put any file in it. An unmounted disk inside a side isn't noticed, so its files count as deleted.
+- A side that's empty, when the record isn't, is taken for a disk that isn't mounted, and nothing is done, whatever `--allow-deletes` says. So is a side whose top folder holds only ignored items, if the record's has anything that isn't ignored. If you did empty it, put in a file that isn't ignored. An unmounted disk inside a side isn't noticed, so its files count as deleted.
 - If a file is replacing a folder, or the reverse, and the old item is deleted but the record can't then be changed, the next run reports a conflict there. Take that name out of the record.
 - Names that begin with `.dirsync-` are reported, and never synced. A run that's killed can leave half a copy under such a name, which you can delete.
 - It renames a file by making a hard link and removing the old name, and a folder by first making an empty one. A run that's killed in between leaves that extra item, which is then synced. The rename fails if the system won't let you link the file, as with another user's, or if the new name is too long.
@@ -157,7 +157,7 @@ let questions = stet_foldersync::ask_ignoring(&patterns, &mut trees)?;
 let settlement = stet_foldersync::plan_with_choices_ignoring(&choices, &patterns, &mut trees)?;
 ```
 
-Keep the ignored names in your listings, since the library has to know what's in the way. Only patterns give `Obstacle::Ignored`, for an item that keeps its folder, and `Ignored::Blocked`, for a choice that would delete an ignored item or rename something to an ignored name.
+Keep the ignored names in your listings, since the library has to know what's in the way. If you take an empty side for an unmounted disk, don't count the names for which `patterns.matches(name)` is true. Only patterns give `Obstacle::Ignored`, for an item that keeps its folder, and `Ignored::Blocked`, for a choice that would delete an ignored item or rename something to an ignored name.
 
 ## What's proved
 These are proved of `plan` and `plan_ignoring`, which take no choices, provided that each listing which succeeds is true. They hold whatever is in a folder that was skipped or couldn't be listed.
@@ -197,7 +197,7 @@ The tests run on generated histories and on every combination of some small tree
 - Unchanged branches are skipped without changing the plan, and no folder is listed twice.
 - The proofs' conditions are met by the generated trees, so the proofs aren't about nothing.
 - The wording, the fingerprints and the Rust tool. Its listings are made to fail in each tree, by a path that's too long and by a folder that vanishes. An error partway through a folder is faked.
-- The Rust tool's care for files: wrong folders, the limit on deletions, a side that's swapped for an empty one, links and saves during a run, a kill or a failed write partway through a copy, permissions, and the order of its flushes.
+- The Rust tool's care for files: wrong folders, the limit on deletions, a side that's swapped for an empty one or one with only ignored items, links and saves during a run, a kill or a failed write partway through a copy, permissions, and the order of its flushes.
 - That the Rust tool loses no change that's made after a stop or a failure, and that its errors are true. For each step that changes a side, it's killed and failed at each call that writes, and other trees are then put on each side.
 - That two runs of the Rust tool never change a record at once. One is paused at each listing and each write while others start.
 - That the Rust tool goes on as its `Backlog` says. Each kind of step is made to fail, by errors put into its system calls, and most kinds also between the side and the record.

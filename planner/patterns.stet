@@ -29,7 +29,7 @@ export fn Patterns.new(patterns: [Text]) -> Patterns fails BadPattern {
 }
 
 // Whether any of the patterns matches the whole name.
-pub fn Patterns.matches(self, name: Str) -> Bool {
+export fn Patterns.matches(self, name: Str) -> Bool {
   claim never panics
   claim terminates
 

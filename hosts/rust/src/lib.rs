@@ -10,7 +10,9 @@ use std::fs::{self, DirBuilder, DirEntry, File, Metadata, Permissions, TryLockEr
 use std::io::{self, Write};
 use std::os::unix::fs::{DirBuilderExt, MetadataExt, OpenOptionsExt, PermissionsExt};
 use std::path::{Path, PathBuf};
-use stet_foldersync::{file_fingerprint, stet::BoxError, Action, Entry, Item, Listing, Side, Step, Tree, Trees};
+use stet_foldersync::{
+    file_fingerprint, stet::BoxError, Action, Entry, Item, Listing, Patterns, Side, Step, Tree, Trees,
+};
 
 /// Names that begin with this are the tool's own, and are never synced.
 const RESERVED: &str = ".dirsync-";
@@ -25,6 +27,7 @@ pub struct Folders {
     left: Root,
     right: Root,
     record: Root,
+    patterns: Option<Patterns>,
 }
 
 /// The top of a tree. It's held open, to tell whether its path still leads to the same folder.
@@ -59,12 +62,14 @@ impl Root {
 impl Trees for Folders {
     fn list(&mut self, tree: Tree, folder: Vec<String>) -> Result<Listing, BoxError> {
         let found = listing(tree, self.locate(tree, &folder).and_then(fs::read_dir));
-
-        // A disk that isn't mounted leaves an empty folder, which would look like a deletion of everything.
-        let nothing = Listing::Entries(vec![]);
-        let is_bare_side = tree != Tree::Agreed && folder.is_empty() && found == nothing;
-        if is_bare_side && self.list(Tree::Agreed, folder)? != nothing {
-            let why = "it's empty, so its disk may not be mounted; if you emptied it, put any file in it";
+        if tree != Tree::Agreed && folder.is_empty() && self.looks_unmounted(&found)? {
+            let why = match self.patterns {
+                None => "it's empty, so its disk may not be mounted; if you emptied it, put any file in it",
+                Some(_) => {
+                    "it's empty but for anything that's ignored, so its disk may not be mounted; \
+                            if you emptied it, put in a file that isn't ignored"
+                }
+            };
             return Ok(Listing::Failed(why.into()));
         }
         Ok(found)
@@ -130,7 +135,12 @@ impl Folders {
         if left.join(MARKER).is_file() || right.join(MARKER).is_file() {
             return Err(io::Error::other("a record can only be the third folder"));
         }
-        Ok(Folders { left: Root::open(left)?, right: Root::open(right)?, record: Root::open(record)? })
+        Ok(Folders { left: Root::open(left)?, right: Root::open(right)?, record: Root::open(record)?, patterns: None })
+    }
+
+    /// Give it the patterns that you plan with, so that what's ignored can't make a side look mounted.
+    pub fn ignore(&mut self, patterns: Patterns) {
+        self.patterns = Some(patterns);
     }
 
     /// Keeps other runs from locking this record until `self` is dropped, or the process ends in any way.
@@ -169,6 +179,26 @@ impl Folders {
         make_durable(&left)?;
         make_durable(&right)?;
         change_record(&action.step, &record)
+    }
+
+    /// A disk that isn't mounted leaves a folder with nothing to sync, which would look like a deletion of everything.
+    fn looks_unmounted(&mut self, top: &Listing) -> Result<bool, BoxError> {
+        if !self.is_all_ignored(top)? {
+            return Ok(false);
+        }
+        let (recorded, nothing) = (self.list(Tree::Agreed, vec![])?, Listing::Entries(vec![]));
+        Ok(if *top == nothing { recorded != nothing } else { !self.is_all_ignored(&recorded)? })
+    }
+
+    fn is_all_ignored(&self, listing: &Listing) -> Result<bool, BoxError> {
+        let Listing::Entries(entries) = listing else { return Ok(false) };
+        let Some(patterns) = &self.patterns else { return Ok(entries.is_empty()) };
+        for entry in entries {
+            if !patterns.matches(&entry.name)? {
+                return Ok(false);
+            }
+        }
+        Ok(true)
     }
 
     fn mark_record(&self) -> io::Result<()> {

@@ -25,8 +25,15 @@ fn run() -> Result<ExitCode, Box<dyn Error>> {
     let args: Vec<_> = env::args_os().skip(1).collect();
     let [left, right, record, options @ ..] = &args[..] else { return Err(USAGE.into()) };
     let (words, options) = split_patterns(options);
+    let open = || -> Result<Folders, Box<dyn Error>> {
+        let mut folders = Folders::open(left, right, record)?;
+        if !words.is_empty() {
+            folders.ignore(patterns(&words)?);
+        }
+        Ok(folders)
+    };
     let (file, options) = match options {
-        [option] if option == "--ask" => return ask(&patterns(&words)?, &mut Folders::open(left, right, record)?),
+        [option] if option == "--ask" => return ask(&patterns(&words)?, &mut open()?),
         [option, file, rest @ ..] if option == "--choices" => (Some(file), rest),
         _ => (None, options),
     };
@@ -38,7 +45,7 @@ fn run() -> Result<ExitCode, Box<dyn Error>> {
     };
 
     let patterns = patterns(&words)?;
-    let mut folders = Folders::open(left, right, record)?;
+    let mut folders = open()?;
     if should_apply {
         folders.lock()?;
     }
