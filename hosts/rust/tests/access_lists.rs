@@ -24,6 +24,7 @@ type Entry = (u16, u16, u32);
 const OWNER: u16 = 1;
 const USER: u16 = 2;
 const OWN_GROUP: u16 = 4;
+const GROUP: u16 = 8;
 const MASK: u16 = 16;
 const OTHERS: u16 = 32;
 
@@ -123,4 +124,117 @@ fn an_overwritten_file_doesnt_take_its_folders_list() {
     set_list(&scratch.0.join("right"), DEFAULT, &list(0o755, &[(USER, 7, 1234)]));
     let (_, after) = overwrite(&scratch, ":");
     assert_eq!((after.mode, after.list), (0o640, vec![]));
+}
+
+/// Whether Linux gives this person all of these permissions at once.
+fn allows(file: &Access, user: u32, groups: &[u32], wanted: u32) -> bool {
+    let has = |bits: u32| bits & wanted == wanted;
+    if user == file.owner {
+        return has(file.mode >> 6);
+    }
+    // The mode's middle bits are the mask, and Linux doesn't look at a list whose mask is empty.
+    let mask = file.mode >> 3 & 7;
+    if file.list.is_empty() || mask == 0 {
+        return has(if groups.contains(&file.group) { mask } else { file.mode });
+    }
+    if let Some(entry) = file.list.iter().find(|entry| (entry.0, entry.2) == (USER, user)) {
+        return has(u32::from(entry.1) & mask);
+    }
+    let is_mine =
+        |it: &&Entry| it.0 == GROUP && groups.contains(&it.2) || it.0 == OWN_GROUP && groups.contains(&file.group);
+    match Vec::from_iter(file.list.iter().filter(is_mine)) {
+        mine if mine.is_empty() => has(file.mode),
+        mine => mine.iter().any(|entry| has(u32::from(entry.1) & mask)),
+    }
+}
+
+/// Tries the old owner, a user who's named and one who isn't, each in every mix of the groups.
+fn expect_nobody_let_in(old: &Access, new: &Access, my_group: u32) {
+    for (user, mix) in [1111, 1234, 9999].into_iter().flat_map(|user| (0..8).map(move |mix| (user, mix))) {
+        let groups = Vec::from_iter((0..3).filter(|at| mix >> at & 1 == 1).map(|at| [my_group, 4242, 5678][at]));
+        for wanted in 1..8 {
+            let is_new = allows(new, user, &groups, wanted) && !allows(old, user, &groups, wanted);
+            assert!(!is_new, "user {user} in {groups:?} gains {wanted}: {old:?} became {new:?}");
+        }
+    }
+}
+
+/// Edits files on the left, whose copies have every mix of some owners, groups, modes and lists.
+/// It returns each one's name and its source's mode.
+fn with_every_access(test: &str, has_default: bool) -> (Scratch, Vec<(String, u32)>) {
+    let lists: [&[Entry]; 5] =
+        [&[], &[(USER, 6, 1234)], &[(USER, 0, 1234)], &[(GROUP, 0, 5678)], &[(USER, 4, 1111), (GROUP, 7, 5678)]];
+    let mut mixes = vec![];
+    for ids in [(None, None), (None, Some(4242)), (Some(1111), Some(4242))] {
+        for mode in [0o600, 0o640, 0o604, 0o666, 0o466, 0o775] {
+            mixes.extend(lists.iter().flat_map(|named| [0o777, 0o640, 0o606].map(|source| (ids, mode, named, source))));
+        }
+    }
+
+    let (scratch, mut files) = (Scratch::synced(test, &[]), vec![]);
+    (0..mixes.len()).for_each(|at| scratch.write(&format!("left/{at}"), "agreed"));
+    assert_eq!(scratch.sync().0, 0);
+    for (at, ((owner, group), mode, named, source)) in mixes.into_iter().enumerate() {
+        let target = scratch.0.join(format!("right/{at}"));
+        scratch.write(&format!("left/{at}"), "new");
+        set_mode(&scratch.0.join(format!("left/{at}")), source);
+        set_mode(&target, mode);
+        if !named.is_empty() {
+            set_list(&target, ACCESS, &list(mode, named));
+        }
+        let _ = chown(&target, owner, group); // Only root can, and the rest is worth trying without it.
+        files.push((format!("right/{at}"), source.into()));
+    }
+    if has_default {
+        set_list(&scratch.0.join("right"), DEFAULT, &list(0o777, &[(USER, 7, 9999)]));
+    }
+    (scratch, files)
+}
+
+#[test]
+fn whatever_a_files_access_and_whatever_is_refused_an_overwrite_lets_nobody_in() {
+    for refused in ["nothing", "fchown", "getxattr", "fsetxattr", "fremovexattr"] {
+        for has_default in [false, true] {
+            let (scratch, files) = with_every_access("any_access", has_default);
+            let me = access(&scratch.0);
+            let before = Vec::from_iter(files.iter().map(|(path, _)| access(&scratch.0.join(path))));
+            assert_eq!(scratch.sync_after(&fault(&format!("break 1 {refused}"))).0, Some(0));
+
+            for ((path, source), old) in files.iter().zip(before) {
+                let new = access(&scratch.0.join(path));
+                expect_nobody_let_in(&old, &new, me.group);
+                assert_eq!((scratch.read(path), new.mode & (0o700 | !source)), ("new".into(), source & 0o700));
+
+                // Shutting everyone out would pass so far, so what's kept is checked too.
+                let unmasked = |it: &Access| {
+                    Vec::from_iter(it.list.clone().into_iter().filter(|it| [USER, OWN_GROUP, GROUP].contains(&it.0)))
+                };
+                let is_kept = (new.group, unmasked(&new)) == (old.group, unmasked(&old));
+                assert!(is_kept || refused != "nothing" && new.mode & 0o077 == 0, "{old:?} became {new:?}");
+                if refused == "nothing" && old.owner == me.owner && source & 0o040 != 0 {
+                    assert_eq!(new.mode & 0o077, old.mode & source & 0o077, "{old:?} became {new:?}");
+                }
+            }
+        }
+    }
+}
+
+#[test]
+fn a_draft_is_never_open_to_more_people_than_the_finished_file() {
+    for call in 1.. {
+        let scratch = with_edited_pay("draft", 0o664, &[(USER, 6, 1234)]);
+        set_mode(&scratch.0.join("left/pay"), 0o640);
+        set_list(&scratch.0.join("right"), DEFAULT, &list(0o777, &[(USER, 7, 9999)]));
+        let _ = chown(scratch.0.join("right/pay"), None, Some(4242));
+        let old = access(&scratch.0.join("right/pay"));
+        let (code, _, _) = scratch.sync_after(&fault(&format!("kill {call}")));
+
+        for name in scratch.snapshot("right").keys().filter(|name| name.to_str().unwrap().starts_with(".dirsync-")) {
+            let finished = Access { mode: 0o640, ..old.clone() };
+            expect_nobody_let_in(&finished, &access(&scratch.0.join("right").join(name)), access(&scratch.0).group);
+        }
+        if code.is_some() {
+            break;
+        }
+    }
 }
