@@ -19,6 +19,7 @@
 13. Wherever a run stops, and whatever fails, the next sync never deletes or overwrites a change that I made afterwards, unless I choose against it. Putting back what was agreed counts as a change wherever the run has changed a side.
 14. The Rust tool never says that it couldn't do what it did to a side.
 15. Two runs of the Rust tool never change the same record at once.
+16. An overwrite gives nobody but the person running the tool any access that they lacked.
 
 ## Other rules
 - In each folder the deletions come first, then the other files, and then each subfolder, all in byte order of name. A folder is emptied before it's deleted, and made before it's filled.
@@ -42,6 +43,8 @@
 - Explanations write a control character in a name as `\u{a}`.
 - The Rust tool's limit counts every file that the plan deletes, even one that was renamed, or replaced by a folder. A refused run prints no conflicts either.
 - A run without `--apply` may print a plan that's out of date, if another run is changing the folders.
+- If someone else owned an overwritten file, its group and the others get no more than that owner had. If the source leaves a file with a list no group permissions, the others get no more than everyone that the list names had.
+- An overwrite fails if the file's permissions change while it's being copied.
 - `--allow-deletes` comes after `--apply`, and its number is digits alone, of any size.
 - An action waits whichever side the one that holds it up was on, even if that one only updates the record.
 - A kept folder's explanation gives its first five obstacles, and then `; and N more`. The library returns them all.

@@ -73,7 +73,9 @@ It's a demo for Unix, with these limits:
 - If a file is replacing a folder, or the reverse, and the old item is deleted but the record can't then be changed, the next run reports a conflict there. Take that name out of the record.
 - Names that begin with `.dirsync-` are reported, and never synced. A run that's killed can leave half a copy under such a name, which you can delete.
 - It renames a file by making a hard link and removing the old name, and a folder by first making an empty one. A run that's killed in between leaves that extra item, which is then synced. The rename fails if the system won't let you link the file, as with another user's, or if the new name is too long.
-- A copy belongs to whoever runs the tool. It has its source's permissions, without setuid or setgid, and gives others no more than the file that it replaces did. A change of permissions alone isn't synced.
+- A copy belongs to whoever runs the tool. It has its source's permissions, without setuid or setgid. A change of permissions alone isn't synced.
+- **An overwrite gives nobody else any new access.** The file keeps its group, and its access list or its lack of one, and its permissions are narrowed to the source's. If the system won't allow that, only its owner gets access, and nothing is reported. Only Linux's POSIX lists are kept, so on other systems a list can be lost.
+- **A new copy gets neither its source's group nor its list.** Like any new file, it gets your own group, or its folder's if that's setgid, and its folder's default list, if there is one. Its source's group permissions then apply to those, and for a source with a list that means the list's mask. So it can be open to people whom the source keeps out.
 
 ## Call it
 Add `stet_foldersync = { path = "dist/rust" }` to your dependencies, and implement `Trees`:
@@ -200,6 +202,7 @@ The tests run on generated histories and on every combination of some small tree
 - The Rust tool's care for files: wrong folders, the limit on deletions, a side that's swapped for an empty one or one with only ignored items, links and saves during a run, a kill or a failed write partway through a copy, permissions, and the order of its flushes.
 - That the Rust tool loses no change that's made after a stop or a failure, and that its errors are true. For each step that changes a side, it's killed and failed at each call that writes, and other trees are then put on each side.
 - That two runs of the Rust tool never change a record at once. One is paused at each listing and each write while others start.
+- That an overwrite lets nobody in, for mixes of owners, groups, modes and lists, and with each call that sets them refused. The tests work out each person's access from what's on the disk, and never act as another user. Other owners and groups are only tried if they run as root.
 - That the Rust tool goes on as its `Backlog` says. Each kind of step is made to fail, by errors put into its system calls, and most kinds also between the side and the record.
 
 **For plans with choices,** the rules under "What's proved" are only tested, but for the two things that are named there. These are tested against a plain model too:
@@ -213,6 +216,6 @@ The tests run on generated histories and on every combination of some small tree
 - Asking and choosing list no ignored folder. A choice copies or deletes no ignored item, and doesn't make one look deleted.
 - The Rust tool's file of choices, that its renames overwrite nothing, and the order of its flushes for a restored folder and a renamed file.
 
-Nothing tests the Rust tool under a real power cut or unmount, a refused permission or a disk that ignores letter case.
+Nothing tests the Rust tool under a real power cut or unmount, a really refused permission or a disk that ignores letter case.
 
 The Rust tests also plan a million files, which takes about 3 seconds and 1 GB if all are new and in one folder, and a tree 2,048 folders deep. Twenty patterns add about 3 seconds to the million. They put 100,000 failing actions through a `Backlog`, in about a second. Asking about 100,000 conflicts and planning their choices takes about 2 seconds. There's no limit on depth, so don't follow links that could loop.

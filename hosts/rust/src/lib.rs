@@ -2,6 +2,7 @@
 //!
 //! The record is a third folder with the same names, where each file holds just its fingerprint.
 
+mod access;
 mod doubt;
 
 use std::collections::BTreeSet;
@@ -341,11 +342,11 @@ fn copy(source: &Path, version: &[u8], target: &Path, replacing: Option<&[u8]>, 
     let seen = Seen::at(target)?;
     let mut drafts = (0..).map(|n| target.with_file_name(format!("{RESERVED}{}-{n}", std::process::id())));
     let draft = drafts.find(|draft| draft.symlink_metadata().is_err()).expect("the names don't run out");
-    let allowed = if replacing.is_some() { OWNER | access_to(target)? } else { !0 };
-    let permissions = Permissions::from_mode(access_to(source)? & allowed);
+    let mode = access_to(source)?;
     let mut file = File::options().write(true).create_new(true).mode(OWNER).open(&draft)?;
     let finish = || {
-        file.set_permissions(permissions)?;
+        let mode = if replacing.is_some() { access::pass_on(target, &file, mode)? } else { mode };
+        file.set_permissions(Permissions::from_mode(mode))?;
         file.write_all(&contents)?;
         file.sync_all()?;
         match replacing {

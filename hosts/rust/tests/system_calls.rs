@@ -6,6 +6,7 @@ mod scratch;
 
 use scratch::Scratch;
 use std::ffi::{c_char, c_int, c_void, CStr};
+use std::os::unix::fs::PermissionsExt;
 use std::{cell::RefCell, fs, mem, path::Path, path::PathBuf, rc::Rc, sync::mpsc, time::SystemTime};
 use stet_foldersync::{plan, plan_with_choices, Choice, Keep};
 
@@ -99,6 +100,23 @@ fn no_way_of_saving_during_the_check_is_lost_to_a_deletion_or_an_overwrite() {
             }
         }
     }
+}
+
+#[test]
+fn a_file_that_is_made_private_during_its_overwrite_stays_private() {
+    let scratch = Scratch::synced("made_private", &["a"]);
+    scratch.write("left/a", "new");
+    let mut folders = scratch.folders();
+    let planned = plan(&mut folders).unwrap();
+
+    let target = scratch.0.join("right/a");
+    let watcher = move |name: &CStr, _| {
+        if name == c"fsync" {
+            fs::set_permissions(&target, fs::Permissions::from_mode(0o600)).unwrap();
+        }
+    };
+    assert!(watching(watcher, || folders.perform(&planned.actions[0])).is_err());
+    assert_eq!(fs::metadata(scratch.0.join("right/a")).unwrap().permissions().mode() & 0o777, 0o600);
 }
 
 #[test]
