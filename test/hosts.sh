@@ -3,4 +3,15 @@
 set -eu
 
 stet build --lib rust foldersync.stet -o dist/rust
-cargo test --offline --quiet --manifest-path hosts/rust/Cargo.toml
+cargo_test() { cargo test --offline --quiet --manifest-path hosts/rust/Cargo.toml "$@"; }
+cargo_test --no-run
+cargo_test --lib --bins
+
+# Cargo would run one file of tests at a time.
+runs= status=0
+for file in hosts/rust/tests/*.rs; do
+  cargo_test --test "$(basename "$file" .rs)" &
+  runs="$runs $!"
+done
+for run in $runs; do wait "$run" || status=1; done
+exit $status
