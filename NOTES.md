@@ -1,7 +1,7 @@
 # Notes
 
 ## Open questions
-- **May an ignored item be deleted along with its folder?** Here it never is, since no action may have its path. So if the left deletes `p`, and the right's `p` holds an ignored `.DS_Store`, all of `p` is kept as a conflict, and the choice `left` is refused. I have to delete the item or the folder myself, or settle it in a run without the pattern.
+- **Should one choice's first change protect the run's other choices too?** I read "once a choice has changed either side" as being about that choice. So if a run with two choices is killed before it reaches the second, a sync without the patterns treats that folder as if I hadn't chosen, and deletes it if only an ignored item kept it.
 
 ## What must always hold
 1. A folder that couldn't be listed is never treated as empty.
@@ -20,6 +20,7 @@
 14. The Rust tool never says that it couldn't do what it did to a side.
 15. Two runs of the Rust tool never change the same record at once.
 16. An overwrite gives nobody but the person running the tool any access that they lacked.
+17. An ignored item is never deleted with its folder, since it may be the only copy. The whole folder is kept as a conflict, and a choice that would delete it is refused.
 
 ## Other rules
 - In each folder the deletions come first, then the other files, and then each subfolder, all in byte order of name. A folder is emptied before it's deleted, and made before it's filled.

@@ -58,7 +58,7 @@ A pattern is matched against an item's whole name, at any depth. `*` stands for 
 
 An ignored item can still hold up another:
 
-- **It's never deleted, so it keeps its folder.** If the other side deleted or replaced that folder, it's a conflict, and a choice that would delete it is refused. Delete the item yourself, or settle the folder in a run without the pattern.
+- **It's never deleted, since it may be the only copy, so it keeps its folder.** If the other side deleted or replaced that folder, it's a conflict, and a choice that would delete it is refused. Delete the item yourself, or settle the folder in a run without the pattern.
 - It counts as a spelling, so a new `a.TMP` isn't copied while a side has an ignored `a.tmp`.
 - Keeping both is refused if the ` (conflict)` name would be ignored.
 
@@ -69,6 +69,7 @@ It's a demo for Unix, with these limits:
 - It checks a file just before replacing or deleting it, but doesn't lock the file, so a write in that instant can be lost. A choice's code is checked when the plan is made, and not again for each action.
 - It locks the record's folder with `flock`, and `--apply` is an error on a disk that can't do that. On a network disk the lock may only hold among one machine's runs.
 - The record's folder has to start empty. The tool puts `.dirsync-record` in it, and refuses any other folder in that place. If a record of yours lacks that file, make an empty one. Keep a record for each pair of folders, since with another pair it would cause deletions.
+- **Keep the record's folder private,** as with `mkdir -m 700`. It shows the name of all that's synced, and each file's fingerprint, with which someone can test guesses at its contents.
 - A side that's empty, when the record isn't, is taken for a disk that isn't mounted, and nothing is done, whatever `--allow-deletes` says. So is a side whose top folder holds only ignored items, if the record's has anything that isn't ignored. If you did empty it, put in a file that isn't ignored. An unmounted disk inside a side isn't noticed, so its files count as deleted.
 - If a file is replacing a folder, or the reverse, and the old item is deleted but the record can't then be changed, the next run reports a conflict there. Take that name out of the record.
 - Names that begin with `.dirsync-` are reported, and never synced. A run that's killed can leave half a copy under such a name, which you can delete.
