@@ -272,3 +272,33 @@ fn once_a_choice_has_changed_a_side_no_sync_with_any_patterns_takes_what_was_cho
         }
     }
 }
+
+#[test]
+fn a_second_run_that_goes_wrong_doesnt_end_the_doubt_that_the_first_left() {
+    let scratch = situation("doubted_twice", ["a=bad", "a=good", "a=good"]);
+    assert_eq!(scratch.sync_after(&fault("fail 1 /record/a")).0, Some(2));
+    assert_eq!(scratch.read("right/a"), "bad");
+    scratch.write("left/a", "good");
+    scratch.choose("left");
+    for (end, _) in outcomes(&scratch, "--choices choices --apply") {
+        scratch.restore("", &end);
+        expect_kept(&scratch, "left", "a");
+    }
+}
+
+#[test]
+fn what_is_in_doubt_stays_so_while_its_folder_is_being_forgotten() {
+    // There are several, since a folder's items and their marks are deleted in whatever order the disk lists them.
+    let folder = "a/ a/x0=1 a/x1=1 a/x2=1 a/x3=1 a/x4=1 a/x5=1";
+    let scratch = situation("doubted_inside", ["", folder, folder]);
+    assert_eq!(scratch.sync_after(&fault("break 1 /record/a/x")).0, Some(2));
+    fs::remove_dir(scratch.0.join("right/a")).unwrap();
+    for (end, _) in outcomes(&scratch, "--apply") {
+        for mine in (0..6).map(|n| tree(&format!("a/ a/x{n}=1"))) {
+            scratch.restore("", &end);
+            scratch.restore("left", &mine);
+            let (_, report) = scratch.sync();
+            assert_eq!(scratch.snapshot("left"), mine, "{report}");
+        }
+    }
+}
