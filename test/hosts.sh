@@ -5,12 +5,14 @@ set -eu
 stet build --lib rust foldersync.stet -o dist/rust
 cargo_test() { cargo test --offline --quiet --manifest-path hosts/rust/Cargo.toml "$@"; }
 cargo_test --no-run
-cargo_test --lib --bins
+cargo_test --lib --bins --test library # Some of these are timed, so nothing runs beside them.
 
 # Cargo would run one file of tests at a time.
 runs= status=0
 for file in hosts/rust/tests/*.rs; do
-  cargo_test --test "$(basename "$file" .rs)" &
+  name=$(basename "$file" .rs)
+  [ "$name" != library ] || continue
+  cargo_test --test "$name" &
   runs="$runs $!"
 done
 for run in $runs; do wait "$run" || status=1; done
