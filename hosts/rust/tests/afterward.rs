@@ -77,7 +77,7 @@ fn nothing_is_deleted_while_the_record_cant_be_changed() {
 
 /// The left, what was agreed and the right, and a choice if they conflict. Between them they take every step that
 /// changes a side, with a file, a folder and nothing in the record.
-const SITUATIONS: [([&str; 3], Option<&str>); 16] = [
+const SITUATIONS: [([&str; 3], Option<&str>); 17] = [
     (["a=1", "", ""], None),
     (["a=2", "a=1", "a=1"], None),
     (["a=1", "a=1", ""], None),
@@ -90,6 +90,7 @@ const SITUATIONS: [([&str; 3], Option<&str>); 16] = [
     (["a=2", "a=1", ""], Some("right")),
     (["a=2", "a/ a/x=1", ""], Some("left")),
     (["a/", "a=1", "a=2"], Some("both-right")),
+    (["a=2", "a=1", "a/ a/x=1"], Some("left")),
     (["", "a/ a/x=1 a/y=1", "a/ a/x=2"], Some("left")),
     (["", "a/ a/x=1", "a/ a/x=2"], Some("right")),
     (["", "a/ a/x=1", "a/ a/x=2"], Some("both-left")),
@@ -149,7 +150,8 @@ fn however_a_run_ends_the_next_keeps_whatever_is_then_put_on_either_side() {
                 for (path, item) in mine.iter().filter(|(path, item)| found.get(*path) != Some(item)) {
                     // Where the run hadn't got to, going back to what was agreed gives way to the other side's own
                     // change, as it would with no run. And the choice holds again once all is as when I was asked.
-                    let is_untouched = choice.is_some() && !differs_at(&before, end, path);
+                    let is_untouched =
+                        choice.is_some() && [path, &path.join("x")].iter().all(|path| !differs_at(&before, end, path));
                     let gives_way = is_untouched && tree(trees[1]).get(path) == Some(item);
                     let is_as_asked = choice.is_some() && !report.contains("stale: ");
                     let is_kept = now.get(path) == Some(item);
