@@ -116,7 +116,7 @@ fn main() -> Result<(), BoxError> {
 **Doing the actions**
 - Do them in order. If one fails, go on as shown below, or just stop. Either is safe, and you can plan again from there.
 - Each `Step` says what it expects to find. Check that just before you act, since a side can change after it was listed, and never delete a folder recursively.
-- **Before you change a side, put what's recorded at that path in doubt, durably.** Until the step is recorded, list it as an `Item::File` with a fingerprint that no file has, such as an empty one, even if it's a folder. Otherwise a stop or a failure leaves the old item recorded, and **if a person puts that item back, the next plan deletes or overwrites it.** It can also delete a folder that they chose to keep. If you can't put it in doubt, don't do the step. If the step fails, take your doubt back only if you can see that the side is as it was. hosts/rust/src/doubt.rs shows one way.
+- **Before you change a side, put what's recorded at that path in doubt, durably,** or the file that's recorded above it, if there is one. Until a step records that item anew, list it as an `Item::File` with a fingerprint that no file has, such as an empty one, even if it's a folder. Otherwise a stop or a failure leaves the old item recorded, and **if a person puts that item back, the next plan deletes or overwrites it.** It can also delete a folder that they chose to keep. If you can't put it in doubt, don't do the step. If the step fails, take your doubt back only if you can see that the side is as it was. hosts/rust/src/doubt.rs shows one way.
 - Each `Step` also says how the record changes. First make what both sides have at that path durable, even if you didn't write it, or after a power cut a lost copy would look like a deletion. Then make the record durable too.
 - `Step::RestoreFolder` is the exception: forget the folder durably **before** you make it, or a stop in between would look like a deletion of its files.
 

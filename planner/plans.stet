@@ -20,9 +20,9 @@ pub data Conflict { path: TreePath, reason: Reason }
 // says. A step also outdates the fingerprint of every folder above its path, in the record too.
 //
 // A tool can be stopped between a side and the record. So before it changes a side, it has to put
-// anything that's recorded at the path in doubt, durably: until the step is recorded, it lists that
-// as a file whose fingerprint no file has. Otherwise, if a person put the old item back, it would
-// look unchanged, and be deleted or overwritten.
+// anything that's recorded at the path in doubt, durably, or any file that's recorded above it:
+// until a step records that item anew, it lists it as a file whose fingerprint no file has.
+// Otherwise, if a person put the old item back, it would look unchanged, and be lost.
 //
 // A choice's step may find anything in the record, and replaces all that's there. If it deletes
 // inside a folder, the record may have nothing or a file above it, and then stays as it is.

@@ -173,7 +173,10 @@ impl Folders {
         if let Step::RestoreFolder { .. } = action.step {
             change_record(&Step::Forget, &record)?;
         }
-        change_side(&action.step, &left, &right, Change { record: &record, progress })?;
+
+        // A choice can empty a folder where the record has a file. That stays in doubt until the folder is gone.
+        let recorded = record.ancestors().take(action.path.len()).find(|above| above.is_file()).unwrap_or(&record);
+        change_side(&action.step, &left, &right, Change { record: recorded, progress })?;
 
         // If a power cut kept the record but lost what either side has here, whoever wrote it,
         // the next plan would take that loss for a change, and carry it to the other side.
