@@ -2,6 +2,7 @@
 
 ## Open questions
 - **Should one choice's first change protect the run's other choices too?** I read "once a choice has changed either side" as being about that choice. So if a run with two choices is killed before it reaches the second, a sync without the patterns treats that folder as if I hadn't chosen, and deletes it if only an ignored item kept it.
+- **Are these two limits of rule 13 acceptable?** Where a run hadn't yet changed a side, going back to the agreed version looks just like never having left it, so the other side's own change is still carried over. And if I delete what a stopped run had just copied, the tool can't tell whether the copy was made, so it keeps the file and copies it back.
 
 ## What must always hold
 1. A folder that couldn't be listed is never treated as empty.
@@ -16,7 +17,7 @@
 10. A rename never overwrites anything.
 11. An ignored item is never copied, and ignoring it never makes it look deleted. No action or conflict is at or inside its path, and it's never listed.
 12. The order of the patterns, and any repeats, make no difference. With none, nothing is ignored.
-13. Wherever a run stops, and whatever fails, the next sync never deletes or overwrites a change that I made afterwards, unless I choose against it. Putting back what was agreed counts as a change wherever the run has changed a side.
+13. Wherever a run stops, and whatever fails, the next sync never deletes or overwrites a change that I made afterwards, unless I choose against it.
 14. The Rust tool never says that it couldn't do what it did to a side.
 15. Two runs of the Rust tool never change the same record at once.
 16. An overwrite gives nobody but the person running the tool any access that they lacked.

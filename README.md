@@ -24,7 +24,7 @@ Without `--apply` it only prints the plan. It exits with 1 if there are conflict
 
 While one `--apply` is going, another with the same record does nothing, says that a sync is `already running`, and exits with 2. The lock ends with the run, even if that's killed. Runs without `--apply`, and runs with other records, are neither refused nor hold anything up.
 
-**After a stop or a failure,** whatever you put back or save is safe from the next sync. An error that begins `couldn't` means that the side is as it was. One that begins `did` means that the side changed but the record didn't, and `tried to` that the tool can't tell. While the record can't be changed, nothing that's in it is deleted or overwritten. The limits are:
+**After a stop or a failure,** whatever you put back or save is safe from the next sync. An error that begins `couldn't` means that the side is as it was. One that begins `did` means that the side changed but the record may not have, and `tried to` that the tool can't tell. While the record can't be changed, nothing that's in it is deleted or overwritten. The limits are:
 
 - **Where the tool can't tell how far an action got, it keeps the file.** So that path can be a conflict, even if you've changed nothing since, and so can a deleted folder that it's in. Settle it like any other. If both sides are the same there, it clears up by itself.
 - For the same reason, if you delete what the run had just copied or made, it can be copied back.
@@ -196,7 +196,7 @@ The tests run on generated histories and on every combination of some small tree
 
 - Which names clash, by letter case or by how an accent is encoded.
 - Which names a pattern matches, and that the patterns' order and repeats make no difference.
-- Planning again after a stop, or after any failures, ends as the whole plan would have. The one exception is a stop halfway through replacing a file with a folder, or the reverse, beside another spelling of its name. That leaves a case clash, and loses nothing. The Rust tool has two more in its limits above: a replacement that it can't record, and a side that's left empty.
+- Planning again after a stop, or after any failures, ends as the whole plan would have. The one exception is a stop halfway through replacing a file with a folder, or the reverse, beside another spelling of its name. That leaves a case clash, and loses nothing. The Rust tool has three more in its limits above: an action whose end it can't tell, a replacement that it can't record, and a side that's left empty.
 - Unchanged branches are skipped without changing the plan, and no folder is listed twice.
 - The proofs' conditions are met by the generated trees, so the proofs aren't about nothing.
 - The wording, the fingerprints and the Rust tool. Its listings are made to fail in each tree, by a path that's too long and by a folder that vanishes. An error partway through a folder is faked.
@@ -217,6 +217,6 @@ The tests run on generated histories and on every combination of some small tree
 - Asking and choosing list no ignored folder. A choice copies or deletes no ignored item, and doesn't make one look deleted.
 - The Rust tool's file of choices, that its renames overwrite nothing, and the order of its flushes for a restored folder and a renamed file.
 
-Nothing tests the Rust tool under a real power cut or unmount, a really refused permission or a disk that ignores letter case.
+Nothing tests the Rust tool under a real power cut or unmount, a permission that's really refused or a disk that ignores letter case.
 
 The Rust tests also plan a million files, which takes about 3 seconds and 1 GB if all are new and in one folder, and a tree 2,048 folders deep. Twenty patterns add about 3 seconds to the million. They put 100,000 failing actions through a `Backlog`, in about a second. Asking about 100,000 conflicts and planning their choices takes about 2 seconds. There's no limit on depth, so don't follow links that could loop.
