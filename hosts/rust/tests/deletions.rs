@@ -209,3 +209,20 @@ fn a_wholly_empty_side_waits_whatever_the_limit() {
         assert_eq!(scratch.snapshot(""), before);
     }
 }
+
+#[test]
+fn a_refused_run_prints_no_stale_choice_and_no_conflict() {
+    let scratch = with_one_deletion("refused_quietly");
+    scratch.write("left/n", "mine");
+    scratch.write("right/n", "yours");
+    scratch.write("choices", "left abc");
+    let before = scratch.snapshot("");
+    let (code, output, errors) = scratch.run_after(":", "--choices choices --apply --allow-deletes 0");
+    assert_eq!((code, output.as_str(), errors.lines().count()), (Some(2), "", 1));
+    assert!(errors.contains(" 1 file on the right,"), "{errors}");
+    assert_eq!(scratch.snapshot(""), before);
+
+    let printed = "delete \"a\" on the right\nstale: abc\n\
+                   conflict: \"n\" is new or changed on both sides, and they differ\n";
+    assert_eq!(scratch.run_with(&["--choices", "choices", "--apply", "--allow-deletes", "1"]), (1, printed.into()));
+}

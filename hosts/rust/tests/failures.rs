@@ -4,7 +4,7 @@
 
 mod scratch;
 
-use scratch::{library, Scratch};
+use scratch::{fault, library, Scratch};
 use std::{fs, path::Path};
 use stet_foldersync::{plan, Action, Side, Step};
 
@@ -259,4 +259,17 @@ fn whichever_path_is_stuck_a_later_sync_leaves_what_was_chosen() {
         }
         assert!(failures > 0, "{choice}");
     }
+}
+
+#[test]
+fn what_goes_in_a_folder_that_was_made_but_not_recorded_waits() {
+    let scratch = Scratch::synced("made_unrecorded", &["k"]);
+    scratch.write("left/d/x", "new");
+    scratch.write("left/z", "new");
+    let setup = fault(&format!("fail 1 mkdir {}/record/d", scratch.0.canonicalize().unwrap().display()));
+    let printed = "copy \"z\" to the right\nwaiting: copy \"d/x\" to the right\n";
+    let error = "dirsync: did make the folder \"d\" on the right, but failed to record it: \
+                 Input/output error (os error 5)\n";
+    assert_eq!(scratch.sync_after(&setup), (Some(2), printed.into(), format!("[fault]\n{error}")));
+    assert_eq!(scratch.sync(), (0, "record that both sides have \"d\"\ncopy \"d/x\" to the right\n".into()));
 }

@@ -18,6 +18,7 @@
 #include <stdio.h>
 #include <stdlib.h>
 #include <string.h>
+#include <sys/file.h>
 #include <sys/stat.h>
 #include <sys/xattr.h>
 #include <unistd.h>
@@ -30,7 +31,7 @@ static enum fate fate_of(const char *name, const char *path) {
     static int count;
     char kind[8], text[PATH_MAX] = "", call[PATH_MAX + 32];
     int at;
-    sscanf(getenv("FAULT"), "%7s %d %s", kind, &at, text);
+    sscanf(getenv("FAULT"), "%7s %d %[^\n]", kind, &at, text);
     snprintf(call, sizeof call, "%s %s", name, path);
     if (!strstr(call, text) || ++count < at) return WORKS;
     if (count > at) return strcmp(kind, "break") ? WORKS : FAILS;
@@ -67,6 +68,11 @@ ssize_t getxattr(const char *path, const char *name, void *value, size_t size) {
 
 int linkat(int from_folder, const char *from, int to_folder, const char *to, int flags) {
     DISTURB(-1, linkat, to, from_folder, from, to_folder, to, flags);
+}
+
+// This fails as it does on a disk that has no locks.
+int flock(int file, int operation) {
+    return fate_of("flock", "") == WORKS ? REAL(flock)(file, operation) : (errno = ENOLCK, -1);
 }
 
 // Reading a file and printing are left alone.

@@ -4,7 +4,7 @@
 
 mod scratch;
 
-use scratch::{library, Scratch};
+use scratch::{fault, library, Scratch};
 use std::process::{Child, Command, Stdio};
 use std::{fs, os::unix::fs::symlink, thread, time::Duration};
 
@@ -88,11 +88,11 @@ fn from_a_runs_first_listing_to_its_last_write_no_other_changes_its_record() {
         assert_eq!(expected.sync().0, 0);
         let before = scratch.snapshot("");
 
-        // A run's first call only checks that its third folder is a record.
-        for call in 2.. {
+        // A run's first two calls check that its third folder is a record, and lock it.
+        for call in 3.. {
             scratch.restore("", &before);
             let Some(first) = Paused::start(&scratch, &call.to_string(), &["--apply"]) else {
-                assert!(call > 20);
+                assert!(call > 21);
                 break;
             };
             expect_refused(&scratch, &["left", "right", "record", "--apply"]);
@@ -119,4 +119,19 @@ fn a_run_that_only_looks_holds_up_no_other_and_isnt_refused_for_one() {
             assert!(matches!(looking.finish(), Some(0 | 1)), "{call}: {options:?}");
         }
     }
+}
+
+#[test]
+fn a_disk_without_locks_can_be_looked_at_but_not_synced() {
+    let scratch = Scratch::synced("no_locks", &["k"]);
+    scratch.write("left/z", "new");
+    let before = scratch.snapshot("");
+    let (code, output, errors) = scratch.sync_after(&fault("break 1 flock"));
+    assert_eq!((code, output.as_str()), (Some(2), ""));
+    assert!(errors.contains("it couldn't be locked") && !errors.contains("already running"), "{errors}");
+    assert_eq!(scratch.snapshot(""), before);
+    assert_eq!(
+        scratch.run_after(&fault("break 1 flock"), ""),
+        (Some(0), "copy \"z\" to the right\n".into(), "".into())
+    );
 }

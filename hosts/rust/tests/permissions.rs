@@ -55,3 +55,19 @@ fn no_permission_is_given_that_the_source_or_the_overwritten_file_lacked() {
         assert_eq!(folder & (0o700 | 0o077 & !bits), 0o700, "{bits:o}");
     }
 }
+
+#[test]
+fn a_copied_folder_is_open_to_its_owner_and_narrowed_by_the_umask_but_a_file_isnt() {
+    let scratch = Scratch::synced("umask", &["k"]);
+    scratch.write("left/d/f", "new");
+    scratch.write("left/ro/g", "new");
+    for (path, bits) in [("left/d", 0o2770), ("left/d/f", 0o664), ("left/ro", 0o555)] {
+        set_mode(&scratch, path, bits);
+    }
+    assert_eq!(scratch.sync_after("umask 022").0, Some(0));
+    set_mode(&scratch, "left/ro", 0o755); // Only root could clear it away otherwise.
+
+    let modes = ["right/d", "right/d/f", "right/ro"].map(|path| format!("{:o}", mode(&scratch, path)));
+    assert_eq!(modes, ["750", "664", "755"]);
+    assert_eq!(scratch.read("right/ro/g"), "new");
+}

@@ -1,0 +1,39 @@
+//! How the tool reads its arguments, and which mistake it reports.
+
+mod scratch;
+
+use scratch::Scratch;
+
+#[test]
+fn the_word_after_ignore_is_always_a_pattern() {
+    let scratch = Scratch::synced("pattern_word", &["k"]);
+    scratch.write("left/--apply", "new");
+    scratch.write("left/z", "new");
+    let (before, copied) = (scratch.snapshot(""), (0, "copy \"z\" to the right\n".to_string()));
+    assert_eq!(scratch.run_with(&["--ignore", "--apply"]), copied);
+    assert_eq!(scratch.snapshot(""), before);
+
+    assert_eq!(scratch.run_with(&["--ignore", "--apply", "--apply"]), copied);
+    assert!(scratch.0.join("right/z").exists() && !scratch.0.join("right/--apply").exists());
+}
+
+#[test]
+fn of_several_mistakes_only_the_first_is_reported() {
+    let scratch = Scratch::synced("mistakes", &["k"]);
+    let expect_error = |options: &str, words: &str| {
+        let (code, output, errors) = scratch.run_after(":", options);
+        assert_eq!((code, output.as_str(), errors.lines().count()), (Some(2), "", 1), "{options}");
+        assert!(errors.contains(words), "{options}: {errors}");
+    };
+    expect_error("--choices none --apply", "dirsync: none: ");
+
+    let other_run = scratch.folders();
+    other_run.lock().unwrap();
+    expect_error("--choices none --apply", "already running");
+
+    std::fs::remove_dir_all(scratch.0.join("right")).unwrap();
+    expect_error("--choices none --apply", "dirsync: right: ");
+    expect_error("--ignore a/b --apply", "dirsync: the pattern \"a/b\" ");
+    expect_error("--ignore a/b --ask", "dirsync: the pattern \"a/b\" ");
+    expect_error("--ignore a/b --aply", "dirsync: usage: ");
+}
