@@ -1,9 +1,16 @@
-//! Gives a file that will replace another the same group and access list, so that nobody new is let in.
+//! Who has access to a copy. A file that replaces another gets its group and access list, so that nobody new is let in.
 
-use crate::OWNER;
 use std::fs::{self, File, Metadata};
 use std::os::unix::fs::{fchown, MetadataExt};
 use std::{io, path::Path};
+
+/// The permission bits that are about an item's owner.
+pub const OWNER: u32 = 0o700;
+
+/// Who may read, write and run it. Setuid and setgid are left out, since a copy may have another owner.
+pub fn permissions_of(path: &Path) -> io::Result<u32> {
+    Ok(fs::metadata(path)?.mode() & 0o777)
+}
 
 /// Returns the mode to give the draft, which is no wider than its source's. So far only its owner may have access.
 pub fn pass_on(replaced: &Path, draft: &File, source_mode: u32) -> io::Result<u32> {

@@ -6,7 +6,7 @@
 //!
 //! The mark is an empty file beside the item, so it comes and goes in one step, even for a folder.
 
-use crate::{fingerprint, make_durable, metadata_of};
+use crate::disk::{fingerprint, make_durable, metadata_of};
 use std::fs::{self, File};
 use std::io;
 use std::{ffi::OsStr, path::Path, path::PathBuf};

@@ -3,17 +3,17 @@
 //! The record is a third folder with the same names, where each file holds just its fingerprint.
 
 mod access;
+mod disk;
 mod doubt;
 
+use access::OWNER;
+use disk::{about, fingerprint, ignore_missing, make_durable, metadata_of, read_plain_file, Root};
 use std::collections::BTreeSet;
-use std::fmt::Display;
 use std::fs::{self, DirBuilder, DirEntry, File, Metadata, Permissions, TryLockError};
 use std::io::{self, Write};
 use std::os::unix::fs::{DirBuilderExt, MetadataExt, OpenOptionsExt, PermissionsExt};
 use std::path::{Path, PathBuf};
-use stet_foldersync::{
-    file_fingerprint, stet::BoxError, Action, Entry, Item, Listing, Patterns, Side, Step, Tree, Trees,
-};
+use stet_foldersync::{stet::BoxError, Action, Entry, Item, Listing, Patterns, Side, Step, Tree, Trees};
 
 /// Names that begin with this are the tool's own, and are never synced.
 const RESERVED: &str = ".dirsync-";
@@ -21,43 +21,11 @@ const RESERVED: &str = ".dirsync-";
 /// An empty file at the top of every record. Whatever else is in a record may be deleted unchecked.
 const MARKER: &str = ".dirsync-record";
 
-/// The permission bits that are about an item's owner.
-const OWNER: u32 = 0o700;
-
 pub struct Folders {
     left: Root,
     right: Root,
     record: Root,
     patterns: Option<Patterns>,
-}
-
-/// The top of a tree. It's held open, to tell whether its path still leads to the same folder.
-struct Root {
-    path: PathBuf,
-    opened: File,
-}
-
-impl Root {
-    fn open(path: PathBuf) -> io::Result<Self> {
-        // With the dot only a folder opens. A named pipe would otherwise wait for a writer.
-        Ok(Root { opened: File::open(path.join(".")).map_err(|error| about(&path, error))?, path })
-    }
-
-    /// Every path comes from here, so that none leads out of the tree that was listed.
-    fn locate(&self, names: &[String]) -> io::Result<PathBuf> {
-        let (then, now) = (self.opened.metadata()?, fs::metadata(&self.path)?);
-        if (then.dev(), then.ino()) != (now.dev(), now.ino()) {
-            return Err(about(&self.path, "it has been unmounted or replaced"));
-        }
-        let mut path = self.path.clone();
-        for name in names {
-            path.push(name);
-            if path.is_symlink() {
-                return Err(io::Error::other("a link has been put on its path"));
-            }
-        }
-        Ok(path)
-    }
 }
 
 impl Trees for Folders {
@@ -147,7 +115,7 @@ impl Folders {
     /// Keeps other runs from locking this record until `self` is dropped, or the process ends in any way.
     /// Call it before planning what you'll perform, since another run's work would outdate the plan.
     pub fn lock(&self) -> io::Result<()> {
-        self.record.opened.try_lock().map_err(|error| match error {
+        self.record.try_lock().map_err(|error| match error {
             TryLockError::WouldBlock => about(&self.record.path, "a sync with this record is already running"),
             TryLockError::Error(error) => about(&self.record.path, format!("it couldn't be locked: {error}")),
         })
@@ -228,10 +196,6 @@ fn resolve(root: &Path) -> io::Result<PathBuf> {
     root.canonicalize().map_err(|error| about(root, error))
 }
 
-fn about(path: &Path, problem: impl Display) -> io::Error {
-    io::Error::other(format!("{}: {problem}", path.display()))
-}
-
 /// What an action has done to its side so far.
 enum Progress {
     Untouched,
@@ -301,7 +265,7 @@ fn change_side(step: &Step, left: &Path, right: &Path, change: Change) -> io::Re
             copy(across_from(to), version, on(to), replacing.as_deref(), change)
         }
         Step::MakeFolder { on: side } | Step::RestoreFolder { on: side } => {
-            let mode = OWNER | access_to(across_from(side))?;
+            let mode = OWNER | access::permissions_of(across_from(side))?;
             change.make(&[Seen::at(on(side))?], || DirBuilder::new().mode(mode).create(on(side)))
         }
         Step::DeleteFile { on: side, version } => {
@@ -345,7 +309,7 @@ fn copy(source: &Path, version: &[u8], target: &Path, replacing: Option<&[u8]>, 
     let seen = Seen::at(target)?;
     let mut drafts = (0..).map(|n| target.with_file_name(format!("{RESERVED}{}-{n}", std::process::id())));
     let draft = drafts.find(|draft| draft.symlink_metadata().is_err()).expect("the names don't run out");
-    let mode = access_to(source)?;
+    let mode = access::permissions_of(source)?;
     let mut file = File::options().write(true).create_new(true).mode(OWNER).open(&draft)?;
     let finish = || {
         let mode = if replacing.is_some() { access::pass_on(target, &file, mode)? } else { mode };
@@ -383,21 +347,6 @@ fn rename_folder(source: &Path, target: &Path) -> io::Result<()> {
     moved
 }
 
-/// Who may read, write and run it. Setuid and setgid are left out, since a copy may have another owner.
-fn access_to(path: &Path) -> io::Result<u32> {
-    Ok(fs::metadata(path)?.mode() & 0o777)
-}
-
-/// Syncs any item that's at the path, and the folder that says whether there is one.
-fn make_durable(path: &Path) -> io::Result<()> {
-    let item = (path.is_file() || path.is_dir()).then_some(path);
-    let folder = path.ancestors().skip(1).find(|above| above.is_dir());
-    item.into_iter().chain(folder).try_for_each(|path| match File::open(path)?.sync_all() {
-        Err(error) if error.kind() == io::ErrorKind::InvalidInput => Ok(()), // A read-only disk may have no fsync.
-        other => other,
-    })
-}
-
 fn read_version(path: &Path, version: &[u8]) -> io::Result<Vec<u8>> {
     // Reading and hashing a large file takes seconds, and it may be saved again meanwhile.
     let seen = Seen::at(path)?;
@@ -411,29 +360,6 @@ fn read_version(path: &Path, version: &[u8]) -> io::Result<Vec<u8>> {
 
 fn has_changed() -> io::Error {
     io::Error::other("it has changed since it was listed")
-}
-
-fn read_plain_file(path: &Path) -> io::Result<Vec<u8>> {
-    if !fs::symlink_metadata(path)?.is_file() {
-        return Err(io::Error::other("it isn't a plain file"));
-    }
-    fs::read(path)
-}
-
-fn fingerprint(contents: &[u8]) -> io::Result<Vec<u8>> {
-    file_fingerprint(contents).map_err(io::Error::other)
-}
-
-fn metadata_of(path: &Path) -> io::Result<Option<Metadata>> {
-    ignore_missing(fs::symlink_metadata(path))
-}
-
-/// Nothing is at a path either if there's a file where one of its folders would be.
-fn ignore_missing<T>(result: io::Result<T>) -> io::Result<Option<T>> {
-    match result {
-        Err(error) if matches!(error.kind(), io::ErrorKind::NotFound | io::ErrorKind::NotADirectory) => Ok(None),
-        other => other.map(Some),
-    }
 }
 
 #[test]
