@@ -3,48 +3,47 @@
 mod access;
 mod change;
 mod disk;
+mod ignoring;
 mod listing;
 mod record;
 mod side;
+mod unmounted;
+
+pub use ignoring::Ignoring;
 
 use change::{Change, Progress};
 use disk::{about, make_durable, Root};
 use record::Record;
 use std::io;
 use std::path::{Path, PathBuf};
-use stet_foldersync::{stet::BoxError, Action, Listing, Patterns, Tree, Trees};
+use stet_foldersync::{stet::BoxError, Action, Choice, Listing, Plan, Question, Settlement, Tree, Trees};
+use unmounted::looks_unmounted;
 
+/// The two sides and their record, as a run with these patterns sees them.
 pub struct Folders {
     left: Root,
     right: Root,
     record: Record,
-    patterns: Option<Patterns>,
+    ignoring: Ignoring,
 }
 
-impl Trees for Folders {
+impl Trees for &Folders {
     fn list(&mut self, tree: Tree, folder: Vec<String>) -> Result<Listing, BoxError> {
         let found = match tree {
             Tree::Left => side::list(&self.left, &folder),
             Tree::Right => side::list(&self.right, &folder),
             Tree::Agreed => return Ok(self.record.list(&folder)),
         };
-        if folder.is_empty() && self.looks_unmounted(&found)? {
-            let why = match self.patterns {
-                None => "it's empty, so its disk may not be mounted; if you emptied it, put any file in it",
-                Some(_) => {
-                    "it's empty but for anything that's ignored, so its disk may not be mounted; \
-                            if you emptied it, put in a file that isn't ignored"
-                }
-            };
-            return Ok(Listing::Failed(why.into()));
+        if folder.is_empty() && looks_unmounted(&found, &self.record, &self.ignoring)? {
+            return Ok(Listing::Failed(unmounted::advice(self.ignoring.has_patterns).into()));
         }
         Ok(found)
     }
 }
 
 impl Folders {
-    pub fn open(left: impl AsRef<Path>, right: impl AsRef<Path>, record: impl AsRef<Path>) -> io::Result<Self> {
-        let [left, right, record] = [resolve(left.as_ref())?, resolve(right.as_ref())?, resolve(record.as_ref())?];
+    pub fn open([left, right, record]: [&Path; 3], ignoring: Ignoring) -> io::Result<Self> {
+        let [left, right, record] = [resolve(left)?, resolve(right)?, resolve(record)?];
         let overlap = |a: &Path, b: &Path| a.starts_with(b) || b.starts_with(a);
         if overlap(&left, &right) || overlap(&left, &record) || overlap(&right, &record) {
             return Err(io::Error::other("none of the three folders may be inside another"));
@@ -53,23 +52,25 @@ impl Folders {
         if record::is_record(&left) || record::is_record(&right) {
             return Err(io::Error::other("a record can only be the third folder"));
         }
-        Ok(Folders {
-            left: Root::open(left)?,
-            right: Root::open(right)?,
-            record: Record::open(record)?,
-            patterns: None,
-        })
-    }
-
-    /// Give it the patterns that you plan with, so that what's ignored can't make a side look mounted.
-    pub fn ignore(&mut self, patterns: Patterns) {
-        self.patterns = Some(patterns);
+        Ok(Folders { left: Root::open(left)?, right: Root::open(right)?, record: Record::open(record)?, ignoring })
     }
 
     /// Keeps other runs from locking this record until `self` is dropped, or the process ends in any way.
     /// Call it before planning what you'll perform, since another run's work would outdate the plan.
     pub fn lock(&self) -> io::Result<()> {
         self.record.lock()
+    }
+
+    pub fn plan(&self) -> Result<Plan, BoxError> {
+        Ok(stet_foldersync::plan_ignoring(&self.ignoring.patterns, &mut &*self)?)
+    }
+
+    pub fn ask(&self) -> Result<Vec<Question>, BoxError> {
+        Ok(stet_foldersync::ask_ignoring(&self.ignoring.patterns, &mut &*self)?)
+    }
+
+    pub fn plan_with_choices(&self, choices: &[Choice]) -> Result<Settlement, BoxError> {
+        Ok(stet_foldersync::plan_with_choices_ignoring(choices, &self.ignoring.patterns, &mut &*self)?)
     }
 
     /// Changes a side, and then the record. An error names the action, and says how far it got.
@@ -97,26 +98,6 @@ impl Folders {
         make_durable(&left)?;
         make_durable(&right)?;
         update.finish()
-    }
-
-    /// A disk that isn't mounted leaves a folder with nothing to sync, which would look like a deletion of everything.
-    fn looks_unmounted(&self, top: &Listing) -> Result<bool, BoxError> {
-        if !self.is_all_ignored(top)? {
-            return Ok(false);
-        }
-        let (recorded, nothing) = (self.record.list(&[]), Listing::Entries(vec![]));
-        Ok(if *top == nothing { recorded != nothing } else { !self.is_all_ignored(&recorded)? })
-    }
-
-    fn is_all_ignored(&self, listing: &Listing) -> Result<bool, BoxError> {
-        let Listing::Entries(entries) = listing else { return Ok(false) };
-        let Some(patterns) = &self.patterns else { return Ok(entries.is_empty()) };
-        for entry in entries {
-            if !patterns.matches(&entry.name)? {
-                return Ok(false);
-            }
-        }
-        Ok(true)
     }
 }
 

@@ -6,7 +6,7 @@ mod scratch;
 
 use scratch::{fault, Scratch, Snapshot};
 use std::{collections::BTreeSet, fs, path::Path};
-use stet_foldersync::{plan_with_choices, Choice, Keep};
+use stet_foldersync::{Choice, Keep};
 
 fn contents<'a>(trees: &'a Snapshot, path: &str) -> Option<&'a [u8]> {
     trees.get(Path::new(path))?.as_deref()
@@ -168,10 +168,10 @@ fn however_a_run_ends_its_errors_are_true_of_what_it_did() {
         let scratch = situation("true_errors", trees);
         choice.map(|choice| scratch.choose(choice));
         let before = scratch.snapshot("");
-        let mut folders = scratch.folders();
+        let folders = scratch.folders();
         let choices = Vec::from_iter(choice.map(|choice| Choice { code: scratch.code(), keep: keep(choice) }));
         let mut steps = vec![];
-        for action in plan_with_choices(&choices, &mut folders).unwrap().plan.actions {
+        for action in folders.plan_with_choices(&choices).unwrap().plan.actions {
             let earlier = scratch.snapshot("");
             folders.perform(&action).unwrap();
             steps.push((action, earlier, scratch.snapshot("")));

@@ -6,7 +6,7 @@ mod scratch;
 
 use scratch::{fault, library, Scratch};
 use std::{fs, path::Path};
-use stet_foldersync::{plan, Action, Side, Step};
+use stet_foldersync::{Action, Side, Step};
 
 #[test]
 fn a_file_that_is_too_large_for_the_disk_doesnt_hold_up_the_rest() {
@@ -123,7 +123,7 @@ fn target(action: &Action) -> String {
 #[test]
 fn whichever_paths_are_stuck_just_what_relies_on_them_waits_and_a_later_run_ends_the_same() {
     let expected = changed("never_stuck");
-    let planned = plan(&mut expected.folders()).unwrap();
+    let planned = expected.folders().plan().unwrap();
     assert_eq!(expected.sync().0, 1);
 
     let targets = Vec::from_iter(planned.actions.iter().map(target));
@@ -170,7 +170,7 @@ fn a_line_that_cant_be_written_still_ends_the_run() {
 #[test]
 fn an_action_that_cant_be_recorded_loses_nothing_and_only_a_replacement_then_needs_a_person() {
     let expected = changed("all_recorded");
-    let planned = plan(&mut expected.folders()).unwrap();
+    let planned = expected.folders().plan().unwrap();
     assert_eq!(expected.sync().0, 1);
 
     // The record's folders are deleted by other calls, which can't be made to fail here.

@@ -46,9 +46,9 @@ fn an_edit_inside_a_deleted_folder_waits_for_a_person() {
 #[test]
 fn a_side_that_has_gone_missing_deletes_nothing() {
     let scratch = Scratch::synced("missing", &["a"]);
-    let mut folders = scratch.folders();
+    let folders = scratch.folders();
     fs::remove_dir_all(scratch.0.join("left")).unwrap();
-    let planned = plan(&mut folders).unwrap();
+    let planned = folders.plan().unwrap();
     assert_eq!(planned.actions, []);
     assert!(matches!(&planned.conflicts[..], [only] if matches!(only.reason, Reason::Unlisted(_))));
 }
@@ -103,7 +103,7 @@ impl Trees for Vanishing<'_> {
                 self.scratch.write(&path, "");
             }
         }
-        self.scratch.folders().list(tree, folder)
+        (&self.scratch.folders()).list(tree, folder)
     }
 }
 
@@ -149,8 +149,8 @@ fn a_file_written_after_the_plan_was_made_is_not_lost() {
         scratch.write("left/new", "new");
         fs::remove_file(scratch.0.join("left/deleted")).unwrap();
         fs::remove_dir_all(scratch.0.join("left/gone")).unwrap();
-        let mut folders = scratch.folders();
-        let planned = plan(&mut folders).unwrap();
+        let folders = scratch.folders();
+        let planned = folders.plan().unwrap();
 
         scratch.write(late, "late");
         assert!(planned.actions.iter().try_for_each(|action| folders.perform(action)).is_err());
@@ -171,8 +171,8 @@ fn folders_that_overlap_are_refused() {
 fn a_folder_that_was_moved_out_and_linked_to_is_not_emptied() {
     let scratch = Scratch::synced("moved_out", &["docs/a", "other"]);
     fs::remove_dir_all(scratch.0.join("left/docs")).unwrap();
-    let mut folders = scratch.folders();
-    let planned = plan(&mut folders).unwrap();
+    let folders = scratch.folders();
+    let planned = folders.plan().unwrap();
 
     fs::rename(scratch.0.join("right/docs"), scratch.0.join("archive")).unwrap();
     symlink("../archive", scratch.0.join("right/docs")).unwrap();
@@ -194,15 +194,15 @@ fn no_listing_or_step_goes_through_a_link_in_any_tree() {
                 fs::remove_file(scratch.0.join(path)).unwrap();
             }
 
-            let mut folders = scratch.folders();
+            let folders = scratch.folders();
             let (inside, outside) = (scratch.0.join(root).join(linked), scratch.0.join("outside"));
-            for action in plan(&mut folders).unwrap().actions {
+            for action in folders.plan().unwrap().actions {
                 fs::rename(&inside, &outside).unwrap();
                 symlink(&outside, &inside).unwrap();
                 let before = scratch.snapshot("");
                 assert!(folders.perform(&action).is_err(), "{root}/{linked}: {action}");
                 assert_eq!(scratch.snapshot(""), before);
-                assert!(matches!(folders.list(tree, vec!["a".into(), "b".into()]), Ok(Listing::Failed(_))));
+                assert!(matches!((&folders).list(tree, vec!["a".into(), "b".into()]), Ok(Listing::Failed(_))));
 
                 fs::remove_file(&inside).unwrap();
                 fs::rename(&outside, &inside).unwrap();

@@ -8,7 +8,7 @@ use scratch::Scratch;
 use std::ffi::{c_char, c_int, c_void, CStr};
 use std::os::unix::fs::PermissionsExt;
 use std::{cell::RefCell, fs, mem, path::Path, path::PathBuf, rc::Rc, sync::mpsc, time::SystemTime};
-use stet_foldersync::{plan, plan_with_choices, Choice, Keep};
+use stet_foldersync::{Choice, Keep};
 
 type Watcher = Box<dyn FnMut(&CStr, PathBuf)>;
 
@@ -52,8 +52,8 @@ fn pass_on(name: &CStr, file: c_int) -> c_int {
 fn a_file_saved_while_it_is_being_checked_is_not_deleted() {
     let scratch = Scratch::synced("saved", &["a", "other"]);
     fs::remove_file(scratch.0.join("left/a")).unwrap();
-    let mut folders = scratch.folders();
-    let planned = plan(&mut folders).unwrap();
+    let folders = scratch.folders();
+    let planned = folders.plan().unwrap();
 
     let save = |_: &CStr, path: PathBuf| {
         if path.ends_with("right/a") {
@@ -86,8 +86,8 @@ fn no_way_of_saving_during_the_check_is_lost_to_a_deletion_or_an_overwrite() {
                 if is_deleted {
                     fs::remove_file(scratch.0.join(changed)).unwrap();
                 }
-                let mut folders = scratch.folders();
-                let planned = plan(&mut folders).unwrap();
+                let folders = scratch.folders();
+                let planned = folders.plan().unwrap();
 
                 let watcher = move |_: &CStr, path: PathBuf| {
                     if path.ends_with(saved) {
@@ -106,8 +106,8 @@ fn no_way_of_saving_during_the_check_is_lost_to_a_deletion_or_an_overwrite() {
 fn a_file_that_is_made_private_during_its_overwrite_stays_private() {
     let scratch = Scratch::synced("made_private", &["a"]);
     scratch.write("left/a", "new");
-    let mut folders = scratch.folders();
-    let planned = plan(&mut folders).unwrap();
+    let folders = scratch.folders();
+    let planned = folders.plan().unwrap();
 
     let target = scratch.0.join("right/a");
     let watcher = move |name: &CStr, _| {
@@ -124,8 +124,8 @@ fn a_copy_that_was_made_by_hand_is_on_the_disk_once_it_is_recorded() {
     let scratch = Scratch::synced("by_hand", &[]);
     scratch.write("left/a", "same");
     scratch.write("right/a", "same");
-    let mut folders = scratch.folders();
-    let planned = plan(&mut folders).unwrap();
+    let folders = scratch.folders();
+    let planned = folders.plan().unwrap();
 
     let (sender, calls) = mpsc::channel();
     let watcher = move |name: &CStr, path| sender.send((name == c"fsync", path)).unwrap();
@@ -148,8 +148,8 @@ fn at_every_step_both_sides_are_durable_before_the_record_changes_and_then_the_r
         scratch.write(path, "new");
     }
 
-    let mut folders = scratch.folders();
-    for action in plan(&mut folders).unwrap().actions {
+    let folders = scratch.folders();
+    for action in folders.plan().unwrap().actions {
         let [old_left, old_right, mut old_record] = ["left", "right", "record"].map(|root| scratch.snapshot(root));
         let path = PathBuf::from_iter(&action.path);
         let (watched, (sender, syncs)) = (scratch.clone(), mpsc::channel());
@@ -190,8 +190,8 @@ fn at_every_step_both_sides_are_durable_before_the_record_changes_and_then_the_r
 
 /// Does a choice's first action, and returns each folder that it synced, with which of these paths were there.
 fn folder_syncs(scratch: Scratch, keep: Keep, paths: [&'static str; 3]) -> Vec<(String, [bool; 3])> {
-    let mut folders = scratch.folders();
-    let planned = plan_with_choices(&[Choice { code: scratch.code(), keep }], &mut folders).unwrap().plan;
+    let folders = scratch.folders();
+    let planned = folders.plan_with_choices(&[Choice { code: scratch.code(), keep }]).unwrap().plan;
     let (top, (sender, syncs)) = (scratch.0.canonicalize().unwrap(), mpsc::channel());
     let watcher = move |name: &CStr, path: PathBuf| {
         if name == c"fsync" && path.parent() == Some(&top) {

@@ -4,7 +4,6 @@ mod scratch;
 
 use scratch::Scratch;
 use std::{fs, process::Command};
-use stet_foldersync::plan;
 
 #[test]
 fn a_folder_of_documents_given_as_the_record_is_not_wiped() {
@@ -79,8 +78,8 @@ fn whenever_disks_are_unmounted_the_sync_just_waits_for_them() {
     for roots in [&["left"][..], &["right"], &["left", "right"]] {
         for done in 0..=5 {
             let scratch = changed("unmounting");
-            let mut folders = scratch.folders();
-            let actions = plan(&mut folders).unwrap().actions;
+            let folders = scratch.folders();
+            let actions = folders.plan().unwrap().actions;
             actions[..done].iter().try_for_each(|action| folders.perform(action)).unwrap();
 
             let disk = |root| scratch.0.join(format!("{root}-disk"));

@@ -125,7 +125,8 @@ impl Scratch {
     }
 
     pub fn folders(&self) -> dirsync::Folders {
-        dirsync::Folders::open(self.0.join("left"), self.0.join("right"), self.0.join("record")).unwrap()
+        let [left, right, record] = ["left", "right", "record"].map(|root| self.0.join(root));
+        dirsync::Folders::open([&left, &right, &record], dirsync::Ignoring::new(&[]).unwrap()).unwrap()
     }
 }
 
