@@ -4,7 +4,7 @@
 
 mod scratch;
 
-use scratch::{fault, library, Scratch};
+use scratch::{fault, Scratch};
 use std::{fs, path::Path};
 use stet_foldersync::{Action, Side, Step};
 
@@ -28,7 +28,7 @@ const REFUSED: &str = "Operation not permitted (os error 1)";
 
 /// The shell's command to have the tool fail at these paths.
 fn stick(paths: &[&str]) -> String {
-    format!("export LD_PRELOAD='{}' STUCK=':{}:'", library("stuck"), paths.join(":"))
+    fault(&format!("stuck :{}:", paths.join(":")))
 }
 
 /// Syncs with one path stuck, which has to cause this one failure and this output.

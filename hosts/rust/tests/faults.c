@@ -1,11 +1,14 @@
-// Loaded into the tool, this disturbs one of its calls. $FAULT is a kind, a number N and any text, as in "kill 3 /left".
-// It strikes the Nth call whose name and path, as in "unlink /a/left/b", hold that text. The kinds are:
+// Loaded into the tool, this disturbs its calls. Permissions wouldn't stop root, who may be running the tests.
+//
+// $FAULT is a kind, a number N and any text, as in "kill 3 /left". It strikes the Nth call whose name and path,
+// as in "unlink /a/left/b", hold that text, and says "[fault]" on standard error. The kinds are:
 //   kill   The tool is killed just before the call.
 //   pause  The tool is stopped just before the call, until it's sent SIGCONT.
 //   fail   The call does nothing, and fails.
 //   break  So does every such call from then on.
 //   lie    The call does its work, and then says that it failed, as one to a network disk can.
-// It says "[fault]" on standard error when it first strikes.
+//
+// $FAULT can also be "stuck" and some paths, as in "stuck :right/a:left/d:". Those can't be made, replaced or deleted.
 
 #define _GNU_SOURCE
 #include <dlfcn.h>
@@ -25,13 +28,25 @@
 
 #define REAL(call) ((__typeof__(&call))dlsym(RTLD_NEXT, #call))
 
-enum fate { WORKS, FAILS, LIES };
+enum fate { WORKS, FAILS, LIES, REFUSED };
+
+// The tool's paths are absolute, and those that are stuck start from the folder that it runs in.
+static int is_stuck(const char *name, const char *path, const char *stuck) {
+    char word[PATH_MAX], here[PATH_MAX];
+    snprintf(word, sizeof word, " %s ", name);
+    if (!strstr(" mkdir rmdir unlink rename linkat ", word)) return 0;
+    snprintf(word, sizeof word, ":%s:", path + strlen(getcwd(here, sizeof here)) + 1);
+    return strstr(stuck, word) != NULL;
+}
 
 static enum fate fate_of(const char *name, const char *path) {
+    const char *fault = getenv("FAULT");
+    if (!strncmp(fault, "stuck ", 6)) return is_stuck(name, path, fault) ? REFUSED : WORKS;
+
     static int count;
     char kind[8], text[PATH_MAX] = "", call[PATH_MAX + 32];
     int at;
-    sscanf(getenv("FAULT"), "%7s %d %[^\n]", kind, &at, text);
+    sscanf(fault, "%7s %d %[^\n]", kind, &at, text);
     snprintf(call, sizeof call, "%s %s", name, path);
     if (!strstr(call, text) || ++count < at) return WORKS;
     if (count > at) return strcmp(kind, "break") ? WORKS : FAILS;
@@ -45,7 +60,7 @@ static enum fate fate_of(const char *name, const char *path) {
 #define DISTURB(failure, call, path, ...)                                     \
     enum fate fate = fate_of(#call, path);                                    \
     if (fate == LIES) REAL(call)(__VA_ARGS__);                                \
-    return fate == WORKS ? REAL(call)(__VA_ARGS__) : (errno = EIO, failure)
+    return fate == WORKS ? REAL(call)(__VA_ARGS__) : (errno = fate == REFUSED ? EPERM : EIO, failure)
 
 DIR *opendir(const char *path) { DISTURB(NULL, opendir, path, path); }
 int mkdir(const char *path, mode_t mode) { DISTURB(-1, mkdir, path, path, mode); }

@@ -4,7 +4,7 @@
 
 mod scratch;
 
-use scratch::{fault, library, Scratch};
+use scratch::{fault, faults_library, Scratch};
 use std::process::{Child, Command, Stdio};
 use std::{fs, os::unix::fs::symlink, thread, time::Duration};
 
@@ -16,7 +16,7 @@ impl Paused {
     fn start(scratch: &Scratch, at: &str, options: &[&str]) -> Option<Paused> {
         let mut tool = Command::new(env!("CARGO_BIN_EXE_dirsync"));
         tool.args(["left", "right", "record"]).args(options).current_dir(&scratch.0);
-        tool.env("LD_PRELOAD", library("faults")).env("FAULT", format!("pause {at}"));
+        tool.env("LD_PRELOAD", faults_library()).env("FAULT", format!("pause {at}"));
         let mut run = Paused(tool.stdout(Stdio::null()).stderr(Stdio::null()).spawn().unwrap());
         while run.0.try_wait().unwrap().is_none() {
             if fs::read_to_string(format!("/proc/{}/status", run.0.id())).unwrap().contains("State:\tT") {

@@ -2,7 +2,7 @@
 
 #![allow(dead_code)] // Each file of tests uses only some of this.
 
-use std::{collections::BTreeMap, fs, path::PathBuf, process::Command, sync::Mutex};
+use std::{collections::BTreeMap, fs, path::PathBuf, process::Command, sync::OnceLock};
 use stet_foldersync::Tree;
 
 /// All that's in a folder, at any depth, with the contents of each file.
@@ -136,20 +136,18 @@ impl Drop for Scratch {
     }
 }
 
-/// Builds a C file in this folder as a library to load into the tool, and returns its path.
-pub fn library(name: &str) -> String {
-    static BUILT: Mutex<Vec<String>> = Mutex::new(vec![]);
-    let path = format!("{}/{name}-{}.so", env!("CARGO_TARGET_TMPDIR"), env!("CARGO_CRATE_NAME"));
-    let mut built = BUILT.lock().unwrap();
-    if !built.contains(&path) {
-        let args = ["-shared", "-fPIC", &format!("tests/{name}.c"), "-ldl", "-o", &path];
+/// Builds faults.c as a library to load into the tool, and returns its path.
+pub fn faults_library() -> &'static str {
+    static BUILT: OnceLock<String> = OnceLock::new();
+    BUILT.get_or_init(|| {
+        let path = format!("{}/faults-{}.so", env!("CARGO_TARGET_TMPDIR"), env!("CARGO_CRATE_NAME"));
+        let args = ["-shared", "-fPIC", "tests/faults.c", "-ldl", "-o", &path];
         assert!(Command::new("cc").args(args).status().unwrap().success());
-        built.push(path.clone());
-    }
-    path
+        path
+    })
 }
 
 /// The shell's command to have the tool meet this fault, as faults.c describes it.
 pub fn fault(fault: &str) -> String {
-    format!("export LD_PRELOAD='{}' FAULT='{fault}'", library("faults"))
+    format!("export LD_PRELOAD='{}' FAULT='{fault}'", faults_library())
 }
