@@ -7,7 +7,7 @@ mod scratch;
 
 use scratch::{fault, Scratch};
 use std::ffi::{c_char, c_int, CStr, CString};
-use std::os::unix::fs::{chown, MetadataExt, PermissionsExt};
+use std::os::unix::fs::{chown, MetadataExt};
 use std::{fs, io, path::Path};
 
 extern "C" {
@@ -69,18 +69,14 @@ fn access(path: &Path) -> Access {
     Access { owner: found.uid(), group: found.gid(), mode: found.mode() & 0o7777, list }
 }
 
-fn set_mode(path: &Path, mode: u16) {
-    fs::set_permissions(path, fs::Permissions::from_mode(mode.into())).unwrap();
-}
-
 /// `pay` has been edited on the left, and has this mode and any such entries on both sides.
-fn with_edited_pay(test: &str, mode: u16, named: &[Entry]) -> Scratch {
-    let scratch = Scratch::synced(test, &["k", "pay"]);
+fn with_edited_pay(mode: u16, named: &[Entry]) -> Scratch {
+    let scratch = Scratch::synced(&["k", "pay"]);
     scratch.write("left/pay", "new");
-    for path in ["left/pay", "right/pay"].map(|path| scratch.0.join(path)) {
-        set_mode(&path, mode);
+    for path in ["left/pay", "right/pay"] {
+        scratch.set_mode(path, mode.into());
         if !named.is_empty() {
-            set_list(&path, ACCESS, &list(mode, named));
+            set_list(&scratch.path(path), ACCESS, &list(mode, named));
         }
     }
     scratch
@@ -88,17 +84,17 @@ fn with_edited_pay(test: &str, mode: u16, named: &[Entry]) -> Scratch {
 
 /// Syncs after this setup, and returns the right's access before and after.
 fn overwrite(scratch: &Scratch, setup: &str) -> (Access, Access) {
-    let before = access(&scratch.0.join("right/pay"));
+    let before = access(&scratch.path("right/pay"));
     assert_eq!(scratch.sync_after(setup).0, Some(0));
     assert_eq!(scratch.read("right/pay"), "new");
-    (before, access(&scratch.0.join("right/pay")))
+    (before, access(&scratch.path("right/pay")))
 }
 
 #[test]
 fn an_overwritten_file_keeps_its_group_or_else_only_its_owner_gets_access() {
     for is_refused in [false, true] {
-        let scratch = with_edited_pay("group", 0o660, &[]);
-        if ["left/pay", "right/pay"].iter().any(|path| chown(scratch.0.join(path), None, Some(4242)).is_err()) {
+        let scratch = with_edited_pay(0o660, &[]);
+        if ["left/pay", "right/pay"].iter().any(|path| chown(scratch.path(path), None, Some(4242)).is_err()) {
             return eprintln!("not tried, since only root can give a file to any group");
         }
         if is_refused {
@@ -113,15 +109,15 @@ fn an_overwritten_file_keeps_its_group_or_else_only_its_owner_gets_access() {
 #[test]
 fn an_overwritten_file_keeps_its_list() {
     for (mode, entry) in [(0o600, (USER, 6, 1234)), (0o644, (USER, 0, 1234))] {
-        let (before, after) = overwrite(&with_edited_pay("list", mode, &[entry]), ":");
+        let (before, after) = overwrite(&with_edited_pay(mode, &[entry]), ":");
         assert!(after == before && after.list.contains(&entry), "{before:?} {after:?}");
     }
 }
 
 #[test]
 fn an_overwritten_file_doesnt_take_its_folders_list() {
-    let scratch = with_edited_pay("default_list", 0o640, &[]);
-    set_list(&scratch.0.join("right"), DEFAULT, &list(0o755, &[(USER, 7, 1234)]));
+    let scratch = with_edited_pay(0o640, &[]);
+    set_list(&scratch.path("right"), DEFAULT, &list(0o755, &[(USER, 7, 1234)]));
     let (_, after) = overwrite(&scratch, ":");
     assert_eq!((after.mode, after.list), (0o640, vec![]));
 }
@@ -161,7 +157,7 @@ fn expect_nobody_let_in(old: &Access, new: &Access, my_group: u32) {
 
 /// Edits files on the left, whose copies have every mix of some owners, groups, modes and lists.
 /// It returns each one's name and its source's mode.
-fn with_every_access(test: &str, has_default: bool) -> (Scratch, Vec<(String, u32)>) {
+fn with_every_access(has_default: bool) -> (Scratch, Vec<(String, u32)>) {
     let lists: [&[Entry]; 5] =
         [&[], &[(USER, 6, 1234)], &[(USER, 0, 1234)], &[(GROUP, 0, 5678)], &[(USER, 4, 1111), (GROUP, 7, 5678)]];
     let mut mixes = vec![];
@@ -171,22 +167,22 @@ fn with_every_access(test: &str, has_default: bool) -> (Scratch, Vec<(String, u3
         }
     }
 
-    let (scratch, mut files) = (Scratch::synced(test, &[]), vec![]);
-    (0..mixes.len()).for_each(|at| scratch.write(&format!("left/{at}"), "agreed"));
+    let (scratch, mut files) = (Scratch::synced(&[]), vec![]);
+    (0..mixes.len()).for_each(|at| scratch.write(format!("left/{at}"), "agreed"));
     assert_eq!(scratch.sync().0, 0);
     for (at, ((owner, group), mode, named, source)) in mixes.into_iter().enumerate() {
-        let target = scratch.0.join(format!("right/{at}"));
-        scratch.write(&format!("left/{at}"), "new");
-        set_mode(&scratch.0.join(format!("left/{at}")), source);
-        set_mode(&target, mode);
+        let target = scratch.path(format!("right/{at}"));
+        scratch.write(format!("left/{at}"), "new");
+        scratch.set_mode(&format!("left/{at}"), source);
+        scratch.set_mode(&format!("right/{at}"), mode.into());
         if !named.is_empty() {
             set_list(&target, ACCESS, &list(mode, named));
         }
         let _ = chown(&target, owner, group); // Only root can, and the rest is worth trying without it.
-        files.push((format!("right/{at}"), source.into()));
+        files.push((format!("right/{at}"), source));
     }
     if has_default {
-        set_list(&scratch.0.join("right"), DEFAULT, &list(0o777, &[(USER, 7, 9999)]));
+        set_list(&scratch.path("right"), DEFAULT, &list(0o777, &[(USER, 7, 9999)]));
     }
     (scratch, files)
 }
@@ -195,13 +191,13 @@ fn with_every_access(test: &str, has_default: bool) -> (Scratch, Vec<(String, u3
 fn whatever_a_files_access_and_whatever_is_refused_an_overwrite_lets_nobody_in() {
     for refused in ["nothing", "fchown", "getxattr", "fsetxattr", "fremovexattr"] {
         for has_default in [false, true] {
-            let (scratch, files) = with_every_access("any_access", has_default);
-            let me = access(&scratch.0);
-            let before = Vec::from_iter(files.iter().map(|(path, _)| access(&scratch.0.join(path))));
+            let (scratch, files) = with_every_access(has_default);
+            let me = access(&scratch.path(""));
+            let before = Vec::from_iter(files.iter().map(|(path, _)| access(&scratch.path(path))));
             assert_eq!(scratch.sync_after(&fault(&format!("break 1 {refused}"))).0, Some(0));
 
             for ((path, source), old) in files.iter().zip(before) {
-                let new = access(&scratch.0.join(path));
+                let new = access(&scratch.path(path));
                 expect_nobody_let_in(&old, &new, me.group);
                 assert_eq!((scratch.read(path), new.mode & (0o700 | !source)), ("new".into(), source & 0o700));
 
@@ -222,16 +218,20 @@ fn whatever_a_files_access_and_whatever_is_refused_an_overwrite_lets_nobody_in()
 #[test]
 fn a_draft_is_never_open_to_more_people_than_the_finished_file() {
     for call in 1.. {
-        let scratch = with_edited_pay("draft", 0o664, &[(USER, 6, 1234)]);
-        set_mode(&scratch.0.join("left/pay"), 0o640);
-        set_list(&scratch.0.join("right"), DEFAULT, &list(0o777, &[(USER, 7, 9999)]));
-        let _ = chown(scratch.0.join("right/pay"), None, Some(4242));
-        let old = access(&scratch.0.join("right/pay"));
+        let scratch = with_edited_pay(0o664, &[(USER, 6, 1234)]);
+        scratch.set_mode("left/pay", 0o640);
+        set_list(&scratch.path("right"), DEFAULT, &list(0o777, &[(USER, 7, 9999)]));
+        let _ = chown(scratch.path("right/pay"), None, Some(4242));
+        let old = access(&scratch.path("right/pay"));
         let (code, _, _) = scratch.sync_after(&fault(&format!("kill {call}")));
 
         for name in scratch.snapshot("right").keys().filter(|name| name.to_str().unwrap().starts_with(".dirsync-")) {
             let finished = Access { mode: 0o640, ..old.clone() };
-            expect_nobody_let_in(&finished, &access(&scratch.0.join("right").join(name)), access(&scratch.0).group);
+            expect_nobody_let_in(
+                &finished,
+                &access(&scratch.path("right").join(name)),
+                access(&scratch.path("")).group,
+            );
         }
         if code.is_some() {
             break;

@@ -14,7 +14,7 @@ fn contents<'a>(trees: &'a Snapshot, path: &str) -> Option<&'a [u8]> {
 
 /// The next sync leaves this file as it is, and gives the other side the same or reports a conflict.
 fn expect_kept(scratch: &Scratch, side: &str, name: &str) {
-    let mine = scratch.read(&format!("{side}/{name}"));
+    let mine = scratch.read(format!("{side}/{name}"));
     let (code, report) = scratch.sync();
     assert_eq!(contents(&scratch.snapshot(side), name), Some(mine.as_bytes()), "{report}");
     let is_conflict = code == 1 && report.contains(&format!("conflict: \"{name}\""));
@@ -23,14 +23,14 @@ fn expect_kept(scratch: &Scratch, side: &str, name: &str) {
 
 #[test]
 fn a_file_that_is_put_back_after_its_deletion_was_killed_stays() {
-    let scratch = Scratch::synced("put_back", &["k", "thesis"]);
-    fs::remove_file(scratch.0.join("left/thesis")).unwrap();
+    let scratch = Scratch::synced(&["k", "thesis"]);
+    scratch.remove("left/thesis");
     let mut stops = scratch.run_with_each_fault("kill", "--apply").into_iter();
     let (stopped, _) = stops.find(|(trees, _)| contents(trees, "right/thesis").is_none()).unwrap();
 
     for side in ["left", "right"] {
         scratch.restore("", &stopped);
-        scratch.write(&format!("{side}/thesis"), "agreed");
+        scratch.write(format!("{side}/thesis"), "agreed");
         let before = scratch.snapshot("");
         let (_, preview) = scratch.run_with(&[]);
         assert!(!preview.lines().any(|line| line.starts_with("delete ")), "{preview}");
@@ -40,12 +40,12 @@ fn a_file_that_is_put_back_after_its_deletion_was_killed_stays() {
 
     scratch.restore("", &stopped);
     assert_eq!(scratch.sync().0, 0);
-    assert!(!scratch.0.join("left/thesis").exists() && !scratch.0.join("right/thesis").exists());
+    assert!(!scratch.has("left/thesis") && !scratch.has("right/thesis"));
 }
 
 #[test]
 fn a_good_file_that_is_put_back_isnt_overwritten_by_its_spoiled_copy() {
-    let scratch = Scratch::synced("spoiled", &["k", "thesis"]);
+    let scratch = Scratch::synced(&["k", "thesis"]);
     scratch.write("left/thesis", "bad");
     for (stopped, _) in scratch.run_with_each_fault("kill", "--apply") {
         scratch.restore("", &stopped);
@@ -62,14 +62,14 @@ fn a_good_file_that_is_put_back_isnt_overwritten_by_its_spoiled_copy() {
 #[test]
 fn nothing_is_deleted_while_the_record_cant_be_changed() {
     let names = ["f1", "f2", "f3"];
-    let scratch = Scratch::synced("read_only", &["k", "f1", "f2", "f3"]);
-    names.iter().for_each(|name| fs::remove_file(scratch.0.join("left").join(name)).unwrap());
+    let scratch = Scratch::synced(&["k", "f1", "f2", "f3"]);
+    names.iter().for_each(|name| scratch.remove(format!("left/{name}")));
     let (code, _, errors) = scratch.sync_after(&fault("break 1 /record/"));
     assert_eq!(code, Some(2));
     for name in names {
         assert!(errors.contains(&format!("couldn't delete \"{name}\" on the right")), "{errors}");
-        assert!(scratch.0.join("right").join(name).exists(), "{errors}");
-        scratch.write(&format!("left/{name}"), "agreed");
+        assert!(scratch.has(format!("right/{name}")), "{errors}");
+        scratch.write(format!("left/{name}"), "agreed");
     }
     assert_eq!(scratch.sync(), (0, String::new()));
     assert_eq!(scratch.snapshot("left").len(), 4);
@@ -106,8 +106,8 @@ fn tree(words: &str) -> Snapshot {
     words.split_whitespace().chain(["k=1"]).map(item).collect()
 }
 
-fn situation(test: &str, [left, agreed, right]: [&str; 3]) -> Scratch {
-    let scratch = Scratch::synced(test, &[]);
+fn situation([left, agreed, right]: [&str; 3]) -> Scratch {
+    let scratch = Scratch::synced(&[]);
     scratch.restore("left", &tree(agreed));
     assert_eq!(scratch.sync().0, 0);
     scratch.restore("left", &tree(left));
@@ -134,7 +134,7 @@ fn differs_at(before: &Snapshot, after: &Snapshot, path: &Path) -> bool {
 #[test]
 fn however_a_run_ends_the_next_keeps_whatever_is_then_put_on_either_side() {
     for (trees, choice) in SITUATIONS {
-        let scratch = situation("any_change", trees);
+        let scratch = situation(trees);
         choice.map(|choice| scratch.choose(choice));
         let before = scratch.snapshot("");
         let ends = BTreeSet::from_iter(outcomes(&scratch, "--choices choices --apply").into_iter().map(|it| it.0));
@@ -165,7 +165,7 @@ fn however_a_run_ends_the_next_keeps_whatever_is_then_put_on_either_side() {
 #[test]
 fn however_a_run_ends_its_errors_are_true_of_what_it_did() {
     for (trees, choice) in SITUATIONS {
-        let scratch = situation("true_errors", trees);
+        let scratch = situation(trees);
         choice.map(|choice| scratch.choose(choice));
         let before = scratch.snapshot("");
         let folders = scratch.folders();
@@ -211,7 +211,7 @@ fn choose_ignoring(scratch: &Scratch, choice: &str) {
 fn a_chosen_folder_outlasts_a_kill_and_a_sync_without_the_pattern_that_kept_it() {
     let folder = "p/ p/a=1 p/.DS_Store=1";
     for choice in ["right", "both-right"] {
-        let scratch = situation("chosen_folder", ["p=file", folder, folder]);
+        let scratch = situation(["p=file", folder, folder]);
         choose_ignoring(&scratch, choice);
         for (stopped, _) in scratch.run_with_each_fault("kill", CHOOSING) {
             scratch.restore("", &stopped);
@@ -250,7 +250,7 @@ fn once_a_choice_has_changed_a_side_no_sync_with_any_patterns_takes_what_was_cho
         ["a=2", "a=1", "a/"],
     ] {
         for choice in ["left", "right", "both-left", "both-right"] {
-            let scratch = situation("any_patterns", trees);
+            let scratch = situation(trees);
             choose_ignoring(&scratch, choice);
             if scratch.run_with(&["--ignore", ".DS_Store", "--choices", "choices"]).1.starts_with("refused: ") {
                 continue;
@@ -277,7 +277,7 @@ fn once_a_choice_has_changed_a_side_no_sync_with_any_patterns_takes_what_was_cho
 
 #[test]
 fn a_second_run_that_goes_wrong_doesnt_end_the_doubt_that_the_first_left() {
-    let scratch = situation("doubted_twice", ["a=bad", "a=good", "a=good"]);
+    let scratch = situation(["a=bad", "a=good", "a=good"]);
     assert_eq!(scratch.sync_after(&fault("fail 1 /record/a")).0, Some(2));
     assert_eq!(scratch.read("right/a"), "bad");
     scratch.write("left/a", "good");
@@ -292,9 +292,9 @@ fn a_second_run_that_goes_wrong_doesnt_end_the_doubt_that_the_first_left() {
 fn what_is_in_doubt_stays_so_while_its_folder_is_being_forgotten() {
     // There are several, since a folder's items and their marks are deleted in whatever order the disk lists them.
     let folder = "a/ a/x0=1 a/x1=1 a/x2=1 a/x3=1 a/x4=1 a/x5=1";
-    let scratch = situation("doubted_inside", ["", folder, folder]);
+    let scratch = situation(["", folder, folder]);
     assert_eq!(scratch.sync_after(&fault("break 1 /record/a/x")).0, Some(2));
-    fs::remove_dir(scratch.0.join("right/a")).unwrap();
+    fs::remove_dir(scratch.path("right/a")).unwrap();
     for (end, _) in outcomes(&scratch, "--apply") {
         for mine in (0..6).map(|n| tree(&format!("a/ a/x{n}=1"))) {
             scratch.restore("", &end);

@@ -3,21 +3,21 @@
 mod scratch;
 
 use scratch::Scratch;
-use std::{fs, os::unix::fs::symlink};
+use std::fs;
 
 const NOTES_DIFFER: &str = r#""notes.txt" is new or changed on both sides, and they differ"#;
 
-fn with_edited_notes(test: &str) -> Scratch {
-    let scratch = Scratch::synced(test, &["k", "notes.txt"]);
+fn with_edited_notes() -> Scratch {
+    let scratch = Scratch::synced(&["k", "notes.txt"]);
     scratch.write("left/notes.txt", "mine");
     scratch.write("right/notes.txt", "yours");
     scratch
 }
 
 /// The left deleted `p`, and the right edited `p/b` and added `p/c`.
-fn with_kept_folder(test: &str) -> Scratch {
-    let scratch = Scratch::synced(test, &["k", "p/a", "p/b"]);
-    fs::remove_dir_all(scratch.0.join("left/p")).unwrap();
+fn with_kept_folder() -> Scratch {
+    let scratch = Scratch::synced(&["k", "p/a", "p/b"]);
+    scratch.remove("left/p");
     scratch.write("right/p/b", "edited");
     scratch.write("right/p/c", "new");
     scratch
@@ -25,7 +25,7 @@ fn with_kept_folder(test: &str) -> Scratch {
 
 #[test]
 fn asking_prints_just_the_questions_and_changes_nothing() {
-    let scratch = with_edited_notes("ask");
+    let scratch = with_edited_notes();
     scratch.write("left/z", "new");
     let before = scratch.snapshot("");
     let code = scratch.code();
@@ -36,17 +36,17 @@ fn asking_prints_just_the_questions_and_changes_nothing() {
 
 #[test]
 fn asking_exits_by_the_conflicts_even_if_none_has_a_code() {
-    let scratch = with_kept_folder("no_code");
-    symlink("b", scratch.0.join("right/p/link")).unwrap();
+    let scratch = with_kept_folder();
+    scratch.make_link("right/p/link", "b");
     assert_eq!(scratch.run_with(&["--ask"]), (1, String::new()));
 
-    fs::remove_dir_all(scratch.0.join("right/p")).unwrap();
+    scratch.remove("right/p");
     assert_eq!(scratch.run_with(&["--ask"]), (0, String::new()));
 }
 
 #[test]
 fn the_options_have_one_order() {
-    let scratch = with_edited_notes("choice_usage");
+    let scratch = with_edited_notes();
     for options in [
         "--ask --apply",
         "--apply --ask",
@@ -81,7 +81,7 @@ fn expect_settled(scratch: &Scratch, choice: &str, actions: &[&str]) {
 
 #[test]
 fn a_chosen_file_overwrites_the_other_after_the_ordinary_actions() {
-    let scratch = with_edited_notes("overwrite");
+    let scratch = with_edited_notes();
     scratch.write("left/z", "new");
     expect_settled(&scratch, "left", &[r#"copy "z" to the right"#, r#"overwrite "notes.txt" on the right"#]);
     assert_eq!(scratch.read("right/notes.txt"), "mine");
@@ -89,7 +89,7 @@ fn a_chosen_file_overwrites_the_other_after_the_ordinary_actions() {
 
 #[test]
 fn a_code_outlasts_a_sync_of_other_files() {
-    let scratch = with_edited_notes("outlasts");
+    let scratch = with_edited_notes();
     scratch.write("left/z", "new");
     scratch.choose("right");
     assert_eq!(scratch.sync().0, 1);
@@ -98,7 +98,7 @@ fn a_code_outlasts_a_sync_of_other_files() {
 
 #[test]
 fn both_files_are_kept() {
-    let scratch = with_edited_notes("both");
+    let scratch = with_edited_notes();
     let actions = [
         r#"rename "notes.txt" to "notes (conflict).txt" on the right"#,
         r#"copy "notes.txt" to the right"#,
@@ -117,15 +117,15 @@ fn a_kept_folder_is_brought_back() {
         r#"copy "p/c" to the left"#,
     ];
     for choice in ["right", "both-right"] {
-        expect_settled(&with_kept_folder("brought_back"), choice, &actions);
+        expect_settled(&with_kept_folder(), choice, &actions);
     }
 }
 
 #[test]
 fn a_folder_makes_way_for_a_file_whether_the_record_has_nothing_or_another_file() {
     for agreed in [&["k"][..], &["k", "v1.0"]] {
-        let scratch = Scratch::synced("makes_way", agreed);
-        let _ = fs::remove_file(scratch.0.join("right/v1.0"));
+        let scratch = Scratch::synced(agreed);
+        let _ = fs::remove_file(scratch.path("right/v1.0"));
         scratch.write("left/v1.0", "file");
         scratch.write("right/v1.0/a", "inside");
         let actions = [
@@ -142,7 +142,7 @@ fn a_choice_is_stale_after_a_change_there_or_with_the_sides_swapped() {
     for (changed, sides) in
         [("right/p/c", ["left", "right"]), ("right/p/d", ["left", "right"]), ("other", ["right", "left"])]
     {
-        let scratch = with_kept_folder("stale");
+        let scratch = with_kept_folder();
         let code = scratch.choose("left");
         scratch.write(changed, "later");
         let before = scratch.snapshot("");
@@ -155,8 +155,8 @@ fn a_choice_is_stale_after_a_change_there_or_with_the_sides_swapped() {
 
 #[test]
 fn ignored_choices_come_between_the_actions_and_the_conflicts_in_the_files_order() {
-    let scratch = Scratch::synced("refused", &["k", "readme"]);
-    fs::rename(scratch.0.join("left/readme"), scratch.0.join("left/README")).unwrap();
+    let scratch = Scratch::synced(&["k", "readme"]);
+    scratch.rename("left/readme", "left/README");
     scratch.write("right/readme", "edited");
     let (code, (_, conflicts)) = (scratch.code(), scratch.run_with(&[]));
     scratch.write("left/z", "new");
@@ -171,9 +171,9 @@ fn ignored_choices_come_between_the_actions_and_the_conflicts_in_the_files_order
 fn files_that_a_choice_deletes_count_toward_the_limit_and_a_rename_deletes_none() {
     for (choice, options) in [("left", &["--allow-deletes", "26"][..]), ("both-left", &[])] {
         let agreed = Vec::from_iter((0..19).map(|n| format!("p/old{n}")).chain(["k".into()]));
-        let scratch = Scratch::synced("limit", &Vec::from_iter(agreed.iter().map(String::as_str)));
-        fs::remove_dir_all(scratch.0.join("left/p")).unwrap();
-        (0..7).for_each(|n| scratch.write(&format!("right/p/new{n}"), "new"));
+        let scratch = Scratch::synced(&Vec::from_iter(agreed.iter().map(String::as_str)));
+        scratch.remove("left/p");
+        (0..7).for_each(|n| scratch.write(format!("right/p/new{n}"), "new"));
         assert!(scratch.run_with(&[]).1.ends_with("\"p/new4\" is new, changed or unreadable; and 2 more\n"));
 
         scratch.choose("left");
@@ -189,11 +189,11 @@ fn files_that_a_choice_deletes_count_toward_the_limit_and_a_rename_deletes_none(
 }
 
 /// Sixty files differ. This returns the questions, with `right` on the first, `?` on the last and `left` between.
-fn with_sixty_conflicts(test: &str) -> (Scratch, Vec<String>) {
-    let scratch = Scratch::synced(test, &["k"]);
+fn with_sixty_conflicts() -> (Scratch, Vec<String>) {
+    let scratch = Scratch::synced(&["k"]);
     for n in 10..70 {
-        scratch.write(&format!("left/f{n}"), "mine");
-        scratch.write(&format!("right/f{n}"), "yours");
+        scratch.write(format!("left/f{n}"), "mine");
+        scratch.write(format!("right/f{n}"), "yours");
     }
     let choices = ["right"].into_iter().chain(["left"; 58]).chain(["?"]);
     let (_, questions) = scratch.run_with(&["--ask"]);
@@ -202,7 +202,7 @@ fn with_sixty_conflicts(test: &str) -> (Scratch, Vec<String>) {
 
 #[test]
 fn many_choices_are_planned_in_order_of_path_however_the_file_was_saved() {
-    let (scratch, mut lines) = with_sixty_conflicts("sixty");
+    let (scratch, mut lines) = with_sixty_conflicts();
     let overwrites =
         (10..69).map(|n| format!("overwrite \"f{n}\" on the {}\n", if n == 10 { "left" } else { "right" }));
     let printed =
@@ -213,13 +213,13 @@ fn many_choices_are_planned_in_order_of_path_however_the_file_was_saved() {
     lines.push(lines[1].replacen("left", "?", 1));
     lines.rotate_left(30);
     let text = format!("\u{feff}{} ", lines.join("\r\n \r\n\t"));
-    fs::write(scratch.0.join("choices"), [text.as_bytes(), b"caf\xe9"].concat()).unwrap();
+    scratch.write("choices", [text.as_bytes(), b"caf\xe9"].concat());
     assert_eq!(scratch.run_with(&APPLY), (1, printed));
 }
 
 #[test]
 fn a_bad_line_or_a_missing_file_is_an_error_and_nothing_is_done() {
-    let (scratch, lines) = with_sixty_conflicts("bad_line");
+    let (scratch, lines) = with_sixty_conflicts();
     scratch.write("left/z", "new");
     let before = ["left", "right", "record"].map(|root| scratch.snapshot(root));
     assert_eq!(scratch.run_with(&APPLY), (2, "dirsync: choices: No such file or directory (os error 2)\n".into()));

@@ -9,18 +9,12 @@ fn numbered(prefix: &str, count: usize) -> Vec<String> {
     (0..count).map(|n| format!("{prefix}{n}")).collect()
 }
 
-fn synced(test: &str, files: &[String]) -> Scratch {
-    Scratch::synced(test, &Vec::from_iter(files.iter().map(String::as_str)))
+fn synced(files: &[String]) -> Scratch {
+    Scratch::synced(&Vec::from_iter(files.iter().map(String::as_str)))
 }
 
-fn with_photos(test: &str) -> Scratch {
-    synced(test, &[vec!["notes".into()], numbered("photos/", 200)].concat())
-}
-
-/// Leaves an empty folder at the path, as a disk that isn't mounted does.
-fn unmount(scratch: &Scratch, path: &str) {
-    fs::rename(scratch.0.join(path), scratch.0.join("disk")).unwrap();
-    fs::create_dir(scratch.0.join(path)).unwrap();
+fn with_photos() -> Scratch {
+    synced(&[vec!["notes".into()], numbered("photos/", 200)].concat())
 }
 
 fn sync_with(scratch: &Scratch, options: &[&str]) -> (i32, String) {
@@ -39,8 +33,8 @@ fn refusal(scratch: &Scratch, options: &[&str]) -> String {
 
 #[test]
 fn a_mount_point_with_a_stray_file_doesnt_empty_the_other_side() {
-    let scratch = with_photos("stray");
-    unmount(&scratch, "left");
+    let scratch = with_photos();
+    scratch.unmount("left");
     scratch.write("left/.DS_Store", "");
     for (options, limit) in [(&[][..], 25), (&["--allow-deletes", "200"], 200)] {
         let expected = format!(
@@ -59,15 +53,15 @@ fn a_mount_point_with_a_stray_file_doesnt_empty_the_other_side() {
 
 #[test]
 fn an_unmounted_disk_inside_a_side_doesnt_empty_its_copy() {
-    let scratch = with_photos("inner_disk");
-    unmount(&scratch, "left/photos");
+    let scratch = with_photos();
+    scratch.unmount("left/photos");
     assert!(refusal(&scratch, &[]).contains(" 200 files on the right,"));
 }
 
 #[test]
 fn a_record_given_another_side_doesnt_empty_the_first() {
-    let scratch = with_photos("another_side");
-    unmount(&scratch, "right");
+    let scratch = with_photos();
+    scratch.unmount("right");
     scratch.write("right/song", "");
     assert!(refusal(&scratch, &[]).contains(" 201 files on the left,"));
 }
@@ -88,7 +82,7 @@ fn files_lost_on(side: &str, count: usize) -> Vec<String> {
 }
 
 fn lose(scratch: &Scratch, side: &str, count: usize, loss: Loss) {
-    let root = scratch.0.join(side);
+    let root = scratch.path(side);
     let folder = root.join(format!("lost on {side}"));
     let mut files = files_lost_on(side, count).into_iter().map(|file| root.join(file));
     match loss {
@@ -112,12 +106,12 @@ fn however_files_go_missing_a_run_does_all_if_each_side_is_within_the_limit_and_
                 // Files that are overwritten, or that both sides deleted, would be over the limit if they counted.
                 let [edited, gone] = ["edited/", "gone "].map(|prefix| numbered(prefix, 3));
                 let lost = [files_lost_on("right", on_left), files_lost_on("left", on_right)].concat();
-                let scratch = synced("any_loss", &[&lost[..], &edited, &gone].concat());
+                let scratch = synced(&[&lost[..], &edited, &gone].concat());
                 lose(&scratch, "right", on_left, loss);
                 lose(&scratch, "left", on_right, loss);
-                edited.iter().for_each(|file| scratch.write(&format!("left/{file}"), "new"));
+                edited.iter().for_each(|file| scratch.write(format!("left/{file}"), "new"));
                 for side in ["left", "right"] {
-                    gone.iter().for_each(|file| fs::remove_file(scratch.0.join(side).join(file)).unwrap());
+                    gone.iter().for_each(|file| scratch.remove(format!("{side}/{file}")));
                 }
 
                 let (_, preview) = scratch.run(&["left", "right", "record"]);
@@ -147,12 +141,12 @@ fn however_files_go_missing_a_run_does_all_if_each_side_is_within_the_limit_and_
 fn twenty_five_deletions_on_each_side_go_ahead_and_one_more_holds_up_even_an_edit() {
     for has_one_more in [false, true] {
         let others = vec!["edited".into(), "one more".into()];
-        let scratch = synced("at_the_limit", &[numbered("folder/", 25), numbered("loose ", 25), others].concat());
-        fs::remove_dir_all(scratch.0.join("left/folder")).unwrap();
+        let scratch = synced(&[numbered("folder/", 25), numbered("loose ", 25), others].concat());
+        scratch.remove("left/folder");
         scratch.write("left/edited", "new");
-        numbered("right/loose ", 25).iter().for_each(|file| fs::remove_file(scratch.0.join(file)).unwrap());
+        numbered("right/loose ", 25).iter().for_each(|file| scratch.remove(file));
         if has_one_more {
-            fs::remove_file(scratch.0.join("left/one more")).unwrap();
+            scratch.remove("left/one more");
             assert!(refusal(&scratch, &[]).contains(" 26 files on the right,"));
         } else {
             assert_eq!(scratch.sync().0, 0);
@@ -162,15 +156,15 @@ fn twenty_five_deletions_on_each_side_go_ahead_and_one_more_holds_up_even_an_edi
     }
 }
 
-fn with_one_deletion(test: &str) -> Scratch {
-    let scratch = Scratch::synced(test, &["a", "other"]);
-    fs::remove_file(scratch.0.join("left/a")).unwrap();
+fn with_one_deletion() -> Scratch {
+    let scratch = Scratch::synced(&["a", "other"]);
+    scratch.remove("left/a");
     scratch
 }
 
 #[test]
 fn the_limit_can_be_any_whole_number() {
-    let scratch = with_one_deletion("any_number");
+    let scratch = with_one_deletion();
     assert!(refusal(&scratch, &["--allow-deletes", "0"]).contains(" 1 file on the right,"));
     assert_eq!(sync_with(&scratch, &["--allow-deletes", &"9".repeat(40)]), (0, "delete \"a\" on the right\n".into()));
     assert_eq!(sync_with(&scratch, &["--allow-deletes", "0"]), (0, String::new()));
@@ -178,7 +172,7 @@ fn the_limit_can_be_any_whole_number() {
 
 #[test]
 fn any_other_use_of_the_option_is_a_usage_error() {
-    let scratch = with_one_deletion("usage");
+    let scratch = with_one_deletion();
     let before = scratch.snapshot("");
     let bad_numbers = ["-1", "+1", "1.5", "1e3", "many", ""].map(|n| format!("--apply --allow-deletes {n}"));
     let bad_forms = [
@@ -200,8 +194,8 @@ fn any_other_use_of_the_option_is_a_usage_error() {
 
 #[test]
 fn a_wholly_empty_side_waits_whatever_the_limit() {
-    let scratch = synced("bare", &numbered("", 26));
-    unmount(&scratch, "left");
+    let scratch = synced(&numbered("", 26));
+    scratch.unmount("left");
     let before = scratch.snapshot("");
     for options in [&[][..], &["--allow-deletes", "0"], &["--allow-deletes", "1000"]] {
         let (code, report) = sync_with(&scratch, options);
@@ -212,7 +206,7 @@ fn a_wholly_empty_side_waits_whatever_the_limit() {
 
 #[test]
 fn a_refused_run_prints_no_stale_choice_and_no_conflict() {
-    let scratch = with_one_deletion("refused_quietly");
+    let scratch = with_one_deletion();
     scratch.write("left/n", "mine");
     scratch.write("right/n", "yours");
     scratch.write("choices", "left abc");

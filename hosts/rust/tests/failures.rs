@@ -10,7 +10,7 @@ use stet_foldersync::{Action, Side, Step};
 
 #[test]
 fn a_file_that_is_too_large_for_the_disk_doesnt_hold_up_the_rest() {
-    let scratch = Scratch::synced("too_large", &["notes"]);
+    let scratch = Scratch::synced(&["notes"]);
     scratch.write("left/a.iso", &"x".repeat(10_000));
     for path in ["left/b.txt", "right/c.txt", "left/notes", "right/notes"] {
         scratch.write(path, path);
@@ -39,7 +39,7 @@ fn expect_run(scratch: &Scratch, stuck: &str, failed: &str, printed: &[&str]) {
 
 #[test]
 fn what_goes_in_a_folder_that_cant_be_made_waits() {
-    let scratch = Scratch::synced("not_made", &[]);
+    let scratch = Scratch::synced(&[]);
     for path in ["left/new/x", "left/new/sub/y", "left/newer/z"] {
         scratch.write(path, "new");
     }
@@ -56,8 +56,8 @@ fn what_goes_in_a_folder_that_cant_be_made_waits() {
 
 #[test]
 fn a_folder_that_cant_be_emptied_waits_and_so_does_the_file_that_replaces_it() {
-    let scratch = Scratch::synced("not_emptied", &["old/a", "old/b", "old/c"]);
-    fs::remove_dir_all(scratch.0.join("left/old")).unwrap();
+    let scratch = Scratch::synced(&["old/a", "old/b", "old/c"]);
+    scratch.remove("left/old");
     scratch.write("left/old", "new");
     let printed = [
         r#"delete "old/a" on the right"#,
@@ -71,8 +71,8 @@ fn a_folder_that_cant_be_emptied_waits_and_so_does_the_file_that_replaces_it() {
 
 #[test]
 fn a_new_spelling_waits_for_the_old_one_to_go() {
-    let scratch = Scratch::synced("respelled_file", &["readme"]);
-    fs::rename(scratch.0.join("left/readme"), scratch.0.join("left/README")).unwrap();
+    let scratch = Scratch::synced(&["readme"]);
+    scratch.rename("left/readme", "left/README");
     scratch.write("left/z", "new");
     let printed = [r#"waiting: copy "README" to the right"#, r#"copy "z" to the right"#];
     expect_run(&scratch, "right/readme", r#"delete "readme" on the right"#, &printed);
@@ -80,8 +80,8 @@ fn a_new_spelling_waits_for_the_old_one_to_go() {
 
 #[test]
 fn a_folders_new_spelling_waits_for_all_in_the_old_one_to_go() {
-    let scratch = Scratch::synced("respelled_folder", &["docs/a"]);
-    fs::rename(scratch.0.join("left/docs"), scratch.0.join("left/DOCS")).unwrap();
+    let scratch = Scratch::synced(&["docs/a"]);
+    scratch.rename("left/docs", "left/DOCS");
     scratch.write("left/z", "new");
     let printed = [
         r#"waiting: delete the folder "docs" on the right"#,
@@ -93,12 +93,12 @@ fn a_folders_new_spelling_waits_for_all_in_the_old_one_to_go() {
 }
 
 /// This needs every kind of step, and has one conflict.
-fn changed(test: &str) -> Scratch {
-    let scratch = Scratch::synced(test, &["both_deleted", "disputed", "docs/a", "edited", "file", "old/x"]);
-    fs::rename(scratch.0.join("left/docs"), scratch.0.join("left/DOCS")).unwrap();
-    fs::remove_dir_all(scratch.0.join("right/old")).unwrap();
+fn changed() -> Scratch {
+    let scratch = Scratch::synced(&["both_deleted", "disputed", "docs/a", "edited", "file", "old/x"]);
+    scratch.rename("left/docs", "left/DOCS");
+    scratch.remove("right/old");
     for path in ["left/both_deleted", "right/both_deleted", "left/file"] {
-        fs::remove_file(scratch.0.join(path)).unwrap();
+        scratch.remove(path);
     }
     for path in ["left/disputed", "right/disputed", "right/edited", "left/file/x", "right/old"] {
         scratch.write(path, path);
@@ -122,7 +122,7 @@ fn target(action: &Action) -> String {
 
 #[test]
 fn whichever_paths_are_stuck_just_what_relies_on_them_waits_and_a_later_run_ends_the_same() {
-    let expected = changed("never_stuck");
+    let expected = changed();
     let planned = expected.folders().plan().unwrap();
     assert_eq!(expected.sync().0, 1);
 
@@ -145,7 +145,7 @@ fn whichever_paths_are_stuck_just_what_relies_on_them_waits_and_a_later_run_ends
             }
         }
 
-        let scratch = changed("stuck");
+        let scratch = changed();
         let conflict = format!("conflict: {}\n", planned.conflicts[0]);
         assert_eq!(scratch.sync_after(&stick(&stuck)), (Some(2), printed + &conflict, errors), "{stuck:?}");
         let rest = String::from_iter(undone.iter().map(|action| format!("{action}\n")));
@@ -158,7 +158,7 @@ fn whichever_paths_are_stuck_just_what_relies_on_them_waits_and_a_later_run_ends
 fn a_line_that_cant_be_written_still_ends_the_run() {
     // The first line is the failure's, on standard error, and the second is a waiting action's.
     for output in ["2>/dev/full", ">/dev/full"] {
-        let scratch = Scratch::synced("unwritten", &[]);
+        let scratch = Scratch::synced(&[]);
         scratch.write("left/a/x", "new");
         scratch.write("left/b/x", "new");
         assert_eq!(scratch.sync_after(&format!("{}; exec {output}", stick(&["right/a"]))).0, Some(2));
@@ -169,20 +169,20 @@ fn a_line_that_cant_be_written_still_ends_the_run() {
 /// The side changes first, so these actions fail when they're half done.
 #[test]
 fn an_action_that_cant_be_recorded_loses_nothing_and_only_a_replacement_then_needs_a_person() {
-    let expected = changed("all_recorded");
+    let expected = changed();
     let planned = expected.folders().plan().unwrap();
     assert_eq!(expected.sync().0, 1);
 
     // The record's folders are deleted by other calls, which can't be made to fail here.
     for action in planned.actions.iter().filter(|action| !["docs", "old"].contains(&&*action.path.join("/"))) {
-        let (scratch, path) = (changed("unrecorded"), action.path.join("/"));
+        let (scratch, path) = (changed(), action.path.join("/"));
         let (code, _, errors) = scratch.sync_after(&stick(&[&format!("record/{path}")]));
         assert_eq!(code, Some(2), "{action}");
         assert_eq!(errors.contains("dirsync: did "), !target(action).starts_with("record/"), "{errors}");
         let (_, report) = scratch.sync();
         if path == "file" {
             assert!(report.contains("\"file\" was deleted on the right, but changed on the left"), "{report}");
-            fs::remove_file(scratch.0.join("record/file")).unwrap();
+            scratch.remove("record/file");
             assert_eq!(scratch.sync().0, 1);
         }
         assert_eq!(scratch.snapshot(""), expected.snapshot(""), "{action}");
@@ -191,9 +191,9 @@ fn an_action_that_cant_be_recorded_loses_nothing_and_only_a_replacement_then_nee
 
 #[test]
 fn a_side_that_failures_left_empty_waits_like_any_other() {
-    let scratch = Scratch::synced("left_empty", &["a", "b"]);
+    let scratch = Scratch::synced(&["a", "b"]);
     for path in ["left/a", "right/b"] {
-        fs::remove_file(scratch.0.join(path)).unwrap();
+        scratch.remove(path);
     }
     scratch.write("left/c", "new");
     assert_eq!(scratch.sync_after(&stick(&["left/b", "right/c"])).1, "delete \"a\" on the right\n");
@@ -207,7 +207,7 @@ fn a_side_that_failures_left_empty_waits_like_any_other() {
 #[test]
 fn both_copies_wait_for_a_rename_that_fails_at_either_of_its_names() {
     for stuck in ["right/notes.txt", "right/notes (conflict).txt"] {
-        let scratch = Scratch::synced("not_renamed", &["notes.txt"]);
+        let scratch = Scratch::synced(&["notes.txt"]);
         scratch.write("left/notes.txt", "mine");
         scratch.write("right/notes.txt", "yours");
         scratch.choose("both-left");
@@ -223,8 +223,8 @@ fn both_copies_wait_for_a_rename_that_fails_at_either_of_its_names() {
 
 /// The left deleted the folder `p` or replaced it with a file, and the right changed what's in it.
 fn with_kept_folder(is_replaced: bool) -> Scratch {
-    let scratch = Scratch::synced("kept_folder", &["k", "p/a", "p/b"]);
-    fs::remove_dir_all(scratch.0.join("left/p")).unwrap();
+    let scratch = Scratch::synced(&["k", "p/a", "p/b"]);
+    scratch.remove("left/p");
     if is_replaced {
         scratch.write("left/p", "file");
     }
@@ -250,7 +250,7 @@ fn whichever_path_is_stuck_a_later_sync_leaves_what_was_chosen() {
             assert_ne!(scratch.run_with(again).0, 2);
 
             let has = |path: &str, contents: &str| {
-                let found = |name| fs::read_to_string(scratch.0.join(path.replace('*', name)));
+                let found = |name| fs::read_to_string(scratch.path(path.replace('*', name)));
                 ["p", "p (conflict)"].into_iter().any(|name| found(name).is_ok_and(|it| it == contents))
             };
             let has_folder = has("right/*/a", "agreed") && has("right/*/b", "edited") && has("right/*/c", "new");
@@ -263,10 +263,10 @@ fn whichever_path_is_stuck_a_later_sync_leaves_what_was_chosen() {
 
 #[test]
 fn what_goes_in_a_folder_that_was_made_but_not_recorded_waits() {
-    let scratch = Scratch::synced("made_unrecorded", &["k"]);
+    let scratch = Scratch::synced(&["k"]);
     scratch.write("left/d/x", "new");
     scratch.write("left/z", "new");
-    let setup = fault(&format!("fail 1 mkdir {}/record/d", scratch.0.canonicalize().unwrap().display()));
+    let setup = fault(&format!("fail 1 mkdir {}", scratch.path("record/d").display()));
     let printed = "copy \"z\" to the right\nwaiting: copy \"d/x\" to the right\n";
     let error = "dirsync: did make the folder \"d\" on the right, but failed to record it: \
                  Input/output error (os error 5)\n";

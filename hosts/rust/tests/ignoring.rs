@@ -13,8 +13,8 @@ fn run(scratch: &Scratch, options: &str) -> (i32, String) {
 }
 
 /// Each file gets its own contents.
-fn with_new_files(test: &str, agreed: &[&str], new: &[&str]) -> Scratch {
-    let scratch = Scratch::synced(test, &[&["k"], agreed].concat());
+fn with_new_files(agreed: &[&str], new: &[&str]) -> Scratch {
+    let scratch = Scratch::synced(&[&["k"], agreed].concat());
     new.iter().for_each(|path| scratch.write(path, path));
     scratch
 }
@@ -22,7 +22,7 @@ fn with_new_files(test: &str, agreed: &[&str], new: &[&str]) -> Scratch {
 #[test]
 fn an_ignored_file_is_no_conflict_until_the_pattern_is_left_out() {
     let new = ["left/docs/a", "left/docs/.DS_Store", "right/docs/.DS_Store"];
-    let scratch = with_new_files("ignored_conflict", &["docs/k"], &new);
+    let scratch = with_new_files(&["docs/k"], &new);
     let copied = (0, "copy \"docs/a\" to the right\n".to_string());
     assert_eq!(run(&scratch, "--ignore .DS_Store"), copied);
     assert_eq!(run(&scratch, "--ignore .DS_Store --apply"), copied);
@@ -35,7 +35,7 @@ fn an_ignored_file_is_no_conflict_until_the_pattern_is_left_out() {
 #[test]
 fn build_output_isnt_copied() {
     let new = ["left/app/main.c", "left/app/main.o", "left/app/node_modules/x/y", "left/app/obj/b.o"];
-    let scratch = with_new_files("build_output", &[], &new);
+    let scratch = with_new_files(&[], &new);
     let plan = "make the folder \"app\" on the right\n\
                 copy \"app/main.c\" to the right\n\
                 make the folder \"app/obj\" on the right\n";
@@ -47,8 +47,8 @@ fn build_output_isnt_copied() {
 
 #[test]
 fn what_was_synced_before_stays_in_the_record() {
-    let scratch = with_new_files("logs", &["a.log", "b.log"], &["right/b.log"]);
-    fs::remove_file(scratch.0.join("left/a.log")).unwrap();
+    let scratch = with_new_files(&["a.log", "b.log"], &["right/b.log"]);
+    scratch.remove("left/a.log");
     let before = scratch.snapshot("");
     assert_eq!(run(&scratch, "--ignore *.log --apply"), QUIET);
     assert_eq!(run(&scratch, "--ignore * --apply --allow-deletes 0"), QUIET);
@@ -58,8 +58,8 @@ fn what_was_synced_before_stays_in_the_record() {
 
 #[test]
 fn an_ignored_link_is_no_conflict() {
-    let scratch = with_new_files("ignored_link", &[], &[]);
-    symlink("k", scratch.0.join("left/latest")).unwrap();
+    let scratch = with_new_files(&[], &[]);
+    scratch.make_link("left/latest", "k");
     assert_eq!(scratch.run_with(&[]).0, 1);
     assert_eq!(run(&scratch, "--ignore latest"), QUIET);
     assert_eq!(run(&scratch, "--ignore latest --ask"), QUIET);
@@ -68,7 +68,7 @@ fn an_ignored_link_is_no_conflict() {
 #[test]
 fn an_ignored_item_isnt_asked_about_and_its_choice_is_stale() {
     let new = ["left/notes.txt", "right/notes.txt", "left/.DS_Store", "right/.DS_Store"];
-    let scratch = with_new_files("ignored_choice", &[], &new);
+    let scratch = with_new_files(&[], &new);
     let (_, asked) = run(&scratch, "--ask");
     let [store, notes] = Vec::from_iter(asked.lines())[..] else { panic!("{asked}") };
     scratch.write("choices", &asked.replace("? ", "left "));
@@ -80,8 +80,8 @@ fn an_ignored_item_isnt_asked_about_and_its_choice_is_stale() {
 
 #[test]
 fn a_deleted_folder_waits_until_its_ignored_item_is_gone() {
-    let scratch = with_new_files("ignored_inside", &["p/a"], &["right/p/.DS_Store"]);
-    fs::remove_dir_all(scratch.0.join("left/p")).unwrap();
+    let scratch = with_new_files(&["p/a"], &["right/p/.DS_Store"]);
+    scratch.remove("left/p");
     let (_, asked) = run(&scratch, "--ignore .DS_Store --ask");
     scratch.write("choices", &asked.replace("? ", "left "));
 
@@ -94,14 +94,14 @@ fn a_deleted_folder_waits_until_its_ignored_item_is_gone() {
     assert_eq!(run(&scratch, "--ignore .DS_Store --choices choices --apply"), (1, report));
     assert_eq!(scratch.snapshot(""), before);
 
-    fs::remove_file(scratch.0.join("right/p/.DS_Store")).unwrap();
+    scratch.remove("right/p/.DS_Store");
     let deleted = "delete \"p/a\" on the right\ndelete the folder \"p\" on the right\n";
     assert_eq!(run(&scratch, "--ignore .DS_Store --apply"), (0, deleted.into()));
 }
 
 #[test]
 fn nothing_is_done_for_a_bad_pattern_or_a_misplaced_one() {
-    let scratch = with_new_files("bad_pattern", &[], &["left/z"]);
+    let scratch = with_new_files(&[], &["left/z"]);
     let before = scratch.snapshot("");
     for (options, error) in [
         ("--ignore '' --apply", "the pattern \"\" "),
@@ -126,7 +126,7 @@ const BARE: &str = "(it's empty but for anything that's ignored, so its disk may
 
 #[test]
 fn a_mount_point_that_holds_just_an_ignored_file_doesnt_empty_the_other_side() {
-    let scratch = Scratch::synced("ignored_mount", &["a", "b"]);
+    let scratch = Scratch::synced(&["a", "b"]);
     scratch.restore("right", &[(".DS_Store".into(), Some(vec![]))].into());
     let before = scratch.snapshot("");
     for options in ["--ignore .DS_Store --apply", "--ignore .DS_Store --apply --allow-deletes 100"] {
@@ -142,7 +142,7 @@ fn a_mount_point_that_holds_just_an_ignored_file_doesnt_empty_the_other_side() {
 #[test]
 fn such_a_side_is_filled_if_the_record_has_nothing_but_what_is_ignored() {
     for agreed in [&[][..], &[".DS_Store"]] {
-        let scratch = Scratch::synced("ignored_first", agreed);
+        let scratch = Scratch::synced(agreed);
         scratch.write("left/a", "new");
         scratch.write("right/.DS_Store", "mine");
         assert_eq!(run(&scratch, "--ignore .DS_Store --apply"), (0, "copy \"a\" to the right\n".into()));
@@ -159,10 +159,10 @@ fn whatever_ignored_items_an_empty_side_gains_every_kind_of_run_still_waits() {
     ];
     for agreed in [&["a"][..], &["d/x"], &[".DS_Store", "a"]] {
         for (side, mix) in ["left", "right"].into_iter().flat_map(|side| (0..16).map(move |mix| (side, mix))) {
-            let scratch = Scratch::synced("littered", agreed);
+            let scratch = Scratch::synced(agreed);
             scratch.write("choices", "");
             scratch.restore(side, &[].into());
-            (0..4).filter(|at| mix >> at & 1 == 1).for_each(|at| litter[at](&scratch.0.join(side)).unwrap());
+            (0..4).filter(|at| mix >> at & 1 == 1).for_each(|at| litter[at](&scratch.path(side)).unwrap());
 
             let (before, report) =
                 (scratch.snapshot(""), format!("conflict: the root couldn't be listed on the {side} {BARE}"));
@@ -178,7 +178,7 @@ fn whatever_ignored_items_an_empty_side_gains_every_kind_of_run_still_waits() {
 
 #[test]
 fn a_wholly_empty_side_waits_even_if_all_in_the_record_is_ignored() {
-    let scratch = Scratch::synced("all_ignored", &[".DS_Store"]);
+    let scratch = Scratch::synced(&[".DS_Store"]);
     scratch.write("left/a", "new");
     scratch.restore("right", &[].into());
     assert_eq!(run(&scratch, "--ignore .DS_Store --apply").0, 1);

@@ -9,11 +9,11 @@ use stet_foldersync::{plan, stet::BoxError, Listing, Reason, Tree, Trees};
 
 #[test]
 fn changes_go_both_ways_and_then_nothing_is_left_to_do() {
-    let scratch = Scratch::synced("both_ways", &["edited", "old/deep/x", "becomes_folder", "both_deleted"]);
+    let scratch = Scratch::synced(&["edited", "old/deep/x", "becomes_folder", "both_deleted"]);
     scratch.write("right/edited", "new");
-    fs::remove_dir_all(scratch.0.join("left/old")).unwrap();
+    scratch.remove("left/old");
     for gone in ["left/becomes_folder", "left/both_deleted", "right/both_deleted"] {
-        fs::remove_file(scratch.0.join(gone)).unwrap();
+        scratch.remove(gone);
     }
     scratch.write("left/becomes_folder/y", "inside");
     scratch.write("left/same/z", "same");
@@ -24,30 +24,30 @@ fn changes_go_both_ways_and_then_nothing_is_left_to_do() {
     assert_eq!(scratch.sync(), preview);
     assert_eq!(scratch.read("left/edited"), "new");
     assert_eq!(scratch.read("right/becomes_folder/y"), "inside");
-    assert!(!scratch.0.join("right/old").exists());
+    assert!(!scratch.has("right/old"));
     assert_eq!(scratch.sync(), (0, String::new()));
 }
 
 #[test]
 fn an_edit_inside_a_deleted_folder_waits_for_a_person() {
-    let scratch = Scratch::synced("kept", &["docs/a", "docs/b", "other"]);
-    fs::remove_dir_all(scratch.0.join("left/docs")).unwrap();
+    let scratch = Scratch::synced(&["docs/a", "docs/b", "other"]);
+    scratch.remove("left/docs");
     scratch.write("right/docs/b", "edited");
     let report = "conflict: the folder \"docs\" was deleted on the left, but is kept on the right: \
                   \"docs/b\" is new, changed or unreadable\n";
     assert_eq!(scratch.sync(), (1, report.into()));
 
     // The person chooses to keep it, by taking it out of the record.
-    fs::remove_dir_all(scratch.0.join("record/docs")).unwrap();
+    scratch.remove("record/docs");
     assert_eq!(scratch.sync().0, 0);
     assert_eq!([scratch.read("left/docs/a"), scratch.read("left/docs/b")], ["agreed", "edited"]);
 }
 
 #[test]
 fn a_side_that_has_gone_missing_deletes_nothing() {
-    let scratch = Scratch::synced("missing", &["a"]);
+    let scratch = Scratch::synced(&["a"]);
     let folders = scratch.folders();
-    fs::remove_dir_all(scratch.0.join("left")).unwrap();
+    scratch.remove("left");
     let planned = folders.plan().unwrap();
     assert_eq!(planned.actions, []);
     assert!(matches!(&planned.conflicts[..], [only] if matches!(only.reason, Reason::Unlisted(_))));
@@ -58,12 +58,12 @@ fn a_side_that_has_gone_missing_deletes_nothing() {
 fn a_folder_that_cant_be_opened_is_left_alone_and_the_rest_goes_ahead() {
     let long = "d".repeat(250);
     for (_, root, place) in TREES {
-        let scratch = Scratch::synced("too_long", &["edited", &format!("{long}/kept"), &format!("{long}/edited")]);
+        let scratch = Scratch::synced(&["edited", &format!("{long}/kept"), &format!("{long}/edited")]);
         scratch.write("left/edited", "new");
-        scratch.write(&format!("left/{long}/edited"), "new");
+        scratch.write(format!("left/{long}/edited"), "new");
 
         // Move the tree down until its own path can be opened, but not its folder's.
-        let (mut deep, mut above) = (scratch.0.join(root), scratch.0.clone());
+        let (mut deep, mut above) = (scratch.path(root), scratch.path(""));
         let error = loop {
             if let Err(error) = fs::read_dir(deep.join(&long)) {
                 break error;
@@ -80,7 +80,7 @@ fn a_folder_that_cant_be_opened_is_left_alone_and_the_rest_goes_ahead() {
         assert_eq!(scratch.run(&[left, right, record, "--apply"]), (1, report));
 
         // Once it can be listed, only the edit that had to wait is left to do.
-        fs::rename(&deep, scratch.0.join(root)).unwrap();
+        fs::rename(&deep, scratch.path(root)).unwrap();
         assert_eq!(scratch.sync(), (0, format!("overwrite \"{long}/edited\" on the right\n")));
     }
 }
@@ -98,7 +98,7 @@ impl Trees for Vanishing<'_> {
     fn list(&mut self, tree: Tree, folder: Vec<String>) -> Result<Listing, BoxError> {
         if tree == self.tree && folder.join("/") == self.folder {
             let path = format!("{}/{}", self.root, self.folder);
-            fs::rename(self.scratch.0.join(&path), self.scratch.0.join("away"))?;
+            self.scratch.rename(&path, "away");
             if self.leaves_file {
                 self.scratch.write(&path, "");
             }
@@ -119,9 +119,9 @@ fn a_folder_that_vanishes_during_the_walk_is_not_taken_for_empty() {
         (record, "deleted/inner", "deleted"),
     ] {
         for leaves_file in [false, true] {
-            let scratch = Scratch::synced("vanishing", &["shared/x", "deleted/inner/x"]);
+            let scratch = Scratch::synced(&["shared/x", "deleted/inner/x"]);
             scratch.write("left/new/x", "new");
-            fs::remove_dir_all(scratch.0.join("left/deleted")).unwrap();
+            scratch.remove("left/deleted");
 
             let planned = plan(&mut Vanishing { scratch: &scratch, tree, root, folder, leaves_file }).unwrap();
             assert!(planned.actions.iter().all(|action| action.path[0] != conflict));
@@ -133,9 +133,9 @@ fn a_folder_that_vanishes_during_the_walk_is_not_taken_for_empty() {
 
 #[test]
 fn links_and_names_that_arent_text_are_reported_and_left() {
-    let scratch = Scratch::synced("odd", &[]);
-    symlink("..", scratch.0.join("left/link")).unwrap();
-    fs::write(scratch.0.join("right").join(OsStr::from_bytes(b"x\xff")), "").unwrap();
+    let scratch = Scratch::synced(&[]);
+    scratch.make_link("left/link", "..");
+    fs::write(scratch.path("right").join(OsStr::from_bytes(b"x\xff")), "").unwrap();
     let report = "conflict: \"link\" can't be synced on the left (it isn't a plain file)\n\
                   conflict: \"x\u{fffd}\" can't be synced on the right (its name isn't UTF-8)\n";
     assert_eq!(scratch.sync(), (1, report.into()));
@@ -144,11 +144,11 @@ fn links_and_names_that_arent_text_are_reported_and_left() {
 #[test]
 fn a_file_written_after_the_plan_was_made_is_not_lost() {
     for late in ["right/edited", "right/deleted", "right/new", "right/gone/late"] {
-        let scratch = Scratch::synced("late", &["edited", "deleted", "gone/x"]);
+        let scratch = Scratch::synced(&["edited", "deleted", "gone/x"]);
         scratch.write("left/edited", "new");
         scratch.write("left/new", "new");
-        fs::remove_file(scratch.0.join("left/deleted")).unwrap();
-        fs::remove_dir_all(scratch.0.join("left/gone")).unwrap();
+        scratch.remove("left/deleted");
+        scratch.remove("left/gone");
         let folders = scratch.folders();
         let planned = folders.plan().unwrap();
 
@@ -162,20 +162,20 @@ fn a_file_written_after_the_plan_was_made_is_not_lost() {
 
 #[test]
 fn folders_that_overlap_are_refused() {
-    let scratch = Scratch::synced("overlap", &["inner/a"]);
+    let scratch = Scratch::synced(&["inner/a"]);
     let refusal = "dirsync: none of the three folders may be inside another\n";
     assert_eq!(scratch.run(&["left", "right", "left/inner"]), (2, refusal.into()));
 }
 
 #[test]
 fn a_folder_that_was_moved_out_and_linked_to_is_not_emptied() {
-    let scratch = Scratch::synced("moved_out", &["docs/a", "other"]);
-    fs::remove_dir_all(scratch.0.join("left/docs")).unwrap();
+    let scratch = Scratch::synced(&["docs/a", "other"]);
+    scratch.remove("left/docs");
     let folders = scratch.folders();
     let planned = folders.plan().unwrap();
 
-    fs::rename(scratch.0.join("right/docs"), scratch.0.join("archive")).unwrap();
-    symlink("../archive", scratch.0.join("right/docs")).unwrap();
+    scratch.rename("right/docs", "archive");
+    scratch.make_link("right/docs", "../archive");
     assert!(planned.actions.iter().try_for_each(|action| folders.perform(action)).is_err());
     assert_eq!(scratch.read("archive/a"), "agreed");
 }
@@ -185,17 +185,17 @@ fn no_listing_or_step_goes_through_a_link_in_any_tree() {
     for (tree, root, _) in TREES {
         for linked in ["a", "a/b"] {
             // This needs every kind of step.
-            let scratch = Scratch::synced("linked", &["a/b/edited", "a/b/gone/x", "a/b/both_deleted"]);
+            let scratch = Scratch::synced(&["a/b/edited", "a/b/gone/x", "a/b/both_deleted"]);
             for path in ["left/a/b/edited", "left/a/b/new/x", "left/a/b/same/x", "right/a/b/same/x"] {
                 scratch.write(path, "new");
             }
-            fs::remove_dir_all(scratch.0.join("left/a/b/gone")).unwrap();
+            scratch.remove("left/a/b/gone");
             for path in ["left/a/b/both_deleted", "right/a/b/both_deleted"] {
-                fs::remove_file(scratch.0.join(path)).unwrap();
+                scratch.remove(path);
             }
 
             let folders = scratch.folders();
-            let (inside, outside) = (scratch.0.join(root).join(linked), scratch.0.join("outside"));
+            let (inside, outside) = (scratch.path(root).join(linked), scratch.path("outside"));
             for action in folders.plan().unwrap().actions {
                 fs::rename(&inside, &outside).unwrap();
                 symlink(&outside, &inside).unwrap();
@@ -214,9 +214,9 @@ fn no_listing_or_step_goes_through_a_link_in_any_tree() {
 
 #[test]
 fn two_names_in_latin_1_dont_hold_up_the_rest() {
-    let scratch = Scratch::synced("latin_1", &[]);
+    let scratch = Scratch::synced(&[]);
     for name in [&b"caf\xe8"[..], b"caf\xe9", b"plain"] {
-        fs::write(scratch.0.join("left").join(OsStr::from_bytes(name)), "").unwrap();
+        fs::write(scratch.path("left").join(OsStr::from_bytes(name)), "").unwrap();
     }
     let report = "copy \"plain\" to the right\n\
                   conflict: \"caf\u{fffd}\" can't be synced on the left (its name isn't UTF-8)\n";
@@ -232,13 +232,13 @@ fn any_mix_of_names_that_print_alike_is_reported_and_left_while_the_rest_syncs()
         if chosen.iter().all(|path| path.to_str().is_some()) {
             continue;
         }
-        let scratch = Scratch::synced("alike", &["plain"]);
-        chosen.iter().for_each(|path| fs::write(scratch.0.join(path), "odd").unwrap());
+        let scratch = Scratch::synced(&["plain"]);
+        chosen.iter().for_each(|path| scratch.write(path, "odd"));
         scratch.write("left/plain", "new");
 
         let (code, report) = scratch.sync();
         let start = "overwrite \"plain\" on the right\nconflict: \"x\u{fffd}\" can't be synced ";
         assert!(code == 1 && report.starts_with(start) && report.lines().count() == 2, "{chosen:?}: {report}");
-        assert!(paths.iter().all(|path| scratch.0.join(path).exists() == chosen.contains(&path)));
+        assert!(paths.iter().all(|path| scratch.has(path) == chosen.contains(&path)));
     }
 }

@@ -6,7 +6,7 @@ use scratch::Scratch;
 
 #[test]
 fn the_word_after_ignore_is_always_a_pattern() {
-    let scratch = Scratch::synced("pattern_word", &["k"]);
+    let scratch = Scratch::synced(&["k"]);
     scratch.write("left/--apply", "new");
     scratch.write("left/z", "new");
     let (before, copied) = (scratch.snapshot(""), (0, "copy \"z\" to the right\n".to_string()));
@@ -14,12 +14,12 @@ fn the_word_after_ignore_is_always_a_pattern() {
     assert_eq!(scratch.snapshot(""), before);
 
     assert_eq!(scratch.run_with(&["--ignore", "--apply", "--apply"]), copied);
-    assert!(scratch.0.join("right/z").exists() && !scratch.0.join("right/--apply").exists());
+    assert!(scratch.has("right/z") && !scratch.has("right/--apply"));
 }
 
 #[test]
 fn of_several_mistakes_only_the_first_is_reported() {
-    let scratch = Scratch::synced("mistakes", &["k"]);
+    let scratch = Scratch::synced(&["k"]);
     let expect_error = |options: &str, words: &str| {
         let (code, output, errors) = scratch.run_after(":", options);
         assert_eq!((code, output.as_str(), errors.lines().count()), (Some(2), "", 1), "{options}");
@@ -31,7 +31,7 @@ fn of_several_mistakes_only_the_first_is_reported() {
     other_run.lock().unwrap();
     expect_error("--choices none --apply", "already running");
 
-    std::fs::remove_dir_all(scratch.0.join("right")).unwrap();
+    scratch.remove("right");
     expect_error("--choices none --apply", "dirsync: right: ");
     expect_error("--ignore a/b --apply", "dirsync: the pattern \"a/b\" ");
     expect_error("--ignore a/b --ask", "dirsync: the pattern \"a/b\" ");

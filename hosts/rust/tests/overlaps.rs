@@ -6,7 +6,7 @@ mod scratch;
 
 use scratch::{fault, faults_library, Scratch};
 use std::process::{Child, Command, Stdio};
-use std::{fs, os::unix::fs::symlink, thread, time::Duration};
+use std::{fs, thread, time::Duration};
 
 /// A run that has been stopped at one of its calls. It's killed if it's dropped.
 struct Paused(Child);
@@ -15,7 +15,7 @@ impl Paused {
     /// `at` picks a call, as in faults.c. There's no run to return if it ended before that call.
     fn start(scratch: &Scratch, at: &str, options: &[&str]) -> Option<Paused> {
         let mut tool = Command::new(env!("CARGO_BIN_EXE_dirsync"));
-        tool.args(["left", "right", "record"]).args(options).current_dir(&scratch.0);
+        tool.args(["left", "right", "record"]).args(options).current_dir(&scratch.path(""));
         tool.env("LD_PRELOAD", faults_library()).env("FAULT", format!("pause {at}"));
         let mut run = Paused(tool.stdout(Stdio::null()).stderr(Stdio::null()).spawn().unwrap());
         while run.0.try_wait().unwrap().is_none() {
@@ -50,10 +50,10 @@ fn expect_refused(scratch: &Scratch, args: &[&str]) {
 fn a_second_run_with_the_same_record_does_nothing_and_other_runs_go_ahead() {
     let copied = (0, "copy \"thesis.txt\" to the right\n".to_string());
     for is_killed in [false, true] {
-        let [scratch, other] = ["second_run", "other_record"].map(|test| Scratch::synced(test, &["k"]));
+        let [scratch, other] = [Scratch::synced(&["k"]), Scratch::synced(&["k"])];
         scratch.write("left/thesis.txt", "new");
         other.write("left/thesis.txt", "new");
-        symlink("record", scratch.0.join("link")).unwrap();
+        scratch.make_link("link", "record");
 
         let first = Paused::start(&scratch, "1 /right", &["--apply"]).unwrap();
         expect_refused(&scratch, &["left", "right", "link", "--apply"]);
@@ -70,10 +70,10 @@ fn a_second_run_with_the_same_record_does_nothing_and_other_runs_go_ahead() {
 }
 
 /// A first sync, or one that deletes, overwrites and copies.
-fn changed(test: &str, is_first: bool) -> Scratch {
-    let scratch = Scratch::synced(test, if is_first { &[] } else { &["k", "edited", "gone/x"] });
+fn changed(is_first: bool) -> Scratch {
+    let scratch = Scratch::synced(if is_first { &[] } else { &["k", "edited", "gone/x"] });
     if !is_first {
-        fs::remove_dir_all(scratch.0.join("right/gone")).unwrap();
+        scratch.remove("right/gone");
     }
     for path in ["left/edited", "right/new/x", "choices"] {
         scratch.write(path, "\n");
@@ -84,7 +84,7 @@ fn changed(test: &str, is_first: bool) -> Scratch {
 #[test]
 fn from_a_runs_first_listing_to_its_last_write_no_other_changes_its_record() {
     for is_first in [false, true] {
-        let (expected, scratch) = (changed("alone", is_first), changed("overlapped", is_first));
+        let (expected, scratch) = (changed(is_first), changed(is_first));
         assert_eq!(expected.sync().0, 0);
         let before = scratch.snapshot("");
 
@@ -110,7 +110,7 @@ fn from_a_runs_first_listing_to_its_last_write_no_other_changes_its_record() {
 fn a_run_that_only_looks_holds_up_no_other_and_isnt_refused_for_one() {
     for (is_first, options) in [false, true].into_iter().flat_map(|it| [(it, &[][..]), (it, &["--ask"])]) {
         for call in 1.. {
-            let scratch = changed("looking", is_first);
+            let scratch = changed(is_first);
             let Some(looking) = Paused::start(&scratch, &call.to_string(), options) else {
                 assert!(call > 3);
                 break;
@@ -123,7 +123,7 @@ fn a_run_that_only_looks_holds_up_no_other_and_isnt_refused_for_one() {
 
 #[test]
 fn a_disk_without_locks_can_be_looked_at_but_not_synced() {
-    let scratch = Scratch::synced("no_locks", &["k"]);
+    let scratch = Scratch::synced(&["k"]);
     scratch.write("left/z", "new");
     let before = scratch.snapshot("");
     let (code, output, errors) = scratch.sync_after(&fault("break 1 flock"));

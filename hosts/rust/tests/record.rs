@@ -3,21 +3,20 @@
 mod scratch;
 
 use scratch::Scratch;
-use std::fs;
 
 /// The SHA-256 of "agreed".
 const FINGERPRINT: &str = "9eace41237dcecc2fd793cf88494b80062add70fac8358316003ac38866257da";
 
 #[test]
 fn a_record_and_a_mark_of_doubt_that_were_written_by_hand_are_understood() {
-    let scratch = Scratch::synced("by_hand", &[]);
+    let scratch = Scratch::synced(&[]);
     for path in ["left/k", "right/k", "left/thesis"] {
         scratch.write(path, "agreed");
     }
     let bytes = Vec::from_iter((0..32).map(|at| u8::from_str_radix(&FINGERPRINT[2 * at..][..2], 16).unwrap()));
     scratch.write("record/.dirsync-record", "");
     for path in ["record/k", "record/thesis"] {
-        fs::write(scratch.0.join(path), &bytes).unwrap();
+        scratch.write(path, &bytes);
     }
     let by_hand = scratch.snapshot("record");
     assert_eq!(scratch.run_with(&[]), (0, "delete \"thesis\" on the left\n".into()));
@@ -27,7 +26,7 @@ fn a_record_and_a_mark_of_doubt_that_were_written_by_hand_are_understood() {
     assert_eq!(scratch.run_with(&[]), (1, conflict.into()));
 
     // A mark beside nothing has no effect, and goes once its item is recorded.
-    fs::remove_file(scratch.0.join("record/thesis")).unwrap();
+    scratch.remove("record/thesis");
     assert_eq!(scratch.sync(), (0, "copy \"thesis\" to the right\n".into()));
     assert_eq!(scratch.snapshot("record"), by_hand);
 }

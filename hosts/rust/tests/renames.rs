@@ -13,19 +13,19 @@ fn rename(scratch: &Scratch, name: &str) -> io::Result<()> {
     scratch.folders().perform(&Action { path: vec!["d".into(), name.into()], step })
 }
 
-fn synced(test: &str) -> Scratch {
-    Scratch::synced(test, &["d/file", "d/folder/x"])
+fn synced() -> Scratch {
+    Scratch::synced(&["d/file", "d/folder/x"])
 }
 
 #[test]
 fn a_rename_changes_one_side_and_the_record_has_neither_name() {
     for (name, moved) in [("file", "right/d/new"), ("folder", "right/d/new/x")] {
-        let scratch = synced("renamed");
+        let scratch = synced();
         let left = scratch.snapshot("left");
         rename(&scratch, name).unwrap();
         assert_eq!((scratch.read(moved), scratch.snapshot("left")), ("agreed".into(), left));
         for gone in [format!("right/d/{name}"), format!("record/d/{name}"), "record/d/new".into()] {
-            assert!(!scratch.0.join(&gone).exists(), "{gone}");
+            assert!(!scratch.has(&gone), "{gone}");
         }
     }
 }
@@ -36,8 +36,8 @@ fn a_rename_overwrites_nothing_not_even_an_empty_folder_or_a_dead_link() {
         [|path| fs::write(path, "mine"), |path| fs::create_dir(path), |path| symlink("nowhere", path)];
     for name in ["file", "folder"] {
         for put_in_the_way in obstacles {
-            let scratch = synced("in_the_way");
-            put_in_the_way(&scratch.0.join("right/d/new")).unwrap();
+            let scratch = synced();
+            put_in_the_way(&scratch.path("right/d/new")).unwrap();
             let before = scratch.snapshot("");
             assert_eq!(rename(&scratch, name).unwrap_err().kind(), io::ErrorKind::AlreadyExists);
             assert_eq!(scratch.snapshot(""), before);
@@ -48,8 +48,8 @@ fn a_rename_overwrites_nothing_not_even_an_empty_folder_or_a_dead_link() {
 #[test]
 fn an_item_that_has_been_replaced_since_it_was_listed_isnt_renamed() {
     for (name, replacement) in [("file", "right/d/file"), ("file", "right/d/file/x"), ("folder", "right/d/folder")] {
-        let scratch = synced("replaced");
-        fs::rename(scratch.0.join("right/d").join(name), scratch.0.join("old")).unwrap();
+        let scratch = synced();
+        scratch.rename(format!("right/d/{name}"), "old");
         scratch.write(replacement, "saved late");
         let before = scratch.snapshot("");
         assert!(rename(&scratch, name).is_err(), "{replacement}");

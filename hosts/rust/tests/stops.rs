@@ -3,11 +3,10 @@
 mod scratch;
 
 use scratch::Scratch;
-use std::fs;
 
 #[test]
 fn half_a_copy_from_a_run_that_was_killed_is_not_synced() {
-    let scratch = Scratch::synced("killed", &[]);
+    let scratch = Scratch::synced(&[]);
     scratch.write("left/big", &"x".repeat(10_000));
     let before = scratch.snapshot("left");
     assert_eq!(scratch.sync_after("ulimit -f 1").0, None); // It's killed for writing more than a block.
@@ -18,8 +17,8 @@ fn half_a_copy_from_a_run_that_was_killed_is_not_synced() {
     assert!(report.starts_with("copy \"big\" to the right\nconflict: \".dirsync-"), "{report}");
 }
 
-fn changed(test: &str) -> Scratch {
-    let scratch = Scratch::synced(test, &["d/edited"]);
+fn changed() -> Scratch {
+    let scratch = Scratch::synced(&["d/edited"]);
     for (path, size) in [("left/new", 700), ("right/d/edited", 3000), ("left/e/new", 10_000)] {
         scratch.write(path, &"x".repeat(size));
     }
@@ -28,12 +27,12 @@ fn changed(test: &str) -> Scratch {
 
 #[test]
 fn wherever_a_kill_or_a_full_disk_stops_a_write_the_next_run_ends_the_same() {
-    let expected = changed("unstopped");
+    let expected = changed();
     assert_eq!(expected.sync().0, 0);
 
     for (signal, code, leftovers) in [("-", None, 1), ("''", Some(2), 0)] {
         for blocks in 0..10 {
-            let scratch = changed("stopped");
+            let scratch = changed();
             assert_eq!(scratch.sync_after(&format!("trap {signal} XFSZ; ulimit -f {blocks}")).0, code);
             let (_, report) = scratch.sync();
 
@@ -42,7 +41,7 @@ fn wherever_a_kill_or_a_full_disk_stops_a_write_the_next_run_ends_the_same() {
             let wanted = expected.snapshot("");
             extra.retain(|path, _| !wanted.contains_key(path));
             assert_eq!((extra.len(), report.matches("conflict:").count()), (leftovers, leftovers), "{report}");
-            extra.keys().for_each(|path| fs::remove_file(scratch.0.join(path)).unwrap());
+            extra.keys().for_each(|path| scratch.remove(path));
             assert_eq!(scratch.snapshot(""), wanted);
             assert_eq!(scratch.sync(), (0, String::new()));
         }
@@ -52,7 +51,7 @@ fn wherever_a_kill_or_a_full_disk_stops_a_write_the_next_run_ends_the_same() {
 /// In a container, each run may get the same process id.
 #[test]
 fn a_draft_from_a_run_with_the_same_process_id_is_not_in_the_way() {
-    let scratch = Scratch::synced("same_id", &[]);
+    let scratch = Scratch::synced(&[]);
     scratch.write("left/a", "new");
     assert_eq!(scratch.sync_after("touch right/.dirsync-$$ right/.dirsync-$$-0").0, Some(1));
     assert_eq!(scratch.read("right/a"), "new");
@@ -63,7 +62,7 @@ fn a_draft_from_a_run_with_the_same_process_id_is_not_in_the_way() {
 fn a_report_that_cant_be_written_is_an_error_like_any_other() {
     for setup in ["exec >/dev/full", "exec >/dev/full 2>&1"] {
         for new in ["left/action", "left/.dirsync-conflict"] {
-            let scratch = Scratch::synced("no_report", &[]);
+            let scratch = Scratch::synced(&[]);
             scratch.write(new, "new");
             assert_eq!(scratch.sync_after(setup).0, Some(2), "{setup}: {new}");
         }

@@ -50,8 +50,8 @@ fn pass_on(name: &CStr, file: c_int) -> c_int {
 
 #[test]
 fn a_file_saved_while_it_is_being_checked_is_not_deleted() {
-    let scratch = Scratch::synced("saved", &["a", "other"]);
-    fs::remove_file(scratch.0.join("left/a")).unwrap();
+    let scratch = Scratch::synced(&["a", "other"]);
+    scratch.remove("left/a");
     let folders = scratch.folders();
     let planned = folders.plan().unwrap();
 
@@ -80,11 +80,11 @@ fn no_way_of_saving_during_the_check_is_lost_to_a_deletion_or_an_overwrite() {
     for save in [in_place, by_renaming] {
         for (changed, saved) in [("left/a", "right/a"), ("right/a", "left/a")] {
             for is_deleted in [false, true] {
-                let scratch = Scratch::synced("saving", &["a", "other"]);
-                write_dated(&scratch.0.join(saved), "agreed");
+                let scratch = Scratch::synced(&["a", "other"]);
+                write_dated(&scratch.path(saved), "agreed");
                 scratch.write(changed, "new");
                 if is_deleted {
-                    fs::remove_file(scratch.0.join(changed)).unwrap();
+                    scratch.remove(changed);
                 }
                 let folders = scratch.folders();
                 let planned = folders.plan().unwrap();
@@ -104,24 +104,24 @@ fn no_way_of_saving_during_the_check_is_lost_to_a_deletion_or_an_overwrite() {
 
 #[test]
 fn a_file_that_is_made_private_during_its_overwrite_stays_private() {
-    let scratch = Scratch::synced("made_private", &["a"]);
+    let scratch = Scratch::synced(&["a"]);
     scratch.write("left/a", "new");
     let folders = scratch.folders();
     let planned = folders.plan().unwrap();
 
-    let target = scratch.0.join("right/a");
+    let target = scratch.path("right/a");
     let watcher = move |name: &CStr, _| {
         if name == c"fsync" {
             fs::set_permissions(&target, fs::Permissions::from_mode(0o600)).unwrap();
         }
     };
     assert!(watching(watcher, || folders.perform(&planned.actions[0])).is_err());
-    assert_eq!(fs::metadata(scratch.0.join("right/a")).unwrap().permissions().mode() & 0o777, 0o600);
+    assert_eq!(scratch.mode("right/a"), 0o600);
 }
 
 #[test]
 fn a_copy_that_was_made_by_hand_is_on_the_disk_once_it_is_recorded() {
-    let scratch = Scratch::synced("by_hand", &[]);
+    let scratch = Scratch::synced(&[]);
     scratch.write("left/a", "same");
     scratch.write("right/a", "same");
     let folders = scratch.folders();
@@ -137,12 +137,12 @@ fn a_copy_that_was_made_by_hand_is_on_the_disk_once_it_is_recorded() {
 #[test]
 fn at_every_step_both_sides_are_durable_before_the_record_changes_and_then_the_record_is() {
     let agreed = ["edited", "gone/deep/x", "both_deleted", "becomes_file/x", "becomes_folder"];
-    let scratch = Rc::new(Scratch::synced("durable", &agreed));
+    let scratch = Rc::new(Scratch::synced(&agreed));
     for path in ["left/gone", "right/becomes_file"] {
-        fs::remove_dir_all(scratch.0.join(path)).unwrap();
+        scratch.remove(path);
     }
     for path in ["left/both_deleted", "right/both_deleted", "left/becomes_folder"] {
-        fs::remove_file(scratch.0.join(path)).unwrap();
+        scratch.remove(path);
     }
     for path in ["right/edited", "right/becomes_file", "left/becomes_folder/x", "left/same/x", "right/same/x"] {
         scratch.write(path, "new");
@@ -167,7 +167,7 @@ fn at_every_step_both_sides_are_durable_before_the_record_changes_and_then_the_r
         if old_record.contains_key(&path) && [&left, &right] != [&old_left, &old_right] {
             let is_mark = |path: &Path| path.to_str().unwrap().contains(".dirsync-doubt-");
             let (mark, _) = syncs.iter().find(|(path, _)| is_mark(path)).expect("a mark was synced");
-            let name = mark.strip_prefix(scratch.0.canonicalize().unwrap().join("record")).unwrap();
+            let name = mark.strip_prefix(scratch.path("record")).unwrap();
             assert!(!new_record.contains_key(name), "{action}");
             old_record.insert(name.into(), Some(vec![]));
             new_record.insert(name.into(), Some(vec![]));
@@ -178,7 +178,7 @@ fn at_every_step_both_sides_are_durable_before_the_record_changes_and_then_the_r
             assert!(is_in_time, "{action}: its mark wasn't synced at the right time");
         }
         for (root, record) in [("left", &old_record), ("right", &old_record), ("record", &new_record)] {
-            let item = scratch.0.canonicalize().unwrap().join(root).join(action.path.join("/"));
+            let item = scratch.path(root).join(action.path.join("/"));
             let folder = item.ancestors().skip(1).find(|above| above.is_dir()).unwrap();
             for needed in [&item, folder].into_iter().filter(|path| path.exists()) {
                 let wanted = (needed.to_owned(), [left.clone(), right.clone(), record.clone()]);
@@ -192,7 +192,7 @@ fn at_every_step_both_sides_are_durable_before_the_record_changes_and_then_the_r
 fn folder_syncs(scratch: Scratch, keep: Keep, paths: [&'static str; 3]) -> Vec<(String, [bool; 3])> {
     let folders = scratch.folders();
     let planned = folders.plan_with_choices(&[Choice { code: scratch.code(), keep }]).unwrap().plan;
-    let (top, (sender, syncs)) = (scratch.0.canonicalize().unwrap(), mpsc::channel());
+    let (top, (sender, syncs)) = (scratch.path(""), mpsc::channel());
     let watcher = move |name: &CStr, path: PathBuf| {
         if name == c"fsync" && path.parent() == Some(&top) {
             let root = path.file_name().unwrap().to_str().unwrap().to_owned();
@@ -205,8 +205,8 @@ fn folder_syncs(scratch: Scratch, keep: Keep, paths: [&'static str; 3]) -> Vec<(
 
 #[test]
 fn a_folder_is_forgotten_for_good_before_it_is_restored() {
-    let scratch = Scratch::synced("restored", &["k", "p/a"]);
-    fs::remove_dir_all(scratch.0.join("left/p")).unwrap();
+    let scratch = Scratch::synced(&["k", "p/a"]);
+    scratch.remove("left/p");
     scratch.write("right/p/c", "new");
     let expected = [
         ("record".into(), [false, true, true]), // This puts it in doubt.
@@ -220,7 +220,7 @@ fn a_folder_is_forgotten_for_good_before_it_is_restored() {
 
 #[test]
 fn a_files_new_name_is_durable_before_its_old_one_goes_and_that_before_the_record_changes() {
-    let scratch = Scratch::synced("renamed", &["a"]);
+    let scratch = Scratch::synced(&["a"]);
     scratch.write("left/a", "mine");
     scratch.write("right/a", "yours");
     let expected = [

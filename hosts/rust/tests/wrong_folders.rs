@@ -3,11 +3,11 @@
 mod scratch;
 
 use scratch::Scratch;
-use std::{fs, process::Command};
+use std::process::Command;
 
 #[test]
 fn a_folder_of_documents_given_as_the_record_is_not_wiped() {
-    let scratch = Scratch::synced("documents", &[]);
+    let scratch = Scratch::synced(&[]);
     scratch.write("documents/tax/return", "mine");
     let refusal = "dirsync: the third folder has to be empty or a record, and it has no .dirsync-record\n";
     assert_eq!(scratch.run(&["left", "right", "documents", "--apply"]), (2, refusal.into()));
@@ -17,12 +17,12 @@ fn a_folder_of_documents_given_as_the_record_is_not_wiped() {
 #[test]
 fn whichever_folders_are_given_only_a_record_is_treated_as_one() {
     // A file of 32 bytes, an empty one and an empty folder are all things that a record may hold.
-    let scratch = Scratch::synced("any_order", &["a", "d/x"]);
+    let scratch = Scratch::synced(&["a", "d/x"]);
     scratch.write("right/new", "new");
     scratch.write("keys/secret", &"k".repeat(32));
     scratch.write("flags/.done", "");
     for folder in ["outline/chapter", "empty"] {
-        fs::create_dir_all(scratch.0.join(folder)).unwrap();
+        scratch.make_folder(folder);
     }
 
     let before = scratch.snapshot("");
@@ -41,9 +41,9 @@ fn whichever_folders_are_given_only_a_record_is_treated_as_one() {
 
 #[test]
 fn a_file_or_a_pipe_is_refused_as_a_side() {
-    let scratch = Scratch::synced("not_a_folder", &["a"]);
+    let scratch = Scratch::synced(&["a"]);
     scratch.write("file", "");
-    assert!(Command::new("mkfifo").arg(scratch.0.join("pipe")).status().unwrap().success());
+    assert!(Command::new("mkfifo").arg(scratch.path("pipe")).status().unwrap().success());
     for side in ["file", "pipe"] {
         assert_eq!(scratch.run(&["left", side, "record", "--apply"]).0, 2);
     }
@@ -51,9 +51,8 @@ fn a_file_or_a_pipe_is_refused_as_a_side() {
 
 #[test]
 fn a_disk_that_isnt_mounted_doesnt_empty_the_other_side() {
-    let scratch = Scratch::synced("unmounted", &["a", "d/x"]);
-    fs::rename(scratch.0.join("right"), scratch.0.join("disk")).unwrap();
-    fs::create_dir(scratch.0.join("right")).unwrap();
+    let scratch = Scratch::synced(&["a", "d/x"]);
+    scratch.unmount("right");
     let report = "conflict: the root couldn't be listed on the right \
                   (it's empty, so its disk may not be mounted; if you emptied it, put any file in it)\n";
     assert_eq!(scratch.sync(), (1, report.into()));
@@ -61,9 +60,9 @@ fn a_disk_that_isnt_mounted_doesnt_empty_the_other_side() {
 }
 
 /// Both sides have changes to send, in five actions.
-fn changed(test: &str) -> Scratch {
-    let scratch = Scratch::synced(test, &["a", "b", "c", "d/x"]);
-    fs::remove_file(scratch.0.join("left/a")).unwrap();
+fn changed() -> Scratch {
+    let scratch = Scratch::synced(&["a", "b", "c", "d/x"]);
+    scratch.remove("left/a");
     for path in ["left/b", "left/new", "right/newer", "right/d/x"] {
         scratch.write(path, path);
     }
@@ -72,29 +71,23 @@ fn changed(test: &str) -> Scratch {
 
 #[test]
 fn whenever_disks_are_unmounted_the_sync_just_waits_for_them() {
-    let expected = changed("mounted");
+    let expected = changed();
     assert_eq!(expected.sync().0, 0);
 
     for roots in [&["left"][..], &["right"], &["left", "right"]] {
         for done in 0..=5 {
-            let scratch = changed("unmounting");
+            let scratch = changed();
             let folders = scratch.folders();
             let actions = folders.plan().unwrap().actions;
             actions[..done].iter().try_for_each(|action| folders.perform(action)).unwrap();
 
-            let disk = |root| scratch.0.join(format!("{root}-disk"));
-            for root in roots {
-                fs::rename(scratch.0.join(root), disk(root)).unwrap();
-                fs::create_dir(scratch.0.join(root)).unwrap();
-            }
+            roots.iter().for_each(|root| scratch.unmount(root));
             let before = scratch.snapshot("");
             assert!(actions[done..].iter().all(|action| folders.perform(action).is_err()), "{roots:?} {done}");
             assert_eq!(scratch.sync().0, 1, "{roots:?} {done}");
             assert_eq!(scratch.snapshot(""), before, "{roots:?} {done}");
 
-            for root in roots {
-                fs::rename(disk(root), scratch.0.join(root)).unwrap();
-            }
+            roots.iter().for_each(|root| scratch.mount_again(root));
             assert_eq!(scratch.sync().0, 0);
             assert_eq!(scratch.snapshot(""), expected.snapshot(""), "{roots:?} {done}");
         }
@@ -103,8 +96,8 @@ fn whenever_disks_are_unmounted_the_sync_just_waits_for_them() {
 
 #[test]
 fn a_side_that_was_emptied_on_purpose_syncs_once_it_has_a_file() {
-    let scratch = Scratch::synced("emptied", &["a"]);
-    fs::remove_file(scratch.0.join("left/a")).unwrap();
+    let scratch = Scratch::synced(&["a"]);
+    scratch.remove("left/a");
     scratch.write("left/any", "");
     assert_eq!(scratch.sync(), (0, "delete \"a\" on the right\ncopy \"any\" to the right\n".into()));
 }

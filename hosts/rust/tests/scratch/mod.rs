@@ -2,7 +2,10 @@
 
 #![allow(dead_code)] // Each file of tests uses only some of this.
 
-use std::{collections::BTreeMap, fs, path::PathBuf, process::Command, sync::OnceLock};
+use std::os::unix::fs::PermissionsExt;
+use std::path::{Path, PathBuf};
+use std::sync::atomic::{AtomicUsize, Ordering};
+use std::{collections::BTreeMap, fs, process::Command, sync::OnceLock};
 use stet_foldersync::Tree;
 
 /// All that's in a folder, at any depth, with the contents of each file.
@@ -15,16 +18,19 @@ pub const TREES: [(Tree, &str, &str); 3] = [
     (Tree::Agreed, "record", "in the record"),
 ];
 
-/// A scratch folder that holds `left`, `right` and `record`.
-pub struct Scratch(pub PathBuf);
+/// A scratch folder that holds `left`, `right` and `record`. Its methods take paths such as "left/a".
+pub struct Scratch {
+    top: PathBuf,
+}
 
 impl Scratch {
     /// Starts with these files on both sides, and agreed.
-    pub fn synced(test: &str, files: &[&str]) -> Self {
-        let scratch =
-            Scratch(PathBuf::from(env!("CARGO_TARGET_TMPDIR")).join(format!("{test}-{}", std::process::id())));
+    pub fn synced(files: &[&str]) -> Self {
+        static COUNT: AtomicUsize = AtomicUsize::new(0);
+        let name = format!("scratch-{}-{}", std::process::id(), COUNT.fetch_add(1, Ordering::Relaxed));
+        let scratch = Scratch { top: Path::new(env!("CARGO_TARGET_TMPDIR")).canonicalize().unwrap().join(name) };
         for root in ["left", "right", "record"] {
-            fs::create_dir_all(scratch.0.join(root)).unwrap();
+            scratch.make_folder(root);
         }
         for file in files {
             scratch.write(&format!("left/{file}"), "agreed");
@@ -33,18 +39,63 @@ impl Scratch {
         scratch
     }
 
-    pub fn write(&self, path: &str, contents: &str) {
-        let path = self.0.join(path);
-        fs::create_dir_all(path.parent().unwrap()).unwrap();
-        fs::write(path, contents).unwrap();
+    /// The absolute path, as the tool would have it.
+    pub fn path(&self, path: impl AsRef<Path>) -> PathBuf {
+        self.top.join(path)
     }
 
-    pub fn read(&self, path: &str) -> String {
-        fs::read_to_string(self.0.join(path)).unwrap()
+    pub fn has(&self, path: impl AsRef<Path>) -> bool {
+        self.path(path).exists()
+    }
+
+    pub fn read(&self, path: impl AsRef<Path>) -> String {
+        fs::read_to_string(self.path(path)).unwrap()
+    }
+
+    /// Makes any folders above it too.
+    pub fn write(&self, path: impl AsRef<Path>, contents: impl AsRef<[u8]>) {
+        self.make_folder(path.as_ref().parent().unwrap());
+        fs::write(self.path(path), contents).unwrap();
+    }
+
+    pub fn make_folder(&self, path: impl AsRef<Path>) {
+        fs::create_dir_all(self.path(path)).unwrap();
+    }
+
+    pub fn make_link(&self, path: &str, target: &str) {
+        std::os::unix::fs::symlink(target, self.path(path)).unwrap();
+    }
+
+    /// Deletes a file, or a folder with all that's in it.
+    pub fn remove(&self, path: impl AsRef<Path>) {
+        let path = self.path(path);
+        if path.is_dir() { fs::remove_dir_all(path) } else { fs::remove_file(path) }.unwrap();
+    }
+
+    pub fn rename(&self, from: impl AsRef<Path>, to: impl AsRef<Path>) {
+        fs::rename(self.path(from), self.path(to)).unwrap();
+    }
+
+    /// Leaves an empty folder at the path, as a disk that isn't mounted does.
+    pub fn unmount(&self, path: &str) {
+        self.rename(path, disk_for(path));
+        self.make_folder(path);
+    }
+
+    pub fn mount_again(&self, path: &str) {
+        self.rename(disk_for(path), path);
+    }
+
+    pub fn mode(&self, path: &str) -> u32 {
+        fs::metadata(self.path(path)).unwrap().permissions().mode() & 0o7777
+    }
+
+    pub fn set_mode(&self, path: &str, mode: u32) {
+        fs::set_permissions(self.path(path), fs::Permissions::from_mode(mode)).unwrap();
     }
 
     pub fn snapshot(&self, root: &str) -> Snapshot {
-        let root = self.0.join(root);
+        let root = self.path(root);
         let (mut found, mut pending) = (BTreeMap::new(), vec![root.clone()]);
         while let Some(folder) = pending.pop() {
             for path in fs::read_dir(folder).unwrap().map(|entry| entry.unwrap().path()) {
@@ -60,7 +111,7 @@ impl Scratch {
 
     /// Makes the folder just as it was in the snapshot.
     pub fn restore(&self, root: &str, snapshot: &Snapshot) {
-        let root = self.0.join(root);
+        let root = self.path(root);
         fs::remove_dir_all(&root).and_then(|_| fs::create_dir(&root)).unwrap();
         for (path, contents) in snapshot {
             let path = root.join(path);
@@ -69,7 +120,7 @@ impl Scratch {
     }
 
     pub fn run(&self, args: &[&str]) -> (i32, String) {
-        let output = Command::new(env!("CARGO_BIN_EXE_dirsync")).args(args).current_dir(&self.0).output().unwrap();
+        let output = Command::new(env!("CARGO_BIN_EXE_dirsync")).args(args).current_dir(&self.top).output().unwrap();
         (output.status.code().unwrap(), String::from_utf8([output.stdout, output.stderr].concat()).unwrap())
     }
 
@@ -104,7 +155,8 @@ impl Scratch {
     pub fn run_after(&self, setup: &str, options: &str) -> (Option<i32>, String, String) {
         let script = format!("ulimit -c 0; {setup}; exec \"$0\" left right record {options}");
         let mut shell = Command::new("sh");
-        let output = shell.args(["-c", &script, env!("CARGO_BIN_EXE_dirsync")]).current_dir(&self.0).output().unwrap();
+        let output =
+            shell.args(["-c", &script, env!("CARGO_BIN_EXE_dirsync")]).current_dir(&self.top).output().unwrap();
         (output.status.code(), String::from_utf8(output.stdout).unwrap(), String::from_utf8(output.stderr).unwrap())
     }
 
@@ -125,14 +177,19 @@ impl Scratch {
     }
 
     pub fn folders(&self) -> dirsync::Folders {
-        let [left, right, record] = ["left", "right", "record"].map(|root| self.0.join(root));
+        let [left, right, record] = ["left", "right", "record"].map(|root| self.path(root));
         dirsync::Folders::open([&left, &right, &record], dirsync::Ignoring::new(&[]).unwrap()).unwrap()
     }
 }
 
+/// Where what was at the path is kept while it's unmounted.
+fn disk_for(path: &str) -> String {
+    format!("disk-{}", path.replace('/', "-"))
+}
+
 impl Drop for Scratch {
     fn drop(&mut self) {
-        fs::remove_dir_all(&self.0).unwrap();
+        fs::remove_dir_all(&self.top).unwrap();
     }
 }
 
