@@ -5,7 +5,8 @@
 
 mod scratch;
 
-use scratch::{fault, Scratch};
+use scratch::tool::KILLED;
+use scratch::Scratch;
 use std::ffi::{c_char, c_int, CStr, CString};
 use std::os::unix::fs::{chown, MetadataExt};
 use std::{fs, io, path::Path};
@@ -82,10 +83,11 @@ fn with_edited_pay(mode: u16, named: &[Entry]) -> Scratch {
     scratch
 }
 
-/// Syncs after this setup, and returns the right's access before and after.
-fn overwrite(scratch: &Scratch, setup: &str) -> (Access, Access) {
+/// Syncs, with any such fault, and returns the right's access before and after.
+fn overwrite(scratch: &Scratch, fault: Option<&str>) -> (Access, Access) {
     let before = access(&scratch.path("right/pay"));
-    assert_eq!(scratch.sync_after(setup).0, Some(0));
+    let tool = scratch.tool("--apply");
+    assert_eq!(if let Some(fault) = fault { tool.with_fault(fault) } else { tool }.run().code, 0);
     assert_eq!(scratch.read("right/pay"), "new");
     (before, access(&scratch.path("right/pay")))
 }
@@ -98,9 +100,9 @@ fn an_overwritten_file_keeps_its_group_or_else_only_its_owner_gets_access() {
             return eprintln!("not tried, since only root can give a file to any group");
         }
         if is_refused {
-            assert_eq!(overwrite(&scratch, &fault("break 1 fchown")).1.mode, 0o600);
+            assert_eq!(overwrite(&scratch, Some("break 1 fchown")).1.mode, 0o600);
         } else {
-            let (_, after) = overwrite(&scratch, ":");
+            let (_, after) = overwrite(&scratch, None);
             assert_eq!((after.mode, after.group), (0o660, 4242));
         }
     }
@@ -109,7 +111,7 @@ fn an_overwritten_file_keeps_its_group_or_else_only_its_owner_gets_access() {
 #[test]
 fn an_overwritten_file_keeps_its_list() {
     for (mode, entry) in [(0o600, (USER, 6, 1234)), (0o644, (USER, 0, 1234))] {
-        let (before, after) = overwrite(&with_edited_pay(mode, &[entry]), ":");
+        let (before, after) = overwrite(&with_edited_pay(mode, &[entry]), None);
         assert!(after == before && after.list.contains(&entry), "{before:?} {after:?}");
     }
 }
@@ -118,7 +120,7 @@ fn an_overwritten_file_keeps_its_list() {
 fn an_overwritten_file_doesnt_take_its_folders_list() {
     let scratch = with_edited_pay(0o640, &[]);
     set_list(&scratch.path("right"), DEFAULT, &list(0o755, &[(USER, 7, 1234)]));
-    let (_, after) = overwrite(&scratch, ":");
+    let (_, after) = overwrite(&scratch, None);
     assert_eq!((after.mode, after.list), (0o640, vec![]));
 }
 
@@ -169,7 +171,7 @@ fn with_every_access(has_default: bool) -> (Scratch, Vec<(String, u32)>) {
 
     let (scratch, mut files) = (Scratch::synced(&[]), vec![]);
     (0..mixes.len()).for_each(|at| scratch.write(format!("left/{at}"), "agreed"));
-    assert_eq!(scratch.sync().0, 0);
+    assert_eq!(scratch.run("--apply").code, 0);
     for (at, ((owner, group), mode, named, source)) in mixes.into_iter().enumerate() {
         let target = scratch.path(format!("right/{at}"));
         scratch.write(format!("left/{at}"), "new");
@@ -194,7 +196,7 @@ fn whatever_a_files_access_and_whatever_is_refused_an_overwrite_lets_nobody_in()
             let (scratch, files) = with_every_access(has_default);
             let me = access(&scratch.path(""));
             let before = Vec::from_iter(files.iter().map(|(path, _)| access(&scratch.path(path))));
-            assert_eq!(scratch.sync_after(&fault(&format!("break 1 {refused}"))).0, Some(0));
+            assert_eq!(scratch.tool("--apply").with_fault(format!("break 1 {refused}")).run().code, 0);
 
             for ((path, source), old) in files.iter().zip(before) {
                 let new = access(&scratch.path(path));
@@ -223,7 +225,7 @@ fn a_draft_is_never_open_to_more_people_than_the_finished_file() {
         set_list(&scratch.path("right"), DEFAULT, &list(0o777, &[(USER, 7, 9999)]));
         let _ = chown(scratch.path("right/pay"), None, Some(4242));
         let old = access(&scratch.path("right/pay"));
-        let (code, _, _) = scratch.sync_after(&fault(&format!("kill {call}")));
+        let run = scratch.tool("--apply").with_fault(format!("kill {call}")).run();
 
         for name in scratch.snapshot("right").keys().filter(|name| name.to_str().unwrap().starts_with(".dirsync-")) {
             let finished = Access { mode: 0o640, ..old.clone() };
@@ -233,7 +235,7 @@ fn a_draft_is_never_open_to_more_people_than_the_finished_file() {
                 access(&scratch.path("")).group,
             );
         }
-        if code.is_some() {
+        if run.code != KILLED {
             break;
         }
     }

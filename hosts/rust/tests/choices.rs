@@ -2,6 +2,7 @@
 
 mod scratch;
 
+use scratch::tool::{failed, printed};
 use scratch::Scratch;
 use std::fs;
 
@@ -28,9 +29,9 @@ fn asking_prints_just_the_questions_and_changes_nothing() {
     let scratch = with_edited_notes();
     scratch.write("left/z", "new");
     let before = scratch.snapshot("");
-    let code = scratch.code();
+    let code = scratch.code(&[]);
     assert!(code.bytes().all(|byte| byte.is_ascii_alphanumeric()), "{code}");
-    assert_eq!(scratch.run_with(&["--ask"]), (1, format!("? {code} {NOTES_DIFFER}\n")));
+    assert_eq!(scratch.run("--ask"), printed(1, format!("? {code} {NOTES_DIFFER}\n")));
     assert_eq!(scratch.snapshot(""), before);
 }
 
@@ -38,10 +39,10 @@ fn asking_prints_just_the_questions_and_changes_nothing() {
 fn asking_exits_by_the_conflicts_even_if_none_has_a_code() {
     let scratch = with_kept_folder();
     scratch.make_link("right/p/link", "b");
-    assert_eq!(scratch.run_with(&["--ask"]), (1, String::new()));
+    assert_eq!(scratch.run("--ask"), printed(1, ""));
 
     scratch.remove("right/p");
-    assert_eq!(scratch.run_with(&["--ask"]), (0, String::new()));
+    assert_eq!(scratch.run("--ask"), printed(0, ""));
 }
 
 #[test]
@@ -58,25 +59,24 @@ fn the_options_have_one_order() {
         "--choices f --choices f",
         "--choices f --allow-deletes 1",
     ] {
-        let (code, report) = scratch.run_with(&Vec::from_iter(options.split(' ')));
-        assert!(code == 2 && report.starts_with("dirsync: usage: "), "{options}: {report}");
+        assert!(scratch.run(options).only_error().starts_with("usage: "), "{options}");
     }
 }
 
-const PREVIEW: [&str; 2] = ["--choices", "choices"];
-const APPLY: [&str; 3] = ["--choices", "choices", "--apply"];
+const PREVIEW: &str = "--choices choices";
+const APPLY: &str = "--choices choices --apply";
 
 /// The choice gives these actions, and they leave the sides alike with nothing more to do.
 fn expect_settled(scratch: &Scratch, choice: &str, actions: &[&str]) {
-    let (code, printed) = (scratch.choose(choice), actions.join("\n") + "\n");
+    let (code, output) = (scratch.choose(choice, &[]), actions.join("\n") + "\n");
     let before = scratch.snapshot("");
-    assert_eq!(scratch.run_with(&PREVIEW), (0, printed.clone()));
+    assert_eq!(scratch.run(PREVIEW), printed(0, &output));
     assert_eq!(scratch.snapshot(""), before);
 
-    assert_eq!(scratch.run_with(&APPLY), (0, printed));
+    assert_eq!(scratch.run(APPLY), printed(0, output));
     assert_eq!(scratch.snapshot("left"), scratch.snapshot("right"));
-    assert_eq!(scratch.run_with(&[]), (0, String::new()));
-    assert_eq!(scratch.run_with(&APPLY), (0, format!("stale: {code}\n")));
+    assert_eq!(scratch.run(""), printed(0, ""));
+    assert_eq!(scratch.run(APPLY), printed(0, format!("stale: {code}\n")));
 }
 
 #[test]
@@ -91,9 +91,9 @@ fn a_chosen_file_overwrites_the_other_after_the_ordinary_actions() {
 fn a_code_outlasts_a_sync_of_other_files() {
     let scratch = with_edited_notes();
     scratch.write("left/z", "new");
-    scratch.choose("right");
-    assert_eq!(scratch.sync().0, 1);
-    assert_eq!(scratch.run_with(&APPLY), (0, "overwrite \"notes.txt\" on the left\n".into()));
+    scratch.choose("right", &[]);
+    assert_eq!(scratch.run("--apply").code, 1);
+    assert_eq!(scratch.run(APPLY), printed(0, "overwrite \"notes.txt\" on the left\n"));
 }
 
 #[test]
@@ -143,12 +143,12 @@ fn a_choice_is_stale_after_a_change_there_or_with_the_sides_swapped() {
         [("right/p/c", ["left", "right"]), ("right/p/d", ["left", "right"]), ("other", ["right", "left"])]
     {
         let scratch = with_kept_folder();
-        let code = scratch.choose("left");
+        let code = scratch.choose("left", &[]);
         scratch.write(changed, "later");
         let before = scratch.snapshot("");
-        let (_, conflict) = scratch.run(&[sides[0], sides[1], "record"]);
-        let report = scratch.run(&[&sides[..], &["record"], &APPLY].concat());
-        assert_eq!(report, (1, format!("stale: {code}\n{conflict}")));
+        let folders = [sides[0], sides[1], "record"];
+        let conflict = scratch.tool("").on(folders).run().output;
+        assert_eq!(scratch.tool(APPLY).on(folders).run(), printed(1, format!("stale: {code}\n{conflict}")));
         assert_eq!(scratch.snapshot(""), before);
     }
 }
@@ -158,33 +158,32 @@ fn ignored_choices_come_between_the_actions_and_the_conflicts_in_the_files_order
     let scratch = Scratch::synced(&["k", "readme"]);
     scratch.rename("left/readme", "left/README");
     scratch.write("right/readme", "edited");
-    let (code, (_, conflicts)) = (scratch.code(), scratch.run_with(&[]));
+    let (code, conflicts) = (scratch.code(&[]), scratch.run("").output);
     scratch.write("left/z", "new");
     scratch.write("choices", &format!("left z9\nright {code}\nleft a1\n"));
 
     let reason = r#""readme" would be new on the left, but some disks can't tell its name from "README""#;
-    let printed = format!("copy \"z\" to the right\nstale: z9\nrefused: {code} {reason}\nstale: a1\n{conflicts}");
-    assert_eq!(scratch.run_with(&APPLY), (1, printed));
+    let output = format!("copy \"z\" to the right\nstale: z9\nrefused: {code} {reason}\nstale: a1\n{conflicts}");
+    assert_eq!(scratch.run(APPLY), printed(1, output));
 }
 
 #[test]
 fn files_that_a_choice_deletes_count_toward_the_limit_and_a_rename_deletes_none() {
-    for (choice, options) in [("left", &["--allow-deletes", "26"][..]), ("both-left", &[])] {
+    for (choice, options) in [("left", "--allow-deletes 26"), ("both-left", "")] {
         let agreed = Vec::from_iter((0..19).map(|n| format!("p/old{n}")).chain(["k".into()]));
         let scratch = Scratch::synced(&Vec::from_iter(agreed.iter().map(String::as_str)));
         scratch.remove("left/p");
         (0..7).for_each(|n| scratch.write(format!("right/p/new{n}"), "new"));
-        assert!(scratch.run_with(&[]).1.ends_with("\"p/new4\" is new, changed or unreadable; and 2 more\n"));
+        assert!(scratch.run("").output.ends_with("\"p/new4\" is new, changed or unreadable; and 2 more\n"));
 
-        scratch.choose("left");
+        scratch.choose("left", &[]);
         let before = scratch.snapshot("");
-        let (code, report) = scratch.run_with(&APPLY);
-        assert!(code == 2 && report.contains(" 26 files on the right,"), "{report}");
+        assert!(scratch.run(APPLY).only_error().contains(" 26 files on the right,"));
         assert_eq!(scratch.snapshot(""), before);
 
-        scratch.choose(choice);
-        assert_eq!(scratch.run_with(&[&APPLY, options].concat()).0, 0);
-        assert_eq!(scratch.run_with(&[]), (0, String::new()));
+        scratch.choose(choice, &[]);
+        assert_eq!(scratch.run(format!("{APPLY} {options}")).code, 0);
+        assert_eq!(scratch.run(""), printed(0, ""));
     }
 }
 
@@ -196,7 +195,7 @@ fn with_sixty_conflicts() -> (Scratch, Vec<String>) {
         scratch.write(format!("right/f{n}"), "yours");
     }
     let choices = ["right"].into_iter().chain(["left"; 58]).chain(["?"]);
-    let (_, questions) = scratch.run_with(&["--ask"]);
+    let questions = scratch.run("--ask").output;
     (scratch, questions.lines().zip(choices).map(|(line, choice)| line.replacen('?', choice, 1)).collect())
 }
 
@@ -205,16 +204,15 @@ fn many_choices_are_planned_in_order_of_path_however_the_file_was_saved() {
     let (scratch, mut lines) = with_sixty_conflicts();
     let overwrites =
         (10..69).map(|n| format!("overwrite \"f{n}\" on the {}\n", if n == 10 { "left" } else { "right" }));
-    let printed =
-        String::from_iter(overwrites) + "conflict: \"f69\" is new or changed on both sides, and they differ\n";
+    let output = String::from_iter(overwrites) + "conflict: \"f69\" is new or changed on both sides, and they differ\n";
     scratch.write("choices", &lines.join("\n"));
-    assert_eq!(scratch.run_with(&PREVIEW), (1, printed.clone()));
+    assert_eq!(scratch.run(PREVIEW), printed(1, &output));
 
     lines.push(lines[1].replacen("left", "?", 1));
     lines.rotate_left(30);
     let text = format!("\u{feff}{} ", lines.join("\r\n \r\n\t"));
     scratch.write("choices", [text.as_bytes(), b"caf\xe9"].concat());
-    assert_eq!(scratch.run_with(&APPLY), (1, printed));
+    assert_eq!(scratch.run(APPLY), printed(1, output));
 }
 
 #[test]
@@ -222,7 +220,7 @@ fn a_bad_line_or_a_missing_file_is_an_error_and_nothing_is_done() {
     let (scratch, lines) = with_sixty_conflicts();
     scratch.write("left/z", "new");
     let before = ["left", "right", "record"].map(|root| scratch.snapshot(root));
-    assert_eq!(scratch.run_with(&APPLY), (2, "dirsync: choices: No such file or directory (os error 2)\n".into()));
+    assert_eq!(scratch.run(APPLY), failed("", "dirsync: choices: No such file or directory (os error 2)\n"));
 
     for (line, problem) in [
         (&*lines[2].replacen("left", "lfet", 1), "\"lfet\" isn't left, right, both-left, both-right or ?"),
@@ -231,7 +229,7 @@ fn a_bad_line_or_a_missing_file_is_an_error_and_nothing_is_done() {
         ("left \"f12\" is new or changed", "the choice has no code after it"),
     ] {
         scratch.write("choices", &format!("\n{}\n{line}\n{}", lines[1], lines[3]));
-        assert_eq!(scratch.run_with(&APPLY), (2, format!("dirsync: choices: line 3: {problem}\n")));
+        assert_eq!(scratch.run(APPLY), failed("", format!("dirsync: choices: line 3: {problem}\n")));
         assert_eq!(["left", "right", "record"].map(|root| scratch.snapshot(root)), before);
     }
 }

@@ -2,6 +2,7 @@
 
 mod scratch;
 
+use scratch::tool::{failed, printed};
 use scratch::Scratch;
 use std::fs;
 
@@ -17,18 +18,12 @@ fn with_photos() -> Scratch {
     synced(&[vec!["notes".into()], numbered("photos/", 200)].concat())
 }
 
-fn sync_with(scratch: &Scratch, options: &[&str]) -> (i32, String) {
-    scratch.run(&[&["left", "right", "record", "--apply"], options].concat())
-}
-
 /// The run changes nothing in any tree, and prints just one error, which is returned.
-fn refusal(scratch: &Scratch, options: &[&str]) -> String {
+fn refusal(scratch: &Scratch, options: &str) -> String {
     let before = scratch.snapshot("");
-    let (code, report) = sync_with(scratch, options);
-    assert_eq!(code, 2, "{options:?}");
-    assert!(report.starts_with("dirsync: ") && report.lines().count() == 1, "{report}");
+    let run = scratch.run(options);
     assert_eq!(scratch.snapshot(""), before);
-    report
+    run.only_error().into()
 }
 
 #[test]
@@ -36,18 +31,18 @@ fn a_mount_point_with_a_stray_file_doesnt_empty_the_other_side() {
     let scratch = with_photos();
     scratch.unmount("left");
     scratch.write("left/.DS_Store", "");
-    for (options, limit) in [(&[][..], 25), (&["--allow-deletes", "200"], 200)] {
+    for (options, limit) in [("--apply", 25), ("--apply --allow-deletes 200", 200)] {
         let expected = format!(
-            "dirsync: nothing was done, since the plan deletes 201 files on the right, and a side's limit is {limit}; \
+            "nothing was done, since the plan deletes 201 files on the right, and a side's limit is {limit}; \
              check that the folders are the ones you meant and their disks are mounted, \
-             and then go ahead with --apply --allow-deletes 201\n"
+             and then go ahead with --apply --allow-deletes 201"
         );
         assert_eq!(refusal(&scratch, options), expected);
     }
 
-    let (code, preview) = scratch.run(&["left", "right", "record"]);
-    assert_eq!((code, preview.lines().count()), (0, 203));
-    assert_eq!(sync_with(&scratch, &["--allow-deletes", "201"]), (0, preview));
+    let preview = scratch.run("");
+    assert_eq!((preview.code, preview.output.lines().count()), (0, 203));
+    assert_eq!(scratch.run("--apply --allow-deletes 201"), printed(0, preview.output));
     assert_eq!(scratch.snapshot("right"), scratch.snapshot("left"));
 }
 
@@ -55,7 +50,7 @@ fn a_mount_point_with_a_stray_file_doesnt_empty_the_other_side() {
 fn an_unmounted_disk_inside_a_side_doesnt_empty_its_copy() {
     let scratch = with_photos();
     scratch.unmount("left/photos");
-    assert!(refusal(&scratch, &[]).contains(" 200 files on the right,"));
+    assert!(refusal(&scratch, "--apply").contains(" 200 files on the right,"));
 }
 
 #[test]
@@ -63,7 +58,7 @@ fn a_record_given_another_side_doesnt_empty_the_first() {
     let scratch = with_photos();
     scratch.unmount("right");
     scratch.write("right/song", "");
-    assert!(refusal(&scratch, &[]).contains(" 201 files on the left,"));
+    assert!(refusal(&scratch, "--apply").contains(" 201 files on the left,"));
 }
 
 /// The ways in which a side can come to lack its files.
@@ -101,7 +96,7 @@ fn lose(scratch: &Scratch, side: &str, count: usize, loss: Loss) {
 fn however_files_go_missing_a_run_does_all_if_each_side_is_within_the_limit_and_else_nothing() {
     use Loss::*;
     for loss in [EachFile, WholeFolder, FolderBecomesFile, FilesBecomeFolders, FolderRenamed] {
-        for (options, limit) in [(&[][..], 25), (&["--allow-deletes", "2"], 2)] {
+        for (options, limit) in [("--apply", 25), ("--apply --allow-deletes 2", 2)] {
             for (on_left, on_right) in [(limit, limit), (limit + 1, 1), (1, limit + 1), (limit + 2, limit + 1)] {
                 // Files that are overwritten, or that both sides deleted, would be over the limit if they counted.
                 let [edited, gone] = ["edited/", "gone "].map(|prefix| numbered(prefix, 3));
@@ -114,10 +109,10 @@ fn however_files_go_missing_a_run_does_all_if_each_side_is_within_the_limit_and_
                     gone.iter().for_each(|file| scratch.remove(format!("{side}/{file}")));
                 }
 
-                let (_, preview) = scratch.run(&["left", "right", "record"]);
+                let preview = scratch.run("").output;
                 let most = on_left.max(on_right);
                 let outcome = if most <= limit {
-                    sync_with(&scratch, options)
+                    scratch.run(options)
                 } else {
                     let report = refusal(&scratch, options);
                     for (count, side) in [(on_left, "left"), (on_right, "right")] {
@@ -127,10 +122,10 @@ fn however_files_go_missing_a_run_does_all_if_each_side_is_within_the_limit_and_
                             "{report}"
                         );
                     }
-                    assert!(report.ends_with(&format!(" --allow-deletes {most}\n")), "{report}");
-                    sync_with(&scratch, &["--allow-deletes", &most.to_string()])
+                    assert!(report.ends_with(&format!(" --allow-deletes {most}")), "{report}");
+                    scratch.run(format!("--apply --allow-deletes {most}"))
                 };
-                assert_eq!(outcome, (0, preview), "{loss:?} {on_left} {on_right}");
+                assert_eq!(outcome, printed(0, preview), "{loss:?} {on_left} {on_right}");
                 assert_eq!(scratch.snapshot("left"), scratch.snapshot("right"));
             }
         }
@@ -147,9 +142,9 @@ fn twenty_five_deletions_on_each_side_go_ahead_and_one_more_holds_up_even_an_edi
         numbered("right/loose ", 25).iter().for_each(|file| scratch.remove(file));
         if has_one_more {
             scratch.remove("left/one more");
-            assert!(refusal(&scratch, &[]).contains(" 26 files on the right,"));
+            assert!(refusal(&scratch, "--apply").contains(" 26 files on the right,"));
         } else {
-            assert_eq!(scratch.sync().0, 0);
+            assert_eq!(scratch.run("--apply").code, 0);
             assert_eq!([scratch.snapshot("left").len(), scratch.snapshot("right").len()], [2, 2]);
             assert_eq!(scratch.read("right/edited"), "new");
         }
@@ -165,16 +160,17 @@ fn with_one_deletion() -> Scratch {
 #[test]
 fn the_limit_can_be_any_whole_number() {
     let scratch = with_one_deletion();
-    assert!(refusal(&scratch, &["--allow-deletes", "0"]).contains(" 1 file on the right,"));
-    assert_eq!(sync_with(&scratch, &["--allow-deletes", &"9".repeat(40)]), (0, "delete \"a\" on the right\n".into()));
-    assert_eq!(sync_with(&scratch, &["--allow-deletes", "0"]), (0, String::new()));
+    assert!(refusal(&scratch, "--apply --allow-deletes 0").contains(" 1 file on the right,"));
+    let huge = "9".repeat(40);
+    assert_eq!(scratch.run(format!("--apply --allow-deletes {huge}")), printed(0, "delete \"a\" on the right\n"));
+    assert_eq!(scratch.run("--apply --allow-deletes 0"), printed(0, ""));
 }
 
 #[test]
 fn any_other_use_of_the_option_is_a_usage_error() {
     let scratch = with_one_deletion();
     let before = scratch.snapshot("");
-    let bad_numbers = ["-1", "+1", "1.5", "1e3", "many", ""].map(|n| format!("--apply --allow-deletes {n}"));
+    let bad_numbers = ["-1", "+1", "1.5", "1e3", "many", "''"].map(|n| format!("--apply --allow-deletes {n}"));
     let bad_forms = [
         "--allow-deletes",
         "--allow-deletes 1",
@@ -184,10 +180,9 @@ fn any_other_use_of_the_option_is_a_usage_error() {
         "--apply --allow-deletes 1 --allow-deletes 1",
     ];
     for options in bad_numbers.iter().map(String::as_str).chain(bad_forms) {
-        let args = Vec::from_iter(["left", "right", "record"].into_iter().chain(options.split(' ')));
         let usage = "dirsync: usage: dirsync LEFT RIGHT RECORD [--ignore PATTERN]... \
                      [--ask | [--choices FILE] [--apply [--allow-deletes N]]]\n";
-        assert_eq!(scratch.run(&args), (2, usage.into()), "{options}");
+        assert_eq!(scratch.run(options), failed("", usage), "{options}");
     }
     assert_eq!(scratch.snapshot(""), before);
 }
@@ -197,9 +192,12 @@ fn a_wholly_empty_side_waits_whatever_the_limit() {
     let scratch = synced(&numbered("", 26));
     scratch.unmount("left");
     let before = scratch.snapshot("");
-    for options in [&[][..], &["--allow-deletes", "0"], &["--allow-deletes", "1000"]] {
-        let (code, report) = sync_with(&scratch, options);
-        assert!(code == 1 && report.starts_with("conflict: the root couldn't be listed on the left"), "{report}");
+    for options in ["--apply", "--apply --allow-deletes 0", "--apply --allow-deletes 1000"] {
+        let run = scratch.run(options);
+        assert!(
+            run.code == 1 && run.output.starts_with("conflict: the root couldn't be listed on the left"),
+            "{run:?}"
+        );
         assert_eq!(scratch.snapshot(""), before);
     }
 }
@@ -210,13 +208,9 @@ fn a_refused_run_prints_no_stale_choice_and_no_conflict() {
     scratch.write("left/n", "mine");
     scratch.write("right/n", "yours");
     scratch.write("choices", "left abc");
-    let before = scratch.snapshot("");
-    let (code, output, errors) = scratch.run_after(":", "--choices choices --apply --allow-deletes 0");
-    assert_eq!((code, output.as_str(), errors.lines().count()), (Some(2), "", 1));
-    assert!(errors.contains(" 1 file on the right,"), "{errors}");
-    assert_eq!(scratch.snapshot(""), before);
+    assert!(refusal(&scratch, "--choices choices --apply --allow-deletes 0").contains(" 1 file on the right,"));
 
-    let printed = "delete \"a\" on the right\nstale: abc\n\
+    let output = "delete \"a\" on the right\nstale: abc\n\
                    conflict: \"n\" is new or changed on both sides, and they differ\n";
-    assert_eq!(scratch.run_with(&["--choices", "choices", "--apply", "--allow-deletes", "1"]), (1, printed.into()));
+    assert_eq!(scratch.run("--choices choices --apply --allow-deletes 1"), printed(1, output));
 }

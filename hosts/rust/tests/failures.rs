@@ -4,7 +4,8 @@
 
 mod scratch;
 
-use scratch::{fault, Scratch};
+use scratch::tool::{failed, printed, Run};
+use scratch::Scratch;
 use std::{fs, path::Path};
 use stet_foldersync::{Action, Side, Step};
 
@@ -17,24 +18,19 @@ fn a_file_that_is_too_large_for_the_disk_doesnt_hold_up_the_rest() {
     }
 
     let conflict = "conflict: \"notes\" is new or changed on both sides, and they differ\n";
-    let printed = format!("copy \"b.txt\" to the right\ncopy \"c.txt\" to the left\n{conflict}");
+    let output = format!("copy \"b.txt\" to the right\ncopy \"c.txt\" to the left\n{conflict}");
     let errors = "dirsync: couldn't copy \"a.iso\" to the right: File too large (os error 27)\n";
-    assert_eq!(scratch.sync_after("trap '' XFSZ; ulimit -f 1"), (Some(2), printed, errors.into()));
+    assert_eq!(scratch.tool("--apply").after("trap '' XFSZ; ulimit -f 1").run(), failed(output, errors));
     assert_eq!([scratch.read("right/b.txt"), scratch.read("left/c.txt")], ["left/b.txt", "right/c.txt"]);
-    assert_eq!(scratch.run(&["left", "right", "record"]), (1, format!("copy \"a.iso\" to the right\n{conflict}")));
+    assert_eq!(scratch.run(""), printed(1, format!("copy \"a.iso\" to the right\n{conflict}")));
 }
 
 const REFUSED: &str = "Operation not permitted (os error 1)";
 
-/// The shell's command to have the tool fail at these paths.
-fn stick(paths: &[&str]) -> String {
-    fault(&format!("stuck :{}:", paths.join(":")))
-}
-
 /// Syncs with one path stuck, which has to cause this one failure and this output.
-fn expect_run(scratch: &Scratch, stuck: &str, failed: &str, printed: &[&str]) {
-    let errors = format!("dirsync: couldn't {failed}: {REFUSED}\n");
-    assert_eq!(scratch.sync_after(&stick(&[stuck])), (Some(2), printed.join("\n") + "\n", errors));
+fn expect_run(scratch: &Scratch, stuck: &str, action: &str, output: &[&str]) {
+    let errors = format!("dirsync: couldn't {action}: {REFUSED}\n");
+    assert_eq!(scratch.tool("--apply").with_stuck(&[stuck]).run(), failed(output.join("\n") + "\n", errors));
 }
 
 #[test]
@@ -43,14 +39,14 @@ fn what_goes_in_a_folder_that_cant_be_made_waits() {
     for path in ["left/new/x", "left/new/sub/y", "left/newer/z"] {
         scratch.write(path, "new");
     }
-    let printed = [
+    let output = [
         r#"waiting: copy "new/x" to the right"#,
         r#"waiting: make the folder "new/sub" on the right"#,
         r#"waiting: copy "new/sub/y" to the right"#,
         r#"make the folder "newer" on the right"#,
         r#"copy "newer/z" to the right"#,
     ];
-    expect_run(&scratch, "right/new", r#"make the folder "new" on the right"#, &printed);
+    expect_run(&scratch, "right/new", r#"make the folder "new" on the right"#, &output);
     assert_eq!(scratch.read("right/newer/z"), "new");
 }
 
@@ -59,13 +55,13 @@ fn a_folder_that_cant_be_emptied_waits_and_so_does_the_file_that_replaces_it() {
     let scratch = Scratch::synced(&["old/a", "old/b", "old/c"]);
     scratch.remove("left/old");
     scratch.write("left/old", "new");
-    let printed = [
+    let output = [
         r#"delete "old/a" on the right"#,
         r#"delete "old/c" on the right"#,
         r#"waiting: delete the folder "old" on the right"#,
         r#"waiting: copy "old" to the right"#,
     ];
-    expect_run(&scratch, "right/old/b", r#"delete "old/b" on the right"#, &printed);
+    expect_run(&scratch, "right/old/b", r#"delete "old/b" on the right"#, &output);
     assert_eq!(Vec::from_iter(scratch.snapshot("right").into_keys()), ["old", "old/b"].map(Path::new));
 }
 
@@ -74,8 +70,8 @@ fn a_new_spelling_waits_for_the_old_one_to_go() {
     let scratch = Scratch::synced(&["readme"]);
     scratch.rename("left/readme", "left/README");
     scratch.write("left/z", "new");
-    let printed = [r#"waiting: copy "README" to the right"#, r#"copy "z" to the right"#];
-    expect_run(&scratch, "right/readme", r#"delete "readme" on the right"#, &printed);
+    let output = [r#"waiting: copy "README" to the right"#, r#"copy "z" to the right"#];
+    expect_run(&scratch, "right/readme", r#"delete "readme" on the right"#, &output);
 }
 
 #[test]
@@ -83,13 +79,13 @@ fn a_folders_new_spelling_waits_for_all_in_the_old_one_to_go() {
     let scratch = Scratch::synced(&["docs/a"]);
     scratch.rename("left/docs", "left/DOCS");
     scratch.write("left/z", "new");
-    let printed = [
+    let output = [
         r#"waiting: delete the folder "docs" on the right"#,
         r#"copy "z" to the right"#,
         r#"waiting: make the folder "DOCS" on the right"#,
         r#"waiting: copy "DOCS/a" to the right"#,
     ];
-    expect_run(&scratch, "right/docs/a", r#"delete "docs/a" on the right"#, &printed);
+    expect_run(&scratch, "right/docs/a", r#"delete "docs/a" on the right"#, &output);
 }
 
 /// This needs every kind of step, and has one conflict.
@@ -124,32 +120,32 @@ fn target(action: &Action) -> String {
 fn whichever_paths_are_stuck_just_what_relies_on_them_waits_and_a_later_run_ends_the_same() {
     let expected = changed();
     let planned = expected.folders().plan().unwrap();
-    assert_eq!(expected.sync().0, 1);
+    assert_eq!(expected.run("--apply").code, 1);
 
     let targets = Vec::from_iter(planned.actions.iter().map(target));
     let pairs = (0..targets.len()).flat_map(|a| (0..=a).map(move |b| vec![a, b]));
     for chosen in pairs.chain([Vec::from_iter(0..targets.len())]) {
         let stuck = Vec::from_iter(chosen.iter().map(|at| targets[*at].as_str()));
-        let (mut printed, mut errors, mut undone) = (String::new(), String::new(), Vec::<&Action>::new());
+        let (mut output, mut errors, mut undone) = (String::new(), String::new(), Vec::<&Action>::new());
         for action in &planned.actions {
             let is_linked =
                 |other: &&Action| other.path.iter().zip(&action.path).all(|(a, b)| a.eq_ignore_ascii_case(b));
             if undone.iter().any(is_linked) {
-                printed += &format!("waiting: {action}\n");
+                output += &format!("waiting: {action}\n");
                 undone.push(action);
             } else if stuck.contains(&target(action).as_str()) {
                 errors += &format!("dirsync: couldn't {action}: {REFUSED}\n");
                 undone.push(action);
             } else {
-                printed += &format!("{action}\n");
+                output += &format!("{action}\n");
             }
         }
 
         let scratch = changed();
         let conflict = format!("conflict: {}\n", planned.conflicts[0]);
-        assert_eq!(scratch.sync_after(&stick(&stuck)), (Some(2), printed + &conflict, errors), "{stuck:?}");
+        assert_eq!(scratch.tool("--apply").with_stuck(&stuck).run(), failed(output + &conflict, errors), "{stuck:?}");
         let rest = String::from_iter(undone.iter().map(|action| format!("{action}\n")));
-        assert_eq!(scratch.sync(), (1, rest + &conflict), "{stuck:?}");
+        assert_eq!(scratch.run("--apply"), printed(1, rest + &conflict), "{stuck:?}");
         assert_eq!(scratch.snapshot(""), expected.snapshot(""), "{stuck:?}");
     }
 }
@@ -161,7 +157,7 @@ fn a_line_that_cant_be_written_still_ends_the_run() {
         let scratch = Scratch::synced(&[]);
         scratch.write("left/a/x", "new");
         scratch.write("left/b/x", "new");
-        assert_eq!(scratch.sync_after(&format!("{}; exec {output}", stick(&["right/a"]))).0, Some(2));
+        assert_eq!(scratch.tool("--apply").with_stuck(&["right/a"]).after(format!("exec {output}")).run().code, 2);
         assert!(scratch.snapshot("right").is_empty(), "{output}");
     }
 }
@@ -171,19 +167,19 @@ fn a_line_that_cant_be_written_still_ends_the_run() {
 fn an_action_that_cant_be_recorded_loses_nothing_and_only_a_replacement_then_needs_a_person() {
     let expected = changed();
     let planned = expected.folders().plan().unwrap();
-    assert_eq!(expected.sync().0, 1);
+    assert_eq!(expected.run("--apply").code, 1);
 
     // The record's folders are deleted by other calls, which can't be made to fail here.
     for action in planned.actions.iter().filter(|action| !["docs", "old"].contains(&&*action.path.join("/"))) {
         let (scratch, path) = (changed(), action.path.join("/"));
-        let (code, _, errors) = scratch.sync_after(&stick(&[&format!("record/{path}")]));
-        assert_eq!(code, Some(2), "{action}");
+        let Run { code, errors, .. } = scratch.tool("--apply").with_stuck(&[&format!("record/{path}")]).run();
+        assert_eq!(code, 2, "{action}");
         assert_eq!(errors.contains("dirsync: did "), !target(action).starts_with("record/"), "{errors}");
-        let (_, report) = scratch.sync();
+        let report = scratch.run("--apply").output;
         if path == "file" {
             assert!(report.contains("\"file\" was deleted on the right, but changed on the left"), "{report}");
             scratch.remove("record/file");
-            assert_eq!(scratch.sync().0, 1);
+            assert_eq!(scratch.run("--apply").code, 1);
         }
         assert_eq!(scratch.snapshot(""), expected.snapshot(""), "{action}");
     }
@@ -196,11 +192,14 @@ fn a_side_that_failures_left_empty_waits_like_any_other() {
         scratch.remove(path);
     }
     scratch.write("left/c", "new");
-    assert_eq!(scratch.sync_after(&stick(&["left/b", "right/c"])).1, "delete \"a\" on the right\n");
-    assert!(scratch.sync().1.starts_with("conflict: the root couldn't be listed on the right (it's empty"));
+    assert_eq!(scratch.tool("--apply").with_stuck(&["left/b", "right/c"]).run().output, "delete \"a\" on the right\n");
+    assert!(scratch
+        .run("--apply")
+        .output
+        .starts_with("conflict: the root couldn't be listed on the right (it's empty"));
 
     scratch.write("right/any", "");
-    assert_eq!(scratch.sync().0, 0);
+    assert_eq!(scratch.run("--apply").code, 0);
     assert_eq!(Vec::from_iter(scratch.snapshot("right").into_keys()), ["any", "c"].map(Path::new));
 }
 
@@ -210,13 +209,13 @@ fn both_copies_wait_for_a_rename_that_fails_at_either_of_its_names() {
         let scratch = Scratch::synced(&["notes.txt"]);
         scratch.write("left/notes.txt", "mine");
         scratch.write("right/notes.txt", "yours");
-        scratch.choose("both-left");
+        scratch.choose("both-left", &[]);
         let before = scratch.snapshot("");
 
-        let printed = "waiting: copy \"notes.txt\" to the right\nwaiting: copy \"notes (conflict).txt\" to the left\n";
+        let output = "waiting: copy \"notes.txt\" to the right\nwaiting: copy \"notes (conflict).txt\" to the left\n";
         let errors =
             format!("dirsync: couldn't rename \"notes.txt\" to \"notes (conflict).txt\" on the right: {REFUSED}\n");
-        assert_eq!(scratch.run_after(&stick(&[stuck]), "--choices choices --apply"), (Some(2), printed.into(), errors));
+        assert_eq!(scratch.tool("--choices choices --apply").with_stuck(&[stuck]).run(), failed(output, errors));
         assert_eq!(scratch.snapshot(""), before);
     }
 }
@@ -241,13 +240,11 @@ fn whichever_path_is_stuck_a_later_sync_leaves_what_was_chosen() {
     let stuck_paths = ["left", "right", "record"].map(|root| paths.map(|path| format!("{root}/{path}"))).concat();
     for (is_replaced, choice) in runs.concat() {
         let mut failures = 0;
-        for (stuck, again) in
-            stuck_paths.iter().flat_map(|it| [(it, &["--apply"][..]), (it, &["--choices", "choices", "--apply"])])
-        {
+        for (stuck, again) in stuck_paths.iter().flat_map(|it| [(it, "--apply"), (it, "--choices choices --apply")]) {
             let scratch = with_kept_folder(is_replaced);
-            scratch.choose(choice);
-            failures += usize::from(scratch.run_after(&stick(&[stuck]), "--choices choices --apply").0 == Some(2));
-            assert_ne!(scratch.run_with(again).0, 2);
+            scratch.choose(choice, &[]);
+            failures += usize::from(scratch.tool("--choices choices --apply").with_stuck(&[stuck]).run().code == 2);
+            assert_ne!(scratch.run(again).code, 2);
 
             let has = |path: &str, contents: &str| {
                 let found = |name| fs::read_to_string(scratch.path(path.replace('*', name)));
@@ -266,10 +263,10 @@ fn what_goes_in_a_folder_that_was_made_but_not_recorded_waits() {
     let scratch = Scratch::synced(&["k"]);
     scratch.write("left/d/x", "new");
     scratch.write("left/z", "new");
-    let setup = fault(&format!("fail 1 mkdir {}", scratch.path("record/d").display()));
-    let printed = "copy \"z\" to the right\nwaiting: copy \"d/x\" to the right\n";
+    let fault = format!("fail 1 mkdir {}", scratch.path("record/d").display());
+    let output = "copy \"z\" to the right\nwaiting: copy \"d/x\" to the right\n";
     let error = "dirsync: did make the folder \"d\" on the right, but failed to record it: \
                  Input/output error (os error 5)\n";
-    assert_eq!(scratch.sync_after(&setup), (Some(2), printed.into(), format!("[fault]\n{error}")));
-    assert_eq!(scratch.sync(), (0, "record that both sides have \"d\"\ncopy \"d/x\" to the right\n".into()));
+    assert_eq!(scratch.tool("--apply").with_fault(fault).run(), failed(output, error));
+    assert_eq!(scratch.run("--apply"), printed(0, "record that both sides have \"d\"\ncopy \"d/x\" to the right\n"));
 }

@@ -2,15 +2,10 @@
 
 mod scratch;
 
+use scratch::tool::printed;
 use scratch::Scratch;
 use std::os::unix::{ffi::OsStrExt, fs::symlink};
 use std::{ffi::OsStr, fs, io, path::Path};
-
-const QUIET: (i32, String) = (0, String::new());
-
-fn run(scratch: &Scratch, options: &str) -> (i32, String) {
-    scratch.run_with(&Vec::from_iter(options.split(' ')))
-}
 
 /// Each file gets its own contents.
 fn with_new_files(agreed: &[&str], new: &[&str]) -> Scratch {
@@ -23,13 +18,13 @@ fn with_new_files(agreed: &[&str], new: &[&str]) -> Scratch {
 fn an_ignored_file_is_no_conflict_until_the_pattern_is_left_out() {
     let new = ["left/docs/a", "left/docs/.DS_Store", "right/docs/.DS_Store"];
     let scratch = with_new_files(&["docs/k"], &new);
-    let copied = (0, "copy \"docs/a\" to the right\n".to_string());
-    assert_eq!(run(&scratch, "--ignore .DS_Store"), copied);
-    assert_eq!(run(&scratch, "--ignore .DS_Store --apply"), copied);
-    assert_eq!(run(&scratch, "--ignore .DS_Store --apply"), QUIET);
+    let copied = printed(0, "copy \"docs/a\" to the right\n");
+    assert_eq!(scratch.run("--ignore .DS_Store"), copied);
+    assert_eq!(scratch.run("--ignore .DS_Store --apply"), copied);
+    assert_eq!(scratch.run("--ignore .DS_Store --apply"), printed(0, ""));
 
     let report = "conflict: \"docs/.DS_Store\" is new or changed on both sides, and they differ\n";
-    assert_eq!(scratch.run_with(&[]), (1, report.into()));
+    assert_eq!(scratch.run(""), printed(1, report));
 }
 
 #[test]
@@ -39,9 +34,9 @@ fn build_output_isnt_copied() {
     let plan = "make the folder \"app\" on the right\n\
                 copy \"app/main.c\" to the right\n\
                 make the folder \"app/obj\" on the right\n";
-    assert_eq!(run(&scratch, "--ignore node_modules --ignore *.o --ignore node_modules"), (0, plan.into()));
-    assert_eq!(run(&scratch, "--ignore *.o --ignore node_modules --apply"), (0, plan.into()));
-    assert_eq!(run(&scratch, "--ignore *.o --ignore node_modules"), QUIET);
+    assert_eq!(scratch.run("--ignore node_modules --ignore *.o --ignore node_modules"), printed(0, plan));
+    assert_eq!(scratch.run("--ignore *.o --ignore node_modules --apply"), printed(0, plan));
+    assert_eq!(scratch.run("--ignore *.o --ignore node_modules"), printed(0, ""));
     assert_eq!(scratch.snapshot("right/app").len(), 2);
 }
 
@@ -50,53 +45,52 @@ fn what_was_synced_before_stays_in_the_record() {
     let scratch = with_new_files(&["a.log", "b.log"], &["right/b.log"]);
     scratch.remove("left/a.log");
     let before = scratch.snapshot("");
-    assert_eq!(run(&scratch, "--ignore *.log --apply"), QUIET);
-    assert_eq!(run(&scratch, "--ignore * --apply --allow-deletes 0"), QUIET);
+    assert_eq!(scratch.run("--ignore *.log --apply"), printed(0, ""));
+    assert_eq!(scratch.run("--ignore * --apply --allow-deletes 0"), printed(0, ""));
     assert_eq!(scratch.snapshot(""), before);
-    assert_eq!(scratch.run_with(&[]), (0, "delete \"a.log\" on the right\noverwrite \"b.log\" on the left\n".into()));
+    assert_eq!(scratch.run(""), printed(0, "delete \"a.log\" on the right\noverwrite \"b.log\" on the left\n"));
 }
 
 #[test]
 fn an_ignored_link_is_no_conflict() {
     let scratch = with_new_files(&[], &[]);
     scratch.make_link("left/latest", "k");
-    assert_eq!(scratch.run_with(&[]).0, 1);
-    assert_eq!(run(&scratch, "--ignore latest"), QUIET);
-    assert_eq!(run(&scratch, "--ignore latest --ask"), QUIET);
+    assert_eq!(scratch.run("").code, 1);
+    assert_eq!(scratch.run("--ignore latest"), printed(0, ""));
+    assert_eq!(scratch.run("--ignore latest --ask"), printed(0, ""));
 }
 
 #[test]
 fn an_ignored_item_isnt_asked_about_and_its_choice_is_stale() {
     let new = ["left/notes.txt", "right/notes.txt", "left/.DS_Store", "right/.DS_Store"];
     let scratch = with_new_files(&[], &new);
-    let (_, asked) = run(&scratch, "--ask");
+    let asked = scratch.run("--ask").output;
     let [store, notes] = Vec::from_iter(asked.lines())[..] else { panic!("{asked}") };
     scratch.write("choices", &asked.replace("? ", "left "));
-    assert_eq!(run(&scratch, "--ignore .DS_Store --ask"), (1, format!("{notes}\n")));
+    assert_eq!(scratch.run("--ignore .DS_Store --ask"), printed(1, format!("{notes}\n")));
 
     let report = format!("overwrite \"notes.txt\" on the right\nstale: {}\n", store.split(' ').nth(1).unwrap());
-    assert_eq!(run(&scratch, "--ignore .DS_Store --choices choices"), (0, report));
+    assert_eq!(scratch.run("--ignore .DS_Store --choices choices"), printed(0, report));
 }
 
 #[test]
 fn a_deleted_folder_waits_until_its_ignored_item_is_gone() {
     let scratch = with_new_files(&["p/a"], &["right/p/.DS_Store"]);
     scratch.remove("left/p");
-    let (_, asked) = run(&scratch, "--ignore .DS_Store --ask");
-    scratch.write("choices", &asked.replace("? ", "left "));
+    let code = scratch.choose("left", &[".DS_Store"]);
 
-    let (before, code) = (scratch.snapshot(""), asked.split(' ').nth(1).unwrap());
+    let before = scratch.snapshot("");
     let why = "it holds something that's ignored";
     let report = format!(
         "refused: {code} the folder \"p\" can't be deleted on the right, since {why}\n\
          conflict: the folder \"p\" was deleted on the left, but is kept on the right: {why}\n"
     );
-    assert_eq!(run(&scratch, "--ignore .DS_Store --choices choices --apply"), (1, report));
+    assert_eq!(scratch.run("--ignore .DS_Store --choices choices --apply"), printed(1, report));
     assert_eq!(scratch.snapshot(""), before);
 
     scratch.remove("right/p/.DS_Store");
     let deleted = "delete \"p/a\" on the right\ndelete the folder \"p\" on the right\n";
-    assert_eq!(run(&scratch, "--ignore .DS_Store --apply"), (0, deleted.into()));
+    assert_eq!(scratch.run("--ignore .DS_Store --apply"), printed(0, deleted));
 }
 
 #[test]
@@ -104,19 +98,18 @@ fn nothing_is_done_for_a_bad_pattern_or_a_misplaced_one() {
     let scratch = with_new_files(&[], &["left/z"]);
     let before = scratch.snapshot("");
     for (options, error) in [
-        ("--ignore '' --apply", "the pattern \"\" "),
-        ("--ignore build/out --apply", "the pattern \"build/out\" "),
-        ("--ignore x --ignore / --ask", "the pattern \"/\" "),
-        ("--ignore \"$(printf '\\377')\" --apply", "the pattern \"\\xFF\" "),
-        ("--apply --ignore x", "usage: "),
-        ("--ask --ignore x", "usage: "),
-        ("--choices f --ignore x", "usage: "),
-        ("--ignore", "usage: "),
-        ("--ignore x --ignore", "usage: "),
+        (&b"--ignore '' --apply"[..], "the pattern \"\" "),
+        (b"--ignore build/out --apply", "the pattern \"build/out\" "),
+        (b"--ignore x --ignore / --ask", "the pattern \"/\" "),
+        (b"--ignore \xff --apply", "the pattern \"\\xFF\" "),
+        (b"--apply --ignore x", "usage: "),
+        (b"--ask --ignore x", "usage: "),
+        (b"--choices f --ignore x", "usage: "),
+        (b"--ignore", "usage: "),
+        (b"--ignore x --ignore", "usage: "),
     ] {
-        let (code, output, errors) = scratch.run_after(":", options);
-        assert_eq!((code, output.as_str()), (Some(2), ""), "{options}");
-        assert!(errors.starts_with(&format!("dirsync: {error}")), "{options}: {errors}");
+        let run = scratch.run(options);
+        assert!(run.only_error().starts_with(error), "{}: {run:?}", options.escape_ascii());
     }
     assert_eq!(scratch.snapshot(""), before);
 }
@@ -130,13 +123,16 @@ fn a_mount_point_that_holds_just_an_ignored_file_doesnt_empty_the_other_side() {
     scratch.restore("right", &[(".DS_Store".into(), Some(vec![]))].into());
     let before = scratch.snapshot("");
     for options in ["--ignore .DS_Store --apply", "--ignore .DS_Store --apply --allow-deletes 100"] {
-        assert_eq!(run(&scratch, options), (1, format!("conflict: the root couldn't be listed on the right {BARE}")));
+        assert_eq!(
+            scratch.run(options),
+            printed(1, format!("conflict: the root couldn't be listed on the right {BARE}"))
+        );
         assert_eq!(scratch.snapshot(""), before);
     }
 
     scratch.write("right/n", "new");
     let report = "delete \"a\" on the left\ndelete \"b\" on the left\ncopy \"n\" to the left\n";
-    assert_eq!(run(&scratch, "--ignore .DS_Store --apply"), (0, report.into()));
+    assert_eq!(scratch.run("--ignore .DS_Store --apply"), printed(0, report));
 }
 
 #[test]
@@ -145,7 +141,7 @@ fn such_a_side_is_filled_if_the_record_has_nothing_but_what_is_ignored() {
         let scratch = Scratch::synced(agreed);
         scratch.write("left/a", "new");
         scratch.write("right/.DS_Store", "mine");
-        assert_eq!(run(&scratch, "--ignore .DS_Store --apply"), (0, "copy \"a\" to the right\n".into()));
+        assert_eq!(scratch.run("--ignore .DS_Store --apply"), printed(0, "copy \"a\" to the right\n"));
     }
 }
 
@@ -167,9 +163,9 @@ fn whatever_ignored_items_an_empty_side_gains_every_kind_of_run_still_waits() {
             let (before, report) =
                 (scratch.snapshot(""), format!("conflict: the root couldn't be listed on the {side} {BARE}"));
             for options in ["", " --ask", " --apply", " --choices choices --apply --allow-deletes 9"] {
-                let printed = if options == " --ask" { "" } else { &report };
-                let found = run(&scratch, &format!("--ignore .DS_Store --ignore lost* --ignore *.tmp{options}"));
-                assert_eq!(found, (1, printed.into()), "{agreed:?} {side} {mix}{options}");
+                let output = if options == " --ask" { "" } else { &report };
+                let found = scratch.run(&format!("--ignore .DS_Store --ignore lost* --ignore *.tmp{options}"));
+                assert_eq!(found, printed(1, output), "{agreed:?} {side} {mix}{options}");
                 assert_eq!(scratch.snapshot(""), before);
             }
         }
@@ -181,6 +177,6 @@ fn a_wholly_empty_side_waits_even_if_all_in_the_record_is_ignored() {
     let scratch = Scratch::synced(&[".DS_Store"]);
     scratch.write("left/a", "new");
     scratch.restore("right", &[].into());
-    assert_eq!(run(&scratch, "--ignore .DS_Store --apply").0, 1);
+    assert_eq!(scratch.run("--ignore .DS_Store --apply").code, 1);
     assert!(scratch.snapshot("right").is_empty());
 }

@@ -2,6 +2,7 @@
 
 mod scratch;
 
+use scratch::tool::{failed, printed, Run};
 use scratch::{Scratch, TREES};
 use std::os::unix::{ffi::OsStrExt, fs::symlink};
 use std::{ffi::OsStr, fs, path::Path};
@@ -19,13 +20,13 @@ fn changes_go_both_ways_and_then_nothing_is_left_to_do() {
     scratch.write("left/same/z", "same");
     scratch.write("right/same/z", "same");
 
-    let preview = scratch.run(&["left", "right", "record"]);
+    let preview = scratch.run("");
     assert_eq!(scratch.read("left/edited"), "agreed");
-    assert_eq!(scratch.sync(), preview);
+    assert_eq!(scratch.run("--apply"), preview);
     assert_eq!(scratch.read("left/edited"), "new");
     assert_eq!(scratch.read("right/becomes_folder/y"), "inside");
     assert!(!scratch.has("right/old"));
-    assert_eq!(scratch.sync(), (0, String::new()));
+    assert_eq!(scratch.run("--apply"), printed(0, ""));
 }
 
 #[test]
@@ -35,11 +36,11 @@ fn an_edit_inside_a_deleted_folder_waits_for_a_person() {
     scratch.write("right/docs/b", "edited");
     let report = "conflict: the folder \"docs\" was deleted on the left, but is kept on the right: \
                   \"docs/b\" is new, changed or unreadable\n";
-    assert_eq!(scratch.sync(), (1, report.into()));
+    assert_eq!(scratch.run("--apply"), printed(1, report));
 
     // The person chooses to keep it, by taking it out of the record.
     scratch.remove("record/docs");
-    assert_eq!(scratch.sync().0, 0);
+    assert_eq!(scratch.run("--apply").code, 0);
     assert_eq!([scratch.read("left/docs/a"), scratch.read("left/docs/b")], ["agreed", "edited"]);
 }
 
@@ -77,11 +78,11 @@ fn a_folder_that_cant_be_opened_is_left_alone_and_the_rest_goes_ahead() {
         let [left, right, record] = TREES.map(|(_, name, _)| if name == root { deep.to_str().unwrap() } else { name });
         let report =
             format!("overwrite \"edited\" on the right\nconflict: \"{long}\" couldn't be listed {place} ({error})\n");
-        assert_eq!(scratch.run(&[left, right, record, "--apply"]), (1, report));
+        assert_eq!(scratch.tool("--apply").on([left, right, record]).run(), printed(1, report));
 
         // Once it can be listed, only the edit that had to wait is left to do.
         fs::rename(&deep, scratch.path(root)).unwrap();
-        assert_eq!(scratch.sync(), (0, format!("overwrite \"{long}/edited\" on the right\n")));
+        assert_eq!(scratch.run("--apply"), printed(0, format!("overwrite \"{long}/edited\" on the right\n")));
     }
 }
 
@@ -138,7 +139,7 @@ fn links_and_names_that_arent_text_are_reported_and_left() {
     fs::write(scratch.path("right").join(OsStr::from_bytes(b"x\xff")), "").unwrap();
     let report = "conflict: \"link\" can't be synced on the left (it isn't a plain file)\n\
                   conflict: \"x\u{fffd}\" can't be synced on the right (its name isn't UTF-8)\n";
-    assert_eq!(scratch.sync(), (1, report.into()));
+    assert_eq!(scratch.run("--apply"), printed(1, report));
 }
 
 #[test]
@@ -154,8 +155,8 @@ fn a_file_written_after_the_plan_was_made_is_not_lost() {
 
         scratch.write(late, "late");
         assert!(planned.actions.iter().try_for_each(|action| folders.perform(action)).is_err());
-        let (code, report) = scratch.sync();
-        assert_eq!((code, report.matches("conflict:").count()), (1, 1), "{report}");
+        let Run { code, output, errors } = scratch.run("--apply");
+        assert_eq!((code, output.matches("conflict:").count()), (1, 1), "{output}{errors}");
         assert_eq!(scratch.read(late), "late");
     }
 }
@@ -164,7 +165,7 @@ fn a_file_written_after_the_plan_was_made_is_not_lost() {
 fn folders_that_overlap_are_refused() {
     let scratch = Scratch::synced(&["inner/a"]);
     let refusal = "dirsync: none of the three folders may be inside another\n";
-    assert_eq!(scratch.run(&["left", "right", "left/inner"]), (2, refusal.into()));
+    assert_eq!(scratch.tool("").on(["left", "right", "left/inner"]).run(), failed("", refusal));
 }
 
 #[test]
@@ -220,7 +221,7 @@ fn two_names_in_latin_1_dont_hold_up_the_rest() {
     }
     let report = "copy \"plain\" to the right\n\
                   conflict: \"caf\u{fffd}\" can't be synced on the left (its name isn't UTF-8)\n";
-    assert_eq!(scratch.sync(), (1, report.into()));
+    assert_eq!(scratch.run("--apply"), printed(1, report));
 }
 
 #[test]
@@ -236,9 +237,10 @@ fn any_mix_of_names_that_print_alike_is_reported_and_left_while_the_rest_syncs()
         chosen.iter().for_each(|path| scratch.write(path, "odd"));
         scratch.write("left/plain", "new");
 
-        let (code, report) = scratch.sync();
+        let Run { code, output, errors } = scratch.run("--apply");
         let start = "overwrite \"plain\" on the right\nconflict: \"x\u{fffd}\" can't be synced ";
-        assert!(code == 1 && report.starts_with(start) && report.lines().count() == 2, "{chosen:?}: {report}");
+        assert!(code == 1 && output.starts_with(start) && output.lines().count() == 2, "{chosen:?}: {output}");
+        assert_eq!(errors, "");
         assert!(paths.iter().all(|path| scratch.has(path) == chosen.contains(&path)));
     }
 }

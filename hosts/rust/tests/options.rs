@@ -2,6 +2,7 @@
 
 mod scratch;
 
+use scratch::tool::printed;
 use scratch::Scratch;
 
 #[test]
@@ -9,11 +10,11 @@ fn the_word_after_ignore_is_always_a_pattern() {
     let scratch = Scratch::synced(&["k"]);
     scratch.write("left/--apply", "new");
     scratch.write("left/z", "new");
-    let (before, copied) = (scratch.snapshot(""), (0, "copy \"z\" to the right\n".to_string()));
-    assert_eq!(scratch.run_with(&["--ignore", "--apply"]), copied);
+    let (before, copied) = (scratch.snapshot(""), printed(0, "copy \"z\" to the right\n"));
+    assert_eq!(scratch.run("--ignore --apply"), copied);
     assert_eq!(scratch.snapshot(""), before);
 
-    assert_eq!(scratch.run_with(&["--ignore", "--apply", "--apply"]), copied);
+    assert_eq!(scratch.run("--ignore --apply --apply"), copied);
     assert!(scratch.has("right/z") && !scratch.has("right/--apply"));
 }
 
@@ -21,19 +22,18 @@ fn the_word_after_ignore_is_always_a_pattern() {
 fn of_several_mistakes_only_the_first_is_reported() {
     let scratch = Scratch::synced(&["k"]);
     let expect_error = |options: &str, words: &str| {
-        let (code, output, errors) = scratch.run_after(":", options);
-        assert_eq!((code, output.as_str(), errors.lines().count()), (Some(2), "", 1), "{options}");
-        assert!(errors.contains(words), "{options}: {errors}");
+        let run = scratch.run(options);
+        assert!(run.only_error().contains(words), "{options}: {run:?}");
     };
-    expect_error("--choices none --apply", "dirsync: none: ");
+    expect_error("--choices none --apply", "none: ");
 
     let other_run = scratch.folders();
     other_run.lock().unwrap();
     expect_error("--choices none --apply", "already running");
 
     scratch.remove("right");
-    expect_error("--choices none --apply", "dirsync: right: ");
-    expect_error("--ignore a/b --apply", "dirsync: the pattern \"a/b\" ");
-    expect_error("--ignore a/b --ask", "dirsync: the pattern \"a/b\" ");
-    expect_error("--ignore a/b --aply", "dirsync: usage: ");
+    expect_error("--choices none --apply", "right: ");
+    expect_error("--ignore a/b --apply", "the pattern \"a/b\" ");
+    expect_error("--ignore a/b --ask", "the pattern \"a/b\" ");
+    expect_error("--ignore a/b --aply", "usage: ");
 }

@@ -4,7 +4,8 @@
 
 mod scratch;
 
-use scratch::{fault, faults_library, Scratch};
+use scratch::tool::printed;
+use scratch::Scratch;
 use std::process::{Child, Command, Stdio};
 use std::{fs, thread, time::Duration};
 
@@ -13,10 +14,8 @@ struct Paused(Child);
 
 impl Paused {
     /// `at` picks a call, as in faults.c. There's no run to return if it ended before that call.
-    fn start(scratch: &Scratch, at: &str, options: &[&str]) -> Option<Paused> {
-        let mut tool = Command::new(env!("CARGO_BIN_EXE_dirsync"));
-        tool.args(["left", "right", "record"]).args(options).current_dir(&scratch.path(""));
-        tool.env("LD_PRELOAD", faults_library()).env("FAULT", format!("pause {at}"));
+    fn start(scratch: &Scratch, at: &str, options: &str) -> Option<Paused> {
+        let mut tool = scratch.tool(options).with_fault(format!("pause {at}")).command();
         let mut run = Paused(tool.stdout(Stdio::null()).stderr(Stdio::null()).spawn().unwrap());
         while run.0.try_wait().unwrap().is_none() {
             if fs::read_to_string(format!("/proc/{}/status", run.0.id())).unwrap().contains("State:\tT") {
@@ -39,29 +38,29 @@ impl Drop for Paused {
     }
 }
 
-fn expect_refused(scratch: &Scratch, args: &[&str]) {
+fn expect_refused(scratch: &Scratch, folders: [&str; 3], options: &str) {
     let before = scratch.snapshot("");
-    let (code, report) = scratch.run(args);
-    assert!(code == 2 && report.lines().count() == 1 && report.contains("already running"), "{code}: {report}");
+    let run = scratch.tool(options).on(folders).run();
+    assert!(run.only_error().contains("already running"), "{run:?}");
     assert_eq!(scratch.snapshot(""), before);
 }
 
 #[test]
 fn a_second_run_with_the_same_record_does_nothing_and_other_runs_go_ahead() {
-    let copied = (0, "copy \"thesis.txt\" to the right\n".to_string());
+    let copied = printed(0, "copy \"thesis.txt\" to the right\n");
     for is_killed in [false, true] {
         let [scratch, other] = [Scratch::synced(&["k"]), Scratch::synced(&["k"])];
         scratch.write("left/thesis.txt", "new");
         other.write("left/thesis.txt", "new");
         scratch.make_link("link", "record");
 
-        let first = Paused::start(&scratch, "1 /right", &["--apply"]).unwrap();
-        expect_refused(&scratch, &["left", "right", "link", "--apply"]);
-        assert_eq!([scratch.run_with(&[]), other.sync()], [copied.clone(), copied.clone()]);
+        let first = Paused::start(&scratch, "1 /right", "--apply").unwrap();
+        expect_refused(&scratch, ["left", "right", "link"], "--apply");
+        assert_eq!([scratch.run(""), other.run("--apply")], [copied.clone(), copied.clone()]);
 
         if is_killed {
             drop(first);
-            assert_eq!(scratch.sync(), copied);
+            assert_eq!(scratch.run("--apply"), copied);
         } else {
             assert_eq!(first.finish(), Some(0));
         }
@@ -85,20 +84,20 @@ fn changed(is_first: bool) -> Scratch {
 fn from_a_runs_first_listing_to_its_last_write_no_other_changes_its_record() {
     for is_first in [false, true] {
         let (expected, scratch) = (changed(is_first), changed(is_first));
-        assert_eq!(expected.sync().0, 0);
+        assert_eq!(expected.run("--apply").code, 0);
         let before = scratch.snapshot("");
 
         // A run's first two calls check that its third folder is a record, and lock it.
         for call in 3.. {
             scratch.restore("", &before);
-            let Some(first) = Paused::start(&scratch, &call.to_string(), &["--apply"]) else {
+            let Some(first) = Paused::start(&scratch, &call.to_string(), "--apply") else {
                 assert!(call > 21);
                 break;
             };
-            expect_refused(&scratch, &["left", "right", "record", "--apply"]);
-            expect_refused(&scratch, &["right", "left", "left/../record/", "--choices", "choices", "--apply"]);
-            for options in [&[][..], &["--ask"], &["--choices", "choices"]] {
-                assert_ne!(scratch.run_with(options).0, 2, "{call}: {options:?}");
+            expect_refused(&scratch, ["left", "right", "record"], "--apply");
+            expect_refused(&scratch, ["right", "left", "left/../record/"], "--choices choices --apply");
+            for options in ["", "--ask", "--choices choices"] {
+                assert_ne!(scratch.run(options).code, 2, "{call}: {options:?}");
             }
             assert_eq!(first.finish(), Some(0), "{call}");
             assert_eq!(scratch.snapshot(""), expected.snapshot(""), "{call}");
@@ -108,14 +107,14 @@ fn from_a_runs_first_listing_to_its_last_write_no_other_changes_its_record() {
 
 #[test]
 fn a_run_that_only_looks_holds_up_no_other_and_isnt_refused_for_one() {
-    for (is_first, options) in [false, true].into_iter().flat_map(|it| [(it, &[][..]), (it, &["--ask"])]) {
+    for (is_first, options) in [false, true].into_iter().flat_map(|it| [(it, ""), (it, "--ask")]) {
         for call in 1.. {
             let scratch = changed(is_first);
             let Some(looking) = Paused::start(&scratch, &call.to_string(), options) else {
                 assert!(call > 3);
                 break;
             };
-            assert_eq!(scratch.sync().0, 0, "{call}: {options:?}");
+            assert_eq!(scratch.run("--apply").code, 0, "{call}: {options:?}");
             assert!(matches!(looking.finish(), Some(0 | 1)), "{call}: {options:?}");
         }
     }
@@ -126,12 +125,8 @@ fn a_disk_without_locks_can_be_looked_at_but_not_synced() {
     let scratch = Scratch::synced(&["k"]);
     scratch.write("left/z", "new");
     let before = scratch.snapshot("");
-    let (code, output, errors) = scratch.sync_after(&fault("break 1 flock"));
-    assert_eq!((code, output.as_str()), (Some(2), ""));
-    assert!(errors.contains("it couldn't be locked") && !errors.contains("already running"), "{errors}");
+    let run = scratch.tool("--apply").with_fault("break 1 flock").run();
+    assert!(run.only_error().contains("it couldn't be locked") && !run.errors.contains("already running"), "{run:?}");
     assert_eq!(scratch.snapshot(""), before);
-    assert_eq!(
-        scratch.run_after(&fault("break 1 flock"), ""),
-        (Some(0), "copy \"z\" to the right\n".into(), "".into())
-    );
+    assert_eq!(scratch.tool("").with_fault("break 1 flock").run(), printed(0, "copy \"z\" to the right\n"));
 }

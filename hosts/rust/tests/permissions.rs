@@ -15,7 +15,7 @@ fn what_is_private_stays_so_and_no_copy_runs_as_the_person_who_synced() {
     {
         scratch.set_mode(path, bits);
     }
-    assert_eq!(scratch.sync().0, 0);
+    assert_eq!(scratch.run("--apply").code, 0);
     let modes = ["right/private", "right/notes", "right/program"].map(|path| format!("{:o}", scratch.mode(path)));
     assert_eq!(modes, ["700", "600", "755"]);
 }
@@ -36,7 +36,7 @@ fn no_permission_is_given_that_the_source_or_the_overwritten_file_lacked() {
             old.into_iter().for_each(|old| scratch.set_mode(&format!("right/{name}{n}"), old));
         }
     }
-    assert_eq!(scratch.sync().0, 0);
+    assert_eq!(scratch.run("--apply").code, 0);
 
     for (n, bits) in modes {
         let [new, edited, guarded, folder] =
@@ -55,7 +55,7 @@ fn a_copied_folder_is_open_to_its_owner_and_narrowed_by_the_umask_but_a_file_isn
     for (path, bits) in [("left/d", 0o2770), ("left/d/f", 0o664), ("left/ro", 0o555)] {
         scratch.set_mode(path, bits);
     }
-    assert_eq!(scratch.sync_after("umask 022").0, Some(0));
+    assert_eq!(scratch.tool("--apply").after("umask 022").run().code, 0);
     scratch.set_mode("left/ro", 0o755); // Only root could clear it away otherwise.
 
     let modes = ["right/d", "right/d/f", "right/ro"].map(|path| format!("{:o}", scratch.mode(path)));

@@ -2,6 +2,7 @@
 
 mod scratch;
 
+use scratch::tool::printed;
 use scratch::Scratch;
 
 /// The SHA-256 of "agreed".
@@ -19,14 +20,14 @@ fn a_record_and_a_mark_of_doubt_that_were_written_by_hand_are_understood() {
         scratch.write(path, &bytes);
     }
     let by_hand = scratch.snapshot("record");
-    assert_eq!(scratch.run_with(&[]), (0, "delete \"thesis\" on the left\n".into()));
+    assert_eq!(scratch.run(""), printed(0, "delete \"thesis\" on the left\n"));
 
     scratch.write("record/.dirsync-doubt-2863229379aa76de", "");
     let conflict = "conflict: \"thesis\" was deleted on the right, but changed on the left\n";
-    assert_eq!(scratch.run_with(&[]), (1, conflict.into()));
+    assert_eq!(scratch.run(""), printed(1, conflict));
 
     // A mark beside nothing has no effect, and goes once its item is recorded.
     scratch.remove("record/thesis");
-    assert_eq!(scratch.sync(), (0, "copy \"thesis\" to the right\n".into()));
+    assert_eq!(scratch.run("--apply"), printed(0, "copy \"thesis\" to the right\n"));
     assert_eq!(scratch.snapshot("record"), by_hand);
 }

@@ -2,6 +2,7 @@
 
 mod scratch;
 
+use scratch::tool::{printed, Run, KILLED};
 use scratch::Scratch;
 
 #[test]
@@ -9,9 +10,9 @@ fn half_a_copy_from_a_run_that_was_killed_is_not_synced() {
     let scratch = Scratch::synced(&[]);
     scratch.write("left/big", &"x".repeat(10_000));
     let before = scratch.snapshot("left");
-    assert_eq!(scratch.sync_after("ulimit -f 1").0, None); // It's killed for writing more than a block.
+    assert_eq!(scratch.tool("--apply").after("ulimit -f 1").run().code, KILLED); // It's killed for writing more than a block.
 
-    let (code, report) = scratch.sync();
+    let Run { code, output: report, .. } = scratch.run("--apply");
     assert_eq!(Vec::from_iter(scratch.snapshot("left").keys()), Vec::from_iter(before.keys()));
     assert_eq!(code, 1);
     assert!(report.starts_with("copy \"big\" to the right\nconflict: \".dirsync-"), "{report}");
@@ -28,13 +29,16 @@ fn changed() -> Scratch {
 #[test]
 fn wherever_a_kill_or_a_full_disk_stops_a_write_the_next_run_ends_the_same() {
     let expected = changed();
-    assert_eq!(expected.sync().0, 0);
+    assert_eq!(expected.run("--apply").code, 0);
 
-    for (signal, code, leftovers) in [("-", None, 1), ("''", Some(2), 0)] {
+    for (signal, code, leftovers) in [("-", KILLED, 1), ("''", 2, 0)] {
         for blocks in 0..10 {
             let scratch = changed();
-            assert_eq!(scratch.sync_after(&format!("trap {signal} XFSZ; ulimit -f {blocks}")).0, code);
-            let (_, report) = scratch.sync();
+            assert_eq!(
+                scratch.tool("--apply").after(format!("trap {signal} XFSZ; ulimit -f {blocks}")).run().code,
+                code
+            );
+            let report = scratch.run("--apply").output;
 
             // All that's extra is what was reported, and the person can just delete that.
             let mut extra = scratch.snapshot("");
@@ -43,7 +47,7 @@ fn wherever_a_kill_or_a_full_disk_stops_a_write_the_next_run_ends_the_same() {
             assert_eq!((extra.len(), report.matches("conflict:").count()), (leftovers, leftovers), "{report}");
             extra.keys().for_each(|path| scratch.remove(path));
             assert_eq!(scratch.snapshot(""), wanted);
-            assert_eq!(scratch.sync(), (0, String::new()));
+            assert_eq!(scratch.run("--apply"), printed(0, ""));
         }
     }
 }
@@ -53,7 +57,7 @@ fn wherever_a_kill_or_a_full_disk_stops_a_write_the_next_run_ends_the_same() {
 fn a_draft_from_a_run_with_the_same_process_id_is_not_in_the_way() {
     let scratch = Scratch::synced(&[]);
     scratch.write("left/a", "new");
-    assert_eq!(scratch.sync_after("touch right/.dirsync-$$ right/.dirsync-$$-0").0, Some(1));
+    assert_eq!(scratch.tool("--apply").after("touch right/.dirsync-$$ right/.dirsync-$$-0").run().code, 1);
     assert_eq!(scratch.read("right/a"), "new");
 }
 
@@ -64,7 +68,7 @@ fn a_report_that_cant_be_written_is_an_error_like_any_other() {
         for new in ["left/action", "left/.dirsync-conflict"] {
             let scratch = Scratch::synced(&[]);
             scratch.write(new, "new");
-            assert_eq!(scratch.sync_after(setup).0, Some(2), "{setup}: {new}");
+            assert_eq!(scratch.tool("--apply").after(setup).run().code, 2, "{setup}: {new}");
         }
     }
 }

@@ -191,7 +191,7 @@ fn at_every_step_both_sides_are_durable_before_the_record_changes_and_then_the_r
 /// Does a choice's first action, and returns each folder that it synced, with which of these paths were there.
 fn folder_syncs(scratch: Scratch, keep: Keep, paths: [&'static str; 3]) -> Vec<(String, [bool; 3])> {
     let folders = scratch.folders();
-    let planned = folders.plan_with_choices(&[Choice { code: scratch.code(), keep }]).unwrap().plan;
+    let planned = folders.plan_with_choices(&[Choice { code: scratch.code(&[]), keep }]).unwrap().plan;
     let (top, (sender, syncs)) = (scratch.path(""), mpsc::channel());
     let watcher = move |name: &CStr, path: PathBuf| {
         if name == c"fsync" && path.parent() == Some(&top) {

@@ -2,6 +2,7 @@
 
 mod scratch;
 
+use scratch::tool::{failed, printed};
 use scratch::Scratch;
 use std::process::Command;
 
@@ -10,7 +11,7 @@ fn a_folder_of_documents_given_as_the_record_is_not_wiped() {
     let scratch = Scratch::synced(&[]);
     scratch.write("documents/tax/return", "mine");
     let refusal = "dirsync: the third folder has to be empty or a record, and it has no .dirsync-record\n";
-    assert_eq!(scratch.run(&["left", "right", "documents", "--apply"]), (2, refusal.into()));
+    assert_eq!(scratch.tool("--apply").on(["left", "right", "documents"]).run(), failed("", refusal));
     assert_eq!(scratch.read("documents/tax/return"), "mine");
 }
 
@@ -30,10 +31,10 @@ fn whichever_folders_are_given_only_a_record_is_treated_as_one() {
     for [left, right, record] in names.iter().flat_map(|a| names.map(|b| names.map(|c| [*a, b, c]))).flatten() {
         let are_distinct = left != right && left != record && right != record;
         if are_distinct && ["record", "empty"].contains(&record) && ![left, right].contains(&"record") {
-            let (code, report) = scratch.run(&[left, right, record]);
-            assert_ne!(code, 2, "{left} {right} {record}: {report}");
+            let run = scratch.tool("").on([left, right, record]).run();
+            assert_ne!(run.code, 2, "{left} {right} {record}: {run:?}");
         } else {
-            assert_eq!(scratch.run(&[left, right, record, "--apply"]).0, 2, "{left} {right} {record}");
+            assert_eq!(scratch.tool("--apply").on([left, right, record]).run().code, 2, "{left} {right} {record}");
         }
         assert_eq!(scratch.snapshot(""), before, "{left} {right} {record}");
     }
@@ -45,7 +46,7 @@ fn a_file_or_a_pipe_is_refused_as_a_side() {
     scratch.write("file", "");
     assert!(Command::new("mkfifo").arg(scratch.path("pipe")).status().unwrap().success());
     for side in ["file", "pipe"] {
-        assert_eq!(scratch.run(&["left", side, "record", "--apply"]).0, 2);
+        assert_eq!(scratch.tool("--apply").on(["left", side, "record"]).run().code, 2);
     }
 }
 
@@ -55,7 +56,7 @@ fn a_disk_that_isnt_mounted_doesnt_empty_the_other_side() {
     scratch.unmount("right");
     let report = "conflict: the root couldn't be listed on the right \
                   (it's empty, so its disk may not be mounted; if you emptied it, put any file in it)\n";
-    assert_eq!(scratch.sync(), (1, report.into()));
+    assert_eq!(scratch.run("--apply"), printed(1, report));
     assert_eq!([scratch.read("left/a"), scratch.read("left/d/x")], ["agreed", "agreed"]);
 }
 
@@ -72,7 +73,7 @@ fn changed() -> Scratch {
 #[test]
 fn whenever_disks_are_unmounted_the_sync_just_waits_for_them() {
     let expected = changed();
-    assert_eq!(expected.sync().0, 0);
+    assert_eq!(expected.run("--apply").code, 0);
 
     for roots in [&["left"][..], &["right"], &["left", "right"]] {
         for done in 0..=5 {
@@ -84,11 +85,11 @@ fn whenever_disks_are_unmounted_the_sync_just_waits_for_them() {
             roots.iter().for_each(|root| scratch.unmount(root));
             let before = scratch.snapshot("");
             assert!(actions[done..].iter().all(|action| folders.perform(action).is_err()), "{roots:?} {done}");
-            assert_eq!(scratch.sync().0, 1, "{roots:?} {done}");
+            assert_eq!(scratch.run("--apply").code, 1, "{roots:?} {done}");
             assert_eq!(scratch.snapshot(""), before, "{roots:?} {done}");
 
             roots.iter().for_each(|root| scratch.mount_again(root));
-            assert_eq!(scratch.sync().0, 0);
+            assert_eq!(scratch.run("--apply").code, 0);
             assert_eq!(scratch.snapshot(""), expected.snapshot(""), "{roots:?} {done}");
         }
     }
@@ -99,5 +100,5 @@ fn a_side_that_was_emptied_on_purpose_syncs_once_it_has_a_file() {
     let scratch = Scratch::synced(&["a"]);
     scratch.remove("left/a");
     scratch.write("left/any", "");
-    assert_eq!(scratch.sync(), (0, "delete \"a\" on the right\ncopy \"any\" to the right\n".into()));
+    assert_eq!(scratch.run("--apply"), printed(0, "delete \"a\" on the right\ncopy \"any\" to the right\n"));
 }

@@ -2,10 +2,12 @@
 
 #![allow(dead_code)] // Each file of tests uses only some of this.
 
+pub mod tool;
+
 use std::os::unix::fs::PermissionsExt;
 use std::path::{Path, PathBuf};
 use std::sync::atomic::{AtomicUsize, Ordering};
-use std::{collections::BTreeMap, fs, process::Command, sync::OnceLock};
+use std::{collections::BTreeMap, fs};
 use stet_foldersync::Tree;
 
 /// All that's in a folder, at any depth, with the contents of each file.
@@ -35,7 +37,7 @@ impl Scratch {
         for file in files {
             scratch.write(&format!("left/{file}"), "agreed");
         }
-        assert_eq!(scratch.sync().0, 0);
+        assert_eq!(scratch.run("--apply").code, 0);
         scratch
     }
 
@@ -119,63 +121,6 @@ impl Scratch {
         }
     }
 
-    pub fn run(&self, args: &[&str]) -> (i32, String) {
-        let output = Command::new(env!("CARGO_BIN_EXE_dirsync")).args(args).current_dir(&self.top).output().unwrap();
-        (output.status.code().unwrap(), String::from_utf8([output.stdout, output.stderr].concat()).unwrap())
-    }
-
-    pub fn run_with(&self, options: &[&str]) -> (i32, String) {
-        self.run(&[&["left", "right", "record"], options].concat())
-    }
-
-    /// The code of the one conflict that has any.
-    pub fn code(&self) -> String {
-        let (_, questions) = self.run_with(&["--ask"]);
-        assert_eq!(questions.lines().count(), 1, "{questions}");
-        questions.split(' ').nth(1).unwrap().into()
-    }
-
-    /// Saves this choice for the one conflict that has a code, in the file `choices`, and returns the code.
-    pub fn choose(&self, choice: &str) -> String {
-        let code = self.code();
-        self.write("choices", &format!("{choice} {code}\n"));
-        code
-    }
-
-    pub fn sync(&self) -> (i32, String) {
-        self.run(&["left", "right", "record", "--apply"])
-    }
-
-    pub fn sync_after(&self, setup: &str) -> (Option<i32>, String, String) {
-        self.run_after(setup, "--apply")
-    }
-
-    /// Runs from a shell, after these commands. It returns the exit code, unless the tool was killed,
-    /// and then its output and its errors.
-    pub fn run_after(&self, setup: &str, options: &str) -> (Option<i32>, String, String) {
-        let script = format!("ulimit -c 0; {setup}; exec \"$0\" left right record {options}");
-        let mut shell = Command::new("sh");
-        let output =
-            shell.args(["-c", &script, env!("CARGO_BIN_EXE_dirsync")]).current_dir(&self.top).output().unwrap();
-        (output.status.code(), String::from_utf8(output.stdout).unwrap(), String::from_utf8(output.stderr).unwrap())
-    }
-
-    /// Runs once for each call that a fault of this kind can strike, each time from the folders as they are now.
-    /// It returns all that each run left, with its errors, and then puts the folders back.
-    pub fn run_with_each_fault(&self, kind: &str, options: &str) -> Vec<(Snapshot, String)> {
-        let (before, mut outcomes) = (self.snapshot(""), vec![]);
-        loop {
-            let (_, _, errors) = self.run_after(&fault(&format!("{kind} {}", outcomes.len() + 1)), options);
-            let after = self.snapshot("");
-            self.restore("", &before);
-            let Some(errors) = errors.strip_prefix("[fault]\n") else {
-                assert!(errors.is_empty() && !outcomes.is_empty(), "{errors}");
-                return outcomes;
-            };
-            outcomes.push((after, errors.into()));
-        }
-    }
-
     pub fn folders(&self) -> dirsync::Folders {
         let [left, right, record] = ["left", "right", "record"].map(|root| self.path(root));
         dirsync::Folders::open([&left, &right, &record], dirsync::Ignoring::new(&[]).unwrap()).unwrap()
@@ -191,20 +136,4 @@ impl Drop for Scratch {
     fn drop(&mut self) {
         fs::remove_dir_all(&self.top).unwrap();
     }
-}
-
-/// Builds faults.c as a library to load into the tool, and returns its path.
-pub fn faults_library() -> &'static str {
-    static BUILT: OnceLock<String> = OnceLock::new();
-    BUILT.get_or_init(|| {
-        let path = format!("{}/faults-{}.so", env!("CARGO_TARGET_TMPDIR"), env!("CARGO_CRATE_NAME"));
-        let args = ["-shared", "-fPIC", "tests/faults.c", "-ldl", "-o", &path];
-        assert!(Command::new("cc").args(args).status().unwrap().success());
-        path
-    })
-}
-
-/// The shell's command to have the tool meet this fault, as faults.c describes it.
-pub fn fault(fault: &str) -> String {
-    format!("export LD_PRELOAD='{}' FAULT='{fault}'", faults_library())
 }
