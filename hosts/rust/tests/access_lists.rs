@@ -72,8 +72,7 @@ fn access(path: &Path) -> Access {
 
 /// `pay` has been edited on the left, and has this mode and any such entries on both sides.
 fn with_edited_pay(mode: u16, named: &[Entry]) -> Scratch {
-    let scratch = Scratch::synced(&["k", "pay"]);
-    scratch.write("left/pay", "new");
+    let scratch = Scratch::new(["pay=new", "pay", "pay"]);
     for path in ["left/pay", "right/pay"] {
         scratch.set_mode(path, mode.into());
         if !named.is_empty() {
@@ -169,7 +168,7 @@ fn with_every_access(has_default: bool) -> (Scratch, Vec<(String, u32)>) {
         }
     }
 
-    let (scratch, mut files) = (Scratch::synced(&[]), vec![]);
+    let (scratch, mut files) = (Scratch::empty(), vec![]);
     (0..mixes.len()).for_each(|at| scratch.write(format!("left/{at}"), "agreed"));
     assert_eq!(scratch.run("--apply").code, 0);
     for (at, ((owner, group), mode, named, source)) in mixes.into_iter().enumerate() {

@@ -4,8 +4,9 @@
 
 mod scratch;
 
+use scratch::situations::{with_choice, SMALL_CHANGES};
 use scratch::tool::{printed, Run};
-use scratch::{Scratch, Snapshot};
+use scratch::{tree, Scratch, Snapshot};
 use std::{collections::BTreeSet, fs, path::Path};
 use stet_foldersync::{Choice, Keep};
 
@@ -24,8 +25,7 @@ fn expect_kept(scratch: &Scratch, side: &str, name: &str) {
 
 #[test]
 fn a_file_that_is_put_back_after_its_deletion_was_killed_stays() {
-    let scratch = Scratch::synced(&["k", "thesis"]);
-    scratch.remove("left/thesis");
+    let scratch = Scratch::new(["", "thesis", "thesis"]);
     let mut stops = scratch.tool("--apply").run_with_each_fault("kill").into_iter();
     let (stopped, _) = stops.find(|(trees, _)| contents(trees, "right/thesis").is_none()).unwrap();
 
@@ -46,8 +46,7 @@ fn a_file_that_is_put_back_after_its_deletion_was_killed_stays() {
 
 #[test]
 fn a_good_file_that_is_put_back_isnt_overwritten_by_its_spoiled_copy() {
-    let scratch = Scratch::synced(&["k", "thesis"]);
-    scratch.write("left/thesis", "bad");
+    let scratch = Scratch::new(["thesis=bad", "thesis", "thesis"]);
     for (stopped, _) in scratch.tool("--apply").run_with_each_fault("kill") {
         scratch.restore("", &stopped);
         scratch.write("left/thesis", "agreed");
@@ -63,8 +62,7 @@ fn a_good_file_that_is_put_back_isnt_overwritten_by_its_spoiled_copy() {
 #[test]
 fn nothing_is_deleted_while_the_record_cant_be_changed() {
     let names = ["f1", "f2", "f3"];
-    let scratch = Scratch::synced(&["k", "f1", "f2", "f3"]);
-    names.iter().for_each(|name| scratch.remove(format!("left/{name}")));
+    let scratch = Scratch::new(["", "f1 f2 f3", "f1 f2 f3"]);
     let Run { code, errors, .. } = scratch.tool("--apply").with_fault("break 1 /record/").run();
     assert_eq!(code, 2);
     for name in names {
@@ -74,47 +72,6 @@ fn nothing_is_deleted_while_the_record_cant_be_changed() {
     }
     assert_eq!(scratch.run("--apply"), printed(0, ""));
     assert_eq!(scratch.snapshot("left").len(), 4);
-}
-
-/// The left, what was agreed and the right, and a choice if they conflict. Between them they take every step that
-/// changes a side, with a file, a folder and nothing in the record.
-const SITUATIONS: [([&str; 3], Option<&str>); 17] = [
-    (["a=1", "", ""], None),
-    (["a=2", "a=1", "a=1"], None),
-    (["a=1", "a=1", ""], None),
-    (["", "a/ a/x=1 a/y/", "a/ a/x=1 a/y/"], None),
-    (["a=1", "a=1", "a/ a/x=1"], None),
-    (["a=1", "a/ a/x=1", "a/ a/x=1"], None),
-    (["a=2", "a=1", "a=3"], Some("right")),
-    (["a=2", "a=1", "a=3"], Some("both-left")),
-    (["a=2", "a=1", ""], Some("left")),
-    (["a=2", "a=1", ""], Some("right")),
-    (["a=2", "a/ a/x=1", ""], Some("left")),
-    (["a/", "a=1", "a=2"], Some("both-right")),
-    (["a=2", "a=1", "a/ a/x=1"], Some("left")),
-    (["", "a/ a/x=1 a/y=1", "a/ a/x=2"], Some("left")),
-    (["", "a/ a/x=1", "a/ a/x=2"], Some("right")),
-    (["", "a/ a/x=1", "a/ a/x=2"], Some("both-left")),
-    (["a=1", "a/ a/x=1", "a/ a/x=2"], Some("right")),
-];
-
-/// Reads words such as "a=1 d/", which is a file with its contents and a folder. It adds `k`, so no side is empty.
-fn tree(words: &str) -> Snapshot {
-    let item = |word: &str| match word.split_once('=') {
-        Some((path, contents)) => (path.into(), Some(contents.into())),
-        None => (word.trim_end_matches('/').into(), None),
-    };
-    words.split_whitespace().chain(["k=1"]).map(item).collect()
-}
-
-fn situation([left, agreed, right]: [&str; 3]) -> Scratch {
-    let scratch = Scratch::synced(&[]);
-    scratch.restore("left", &tree(agreed));
-    assert_eq!(scratch.run("--apply").code, 0);
-    scratch.restore("left", &tree(left));
-    scratch.restore("right", &tree(right));
-    scratch.write("choices", "");
-    scratch
 }
 
 /// Each way in which a run can leave the folders, with its errors. A draft's name differs from run to run, so
@@ -135,9 +92,8 @@ fn differs_at(before: &Snapshot, after: &Snapshot, path: &Path) -> bool {
 
 #[test]
 fn however_a_run_ends_the_next_keeps_whatever_is_then_put_on_either_side() {
-    for (trees, choice) in SITUATIONS {
-        let scratch = situation(trees);
-        choice.map(|choice| scratch.choose(choice, &[]));
+    for (trees, choice) in SMALL_CHANGES {
+        let scratch = with_choice(trees, choice);
         let before = scratch.snapshot("");
         let ends = BTreeSet::from_iter(outcomes(&scratch, "--choices choices --apply").into_iter().map(|it| it.0));
         let later = BTreeSet::from_iter(trees.into_iter().chain(["a=9", "a/", "a/ a/x=9"]).map(tree));
@@ -166,9 +122,8 @@ fn however_a_run_ends_the_next_keeps_whatever_is_then_put_on_either_side() {
 
 #[test]
 fn however_a_run_ends_its_errors_are_true_of_what_it_did() {
-    for (trees, choice) in SITUATIONS {
-        let scratch = situation(trees);
-        choice.map(|choice| scratch.choose(choice, &[]));
+    for (trees, choice) in SMALL_CHANGES {
+        let scratch = with_choice(trees, choice);
         let before = scratch.snapshot("");
         let folders = scratch.folders();
         let choices = Vec::from_iter(choice.map(|choice| Choice { code: scratch.code(&[]), keep: keep(choice) }));
@@ -206,7 +161,7 @@ const CHOOSING: &str = "--ignore .DS_Store --choices choices --apply";
 fn a_chosen_folder_outlasts_a_kill_and_a_sync_without_the_pattern_that_kept_it() {
     let folder = "p/ p/a=1 p/.DS_Store=1";
     for choice in ["right", "both-right"] {
-        let scratch = situation(["p=file", folder, folder]);
+        let scratch = Scratch::new(["p=file", folder, folder]);
         scratch.choose(choice, &[".DS_Store"]);
         for (stopped, _) in scratch.tool(CHOOSING).run_with_each_fault("kill") {
             scratch.restore("", &stopped);
@@ -245,7 +200,7 @@ fn once_a_choice_has_changed_a_side_no_sync_with_any_patterns_takes_what_was_cho
         ["a=2", "a=1", "a/"],
     ] {
         for choice in ["left", "right", "both-left", "both-right"] {
-            let scratch = situation(trees);
+            let scratch = Scratch::new(trees);
             scratch.choose(choice, &[".DS_Store"]);
             if scratch.run("--ignore .DS_Store --choices choices").output.starts_with("refused: ") {
                 continue;
@@ -272,7 +227,7 @@ fn once_a_choice_has_changed_a_side_no_sync_with_any_patterns_takes_what_was_cho
 
 #[test]
 fn a_second_run_that_goes_wrong_doesnt_end_the_doubt_that_the_first_left() {
-    let scratch = situation(["a=bad", "a=good", "a=good"]);
+    let scratch = Scratch::new(["a=bad", "a=good", "a=good"]);
     assert_eq!(scratch.tool("--apply").with_fault("fail 1 /record/a").run().code, 2);
     assert_eq!(scratch.read("right/a"), "bad");
     scratch.write("left/a", "good");
@@ -287,7 +242,7 @@ fn a_second_run_that_goes_wrong_doesnt_end_the_doubt_that_the_first_left() {
 fn what_is_in_doubt_stays_so_while_its_folder_is_being_forgotten() {
     // There are several, since a folder's items and their marks are deleted in whatever order the disk lists them.
     let folder = "a/ a/x0=1 a/x1=1 a/x2=1 a/x3=1 a/x4=1 a/x5=1";
-    let scratch = situation(["", folder, folder]);
+    let scratch = Scratch::new(["", folder, folder]);
     assert_eq!(scratch.tool("--apply").with_fault("break 1 /record/a/x").run().code, 2);
     fs::remove_dir(scratch.path("right/a")).unwrap();
     for (end, _) in outcomes(&scratch, "--apply") {

@@ -2,31 +2,16 @@
 
 mod scratch;
 
+use scratch::situations::with_kept_folder;
 use scratch::tool::{failed, printed};
 use scratch::Scratch;
-use std::fs;
 
 const NOTES_DIFFER: &str = r#""notes.txt" is new or changed on both sides, and they differ"#;
-
-fn with_edited_notes() -> Scratch {
-    let scratch = Scratch::synced(&["k", "notes.txt"]);
-    scratch.write("left/notes.txt", "mine");
-    scratch.write("right/notes.txt", "yours");
-    scratch
-}
-
-/// The left deleted `p`, and the right edited `p/b` and added `p/c`.
-fn with_kept_folder() -> Scratch {
-    let scratch = Scratch::synced(&["k", "p/a", "p/b"]);
-    scratch.remove("left/p");
-    scratch.write("right/p/b", "edited");
-    scratch.write("right/p/c", "new");
-    scratch
-}
+const EDITED_NOTES: [&str; 3] = ["notes.txt=mine", "notes.txt", "notes.txt=yours"];
 
 #[test]
 fn asking_prints_just_the_questions_and_changes_nothing() {
-    let scratch = with_edited_notes();
+    let scratch = Scratch::new(EDITED_NOTES);
     scratch.write("left/z", "new");
     let before = scratch.snapshot("");
     let code = scratch.code(&[]);
@@ -37,7 +22,7 @@ fn asking_prints_just_the_questions_and_changes_nothing() {
 
 #[test]
 fn asking_exits_by_the_conflicts_even_if_none_has_a_code() {
-    let scratch = with_kept_folder();
+    let scratch = with_kept_folder("");
     scratch.make_link("right/p/link", "b");
     assert_eq!(scratch.run("--ask"), printed(1, ""));
 
@@ -47,7 +32,7 @@ fn asking_exits_by_the_conflicts_even_if_none_has_a_code() {
 
 #[test]
 fn the_options_have_one_order() {
-    let scratch = with_edited_notes();
+    let scratch = Scratch::new(EDITED_NOTES);
     for options in [
         "--ask --apply",
         "--apply --ask",
@@ -81,7 +66,7 @@ fn expect_settled(scratch: &Scratch, choice: &str, actions: &[&str]) {
 
 #[test]
 fn a_chosen_file_overwrites_the_other_after_the_ordinary_actions() {
-    let scratch = with_edited_notes();
+    let scratch = Scratch::new(EDITED_NOTES);
     scratch.write("left/z", "new");
     expect_settled(&scratch, "left", &[r#"copy "z" to the right"#, r#"overwrite "notes.txt" on the right"#]);
     assert_eq!(scratch.read("right/notes.txt"), "mine");
@@ -89,7 +74,7 @@ fn a_chosen_file_overwrites_the_other_after_the_ordinary_actions() {
 
 #[test]
 fn a_code_outlasts_a_sync_of_other_files() {
-    let scratch = with_edited_notes();
+    let scratch = Scratch::new(EDITED_NOTES);
     scratch.write("left/z", "new");
     scratch.choose("right", &[]);
     assert_eq!(scratch.run("--apply").code, 1);
@@ -98,7 +83,7 @@ fn a_code_outlasts_a_sync_of_other_files() {
 
 #[test]
 fn both_files_are_kept() {
-    let scratch = with_edited_notes();
+    let scratch = Scratch::new(EDITED_NOTES);
     let actions = [
         r#"rename "notes.txt" to "notes (conflict).txt" on the right"#,
         r#"copy "notes.txt" to the right"#,
@@ -117,17 +102,14 @@ fn a_kept_folder_is_brought_back() {
         r#"copy "p/c" to the left"#,
     ];
     for choice in ["right", "both-right"] {
-        expect_settled(&with_kept_folder(), choice, &actions);
+        expect_settled(&with_kept_folder(""), choice, &actions);
     }
 }
 
 #[test]
 fn a_folder_makes_way_for_a_file_whether_the_record_has_nothing_or_another_file() {
-    for agreed in [&["k"][..], &["k", "v1.0"]] {
-        let scratch = Scratch::synced(agreed);
-        let _ = fs::remove_file(scratch.path("right/v1.0"));
-        scratch.write("left/v1.0", "file");
-        scratch.write("right/v1.0/a", "inside");
+    for agreed in ["", "v1.0"] {
+        let scratch = Scratch::new(["v1.0=file", agreed, "v1.0/a=inside"]);
         let actions = [
             r#"delete "v1.0/a" on the right"#,
             r#"delete the folder "v1.0" on the right"#,
@@ -142,7 +124,7 @@ fn a_choice_is_stale_after_a_change_there_or_with_the_sides_swapped() {
     for (changed, sides) in
         [("right/p/c", ["left", "right"]), ("right/p/d", ["left", "right"]), ("other", ["right", "left"])]
     {
-        let scratch = with_kept_folder();
+        let scratch = with_kept_folder("");
         let code = scratch.choose("left", &[]);
         scratch.write(changed, "later");
         let before = scratch.snapshot("");
@@ -155,12 +137,10 @@ fn a_choice_is_stale_after_a_change_there_or_with_the_sides_swapped() {
 
 #[test]
 fn ignored_choices_come_between_the_actions_and_the_conflicts_in_the_files_order() {
-    let scratch = Scratch::synced(&["k", "readme"]);
-    scratch.rename("left/readme", "left/README");
-    scratch.write("right/readme", "edited");
+    let scratch = Scratch::new(["README", "readme", "readme=edited"]);
     let (code, conflicts) = (scratch.code(&[]), scratch.run("").output);
     scratch.write("left/z", "new");
-    scratch.write("choices", &format!("left z9\nright {code}\nleft a1\n"));
+    scratch.write("choices", format!("left z9\nright {code}\nleft a1\n"));
 
     let reason = r#""readme" would be new on the left, but some disks can't tell its name from "README""#;
     let output = format!("copy \"z\" to the right\nstale: z9\nrefused: {code} {reason}\nstale: a1\n{conflicts}");
@@ -171,7 +151,7 @@ fn ignored_choices_come_between_the_actions_and_the_conflicts_in_the_files_order
 fn files_that_a_choice_deletes_count_toward_the_limit_and_a_rename_deletes_none() {
     for (choice, options) in [("left", "--allow-deletes 26"), ("both-left", "")] {
         let agreed = Vec::from_iter((0..19).map(|n| format!("p/old{n}")).chain(["k".into()]));
-        let scratch = Scratch::synced(&Vec::from_iter(agreed.iter().map(String::as_str)));
+        let scratch = Scratch::synced(&agreed);
         scratch.remove("left/p");
         (0..7).for_each(|n| scratch.write(format!("right/p/new{n}"), "new"));
         assert!(scratch.run("").output.ends_with("\"p/new4\" is new, changed or unreadable; and 2 more\n"));
@@ -205,7 +185,7 @@ fn many_choices_are_planned_in_order_of_path_however_the_file_was_saved() {
     let overwrites =
         (10..69).map(|n| format!("overwrite \"f{n}\" on the {}\n", if n == 10 { "left" } else { "right" }));
     let output = String::from_iter(overwrites) + "conflict: \"f69\" is new or changed on both sides, and they differ\n";
-    scratch.write("choices", &lines.join("\n"));
+    scratch.write("choices", lines.join("\n"));
     assert_eq!(scratch.run(PREVIEW), printed(1, &output));
 
     lines.push(lines[1].replacen("left", "?", 1));
@@ -228,7 +208,7 @@ fn a_bad_line_or_a_missing_file_is_an_error_and_nothing_is_done() {
         ("left", "the choice has no code after it"),
         ("left \"f12\" is new or changed", "the choice has no code after it"),
     ] {
-        scratch.write("choices", &format!("\n{}\n{line}\n{}", lines[1], lines[3]));
+        scratch.write("choices", format!("\n{}\n{line}\n{}", lines[1], lines[3]));
         assert_eq!(scratch.run(APPLY), failed("", format!("dirsync: choices: line 3: {problem}\n")));
         assert_eq!(["left", "right", "record"].map(|root| scratch.snapshot(root)), before);
     }

@@ -10,12 +10,8 @@ fn numbered(prefix: &str, count: usize) -> Vec<String> {
     (0..count).map(|n| format!("{prefix}{n}")).collect()
 }
 
-fn synced(files: &[String]) -> Scratch {
-    Scratch::synced(&Vec::from_iter(files.iter().map(String::as_str)))
-}
-
 fn with_photos() -> Scratch {
-    synced(&[vec!["notes".into()], numbered("photos/", 200)].concat())
+    Scratch::synced(&[vec!["notes".into()], numbered("photos/", 200)].concat())
 }
 
 /// The run changes nothing in any tree, and prints just one error, which is returned.
@@ -101,7 +97,7 @@ fn however_files_go_missing_a_run_does_all_if_each_side_is_within_the_limit_and_
                 // Files that are overwritten, or that both sides deleted, would be over the limit if they counted.
                 let [edited, gone] = ["edited/", "gone "].map(|prefix| numbered(prefix, 3));
                 let lost = [files_lost_on("right", on_left), files_lost_on("left", on_right)].concat();
-                let scratch = synced(&[&lost[..], &edited, &gone].concat());
+                let scratch = Scratch::synced(&[&lost[..], &edited, &gone].concat());
                 lose(&scratch, "right", on_left, loss);
                 lose(&scratch, "left", on_right, loss);
                 edited.iter().for_each(|file| scratch.write(format!("left/{file}"), "new"));
@@ -136,7 +132,7 @@ fn however_files_go_missing_a_run_does_all_if_each_side_is_within_the_limit_and_
 fn twenty_five_deletions_on_each_side_go_ahead_and_one_more_holds_up_even_an_edit() {
     for has_one_more in [false, true] {
         let others = vec!["edited".into(), "one more".into()];
-        let scratch = synced(&[numbered("folder/", 25), numbered("loose ", 25), others].concat());
+        let scratch = Scratch::synced(&[numbered("folder/", 25), numbered("loose ", 25), others].concat());
         scratch.remove("left/folder");
         scratch.write("left/edited", "new");
         numbered("right/loose ", 25).iter().for_each(|file| scratch.remove(file));
@@ -151,15 +147,9 @@ fn twenty_five_deletions_on_each_side_go_ahead_and_one_more_holds_up_even_an_edi
     }
 }
 
-fn with_one_deletion() -> Scratch {
-    let scratch = Scratch::synced(&["a", "other"]);
-    scratch.remove("left/a");
-    scratch
-}
-
 #[test]
 fn the_limit_can_be_any_whole_number() {
-    let scratch = with_one_deletion();
+    let scratch = Scratch::new(["", "a", "a"]);
     assert!(refusal(&scratch, "--apply --allow-deletes 0").contains(" 1 file on the right,"));
     let huge = "9".repeat(40);
     assert_eq!(scratch.run(format!("--apply --allow-deletes {huge}")), printed(0, "delete \"a\" on the right\n"));
@@ -168,7 +158,7 @@ fn the_limit_can_be_any_whole_number() {
 
 #[test]
 fn any_other_use_of_the_option_is_a_usage_error() {
-    let scratch = with_one_deletion();
+    let scratch = Scratch::new(["", "a", "a"]);
     let before = scratch.snapshot("");
     let bad_numbers = ["-1", "+1", "1.5", "1e3", "many", "''"].map(|n| format!("--apply --allow-deletes {n}"));
     let bad_forms = [
@@ -189,7 +179,7 @@ fn any_other_use_of_the_option_is_a_usage_error() {
 
 #[test]
 fn a_wholly_empty_side_waits_whatever_the_limit() {
-    let scratch = synced(&numbered("", 26));
+    let scratch = Scratch::synced(&numbered("", 26));
     scratch.unmount("left");
     let before = scratch.snapshot("");
     for options in ["--apply", "--apply --allow-deletes 0", "--apply --allow-deletes 1000"] {
@@ -204,9 +194,7 @@ fn a_wholly_empty_side_waits_whatever_the_limit() {
 
 #[test]
 fn a_refused_run_prints_no_stale_choice_and_no_conflict() {
-    let scratch = with_one_deletion();
-    scratch.write("left/n", "mine");
-    scratch.write("right/n", "yours");
+    let scratch = Scratch::new(["n=mine", "a", "a n=yours"]);
     scratch.write("choices", "left abc");
     assert!(refusal(&scratch, "--choices choices --apply --allow-deletes 0").contains(" 1 file on the right,"));
 

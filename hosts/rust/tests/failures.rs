@@ -4,6 +4,7 @@
 
 mod scratch;
 
+use scratch::situations::{with_kept_folder, EVERY_ORDINARY_STEP};
 use scratch::tool::{failed, printed, Run};
 use scratch::Scratch;
 use std::{fs, path::Path};
@@ -12,7 +13,7 @@ use stet_foldersync::{Action, Side, Step};
 #[test]
 fn a_file_that_is_too_large_for_the_disk_doesnt_hold_up_the_rest() {
     let scratch = Scratch::synced(&["notes"]);
-    scratch.write("left/a.iso", &"x".repeat(10_000));
+    scratch.write("left/a.iso", "x".repeat(10_000));
     for path in ["left/b.txt", "right/c.txt", "left/notes", "right/notes"] {
         scratch.write(path, path);
     }
@@ -35,10 +36,7 @@ fn expect_run(scratch: &Scratch, stuck: &str, action: &str, output: &[&str]) {
 
 #[test]
 fn what_goes_in_a_folder_that_cant_be_made_waits() {
-    let scratch = Scratch::synced(&[]);
-    for path in ["left/new/x", "left/new/sub/y", "left/newer/z"] {
-        scratch.write(path, "new");
-    }
+    let scratch = Scratch::new(["new/x=new new/sub/y=new newer/z=new", "", ""]);
     let output = [
         r#"waiting: copy "new/x" to the right"#,
         r#"waiting: make the folder "new/sub" on the right"#,
@@ -52,9 +50,7 @@ fn what_goes_in_a_folder_that_cant_be_made_waits() {
 
 #[test]
 fn a_folder_that_cant_be_emptied_waits_and_so_does_the_file_that_replaces_it() {
-    let scratch = Scratch::synced(&["old/a", "old/b", "old/c"]);
-    scratch.remove("left/old");
-    scratch.write("left/old", "new");
+    let scratch = Scratch::new(["old=new", "old/a old/b old/c", "old/a old/b old/c"]);
     let output = [
         r#"delete "old/a" on the right"#,
         r#"delete "old/c" on the right"#,
@@ -62,23 +58,19 @@ fn a_folder_that_cant_be_emptied_waits_and_so_does_the_file_that_replaces_it() {
         r#"waiting: copy "old" to the right"#,
     ];
     expect_run(&scratch, "right/old/b", r#"delete "old/b" on the right"#, &output);
-    assert_eq!(Vec::from_iter(scratch.snapshot("right").into_keys()), ["old", "old/b"].map(Path::new));
+    assert_eq!(Vec::from_iter(scratch.snapshot("right").into_keys()), ["k", "old", "old/b"].map(Path::new));
 }
 
 #[test]
 fn a_new_spelling_waits_for_the_old_one_to_go() {
-    let scratch = Scratch::synced(&["readme"]);
-    scratch.rename("left/readme", "left/README");
-    scratch.write("left/z", "new");
+    let scratch = Scratch::new(["README z", "readme", "readme"]);
     let output = [r#"waiting: copy "README" to the right"#, r#"copy "z" to the right"#];
     expect_run(&scratch, "right/readme", r#"delete "readme" on the right"#, &output);
 }
 
 #[test]
 fn a_folders_new_spelling_waits_for_all_in_the_old_one_to_go() {
-    let scratch = Scratch::synced(&["docs/a"]);
-    scratch.rename("left/docs", "left/DOCS");
-    scratch.write("left/z", "new");
+    let scratch = Scratch::new(["DOCS/a z", "docs/a", "docs/a"]);
     let output = [
         r#"waiting: delete the folder "docs" on the right"#,
         r#"copy "z" to the right"#,
@@ -86,23 +78,6 @@ fn a_folders_new_spelling_waits_for_all_in_the_old_one_to_go() {
         r#"waiting: copy "DOCS/a" to the right"#,
     ];
     expect_run(&scratch, "right/docs/a", r#"delete "docs/a" on the right"#, &output);
-}
-
-/// This needs every kind of step, and has one conflict.
-fn changed() -> Scratch {
-    let scratch = Scratch::synced(&["both_deleted", "disputed", "docs/a", "edited", "file", "old/x"]);
-    scratch.rename("left/docs", "left/DOCS");
-    scratch.remove("right/old");
-    for path in ["left/both_deleted", "right/both_deleted", "left/file"] {
-        scratch.remove(path);
-    }
-    for path in ["left/disputed", "right/disputed", "right/edited", "left/file/x", "right/old"] {
-        scratch.write(path, path);
-    }
-    for path in ["left/same/x", "right/same/x"] {
-        scratch.write(path, "same");
-    }
-    scratch
 }
 
 /// The path that an action changes first.
@@ -118,7 +93,7 @@ fn target(action: &Action) -> String {
 
 #[test]
 fn whichever_paths_are_stuck_just_what_relies_on_them_waits_and_a_later_run_ends_the_same() {
-    let expected = changed();
+    let expected = Scratch::new(EVERY_ORDINARY_STEP);
     let planned = expected.folders().plan().unwrap();
     assert_eq!(expected.run("--apply").code, 1);
 
@@ -141,7 +116,7 @@ fn whichever_paths_are_stuck_just_what_relies_on_them_waits_and_a_later_run_ends
             }
         }
 
-        let scratch = changed();
+        let scratch = Scratch::new(EVERY_ORDINARY_STEP);
         let conflict = format!("conflict: {}\n", planned.conflicts[0]);
         assert_eq!(scratch.tool("--apply").with_stuck(&stuck).run(), failed(output + &conflict, errors), "{stuck:?}");
         let rest = String::from_iter(undone.iter().map(|action| format!("{action}\n")));
@@ -154,7 +129,7 @@ fn whichever_paths_are_stuck_just_what_relies_on_them_waits_and_a_later_run_ends
 fn a_line_that_cant_be_written_still_ends_the_run() {
     // The first line is the failure's, on standard error, and the second is a waiting action's.
     for output in ["2>/dev/full", ">/dev/full"] {
-        let scratch = Scratch::synced(&[]);
+        let scratch = Scratch::empty();
         scratch.write("left/a/x", "new");
         scratch.write("left/b/x", "new");
         assert_eq!(scratch.tool("--apply").with_stuck(&["right/a"]).after(format!("exec {output}")).run().code, 2);
@@ -165,13 +140,13 @@ fn a_line_that_cant_be_written_still_ends_the_run() {
 /// The side changes first, so these actions fail when they're half done.
 #[test]
 fn an_action_that_cant_be_recorded_loses_nothing_and_only_a_replacement_then_needs_a_person() {
-    let expected = changed();
+    let expected = Scratch::new(EVERY_ORDINARY_STEP);
     let planned = expected.folders().plan().unwrap();
     assert_eq!(expected.run("--apply").code, 1);
 
     // The record's folders are deleted by other calls, which can't be made to fail here.
     for action in planned.actions.iter().filter(|action| !["docs", "old"].contains(&&*action.path.join("/"))) {
-        let (scratch, path) = (changed(), action.path.join("/"));
+        let (scratch, path) = (Scratch::new(EVERY_ORDINARY_STEP), action.path.join("/"));
         let Run { code, errors, .. } = scratch.tool("--apply").with_stuck(&[&format!("record/{path}")]).run();
         assert_eq!(code, 2, "{action}");
         assert_eq!(errors.contains("dirsync: did "), !target(action).starts_with("record/"), "{errors}");
@@ -206,9 +181,7 @@ fn a_side_that_failures_left_empty_waits_like_any_other() {
 #[test]
 fn both_copies_wait_for_a_rename_that_fails_at_either_of_its_names() {
     for stuck in ["right/notes.txt", "right/notes (conflict).txt"] {
-        let scratch = Scratch::synced(&["notes.txt"]);
-        scratch.write("left/notes.txt", "mine");
-        scratch.write("right/notes.txt", "yours");
+        let scratch = Scratch::new(["notes.txt=mine", "notes.txt", "notes.txt=yours"]);
         scratch.choose("both-left", &[]);
         let before = scratch.snapshot("");
 
@@ -220,18 +193,6 @@ fn both_copies_wait_for_a_rename_that_fails_at_either_of_its_names() {
     }
 }
 
-/// The left deleted the folder `p` or replaced it with a file, and the right changed what's in it.
-fn with_kept_folder(is_replaced: bool) -> Scratch {
-    let scratch = Scratch::synced(&["k", "p/a", "p/b"]);
-    scratch.remove("left/p");
-    if is_replaced {
-        scratch.write("left/p", "file");
-    }
-    scratch.write("right/p/b", "edited");
-    scratch.write("right/p/c", "new");
-    scratch
-}
-
 #[test]
 fn whichever_path_is_stuck_a_later_sync_leaves_what_was_chosen() {
     let runs =
@@ -241,7 +202,7 @@ fn whichever_path_is_stuck_a_later_sync_leaves_what_was_chosen() {
     for (is_replaced, choice) in runs.concat() {
         let mut failures = 0;
         for (stuck, again) in stuck_paths.iter().flat_map(|it| [(it, "--apply"), (it, "--choices choices --apply")]) {
-            let scratch = with_kept_folder(is_replaced);
+            let scratch = with_kept_folder(if is_replaced { "p=file" } else { "" });
             scratch.choose(choice, &[]);
             failures += usize::from(scratch.tool("--choices choices --apply").with_stuck(&[stuck]).run().code == 2);
             assert_ne!(scratch.run(again).code, 2);
@@ -260,9 +221,7 @@ fn whichever_path_is_stuck_a_later_sync_leaves_what_was_chosen() {
 
 #[test]
 fn what_goes_in_a_folder_that_was_made_but_not_recorded_waits() {
-    let scratch = Scratch::synced(&["k"]);
-    scratch.write("left/d/x", "new");
-    scratch.write("left/z", "new");
+    let scratch = Scratch::new(["d/x z", "", ""]);
     let fault = format!("fail 1 mkdir {}", scratch.path("record/d").display());
     let output = "copy \"z\" to the right\nwaiting: copy \"d/x\" to the right\n";
     let error = "dirsync: did make the folder \"d\" on the right, but failed to record it: \

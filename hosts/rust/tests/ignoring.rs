@@ -7,17 +7,9 @@ use scratch::Scratch;
 use std::os::unix::{ffi::OsStrExt, fs::symlink};
 use std::{ffi::OsStr, fs, io, path::Path};
 
-/// Each file gets its own contents.
-fn with_new_files(agreed: &[&str], new: &[&str]) -> Scratch {
-    let scratch = Scratch::synced(&[&["k"], agreed].concat());
-    new.iter().for_each(|path| scratch.write(path, path));
-    scratch
-}
-
 #[test]
 fn an_ignored_file_is_no_conflict_until_the_pattern_is_left_out() {
-    let new = ["left/docs/a", "left/docs/.DS_Store", "right/docs/.DS_Store"];
-    let scratch = with_new_files(&["docs/k"], &new);
+    let scratch = Scratch::new(["docs/k docs/a docs/.DS_Store=1", "docs/k", "docs/k docs/.DS_Store=2"]);
     let copied = printed(0, "copy \"docs/a\" to the right\n");
     assert_eq!(scratch.run("--ignore .DS_Store"), copied);
     assert_eq!(scratch.run("--ignore .DS_Store --apply"), copied);
@@ -29,8 +21,7 @@ fn an_ignored_file_is_no_conflict_until_the_pattern_is_left_out() {
 
 #[test]
 fn build_output_isnt_copied() {
-    let new = ["left/app/main.c", "left/app/main.o", "left/app/node_modules/x/y", "left/app/obj/b.o"];
-    let scratch = with_new_files(&[], &new);
+    let scratch = Scratch::new(["app/main.c app/main.o app/node_modules/x/y app/obj/b.o", "", ""]);
     let plan = "make the folder \"app\" on the right\n\
                 copy \"app/main.c\" to the right\n\
                 make the folder \"app/obj\" on the right\n";
@@ -42,8 +33,7 @@ fn build_output_isnt_copied() {
 
 #[test]
 fn what_was_synced_before_stays_in_the_record() {
-    let scratch = with_new_files(&["a.log", "b.log"], &["right/b.log"]);
-    scratch.remove("left/a.log");
+    let scratch = Scratch::new(["b.log", "a.log b.log", "a.log b.log=new"]);
     let before = scratch.snapshot("");
     assert_eq!(scratch.run("--ignore *.log --apply"), printed(0, ""));
     assert_eq!(scratch.run("--ignore * --apply --allow-deletes 0"), printed(0, ""));
@@ -53,7 +43,7 @@ fn what_was_synced_before_stays_in_the_record() {
 
 #[test]
 fn an_ignored_link_is_no_conflict() {
-    let scratch = with_new_files(&[], &[]);
+    let scratch = Scratch::synced(&["k"]);
     scratch.make_link("left/latest", "k");
     assert_eq!(scratch.run("").code, 1);
     assert_eq!(scratch.run("--ignore latest"), printed(0, ""));
@@ -62,11 +52,10 @@ fn an_ignored_link_is_no_conflict() {
 
 #[test]
 fn an_ignored_item_isnt_asked_about_and_its_choice_is_stale() {
-    let new = ["left/notes.txt", "right/notes.txt", "left/.DS_Store", "right/.DS_Store"];
-    let scratch = with_new_files(&[], &new);
+    let scratch = Scratch::new(["notes.txt=1 .DS_Store=1", "", "notes.txt=2 .DS_Store=2"]);
     let asked = scratch.run("--ask").output;
     let [store, notes] = Vec::from_iter(asked.lines())[..] else { panic!("{asked}") };
-    scratch.write("choices", &asked.replace("? ", "left "));
+    scratch.write("choices", asked.replace("? ", "left "));
     assert_eq!(scratch.run("--ignore .DS_Store --ask"), printed(1, format!("{notes}\n")));
 
     let report = format!("overwrite \"notes.txt\" on the right\nstale: {}\n", store.split(' ').nth(1).unwrap());
@@ -75,8 +64,7 @@ fn an_ignored_item_isnt_asked_about_and_its_choice_is_stale() {
 
 #[test]
 fn a_deleted_folder_waits_until_its_ignored_item_is_gone() {
-    let scratch = with_new_files(&["p/a"], &["right/p/.DS_Store"]);
-    scratch.remove("left/p");
+    let scratch = Scratch::new(["", "p/a", "p/a p/.DS_Store"]);
     let code = scratch.choose("left", &[".DS_Store"]);
 
     let before = scratch.snapshot("");
@@ -95,7 +83,7 @@ fn a_deleted_folder_waits_until_its_ignored_item_is_gone() {
 
 #[test]
 fn nothing_is_done_for_a_bad_pattern_or_a_misplaced_one() {
-    let scratch = with_new_files(&[], &["left/z"]);
+    let scratch = Scratch::new(["z", "", ""]);
     let before = scratch.snapshot("");
     for (options, error) in [
         (&b"--ignore '' --apply"[..], "the pattern \"\" "),
@@ -164,7 +152,7 @@ fn whatever_ignored_items_an_empty_side_gains_every_kind_of_run_still_waits() {
                 (scratch.snapshot(""), format!("conflict: the root couldn't be listed on the {side} {BARE}"));
             for options in ["", " --ask", " --apply", " --choices choices --apply --allow-deletes 9"] {
                 let output = if options == " --ask" { "" } else { &report };
-                let found = scratch.run(&format!("--ignore .DS_Store --ignore lost* --ignore *.tmp{options}"));
+                let found = scratch.run(format!("--ignore .DS_Store --ignore lost* --ignore *.tmp{options}"));
                 assert_eq!(found, printed(1, output), "{agreed:?} {side} {mix}{options}");
                 assert_eq!(scratch.snapshot(""), before);
             }

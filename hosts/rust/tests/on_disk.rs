@@ -10,15 +10,11 @@ use stet_foldersync::{plan, stet::BoxError, Listing, Reason, Tree, Trees};
 
 #[test]
 fn changes_go_both_ways_and_then_nothing_is_left_to_do() {
-    let scratch = Scratch::synced(&["edited", "old/deep/x", "becomes_folder", "both_deleted"]);
-    scratch.write("right/edited", "new");
-    scratch.remove("left/old");
-    for gone in ["left/becomes_folder", "left/both_deleted", "right/both_deleted"] {
-        scratch.remove(gone);
-    }
-    scratch.write("left/becomes_folder/y", "inside");
-    scratch.write("left/same/z", "same");
-    scratch.write("right/same/z", "same");
+    let scratch = Scratch::new([
+        "edited becomes_folder/y=inside same/z=same",
+        "edited old/deep/x becomes_folder both_deleted",
+        "edited=new old/deep/x becomes_folder same/z=same",
+    ]);
 
     let preview = scratch.run("");
     assert_eq!(scratch.read("left/edited"), "agreed");
@@ -31,9 +27,7 @@ fn changes_go_both_ways_and_then_nothing_is_left_to_do() {
 
 #[test]
 fn an_edit_inside_a_deleted_folder_waits_for_a_person() {
-    let scratch = Scratch::synced(&["docs/a", "docs/b", "other"]);
-    scratch.remove("left/docs");
-    scratch.write("right/docs/b", "edited");
+    let scratch = Scratch::new(["", "docs/a docs/b", "docs/a docs/b=edited"]);
     let report = "conflict: the folder \"docs\" was deleted on the left, but is kept on the right: \
                   \"docs/b\" is new, changed or unreadable\n";
     assert_eq!(scratch.run("--apply"), printed(1, report));
@@ -120,9 +114,7 @@ fn a_folder_that_vanishes_during_the_walk_is_not_taken_for_empty() {
         (record, "deleted/inner", "deleted"),
     ] {
         for leaves_file in [false, true] {
-            let scratch = Scratch::synced(&["shared/x", "deleted/inner/x"]);
-            scratch.write("left/new/x", "new");
-            scratch.remove("left/deleted");
+            let scratch = Scratch::new(["shared/x new/x", "shared/x deleted/inner/x", "shared/x deleted/inner/x"]);
 
             let planned = plan(&mut Vanishing { scratch: &scratch, tree, root, folder, leaves_file }).unwrap();
             assert!(planned.actions.iter().all(|action| action.path[0] != conflict));
@@ -134,7 +126,7 @@ fn a_folder_that_vanishes_during_the_walk_is_not_taken_for_empty() {
 
 #[test]
 fn links_and_names_that_arent_text_are_reported_and_left() {
-    let scratch = Scratch::synced(&[]);
+    let scratch = Scratch::empty();
     scratch.make_link("left/link", "..");
     fs::write(scratch.path("right").join(OsStr::from_bytes(b"x\xff")), "").unwrap();
     let report = "conflict: \"link\" can't be synced on the left (it isn't a plain file)\n\
@@ -145,11 +137,7 @@ fn links_and_names_that_arent_text_are_reported_and_left() {
 #[test]
 fn a_file_written_after_the_plan_was_made_is_not_lost() {
     for late in ["right/edited", "right/deleted", "right/new", "right/gone/late"] {
-        let scratch = Scratch::synced(&["edited", "deleted", "gone/x"]);
-        scratch.write("left/edited", "new");
-        scratch.write("left/new", "new");
-        scratch.remove("left/deleted");
-        scratch.remove("left/gone");
+        let scratch = Scratch::new(["edited=new new=new", "edited deleted gone/x", "edited deleted gone/x"]);
         let folders = scratch.folders();
         let planned = folders.plan().unwrap();
 
@@ -170,8 +158,7 @@ fn folders_that_overlap_are_refused() {
 
 #[test]
 fn a_folder_that_was_moved_out_and_linked_to_is_not_emptied() {
-    let scratch = Scratch::synced(&["docs/a", "other"]);
-    scratch.remove("left/docs");
+    let scratch = Scratch::new(["", "docs/a", "docs/a"]);
     let folders = scratch.folders();
     let planned = folders.plan().unwrap();
 
@@ -186,14 +173,11 @@ fn no_listing_or_step_goes_through_a_link_in_any_tree() {
     for (tree, root, _) in TREES {
         for linked in ["a", "a/b"] {
             // This needs every kind of step.
-            let scratch = Scratch::synced(&["a/b/edited", "a/b/gone/x", "a/b/both_deleted"]);
-            for path in ["left/a/b/edited", "left/a/b/new/x", "left/a/b/same/x", "right/a/b/same/x"] {
-                scratch.write(path, "new");
-            }
-            scratch.remove("left/a/b/gone");
-            for path in ["left/a/b/both_deleted", "right/a/b/both_deleted"] {
-                scratch.remove(path);
-            }
+            let scratch = Scratch::new([
+                "a/b/edited=new a/b/new/x a/b/same/x",
+                "a/b/edited a/b/gone/x a/b/both_deleted",
+                "a/b/edited a/b/gone/x a/b/same/x",
+            ]);
 
             let folders = scratch.folders();
             let (inside, outside) = (scratch.path(root).join(linked), scratch.path("outside"));
@@ -215,7 +199,7 @@ fn no_listing_or_step_goes_through_a_link_in_any_tree() {
 
 #[test]
 fn two_names_in_latin_1_dont_hold_up_the_rest() {
-    let scratch = Scratch::synced(&[]);
+    let scratch = Scratch::empty();
     for name in [&b"caf\xe8"[..], b"caf\xe9", b"plain"] {
         fs::write(scratch.path("left").join(OsStr::from_bytes(name)), "").unwrap();
     }

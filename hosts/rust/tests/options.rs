@@ -7,9 +7,7 @@ use scratch::Scratch;
 
 #[test]
 fn the_word_after_ignore_is_always_a_pattern() {
-    let scratch = Scratch::synced(&["k"]);
-    scratch.write("left/--apply", "new");
-    scratch.write("left/z", "new");
+    let scratch = Scratch::new(["--apply z", "", ""]);
     let (before, copied) = (scratch.snapshot(""), printed(0, "copy \"z\" to the right\n"));
     assert_eq!(scratch.run("--ignore --apply"), copied);
     assert_eq!(scratch.snapshot(""), before);

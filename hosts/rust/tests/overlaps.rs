@@ -49,9 +49,7 @@ fn expect_refused(scratch: &Scratch, folders: [&str; 3], options: &str) {
 fn a_second_run_with_the_same_record_does_nothing_and_other_runs_go_ahead() {
     let copied = printed(0, "copy \"thesis.txt\" to the right\n");
     for is_killed in [false, true] {
-        let [scratch, other] = [Scratch::synced(&["k"]), Scratch::synced(&["k"])];
-        scratch.write("left/thesis.txt", "new");
-        other.write("left/thesis.txt", "new");
+        let [scratch, other] = [["thesis.txt=new", "", ""]; 2].map(Scratch::new);
         scratch.make_link("link", "record");
 
         let first = Paused::start(&scratch, "1 /right", "--apply").unwrap();
@@ -69,11 +67,8 @@ fn a_second_run_with_the_same_record_does_nothing_and_other_runs_go_ahead() {
 }
 
 /// A first sync, or one that deletes, overwrites and copies.
-fn changed(is_first: bool) -> Scratch {
-    let scratch = Scratch::synced(if is_first { &[] } else { &["k", "edited", "gone/x"] });
-    if !is_first {
-        scratch.remove("right/gone");
-    }
+fn with_work_to_do(is_first: bool) -> Scratch {
+    let scratch = if is_first { Scratch::empty() } else { Scratch::new(["edited gone/x", "edited gone/x", "edited"]) };
     for path in ["left/edited", "right/new/x", "choices"] {
         scratch.write(path, "\n");
     }
@@ -83,7 +78,7 @@ fn changed(is_first: bool) -> Scratch {
 #[test]
 fn from_a_runs_first_listing_to_its_last_write_no_other_changes_its_record() {
     for is_first in [false, true] {
-        let (expected, scratch) = (changed(is_first), changed(is_first));
+        let (expected, scratch) = (with_work_to_do(is_first), with_work_to_do(is_first));
         assert_eq!(expected.run("--apply").code, 0);
         let before = scratch.snapshot("");
 
@@ -109,7 +104,7 @@ fn from_a_runs_first_listing_to_its_last_write_no_other_changes_its_record() {
 fn a_run_that_only_looks_holds_up_no_other_and_isnt_refused_for_one() {
     for (is_first, options) in [false, true].into_iter().flat_map(|it| [(it, ""), (it, "--ask")]) {
         for call in 1.. {
-            let scratch = changed(is_first);
+            let scratch = with_work_to_do(is_first);
             let Some(looking) = Paused::start(&scratch, &call.to_string(), options) else {
                 assert!(call > 3);
                 break;
@@ -122,8 +117,7 @@ fn a_run_that_only_looks_holds_up_no_other_and_isnt_refused_for_one() {
 
 #[test]
 fn a_disk_without_locks_can_be_looked_at_but_not_synced() {
-    let scratch = Scratch::synced(&["k"]);
-    scratch.write("left/z", "new");
+    let scratch = Scratch::new(["z", "", ""]);
     let before = scratch.snapshot("");
     let run = scratch.tool("--apply").with_fault("break 1 flock").run();
     assert!(run.only_error().contains("it couldn't be locked") && !run.errors.contains("already running"), "{run:?}");

@@ -6,10 +6,7 @@ use scratch::Scratch;
 
 #[test]
 fn what_is_private_stays_so_and_no_copy_runs_as_the_person_who_synced() {
-    let scratch = Scratch::synced(&["notes"]);
-    for path in ["left/private/diary", "left/notes", "left/program"] {
-        scratch.write(path, "new");
-    }
+    let scratch = Scratch::new(["private/diary=new notes=new program=new", "notes", "notes"]);
     for (path, bits) in
         [("left/private", 0o700), ("right/notes", 0o600), ("left/notes", 0o644), ("left/program", 0o6755)]
     {
@@ -25,7 +22,7 @@ fn no_permission_is_given_that_the_source_or_the_overwritten_file_lacked() {
     // The owner can always read these, so that the test needn't run as root.
     let modes = Vec::from_iter((0..12).flat_map(|bit| [0o500 | 1 << bit, 0o500 | 0o7777 & !(1 << bit)]).enumerate());
     let names = Vec::from_iter(modes.iter().flat_map(|(n, _)| [format!("edited{n}"), format!("guarded{n}")]));
-    let scratch = Scratch::synced(&Vec::from_iter(names.iter().map(String::as_str)));
+    let scratch = Scratch::synced(&names);
     for &(n, bits) in &modes {
         scratch.make_folder(format!("left/folder{n}"));
         scratch.set_mode(&format!("left/folder{n}"), bits);
@@ -49,9 +46,7 @@ fn no_permission_is_given_that_the_source_or_the_overwritten_file_lacked() {
 
 #[test]
 fn a_copied_folder_is_open_to_its_owner_and_narrowed_by_the_umask_but_a_file_isnt() {
-    let scratch = Scratch::synced(&["k"]);
-    scratch.write("left/d/f", "new");
-    scratch.write("left/ro/g", "new");
+    let scratch = Scratch::new(["d/f=new ro/g=new", "", ""]);
     for (path, bits) in [("left/d", 0o2770), ("left/d/f", 0o664), ("left/ro", 0o555)] {
         scratch.set_mode(path, bits);
     }

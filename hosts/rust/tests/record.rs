@@ -10,7 +10,7 @@ const FINGERPRINT: &str = "9eace41237dcecc2fd793cf88494b80062add70fac8358316003a
 
 #[test]
 fn a_record_and_a_mark_of_doubt_that_were_written_by_hand_are_understood() {
-    let scratch = Scratch::synced(&[]);
+    let scratch = Scratch::empty();
     for path in ["left/k", "right/k", "left/thesis"] {
         scratch.write(path, "agreed");
     }

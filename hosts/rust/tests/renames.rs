@@ -13,14 +13,12 @@ fn rename(scratch: &Scratch, name: &str) -> io::Result<()> {
     scratch.folders().perform(&Action { path: vec!["d".into(), name.into()], step })
 }
 
-fn synced() -> Scratch {
-    Scratch::synced(&["d/file", "d/folder/x"])
-}
+const AGREED: [&str; 2] = ["d/file", "d/folder/x"];
 
 #[test]
 fn a_rename_changes_one_side_and_the_record_has_neither_name() {
     for (name, moved) in [("file", "right/d/new"), ("folder", "right/d/new/x")] {
-        let scratch = synced();
+        let scratch = Scratch::synced(&AGREED);
         let left = scratch.snapshot("left");
         rename(&scratch, name).unwrap();
         assert_eq!((scratch.read(moved), scratch.snapshot("left")), ("agreed".into(), left));
@@ -36,7 +34,7 @@ fn a_rename_overwrites_nothing_not_even_an_empty_folder_or_a_dead_link() {
         [|path| fs::write(path, "mine"), |path| fs::create_dir(path), |path| symlink("nowhere", path)];
     for name in ["file", "folder"] {
         for put_in_the_way in obstacles {
-            let scratch = synced();
+            let scratch = Scratch::synced(&AGREED);
             put_in_the_way(&scratch.path("right/d/new")).unwrap();
             let before = scratch.snapshot("");
             assert_eq!(rename(&scratch, name).unwrap_err().kind(), io::ErrorKind::AlreadyExists);
@@ -48,7 +46,7 @@ fn a_rename_overwrites_nothing_not_even_an_empty_folder_or_a_dead_link() {
 #[test]
 fn an_item_that_has_been_replaced_since_it_was_listed_isnt_renamed() {
     for (name, replacement) in [("file", "right/d/file"), ("file", "right/d/file/x"), ("folder", "right/d/folder")] {
-        let scratch = synced();
+        let scratch = Scratch::synced(&AGREED);
         scratch.rename(format!("right/d/{name}"), "old");
         scratch.write(replacement, "saved late");
         let before = scratch.snapshot("");

@@ -7,8 +7,8 @@ use scratch::Scratch;
 
 #[test]
 fn half_a_copy_from_a_run_that_was_killed_is_not_synced() {
-    let scratch = Scratch::synced(&[]);
-    scratch.write("left/big", &"x".repeat(10_000));
+    let scratch = Scratch::empty();
+    scratch.write("left/big", "x".repeat(10_000));
     let before = scratch.snapshot("left");
     assert_eq!(scratch.tool("--apply").after("ulimit -f 1").run().code, KILLED); // It's killed for writing more than a block.
 
@@ -18,22 +18,22 @@ fn half_a_copy_from_a_run_that_was_killed_is_not_synced() {
     assert!(report.starts_with("copy \"big\" to the right\nconflict: \".dirsync-"), "{report}");
 }
 
-fn changed() -> Scratch {
+fn with_files_of_three_sizes() -> Scratch {
     let scratch = Scratch::synced(&["d/edited"]);
     for (path, size) in [("left/new", 700), ("right/d/edited", 3000), ("left/e/new", 10_000)] {
-        scratch.write(path, &"x".repeat(size));
+        scratch.write(path, "x".repeat(size));
     }
     scratch
 }
 
 #[test]
 fn wherever_a_kill_or_a_full_disk_stops_a_write_the_next_run_ends_the_same() {
-    let expected = changed();
+    let expected = with_files_of_three_sizes();
     assert_eq!(expected.run("--apply").code, 0);
 
     for (signal, code, leftovers) in [("-", KILLED, 1), ("''", 2, 0)] {
         for blocks in 0..10 {
-            let scratch = changed();
+            let scratch = with_files_of_three_sizes();
             assert_eq!(
                 scratch.tool("--apply").after(format!("trap {signal} XFSZ; ulimit -f {blocks}")).run().code,
                 code
@@ -55,7 +55,7 @@ fn wherever_a_kill_or_a_full_disk_stops_a_write_the_next_run_ends_the_same() {
 /// In a container, each run may get the same process id.
 #[test]
 fn a_draft_from_a_run_with_the_same_process_id_is_not_in_the_way() {
-    let scratch = Scratch::synced(&[]);
+    let scratch = Scratch::empty();
     scratch.write("left/a", "new");
     assert_eq!(scratch.tool("--apply").after("touch right/.dirsync-$$ right/.dirsync-$$-0").run().code, 1);
     assert_eq!(scratch.read("right/a"), "new");
@@ -66,7 +66,7 @@ fn a_draft_from_a_run_with_the_same_process_id_is_not_in_the_way() {
 fn a_report_that_cant_be_written_is_an_error_like_any_other() {
     for setup in ["exec >/dev/full", "exec >/dev/full 2>&1"] {
         for new in ["left/action", "left/.dirsync-conflict"] {
-            let scratch = Scratch::synced(&[]);
+            let scratch = Scratch::empty();
             scratch.write(new, "new");
             assert_eq!(scratch.tool("--apply").after(setup).run().code, 2, "{setup}: {new}");
         }

@@ -50,8 +50,7 @@ fn pass_on(name: &CStr, file: c_int) -> c_int {
 
 #[test]
 fn a_file_saved_while_it_is_being_checked_is_not_deleted() {
-    let scratch = Scratch::synced(&["a", "other"]);
-    scratch.remove("left/a");
+    let scratch = Scratch::new(["", "a", "a"]);
     let folders = scratch.folders();
     let planned = folders.plan().unwrap();
 
@@ -104,8 +103,7 @@ fn no_way_of_saving_during_the_check_is_lost_to_a_deletion_or_an_overwrite() {
 
 #[test]
 fn a_file_that_is_made_private_during_its_overwrite_stays_private() {
-    let scratch = Scratch::synced(&["a"]);
-    scratch.write("left/a", "new");
+    let scratch = Scratch::new(["a=new", "a", "a"]);
     let folders = scratch.folders();
     let planned = folders.plan().unwrap();
 
@@ -121,7 +119,7 @@ fn a_file_that_is_made_private_during_its_overwrite_stays_private() {
 
 #[test]
 fn a_copy_that_was_made_by_hand_is_on_the_disk_once_it_is_recorded() {
-    let scratch = Scratch::synced(&[]);
+    let scratch = Scratch::empty();
     scratch.write("left/a", "same");
     scratch.write("right/a", "same");
     let folders = scratch.folders();
@@ -136,17 +134,11 @@ fn a_copy_that_was_made_by_hand_is_on_the_disk_once_it_is_recorded() {
 /// A power cut keeps only what was synced: a file's contents by syncing it, and its name by syncing its folder.
 #[test]
 fn at_every_step_both_sides_are_durable_before_the_record_changes_and_then_the_record_is() {
-    let agreed = ["edited", "gone/deep/x", "both_deleted", "becomes_file/x", "becomes_folder"];
-    let scratch = Rc::new(Scratch::synced(&agreed));
-    for path in ["left/gone", "right/becomes_file"] {
-        scratch.remove(path);
-    }
-    for path in ["left/both_deleted", "right/both_deleted", "left/becomes_folder"] {
-        scratch.remove(path);
-    }
-    for path in ["right/edited", "right/becomes_file", "left/becomes_folder/x", "left/same/x", "right/same/x"] {
-        scratch.write(path, "new");
-    }
+    let scratch = Rc::new(Scratch::new([
+        "edited becomes_file/x becomes_folder/x=new same/x=new",
+        "edited gone/deep/x both_deleted becomes_file/x becomes_folder",
+        "edited=new gone/deep/x becomes_file=new becomes_folder same/x=new",
+    ]));
 
     let folders = scratch.folders();
     for action in folders.plan().unwrap().actions {
@@ -205,9 +197,7 @@ fn folder_syncs(scratch: Scratch, keep: Keep, paths: [&'static str; 3]) -> Vec<(
 
 #[test]
 fn a_folder_is_forgotten_for_good_before_it_is_restored() {
-    let scratch = Scratch::synced(&["k", "p/a"]);
-    scratch.remove("left/p");
-    scratch.write("right/p/c", "new");
+    let scratch = Scratch::new(["", "p/a", "p/a p/c=new"]);
     let expected = [
         ("record".into(), [false, true, true]), // This puts it in doubt.
         ("record".into(), [false, false, false]),
@@ -220,9 +210,7 @@ fn a_folder_is_forgotten_for_good_before_it_is_restored() {
 
 #[test]
 fn a_files_new_name_is_durable_before_its_old_one_goes_and_that_before_the_record_changes() {
-    let scratch = Scratch::synced(&["a"]);
-    scratch.write("left/a", "mine");
-    scratch.write("right/a", "yours");
+    let scratch = Scratch::new(["a=mine", "a", "a=yours"]);
     let expected = [
         ("record".into(), [false, true, true]), // This puts it in doubt.
         ("right".into(), [true, true, true]),

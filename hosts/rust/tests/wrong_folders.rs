@@ -8,7 +8,7 @@ use std::process::Command;
 
 #[test]
 fn a_folder_of_documents_given_as_the_record_is_not_wiped() {
-    let scratch = Scratch::synced(&[]);
+    let scratch = Scratch::empty();
     scratch.write("documents/tax/return", "mine");
     let refusal = "dirsync: the third folder has to be empty or a record, and it has no .dirsync-record\n";
     assert_eq!(scratch.tool("--apply").on(["left", "right", "documents"]).run(), failed("", refusal));
@@ -20,7 +20,7 @@ fn whichever_folders_are_given_only_a_record_is_treated_as_one() {
     // A file of 32 bytes, an empty one and an empty folder are all things that a record may hold.
     let scratch = Scratch::synced(&["a", "d/x"]);
     scratch.write("right/new", "new");
-    scratch.write("keys/secret", &"k".repeat(32));
+    scratch.write("keys/secret", "k".repeat(32));
     scratch.write("flags/.done", "");
     for folder in ["outline/chapter", "empty"] {
         scratch.make_folder(folder);
@@ -61,23 +61,16 @@ fn a_disk_that_isnt_mounted_doesnt_empty_the_other_side() {
 }
 
 /// Both sides have changes to send, in five actions.
-fn changed() -> Scratch {
-    let scratch = Scratch::synced(&["a", "b", "c", "d/x"]);
-    scratch.remove("left/a");
-    for path in ["left/b", "left/new", "right/newer", "right/d/x"] {
-        scratch.write(path, path);
-    }
-    scratch
-}
+const CHANGES_BOTH_WAYS: [&str; 3] = ["b=new c d/x new", "a b c d/x", "a b c d/x=new newer"];
 
 #[test]
 fn whenever_disks_are_unmounted_the_sync_just_waits_for_them() {
-    let expected = changed();
+    let expected = Scratch::new(CHANGES_BOTH_WAYS);
     assert_eq!(expected.run("--apply").code, 0);
 
     for roots in [&["left"][..], &["right"], &["left", "right"]] {
         for done in 0..=5 {
-            let scratch = changed();
+            let scratch = Scratch::new(CHANGES_BOTH_WAYS);
             let folders = scratch.folders();
             let actions = folders.plan().unwrap().actions;
             actions[..done].iter().try_for_each(|action| folders.perform(action)).unwrap();

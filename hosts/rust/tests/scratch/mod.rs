@@ -2,6 +2,7 @@
 
 #![allow(dead_code)] // Each file of tests uses only some of this.
 
+pub mod situations;
 pub mod tool;
 
 use std::os::unix::fs::PermissionsExt;
@@ -20,24 +21,52 @@ pub const TREES: [(Tree, &str, &str); 3] = [
     (Tree::Agreed, "record", "in the record"),
 ];
 
+/// Reads words such as "a d/x=1 e/". Those are a file that holds "agreed", one that holds "1" with its folder,
+/// and an empty folder. It adds the file `k`, so that no side is empty.
+pub fn tree(words: &str) -> Snapshot {
+    let mut items = Snapshot::new();
+    for word in words.split_whitespace().chain(["k"]) {
+        let (path, contents) = word.split_once('=').unwrap_or((word, "agreed"));
+        items.extend(path.match_indices('/').map(|(at, _)| (path[..at].into(), None)));
+        if !path.ends_with('/') {
+            items.insert(path.into(), Some(contents.into()));
+        }
+    }
+    items
+}
+
 /// A scratch folder that holds `left`, `right` and `record`. Its methods take paths such as "left/a".
 pub struct Scratch {
     top: PathBuf,
 }
 
 impl Scratch {
-    /// Starts with these files on both sides, and agreed.
-    pub fn synced(files: &[&str]) -> Self {
+    /// Starts with these three trees, each written as for `tree`.
+    pub fn new([left, agreed, right]: [&str; 3]) -> Self {
+        let scratch = Scratch::empty();
+        scratch.restore("left", &tree(agreed));
+        assert_eq!(scratch.run("--apply").code, 0);
+        scratch.restore("left", &tree(left));
+        scratch.restore("right", &tree(right));
+        scratch
+    }
+
+    /// Starts with just these files on both sides, and agreed.
+    pub fn synced(files: &[impl AsRef<Path>]) -> Self {
+        let scratch = Scratch::empty();
+        files.iter().for_each(|file| scratch.write(Path::new("left").join(file), "agreed"));
+        assert_eq!(scratch.run("--apply").code, 0);
+        scratch
+    }
+
+    /// Starts with three empty folders, as before a first sync.
+    pub fn empty() -> Self {
         static COUNT: AtomicUsize = AtomicUsize::new(0);
         let name = format!("scratch-{}-{}", std::process::id(), COUNT.fetch_add(1, Ordering::Relaxed));
         let scratch = Scratch { top: Path::new(env!("CARGO_TARGET_TMPDIR")).canonicalize().unwrap().join(name) };
         for root in ["left", "right", "record"] {
             scratch.make_folder(root);
         }
-        for file in files {
-            scratch.write(&format!("left/{file}"), "agreed");
-        }
-        assert_eq!(scratch.run("--apply").code, 0);
         scratch
     }
 
