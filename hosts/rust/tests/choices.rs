@@ -30,24 +30,6 @@ fn asking_exits_by_the_conflicts_even_if_none_has_a_code() {
     assert_eq!(scratch.run("--ask"), printed(0, ""));
 }
 
-#[test]
-fn the_options_have_one_order() {
-    let scratch = Scratch::new(EDITED_NOTES);
-    for options in [
-        "--ask --apply",
-        "--apply --ask",
-        "--ask --ask",
-        "--choices",
-        "--choices f --ask",
-        "--ask --choices f",
-        "--apply --choices f",
-        "--choices f --choices f",
-        "--choices f --allow-deletes 1",
-    ] {
-        assert!(scratch.run(options).only_error().starts_with("usage: "), "{options}");
-    }
-}
-
 const PREVIEW: &str = "--choices choices";
 const APPLY: &str = "--choices choices --apply";
 

@@ -2,7 +2,7 @@
 
 mod scratch;
 
-use scratch::tool::{failed, printed};
+use scratch::tool::printed;
 use scratch::Scratch;
 use std::fs;
 
@@ -154,42 +154,6 @@ fn the_limit_can_be_any_whole_number() {
     let huge = "9".repeat(40);
     assert_eq!(scratch.run(format!("--apply --allow-deletes {huge}")), printed(0, "delete \"a\" on the right\n"));
     assert_eq!(scratch.run("--apply --allow-deletes 0"), printed(0, ""));
-}
-
-#[test]
-fn any_other_use_of_the_option_is_a_usage_error() {
-    let scratch = Scratch::new(["", "a", "a"]);
-    let before = scratch.snapshot("");
-    let bad_numbers = ["-1", "+1", "1.5", "1e3", "many", "''"].map(|n| format!("--apply --allow-deletes {n}"));
-    let bad_forms = [
-        "--allow-deletes",
-        "--allow-deletes 1",
-        "--allow-deletes 1 --apply",
-        "--apply --allow-deletes",
-        "--apply --allow-deletes=1",
-        "--apply --allow-deletes 1 --allow-deletes 1",
-    ];
-    for options in bad_numbers.iter().map(String::as_str).chain(bad_forms) {
-        let usage = "dirsync: usage: dirsync LEFT RIGHT RECORD [--ignore PATTERN]... \
-                     [--ask | [--choices FILE] [--apply [--allow-deletes N]]]\n";
-        assert_eq!(scratch.run(options), failed("", usage), "{options}");
-    }
-    assert_eq!(scratch.snapshot(""), before);
-}
-
-#[test]
-fn a_wholly_empty_side_waits_whatever_the_limit() {
-    let scratch = Scratch::synced(&numbered("", 26));
-    scratch.unmount("left");
-    let before = scratch.snapshot("");
-    for options in ["--apply", "--apply --allow-deletes 0", "--apply --allow-deletes 1000"] {
-        let run = scratch.run(options);
-        assert!(
-            run.code == 1 && run.output.starts_with("conflict: the root couldn't be listed on the left"),
-            "{run:?}"
-        );
-        assert_eq!(scratch.snapshot(""), before);
-    }
 }
 
 #[test]

@@ -4,8 +4,6 @@ mod scratch;
 
 use scratch::tool::printed;
 use scratch::Scratch;
-use std::os::unix::{ffi::OsStrExt, fs::symlink};
-use std::{ffi::OsStr, fs, io, path::Path};
 
 #[test]
 fn an_ignored_file_is_no_conflict_until_the_pattern_is_left_out() {
@@ -79,92 +77,4 @@ fn a_deleted_folder_waits_until_its_ignored_item_is_gone() {
     scratch.remove("right/p/.DS_Store");
     let deleted = "delete \"p/a\" on the right\ndelete the folder \"p\" on the right\n";
     assert_eq!(scratch.run("--ignore .DS_Store --apply"), printed(0, deleted));
-}
-
-#[test]
-fn nothing_is_done_for_a_bad_pattern_or_a_misplaced_one() {
-    let scratch = Scratch::new(["z", "", ""]);
-    let before = scratch.snapshot("");
-    for (options, error) in [
-        (&b"--ignore '' --apply"[..], "the pattern \"\" "),
-        (b"--ignore build/out --apply", "the pattern \"build/out\" "),
-        (b"--ignore x --ignore / --ask", "the pattern \"/\" "),
-        (b"--ignore \xff --apply", "the pattern \"\\xFF\" "),
-        (b"--apply --ignore x", "usage: "),
-        (b"--ask --ignore x", "usage: "),
-        (b"--choices f --ignore x", "usage: "),
-        (b"--ignore", "usage: "),
-        (b"--ignore x --ignore", "usage: "),
-    ] {
-        let run = scratch.run(options);
-        assert!(run.only_error().starts_with(error), "{}: {run:?}", options.escape_ascii());
-    }
-    assert_eq!(scratch.snapshot(""), before);
-}
-
-const BARE: &str = "(it's empty but for anything that's ignored, so its disk may not be mounted; \
-                    if you emptied it, put in a file that isn't ignored)\n";
-
-#[test]
-fn a_mount_point_that_holds_just_an_ignored_file_doesnt_empty_the_other_side() {
-    let scratch = Scratch::synced(&["a", "b"]);
-    scratch.restore("right", &[(".DS_Store".into(), Some(vec![]))].into());
-    let before = scratch.snapshot("");
-    for options in ["--ignore .DS_Store --apply", "--ignore .DS_Store --apply --allow-deletes 100"] {
-        assert_eq!(
-            scratch.run(options),
-            printed(1, format!("conflict: the root couldn't be listed on the right {BARE}"))
-        );
-        assert_eq!(scratch.snapshot(""), before);
-    }
-
-    scratch.write("right/n", "new");
-    let report = "delete \"a\" on the left\ndelete \"b\" on the left\ncopy \"n\" to the left\n";
-    assert_eq!(scratch.run("--ignore .DS_Store --apply"), printed(0, report));
-}
-
-#[test]
-fn such_a_side_is_filled_if_the_record_has_nothing_but_what_is_ignored() {
-    for agreed in [&[][..], &[".DS_Store"]] {
-        let scratch = Scratch::synced(agreed);
-        scratch.write("left/a", "new");
-        scratch.write("right/.DS_Store", "mine");
-        assert_eq!(scratch.run("--ignore .DS_Store --apply"), printed(0, "copy \"a\" to the right\n"));
-    }
-}
-
-#[test]
-fn whatever_ignored_items_an_empty_side_gains_every_kind_of_run_still_waits() {
-    let litter: [fn(&Path) -> io::Result<()>; 4] = [
-        |side| fs::write(side.join(".DS_Store"), "litter"),
-        |side| fs::create_dir(side.join("lost+found")).and_then(|_| fs::write(side.join("lost+found/a"), "")),
-        |side| symlink("nowhere", side.join("link.tmp")),
-        |side| fs::write(side.join(OsStr::from_bytes(b"\xff.tmp")), ""),
-    ];
-    for agreed in [&["a"][..], &["d/x"], &[".DS_Store", "a"]] {
-        for (side, mix) in ["left", "right"].into_iter().flat_map(|side| (0..16).map(move |mix| (side, mix))) {
-            let scratch = Scratch::synced(agreed);
-            scratch.write("choices", "");
-            scratch.restore(side, &[].into());
-            (0..4).filter(|at| mix >> at & 1 == 1).for_each(|at| litter[at](&scratch.path(side)).unwrap());
-
-            let (before, report) =
-                (scratch.snapshot(""), format!("conflict: the root couldn't be listed on the {side} {BARE}"));
-            for options in ["", " --ask", " --apply", " --choices choices --apply --allow-deletes 9"] {
-                let output = if options == " --ask" { "" } else { &report };
-                let found = scratch.run(format!("--ignore .DS_Store --ignore lost* --ignore *.tmp{options}"));
-                assert_eq!(found, printed(1, output), "{agreed:?} {side} {mix}{options}");
-                assert_eq!(scratch.snapshot(""), before);
-            }
-        }
-    }
-}
-
-#[test]
-fn a_wholly_empty_side_waits_even_if_all_in_the_record_is_ignored() {
-    let scratch = Scratch::synced(&[".DS_Store"]);
-    scratch.write("left/a", "new");
-    scratch.restore("right", &[].into());
-    assert_eq!(scratch.run("--ignore .DS_Store --apply").code, 1);
-    assert!(scratch.snapshot("right").is_empty());
 }

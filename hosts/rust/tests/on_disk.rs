@@ -1,8 +1,8 @@
-//! Runs the tool on real folders.
+//! Ordinary syncs of real folders, with links, odd names, failed listings and changes after the plan was made.
 
 mod scratch;
 
-use scratch::tool::{failed, printed, Run};
+use scratch::tool::{printed, Run};
 use scratch::{Scratch, TREES};
 use std::os::unix::{ffi::OsStrExt, fs::symlink};
 use std::{ffi::OsStr, fs, path::Path};
@@ -147,13 +147,6 @@ fn a_file_written_after_the_plan_was_made_is_not_lost() {
         assert_eq!((code, output.matches("conflict:").count()), (1, 1), "{output}{errors}");
         assert_eq!(scratch.read(late), "late");
     }
-}
-
-#[test]
-fn folders_that_overlap_are_refused() {
-    let scratch = Scratch::synced(&["inner/a"]);
-    let refusal = "dirsync: none of the three folders may be inside another\n";
-    assert_eq!(scratch.tool("").on(["left", "right", "left/inner"]).run(), failed("", refusal));
 }
 
 #[test]

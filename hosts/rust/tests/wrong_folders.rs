@@ -1,8 +1,8 @@
-//! Gives the tool folders that aren't the ones that it synced before.
+//! Gives the tool folders that can't be its sides or its record.
 
 mod scratch;
 
-use scratch::tool::{failed, printed};
+use scratch::tool::failed;
 use scratch::Scratch;
 use std::process::Command;
 
@@ -51,47 +51,8 @@ fn a_file_or_a_pipe_is_refused_as_a_side() {
 }
 
 #[test]
-fn a_disk_that_isnt_mounted_doesnt_empty_the_other_side() {
-    let scratch = Scratch::synced(&["a", "d/x"]);
-    scratch.unmount("right");
-    let report = "conflict: the root couldn't be listed on the right \
-                  (it's empty, so its disk may not be mounted; if you emptied it, put any file in it)\n";
-    assert_eq!(scratch.run("--apply"), printed(1, report));
-    assert_eq!([scratch.read("left/a"), scratch.read("left/d/x")], ["agreed", "agreed"]);
-}
-
-/// Both sides have changes to send, in five actions.
-const CHANGES_BOTH_WAYS: [&str; 3] = ["b=new c d/x new", "a b c d/x", "a b c d/x=new newer"];
-
-#[test]
-fn whenever_disks_are_unmounted_the_sync_just_waits_for_them() {
-    let expected = Scratch::new(CHANGES_BOTH_WAYS);
-    assert_eq!(expected.run("--apply").code, 0);
-
-    for roots in [&["left"][..], &["right"], &["left", "right"]] {
-        for done in 0..=5 {
-            let scratch = Scratch::new(CHANGES_BOTH_WAYS);
-            let folders = scratch.folders();
-            let actions = folders.plan().unwrap().actions;
-            actions[..done].iter().try_for_each(|action| folders.perform(action)).unwrap();
-
-            roots.iter().for_each(|root| scratch.unmount(root));
-            let before = scratch.snapshot("");
-            assert!(actions[done..].iter().all(|action| folders.perform(action).is_err()), "{roots:?} {done}");
-            assert_eq!(scratch.run("--apply").code, 1, "{roots:?} {done}");
-            assert_eq!(scratch.snapshot(""), before, "{roots:?} {done}");
-
-            roots.iter().for_each(|root| scratch.mount_again(root));
-            assert_eq!(scratch.run("--apply").code, 0);
-            assert_eq!(scratch.snapshot(""), expected.snapshot(""), "{roots:?} {done}");
-        }
-    }
-}
-
-#[test]
-fn a_side_that_was_emptied_on_purpose_syncs_once_it_has_a_file() {
-    let scratch = Scratch::synced(&["a"]);
-    scratch.remove("left/a");
-    scratch.write("left/any", "");
-    assert_eq!(scratch.run("--apply"), printed(0, "delete \"a\" on the right\ncopy \"any\" to the right\n"));
+fn folders_that_overlap_are_refused() {
+    let scratch = Scratch::synced(&["inner/a"]);
+    let refusal = "dirsync: none of the three folders may be inside another\n";
+    assert_eq!(scratch.tool("").on(["left", "right", "left/inner"]).run(), failed("", refusal));
 }

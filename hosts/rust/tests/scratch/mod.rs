@@ -1,7 +1,11 @@
 //! Real folders for the tests to run the tool on.
+//!
+//! Start with `Scratch::new`, which takes three trees, and run the tool by `scratch.run`. For other folders,
+//! a shell's setup or a fault, `scratch.tool` builds the run a part at a time.
 
 #![allow(dead_code)] // Each file of tests uses only some of this.
 
+pub mod outcomes;
 pub mod situations;
 pub mod tool;
 

@@ -1,14 +1,15 @@
-//! Makes some of a run's actions fail, to see what becomes of the rest.
+//! What a run does and says when some of its calls fail. The files named resuming* are about the run after that.
 
 #![cfg(target_os = "linux")]
 
 mod scratch;
 
-use scratch::situations::{with_kept_folder, EVERY_ORDINARY_STEP};
-use scratch::tool::{failed, printed, Run};
+use scratch::outcomes::{differs_at, outcomes, target};
+use scratch::situations::{with_choice, EVERY_ORDINARY_STEP, SMALL_CHANGES};
+use scratch::tool::{failed, printed};
 use scratch::Scratch;
-use std::{fs, path::Path};
-use stet_foldersync::{Action, Side, Step};
+use std::path::Path;
+use stet_foldersync::{Action, Choice, Keep};
 
 #[test]
 fn a_file_that_is_too_large_for_the_disk_doesnt_hold_up_the_rest() {
@@ -80,17 +81,6 @@ fn a_folders_new_spelling_waits_for_all_in_the_old_one_to_go() {
     expect_run(&scratch, "right/docs/a", r#"delete "docs/a" on the right"#, &output);
 }
 
-/// The path that an action changes first.
-fn target(action: &Action) -> String {
-    let root = match &action.step {
-        Step::CopyFile { to: on, .. } | Step::MakeFolder { on } | Step::RestoreFolder { on } => Some(on),
-        Step::DeleteFile { on, .. } | Step::DeleteFolder { on } | Step::Rename { on, .. } => Some(on),
-        Step::RecordFile { .. } | Step::RecordFolder | Step::Forget => None,
-    };
-    let root = root.map_or("record", |side| if *side == Side::Left { "left" } else { "right" });
-    format!("{root}/{}", action.path.join("/"))
-}
-
 #[test]
 fn whichever_paths_are_stuck_just_what_relies_on_them_waits_and_a_later_run_ends_the_same() {
     let expected = Scratch::new(EVERY_ORDINARY_STEP);
@@ -137,47 +127,6 @@ fn a_line_that_cant_be_written_still_ends_the_run() {
     }
 }
 
-/// The side changes first, so these actions fail when they're half done.
-#[test]
-fn an_action_that_cant_be_recorded_loses_nothing_and_only_a_replacement_then_needs_a_person() {
-    let expected = Scratch::new(EVERY_ORDINARY_STEP);
-    let planned = expected.folders().plan().unwrap();
-    assert_eq!(expected.run("--apply").code, 1);
-
-    // The record's folders are deleted by other calls, which can't be made to fail here.
-    for action in planned.actions.iter().filter(|action| !["docs", "old"].contains(&&*action.path.join("/"))) {
-        let (scratch, path) = (Scratch::new(EVERY_ORDINARY_STEP), action.path.join("/"));
-        let Run { code, errors, .. } = scratch.tool("--apply").with_stuck(&[&format!("record/{path}")]).run();
-        assert_eq!(code, 2, "{action}");
-        assert_eq!(errors.contains("dirsync: did "), !target(action).starts_with("record/"), "{errors}");
-        let report = scratch.run("--apply").output;
-        if path == "file" {
-            assert!(report.contains("\"file\" was deleted on the right, but changed on the left"), "{report}");
-            scratch.remove("record/file");
-            assert_eq!(scratch.run("--apply").code, 1);
-        }
-        assert_eq!(scratch.snapshot(""), expected.snapshot(""), "{action}");
-    }
-}
-
-#[test]
-fn a_side_that_failures_left_empty_waits_like_any_other() {
-    let scratch = Scratch::synced(&["a", "b"]);
-    for path in ["left/a", "right/b"] {
-        scratch.remove(path);
-    }
-    scratch.write("left/c", "new");
-    assert_eq!(scratch.tool("--apply").with_stuck(&["left/b", "right/c"]).run().output, "delete \"a\" on the right\n");
-    assert!(scratch
-        .run("--apply")
-        .output
-        .starts_with("conflict: the root couldn't be listed on the right (it's empty"));
-
-    scratch.write("right/any", "");
-    assert_eq!(scratch.run("--apply").code, 0);
-    assert_eq!(Vec::from_iter(scratch.snapshot("right").into_keys()), ["any", "c"].map(Path::new));
-}
-
 #[test]
 fn both_copies_wait_for_a_rename_that_fails_at_either_of_its_names() {
     for stuck in ["right/notes.txt", "right/notes (conflict).txt"] {
@@ -194,32 +143,6 @@ fn both_copies_wait_for_a_rename_that_fails_at_either_of_its_names() {
 }
 
 #[test]
-fn whichever_path_is_stuck_a_later_sync_leaves_what_was_chosen() {
-    let runs =
-        [false, true].map(|is_replaced| ["left", "right", "both-left", "both-right"].map(|it| (is_replaced, it)));
-    let paths = ["p", "p/a", "p/c", "p (conflict)", "p (conflict)/a"];
-    let stuck_paths = ["left", "right", "record"].map(|root| paths.map(|path| format!("{root}/{path}"))).concat();
-    for (is_replaced, choice) in runs.concat() {
-        let mut failures = 0;
-        for (stuck, again) in stuck_paths.iter().flat_map(|it| [(it, "--apply"), (it, "--choices choices --apply")]) {
-            let scratch = with_kept_folder(if is_replaced { "p=file" } else { "" });
-            scratch.choose(choice, &[]);
-            failures += usize::from(scratch.tool("--choices choices --apply").with_stuck(&[stuck]).run().code == 2);
-            assert_ne!(scratch.run(again).code, 2);
-
-            let has = |path: &str, contents: &str| {
-                let found = |name| fs::read_to_string(scratch.path(path.replace('*', name)));
-                ["p", "p (conflict)"].into_iter().any(|name| found(name).is_ok_and(|it| it == contents))
-            };
-            let has_folder = has("right/*/a", "agreed") && has("right/*/b", "edited") && has("right/*/c", "new");
-            assert!(has_folder || choice == "left", "{choice}, {stuck}");
-            assert!(has("left/*", "file") || !is_replaced || choice == "right", "{choice}, {stuck}");
-        }
-        assert!(failures > 0, "{choice}");
-    }
-}
-
-#[test]
 fn what_goes_in_a_folder_that_was_made_but_not_recorded_waits() {
     let scratch = Scratch::new(["d/x z", "", ""]);
     let fault = format!("fail 1 mkdir {}", scratch.path("record/d").display());
@@ -228,4 +151,50 @@ fn what_goes_in_a_folder_that_was_made_but_not_recorded_waits() {
                  Input/output error (os error 5)\n";
     assert_eq!(scratch.tool("--apply").with_fault(fault).run(), failed(output, error));
     assert_eq!(scratch.run("--apply"), printed(0, "record that both sides have \"d\"\ncopy \"d/x\" to the right\n"));
+}
+
+#[test]
+fn a_report_that_cant_be_written_is_an_error_like_any_other() {
+    for setup in ["exec >/dev/full", "exec >/dev/full 2>&1"] {
+        for new in ["left/action", "left/.dirsync-conflict"] {
+            let scratch = Scratch::empty();
+            scratch.write(new, "new");
+            assert_eq!(scratch.tool("--apply").after(setup).run().code, 2, "{setup}: {new}");
+        }
+    }
+}
+
+#[test]
+fn however_a_run_ends_its_errors_are_true_of_what_it_did() {
+    for (trees, choice) in SMALL_CHANGES {
+        let scratch = with_choice(trees, choice);
+        let before = scratch.snapshot("");
+        let folders = scratch.folders();
+        let choices = Vec::from_iter(choice.map(|choice| Choice { code: scratch.code(&[]), keep: keep(choice) }));
+        let mut steps = vec![];
+        for action in folders.plan_with_choices(&choices).unwrap().plan.actions {
+            let earlier = scratch.snapshot("");
+            folders.perform(&action).unwrap();
+            steps.push((action, earlier, scratch.snapshot("")));
+        }
+        scratch.restore("", &before);
+
+        for (end, errors) in outcomes(&scratch, "--choices choices --apply") {
+            for (action, undone, done) in &steps {
+                for (words, trees) in [("couldn't", undone), ("did", done)] {
+                    let is_said = errors.contains(&format!("dirsync: {words} {action}"));
+                    assert!(!is_said || !differs_at(trees, &end, action.path.join("/").as_ref()), "{errors}");
+                }
+            }
+        }
+    }
+}
+
+fn keep(choice: &str) -> Keep {
+    match choice {
+        "left" => Keep::Left,
+        "right" => Keep::Right,
+        "both-left" => Keep::BothLeft,
+        _ => Keep::BothRight,
+    }
 }

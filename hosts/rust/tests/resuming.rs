@@ -1,7 +1,9 @@
-//! Stops the tool in the middle of its work.
+//! Stops or fails a run, and checks that the next sync finishes its work.
 
 mod scratch;
 
+use scratch::outcomes::target;
+use scratch::situations::EVERY_ORDINARY_STEP;
 use scratch::tool::{printed, Run, KILLED};
 use scratch::Scratch;
 
@@ -61,14 +63,26 @@ fn a_draft_from_a_run_with_the_same_process_id_is_not_in_the_way() {
     assert_eq!(scratch.read("right/a"), "new");
 }
 
+/// The side changes first, so these actions fail when they're half done.
 #[test]
 #[cfg(target_os = "linux")]
-fn a_report_that_cant_be_written_is_an_error_like_any_other() {
-    for setup in ["exec >/dev/full", "exec >/dev/full 2>&1"] {
-        for new in ["left/action", "left/.dirsync-conflict"] {
-            let scratch = Scratch::empty();
-            scratch.write(new, "new");
-            assert_eq!(scratch.tool("--apply").after(setup).run().code, 2, "{setup}: {new}");
+fn an_action_that_cant_be_recorded_loses_nothing_and_only_a_replacement_then_needs_a_person() {
+    let expected = Scratch::new(EVERY_ORDINARY_STEP);
+    let planned = expected.folders().plan().unwrap();
+    assert_eq!(expected.run("--apply").code, 1);
+
+    // The record's folders are deleted by other calls, which can't be made to fail here.
+    for action in planned.actions.iter().filter(|action| !["docs", "old"].contains(&&*action.path.join("/"))) {
+        let (scratch, path) = (Scratch::new(EVERY_ORDINARY_STEP), action.path.join("/"));
+        let Run { code, errors, .. } = scratch.tool("--apply").with_stuck(&[&format!("record/{path}")]).run();
+        assert_eq!(code, 2, "{action}");
+        assert_eq!(errors.contains("dirsync: did "), !target(action).starts_with("record/"), "{errors}");
+        let report = scratch.run("--apply").output;
+        if path == "file" {
+            assert!(report.contains("\"file\" was deleted on the right, but changed on the left"), "{report}");
+            scratch.remove("record/file");
+            assert_eq!(scratch.run("--apply").code, 1);
         }
+        assert_eq!(scratch.snapshot(""), expected.snapshot(""), "{action}");
     }
 }
