@@ -3,7 +3,7 @@
 must only panic explicitly
 
 import ./planner/backlog
-import ./planner/choices { Choice, Question, RepeatedCode, Settlement }
+import ./planner/choices { Question, RepeatedCode, Settlement }
 import ./planner/fingerprints
 import ./planner/laws
 import ./planner/patterns { Patterns, no_patterns }
@@ -16,6 +16,7 @@ import ./planner/promises {
 import ./planner/reference { is_plan_for }
 import ./planner/safety { are_safe, harms_nothing, is_called_for, undoes_no_deletion }
 import ./planner/scene { Scene, fits_call }
+import ./planner/settle { Choice }
 import ./planner/trees { Entry, Fingerprint, Trees }
 import ./planner/walk
 import ./planner/world { World, is_possible }

@@ -3,32 +3,20 @@
 import ./dispute { Dispute, look_into }
 import ./names { FolderNames, vacated_by }
 import ./patterns { Patterns }
-import ./plans { Clash, Conflict, Ignored, Plan }
-import ./settle { settle }
+import ./plans { Conflict, Plan }
+import ./settle { Choice, Keep, Rejection, settle }
 import ./survey { Survey, split_last }
-import ./trees { Side, TreePath }
+import ./trees { TreePath }
 
 // A conflict, with a code if a choice can settle it. The code is letters and digits, and depends on
 // just the path and all that each side has there, apart from what's ignored.
 pub data Question { conflict: Conflict, code: Text? }
 
-// A person's answer to the question with this code.
-pub data Choice { code: Text, keep: Keep }
-
-// The other side becomes exactly like this one there, even if this one has nothing. To keep both,
-// the other side's item is first given a name with " (conflict)" in it, and is copied back too.
-pub table Keep | side: Side | is_both: Bool {
-  left         | :left      | false
-  right        | :right     | false
-  both_left    | :left      | true
-  both_right   | :right     | true
-}
-
 pub data Settlement {
   // The ordinary actions and then each choice's, in order of path, and the conflicts that remain.
   plan: Plan,
   // The choices that do nothing, in the order that they were given.
-  ignored: List<Ignored>,
+  ignored: List<Rejection>,
 }
 
 // Two choices have the same code, so there's no telling which was meant.
@@ -50,7 +38,7 @@ pub fn settle_all(choices: [Choice], patterns: Patterns) -> Settlement {
   Plan { actions, conflicts } = survey.plan()
   vacated = vacated_by(actions)
   var plan = Plan { actions }, folders = Map<TreePath, FolderNames>()
-  var refusals = Map<Text, Ignored>()
+  var refusals = Map<Text, Rejection>()
   for conflict in take conflicts {
     (dispute, choice) = take_choice(edit unmet, edit survey, conflict) else {
       plan.conflicts.push(conflict)
@@ -62,25 +50,21 @@ pub fn settle_all(choices: [Choice], patterns: Patterns) -> Settlement {
       FolderNames(folder, survey.rows_in(folder), vacated)
     })
 
-    match take settle(edit names, patterns, dispute, choice.keep.side, choice.keep.is_both) {
-      :settled(added) => plan.actions.append(added)
-      :refused(clash) => {
-        refusals[choice.code] = :refused(choice.code, clash)
-        plan.conflicts.push(conflict)
-      }
-      :blocked(snag) => {
-        refusals[choice.code] = :blocked(choice.code, snag)
-        plan.conflicts.push(conflict)
-      }
+    added = settle(edit names, patterns, dispute, choice) catch refusal {
+      refusals[choice.code] = refusal
+      plan.conflicts.push(conflict)
+      continue
     }
+
+    plan.actions.append(added)
   }
 
-  ignored = choices.filter_map(choice => {
-    if unmet.has(choice.code) { return Ignored.stale(choice.code) }
+  rejections = choices.filter_map(choice => {
+    if unmet.has(choice.code) { return Rejection.stale(choice.code) }
     try refusals.get(choice.code)
   })
 
-  Settlement { plan, ignored }
+  Settlement { plan, ignored: rejections }
 }
 
 fn by_code(choices: [Choice]) -> Map<Text, Keep> {

@@ -25,6 +25,11 @@ pub fn Dispute.on(self, side: Side) -> [Holding] {
   if side is :left { @left } else { @right }
 }
 
+// Whether this side has a folder there that holds something ignored.
+pub fn Dispute.has_ignored_on(self, side: Side) -> Bool {
+  not @ignored.is_empty() and @on(side).last() is some(Holding { version: none, .. })
+}
+
 // There's none for the other kinds of conflict, or if any tree hides something there. It doesn't go
 // by folders' fingerprints, so a stale one can't hide a change from the code.
 pub fn look_into(edit survey: Survey, conflict: Conflict) -> Dispute? {

@@ -1,4 +1,4 @@
-// Puts actions, conflicts and ignored choices into words for a person.
+// Puts actions, conflicts and choices that do nothing into words for a person.
 
 part of plans
 

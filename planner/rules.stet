@@ -82,7 +82,7 @@ fn why_unreadable(item: Item?) -> Text? {
 }
 
 fn compare(left: Shape, right: Shape, agreed: Shape) -> Verdict {
-  if left == right { return settle(left, is_recorded: left == agreed) }
+  if left == right { return catch_up(left, is_recorded: left == agreed) }
   if left == agreed { return update(:left, left, right) }
   if right == agreed { return update(:right, right, left) }
 
@@ -97,7 +97,7 @@ fn compare(left: Shape, right: Shape, agreed: Shape) -> Verdict {
 
 // The sides have the same shape, so at most the record is behind. It has to catch up: if it kept
 // a file that both sides deleted, a copy that's later restored on one side would be deleted again.
-fn settle(shape: Shape, is_recorded: Bool) -> Verdict {
+fn catch_up(shape: Shape, is_recorded: Bool) -> Verdict {
   match shape {
     :folder => :enter(if is_recorded { [] } else { [:record_folder] })
     _ if is_recorded => :leave

@@ -3,55 +3,84 @@
 import ./dispute { Dispute, Holding }
 import ./names { FolderNames }
 import ./patterns { Patterns }
-import ./plans { Action, Clash, Snag }
+import ./plans { Action, Clash, Ignored, Snag }
 import ./safety { destroys_on }
 import ./spelling { Spellings }
 import ./survey { split_last }
 import ./trees { Side, TreePath }
 
-pub type Outcome = settled(List<Action>) | refused(Clash) | blocked(Snag)
+// A person's answer to the question with this code.
+pub data Choice { code: Text, keep: Keep }
+
+// The other side becomes exactly like this one there, even if this one has nothing. To keep both,
+// the other side's item is first given a name with " (conflict)" in it, and is copied back too.
+pub table Keep | side: Side | is_both: Bool {
+  left         | :left      | false
+  right        | :right     | false
+  both_left    | :left      | true
+  both_right   | :right     | true
+}
+
+// Why a choice does nothing. Callers know it as `Ignored`, but here that word is kept for the items
+// that a pattern matches.
+pub type Rejection = Ignored
 
 // `names` are those beside the conflict. They change only if it's settled.
 pub fn settle(
   edit names: FolderNames,
   patterns: Patterns,
   dispute: Dispute,
-  kept: Side,
-  keeps_both: Bool,
-) -> Outcome {
+  choice: Choice,
+) -> List<Action> fails Rejection {
   // Nothing is deleted or overwritten on the chosen side, or on either side if both are kept.
-  claim if result is :settled(planned) {
-    every action in planned {
-      not destroys_on(kept, action.step)
-        and not (keeps_both and destroys_on(kept.other(), action.step))
+  claim if succeeds {
+    every action in result {
+      not destroys_on(choice.keep.side, action.step)
+        and not (choice.keep.is_both and destroys_on(choice.keep.side.other(), action.step))
     }
   }
 
+  kept = choice.keep.side
+  aside = path_aside(edit names, dispute, choice.keep)
+  if snag_in(patterns, dispute, kept, aside) is some(snag) {
+    fail Rejection.blocked(choice.code, snag)
+  }
+
+  actions = if aside is some(to) { keep_both(dispute, kept, to) } else { keep_one(dispute, kept) }
+  ignored = ignored_afterward(dispute, kept, aside)
+  if first_clash(names, dispute, ignored, actions) is some(clash) {
+    fail Rejection.refused(choice.code, clash)
+  }
+
+  if dispute.on(kept).is_empty() { names.vacate(split_last(dispute.path).1) }
+  if aside is some(to) { names.add(split_last(to).1) }
+  actions
+}
+
+// Where the other side's item is renamed to, if both are kept and that side has one.
+fn path_aside(edit names: FolderNames, dispute: Dispute, keep: Keep) -> TreePath? {
+  if not keep.is_both { return none }
+  item = try dispute.on(keep.side.other()).last()
   (folder, name) = split_last(dispute.path)
-  spare: Text? = if keeps_both and dispute.on(kept.other()).last() is some(other) {
-    names.spare_name(name, is_file: other.version is not none)
-  } else {
-    none
+  folder + [names.spare_name(name, is_file: item.version is not none)]
+}
+
+// No action may be at an ignored path, so nothing is renamed to one, and none is deleted.
+fn snag_in(patterns: Patterns, dispute: Dispute, kept: Side, aside: TreePath?) -> Snag? {
+  match aside {
+    some(to) if patterns.matches(split_last(to).1) => :ignored_name(to)
+    none if dispute.has_ignored_on(kept.other()) => :holds_ignored(dispute.path, kept.other())
+    else => none
   }
+}
 
-  displaces_folder = dispute.on(kept.other()).last() is some(Holding { version: none, .. })
-  var ignored = copy dispute.ignored
-  actions = if spare is some(new_name) {
-    to = folder + [new_name]
-    if patterns.matches(new_name) { return :blocked(:ignored_name(to)) }
-    if displaces_folder { ignored = ignored.map(path => moved_to(to, path)) }
-    keep_both(dispute, kept, to)
-  } else if displaces_folder and not ignored.is_empty() {
-    return :blocked(:holds_ignored(dispute.path, kept.other()))
+// A folder that's renamed takes its ignored items with it.
+fn ignored_afterward(dispute: Dispute, kept: Side, aside: TreePath?) -> List<TreePath> {
+  if aside is some(to) and dispute.has_ignored_on(kept.other()) {
+    dispute.ignored.map(path => moved_to(to, path))
   } else {
-    keep_one(dispute, kept)
+    dispute.ignored
   }
-
-  if first_clash(names, dispute, ignored, actions) is some(clash) { return :refused(clash) }
-
-  if dispute.on(kept).is_empty() { names.vacate(name) }
-  if spare is some(new_name) { names.add(new_name) }
-  :settled(actions)
 }
 
 // The first name that the actions would give a side, beside another spelling of it. `ignored` says

@@ -1,8 +1,8 @@
 // Stops a run with choices anywhere, or fails any of its actions, and then syncs again.
 
 import /planner/backlog { Backlog }
-import /planner/choices { Choice, Keep }
 import /planner/plans { Action, Plan }
+import /planner/settle { Choice, Keep }
 import /planner/trees { Tree }
 import ./choice_model { Pick, branch, expected_settlement }
 import ./choice_promises { choices_for, has_all_kept, nested, picks_for, spelled }

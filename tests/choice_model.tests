@@ -1,6 +1,6 @@
 // A slow and plain account of what choices do to whole trees. It calls nothing of the planner's.
 
-import /planner/choices { Keep }
+import /planner/settle { Keep }
 import /planner/trees { Tree, TreePath }
 import ./fake { FakeTrees, Snapshot, are_rivals, is_within, parent }
 import ./model { expected_conflicts, expected_trees }

@@ -1,7 +1,7 @@
 // Tries the rules for choices, and their model, on generated histories and on every small world.
 
-import /planner/choices { Choice, Keep }
 import /planner/plans { Action, Ignored }
+import /planner/settle { Choice, Keep }
 import /planner/trees { Tree, Trees }
 import /proved { mirror_plan }
 import ./asking { questions_for }

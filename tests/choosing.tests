@@ -1,9 +1,10 @@
 // The plans that choices give, case by case.
 
 import /foldersync { plan_with_choices, plan_with_choices_ignoring }
-import /planner/choices { Choice, Keep, RepeatedCode, Settlement }
+import /planner/choices { RepeatedCode, Settlement }
 import /planner/patterns { Patterns }
 import /planner/plans { Clash, Plan, Snag }
+import /planner/settle { Choice, Keep }
 import /planner/trees { Item, Tree, Trees }
 import ./asking { code_at }
 import ./fake { FakeTrees, at, brief, fake }

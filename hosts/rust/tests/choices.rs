@@ -118,7 +118,7 @@ fn a_choice_is_stale_after_a_change_there_or_with_the_sides_swapped() {
 }
 
 #[test]
-fn ignored_choices_come_between_the_actions_and_the_conflicts_in_the_files_order() {
+fn stale_and_refused_choices_come_between_the_actions_and_the_conflicts_in_the_files_order() {
     let scratch = Scratch::new(["README", "readme", "readme=edited"]);
     let (code, conflicts) = (scratch.code(&[]), scratch.run("").output);
     scratch.write("left/z", "new");
