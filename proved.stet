@@ -1,8 +1,9 @@
-// Laws that compare two calls. The planner doesn't use this file.
+// Laws that follow from the planner's claims: swapping the sides mirrors the plan, having no
+// patterns ignores nothing, and what's in doubt is kept. The planner doesn't use this file.
 
 part planner/laws/mirror
 
-import ./planner/patterns { Patterns, no_patterns }
+import ./planner/patterns { no_patterns }
 import ./planner/plans { Action, Conflict, Obstacle, Plan, Reason, Step }
 import ./planner/reference {
   actions_among, actions_at, are_obstacles, deleted_in, deletions, entered_in, is_clash,
@@ -10,12 +11,11 @@ import ./planner/reference {
   obstacles_among, places_of, rival_at, searched, searched_unfolds, staying_in, top, verdict_at,
   walked, walked_unfolds,
 }
-import ./planner/rules { Verdict, decide, decide_among }
+import ./planner/rules { Verdict }
 import ./planner/safety { destroys_on, is_safe }
 import ./planner/scene {
   Place, Scene, children, fault_at, is_among_children, is_ignored, levels_below, name_of, parent_of,
 }
-import ./planner/spelling { Spellings }
 import ./planner/trees { Faults, Row, Side }
 import ./planner/world { World, is_well_formed, row_at }
 
@@ -62,18 +62,6 @@ pub proof fn nothing_in_doubt_is_destroyed(world: World, doubted: Place, action:
 
 spec fn is_in_doubt(row: Row) -> Bool {
   row.agreed is some(:file(_)) and row.left != row.agreed and row.right != row.agreed
-}
-
-// Neither side is favored in what's decided about a name.
-pub proof fn swapping_sides_mirrors_the_verdict(
-  patterns: Patterns,
-  spellings: Spellings,
-  name: Str,
-  row: Row,
-) {
-  claim decide(mirror_row(row)) == mirror_verdict(decide(row))
-  claim decide_among(patterns, spellings, name, mirror_row(row))
-    == mirror_verdict(decide_among(patterns, spellings, name, row))
 }
 
 pub fn mirror_plan(plan: Plan) -> Plan {

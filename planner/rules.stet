@@ -46,12 +46,14 @@ pub fn decide_unless_ignored(patterns: Patterns, name: Str, row: Row) -> Verdict
 // Like that, but a name isn't added to a side while another spelling of it is in use. A name
 // that both sides have already can go on being synced, since each has shown that it can hold it.
 pub fn decide_among(patterns: Patterns, spellings: Spellings, name: Str, row: Row) -> Verdict {
-  if patterns.matches(name) { return :ignore }
-  if new_side(row) is some(side) and spellings.rival_of(name) is some(rival) {
+  verdict = decide_unless_ignored(patterns, name, row)
+  if verdict is not :ignore
+      and new_side(row) is some(side)
+      and spellings.rival_of(name) is some(rival) {
     return :ask(:case_clash(new_on: side, rival))
   }
 
-  decide(row)
+  verdict
 }
 
 // The side that alone has a file or a folder here, if the record doesn't know the name.
