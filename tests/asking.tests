@@ -1,22 +1,9 @@
 // Which conflicts get a code, and what a code depends on.
 
-import /foldersync { ask, ask_ignoring, plan }
-import /planner/choices { Question }
-import /planner/patterns { Patterns }
+import /foldersync { plan }
 import /planner/trees { Tree, Trees }
-import ./fake { FakeTrees, at, fake }
-
-pub fn questions_for(trees: FakeTrees) -> List<Question> {
-  with Trees = trees {
-    if trees.ignored.is_empty() { ask() } else { ask_ignoring(Patterns(trees.ignored)) }
-  }
-}
-
-pub fn code_at(trees: FakeTrees, path: Str) -> Text? {
-  question = questions_for(trees).first_where(it => it.conflict.path == at(path))
-    else panic("there's no conflict at {path}")
-  question.code
-}
+import ./calls { code_at, expect_listed_once, questions_for }
+import ./fake { FakeTrees, fake }
 
 test "four kinds of conflict get a code, and the others are returned without one" {
   trees =
@@ -82,11 +69,9 @@ test "any difference in the path or on a side changes the code" {
 }
 
 test "asking lists no folder twice" {
-  with Trees = fake("d/ d/x=1 d/y=1", "d/ d/p/ d/p/q/", "d/ d/p/ d/p/q/ d/p/new/ d/x=2 d/y/") {
-    expect ask().count(it => it.code is not none) == 3
-    asked = Trees.list.calls.map(call => (call.args.tree, call.args.folder))
-    expect Set.of(asked).size == asked.size
-  }
+  trees = fake("d/ d/x=1 d/y=1", "d/ d/p/ d/p/q/", "d/ d/p/ d/p/q/ d/p/new/ d/x=2 d/y/")
+  expect questions_for(trees).count(it => it.code is not none) == 3
+  expect_listed_once(trees, :asking)
 }
 
 test "an ignored item isn't asked about, and the other codes stay the same" {

@@ -4,13 +4,13 @@ import /planner/backlog { Backlog }
 import /planner/plans { Action, Plan }
 import /planner/settle { Choice, Keep }
 import /planner/trees { Tree }
+import ./calls { settlement_for }
 import ./choice_model { Pick, branch, expected_settlement }
-import ./choice_promises { choices_for, has_all_kept, nested, picks_for, spelled }
-import ./choosing { settlement_for }
 import ./fake { FakeTrees, fake, is_within }
 import ./histories { History }
-import ./promises { expect_no_new_clash }
-import ./tool { after }
+import ./picks { choices_for, has_all_kept, picks_for }
+import ./small_trees { nested_disputes, spelled_disputes }
+import ./tool { after, expect_no_new_clash }
 
 // How far an action gets. A tool puts the record in doubt there, changes the side, clears the
 // record, and then writes to it.
@@ -26,19 +26,20 @@ test "what was chosen outlasts any failures, after any history" (
 }
 
 test "what was chosen outlasts a stop or a failure at any point, in every mix of folders" {
-  trees = fake(each(nested), each(nested), each(nested))
+  trees = fake(each(nested_disputes), each(nested_disputes), each(nested_disputes))
   for keep in Keep.all { try_each_point(run_of(trees, [keep])) }
 }
 
 test "what was chosen outlasts a stop or a failure at any point, in every mix of spellings" {
-  trees = fake(each(spelled), each(spelled), each(spelled))
+  trees = fake(each(spelled_disputes), each(spelled_disputes), each(spelled_disputes))
   for first in Keep.all {
     for second in [Keep.left, Keep.both_right] { try_each_point(run_of(trees, [first, second])) }
   }
 }
 
 test "what was chosen outlasts a stop or a failure at any point, with a name ignored" {
-  trees = fake(each(nested), each(nested), each(nested)).ignoring(each("x", "y"))
+  trees = fake(each(nested_disputes), each(nested_disputes), each(nested_disputes))
+    .ignoring(each("x", "y"))
   for keep in Keep.all { try_each_point(run_of(trees, [keep])) }
 }
 

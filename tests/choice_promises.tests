@@ -1,35 +1,17 @@
 // Tries the rules for choices, and their model, on generated histories and on every small world.
 
-import /planner/plans { Action, Ignored }
-import /planner/settle { Choice, Keep }
-import /planner/trees { Tree, Trees }
+import /planner/plans { Action }
+import /planner/settle { Keep, Rejection }
+import /planner/trees { Tree }
 import /proved { mirror_plan }
-import ./asking { questions_for }
-import ./choice_model { Pick, branch, expected_questions, expected_settlement, sides_of }
-import ./choosing { settle_without, settlement_for }
+import ./calls { expect_listed_once, plan_for, questions_for, settlement_for }
+import ./choice_model { Pick, expected_questions, expected_settlement, sides_of }
 import ./fake { FakeTrees, fake, is_within }
 import ./histories { History, Name }
 import ./mirror { mirror_trees }
-import ./promises { expect_no_new_clash, plan_for }
-import ./tool { after }
-
-// Each conflict that has a code takes the next answer, and none leaves it alone.
-pub fn picks_for(trees: FakeTrees, answers: [Keep?]) -> List<Pick> {
-  var picks = List<Pick>()
-  for at, path in expected_questions(trees) {
-    if answers[at % answers.size] is some(keep) { picks.push(Pick { path, keep }) }
-  }
-
-  picks
-}
-
-pub fn choices_for(trees: FakeTrees, picks: [Pick]) -> List<Choice> {
-  codes = Map.of(questions_for(trees), question => (question.conflict.path, question.code))
-  picks.map(pick => {
-    code = (codes.get(pick.path) else none) else panic("it has no code")
-    Choice { code, keep: pick.keep }
-  })
-}
+import ./picks { choices_for, has_all_kept, picks_for }
+import ./small_trees { nested_disputes, spelled_disputes }
+import ./tool { after, expect_no_new_clash }
 
 test "the rules for choices hold after any history" (history: History, answers: [Keep?; 4]) {
   trees = history.trees()
@@ -40,21 +22,8 @@ test "nothing has a code if a root can't be listed" (history: History) {
   expect questions_for(history.trees_with_failed_root()).map(question => question.code) == [none]
 }
 
-pub const nested: List<Text> = [
-  "",
-  "a=1",
-  "a=2",
-  "a=3",
-  "a/",
-  "a/ a/x=1",
-  "a/ a/x=2",
-  "a/ a/x?",
-  "a/ a/x=1 a/y/ a/y/z=1",
-  "a/ a/X=1 a/x=1",
-]
-
 test "the rules for choices hold for every mix of files and nested folders" {
-  trees = fake(each(nested), each(nested), each(nested))
+  trees = fake(each(nested_disputes), each(nested_disputes), each(nested_disputes))
   for keep in Keep.all { expect_all_rules(trees, picks_for(trees, [keep])) }
   for tree in Tree.all {
     for path, item in trees.of(tree) {
@@ -63,10 +32,8 @@ test "the rules for choices hold for every mix of files and nested folders" {
   }
 }
 
-pub const spelled: List<Text> = ["", "a=1", "a=2", "A=1", "a=1 A=1", "a=2 A=2", "a=3 A/", "a/ A=3"]
-
 test "the rules for choices hold for every mix of two spellings" {
-  trees = fake(each(spelled), each(spelled), each(spelled))
+  trees = fake(each(spelled_disputes), each(spelled_disputes), each(spelled_disputes))
   count = expected_questions(trees).size
   for first in Keep.all.first_items(if count > 0 { 4 } else { 1 }) {
     for second in Keep.all.first_items(if count > 1 { 4 } else { 1 }) {
@@ -85,7 +52,7 @@ test "the rules for choices hold after any history, with any names ignored" (
 }
 
 test "the rules for choices hold for every mix of nested folders, whichever name is ignored" {
-  all = fake(each(nested), each(nested), each(nested))
+  all = fake(each(nested_disputes), each(nested_disputes), each(nested_disputes))
   for name in ["x", "y", "z", "a (conflict)"] {
     trees = FakeTrees { ..all, ignored: [name] }
     for keep in Keep.all.first_items(if expected_questions(trees).is_empty() { 1 } else { 4 }) {
@@ -95,7 +62,8 @@ test "the rules for choices hold for every mix of nested folders, whichever name
 }
 
 test "the rules for choices hold for every mix of two spellings, of which one is ignored" {
-  trees = fake(each(spelled), each(spelled), each(spelled)).ignoring(each("a", "A"))
+  trees = fake(each(spelled_disputes), each(spelled_disputes), each(spelled_disputes))
+    .ignoring(each("a", "A"))
   for keep in Keep.all { expect_all_rules(trees, picks_for(trees, [keep])) }
 }
 
@@ -109,19 +77,19 @@ fn expect_all_rules(trees: FakeTrees, picks: [Pick]) {
   expect_no_new_clash(trees, chosen.plan)
   expect_ignored_left_alone(trees, chosen.plan.actions, synced)
   expect settlement_for(FakeTrees { ..trees, has_fingerprints: true }, choices) == chosen
-  expect_listed_once(trees, choices)
+  expect_listed_once(trees, :settling(choices))
 
   swapped = mirror_trees(trees)
   same_items = picks.map(pick => Pick { ..pick, keep: mirror_keep(pick.keep) })
   expect settlement_for(swapped, choices_for(swapped, same_items)).plan == mirror_plan(chosen.plan)
-  expect settlement_for(swapped, choices).ignored == choices.map(it => Ignored.stale(it.code))
+  expect settlement_for(swapped, choices).ignored == choices.map(it => Rejection.stale(it.code))
 
   (expected, refused) = expected_settlement(trees, picks)
   expect synced == expected
   unmet = choices_for(trees, picks.filter(pick => refused.has(pick.path)))
   expect chosen.ignored.size == unmet.size
-  for at, ignored in chosen.ignored {
-    expect ignored is :refused(code, _) | :blocked(code, _) and code == unmet[at].code
+  for at, rejection in chosen.ignored {
+    expect rejection is :refused(code, _) | :blocked(code, _) and code == unmet[at].code
   }
 
   expect chosen.plan.conflicts == ordinary.conflicts.filter(
@@ -160,31 +128,6 @@ fn expect_only_chosen_losses(trees: FakeTrees, picks: [Pick], synced: FakeTrees)
   }
 
   for pick in picks { expect has_all_kept(trees, pick, synced) }
-}
-
-// Whether all that the pick keeps is still on its own side. What's renamed has to be whole, under
-// its old name or one that no tree had.
-pub fn has_all_kept(before: FakeTrees, pick: Pick, now: FakeTrees) -> Bool {
-  (chosen, other) = sides_of(pick.keep)
-  if branch(now.of(chosen), pick.path) != branch(before.of(chosen), pick.path) { return false }
-  if pick.keep is :left | :right { return true }
-
-  known = before.paths()
-  homes =
-    [pick.path] + now.paths().filter(path => path.size == pick.path.size and not known.has(path))
-  displaced = branch(before.of(other), pick.path)
-  homes.any(
-    home => displaced.all((path, item) => now.of(other).get(home + path[home.size..]) == item)
-  )
-}
-
-fn expect_listed_once(trees: FakeTrees, choices: [Choice]) {
-  with Trees = trees {
-    earlier = Trees.list.calls.size
-    _ = settle_without(trees.ignored, choices)
-    asked = Trees.list.calls[earlier..].map(call => (call.args.tree, call.args.folder))
-    expect Set.of(asked).size == asked.size
-  }
 }
 
 table mirror_keep(keep: Keep) -> Keep {

@@ -1,28 +1,16 @@
 // The plans that choices give, case by case.
 
-import /foldersync { plan_with_choices, plan_with_choices_ignoring }
 import /planner/choices { RepeatedCode, Settlement }
-import /planner/patterns { Patterns }
-import /planner/plans { Clash, Plan, Snag }
-import /planner/settle { Choice, Keep }
-import /planner/trees { Item, Tree, Trees }
-import ./asking { code_at }
+import /planner/plans { Clash, Plan }
+import /planner/settle { Choice, Keep, Rejection }
+import /planner/trees { Item, Tree }
+import ./calls { code_at, plan_for, settlement_for }
 import ./fake { FakeTrees, at, brief, fake }
 import ./mirror { mirror_trees }
-import ./promises { plan_for }
 import ./tool { after }
 
 fn choice(trees: FakeTrees, path: Str, keep: Keep) -> Choice {
   Choice { code: code_at(trees, path) else panic("{path} has no code"), keep }
-}
-
-pub fn settlement_for(trees: FakeTrees, choices: [Choice]) -> Settlement {
-  with Trees = trees { settle_without(trees.ignored, choices) }
-}
-
-pub fn settle_without(names: [Text], choices: [Choice]) -> Settlement {
-  if names.is_empty() { return plan_with_choices(choices) }
-  plan_with_choices_ignoring(choices, Patterns(names))
 }
 
 // The choice settles the only conflict with these actions, and leaves nothing to do.
@@ -31,6 +19,13 @@ fn expect_settled(trees: FakeTrees, path: Str, keep: Keep, actions: [Text]) {
   expect brief(settled.plan.actions) == actions
   expect settled.plan.conflicts.is_empty() and settled.ignored.is_empty()
   expect plan_for(after(trees, settled.plan.actions)) == Plan {}
+}
+
+// The choice changes nothing in the plan, and `refusal` says why, given its code.
+fn expect_refused(trees: FakeTrees, path: Str, keep: Keep, refusal: fn(Text) -> Rejection) {
+  chosen = choice(trees, path, keep)
+  expect settlement_for(trees, [chosen])
+    == Settlement { plan: plan_for(trees), ignored: [refusal(chosen.code)] }
 }
 
 test "a file overwrites a file, after the ordinary actions" {
@@ -112,20 +107,14 @@ test "a code that's chosen twice gives no plan" {
   expect settlement_for(kept_folder, choices) fails RepeatedCode { .. }
 }
 
-fn expect_refused(trees: FakeTrees, path: Str, keep: Keep, clash: Clash) {
-  chosen = choice(trees, path, keep)
-  expect settlement_for(trees, [chosen])
-    == Settlement { plan: plan_for(trees), ignored: [:refused(chosen.code, clash)] }
-}
-
 test "a name isn't brought back beside its new spelling, but it can go" {
   trees = fake("README=1", "readme=1", "readme=2")
   expect code_at(trees, "README") is none
-  expect_refused(trees, "readme", each(:right, :both_right), Clash {
+  expect_refused(trees, "readme", each(:right, :both_right), code => :refused(code, Clash {
     path: ["readme"],
     on: :left,
     rival: "README",
-  })
+  }))
 
   planned = settlement_for(trees, [choice(trees, "readme", :left)]).plan
   expect brief(planned.actions) == ["delete readme on right"]
@@ -137,7 +126,12 @@ test "a folder with two spellings in it can only be deleted" {
   trees = fake("v1.0=1", "", "v1.0/ v1.0/A=1 v1.0/a=1")
   (keep, path) =
     each((Keep.right, "v1.0/a"), (Keep.both_right, "v1.0/a"), (Keep.both_left, "v1.0 (conflict)/a"))
-  expect_refused(trees, "v1.0", keep, Clash { path: at(path), on: :left, rival: "A" })
+  expect_refused(trees, "v1.0", keep, code => :refused(code, Clash {
+    path: at(path),
+    on: :left,
+    rival: "A",
+  }))
+
   expect_settled(trees, "v1.0", :left, [
     "delete v1.0/A on right",
     "delete v1.0/a on right",
@@ -148,11 +142,11 @@ test "a folder with two spellings in it can only be deleted" {
 
 test "a spelling that an ordinary action deletes isn't in the way, but one that it replaces is" {
   expect_settled(fake("A=1", "A=1 a=1", "a=2"), "a", :right, ["delete A on left", "copy a to left"])
-  expect_refused(fake("A=1", "A=1 a=1", "A/ a=2"), "a", :right, Clash {
+  expect_refused(fake("A=1", "A=1 a=1", "A/ a=2"), "a", :right, code => :refused(code, Clash {
     path: ["a"],
     on: :left,
     rival: "A",
-  })
+  }))
 }
 
 test "a spelling that an earlier choice deletes isn't in the way, but one that a later one does is" {
@@ -251,15 +245,19 @@ test "a choice for an item that's now ignored is stale" {
   expect settled.plan.conflicts.is_empty() and settled.ignored == [:stale(choices[0].code)]
 }
 
-fn expect_blocked(trees: FakeTrees, path: Str, keep: Keep, snag: Snag) {
-  chosen = choice(trees, path, keep)
-  expect settlement_for(trees, [chosen])
-    == Settlement { plan: plan_for(trees), ignored: [:blocked(chosen.code, snag)] }
-}
-
 test "a choice doesn't delete a folder that holds something ignored" {
-  expect_blocked(kept_folder.ignoring(each("a", "c")), "p", :left, :holds_ignored(["p"], :right))
-  expect_blocked(file_and_folder.ignoring("a"), "v1.0", :left, :holds_ignored(["v1.0"], :right))
+  expect_refused(
+    kept_folder.ignoring(each("a", "c")),
+    "p",
+    :left,
+    code => :blocked(code, :holds_ignored(["p"], :right)),
+  )
+  expect_refused(
+    file_and_folder.ignoring("a"),
+    "v1.0",
+    :left,
+    code => :blocked(code, :holds_ignored(["v1.0"], :right)),
+  )
 }
 
 test "a folder is brought back or renamed without making what's ignored look deleted" {
@@ -281,11 +279,11 @@ test "a folder is brought back or renamed without making what's ignored look del
 
 test "an item isn't renamed to a name that would be ignored" {
   trees = fake("a=1", "", "a=2")
-  expect_blocked(
+  expect_refused(
     FakeTrees { ..trees, ignored: ["*conflict*"] },
     "a",
     each(:both_left, :both_right),
-    :ignored_name(["a (conflict)"]),
+    code => :blocked(code, :ignored_name(["a (conflict)"])),
   )
 }
 
@@ -296,13 +294,18 @@ test "a new name avoids the spellings of an ignored one" {
 }
 
 test "a choice puts no new name beside an ignored spelling" {
-  expect_refused(fake("A=1", "a=1", "a=2").ignoring("A"), "a", :right, Clash {
-    path: ["a"],
-    on: :left,
-    rival: "A",
-  })
+  expect_refused(
+    fake("A=1", "a=1", "a=2").ignoring("A"),
+    "a",
+    :right,
+    code => :refused(code, Clash { path: ["a"], on: :left, rival: "A" }),
+  )
 
   (keep, path) = each((Keep.right, "p/a"), (Keep.both_left, "p (conflict)/a"))
   trees = fake("p=1", "", "p/ p/A=1 p/a=1").ignoring("A")
-  expect_refused(trees, "p", keep, Clash { path: at(path), on: :left, rival: "A" })
+  expect_refused(trees, "p", keep, code => :refused(code, Clash {
+    path: at(path),
+    on: :left,
+    rival: "A",
+  }))
 }

@@ -4,8 +4,8 @@ import /foldersync { plan_ignoring }
 import /planner/patterns { Patterns }
 import /planner/plans { Conflict, Plan, Reason }
 import /planner/trees { Trees }
+import ./calls { plan_for }
 import ./fake { at, brief, fake }
-import ./promises { plan_for }
 import ./tool { after }
 
 fn just_a_conflict(path: Str, reason: Reason) -> Plan {

@@ -1,16 +1,18 @@
 // Tries each rule in NOTES.md, and the model, on generated histories and on every small world.
 
-import /foldersync { plan, plan_ignoring }
+import /foldersync { plan_ignoring }
 import /planner/backlog { Backlog }
 import /planner/patterns { Patterns }
 import /planner/plans { Action, Plan }
 import /planner/trees { Tree, Trees }
 import /proved { mirror_plan }
+import ./calls { expect_listed_once, plan_for }
 import ./fake { FakeTrees, are_rivals, fake, is_within }
 import ./histories { History, Name }
 import ./mirror { mirror_trees }
 import ./model { expected_conflicts, expected_trees }
-import ./tool { after }
+import ./small_trees { nested_folders, nested_spellings, three_spellings, two_spellings }
+import ./tool { after, expect_no_new_clash }
 
 test "the rules hold after any history" (history: History) { expect_all_rules(history.trees()) }
 
@@ -18,13 +20,8 @@ test "the rules hold after any history, if a root can't be listed" (history: His
   expect_all_rules(history.trees_with_failed_root())
 }
 
-const nested: List<Text> = [
-  "", "a=1", "a=2", "a?", "a/", "a/ a/x=1", "a/ a/x=2", "a/ a/x?", "a/ a/x/", "a/ a/x/ a/x/y=1",
-  "a/ a/x/ a/x/y=2",
-]
-
 test "the rules hold for every mix of files and nested folders, whichever listing fails" {
-  trees = fake(each(nested), each(nested), each(nested))
+  trees = fake(each(nested_folders), each(nested_folders), each(nested_folders))
   expect_all_rules(trees)
   for tree in Tree.all {
     expect_all_rules(trees.without_listing(tree, ""))
@@ -36,21 +33,12 @@ test "the rules hold for every mix of files and nested folders, whichever listin
   }
 }
 
-fn beside_upper(lower: Str) -> List<Text> { ["{lower}", "{lower} A=1", "{lower} A/"] }
-
-const spelled: List<Text> =
-  ["", "a=1", "a=2", "a/ a/x=1", "a/ a/x=2"].flat_map(lower => beside_upper(lower))
-
 test "the rules hold for every mix of two spellings" {
-  expect_all_rules(fake(each(spelled), each(spelled), each(spelled)))
+  expect_all_rules(fake(each(two_spellings), each(two_spellings), each(two_spellings)))
 }
 
-const sharp: List<Text> = [
-  "", "ss=1", "ß=1", "SS/", "ss=1 ß=1", "ss/ ß=2", "ss=1 SS/", "ss=1 ß=1 SS/",
-]
-
 test "the rules hold for every mix of three spellings, of which one isn't ASCII" {
-  expect_all_rules(fake(each(sharp), each(sharp), each(sharp)))
+  expect_all_rules(fake(each(three_spellings), each(three_spellings), each(three_spellings)))
 }
 
 test "the rules hold after any history, whichever actions fail" (history: History, failing: u64) {
@@ -58,13 +46,8 @@ test "the rules hold after any history, whichever actions fail" (history: Histor
   expect_failures_survived(trees, plan_for(trees), failing)
 }
 
-const respelled: List<Text> = [
-  "", "a=1", "A=1", "a/ a/x=1", "a/ a/X=1", "A/ A/x=1", "a/ a/x/ a/x/y=1", "a=1 A=1", "a/ A=1",
-  "a/ a/x=1 A/",
-]
-
 test "the rules hold for every mix of spellings at two levels, whichever actions fail" {
-  trees = fake(each(respelled), each(respelled), each(respelled))
+  trees = fake(each(nested_spellings), each(nested_spellings), each(nested_spellings))
   planned = plan_for(trees)
   for failing in 0..1 << planned.actions.size {
     expect_failures_survived(trees, planned, u64(failing))
@@ -82,21 +65,13 @@ test "the rules hold after any history, with any names ignored" (
 }
 
 test "the rules hold for every mix of files and nested folders, whichever name is ignored" {
-  trees = fake(each(nested), each(nested), each(nested))
+  trees = fake(each(nested_folders), each(nested_folders), each(nested_folders))
   for name in ["a", "x", "y", "unused"] { expect_rules_for_ignoring(trees.ignoring(name)) }
 }
 
 test "the rules hold for every mix of two spellings, of which one is ignored" {
-  trees = fake(each(spelled), each(spelled), each(spelled))
+  trees = fake(each(two_spellings), each(two_spellings), each(two_spellings))
   for name in ["a", "A"] { expect_rules_for_ignoring(trees.ignoring(name)) }
-}
-
-pub fn plan_for(trees: FakeTrees) -> Plan {
-  with Trees = trees { plan_without(trees.ignored) }
-}
-
-fn plan_without(names: [Text]) -> Plan {
-  if names.is_empty() { plan() } else { plan_ignoring(Patterns(names)) }
 }
 
 fn expect_all_rules(trees: FakeTrees) {
@@ -109,7 +84,7 @@ fn expect_all_rules(trees: FakeTrees) {
   expect_resumable(trees, planned, synced)
   expect_settled(planned, synced)
   expect plan_for(FakeTrees { ..trees, has_fingerprints: true }) == planned
-  expect_listed_once(trees)
+  expect_listed_once(trees, :planning)
   expect planned.conflicts.map(conflict => conflict.path) == expected_conflicts(trees)
   expect synced == expected_trees(trees)
 }
@@ -149,20 +124,6 @@ fn expect_changes_kept(trees: FakeTrees, synced: FakeTrees) {
       (trees.right.get(path), synced.right.get(path)),
     ] {
       if before != trees.agreed.get(path) or before is some(:unreadable(_)) { expect now == before }
-    }
-  }
-}
-
-// At no point does a side get a name that it didn't have, beside another spelling of it.
-pub fn expect_no_new_clash(trees: FakeTrees, planned: Plan) {
-  var now = trees
-  for action in planned.actions {
-    now = after(now, [action])
-    path = if action.step is :rename(_, to, _) { to } else { action.path }
-    for tree in [Tree.left, Tree.right] {
-      if now.of(tree).has(path) and not trees.of(tree).has(path) {
-        expect not now.of(tree).any((other, _) => are_rivals(other, path))
-      }
     }
   }
 }
@@ -247,13 +208,4 @@ fn expect_settled(planned: Plan, synced: FakeTrees) {
   }
 
   expect plan_for(synced) == Plan { actions: [], conflicts: planned.conflicts }
-}
-
-fn expect_listed_once(trees: FakeTrees) {
-  with Trees = trees {
-    earlier = Trees.list.calls.size
-    _ = plan_without(trees.ignored)
-    asked = Trees.list.calls[earlier..].map(call => (call.args.tree, call.args.folder))
-    expect Set.of(asked).size == asked.size
-  }
 }

@@ -1,13 +1,27 @@
 // Does a plan's actions on fake trees, and fails the test if one doesn't find what it expects.
 
-import /planner/plans { Action }
-import /planner/trees { Item, Side }
-import ./fake { FakeTrees, Snapshot, is_within, parent }
+import /planner/plans { Action, Plan }
+import /planner/trees { Item, Side, Tree }
+import ./fake { FakeTrees, Snapshot, are_rivals, is_within, parent }
 
 pub fn after(trees: FakeTrees, actions: [Action]) -> FakeTrees {
   var changed = trees
   for action in actions { perform(edit changed, action) }
   changed
+}
+
+// At no point does a side get a name that it didn't have, beside another spelling of it.
+pub fn expect_no_new_clash(trees: FakeTrees, planned: Plan) {
+  var now = trees
+  for action in planned.actions {
+    now = after(now, [action])
+    path = if action.step is :rename(_, to, _) { to } else { action.path }
+    for tree in [Tree.left, Tree.right] {
+      if now.of(tree).has(path) and not trees.of(tree).has(path) {
+        expect not now.of(tree).any((other, _) => are_rivals(other, path))
+      }
+    }
+  }
 }
 
 fn perform(edit trees: FakeTrees, action: Action) {
