@@ -18,6 +18,7 @@
 ## Other rules
 **Plans**
 - In each folder the deletions come first, then the other files, and then each subfolder, all in byte order of name.
+- Conflicts are in order of path, with at most one for each. Choices are planned in that order too.
 - The same change on both sides is no conflict, and only updates the record.
 - A file may replace a folder, or the reverse, if the other side is as agreed. If both sides changed, it's a conflict.
 - If anything in a deleted folder is changed or new, even an empty folder, none of it is deleted. A deletion inside it doesn't keep it.
@@ -34,9 +35,10 @@
 - A rename that changes only letter case is no clash, if the other side left the old name alone: the old name is deleted, and then the new one is made.
 
 **Choices**
+- A code depends on just the path and all that each side has there, apart from what's ignored. So it goes stale if other patterns ignore more or less of that.
 - A choice's clashes and free names are judged as if the ordinary actions and the earlier choices were done. A refused choice takes no name. An unreadable item counts as a spelling.
 - A name that a side already has isn't new to it. So if both sides have `a`, a choice at `a` isn't refused for an `A` beside it, even one that deletes or renames `a` before it copies the other.
-- ` (conflict)` goes before the last dot if the item that's renamed is a file and that dot doesn't begin its name, and else at the end. If any spelling of that name is taken, it's ` (conflict 2)`, and so on. Keeping both is refused if the first free name would be ignored.
+- ` (conflict)` goes before the last dot if the item that's renamed is a file and that dot doesn't begin its name, and else at the end. If any spelling of that name is taken, it's ` (conflict 2)`, and so on.
 - If the other side has nothing, keeping both is a plain `left` or `right`.
 - In a file of choices, blank lines, lines that begin with `?`, spaces around words and text after a code are passed over. A code has to be letters and digits. An unknown choice, a missing code or a code that comes twice is an error, and nothing is done.
 
@@ -44,13 +46,13 @@
 - One keeps its folder even if it's as agreed. The explanation never names or counts such items, and only says that there's one if nothing else keeps the folder.
 - The explanation of a clash with one names it. One that only the record has isn't a spelling, except that a rename avoids its name.
 - The record drops one along with a folder above it: if neither side has the item any more, or if a choice restores or renames that folder. After such a choice, a run without the pattern copies the item as new. A folder that's renamed takes its ignored items with it.
-- A code outlasts any change to one, but goes stale if other patterns ignore more or less of what the sides have there.
 
 **The Rust tool**
-- `--allow-deletes` takes digits alone, of any size. The limit counts every file that the plan deletes, even one that I renamed or replaced by a folder. A refused run prints nothing but its error.
+- A choice that does nothing prints `stale: CODE` or `refused: CODE REASON`, between the actions and the conflicts.
+- `--allow-deletes` takes digits alone, of any size. The limit counts every file that the plan deletes, even one that I renamed or replaced by a folder, but a choice's rename deletes none. A refused run prints nothing but its error.
 - The word after `--ignore` is always the pattern, even `--apply`, and it's a bad one if it isn't UTF-8.
 - Of several mistakes, only the first in this order is reported: usage, a pattern, a folder, the lock, the file of choices.
-- A run without `--apply` may print a plan that's out of date, if another run is changing the folders.
+- A run without `--apply` takes no lock, so it may print a plan that's out of date, if another run is changing the folders.
 - An action that changed its side but wasn't recorded counts as failed: it's told only as an error, and what relies on it waits.
 - An item that's in doubt has an empty `.dirsync-doubt-` file beside it in the record. A conflict there is worded as if both sides had changed. A mark beside nothing has no effect.
 - If someone else owned an overwritten file, its group and the others get no more than that owner had. If the source leaves a file with a list no group permissions, the others get no more than everyone that the list names had.

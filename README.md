@@ -1,222 +1,169 @@
 # foldersync
 
-Plans a two-way folder sync for a tool written in Rust. The tool lists one folder at a time, from the left side, the right side or its record of their last agreement. The library compares the three, and returns ordered actions and explained conflicts. It also plans how to settle a conflict, once a person has chosen. It never touches a disk.
+This library plans a two-way folder sync for a tool written in Rust. Your tool lists one folder at a time, from the left side, the right side or its record of their last agreement. The library compares the three, and returns ordered actions and explained conflicts. It never touches a disk. A small tool, `dirsync`, shows it at work on real folders.
 
-## Try it
-Build the crate, and run the small tool in hosts/rust on two folders:
+## Plan a sync
+Build the crate from this folder:
 
 ```sh
 stet release --lib rust foldersync.stet -o dist/rust
-mkdir -p tmp/demo/left/docs tmp/demo/right tmp/demo/record
-echo plan > tmp/demo/left/docs/plan.txt
-echo mine > tmp/demo/left/README
-echo yours > tmp/demo/right/readme
-cargo run --quiet --manifest-path hosts/rust/Cargo.toml -- tmp/demo/left tmp/demo/right tmp/demo/record --apply
-```
-```text
-make the folder "docs" on the right
-copy "docs/plan.txt" to the right
-conflict: "README" is new on the left, but some disks can't tell its name from "readme"
-conflict: "readme" is new on the right, but some disks can't tell its name from "README"
 ```
 
-Without `--apply` it only prints the plan. It exits with 1 if there are conflicts, and with 2 on an error. If an action fails, it reports that and goes on. It prints each action that has to wait after `waiting: `, and then the conflicts, and exits with 2. Output that can't be written ends the run.
-
-While one `--apply` is going, another with the same record does nothing, says that a sync is `already running`, and exits with 2. The lock ends with the run, even if that's killed. Runs without `--apply`, and runs with other records, are neither refused nor hold anything up.
-
-**After a stop or a failure,** whatever you put back or save is safe from the next sync. An error that begins `couldn't` means that the side is as it was. One that begins `did` means that the side changed but the record may not have, and `tried to` that the tool can't tell. While the record can't be changed, nothing that's in it is deleted or overwritten. The limits are:
-
-- **Where the tool can't tell how far an action got, it keeps the file.** So that path can be a conflict, even if you've changed nothing since, and so can a deleted folder that it's in. Settle it like any other. If both sides are the same there, it clears up by itself.
-- For the same reason, if you delete what the run had just copied or made, it can be copied back.
-- Where the run hadn't yet changed a side, going back to the agreed version is no change, just as if there had been no run. If the other side has a change of its own there, that's still carried over.
-
-If the plan deletes more than 25 files on a side, `--apply` does nothing at all, and its error gives the side and the count. A wrong folder or an unmounted disk looks just like that. If you meant it, `--apply --allow-deletes N` puts N in place of 25. Each side is counted by itself, and folders and overwritten files don't count. **A smaller mistake still goes through.**
-
-**Settling conflicts.** `--ask` changes nothing, and prints `? CODE EXPLANATION` for each conflict that a choice can settle. Save that, put a choice in place of any `?`, and run with `--choices FILE`, before any `--apply`:
-
-```sh
-dirsync left right record --ask > choices.txt
-dirsync left right record --choices choices.txt --apply
-```
-
-| Choice | What happens at the conflict's path |
-|-|-|
-| `left`, `right` | The other side becomes exactly like this one, even if this one has nothing. |
-| `both-left`, `both-right` | The other side's item is renamed, as to `notes (conflict).txt`, and each side gets both items. If the other side has nothing, it's a plain `left` or `right`. |
-
-The mark goes before a file's last dot, unless that begins the name, and else at the end. If any spelling of that name is taken, it's ` (conflict 2)`, and so on.
-
-Blank lines, `?` lines and text after a code are ignored. An unknown choice, a missing code or a code that's chosen twice is an error, and nothing is done. A choice does nothing, and prints `stale: CODE`, if either side has changed there since you asked. It prints `refused: CODE REASON` if it would give a side a new name beside another spelling. The exit code goes by the conflicts that remain. Files that choices delete count toward the limit, and a rename deletes none.
-
-**Ignoring names.** Give `--ignore PATTERN` any number of times, straight after the three folders:
-
-```sh
-dirsync left right record --ignore .DS_Store --ignore '*.o' --ignore node_modules --apply
-```
-
-A pattern is matched against an item's whole name, at any depth. `*` stands for any run of characters, even none, and every other character for exactly itself, so letter case counts. A file, folder or link that matches is left alone in silence, with all that's inside it. It stays in the record, and patterns aren't remembered, so a run without the pattern syncs it as usual. A pattern that's empty or holds `/` is an error, and nothing is done. Use the same patterns for `--choices` as for `--ask`. If that run is stopped, keep to them, since a choice that hasn't changed a side yet isn't remembered.
-
-An ignored item can still hold up another:
-
-- **It's never deleted, since it may be the only copy, so it keeps its folder.** If the other side deleted or replaced that folder, it's a conflict, and a choice that would delete it is refused. Delete the item yourself, or settle the folder in a run without the pattern.
-- It counts as a spelling, so a new `a.TMP` isn't copied while a side has an ignored `a.tmp`.
-- Keeping both is refused if the ` (conflict)` name would be ignored.
-
-It's a demo for Unix, with these limits:
-
-- It reads each file whole on every run, even an ignored one, though none in an ignored folder. It's slow on trees that are hundreds of folders deep.
-- The sides' disks need hard links, which FAT and exFAT lack. The record's disk has to hold every name that the sides do.
-- It checks a file just before replacing or deleting it, but doesn't lock the file, so a write in that instant can be lost. A choice's code is checked when the plan is made, and not again for each action.
-- It locks the record's folder with `flock`, and `--apply` is an error on a disk that can't do that. On a network disk the lock may only hold among one machine's runs.
-- The record's folder has to start empty. The tool puts `.dirsync-record` in it, and refuses any other folder in that place. If a record of yours lacks that file, make an empty one. Keep a record for each pair of folders, since with another pair it would cause deletions.
-- **Keep the record's folder private,** as with `mkdir -m 700`. It shows the name of all that's synced, and each file's fingerprint, with which someone can test guesses at its contents.
-- A side that's empty, when the record isn't, is taken for a disk that isn't mounted, and nothing is done, whatever `--allow-deletes` says. So is a side whose top folder holds only ignored items, if the record's has anything that isn't ignored. If you did empty it, put in a file that isn't ignored. An unmounted disk inside a side isn't noticed, so its files count as deleted.
-- If a file is replacing a folder, or the reverse, and the old item is deleted but the record can't then be changed, the next run reports a conflict there. Take that name out of the record.
-- Names that begin with `.dirsync-` are reported, and never synced. A run that's killed can leave half a copy under such a name, which you can delete.
-- It renames a file by making a hard link and removing the old name, and a folder by first making an empty one. A run that's killed in between leaves that extra item, which is then synced. The rename fails if the system won't let you link the file, as with another user's, or if the new name is too long.
-- A copy belongs to whoever runs the tool. It has its source's permissions, without setuid or setgid. A change of permissions alone isn't synced.
-- **An overwrite gives nobody else any new access.** The file keeps its group, and its access list or its lack of one, and its permissions are narrowed to the source's. If the system won't allow that, only its owner gets access, and nothing is reported. Only Linux's POSIX lists are kept, so on other systems a list can be lost.
-- **A new copy gets neither its source's group nor its list.** Like any new file, it gets your own group, or its folder's if that's setgid, and its folder's default list, if there is one. Its source's group permissions then apply to those, and for a source with a list that means the list's mask. So it can be open to people whom the source keeps out.
-
-## Call it
-Add `stet_foldersync = { path = "dist/rust" }` to your dependencies, and implement `Trees`:
+Add `stet_foldersync = { path = "dist/rust" }` to your dependencies, with the path as your crate sees it. Then implement `Trees`, and call `plan`. This program prints `overwrite "notes.txt" on the right`:
 
 ```rust
-use stet_foldersync::{file_fingerprint, plan, stet::BoxError, Entry, Item, Listing, Tree, Trees};
+use stet_foldersync::{file_fingerprint, plan, stet::BoxError, Action, Backlog, Entry, Item, Listing, Tree, Trees};
 
 struct Example;
 
 impl Trees for Example {
-    fn list(&mut self, tree: Tree, folder: Vec<String>) -> Result<Listing, BoxError> {
-        if !folder.is_empty() {
-            return Ok(Listing::Failed("permission denied".into()));
-        }
+    fn list(&mut self, tree: Tree, _folder: Vec<String>) -> Result<Listing, BoxError> {
         let contents = if tree == Tree::Left { "edited" } else { "agreed" };
-        Ok(Listing::Entries(vec![
-            Entry { name: "notes.txt".into(), item: Item::File(file_fingerprint(contents.as_bytes())?) },
-            Entry { name: "private".into(), item: Item::Folder(None) },
-        ]))
+        let item = Item::File(file_fingerprint(contents.as_bytes())?);
+        Ok(Listing::Entries(vec![Entry { name: "notes.txt".into(), item }]))
     }
+}
+
+// A real tool changes a side and the record here, as "What your tool must do" says.
+fn perform(action: &Action) -> std::io::Result<()> {
+    println!("{action}");
+    Ok(())
 }
 
 fn main() -> Result<(), BoxError> {
     let plan = plan(&mut Example)?;
-    assert_eq!(plan.actions[0].to_string(), r#"overwrite "notes.txt" on the right"#);
-    assert_eq!(plan.conflicts[0].path, ["private"]);
+    let mut backlog = Backlog::new()?;
+    for action in &plan.actions {
+        if !backlog.admit(action)? {
+            println!("waiting: {action}");
+        } else if let Err(error) = perform(action) {
+            backlog.note_failure(action)?;
+            eprintln!("{action}: {error}");
+        }
+    }
+    plan.conflicts.iter().for_each(|conflict| println!("conflict: {conflict}"));
     Ok(())
 }
 ```
 
-**Listing**
-- A name that you leave out counts as deleted. So return `Listing::Failed` if you can't list all of a folder, or if its disk isn't mounted. Give `Item::Unreadable` for a single entry that you can't read or don't sync. Returning `Err` ends the call with no plan.
-- A file's fingerprint is any bytes that are equal only for equal contents, in all three trees.
-- A folder whose fingerprint is the same in all three trees is skipped. Make it with `folder_fingerprint`, or give `None` to have the folder listed. If you store these, drop or remake them for every folder above an action's path, in the record as well as on the side.
-- Give a name that your system can't use safely, such as `a\b` or `C:` on Windows, as `Item::Unreadable`, from whichever side it comes. Do the same with a name that isn't UTF-8, and if several turn into the same text, give just one entry for them.
+**Conflicts.** Nothing at or inside a conflict's path is touched. A person settles one by making the sides the same, by renaming an item, or by a choice. An item that's taken out of the record is copied back as new, and one that's unreadable there has to be mended or taken out.
 
-**Doing the actions**
-- Do them in order. If one fails, go on as shown below, or just stop. Either is safe, and you can plan again from there.
-- Each `Step` says what it expects to find. Check that just before you act, since a side can change after it was listed, and never delete a folder recursively.
-- **Before you change a side, put what's recorded at that path in doubt, durably,** or the file that's recorded above it, if there is one. Until a step records that item anew, list it as an `Item::File` with a fingerprint that no file has, such as an empty one, even if it's a folder. Otherwise a stop or a failure leaves the old item recorded, and **if a person puts that item back, the next plan deletes or overwrites it.** It can also delete a folder that they chose to keep. If you can't put it in doubt, don't do the step. If the step fails, take your doubt back only if you can see that the side is as it was. hosts/rust/src/doubt.rs shows one way.
-- Each `Step` also says how the record changes. First make what both sides have at that path durable, even if you didn't write it, or after a power cut a lost copy would look like a deletion. Then make the record durable too.
-- `Step::RestoreFolder` is the exception: forget the folder durably **before** you make it, or a stop in between would look like a deletion of its files.
+**Choices.** `ask` returns the conflicts. Those about different files, a deletion and a change, a file and a folder, or a kept folder come with a code, unless something there can't be read or listed. Give `plan_with_choices` a `Choice` of `Keep` for any of the codes, each at most once. It returns the ordinary actions followed by the choices' own, and its `ignored` has the choices that do nothing. A choice is stale if either side has changed there since you asked, and is refused if it would put a new name beside another spelling.
 
-**Going on after a failure.** Make a `Backlog` for each plan, and ask it about every action in turn. An action waits if an earlier one that failed or waited has the same path, or a path above or inside its own. Spellings that clash count as one name, at every level, and a rename is at both of its paths. With your own `perform`:
+**Patterns.** `plan_ignoring`, `ask_ignoring` and `plan_with_choices_ignoring` also take `Patterns`. A pattern matches an item's whole name at any depth, letter case counts, and `*` stands for any run of characters. It can't be empty or hold `/`. What matches is left alone with all that's inside it. It stays in the record unless a folder above it is dropped from there, as NOTES.md explains, and a run without the pattern syncs it. An ignored item can hold up others:
 
-```rust
-let mut backlog = stet_foldersync::Backlog::new()?;
-for action in &plan.actions {
-    if !backlog.admit(action)? {
-        println!("waiting: {action}");
-    } else if let Err(error) = perform(action) {
-        backlog.note_failure(action)?;
-        eprintln!("couldn't {action}: {error}");
-    }
-}
+- It's never deleted, so a folder that holds it becomes a conflict if the other side deletes or replaces that, and a choice to delete it is refused. Delete the item yourself, or settle the folder without the pattern.
+- It counts as a spelling, so a new `a.TMP` isn't copied beside an ignored `a.tmp`.
+- Keeping both items is refused if the first free new name would be ignored.
+
+## What your tool must do
+**Never let two syncs of the same folders overlap,** or one can delete the other's new file. Hold a lock from before you plan until the last action is recorded.
+
+When it lists:
+- A name that you leave out counts as deleted, and an empty root is believed. So keep the ignored names in, and return `Listing::Failed` if you can't list all of a folder or its disk isn't mounted. If you take an empty side for an unmounted disk, don't count names that `patterns.matches`. Returning `Err` gives no plan.
+- Give `Item::Unreadable` for an entry that you can't read or don't sync. That includes a name that's unsafe on your system, such as `a\b` or `C:` on Windows, from either side, and one that isn't UTF-8. If several turn into the same text, give one entry.
+- A file's fingerprint must be equal only for equal contents, in all three trees. A wrong one can cost the file.
+- A folder is skipped if its fingerprint is the same in all three trees. Make it with `folder_fingerprint`, or give `None`. If you store these, drop or remake them above each action's path, on the side and in the record. A stale one can hide a change, which a later plan may undo.
+- There's no limit on depth, so don't follow links that could loop.
+
+When it acts:
+1. Do the actions in order. After a failure, either stop or go on with a new `Backlog` for each plan, as above. Ask it about every action, and call `note_failure` for any that you didn't finish, even one that you skipped. An action waits if one that failed or waited, on any side, is at, above or inside its path, in any spelling. A rename is at both of its paths.
+2. **Before you change a side, put what's recorded at that path in doubt, durably,** or else any file that's recorded above it. Until a step records that item anew, list it as an `Item::File` with a fingerprint that no file has, even if it's a folder. Otherwise, after a stop, the next plan can destroy an item that a person put back or chose to keep. If you can't do this, don't do the step. If the step fails, end your doubt only if you can see that the side is as it was. hosts/rust/src/record.rs shows one way.
+3. Just before you act, check that the side is as the `Step` expects. Never delete a folder recursively, or let a rename overwrite anything.
+4. Make what both sides have at that path durable, even if you didn't write it, or a power cut could look like a deletion. Only then change the record as the `Step` says, durably. `Step::RestoreFolder` is the exception: forget the folder durably **before** you make it, or a stop would look like a deletion of its files.
+
+Choose with the same patterns that you asked with. If that run stops, keep to them, since a choice isn't remembered until it has changed a side.
+
+## Try the tool
+Once the crate is built, this builds `dirsync` and syncs two folders:
+
+```sh
+cargo build --quiet --release --manifest-path hosts/rust/Cargo.toml
+PATH="$PWD/hosts/rust/target/release:$PATH"
+mkdir -p tmp/demo/left/docs tmp/demo/right
+cd tmp/demo
+mkdir -m 700 record
+echo plan > left/docs/plan.txt
+echo junk > left/main.o
+echo mine > left/notes.txt
+echo yours > right/notes.txt
+dirsync left right record --ignore '*.o' --apply
+```
+```text
+make the folder "docs" on the right
+copy "docs/plan.txt" to the right
+conflict: "notes.txt" is new or changed on both sides, and they differ
 ```
 
-Call `note_failure` for any action that you didn't finish, even one that you chose to skip.
+Without `--apply` it only prints the plan. Any `--ignore` options come straight after the folders. It exits with 1 if conflicts remain, and with 2 on an error. It goes on after an action fails, but not if its output can't be written. An error that begins `couldn't` means that the side is as it was, `did` that the side changed but the record may not have, and `tried to` that the tool can't tell.
 
-**Conflicts.** Nothing at or inside a conflict's path is touched. A person settles one by a choice, by making the two sides the same, or by renaming one of the items. To keep something that the other side deleted, take it out of the record, and it's copied back as new. An item that's unreadable in the record has to be mended or taken out there.
+`--ask` changes nothing, and prints `? CODE EXPLANATION` for each conflict that has a code. Save that, and put a choice in place of any `?`. With `left` or `right`, the other side becomes exactly like that one, even if that one has nothing. With `both-left` or `both-right`, the other side's item is renamed, and each side gets both:
 
-**Choices.** `ask` returns the conflicts. Four kinds get a code: different files, deleted and changed, file and folder, and a kept folder. There's none if anything at or inside the path is unreadable or can't be listed, in any tree. A code depends on just the path and all that each side has there. What's ignored counts for neither. With your own `ask_the_person`, which returns an `Option<Keep>`:
-
-```rust
-let mut choices = vec![];
-for question in stet_foldersync::ask(&mut trees)? {
-    let Some(code) = question.code else { continue };
-    choices.extend(ask_the_person(&question.conflict).map(|keep| Choice { code, keep }));
-}
-let Settlement { plan, ignored } = stet_foldersync::plan_with_choices(&choices, &mut trees)?;
+```sh
+dirsync left right record --ignore '*.o' --ask | sed 's/^?/both-left/' > choices.txt
+dirsync left right record --ignore '*.o' --choices choices.txt --apply
+```
+```text
+rename "notes.txt" to "notes (conflict).txt" on the right
+copy "notes.txt" to the right
+copy "notes (conflict).txt" to the left
 ```
 
-The plan has the ordinary actions, and then each choice's, in order of path. It leaves out the conflicts that it settles. `ignored` has the stale and the refused choices, and a code that comes twice is an error. Only choices give `Step::Rename` and `Step::RestoreFolder`. Both calls list all that's inside such conflicts, and keep every listing in memory until they return.
+### The tool's limits
+It's a demo for Unix. It reads every file whole on each run, even an ignored one, though none in an ignored folder, and it's slow on trees that are hundreds deep.
 
-**Patterns.** Each of the three calls has a form that takes `Patterns`, with the rules under "Ignoring names" above. `Patterns::new` fails with `BadPattern` if one is empty or holds `/`.
+**Wrong folders and unmounted disks**
+- `--apply` does nothing if it would delete more than 25 files on a side, counting those that choices delete. `--apply --allow-deletes N` sets another limit. Folders don't count, and **a smaller mistake still goes through.**
+- Overwrites don't count either, so **an older copy of a side, put in its place, undoes any number of edits.**
+- A side is taken for an unmounted disk, and nothing is done whatever the limit, if it's empty and the record isn't, or if it holds only ignored items and the record has others. If you or the tool emptied it, put in a file that isn't ignored.
+- An unmounted disk inside a side isn't noticed, so its files count as deleted.
+- A first sync to a disk that isn't mounted fills its mount point. Once the disk is mounted, those files look deleted.
 
-```rust
-let patterns = stet_foldersync::Patterns::new(&[".DS_Store".into(), "*.o".into()])?;
-let plan = stet_foldersync::plan_ignoring(&patterns, &mut trees)?;
-let questions = stet_foldersync::ask_ignoring(&patterns, &mut trees)?;
-let settlement = stet_foldersync::plan_with_choices_ignoring(&choices, &patterns, &mut trees)?;
-```
+**The record and the disks**
+- **Keep the record private,** as with `mkdir -m 700`. It shows every name, and its fingerprints let someone test guesses at a file's contents.
+- Keep a record for each pair of folders, since another pair's would cause deletions. It has to start empty, and the tool puts `.dirsync-record` in it. If yours lacks that file, make an empty one.
+- The sides' disks need hard links, which FAT and exFAT lack. The record's disk has to hold every name that they do.
+- `--apply` locks the record with `flock`, so a second one says `already running`. It fails on a disk without locks, and on a network disk the lock may only hold on one machine.
+- Files aren't locked, so a write just as one is replaced or deleted can be lost. A choice's code is only checked when the plan is made.
 
-Keep the ignored names in your listings, since the library has to know what's in the way. If you take an empty side for an unmounted disk, don't count the names for which `patterns.matches(name)` is true. Only patterns give `Obstacle::Ignored`, for an item that keeps its folder, and `Ignored::Blocked`, for a choice that would delete an ignored item or rename something to an ignored name.
+**After a stop or a failure,** what you put back or save is safe, with these limits:
+- If the tool can't tell how far an action got, it keeps the file. So that path, or a deleted folder above it, can become a conflict, and a fresh copy that you delete can be copied back.
+- Where the run hadn't yet changed a side, going back to the agreed version is no change, so the other side's change is still carried over.
+- Halfway through replacing a file with a folder, or the reverse, the next run reports a conflict if the deletion wasn't recorded. Take that name out of the record. If it was recorded, another spelling beside it makes a case clash. Nothing is lost.
+- A kill can leave half a copy, which you can delete. Its name begins with `.dirsync-`, and such names are never synced.
+- A kill during a choice's rename can leave an extra link or empty folder, which is then synced. The rename fails if the file can't be linked, as with another user's, or if the new name is too long.
+
+**Permissions**
+- A change of permissions alone isn't synced. A copy belongs to whoever runs the tool, and doesn't get its source's setuid, setgid or sticky bit. A file gets the rest of its source's permissions. A folder gets those that the umask allows, with full access for its owner.
+- Renaming is a deletion and a copy, so a renamed folder takes the permissions of the side that renamed it.
+- **A new copy can be open to people whom its source keeps out.** It gets the group and default access list that any new file would, and its source's group permissions, or its list's mask, apply to those.
+- An overwrite keeps the file's group and access list, and narrows its permissions to the source's. If the system refuses, only the owner gets access, and nothing is reported. Only Linux's POSIX lists are kept, and other extended attributes are dropped.
 
 ## What's proved
-These are proved of `plan` and `plan_ignoring`, which take no choices, provided that each listing which succeeds is true. They hold whatever is in a folder that was skipped or couldn't be listed.
+These are proved of `plan` and `plan_ignoring`, whatever is in a folder that was skipped or couldn't be listed:
 
-- **A failed listing is never taken for an empty folder.** No action is at or inside a folder that any tree can't list, except that the record may drop one which neither side has any more. If a side has a folder that can't be listed, or an unreadable item, a conflict covers it, unless it was skipped or ignored. A list of entries counts as failed if, and only if, it has a bad or repeated name.
-- **No change is lost.** A file is only deleted or overwritten if it has the fingerprint that the record has. A folder is only deleted if nothing in it is new, changed or unreadable, at any depth. What a side deleted isn't copied back to it. That holds whichever action the tool stops after.
-- **What's in doubt is kept.** If the record has a file that neither side has at that path, nothing at or inside the path is deleted or overwritten. That the Rust tool puts the record in doubt in time is only tested.
-- **No action is needless.** Something is only deleted if the other side has deleted or replaced it, and only copied if it's new or changed there. The record is only told what both sides have and it lacks. No action comes twice.
-- **Swapping the sides gives exactly the mirrored plan,** with the same order and the mirrored reasons.
-- **A side is never given a new name while it has another spelling of it** in that folder.
-- **The actions work in order.** Each finds what its `Step` expects, so a folder is made before it's filled, and emptied before it's deleted.
-- **It's safe to go on after failures.** Whichever actions fail or wait, each that a `Backlog` admits still finds what its `Step` expects, loses no change, and puts no new name beside another spelling. A `Backlog` follows the rule under "Going on after a failure" exactly.
-- **No difference is passed over.** Once the actions are done, the three trees agree everywhere but in conflicts, skipped folders and what's ignored.
-- **Each conflict has the cause that it gives,** and no action is at or inside its path. They're in order of path, with at most one for each.
-- **What's ignored is left alone.** No action or conflict is at or inside its path, and it's never listed. Whichever actions are done, it's neither copied nor deleted, and the record stays as it was there if either side has the item. `plan` ignores nothing. A pattern is refused if, and only if, it's empty or holds `/`.
+- **A failed listing is never taken for an empty folder.** No action is at or inside it, except that the record may drop a folder that neither side has. Unless it's skipped or ignored, whatever can't be listed or read on a side is within a conflict.
+- **No change is lost, whichever action you stop after.** A file is only deleted or overwritten if it's as recorded, and a folder only if nothing in it is new, changed or unreadable. What a side deleted isn't copied back, and nothing in doubt is deleted or overwritten.
+- **Swapping the sides gives exactly the mirrored plan.**
+- **The actions work in order,** and none gives a side a new name beside another spelling of it.
+- **It's safe to go on after failures.** A `Backlog` follows its rule exactly, and each action that it admits still finds what it expects, loses no change and adds no clash.
+- **No action is needless, and no difference is passed over.** Afterward the three trees agree, but for conflicts, skipped folders and what's ignored.
+- **Each conflict has the cause that it gives,** and no action touches it.
+- **What's ignored is never listed, copied or deleted,** and it stays in the record if either side has it.
 
-Just two things are proved of plans with choices:
+Just two things are proved of plans with choices. A `Backlog` follows the same rule. And the actions that keep a side delete or overwrite nothing on it, or on either side if both are kept.
 
-- A `Backlog` follows the same rule, renames included.
-- The actions that keep one side delete or overwrite nothing on that side, and those that keep both delete or overwrite nothing at all. That your choice gets those actions, for the conflict and the side that you meant, is only tested.
-
-The claims are on `plan` and `plan_ignoring` in foldersync.stet, those on patterns are in planner/patterns.stet, the mirror and the one on doubt are in proved.stet, those on `Backlog` are in planner/backlog.stet, and the one on a choice is in planner/settle.stet. Their words are defined in planner/safety.stet and planner/promises.stet. Most are proved in two steps: the planner gives just the plan that planner/reference.stet describes, and that plan keeps each promise.
-
-**Where the proofs stop**
-- They believe fingerprints. A wrong one on a file can cost that file, and a stale one on a folder can hide a change, which a later plan may then undo.
-- They assume that all three trees hold still while they're listed. **So never let two syncs of the same folders overlap,** or one can take the other's new file for a deleted one, and delete it. Hold a lock from before you plan until the last action is recorded, as the Rust tool does for runs that share a record.
-- They assume that the tool does just what each `Step` says, either in full or not at all. A failure or a stop partway through an action, as between a side and the record, is only tested.
-- Which names are spellings of one another, and which names your patterns match, is only tested. That includes an empty list of patterns matching nothing.
-- They're about calls that return. It isn't proved that a call ends, or how much time or memory it takes. No index in the library's own code can be out of range, but asking and choosing have a few internal checks that would panic. That those always pass is only tested.
+The proofs assume that listings and fingerprints are true, that the trees hold still while they're listed, and that your tool does each `Step` in full or not at all. They don't say that a call ends, or what it costs. The main claims are in foldersync.stet and proved.stet, and `stet prove --list-claims` lists them all.
 
 ## What's only tested
-The tests run on generated histories and on every combination of some small trees. They try the rules above again, and compare the plans with a plain model.
+The tests try the rules again on generated histories and on every mix of some small trees, and compare the plans with a plain model. These things are tested and not proved:
 
-- Which names clash, by letter case or by how an accent is encoded.
-- Which names a pattern matches, and that the patterns' order and repeats make no difference.
-- Planning again after a stop, or after any failures, ends as the whole plan would have. The one exception is a stop halfway through replacing a file with a folder, or the reverse, beside another spelling of its name. That leaves a case clash, and loses nothing. The Rust tool has three more in its limits above: an action whose end it can't tell, a replacement that it can't record, and a side that's left empty.
-- Unchanged branches are skipped without changing the plan, and no folder is listed twice.
-- The proofs' conditions are met by the generated trees, so the proofs aren't about nothing.
-- The wording, the fingerprints and the Rust tool. Its listings are made to fail in each tree, by a path that's too long and by a folder that vanishes. An error partway through a folder is faked.
-- The Rust tool's care for files: wrong folders, the limit on deletions, a side that's swapped for an empty one or one with only ignored items, links and saves during a run, a kill or a failed write partway through a copy, permissions, and the order of its flushes.
-- That the Rust tool loses no change that's made after a stop or a failure, and that its errors are true. For each step that changes a side, it's killed and failed at each call that writes, and other trees are then put on each side.
-- That two runs of the Rust tool never change a record at once. One is paused at each listing and each write while others start.
-- That an overwrite lets nobody in, for mixes of owners, groups, modes and lists, and with each call that sets them refused. The tests work out each person's access from what's on the disk, and never act as another user. Other owners and groups are only tried if they run as root.
-- That the Rust tool goes on as its `Backlog` says. Each kind of step is made to fail, by errors put into its system calls, and most kinds also between the side and the record.
+- The right names count as spellings of one another or match a pattern, and the fingerprints and the wording are right.
+- Unchanged branches are skipped without changing the plan, no folder is listed twice, and the generated trees meet the proofs' conditions.
+- Planning again after a stop or a failure ends as the whole plan would have, within the limits above.
+- Plans with choices keep the other rules. A code changes if a side does there, your choice gets the right actions, what you chose outlasts a stop, and no internal check panics.
+- The Rust tool handles files with care, and puts the record in doubt in time. Nothing about the tool is proved. The tests kill it, fail it and pause it at each call that writes.
 
-**For plans with choices,** the rules under "What's proved" are only tested, but for the two things that are named there. These are tested against a plain model too:
+Nothing tests a real power cut, a real unmount, a permission that's really refused or a disk that ignores letter case. Access is worked out from what's on the disk, never by acting as another user, and other owners and groups are only tried as root.
 
-- Which conflicts get a code, and that a change on either side there changes it. The format of a code is pinned.
-- The ordinary actions come first, unchanged. The actions work in order, and the three trees then agree at each settled conflict.
-- A change is only deleted or overwritten if it was chosen against, with a code that's still right. Keeping both loses nothing.
-- Wherever a run stops, and whichever actions fail, even between a side and the record, the next sync leaves all that was chosen, with the choices or without. Once a choice has changed either side, that holds for it whatever the next sync's patterns are. It may ask again.
-- Swapping the sides, and choosing the same items, gives the mirrored actions and conflicts.
-- Which choices are stale or refused, the new names, and that no side is given a new name beside another spelling.
-- Asking and choosing list no ignored folder. A choice copies or deletes no ignored item, and doesn't make one look deleted.
-- The Rust tool's file of choices, that its renames overwrite nothing, and the order of its flushes for a restored folder and a renamed file.
-
-Nothing tests the Rust tool under a real power cut or unmount, a permission that's really refused or a disk that ignores letter case.
-
-The Rust tests also plan a million files, which takes about 3 seconds and 1 GB if all are new and in one folder, and a tree 2,048 folders deep. Twenty patterns add about 3 seconds to the million. They put 100,000 failing actions through a `Backlog`, in about a second. Asking about 100,000 conflicts and planning their choices takes about 2 seconds. There's no limit on depth, so don't follow links that could loop.
+A million new files in one folder take about 3 seconds and 1 GB to plan, and twenty patterns add 3 seconds. Asking about 100,000 conflicts and settling them takes about 2 seconds, and those calls keep every listing in memory.

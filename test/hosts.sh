@@ -8,7 +8,8 @@ cargo_test --no-run
 cargo_test --lib --bins --test library # Some of these are timed, so nothing runs beside them.
 
 # Cargo would run one file of tests at a time.
-runs= status=0
+cargo_test --doc &
+runs=$! status=0
 for file in hosts/rust/tests/*.rs; do
   name=$(basename "$file" .rs)
   [ "$name" != library ] || continue

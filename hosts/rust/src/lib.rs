@@ -104,3 +104,8 @@ impl Folders {
 fn resolve(root: &Path) -> io::Result<PathBuf> {
     root.canonicalize().map_err(|error| about(root, error))
 }
+
+/// Has `cargo test` run the Rust example in README.md.
+#[cfg(doctest)]
+#[doc = include_str!("../../../README.md")]
+struct Readme;
